@@ -1,0 +1,36 @@
+# Notes
+
+## Open questions
+
+- **A result can give a voter away.** The brief asks for exact totals, and also that nobody sees another's supply. If only two people vote, each can subtract their own ballot from the totals, and a unanimous result shows how every voter voted. The app publishes the totals anyway, never says who voted, and warns the secretary before they close a question that has only one or two ballots. Should there be a quorum instead?
+- **Whose year is a question that's still open when the year ends?** Here it stays with the year that it was posted in. It takes that year's bonus votes, and if it's canceled they go back to that year, where they may no longer be of use.
+- **Does the secretary vote?** Here they do, as a member like any other.
+
+## Rules that always hold
+
+Who may see and do what:
+
+- A visitor can only sign in, or ask for a link to choose a password. Nobody joins without a secretary's invitation.
+- A member sees every question, how many ballots it has, every result and the other members' names. They see and change only their own ballots, and see only their own supply.
+- A secretary is a member who also posts, edits, closes and cancels questions, changes the club's settings, and invites and removes people. Only a secretary sees email addresses. They see no more of anyone's ballot or supply than other members do.
+
+Voting:
+
+- Every member has one ordinary vote on each question.
+- Nobody can commit more bonus votes than they have, even across several open questions at once.
+- Only I can cast, change or withdraw my ballot, and only while its question is open.
+- Nobody else sees my ballot or my remaining supply. No totals are shown until a question closes.
+- A question's wording doesn't change while it has a ballot.
+- A result is the sum of the ballots that its question had when it closed.
+- A motion passes only with strictly more weight for than against, so a tie fails.
+- Canceling a question returns every bonus vote that was put on it.
+- A question that has been closed or canceled never changes again, and no question is ever deleted.
+- Everyone has the same supply in a year, and it doesn't change once that year has a question.
+
+## Other rules that a user would notice
+
+- A decision was "turned around" if it would have gone the other way without bonus votes. That includes a tie that they broke in favor, and a majority in favor that they brought to a tie.
+- A member may put all of their remaining bonus votes on one question. They count on the same side as the ordinary vote.
+- Bonus votes on a closed question are spent, whether that side won or lost.
+- Unused bonus votes don't carry over. Someone who joins partway through a year gets its whole supply.
+- A canceled question's ballots are destroyed uncounted.
