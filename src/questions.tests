@@ -1,7 +1,7 @@
 import test_tabs { open_tab }
 import server/scenarios { anonymous }
-import ./account { joined }
 import ./main { play }
+import ./people { joined }
 
 test "a new club has nothing to vote on, and a visitor isn't shown even that"
     with scenarios, test_tabs {

@@ -36,16 +36,14 @@ pub const store_options: saved_state.Options = saved_state.Options {
   members: members.Options {
     token_transport: :cookie,
     names: :confirmed_emails,
-    // So that an admin who leaves can be removed by another. Any admin can then demote or disable
-    // the rest, so say that in your README.
-    top_role: Role.admin.rank(),
+    top_role: Role.secretary.rank,  // so that a secretary who leaves can be removed by another
   },
 }
 
 pub State is saved_state.Stored {
   keeps_members = true
   keeps_jobs = true
-  staff_role = Role.staff.rank()  // The lowest rank for an export that takes `Staff`.
+  staff_role = Role.secretary.rank  // The lowest rank for an export that takes `Staff`.
 
   // This runs after every change, whichever mutation, job or sign-up made it. If a rule is broken,
   // nothing is saved. To add a rule, copy one of these, and test it in state.tests.
@@ -55,13 +53,14 @@ pub State is saved_state.Stored {
 
     only_own_name = names.all_changes(before.names, (member_id, _, _) => member_id == tx.user_id)
     tx.guard_rule(
-      "only staff can set someone else's name",
-      only_own_name or tx.role >= Role.staff.rank(),
+      "only a secretary can set someone else's name",
+      only_own_name or tx.role >= Role.secretary.rank,
     )
 
-    only_staff_ask =
-      questions.all_changes(before.questions, (_, _, _) => tx.role >= Role.staff.rank())
-    kept_only_staff_ask = tx.keeps_rule("only staff can post or change a question", only_staff_ask)
-    proved require kept_only_staff_ask
+    only_secretary_asks =
+      questions.all_changes(before.questions, (_, _, _) => tx.role >= Role.secretary.rank)
+    kept_only_secretary_asks =
+      tx.keeps_rule("only a secretary can post or change a question", only_secretary_asks)
+    proved require kept_only_secretary_asks
   }
 }
