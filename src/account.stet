@@ -1,4 +1,5 @@
 // Signing in, and a member's own account.
+import calls { Edit }
 import server/backend { Password, Session, User }
 import ./roles
 import ./state { database, State }
@@ -11,6 +12,17 @@ pub data Me { name: UserName, is_secretary: Bool }
 
 export query me(user: User, db: State) -> Me {
   Me { name: name_of(db, user.id), is_secretary: roles.with_rank(user.role) is :secretary }
+}
+
+export mutation rename(user: User, edit db: State, name: Edit<UserName>) -> UserName {
+  new_name = name.over(name_of(db, user.id))
+  db.names.put(user.id, new_name)
+  new_name
+}
+
+// A new server has nobody who can sign in, and its first screen says what to do about that.
+export query has_secretary(_: User?) -> Bool by anyone {
+  not database.members().list(limit: 1).items.is_empty()
 }
 
 export mutation sign_in(edit session: Session, email: Text, password: Password) by anyone {

@@ -1,7 +1,7 @@
 // Scenes get their people from `signed_in`, and from people.tests.
-import test_tabs { BrowserTab, open_tab }
+import test_tabs { BrowserTab, css, open_tab }
 import server/scenarios { Checkpoint, TestClient, anonymous, as_user, becomes_true, last_as_reply }
-import ./main { play }
+import ./main { play, play_without_settings }
 import ./people { joined }
 
 // Returns the code in the newest mail to them, which starts with a link that ends in it.
@@ -34,5 +34,24 @@ test "signing in takes the right password, which its owner can change" with scen
     tab.type("New password", "another-password")
     tab.click("Change password")
     expect tab.is_visible("Your password has been changed.")
+  })
+}
+
+test "a member changes their name, and signing out clears every tab" with scenarios, test_tabs {
+  play(() => {
+    ann = joined("ann")
+    (tab, other_tab) = (ann.open_tab("/account"), ann.open_tab("/"))
+    tab.type("Your name", "Ann Okafor")
+    tab.click("Change name")
+    expect tab.texts(css(".own-name")) == ["Ann Okafor"]
+    tab.click("Account menu")
+    tab.click("Sign out")
+    expect tab.is_visible("Sign in") and other_tab.is_visible("Sign in")
+  })
+}
+
+test "a server with no settings starts, and says how to add a secretary" with scenarios, test_tabs {
+  play_without_settings(() => {
+    expect open_tab("/").has_text(css(".alert"), "This club has no secretary yet.")
   })
 }

@@ -1,18 +1,69 @@
 // What the screens share.
+import avatar { Avatar }
+import icons { Icon }
+import router
+import widgets/dialog
+import widgets/menus
+import widgets/toasts
+import ../../src/account { Me }
 import ./sign_in { SignInAgain }
 
-// Goes around every screen.
+// Goes around every screen, including the sign-in form.
 pub view Layout(children: view()) {
   <title>"Save Your Say"</title>
   if Server.session_ended { <SignInAgain/> }
 
-  // Put any header in here too. An invisible screen keeps its typing and its scroll position.
+  // An invisible screen keeps its typing and its scroll position.
   <div class.signed-out={Server.session_ended}>
-    <main class="flow narrow">children()</main>
+    children()
+    <dialog.ConfirmDialog/>
+    <toasts.ToastList/>
   </div>
 
   // The last title wins, and the screen's may be private.
   if Server.session_ended { <title>"Sign in again"</title> }
+}
+
+// Goes around the screens that need an account.
+pub view Shell(children: view()) in Layout {
+  live me = await Server.account.me()
+
+  // Shows what the rest of the club has done meanwhile.
+  task live { await Server.follow_changes() }
+
+  <div class="shell">
+    <header>
+      <a class="brand" href="/"><Logo/>"Save Your Say"</a>
+      <Navigation/>
+      <AccountMenu me={@me}/>
+    </header>
+    children()
+  </div>
+}
+
+view Navigation() {
+  live section = router.segments().first() else ""
+
+  <nav>
+    <a href="/" aria-current={if @section == "" { "page" }}>
+      <Icon name={icons.vote}/>"Vote"
+    </a>
+  </nav>
+}
+
+view AccountMenu(me: Me) {
+  <menus.Menu aria-label="Account menu" class="ghost">
+    view label() {
+      <Avatar name={me.name}/> <span class="wide-only own-name">{me.name}</span>
+    }
+    <menus.MenuLink href="/account">"Your account"</menus.MenuLink>
+    if me.is_secretary { <menus.MenuLink href="/people">"People"</menus.MenuLink> }
+    <menus.MenuItem on.click={Server.sign_out("/")}>"Sign out"</menus.MenuItem>
+  </menus.Menu>
+}
+
+pub view Logo() {
+  <span class="token" aria-hidden="true"><Icon name={icons.star}/></span>
 }
 
 // An input and its label. If what's typed is refused, Stet puts the reason after the label, inside
