@@ -10,6 +10,7 @@ test "each route keeps members apart" with scenarios {
   set_time_limit(5m)
   access_test.run(play, set_up_members, [
     :shared("/_calls/reset/*"),
+    :shared("/_calls/club/overview"),
     :shared("/_calls/questions/*"),
   ])
 }
@@ -38,7 +39,7 @@ fn set_up_members(name: Str) -> Customer {
   Customer {
     people: [member],
     staff: [copy secretary],
-    staff_only: ["/_calls/people/*"],
+    staff_only: ["/_calls/people/*", "/_calls/club/change_settings"],
     refused: [(signed_out, "/_calls/account/me /_calls/questions/*")],
     leavers: [(leaver, secretary.new_call(removal))],
   }

@@ -1,13 +1,30 @@
 // What the server saves, and the rules that it follows. Rows are held in memory, and each change is
 // synced to a log on disk before the reply is sent.
+import json { Json }
+import time
 import server/members
 import server/saved_state
 import server/store
+import ./club_year { Month }
 import ./roles { Role }
 
 // A form shows the message that follows each `where`.
 pub type UserName = Text
   where not it.is_blank() and it.char_count() <= 100, "Enter a name of up to 100 characters."
+
+pub type ClubName = Text
+  where not it.is_blank() and it.char_count() <= 60, "Enter a name of up to 60 characters."
+
+// How many bonus votes each member gets for a year.
+pub type Allowance = Int where 1 <= it <= 20, "Choose a number from 1 to 20."
+
+pub data Settings {
+  name: ClubName = "Our club",
+  first_month: Month = :january,
+  allowance: Allowance = 5,
+}
+
+pub Settings is Json
 
 pub type Title = Text
   where not it.is_blank() and it.char_count() <= 160, "Ask a question of up to 160 characters."
@@ -20,6 +37,8 @@ pub data Wording { title: Title, background: Background = "" }
 pub data Question { wording: Wording, posted_at: Moment }
 
 pub type State {
+  pub settings: Settings = Settings {},
+
   // By member's id. Show these to others, and not email addresses.
   pub names: store.Table<Text, UserName> = store.Table(),
 
@@ -28,6 +47,12 @@ pub type State {
 }
 
 pub State is store.Tables
+
+pub fn State.year_at(self, moment: Moment) -> Int {
+  club_year.containing(time.date(moment), @settings.first_month)
+}
+
+pub fn State.year_label(self, year: Int) -> Text { club_year.label(year, @settings.first_month) }
 
 pub const database = saved_state.Database<State>.new()
 
@@ -49,13 +74,19 @@ pub State is saved_state.Stored {
   // nothing is saved. To add a rule, copy one of these, and test it in state.tests.
   fn rules(before: State, after: State, edit tx: saved_state.Tx) {
     // A new table won't compile until it's listed here. Give it a rule, or write `name: _`.
-    State { names, questions } = after
+    State { settings, names, questions } = after
 
     only_own_name = names.all_changes(before.names, (member_id, _, _) => member_id == tx.user_id)
     tx.guard_rule(
       "only a secretary can set someone else's name",
       only_own_name or tx.role >= Role.secretary.rank,
     )
+
+    kept_settings = tx.keeps_rule(
+      "only a secretary can change the settings",
+      settings == before.settings or tx.role >= Role.secretary.rank,
+    )
+    proved require kept_settings
 
     only_secretary_asks =
       questions.all_changes(before.questions, (_, _, _) => tx.role >= Role.secretary.rank)

@@ -21,3 +21,8 @@ test "only a secretary can post or change a question" {
   expect is_allowed("sec", Role.secretary.rank, current => current.questions.put(1, question))
   expect not is_allowed("ann", current => current.questions.put(1, question))
 }
+
+test "only a secretary can change the settings" {
+  expect is_allowed("sec", Role.secretary.rank, current => { current.settings.allowance = 9 })
+  expect not is_allowed("ann", current => { current.settings.allowance = 9 })
+}

@@ -41,6 +41,15 @@ pub view Shell(children: view()) in Layout {
   </div>
 }
 
+// Goes around a secretary's forms. The server would refuse them from anyone else.
+pub view SecretaryOnly(children: view()) in Shell {
+  live me = await Server.account.me()
+
+  <main class="flow narrow">
+    if @me.is_secretary { children() } else { <h1>"Only a secretary can do that."</h1> }
+  </main>
+}
+
 view Navigation() {
   live section = router.segments().first() else ""
 
@@ -57,7 +66,10 @@ view AccountMenu(me: Me) {
       <Avatar name={me.name}/> <span class="wide-only own-name">{me.name}</span>
     }
     <menus.MenuLink href="/account">"Your account"</menus.MenuLink>
-    if me.is_secretary { <menus.MenuLink href="/people">"People"</menus.MenuLink> }
+    if me.is_secretary {
+      <menus.MenuLink href="/settings">"Club settings"</menus.MenuLink>
+      <menus.MenuLink href="/people">"People"</menus.MenuLink>
+    }
     <menus.MenuItem on.click={Server.sign_out("/")}>"Sign out"</menus.MenuItem>
   </menus.Menu>
 }

@@ -1,0 +1,49 @@
+// Where a secretary names the club, and sets its year and its supply of bonus votes.
+import editing { Draft }
+import locale
+import widgets/toasts
+import ../../src/club { Overview }
+import ../../src/club_year { Month }
+import ./layout { Field, SecretaryOnly }
+
+view SettingsScreen() at "/settings" in SecretaryOnly {
+  live overview = await Server.club.overview()
+
+  <title>"Club settings"</title>
+  <hgroup>
+    <h1>"Club settings"</h1>
+    <p>
+      "This is the year {@overview.year}. The next starts on {locale.date(@overview.renews_on, :long)}."
+    </p>
+  </hgroup>
+  <SettingsForm overview={@overview}/>
+}
+
+view SettingsForm(overview: Overview) {
+  var draft = Draft.of(overview.settings)
+
+  <form
+    class="card"
+    edits={edit @draft}
+    key="settings"
+    on.submit={
+      await Server.club.change_settings(form)
+      toasts.show("The settings have been saved.", kind: :success)
+    }
+  >
+    <Field label="Club name" value={edit @draft.name} required/>
+    <Field
+      label="Bonus votes for each member, each year"
+      type="number"
+      value={edit @draft.allowance}
+      required
+    />
+    <label>
+      "The club's year starts in"
+      <select value={edit @draft.first_month}>
+        for month in Month.all { <option value={month.name}>{month.label}</option> }
+      </select>
+    </label>
+    <footer><button class="primary">"Save settings"</button></footer>
+  </form>
+}

@@ -1,0 +1,31 @@
+import test_tabs { css }
+import server/scenarios
+import ./main { play }
+import ./people { as_secretary, joined }
+
+test "the secretary names the club and chooses its year" with scenarios, test_tabs {
+  play(() => {
+    tab = as_secretary().open_tab("/settings")
+    tab.type("Club name", "Riverside Rowing")
+    tab.type("The club's year starts in", "September")
+    tab.type("Bonus votes for each member, each year", each("0", "21"))
+    tab.click("Save settings")
+    expect tab.is_visible("Choose a number from 1 to 20.")
+
+    tab.type("Bonus votes for each member, each year", "3")
+    tab.click("Save settings")
+    expect tab.texts(css("hgroup p"))
+      == ["This is the year 2026–27. The next starts on September 1, 2027."]
+    expect joined("ann").send(Server.club.overview()).settings
+      == Settings { name: "Riverside Rowing", first_month: :september, allowance: 3 }
+  })
+}
+
+test "a member can't change the settings" with scenarios, test_tabs {
+  play(() => {
+    ann = joined("ann")
+    expect ann.open_tab("/settings").is_visible("Only a secretary can do that.")
+    change = Edit.of(Settings {}, Settings { allowance: 20 })
+    expect ann.send(Server.club.change_settings(change)) fails e and e.kind is :forbidden
+  })
+}
