@@ -20,6 +20,21 @@ h1 { font-size: clamp(1.6rem, 4vw, 2.1rem); line-height: 1.2 }
 .brand { font-family: var(--font-heading); font-size: 1.15rem }
 .own-name { max-width: 10rem; overflow: hidden; text-overflow: ellipsis }
 
+textarea { min-height: 7rem }
+.hint { display: block; margin-top: .35rem; color: var(--muted-foreground) }
+.eyebrow { color: var(--muted-foreground); font-size: .8rem; letter-spacing: .06em; text-transform: uppercase }
+.background { max-width: 44rem; font-size: 1.05rem; line-height: 1.6; white-space: pre-line; overflow-wrap: anywhere }
+.excerpt { display: -webkit-box; -webkit-box-orient: vertical; -webkit-line-clamp: 2; overflow: hidden; overflow-wrap: anywhere }
+.facts { display: flex; flex-wrap: wrap; align-items: center; gap: .5rem 1.25rem }
+.fact { display: inline-flex; align-items: center; gap: .4rem; color: var(--muted-foreground); font-size: .9rem }
+
+/* A card whose heading's link covers all of it. */
+.linked { position: relative; --gap: .6rem }
+.linked:hover { border-color: var(--primary-text) }
+.linked h2 { font-size: 1.35rem; line-height: 1.3 }
+.linked h2 a { color: inherit; text-decoration: none }
+.linked h2 a::after { content: ""; position: absolute; inset: 0 }
+
 /* A bonus vote is drawn as a gold coin. */
 .token {
   display: inline-grid; place-items: center; flex: none;

@@ -39,7 +39,7 @@ fn set_up_members(name: Str) -> Customer {
   Customer {
     people: [member],
     staff: [copy secretary],
-    staff_only: ["/_calls/people/*", "/_calls/club/change_settings"],
+    staff_only: ["/_calls/people/*", "/_calls/agenda/*", "/_calls/club/change_settings"],
     refused: [(signed_out, "/_calls/account/me /_calls/questions/*")],
     leavers: [(leaver, secretary.new_call(removal))],
   }

@@ -7,7 +7,14 @@ import ./state { State }
 
 pub type Settings = state.Settings
 
-pub data Overview { settings: Settings, year: Text, renews_on: time.Date }
+// `fixed_allowance` is this year's supply, once the year has a question.
+pub data Overview {
+  settings: Settings,
+  year: Text,
+  renews_on: time.Date,
+  fixed_allowance: Int?,
+  has_questions: Bool,
+}
 
 export query overview(_: User, db: State, now: Now) -> Overview {
   year = db.year_at(now)
@@ -15,11 +22,18 @@ export query overview(_: User, db: State, now: Now) -> Overview {
     settings: db.settings,
     year: db.year_label(year),
     renews_on: club_year.renewal(year, db.settings.first_month),
+    fixed_allowance: db.allowances.get(year),
+    has_questions: db.questions.size() > 0,
   }
 }
 
 // allow(mass-assignment): a secretary may choose every one of the settings
 export mutation change_settings(_: Staff, edit db: State, change: Edit<Settings>) -> Settings {
-  db.settings = change.over(db.settings)
-  db.settings
+  wanted = change.over(db.settings)
+  if wanted.first_month != db.settings.first_month and db.questions.size() > 0 {
+    fail calls.invalid("The year's start can't move once a question has been posted.")
+  }
+
+  db.settings = wanted
+  wanted
 }

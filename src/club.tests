@@ -1,5 +1,6 @@
 import test_tabs { css }
 import server/scenarios
+import ./agenda { ask }
 import ./main { play }
 import ./people { as_secretary, joined }
 
@@ -27,5 +28,21 @@ test "a member can't change the settings" with scenarios, test_tabs {
     expect ann.open_tab("/settings").is_visible("Only a secretary can do that.")
     change = Edit.of(Settings {}, Settings { allowance: 20 })
     expect ann.send(Server.club.change_settings(change)) fails e and e.kind is :forbidden
+  })
+}
+
+test "a question fixes the year's start, and this year's supply" with scenarios, test_tabs {
+  play(() => {
+    secretary = as_secretary()
+    _ = ask(secretary, "Buy a boat?")
+    tab = secretary.open_tab("/settings")
+    expect tab.is_disabled("The club's year starts in")
+    moving = Edit.of(Settings {}, Settings { first_month: :march })
+    expect secretary.send(Server.club.change_settings(moving)) fails e
+      and e.message == "The year's start can't move once a question has been posted."
+
+    tab.type("Bonus votes for each member, each year", "8")
+    tab.click("Save settings")
+    expect tab.is_visible("The supply for 2027 is fixed at 5, so a change applies from next year.")
   })
 }

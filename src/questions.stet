@@ -1,13 +1,43 @@
 // The questions, as members read them.
+import time
 import server/backend { User }
 import ./access
-import ./state { State }
+import ./state { State, Wording }
 
-pub type Wording = state.Wording
+pub type Title = state.Title
+pub type Background = state.Background
 
-pub data OpenQuestion { key number: Int, wording: Wording }
+// What a secretary writes.
+pub data Proposal { title: Title, background: Background = "", vote_by: time.Date? = none }
 
-export query open(user: User, db: State) -> List<OpenQuestion> {
+pub fn Proposal.wording(self) -> Wording { Wording { title: @title, background: @background } }
+
+pub fn proposal_of(saved: state.Question) -> Proposal {
+  Proposal {
+    title: saved.wording.title,
+    background: saved.wording.background,
+    vote_by: saved.vote_by,
+  }
+}
+
+pub data Question { key number: Int, proposal: Proposal, year: Text, posted_at: Moment }
+
+// The ones that are due soonest come first, and those with no date come last.
+export query open(user: User, db: State) -> List<Question> {
   access.questions(db, user)
-    .map(((number, saved)) => OpenQuestion { number, wording: saved.wording })
+    .sorted_by(((_, saved)) => (saved.vote_by is none, saved.vote_by?.day_number() else 0))
+    .map(((number, saved)) => shown(db, number, saved))
+}
+
+export query one(user: User, db: State, number: Int) -> Question {
+  shown(db, number, access.question(db, user, number))
+}
+
+fn shown(db: State, number: Int, saved: state.Question) -> Question {
+  Question {
+    number,
+    proposal: proposal_of(saved),
+    year: db.year_label(saved.year),
+    posted_at: saved.posted_at,
+  }
 }

@@ -1,5 +1,7 @@
-// What the server saves, and the rules that it follows. Rows are held in memory, and each change is
-// synced to a log on disk before the reply is sent.
+// What the server saves. Rows are held in memory, and each change is synced to a log on disk before
+// the reply is sent.
+part rules
+
 import json { Json }
 import time
 import server/members
@@ -34,13 +36,18 @@ pub type Background = Text where it.char_count() <= 4_000, "Keep this to 4,000 c
 // What members are asked to say yes or no to.
 pub data Wording { title: Title, background: Background = "" }
 
-pub data Question { wording: Wording, posted_at: Moment }
+// `year` says whose bonus votes it takes. `vote_by` is only the day that the secretary plans to
+// close it.
+pub data Question { wording: Wording, year: Int, posted_at: Moment, vote_by: time.Date? = none }
 
 pub type State {
   pub settings: Settings = Settings {},
 
   // By member's id. Show these to others, and not email addresses.
   pub names: store.Table<Text, UserName> = store.Table(),
+
+  // By year. A year's first question copies this from the settings.
+  pub allowances: store.Table<Int, Allowance> = store.Table(),
 
   // By number, counting from 1 in the order that they were posted.
   pub questions: store.Table<Int, Question> = store.Table(),
@@ -63,35 +70,4 @@ pub const store_options: saved_state.Options = saved_state.Options {
     names: :confirmed_emails,
     top_role: Role.secretary.rank,  // so that a secretary who leaves can be removed by another
   },
-}
-
-pub State is saved_state.Stored {
-  keeps_members = true
-  keeps_jobs = true
-  staff_role = Role.secretary.rank  // The lowest rank for an export that takes `Staff`.
-
-  // This runs after every change, whichever mutation, job or sign-up made it. If a rule is broken,
-  // nothing is saved. To add a rule, copy one of these, and test it in state.tests.
-  fn rules(before: State, after: State, edit tx: saved_state.Tx) {
-    // A new table won't compile until it's listed here. Give it a rule, or write `name: _`.
-    State { settings, names, questions } = after
-
-    only_own_name = names.all_changes(before.names, (member_id, _, _) => member_id == tx.user_id)
-    tx.guard_rule(
-      "only a secretary can set someone else's name",
-      only_own_name or tx.role >= Role.secretary.rank,
-    )
-
-    kept_settings = tx.keeps_rule(
-      "only a secretary can change the settings",
-      settings == before.settings or tx.role >= Role.secretary.rank,
-    )
-    proved require kept_settings
-
-    only_secretary_asks =
-      questions.all_changes(before.questions, (_, _, _) => tx.role >= Role.secretary.rank)
-    kept_only_secretary_asks =
-      tx.keeps_rule("only a secretary can post or change a question", only_secretary_asks)
-    proved require kept_only_secretary_asks
-  }
 }

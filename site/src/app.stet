@@ -6,6 +6,8 @@ import ./layout { Layout }
 import ./account_screen
 import ./home_screen
 import ./people_screen
+import ./question_forms
+import ./question_screen
 import ./reset_screens
 import ./settings_screen
 import ./sign_in { Welcome }

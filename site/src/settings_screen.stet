@@ -34,16 +34,31 @@ view SettingsForm(overview: Overview) {
     <Field label="Club name" value={edit @draft.name} required/>
     <Field
       label="Bonus votes for each member, each year"
+      hint={allowance_hint(overview)}
       type="number"
       value={edit @draft.allowance}
       required
     />
-    <label>
-      "The club's year starts in"
-      <select value={edit @draft.first_month}>
-        for month in Month.all { <option value={month.name}>{month.label}</option> }
-      </select>
-    </label>
+    <div>
+      <label>
+        "The club's year starts in"
+        <select value={edit @draft.first_month} disabled={overview.has_questions}>
+          for month in Month.all { <option value={month.name}>{month.label}</option> }
+        </select>
+      </label>
+      <small class="hint">
+        "Supplies are renewed on the first of this month. The club's first question fixes it for good."
+      </small>
+    </div>
     <footer><button class="primary">"Save settings"</button></footer>
   </form>
+}
+
+fn allowance_hint(overview: Overview) -> Text {
+  match overview.fixed_allowance {
+    some(fixed) =>
+      "The supply for {overview.year} is fixed at {fixed}, so a change applies from next year."
+    none =>
+      "Keep it small, so that members have to choose. Try half as many as you expect questions."
+  }
 }

@@ -1,0 +1,64 @@
+// Where a secretary writes a question.
+import editing { Draft }
+import router
+import ../../src/agenda
+import ../../src/club
+import ../../src/questions { Proposal }
+import ./layout { Field, SecretaryOnly }
+
+view NewQuestionScreen() at "/new-question" in SecretaryOnly {
+  live overview = await Server.club.overview()
+  var draft = Draft<Proposal>.blank()
+
+  <title>"Post a question"</title>
+  <h1>"Post a question"</h1>
+  if @overview.fixed_allowance is none {
+    <p class="alert">
+      <span>
+        "This is the first question of {@overview.year}. Posting it fixes the year's dates, and its supply at {@overview.settings.allowance.with_noun("bonus vote", "bonus votes")} each. "
+        <a href="/settings">"Change the settings first"</a>
+      </span>
+    </p>
+  }
+  <form
+    class="card"
+    edits={edit @draft}
+    key="new"
+    on.submit={
+      number = await Server.agenda.post(form)
+      router.push("/questions/{number}")
+    }
+  >
+    <ProposalFields proposal={edit @draft}/>
+    <footer>
+      <button type="button" on.click={router.push("/")}>"Back"</button>
+      <button class="primary">"Post and open voting"</button>
+    </footer>
+  </form>
+}
+
+view ProposalFields(edit proposal: Draft<Proposal>) {
+  <Field
+    label="Question"
+    hint="Word it so that Yes makes the change. If it's a tie, the motion fails."
+    placeholder="Shall we…?"
+    value={edit @proposal.title}
+    required
+  />
+  <div>
+    <label>
+      "Background"
+      <textarea
+        rows="5"
+        placeholder="Optional: what it costs, and the case for and against"
+        value={edit @proposal.background}
+      ></textarea>
+    </label>
+  </div>
+  <Field
+    label="Vote by"
+    hint="Optional. This tells members when you plan to close it. Voting stays open until you do."
+    type="date"
+    value={edit @proposal.vote_by}
+  />
+}

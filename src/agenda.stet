@@ -1,0 +1,30 @@
+// What a secretary does with questions.
+import calls
+import time { Date }
+import server/backend { Staff, Tx }
+import ./questions { Proposal }
+import ./state { Question, State }
+
+// Returns the new question's number.
+export mutation post(_: Staff, edit db: State, edit tx: Tx, proposal: Proposal) -> Int {
+  check_not_past(proposal.vote_by, tx.now)
+  year = db.year_at(tx.now)
+  if not db.allowances.has(year) { db.allowances.insert(year, db.settings.allowance) }
+
+  number = db.questions.size() + 1
+  db.questions.insert(number, Question {
+    wording: proposal.wording(),
+    year,
+    posted_at: tx.now,
+    vote_by: proposal.vote_by,
+  })
+
+  number
+}
+
+// The server doesn't know the club's time zone, so a day has passed only once it has everywhere.
+fn check_not_past(vote_by: Date?, now: Moment) {
+  if vote_by is some(day) and day < time.date(now - 12h) {
+    fail calls.invalid("That day has already passed.", field: "vote_by")
+  }
+}

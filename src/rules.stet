@@ -1,0 +1,53 @@
+// The rules that every change has to follow, whichever mutation or job made it. A change that broke
+// one would save nothing, and `stet prove` shows that none does. rules.tests breaks each on
+// purpose.
+part of state
+
+pub State is saved_state.Stored {
+  keeps_members = true
+  keeps_jobs = true
+  staff_role = Role.secretary.rank  // The lowest rank for an export that takes `Staff`.
+
+  fn rules(before: State, after: State, edit tx: saved_state.Tx) {
+    // A new table won't compile until it's listed here.
+    State { settings, names, allowances, questions } = after
+    is_secretary = tx.role >= Role.secretary.rank
+
+    only_own_name = names.all_changes(before.names, (member_id, _, _) => member_id == tx.user_id)
+    tx.guard_rule("only a secretary can set someone else's name", only_own_name or is_secretary)
+
+    leaves_club_alone = settings == before.settings
+      and allowances.all_changes(before.allowances, (_, _, _) => false)
+      and questions.all_changes(before.questions, (_, _, _) => false)
+    kept_office = tx.keeps_rule(
+      "only a secretary can change the settings or a question",
+      is_secretary or leaves_club_alone,
+    )
+    proved require kept_office
+
+    kept_years = tx.keeps_rule(
+      "a year and its supply are fixed by its first question",
+      years_stay(before, after),
+    )
+    proved require kept_years
+
+    in_own_year = questions.all_changes(before.questions, (_, old_question, new_question) => {
+      new_question is some(question)
+        and question.year == (old_question?.year else after.year_at(tx.now))
+    })
+
+    kept_own_year = tx.keeps_rule("a question stays in the year that it was posted in", in_own_year)
+    proved require kept_own_year
+  }
+}
+
+// Moving the year's start could begin a new year early, and so refill everyone's supply.
+fn years_stay(before: State, after: State) -> Bool {
+  after.allowances.all_old_rows(before.allowances, _ => false)
+    and after.questions.all_new_values(
+      before.questions,
+      question => question.year,
+      year => after.allowances.has(year),
+    )
+    and (before.questions.size() == 0 or after.settings.first_month == before.settings.first_month)
+}

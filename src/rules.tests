@@ -1,0 +1,55 @@
+// These tests break each rule on purpose. The mutations never do, so nothing else would notice if a
+// rule were weakened or removed.
+
+// It's 1970, the supply is three, and questions 1 and 2 are open.
+fn sample_club() -> State {
+  var club = State {}
+  club.allowances.insert(1970, 3)
+  for number in 1..=2 { club.questions.insert(number, asked_in(1970)) }
+  club
+}
+
+fn asked_in(year: Int) -> Question {
+  Question { wording: Wording { title: "Buy a boat?" }, year, posted_at: Moment.epoch() }
+}
+
+// Returns the name of the first rule that the edit breaks, or "". The secretary is "sec".
+fn broken_by(user_id: Str, make_edit: fn(edit State)) -> Text {
+  before = sample_club()
+  role = if user_id == "sec" { Role.secretary } else { Role.member }
+  var after = copy before, tx = saved_state.fake_tx(user_id, Moment.epoch(), role.rank)
+  make_edit(edit after)
+  saved_state.run_rules(before, after, edit tx)
+  if tx.broken_rule is some(rule) { "{rule}" } else { "" }
+}
+
+test "only a secretary can set someone else's name" {
+  expect broken_by(each("ann", "sec"), club => club.names.put("ann", "Ann")) == ""
+  expect broken_by("bo", club => club.names.put("ann", "Ann")).contains("someone else's name")
+}
+
+test "only a secretary can change the settings or a question" {
+  rule = "only a secretary can change the settings or a question"
+  expect broken_by("sec", club => club.questions.put(9, asked_in(1970))) == ""
+  expect broken_by("ann", club => club.questions.put(9, asked_in(1970))) == rule
+  expect broken_by("sec", club => { club.settings.allowance = 9 }) == ""
+  expect broken_by("ann", club => { club.settings.allowance = 9 }) == rule
+  expect broken_by("ann", club => club.allowances.put(1971, 9)) == rule
+}
+
+test "a year and its supply are fixed by its first question" {
+  rule = "a year and its supply are fixed by its first question"
+  expect broken_by("sec", club => club.allowances.put(1970, 4)) == rule
+  expect broken_by("sec", club => club.allowances.remove(1970)) == rule
+  expect broken_by("sec", club => { club.settings.first_month = :may }) == rule
+  expect broken_by("sec", club => club.questions.put(9, asked_in(1971))) == rule
+}
+
+test "a question stays in the year that it was posted in" {
+  rule = "a question stays in the year that it was posted in"
+  expect broken_by("sec", club => club.questions.remove(2)) == rule
+  expect rule == broken_by("sec", club => {
+    club.allowances.put(1971, 3)
+    club.questions.put(each(2, 9), asked_in(1971))
+  })
+}
