@@ -2,11 +2,35 @@
 // user themselves.
 import calls
 import server/backend { User }
+import server/private_rows { Private }
 import ./state { Question, State }
+import ./votes { Vote }
 
 // Every member may read every question. They come with their numbers, oldest first.
 pub fn questions(db: State, _member: User) -> List<(Int, Question)> { db.questions.all().to_list() }
 
 pub fn question(db: State, _member: User, number: Int) -> Question {
   db.questions.get(number) else fail calls.not_found("There's no question with that number.")
+}
+
+// Every member may know how many have voted, but not who.
+pub fn ballot_count(db: State, _member: User, number: Int) -> Int { db.ballots.count_under(number) }
+
+pub fn own_vote(db: State, user: User, number: Int) -> Vote? {
+  sealed = try db.ballots.get((number, user.id))
+  own(user, sealed)?.vote
+}
+
+pub fn own_committed(db: State, user: User, year: Int) -> Size {
+  sealed = db.committed.get((user.id, year)) else return 0
+  own(user, sealed) else panic("a total is filed under its owner")
+}
+
+// Returns none if the row is someone else's, even to a secretary.
+pub fn own<T>(user: User, sealed: Private<T>) -> read T? {
+  from sealed
+
+  claim if result is not none { sealed.owner == user.id }
+
+  sealed.read(private_rows.read_as(user.id))
 }

@@ -1,6 +1,8 @@
 import server/access_test { Customer }
 import server/scenarios { anonymous }
 import server/two_worlds
+import ./agenda { ask }
+import ./ballots { paper, vote }
 import ./main { play }
 import ./people { as_secretary, id_of, joined }
 
@@ -34,13 +36,19 @@ test "only a secretary can tell what a member's email address is" with scenarios
 fn set_up_members(name: Str) -> Customer {
   (member, signed_out, secretary) = (joined(name), joined("old-{name}"), as_secretary())
   expect signed_out.post("/_calls/sign_out", "").status() == 204
+  number = ask(secretary, "Buy a boat?")
+  vote(member, number, :no)
+  member.send(Server.ballots.withdraw(paper(member, number)))
+  vote(member, number, :yes, bonus: 2)
   leaver = joined("left-{name}")
   removal = Server.people.set_disabled(id_of(secretary, "left-{name}"), true)
   Customer {
     people: [member],
     staff: [copy secretary],
     staff_only: ["/_calls/people/*", "/_calls/agenda/*", "/_calls/club/change_settings"],
-    refused: [(signed_out, "/_calls/account/me /_calls/questions/*")],
+    refused: [
+      (signed_out, "/_calls/account/me /_calls/ballots/* /_calls/club/* /_calls/questions/*"),
+    ],
     leavers: [(leaver, secretary.new_call(removal))],
   }
 }

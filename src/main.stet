@@ -10,10 +10,22 @@ import server/compression
 import server/config
 import server/earlier_pages
 import server/http
+import server/private_rows
 import server/saved_state
+import ./access
 import ./people
 import ./routes
 import ./state { database }
+
+// These are the only ways to look inside a ballot or a supply. The first gives a member their own,
+// and the others keep the books and return nothing.
+claim never uses private_rows.read_as except [
+  access.own,
+  state.State.cast,
+  state.State.withdraw,
+  state.State.rules,
+  state.State.invariants,
+]
 
 fn main() {
   system.private_file_modes()  // so that this machine's other users can't read what it saves

@@ -3,6 +3,7 @@ import time
 import server/backend { User }
 import ./access
 import ./state { State, Wording }
+import ./votes { Vote }
 
 pub type Title = state.Title
 pub type Background = state.Background
@@ -20,24 +21,33 @@ pub fn proposal_of(saved: state.Question) -> Proposal {
   }
 }
 
-pub data Question { key number: Int, proposal: Proposal, year: Text, posted_at: Moment }
+pub data Question {
+  key number: Int,
+  proposal: Proposal,
+  year: Text,
+  posted_at: Moment,
+  ballot_count: Int,
+  my_vote: Vote?,
+}
 
 // The ones that are due soonest come first, and those with no date come last.
 export query open(user: User, db: State) -> List<Question> {
   access.questions(db, user)
     .sorted_by(((_, saved)) => (saved.vote_by is none, saved.vote_by?.day_number() else 0))
-    .map(((number, saved)) => shown(db, number, saved))
+    .map(((number, saved)) => shown(db, user, number, saved))
 }
 
 export query one(user: User, db: State, number: Int) -> Question {
-  shown(db, number, access.question(db, user, number))
+  shown(db, user, number, access.question(db, user, number))
 }
 
-fn shown(db: State, number: Int, saved: state.Question) -> Question {
+fn shown(db: State, user: User, number: Int, saved: state.Question) -> Question {
   Question {
     number,
     proposal: proposal_of(saved),
     year: db.year_label(saved.year),
     posted_at: saved.posted_at,
+    ballot_count: access.ballot_count(db, user, number),
+    my_vote: access.own_vote(db, user, number),
   }
 }

@@ -4,6 +4,7 @@ import server/http
 import ./account
 import ./account_mail
 import ./agenda
+import ./ballots
 import ./club
 import ./people
 import ./questions
@@ -21,6 +22,7 @@ pub fn config() -> http.Config {
 pub fn add(edit router: backend.Router) {
   account.add_routes(edit router)
   agenda.add_routes(edit router)
+  ballots.add_routes(edit router)
   club.add_routes(edit router)
   people.add_routes(edit router)
   questions.add_routes(edit router)

@@ -10,7 +10,7 @@ pub State is saved_state.Stored {
 
   fn rules(before: State, after: State, edit tx: saved_state.Tx) {
     // A new table won't compile until it's listed here.
-    State { settings, names, allowances, questions } = after
+    State { settings, names, allowances, questions, ballots, committed: _ } = after
     is_secretary = tx.role >= Role.secretary.rank
 
     only_own_name = names.all_changes(before.names, (member_id, _, _) => member_id == tx.user_id)
@@ -38,6 +38,42 @@ pub State is saved_state.Stored {
 
     kept_own_year = tx.keeps_rule("a question stays in the year that it was posted in", in_own_year)
     proved require kept_own_year
+
+    only_own_ballots = ballots.all_changes(before.ballots, ((number, member_id), _, new_ballot) => {
+      member_id == tx.user_id
+        and questions.get(number) is some(question)
+        and is_filed_rightly(new_ballot, member_id, question)
+    })
+
+    kept_own_ballots =
+      tx.keeps_rule("only I can cast, change or withdraw my ballot", only_own_ballots)
+    proved require kept_own_ballots
+  }
+
+  // A release also tests these on the rows that it starts with. The limit on a member's bonus votes
+  // takes two rules: the first keeps their total right, and the second limits it.
+  fn invariants(before: State, after: State, edit checks: saved_state.Checks) {
+    State { allowances, ballots, committed, .. } = after
+    adds_up = ballots.totals_match(
+      before.ballots,
+      key: ballot => (ballot.owner, unsealed(ballot).year),
+      amount: ballot => unsealed(ballot).vote.bonus,
+      totals: committed,
+      totals_before: before.committed,
+      total: total => unsealed(total),
+    )
+    kept_adding_up =
+      checks.keeps_rule("what I've committed is the sum of my ballots' bonuses", adds_up)
+    proved require kept_adding_up
+
+    // A year's supply never changes, so only a total that goes up can pass it.
+    within_supply = committed.all_changes(before.committed, ((member_id, year), _, _) => {
+      total = after.committed_by(member_id, year)
+      total <= before.committed_by(member_id, year) or total <= (allowances.get(year) else 0)
+    })
+
+    kept_supply = checks.keeps_rule("nobody commits more bonus votes than they have", within_supply)
+    proved require kept_supply
   }
 }
 
@@ -50,4 +86,10 @@ fn years_stay(before: State, after: State) -> Bool {
       year => after.allowances.has(year),
     )
     and (before.questions.size() == 0 or after.settings.first_month == before.settings.first_month)
+}
+
+// A ballot is paid for by the member that it's filed under, out of its question's year.
+fn is_filed_rightly(ballot: Private<Ballot>?, member_id: Str, question: Question) -> Bool {
+  sealed = ballot else return true
+  sealed.owner == member_id and unsealed(sealed).year == question.year
 }

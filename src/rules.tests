@@ -1,12 +1,26 @@
 // These tests break each rule on purpose. The mutations never do, so nothing else would notice if a
 // rule were weakened or removed.
 
-// It's 1970, the supply is three, and questions 1 and 2 are open.
+// It's 1970, the supply is three, and questions 1 and 2 are open. Ann has put two bonus votes
+// on the first.
 fn sample_club() -> State {
   var club = State {}
   club.allowances.insert(1970, 3)
   for number in 1..=2 { club.questions.insert(number, asked_in(1970)) }
+  force_ballot(edit club, 1, "ann", 2)
   club
+}
+
+// Records a Yes and pays for it, without any of the checks in `cast`.
+fn force_ballot(edit club: State, number: Int, member_id: Str, bonus: votes.Bonus) {
+  club.take_out((number, member_id))
+  club.ballots.put((number, member_id), Private(member_id, yes_in(1970, bonus)))
+  total = club.committed_by(member_id, 1970) + bonus
+  club.committed.put((member_id, 1970), Private<Size>(member_id, total))
+}
+
+fn yes_in(year: Int, bonus: votes.Bonus) -> Ballot {
+  Ballot { year, vote: Vote { side: :yes, bonus } }
 }
 
 fn asked_in(year: Int) -> Question {
@@ -52,4 +66,29 @@ test "a question stays in the year that it was posted in" {
     club.allowances.put(1971, 3)
     club.questions.put(each(2, 9), asked_in(1971))
   })
+}
+
+test "only I can cast, change or withdraw my ballot" {
+  rule = "only I can cast, change or withdraw my ballot"
+  other = each("bo", "sec")
+  expect broken_by("ann", club => force_ballot(edit club, each(1, 2), "ann", 1)) == ""
+  expect broken_by(other, club => force_ballot(edit club, each(1, 2), "ann", 1)) == rule
+  expect broken_by(other, club => club.take_out((1, "ann"))) == rule
+  expect broken_by("bo", club => force_ballot(edit club, 9, "bo", 0)) == rule
+  expect broken_by("bo", club => club.ballots.put((1, "bo"), Private("ann", yes_in(1970, 0))))
+    == rule
+  expect broken_by("bo", club => club.ballots.put((1, "bo"), Private("bo", yes_in(1971, 0))))
+    == rule
+}
+
+test "what I've committed is the sum of my ballots' bonuses" {
+  rule = "what I've committed is the sum of my ballots' bonuses"
+  expect broken_by("ann", club => club.committed.remove(("ann", 1970))) == rule
+  expect broken_by("ann", club => club.ballots.remove((1, "ann"))) == rule
+}
+
+test "nobody commits more bonus votes than they have" {
+  rule = "nobody commits more bonus votes than they have"
+  expect broken_by("ann", club => force_ballot(edit club, 1, "ann", 4)) == rule
+  expect broken_by("ann", club => force_ballot(edit club, 2, "ann", 2)) == rule
 }

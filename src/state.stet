@@ -1,14 +1,17 @@
 // What the server saves. Rows are held in memory, and each change is synced to a log on disk before
 // the reply is sent.
-part rules
+part ballot_box, rules
 
+import calls
 import json { Json }
 import time
 import server/members
+import server/private_rows { Private }
 import server/saved_state
 import server/store
 import ./club_year { Month }
 import ./roles { Role }
+import ./votes { Vote }
 
 // A form shows the message that follows each `where`.
 pub type UserName = Text
@@ -40,6 +43,9 @@ pub data Wording { title: Title, background: Background = "" }
 // close it.
 pub data Question { wording: Wording, year: Int, posted_at: Moment, vote_by: time.Date? = none }
 
+// `year` is its question's.
+pub data Ballot { year: Int, vote: Vote }
+
 pub type State {
   pub settings: Settings = Settings {},
 
@@ -51,6 +57,12 @@ pub type State {
 
   // By number, counting from 1 in the order that they were posted.
   pub questions: store.Table<Int, Question> = store.Table(),
+
+  // By question and member, so nobody has two on one question.
+  pub readonly ballots: store.Table<(Int, Text), Private<Ballot>> = store.Table(),
+
+  // How many bonus votes are on a member's ballots, open or counted, by member and year.
+  pub readonly committed: store.Table<(Text, Int), Private<Size>> = store.Table(),
 }
 
 pub State is store.Tables

@@ -1,0 +1,49 @@
+// The only code that edits ballots, and the totals of what each member has committed. It looks
+// inside them to do that, and returns nothing of what it sees.
+part of state
+
+fn unsealed<T>(sealed: Private<T>) -> read T {
+  from sealed
+
+  sealed.read(private_rows.read_as(sealed.owner)) else panic("a row's owner can read it")
+}
+
+fn State.committed_by(self, member_id: Str, year: Int) -> Size {
+  if @committed.get((member_id, year)) is some(total) { unsealed(total) } else { 0 }
+}
+
+// Puts in a member's ballot, in place of any that they had on this question.
+pub fn State.cast(edit self, number: Int, member_id: Str, vote: Vote) {
+  year = @open_question(number).year
+
+  // A refusal below undoes this too, so the earlier ballot then stands.
+  @take_out((number, member_id))
+  committed = @committed_by(member_id, year)
+  available = (@allowances.get(year) else panic("a question fixes its year's supply")) - committed
+  if vote.bonus > available {
+    fail calls.invalid(
+      "You have only {available.with_noun("bonus vote", "bonus votes")} for this question. The rest are spent, or on other open questions."
+    )
+  }
+
+  @ballots.insert((number, member_id), Private(member_id, Ballot { year, vote }))
+  @committed.put((member_id, year), Private<Size>(member_id, committed + vote.bonus))
+}
+
+pub fn State.withdraw(edit self, number: Int, member_id: Str) {
+  _ = @open_question(number)
+  @take_out((number, member_id))
+}
+
+// Removes a ballot, if there is one, and returns its bonus votes to their owner.
+fn State.take_out(edit self, key: (Int, Text)) {
+  sealed = @ballots.get(key) else return
+  Ballot { year, vote } = unsealed(sealed)
+  remaining = @committed_by(sealed.owner, year) - vote.bonus
+  @committed.put((sealed.owner, year), Private<Size>(sealed.owner, remaining))
+  @ballots.remove(key)
+}
+
+pub fn State.open_question(self, number: Int) -> Question {
+  @questions.get(number) else fail calls.not_found("There's no question with that number.")
+}

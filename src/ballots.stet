@@ -1,0 +1,52 @@
+// A member's own ballots, and their own supply of bonus votes.
+import calls { Seen }
+import server/backend { Now, Tx, User }
+import ./access
+import ./state { State }
+import ./votes { Vote }
+
+// One member's bonus votes for one year.
+pub data Supply { year: Text, allowance: Int, left: Int }
+
+export query supply(user: User, db: State, now: Now) -> Supply {
+  supply_in(db, user, db.year_at(now))
+}
+
+// The supply that a question draws on, which is that of the year that it was posted in.
+export query supply_for(user: User, db: State, number: Int) -> Supply {
+  supply_in(db, user, access.question(db, user, number).year)
+}
+
+fn supply_in(db: State, user: User, year: Int) -> Supply {
+  allowance = db.allowances.get(year) else db.settings.allowance
+  Supply {
+    year: db.year_label(year),
+    allowance,
+    left: allowance - access.own_committed(db, user, year),
+  }
+}
+
+// What a member had in front of them as they voted. If the wording has been edited since, or
+// they've voted on another device, they're asked to look again.
+pub data Paper { number: Int, title: Text, background: Text, earlier_vote: Vote? }
+
+// allow(mass-assignment): a member chooses all of their vote
+export mutation cast(user: User, edit db: State, edit tx: Tx, seen: Seen<Paper>, vote: Vote) {
+  check_paper(db, user, seen)
+  db.cast(seen.value.number, tx.user_id, vote)
+}
+
+// allow(mass-assignment): the vote that they saw is only compared
+export mutation withdraw(user: User, edit db: State, edit tx: Tx, seen: Seen<Paper>) {
+  check_paper(db, user, seen)
+  db.withdraw(seen.value.number, tx.user_id)
+}
+
+fn check_paper(db: State, user: User, seen: Seen<Paper>) {
+  number = seen.value.number
+  state.Wording { title, background } = db.open_question(number).wording
+  seen.check_unchanged(
+    Paper { number, title, background, earlier_vote: access.own_vote(db, user, number) },
+    message: "The question or your ballot has changed since you saw it. Look again, and then choose.",
+  )
+}
