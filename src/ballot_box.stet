@@ -3,9 +3,7 @@
 part of state
 
 fn unsealed<T>(sealed: Private<T>) -> read T {
-  from sealed
-
-  sealed.read(private_rows.read_as(sealed.owner)) else panic("a row's owner can read it")
+  sealed.read(read_as(sealed.owner)) else panic("a row's owner can read it")
 }
 
 fn State.committed_by(self, member_id: Str, year: Int) -> Size {

@@ -54,13 +54,15 @@ pub State is saved_state.Stored {
   // takes two rules: the first keeps their total right, and the second limits it.
   fn invariants(before: State, after: State, edit checks: saved_state.Checks) {
     State { allowances, ballots, committed, .. } = after
+
+    // An owner's read never gives none. The proof can't follow `unsealed` in these closures.
     adds_up = ballots.totals_match(
       before.ballots,
-      key: ballot => (ballot.owner, unsealed(ballot).year),
-      amount: ballot => unsealed(ballot).vote.bonus,
+      key: ballot => (ballot.owner, ballot.read(read_as(ballot.owner))?.year else 0),
+      amount: ballot => ballot.read(read_as(ballot.owner))?.vote.bonus else 0,
       totals: committed,
       totals_before: before.committed,
-      total: total => unsealed(total),
+      total: total => total.read(read_as(total.owner)) else 0,
     )
     kept_adding_up =
       checks.keeps_rule("what I've committed is the sum of my ballots' bonuses", adds_up)

@@ -6,7 +6,7 @@ import calls
 import json { Json }
 import time
 import server/members
-import server/private_rows { Private }
+import server/private_rows { Private, read_as }
 import server/saved_state
 import server/store
 import ./club_year { Month }
