@@ -1,5 +1,5 @@
 // What a secretary does with questions.
-import calls
+import calls { Seen }
 import time { Date }
 import server/backend { Staff, Tx }
 import ./questions { Proposal }
@@ -27,4 +27,21 @@ fn check_not_past(vote_by: Date?, now: Moment) {
   if vote_by is some(day) and day < time.date(now - 12h) {
     fail calls.invalid("That day has already passed.", field: "vote_by")
   }
+}
+
+// What a secretary knew of a question when they chose to end it.
+pub data Standing { number: Int, title: Text, ballot_count: Int }
+
+export mutation close(_: Staff, edit db: State, edit tx: Tx, seen: Seen<Standing>) {
+  check_standing(db, seen)
+  db.close(seen.value.number, tx.now)
+}
+
+fn check_standing(db: State, seen: Seen<Standing>) {
+  number = seen.value.number
+  title = db.open_question(number).wording.title
+  seen.check_unchanged(
+    Standing { number, title, ballot_count: db.ballots.count_under(number) },
+    message: "The question or its number of ballots has just changed. Look again, and then choose.",
+  )
 }

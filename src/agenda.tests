@@ -1,11 +1,23 @@
+import tasks
 import test_tabs { css }
 import server/scenarios { TestClient, wait }
+import ./ballots { casting, left, paper, vote }
 import ./main { play }
 import ./people { as_secretary, joined }
+import ./votes { Support, Tally }
 
 // Posts a question, and returns its number.
 pub fn ask(secretary: TestClient, title: questions.Title, vote_by: Str = "") -> Int {
   secretary.send(Server.agenda.post(Proposal { title, vote_by: Date.parse(vote_by) }))
+}
+
+pub fn standing(viewer: TestClient, number: Int) -> Seen<Standing> {
+  question = viewer.send(Server.questions.one(number))
+  Seen.of(Standing { number, title: question.proposal.title, ballot_count: question.ballot_count })
+}
+
+pub fn close_now(secretary: TestClient, number: Int) {
+  secretary.send(Server.agenda.close(standing(secretary, number)))
 }
 
 test "the secretary posts a question, after correcting a blank title and a past date"
@@ -42,10 +54,54 @@ test "a question is posted once, whatever the network does" with scenarios, test
   })
 }
 
-test "a member can't post a question" with scenarios, test_tabs {
+test "a member can't post or end a question" with scenarios, test_tabs {
   play(() => {
     ann = joined("ann")
     expect not ann.open_tab("/").is_visible("Post a question")
     expect ask(ann, "Free beer?") fails e and e.kind is :forbidden
+    boat = ask(as_secretary(), "Buy a boat?")
+    expect close_now(ann, boat) fails e and e.kind is :forbidden
+  })
+}
+
+test "closing counts that question's ballots, spends their bonuses, and is final" with scenarios {
+  play(() => {
+    (secretary, ann, bo) = (as_secretary(), joined("ann"), joined("bo"))
+    (boat, dues) = (ask(secretary, "Buy a boat?"), ask(secretary, "Raise dues?"))
+    vote(ann, boat, :yes, bonus: 3)
+    vote(bo, boat, :no, bonus: 1)
+    vote(secretary, boat, :no)
+    vote(bo, dues, :no, bonus: 2)
+    close_now(secretary, boat)
+
+    for late in [casting(bo, boat, :no, 3), Server.ballots.withdraw(paper(bo, boat))] {
+      expect bo.send(late) fails e and e.message.contains("has been closed and counted")
+    }
+
+    expect close_now(secretary, boat) fails e and e.message.contains("has been closed and counted")
+    expect bo.send(Server.questions.one(boat)).status is :closed(decision)
+      and decision.tally
+        == Tally { yes: Support { ballots: 1, bonus: 3 }, no: Support { ballots: 2, bonus: 1 } }
+    expect left(ann) == 2 and left(bo) == 2
+  })
+}
+
+test "a ballot that races with the close is counted, or else costs nothing" with scenarios {
+  play(() => {
+    simulate(only: [], () => {
+      (secretary, ann) = (as_secretary(), joined("ann"))
+      boat = ask(secretary, "Buy a boat?")
+      racing = [
+        ann.new_call(casting(ann, boat, :yes, 2)),
+        secretary.new_call(Server.agenda.close(standing(ann, boat))),
+      ]
+      worked = tasks.map_index(2, i => racing[i].send().status() == 200)
+      expect worked[0] != worked[1]
+
+      if worked[0] { close_now(secretary, boat) }
+      expect ann.send(Server.questions.one(boat)).status is :closed(decision)
+        and decision.has_passed == worked[0]
+      expect left(ann) == if worked[0] { 3 } else { 5 }
+    })
   })
 }

@@ -33,6 +33,21 @@ pub fn State.withdraw(edit self, number: Int, member_id: Str) {
   @take_out((number, member_id))
 }
 
+pub fn State.close(edit self, number: Int, now: Moment) {
+  question = @open_question(number)
+  @questions.put(number, Question {
+    ..question,
+    status: :closed(now, count_ballots(@ballots, number)),
+  })
+}
+
+// This walks every ballot, since a proof only knows the order of a whole table. That is quick at a
+// club's size, and is only done when a question closes.
+fn count_ballots(ballots: store.Table<(Int, Text), Private<Ballot>>, number: Int) -> Tally {
+  on_question = ballots.all().to_list().filter(((key, _)) => key.0 == number)
+  votes.count(on_question.map(((_, sealed)) => unsealed(sealed).vote))
+}
+
 // Removes a ballot, if there is one, and returns its bonus votes to their owner.
 fn State.take_out(edit self, key: (Int, Text)) {
   sealed = @ballots.get(key) else return
@@ -43,5 +58,11 @@ fn State.take_out(edit self, key: (Int, Text)) {
 }
 
 pub fn State.open_question(self, number: Int) -> Question {
-  @questions.get(number) else fail calls.not_found("There's no question with that number.")
+  question =
+    @questions.get(number) else fail calls.not_found("There's no question with that number.")
+  match question.status {
+    :open => question
+    :closed(_, _) =>
+      fail calls.invalid("It's too late for that. This question has been closed and counted.")
+  }
 }

@@ -23,6 +23,7 @@ claim never uses private_rows.read_as except [
   access.own,
   state.State.cast,
   state.State.withdraw,
+  state.State.close,
   state.State.rules,
   state.State.invariants,
 ]

@@ -3,7 +3,7 @@ import time
 import server/backend { User }
 import ./access
 import ./state { State, Wording }
-import ./votes { Vote }
+import ./votes { Tally, Vote }
 
 pub type Title = state.Title
 pub type Background = state.Background
@@ -21,11 +21,17 @@ pub fn proposal_of(saved: state.Question) -> Proposal {
   }
 }
 
+// `is_turned_around` says that it would have gone the other way without bonus votes.
+pub data Decision { closed_at: Moment, tally: Tally, has_passed: Bool, is_turned_around: Bool }
+
+pub type Status = open | closed(Decision)
+
 pub data Question {
   key number: Int,
   proposal: Proposal,
   year: Text,
   posted_at: Moment,
+  status: Status,
   ballot_count: Int,
   my_vote: Vote?,
 }
@@ -33,6 +39,7 @@ pub data Question {
 // The ones that are due soonest come first, and those with no date come last.
 export query open(user: User, db: State) -> List<Question> {
   access.questions(db, user)
+    .filter(((_, saved)) => saved.status is :open)
     .sorted_by(((_, saved)) => (saved.vote_by is none, saved.vote_by?.day_number() else 0))
     .map(((number, saved)) => shown(db, user, number, saved))
 }
@@ -47,7 +54,20 @@ fn shown(db: State, user: User, number: Int, saved: state.Question) -> Question 
     proposal: proposal_of(saved),
     year: db.year_label(saved.year),
     posted_at: saved.posted_at,
+    status: shown_status(saved.status),
     ballot_count: access.ballot_count(db, user, number),
     my_vote: access.own_vote(db, user, number),
+  }
+}
+
+fn shown_status(saved: state.Status) -> Status {
+  match saved {
+    :open => :open
+    :closed(closed_at, tally) => :closed(Decision {
+      closed_at,
+      tally,
+      has_passed: tally.passes(),
+      is_turned_around: tally.is_turned_around(),
+    })
   }
 }

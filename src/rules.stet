@@ -39,14 +39,25 @@ pub State is saved_state.Stored {
     kept_own_year = tx.keeps_rule("a question stays in the year that it was posted in", in_own_year)
     proved require kept_own_year
 
+    is_final = questions.all_old_rows(before.questions, question => question.status is :open)
+    kept_final = tx.keeps_rule("a question that's over never changes again", is_final)
+    proved require kept_final
+
+    kept_count =
+      tx.keeps_rule("a result is the sum of its ballots", results_are_true(before, after))
+    proved require kept_count
+
     only_own_ballots = ballots.all_changes(before.ballots, ((number, member_id), _, new_ballot) => {
       member_id == tx.user_id
         and questions.get(number) is some(question)
+        and question.status is :open
         and is_filed_rightly(new_ballot, member_id, question)
     })
 
-    kept_own_ballots =
-      tx.keeps_rule("only I can cast, change or withdraw my ballot", only_own_ballots)
+    kept_own_ballots = tx.keeps_rule(
+      "only I can cast, change or withdraw my ballot, and only on an open question",
+      only_own_ballots,
+    )
     proved require kept_own_ballots
   }
 
@@ -94,4 +105,11 @@ fn years_stay(before: State, after: State) -> Bool {
 fn is_filed_rightly(ballot: Private<Ballot>?, member_id: Str, question: Question) -> Bool {
   sealed = ballot else return true
   sealed.owner == member_id and unsealed(sealed).year == question.year
+}
+
+fn results_are_true(before: State, after: State) -> Bool {
+  after.questions.all_changes(before.questions, (number, _, question) => match question?.status {
+    some(:closed(_, tally)) => tally == count_ballots(after.ballots, number)
+    else => true
+  })
 }

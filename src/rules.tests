@@ -1,12 +1,13 @@
 // These tests break each rule on purpose. The mutations never do, so nothing else would notice if a
 // rule were weakened or removed.
 
-// It's 1970, the supply is three, and questions 1 and 2 are open. Ann has put two bonus votes
-// on the first.
+// It's 1970, and the supply is three. Questions 1 and 2 are open, and 3 is closed. Ann has put two
+// bonus votes on the first.
 fn sample_club() -> State {
   var club = State {}
   club.allowances.insert(1970, 3)
-  for number in 1..=2 { club.questions.insert(number, asked_in(1970)) }
+  for number in 1..=3 { club.questions.insert(number, asked_in(1970)) }
+  club.close(3, Moment.epoch())
   force_ballot(edit club, 1, "ann", 2)
   club
 }
@@ -68,13 +69,13 @@ test "a question stays in the year that it was posted in" {
   })
 }
 
-test "only I can cast, change or withdraw my ballot" {
-  rule = "only I can cast, change or withdraw my ballot"
+test "only I can cast, change or withdraw my ballot, and only on an open question" {
+  rule = "only I can cast, change or withdraw my ballot, and only on an open question"
   other = each("bo", "sec")
   expect broken_by("ann", club => force_ballot(edit club, each(1, 2), "ann", 1)) == ""
   expect broken_by(other, club => force_ballot(edit club, each(1, 2), "ann", 1)) == rule
   expect broken_by(other, club => club.take_out((1, "ann"))) == rule
-  expect broken_by("bo", club => force_ballot(edit club, 9, "bo", 0)) == rule
+  expect broken_by("bo", club => force_ballot(edit club, each(3, 9), "bo", 0)) == rule
   expect broken_by("bo", club => club.ballots.put((1, "bo"), Private("ann", yes_in(1970, 0))))
     == rule
   expect broken_by("bo", club => club.ballots.put((1, "bo"), Private("bo", yes_in(1971, 0))))
@@ -91,4 +92,16 @@ test "nobody commits more bonus votes than they have" {
   rule = "nobody commits more bonus votes than they have"
   expect broken_by("ann", club => force_ballot(edit club, 1, "ann", 4)) == rule
   expect broken_by("ann", club => force_ballot(edit club, 2, "ann", 2)) == rule
+}
+
+test "a question that's over never changes again" {
+  rule = "a question that's over never changes again"
+  expect broken_by("sec", club => club.questions.put(3, asked_in(1970))) == rule
+}
+
+test "a result is the sum of its ballots" {
+  expect broken_by("sec", club => club.close(1, Moment.epoch())) == ""
+  without_ann = Question { ..asked_in(1970), status: :closed(Moment.epoch(), votes.count([])) }
+  expect broken_by("sec", club => club.questions.put(1, without_ann))
+    == "a result is the sum of its ballots"
 }

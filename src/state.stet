@@ -11,7 +11,7 @@ import server/saved_state
 import server/store
 import ./club_year { Month }
 import ./roles { Role }
-import ./votes { Vote }
+import ./votes { Tally, Vote }
 
 // A form shows the message that follows each `where`.
 pub type UserName = Text
@@ -39,9 +39,17 @@ pub type Background = Text where it.char_count() <= 4_000, "Keep this to 4,000 c
 // What members are asked to say yes or no to.
 pub data Wording { title: Title, background: Background = "" }
 
+pub type Status = open | closed(at: Moment, tally: Tally)
+
 // `year` says whose bonus votes it takes. `vote_by` is only the day that the secretary plans to
 // close it.
-pub data Question { wording: Wording, year: Int, posted_at: Moment, vote_by: time.Date? = none }
+pub data Question {
+  wording: Wording,
+  year: Int,
+  posted_at: Moment,
+  vote_by: time.Date? = none,
+  status: Status = :open,
+}
 
 // `year` is its question's.
 pub data Ballot { year: Int, vote: Vote }

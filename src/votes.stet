@@ -12,3 +12,58 @@ pub type Bonus = Int where 0 <= it <= 20, "Choose from 0 to 20 bonus votes."
 pub data Vote { side: Side, bonus: Bonus }
 
 pub Vote is Json
+
+// What one side got. Each of its ballots is one ordinary vote.
+pub data Support { ballots: Size, bonus: Size }
+
+pub Support is Json
+
+pub fn Support.weight(self) -> Int { @ballots + @bonus }
+
+pub data Tally { yes: Support, no: Support }
+
+pub Tally is Json
+
+pub fn count(votes: [Vote]) -> Tally {
+  claim result.yes.ballots == votes.count(vote => vote.side is :yes)
+  claim result.no.ballots == votes.count(vote => vote.side is :no)
+  claim result.yes.ballots + result.yes.bonus == weight_on(:yes, votes)
+  claim result.no.ballots + result.no.bonus == weight_on(:no, votes)
+
+  var yes = Support { ballots: 0, bonus: 0 }, no = Support { ballots: 0, bonus: 0 }
+  for vote in votes {
+    edit support = if vote.side is :yes { yes } else { no }
+    support.ballots += 1
+    support.bonus += vote.bonus
+  }
+
+  Tally { yes, no }
+}
+
+pub fn Tally.passes(self) -> Bool { @yes.weight() > @no.weight() }
+
+pub fn Tally.passes_without_bonuses(self) -> Bool { @yes.ballots > @no.ballots }
+
+pub fn Tally.is_turned_around(self) -> Bool { @passes() != @passes_without_bonuses() }
+
+// ## What's proved
+
+spec fn weight_on(side: Side, votes: [Vote]) -> Int {
+  votes.sum(vote => if vote.side == side { 1 + vote.bonus } else { 0 })
+}
+
+pub proof fn a_motion_needs_strictly_more_weight(votes: [Vote]) {
+  claim count(votes).passes() == (weight_on(:yes, votes) > weight_on(:no, votes))
+  claim count(votes).passes_without_bonuses()
+    == (votes.count(vote => vote.side is :yes) > votes.count(vote => vote.side is :no))
+}
+
+pub proof fn nothing_passes_that_nobody_voted_for(votes: [Vote]) {
+  claim if votes.all(vote => vote.side is :no) { not count(votes).passes() }
+}
+
+pub proof fn voting_never_hurts_my_side(others: [Vote], mine: Vote, everyone: [Vote]) {
+  require everyone == others + [mine]
+  claim if mine.side is :yes and count(others).passes() { count(everyone).passes() }
+  claim if mine.side is :no and count(everyone).passes() { count(others).passes() }
+}
