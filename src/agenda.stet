@@ -37,6 +37,11 @@ export mutation close(_: Staff, edit db: State, edit tx: Tx, seen: Seen<Standing
   db.close(seen.value.number, tx.now)
 }
 
+export mutation cancel(_: Staff, edit db: State, edit tx: Tx, seen: Seen<Standing>) {
+  check_standing(db, seen)
+  db.cancel(seen.value.number, tx.now)
+}
+
 fn check_standing(db: State, seen: Seen<Standing>) {
   number = seen.value.number
   title = db.open_question(number).wording.title

@@ -1,10 +1,12 @@
 import tasks
 import test_tabs { css }
-import server/scenarios { TestClient, wait }
+import server/scenarios { TestClient, day, move_clock, wait }
+import ./account { signed_in }
 import ./ballots { casting, left, paper, vote }
 import ./main { play }
 import ./people { as_secretary, joined }
 import ./votes { Support, Tally }
+import ./club
 
 // Posts a question, and returns its number.
 pub fn ask(secretary: TestClient, title: questions.Title, vote_by: Str = "") -> Int {
@@ -18,6 +20,10 @@ pub fn standing(viewer: TestClient, number: Int) -> Seen<Standing> {
 
 pub fn close_now(secretary: TestClient, number: Int) {
   secretary.send(Server.agenda.close(standing(secretary, number)))
+}
+
+pub fn cancel_now(secretary: TestClient, number: Int) {
+  secretary.send(Server.agenda.cancel(standing(secretary, number)))
 }
 
 test "the secretary posts a question, after correcting a blank title and a past date"
@@ -61,6 +67,7 @@ test "a member can't post or end a question" with scenarios, test_tabs {
     expect ask(ann, "Free beer?") fails e and e.kind is :forbidden
     boat = ask(as_secretary(), "Buy a boat?")
     expect close_now(ann, boat) fails e and e.kind is :forbidden
+    expect cancel_now(ann, boat) fails e and e.kind is :forbidden
   })
 }
 
@@ -79,6 +86,7 @@ test "closing counts that question's ballots, spends their bonuses, and is final
     }
 
     expect close_now(secretary, boat) fails e and e.message.contains("has been closed and counted")
+    expect cancel_now(secretary, boat) fails e and e.message.contains("has been closed and counted")
     expect bo.send(Server.questions.one(boat)).status is :closed(decision)
       and decision.tally
         == Tally { yes: Support { ballots: 1, bonus: 3 }, no: Support { ballots: 2, bonus: 1 } }
@@ -103,5 +111,45 @@ test "a ballot that races with the close is counted, or else costs nothing" with
         and decision.has_passed == worked[0]
       expect left(ann) == if worked[0] { 3 } else { 5 }
     })
+  })
+}
+
+test "canceling returns everyone's bonuses on that question, once, and no others" with scenarios {
+  play(() => {
+    (secretary, ann, bo) = (as_secretary(), joined("ann"), joined("bo"))
+    (boat, dues) = (ask(secretary, "Buy a boat?"), ask(secretary, "Raise dues?"))
+    vote(ann, boat, :yes, bonus: 3)
+    vote(bo, boat, :no, bonus: 1)
+    vote(bo, dues, :no, bonus: 2)
+    cancel_now(secretary, boat)
+
+    expect cancel_now(secretary, boat) fails e and e.message.contains("has been canceled")
+    expect close_now(secretary, boat) fails e and e.message.contains("has been canceled")
+    expect vote(ann, boat, :yes) fails e and e.message.contains("has been canceled")
+    expect left(ann) == 5 and left(bo) == 3
+    vote(ann, dues, :yes, bonus: 5)
+  })
+}
+
+test "a new year has a fresh supply, which last year's questions neither use nor add to"
+    with scenarios {
+  play(() => {
+    boat = ask(as_secretary(), "Buy a boat?")
+    vote(joined("ann"), boat, :yes, bonus: 3)
+    smaller = calls.Edit.of(state.Settings {}, state.Settings { allowance: 4 })
+    _ = as_secretary().send(Server.club.change_settings(smaller))
+    move_clock(305 * day)  // to December 31
+    expect left(signed_in("ann")) == 2
+
+    move_clock(day)
+    (secretary, ann) = (as_secretary(), signed_in("ann"))
+    expect left(ann) == 4
+    dues = ask(secretary, "Raise dues?")
+    vote(ann, dues, :no, bonus: 1)
+    vote(ann, boat, :yes, bonus: 5)
+    expect left(ann) == 3
+    cancel_now(secretary, boat)
+    expect left(ann) == 3
+    expect vote(ann, dues, :no, bonus: 5) fails e and e.message.contains("only 4 bonus votes")
   })
 }

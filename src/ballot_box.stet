@@ -48,6 +48,13 @@ fn count_ballots(ballots: store.Table<(Int, Text), Private<Ballot>>, number: Int
   votes.count(on_question.map(((_, sealed)) => unsealed(sealed).vote))
 }
 
+// Destroys the question's ballots uncounted, which returns their bonus votes.
+pub fn State.cancel(edit self, number: Int, now: Moment) {
+  question = @open_question(number)
+  for key in @ballots.keys_in(:under(number)) { @take_out(key) }
+  @questions.put(number, Question { ..question, status: :canceled(now) })
+}
+
 // Removes a ballot, if there is one, and returns its bonus votes to their owner.
 fn State.take_out(edit self, key: (Int, Text)) {
   sealed = @ballots.get(key) else return
@@ -64,5 +71,6 @@ pub fn State.open_question(self, number: Int) -> Question {
     :open => question
     :closed(_, _) =>
       fail calls.invalid("It's too late for that. This question has been closed and counted.")
+    :canceled(_) => fail calls.invalid("It's too late for that. This question has been canceled.")
   }
 }

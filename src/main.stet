@@ -24,6 +24,7 @@ claim never uses private_rows.read_as except [
   state.State.cast,
   state.State.withdraw,
   state.State.close,
+  state.State.cancel,
   state.State.rules,
   state.State.invariants,
 ]

@@ -24,7 +24,7 @@ pub fn proposal_of(saved: state.Question) -> Proposal {
 // `is_turned_around` says that it would have gone the other way without bonus votes.
 pub data Decision { closed_at: Moment, tally: Tally, has_passed: Bool, is_turned_around: Bool }
 
-pub type Status = open | closed(Decision)
+pub type Status = open | closed(Decision) | canceled(at: Moment)
 
 pub data Question {
   key number: Int,
@@ -63,6 +63,7 @@ fn shown(db: State, user: User, number: Int, saved: state.Question) -> Question 
 fn shown_status(saved: state.Status) -> Status {
   match saved {
     :open => :open
+    :canceled(at) => :canceled(at)
     :closed(closed_at, tally) => :closed(Decision {
       closed_at,
       tally,

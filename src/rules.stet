@@ -47,16 +47,17 @@ pub State is saved_state.Stored {
       tx.keeps_rule("a result is the sum of its ballots", results_are_true(before, after))
     proved require kept_count
 
-    only_own_ballots = ballots.all_changes(before.ballots, ((number, member_id), _, new_ballot) => {
-      member_id == tx.user_id
-        and questions.get(number) is some(question)
-        and question.status is :open
-        and is_filed_rightly(new_ballot, member_id, question)
+    // By the invariants, a ballot that's gone no longer counts against anyone's supply.
+    leaves_no_ballots = questions.all_changes(before.questions, (number, _, question) => {
+      question?.status is not some(:canceled(_)) or ballots.count_under(number) == 0
     })
+
+    kept_refunds = tx.keeps_rule("canceling a question returns its bonus votes", leaves_no_ballots)
+    proved require kept_refunds
 
     kept_own_ballots = tx.keeps_rule(
       "only I can cast, change or withdraw my ballot, and only on an open question",
-      only_own_ballots,
+      only_own_ballots(before, after, tx.user_id),
     )
     proved require kept_own_ballots
   }
@@ -99,6 +100,17 @@ fn years_stay(before: State, after: State) -> Bool {
       year => after.allowances.has(year),
     )
     and (before.questions.size() == 0 or after.settings.first_month == before.settings.first_month)
+}
+
+fn only_own_ballots(before: State, after: State, user_id: Str) -> Bool {
+  after.ballots.all_changes(before.ballots, ((number, member_id), _, new_ballot) => {
+    question = after.questions.get(number) else return false
+    match question.status {
+      :open => member_id == user_id and is_filed_rightly(new_ballot, member_id, question)
+      :closed(_, _) => false
+      :canceled(_) => new_ballot is none
+    }
+  })
 }
 
 // A ballot is paid for by the member that it's filed under, out of its question's year.

@@ -105,3 +105,10 @@ test "a result is the sum of its ballots" {
   expect broken_by("sec", club => club.questions.put(1, without_ann))
     == "a result is the sum of its ballots"
 }
+
+test "canceling a question returns its bonus votes" {
+  expect broken_by("sec", club => club.cancel(1, Moment.epoch())) == ""
+  only_marked = Question { ..asked_in(1970), status: :canceled(Moment.epoch()) }
+  expect broken_by("sec", club => club.questions.put(1, only_marked))
+    == "canceling a question returns its bonus votes"
+}

@@ -39,7 +39,7 @@ pub type Background = Text where it.char_count() <= 4_000, "Keep this to 4,000 c
 // What members are asked to say yes or no to.
 pub data Wording { title: Title, background: Background = "" }
 
-pub type Status = open | closed(at: Moment, tally: Tally)
+pub type Status = open | closed(at: Moment, tally: Tally) | canceled(at: Moment)
 
 // `year` says whose bonus votes it takes. `vote_by` is only the day that the secretary plans to
 // close it.
