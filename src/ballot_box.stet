@@ -51,12 +51,38 @@ fn count_ballots(ballots: store.Table<(Int, Text), Private<Ballot>>, number: Int
 // Destroys the question's ballots uncounted, which returns their bonus votes.
 pub fn State.cancel(edit self, number: Int, now: Moment) {
   question = @open_question(number)
-  for key in @ballots.keys_in(:under(number)) { @take_out(key) }
+  @take_out_all(number)
   @questions.put(number, Question { ..question, status: :canceled(now) })
+}
+
+fn State.take_out_all(edit self, number: Int) {
+  keys = @ballots.keys_in(:under(number))
+  for done, key in keys {
+    // This question's ballots go one at a time, and no others are touched.
+    invariant @ballots.count_in(:under(number)) == keys.size - done
+    invariant every i in done..keys.size { @ballots.row(keys[i]) is not none }
+    invariant every other: (Int, Text) {
+      identical(@ballots.row(other), (old @ballots).row(other))
+        or (other.0 == number and @ballots.row(other) is none)
+    }
+
+    // Each total follows its ballots, and none goes up.
+    invariant every account: (Text, Int) {
+      unexplained(self, account) == unexplained(old self, account)
+    }
+
+    invariant every account: (Text, Int) {
+      @committed_by(account.0, account.1) <= (old self).committed_by(account.0, account.1)
+    }
+
+    @take_out(key)
+  }
 }
 
 // Removes a ballot, if there is one, and returns its bonus votes to their owner.
 fn State.take_out(edit self, key: (Int, Text)) {
+  claim every account: (Text, Int) { unexplained(self, account) == unexplained(old self, account) }
+
   sealed = @ballots.get(key) else return
   Ballot { year, vote } = unsealed(sealed)
   remaining = @committed_by(sealed.owner, year) - vote.bonus
@@ -64,13 +90,12 @@ fn State.take_out(edit self, key: (Int, Text)) {
   @ballots.remove(key)
 }
 
-pub fn State.open_question(self, number: Int) -> Question {
-  question =
-    @questions.get(number) else fail calls.not_found("There's no question with that number.")
-  match question.status {
-    :open => question
-    :closed(_, _) =>
-      fail calls.invalid("It's too late for that. This question has been closed and counted.")
-    :canceled(_) => fail calls.invalid("It's too late for that. This question has been canceled.")
-  }
+// How much of a member's total for a year isn't on any of their ballots.
+spec fn unexplained(db: State, account: (Text, Int)) -> Int {
+  on_ballots = db.ballots.sum(sealed => {
+    ballot = sealed.read(read_as(sealed.owner))
+    if (sealed.owner, ballot?.year else 0) == account { ballot?.vote.bonus else 0 } else { 0 }
+  })
+
+  db.committed_by(account.0, account.1) - on_ballots
 }

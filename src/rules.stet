@@ -65,28 +65,16 @@ pub State is saved_state.Stored {
   // A release also tests these on the rows that it starts with. The limit on a member's bonus votes
   // takes two rules: the first keeps their total right, and the second limits it.
   fn invariants(before: State, after: State, edit checks: saved_state.Checks) {
-    State { allowances, ballots, committed, .. } = after
-
-    // An owner's read never gives none. The proof can't follow `unsealed` in these closures.
-    adds_up = ballots.totals_match(
-      before.ballots,
-      key: ballot => (ballot.owner, ballot.read(read_as(ballot.owner))?.year else 0),
-      amount: ballot => ballot.read(read_as(ballot.owner))?.vote.bonus else 0,
-      totals: committed,
-      totals_before: before.committed,
-      total: total => total.read(read_as(total.owner)) else 0,
+    kept_totals = checks.keeps_rule(
+      "what I've committed is the sum of my ballots' bonuses",
+      totals_add_up(before, after),
     )
-    kept_adding_up =
-      checks.keeps_rule("what I've committed is the sum of my ballots' bonuses", adds_up)
-    proved require kept_adding_up
+    proved require kept_totals
 
-    // A year's supply never changes, so only a total that goes up can pass it.
-    within_supply = committed.all_changes(before.committed, ((member_id, year), _, _) => {
-      total = after.committed_by(member_id, year)
-      total <= before.committed_by(member_id, year) or total <= (allowances.get(year) else 0)
-    })
-
-    kept_supply = checks.keeps_rule("nobody commits more bonus votes than they have", within_supply)
+    kept_supply = checks.keeps_rule(
+      "nobody commits more bonus votes than they have",
+      within_supply(before, after),
+    )
     proved require kept_supply
   }
 }
@@ -123,5 +111,25 @@ fn results_are_true(before: State, after: State) -> Bool {
   after.questions.all_changes(before.questions, (number, _, question) => match question?.status {
     some(:closed(_, tally)) => tally == count_ballots(after.ballots, number)
     else => true
+  })
+}
+
+// An owner's read never gives none. The proof can't follow `unsealed` in these closures.
+fn totals_add_up(before: State, after: State) -> Bool {
+  after.ballots.totals_match(
+    before.ballots,
+    key: ballot => (ballot.owner, ballot.read(read_as(ballot.owner))?.year else 0),
+    amount: ballot => ballot.read(read_as(ballot.owner))?.vote.bonus else 0,
+    totals: after.committed,
+    totals_before: before.committed,
+    total: total => total.read(read_as(total.owner)) else 0,
+  )
+}
+
+// A year's supply never changes, so only a total that goes up can pass it.
+fn within_supply(before: State, after: State) -> Bool {
+  after.committed.all_changes(before.committed, ((member_id, year), _, _) => {
+    total = after.committed_by(member_id, year)
+    total <= before.committed_by(member_id, year) or total <= (after.allowances.get(year) else 0)
   })
 }

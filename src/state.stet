@@ -81,6 +81,18 @@ pub fn State.year_at(self, moment: Moment) -> Int {
 
 pub fn State.year_label(self, year: Int) -> Text { club_year.label(year, @settings.first_month) }
 
+// Returns the question if it's open, and otherwise tells the person what became of it.
+pub fn State.open_question(self, number: Int) -> Question {
+  question =
+    @questions.get(number) else fail calls.not_found("There's no question with that number.")
+  match question.status {
+    :open => question
+    :closed(_, _) =>
+      fail calls.invalid("It's too late for that. This question has been closed and counted.")
+    :canceled(_) => fail calls.invalid("It's too late for that. This question has been canceled.")
+  }
+}
+
 pub const database = saved_state.Database<State>.new()
 
 // Users sign in with an email address that they've shown is theirs. Their session is in a cookie.
