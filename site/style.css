@@ -28,6 +28,13 @@ textarea { min-height: 7rem }
 .facts { display: flex; flex-wrap: wrap; align-items: center; gap: .5rem 1.25rem }
 .fact { display: inline-flex; align-items: center; gap: .4rem; color: var(--muted-foreground); font-size: .9rem }
 
+.my-ballot { margin-inline-start: auto }
+.call { display: inline-flex; align-items: center; gap: .35rem; color: var(--primary-text); font-weight: 600 }
+
+.roomy { gap: 1.5rem }
+.with-aside { display: grid; grid-template-columns: minmax(0, 1fr); gap: 1.5rem 2rem; align-items: start }
+@media (min-width: 56rem) { .with-aside { grid-template-columns: minmax(0, 1fr) 20rem } }
+
 /* A card whose heading's link covers all of it. */
 .linked { position: relative; --gap: .6rem }
 .linked:hover { border-color: var(--primary-text) }
@@ -43,5 +50,15 @@ textarea { min-height: 7rem }
   background: var(--gold); color: #6b4700;
 }
 .token svg { width: 58%; height: 58%; fill: currentColor; color: inherit }
+.token.held { border-style: dashed; background: none; color: var(--gold-edge) }
+.token.spent { border-color: transparent; background: color-mix(in srgb, var(--foreground) 14%, transparent); color: var(--gold-wash) }
+
+.yes { --side: var(--yes) }
+.no { --side: var(--no) }
+.vote {
+  display: inline-block; padding: .15rem .7rem; border-radius: 2rem; font-weight: 600; white-space: nowrap;
+  color: var(--side); background: color-mix(in srgb, var(--side) 10%, transparent);
+}
+.vote .bonus { font-weight: 400 }
 
 .signed-out { visibility: hidden }

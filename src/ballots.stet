@@ -5,8 +5,9 @@ import ./access
 import ./state { State }
 import ./votes { Vote }
 
-// One member's bonus votes for one year.
-pub data Supply { year: Text, allowance: Int, left: Int }
+// One member's bonus votes for one year. Those that are `held` are on open questions, and may yet
+// come back.
+pub data Supply { year: Text, allowance: Int, left: Int, held: Int, spent: Int }
 
 export query supply(user: User, db: State, now: Now) -> Supply {
   supply_in(db, user, db.year_at(now))
@@ -19,10 +20,18 @@ export query supply_for(user: User, db: State, number: Int) -> Supply {
 
 fn supply_in(db: State, user: User, year: Int) -> Supply {
   allowance = db.allowances.get(year) else db.settings.allowance
+  committed = access.own_committed(db, user, year)
+  held = access.questions(db, user)
+    .filter(((_, question)) => question.year == year and question.status is :open)
+    .map(((number, _)) => Int(access.own_vote(db, user, number)?.bonus else 0))
+    .sum()
+
   Supply {
     year: db.year_label(year),
     allowance,
-    left: allowance - access.own_committed(db, user, year),
+    left: allowance - committed,
+    held,
+    spent: committed - held,
   }
 }
 

@@ -1,15 +1,19 @@
 // The first screen, which lists the questions that are open.
 import icons { Icon }
+import locale
 import ../../src/account
+import ../../src/ballots
 import ../../src/club
 import ../../src/questions { Question }
 import ./layout { Shell }
-import ./question_parts { VoteBy }
+import ./question_parts { Progress, VoteBadge }
+import ./supply_card { SupplyCard }
 
 view HomeScreen() at "/" in Shell {
   live me = await Server.account.me()
   live overview = await Server.club.overview()
   live open = await Server.questions.open()
+  live supply = await Server.ballots.supply()
 
   <main class="flow">
     <header>
@@ -22,8 +26,17 @@ view HomeScreen() at "/" in Shell {
         </a>
       }
     </header>
-    if @open.is_empty() { <p class="empty">"Nothing to vote on right now"</p> }
-    for question in @open { <QuestionCard question={question}/> }
+    <div class="with-aside">
+      <div class="stack">
+        if @open.is_empty() { <p class="empty">"Nothing to vote on right now"</p> }
+        for question in @open { <QuestionCard question={question}/> }
+      </div>
+      <aside class="stack">
+        <SupplyCard supply={@supply}>
+          "You get a fresh supply on {locale.date(@overview.renews_on, :long)}, and unused ones don't carry over."
+        </SupplyCard>
+      </aside>
+    </div>
   </main>
 }
 
@@ -33,6 +46,13 @@ view QuestionCard(question: Question) {
     if not question.proposal.background.is_blank() {
       <p class="muted excerpt">{question.proposal.background}</p>
     }
-    <div class="facts"><VoteBy day={question.proposal.vote_by}/></div>
+    <div class="facts">
+      <Progress question={question}/>
+      if question.my_vote is some(vote) {
+        <span class="my-ballot fact">"Your ballot: " <VoteBadge vote={vote}/></span>
+      } else {
+        <span class="my-ballot call">"Cast your ballot" <Icon name={icons.arrow_right}/></span>
+      }
+    </div>
   </article>
 }

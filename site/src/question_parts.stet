@@ -2,9 +2,35 @@
 import icons { Icon }
 import locale
 import time
+import ../../src/questions { Question }
+import ../../src/votes { Vote }
 
-pub view VoteBy(day: time.Date?) {
-  if day is some(date) {
-    <span class="fact"><Icon name={icons.calendar}/>"Vote by {locale.date(date)}"</span>
-  }
+pub fn bonus_votes(count: Int) -> Text { count.with_noun("bonus vote", "bonus votes") }
+
+pub view VoteBadge(vote: Vote) {
+  <span class="vote {vote.side.name}">
+    {vote.side.label}
+    if vote.bonus > 0 { <span class="bonus">" + {bonus_votes(vote.bonus)}"</span> }
+  </span>
+}
+
+// All that anyone can know of how an open question is going.
+pub view Progress(question: Question) {
+  if question.proposal.vote_by is some(day) { <VoteBy day={day}/> }
+  <span class="fact">
+    <Icon name={icons.mail}/>{question.ballot_count.with_noun("sealed ballot", "sealed ballots")}
+  </span>
+}
+
+view VoteBy(day: time.Date) {
+  var today = locale.local_date(Clock.now())
+
+  <span class="fact">
+    <Icon name={icons.calendar}/>
+    if @today is some(today) and day < today {
+      "Was due {locale.date(day)}, and may close at any time"
+    } else {
+      "Vote by {locale.date(day)}"
+    }
+  </span>
 }

@@ -1,15 +1,29 @@
 // One question.
 import locale
+import ../../src/ballots
 import ../../src/questions { Question }
+import ./ballot_card { BallotCard }
 import ./layout { Shell }
-import ./question_parts { VoteBy }
+import ./question_parts { Progress }
+import ./supply_card { SupplyCard }
 
 view QuestionScreen(number: Int) at "/questions/{number}" in Shell {
   live question = await Server.questions.one(number)
+  live supply = await Server.ballots.supply_for(number)
 
   <title>{@question.proposal.title}</title>
   <main class="flow">
-    <Heading question={@question}/>
+    <div class="with-aside">
+      <div class="stack roomy">
+        <Heading question={@question}/>
+        if @question.status is :open { <BallotCard question={@question} supply={@supply}/> }
+      </div>
+      <aside class="stack">
+        <SupplyCard supply={@supply}>
+          "If this question is canceled, you get back what you put on it."
+        </SupplyCard>
+      </aside>
+    </div>
   </main>
 }
 
@@ -22,6 +36,6 @@ view Heading(question: Question) {
     if not question.proposal.background.is_blank() {
       <p class="background">{question.proposal.background}</p>
     }
-    <div class="facts"><VoteBy day={question.proposal.vote_by}/></div>
+    if question.status is :open { <div class="facts"><Progress question={question}/></div> }
   </div>
 }

@@ -1,0 +1,118 @@
+// Where a member casts, changes or withdraws their ballot on an open question.
+import calls
+import icons { Icon }
+import ../../src/ballots { Paper, Supply }
+import ../../src/questions { Question }
+import ../../src/votes { Bonus, Side, Vote }
+import ./question_parts { VoteBadge, bonus_votes }
+
+pub view BallotCard(question: Question, supply: Supply) {
+  live paper = calls.deciding_on(Paper {
+    number: question.number,
+    title: question.proposal.title,
+    background: question.proposal.background,
+    earlier_vote: question.my_vote,
+  })
+
+  var is_changing = false
+
+  <section class="card stack ballot" aria-label="Your ballot" tabindex="-1">
+    if question.my_vote is some(vote) and not @is_changing {
+      <h2><Icon name={icons.lock}/>"Your ballot is sealed"</h2>
+      <p class="sealed"><VoteBadge vote={vote}/></p>
+      <p class="muted">
+        "Nobody else can see it. You can change your mind until the question closes."
+      </p>
+      <div class="row">
+        <button on.click={@is_changing = true}>"Change my ballot"</button>
+        <button class="ghost" on.click={await Server.ballots.withdraw(@paper.seen)}>
+          "Withdraw it"
+        </button>
+      </div>
+    } else {
+      <h2>"Your ballot"</h2>
+      <BallotForm
+        earlier={question.my_vote}
+        supply={supply}
+        on.cast={
+          await Server.ballots.cast(@paper.seen, value)
+          @is_changing = false
+        }
+        on.keep={@is_changing = false}
+      />
+    }
+  </section>
+}
+
+view BallotForm(earlier: Vote?, supply: Supply, on.cast: Vote, on.keep) {
+  var side: Side? = earlier?.side
+  var bonus: Bonus = earlier?.bonus else 0
+
+  // A new ballot replaces the earlier one, so it can use that one's bonus votes too.
+  live available = supply.left + (earlier?.bonus else 0)
+
+  // A half-filled ballot isn't kept on the device, which may be shared.
+  <form
+    data-never-store=""
+    on.submit={if @side is some(side) { await on.cast(Vote { side, bonus: @bonus }) }}
+  >
+    <SidePicker side={edit @side}/>
+    <BonusPicker bonus={edit @bonus} available={@available}/>
+    <p class="preview" role="status">{preview(@side, @bonus, @available, supply.year)}</p>
+    <div class="row">
+      <button class="primary" disabled={@side is none or @bonus > @available}>
+        <Icon name={icons.lock}/>"Seal my ballot"
+      </button>
+      if earlier is not none {
+        <button type="button" class="ghost" on.click={on.keep()}>"Keep it as it was"</button>
+      }
+    </div>
+  </form>
+}
+
+view SidePicker(edit side: Side?) {
+  <fieldset>
+    <legend>"Your ordinary vote"</legend>
+    <div class="sides">
+      for choice in Side.all {
+        <label class="side-tile {choice.name}">
+          <input type="radio" name="side" checked={@side == choice} on.change={@side = choice}/>
+          {choice.label}
+        </label>
+      }
+    </div>
+  </fieldset>
+}
+
+view BonusPicker(edit bonus: Bonus, available: Int) {
+  <fieldset>
+    <legend>"Does this one really matter to you? Add bonus votes."</legend>
+    <div class="amounts">
+      for number in 0..=available {
+        amount = Bonus.of(number) else continue
+        <label class="amount" class.lit={0 < amount <= @bonus}>
+          <input
+            type="radio"
+            name="bonus"
+            aria-label={bonus_votes(amount)}
+            checked={@bonus == amount}
+            on.change={@bonus = amount}
+          />
+          if amount == 0 { "None" } else { "+{amount}" }
+        </label>
+      }
+    </div>
+    if available == 0 {
+      <small>"You have none left, but your ordinary vote always counts."</small>
+    }
+  </fieldset>
+}
+
+fn preview(side: Side?, bonus: Int, available: Int, year: Str) -> Text {
+  if bonus > available {
+    return "You've just used some of those bonus votes on another question. Choose fewer."
+  }
+
+  chosen = side else return "Choose Yes or No."
+  "This counts as {(1 + bonus).with_noun("vote", "votes")} for {chosen.label}, and leaves you {bonus_votes(available - bonus)} for {year}."
+}
