@@ -1,5 +1,5 @@
 // What a secretary does with questions.
-import calls { Seen }
+import calls { Edit, Seen }
 import time { Date }
 import server/backend { Staff, Tx }
 import ./questions { Proposal }
@@ -20,6 +20,31 @@ export mutation post(_: Staff, edit db: State, edit tx: Tx, proposal: Proposal) 
   })
 
   number
+}
+
+export mutation revise(
+  _: Staff,
+  edit db: State,
+  edit tx: Tx,
+  number: Int,
+  change: Edit<Proposal>,
+) -> Proposal {
+  saved = db.open_question(number)
+  proposal = change.over(questions.proposal_of(saved))
+  if proposal.vote_by != saved.vote_by { check_not_past(proposal.vote_by, tx.now) }
+  if proposal.wording() != saved.wording and db.ballots.count_under(number) > 0 {
+    fail calls.invalid(
+      "Someone has already voted on this wording. To change it, cancel the question and post a new one."
+    )
+  }
+
+  db.questions.put(number, Question {
+    ..saved,
+    wording: proposal.wording(),
+    vote_by: proposal.vote_by,
+  })
+
+  proposal
 }
 
 // The server doesn't know the club's time zone, so a day has passed only once it has everywhere.

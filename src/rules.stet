@@ -39,6 +39,10 @@ pub State is saved_state.Stored {
     kept_own_year = tx.keeps_rule("a question stays in the year that it was posted in", in_own_year)
     proved require kept_own_year
 
+    kept_wording =
+      tx.keeps_rule("a question that has a ballot keeps its wording", wording_stays(before, after))
+    proved require kept_wording
+
     is_final = questions.all_old_rows(before.questions, question => question.status is :open)
     kept_final = tx.keeps_rule("a question that's over never changes again", is_final)
     proved require kept_final
@@ -88,6 +92,13 @@ fn years_stay(before: State, after: State) -> Bool {
       year => after.allowances.has(year),
     )
     and (before.questions.size() == 0 or after.settings.first_month == before.settings.first_month)
+}
+
+fn wording_stays(before: State, after: State) -> Bool {
+  after.questions.all_changes(before.questions, (number, old_question, new_question) => {
+    earlier = old_question else return true
+    new_question?.wording == earlier.wording or after.ballots.count_under(number) == 0
+  })
 }
 
 fn only_own_ballots(before: State, after: State, user_id: Str) -> Bool {

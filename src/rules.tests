@@ -112,3 +112,10 @@ test "canceling a question returns its bonus votes" {
   expect broken_by("sec", club => club.questions.put(1, only_marked))
     == "canceling a question returns its bonus votes"
 }
+
+test "a question that has a ballot keeps its wording" {
+  reworded = Question { ..asked_in(1970), wording: Wording { title: "Sell the boat?" } }
+  expect broken_by("sec", club => club.questions.put(2, reworded)) == ""
+  expect broken_by("sec", club => club.questions.put(1, reworded))
+    == "a question that has a ballot keeps its wording"
+}

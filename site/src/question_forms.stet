@@ -37,12 +37,41 @@ view NewQuestionScreen() at "/new-question" in SecretaryOnly {
   </form>
 }
 
-view ProposalFields(edit proposal: Draft<Proposal>) {
+view EditQuestionScreen(number: Int) at "/questions/{number}/edit" in SecretaryOnly {
+  live question = await Server.questions.one(number)
+  var draft = Draft.of(@question.proposal)
+
+  <title>"Edit question {number}"</title>
+  <h1>"Edit question {number}"</h1>
+  if @question.ballot_count > 0 {
+    <p class="alert">
+      "Someone has already voted on this wording, so you can change only the date."
+    </p>
+  }
+  <form
+    class="card"
+    edits={edit @draft}
+    key={number}
+    on.submit={
+      await Server.agenda.revise(number, form)
+      router.push("/questions/{number}")
+    }
+  >
+    <ProposalFields proposal={edit @draft} is_wording_fixed={@question.ballot_count > 0}/>
+    <footer>
+      <button type="button" on.click={router.push("/questions/{number}")}>"Back"</button>
+      <button class="primary">"Save"</button>
+    </footer>
+  </form>
+}
+
+view ProposalFields(edit proposal: Draft<Proposal>, is_wording_fixed: Bool = false) {
   <Field
     label="Question"
     hint="Word it so that Yes makes the change. If it's a tie, the motion fails."
     placeholder="Shall we…?"
     value={edit @proposal.title}
+    readonly={is_wording_fixed}
     required
   />
   <div>
@@ -52,6 +81,7 @@ view ProposalFields(edit proposal: Draft<Proposal>) {
         rows="5"
         placeholder="Optional: what it costs, and the case for and against"
         value={edit @proposal.background}
+        readonly={is_wording_fixed}
       ></textarea>
     </label>
   </div>

@@ -1,13 +1,16 @@
 // One question.
 import locale
+import ../../src/account
 import ../../src/ballots
 import ../../src/questions { Question }
 import ./ballot_card { BallotCard }
 import ./layout { Shell }
 import ./question_parts { Progress }
+import ./secretary_card { SecretaryCard }
 import ./supply_card { SupplyCard }
 
 view QuestionScreen(number: Int) at "/questions/{number}" in Shell {
+  live me = await Server.account.me()
   live question = await Server.questions.one(number)
   live supply = await Server.ballots.supply_for(number)
 
@@ -22,6 +25,7 @@ view QuestionScreen(number: Int) at "/questions/{number}" in Shell {
         <SupplyCard supply={@supply}>
           "If this question is canceled, you get back what you put on it."
         </SupplyCard>
+        if @me.is_secretary and @question.status is :open { <SecretaryCard question={@question}/> }
       </aside>
     </div>
   </main>

@@ -1,0 +1,65 @@
+// A secretary's buttons for an open question.
+import calls { Seen }
+import widgets/dialog
+import ../../src/agenda { Standing }
+import ../../src/questions { Question }
+
+// Each button notes how the question stood before it asks, so that the server refuses if a ballot
+// comes or goes while the dialog is open.
+pub view SecretaryCard(question: Question) {
+  live standing = Standing {
+    number: question.number,
+    title: question.proposal.title,
+    ballot_count: question.ballot_count,
+  }
+
+  <section class="card stack" aria-label="For the secretary">
+    <p class="eyebrow">"For the secretary"</p>
+    <p class="muted">"Nobody sees the totals until you close the question, not even you."</p>
+    <button
+      on.click={
+        seen = Seen.of(@standing)
+        if await confirm_closing(seen.value.ballot_count) { await Server.agenda.close(seen) }
+      }
+    >
+      "Close and count"
+    </button>
+    <div class="row">
+      <a class="button ghost" href="/questions/{question.number}/edit">"Edit"</a>
+      <button
+        class="ghost end"
+        on.click={
+          seen = Seen.of(@standing)
+          if await confirm_canceling() { await Server.agenda.cancel(seen) }
+        }
+      >
+        "Cancel the question"
+      </button>
+    </div>
+  </section>
+}
+
+fn confirm_closing(ballot_count: Int) -> Bool {
+  await dialog.confirm(
+    "Close this question, and count {ballot_count.with_noun("ballot", "ballots")}?",
+    detail: "{closing_advice(ballot_count)} It can't be reopened.",
+    accept: "Close it",
+    decline: "Keep it open",
+  )
+}
+
+table closing_advice(ballot_count: Int) -> Str {
+  0     => "Nobody has voted, so the motion will fail."
+  1..=2 => "With so few ballots, the totals may give away how someone voted."
+  else  => "Everyone will see the result."
+}
+
+fn confirm_canceling() -> Bool {
+  await dialog.confirm(
+    "Cancel this question?",
+    detail: "Its ballots will be destroyed uncounted, and everyone gets their bonus votes back. It can't be reopened.",
+    accept: "Cancel it",
+    decline: "Keep it open",
+    is_destructive: true,
+  )
+}
