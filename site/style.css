@@ -31,7 +31,7 @@ textarea { min-height: 7rem }
 .my-ballot { margin-inline-start: auto }
 .call { display: inline-flex; align-items: center; gap: .35rem; color: var(--primary-text); font-weight: 600 }
 
-.roomy { gap: 1.5rem }
+.heading { gap: .6rem }
 .with-aside { display: grid; grid-template-columns: minmax(0, 1fr); gap: 1.5rem 2rem; align-items: start }
 @media (min-width: 56rem) { .with-aside { grid-template-columns: minmax(0, 1fr) 20rem } }
 

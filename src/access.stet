@@ -4,7 +4,7 @@ import calls
 import server/backend { User }
 import server/private_rows { Private }
 import ./state { Question, State }
-import ./votes { Vote }
+import ../share/votes { Vote }
 
 // Every member may read every question. They come with their numbers, oldest first.
 pub fn questions(db: State, _member: User) -> List<(Int, Question)> { db.questions.all().to_list() }

@@ -5,7 +5,7 @@ import ./account { signed_in }
 import ./ballots { casting, left, paper, vote }
 import ./main { play }
 import ./people { as_secretary, joined }
-import ./votes { Support, Tally }
+import ../share/votes { Support, Tally }
 import ./club
 
 // Posts a question, and returns its number.
@@ -108,7 +108,7 @@ test "a ballot that races with the close is counted, or else costs nothing" with
 
       if worked[0] { close_now(secretary, boat) }
       expect ann.send(Server.questions.one(boat)).status is :closed(decision)
-        and decision.has_passed == worked[0]
+        and decision.tally.passes() == worked[0]
       expect left(ann) == if worked[0] { 3 } else { 5 }
     })
   })

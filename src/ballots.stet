@@ -3,7 +3,7 @@ import calls { Seen }
 import server/backend { Now, Tx, User }
 import ./access
 import ./state { State }
-import ./votes { Vote }
+import ../share/votes { Vote }
 
 // One member's bonus votes for one year. Those that are `held` are on open questions, and may yet
 // come back.

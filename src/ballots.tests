@@ -6,7 +6,7 @@ import ./agenda { ask }
 import ./main { play }
 import ./people { as_secretary, joined }
 import ./questions
-import ./votes { Bonus, Side }
+import ../share/votes { Bonus, Side }
 
 // The ballot paper as a member's page would have it now.
 pub fn paper(member: TestClient, number: Int) -> Seen<Paper> {

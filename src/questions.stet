@@ -3,7 +3,7 @@ import time
 import server/backend { User }
 import ./access
 import ./state { State, Wording }
-import ./votes { Tally, Vote }
+import ../share/votes { Tally, Vote }
 
 pub type Title = state.Title
 pub type Background = state.Background
@@ -21,8 +21,7 @@ pub fn proposal_of(saved: state.Question) -> Proposal {
   }
 }
 
-// `is_turned_around` says that it would have gone the other way without bonus votes.
-pub data Decision { closed_at: Moment, tally: Tally, has_passed: Bool, is_turned_around: Bool }
+pub data Decision { closed_at: Moment, tally: Tally }
 
 pub type Status = open | closed(Decision) | canceled(at: Moment)
 
@@ -64,11 +63,6 @@ fn shown_status(saved: state.Status) -> Status {
   match saved {
     :open => :open
     :canceled(at) => :canceled(at)
-    :closed(closed_at, tally) => :closed(Decision {
-      closed_at,
-      tally,
-      has_passed: tally.passes(),
-      is_turned_around: tally.is_turned_around(),
-    })
+    :closed(closed_at, tally) => :closed(Decision { closed_at, tally })
   }
 }

@@ -11,7 +11,7 @@ import server/saved_state
 import server/store
 import ./club_year { Month }
 import ./roles { Role }
-import ./votes { Tally, Vote }
+import ../share/votes { Tally, Vote }
 
 // A form shows the message that follows each `where`.
 pub type UserName = Text

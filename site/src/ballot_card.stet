@@ -3,7 +3,7 @@ import calls
 import icons { Icon }
 import ../../src/ballots { Paper, Supply }
 import ../../src/questions { Question }
-import ../../src/votes { Bonus, Side, Vote }
+import ../../share/votes { Bonus, Side, Vote }
 import ./question_parts { VoteBadge, bonus_votes }
 
 pub view BallotCard(question: Question, supply: Supply) {

@@ -3,7 +3,7 @@ import icons { Icon }
 import locale
 import time
 import ../../src/questions { Question }
-import ../../src/votes { Vote }
+import ../../share/votes { Vote }
 
 pub fn bonus_votes(count: Int) -> Text { count.with_noun("bonus vote", "bonus votes") }
 

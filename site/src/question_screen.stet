@@ -1,11 +1,12 @@
-// One question.
+// One question: its ballot paper while it's open, and afterward what became of it.
 import locale
 import ../../src/account
 import ../../src/ballots
 import ../../src/questions { Question }
 import ./ballot_card { BallotCard }
 import ./layout { Shell }
-import ./question_parts { Progress }
+import ./question_parts { Progress, VoteBadge }
+import ./result_card { ResultCard }
 import ./secretary_card { SecretaryCard }
 import ./supply_card { SupplyCard }
 
@@ -16,23 +17,28 @@ view QuestionScreen(number: Int) at "/questions/{number}" in Shell {
 
   <title>{@question.proposal.title}</title>
   <main class="flow">
-    <div class="with-aside">
-      <div class="stack roomy">
-        <Heading question={@question}/>
-        if @question.status is :open { <BallotCard question={@question} supply={@supply}/> }
+    <Heading question={@question}/>
+    match @question.status {
+      :open => <div class="with-aside">
+        <BallotCard question={@question} supply={@supply}/>
+        <aside class="stack">
+          <SupplyCard supply={@supply}>
+            "What you add is spent when the question closes, win or lose, and comes back if it's canceled."
+          </SupplyCard>
+          if @me.is_secretary { <SecretaryCard question={@question}/> }
+        </aside>
       </div>
-      <aside class="stack">
-        <SupplyCard supply={@supply}>
-          "If this question is canceled, you get back what you put on it."
-        </SupplyCard>
-        if @me.is_secretary and @question.status is :open { <SecretaryCard question={@question}/> }
-      </aside>
-    </div>
+      :closed(decision) => <ResultCard question={@question} decision={decision}/>
+      :canceled(at) => <section class="card stack">
+        <h2>"Canceled on {locale.moment_date(at)}"</h2>
+        <p>"Its ballots were destroyed uncounted, and everyone got their bonus votes back."</p>
+      </section>
+    }
   </main>
 }
 
 view Heading(question: Question) {
-  <div class="stack">
+  <div class="stack heading">
     <p class="eyebrow">
       "Question {question.number} · Posted {locale.moment_date(question.posted_at)}"
     </p>
@@ -41,5 +47,19 @@ view Heading(question: Question) {
       <p class="background">{question.proposal.background}</p>
     }
     if question.status is :open { <div class="facts"><Progress question={question}/></div> }
+    if question.status is :closed(decision) {
+      <div class="facts">
+        <span class="fact">
+          "Closed {locale.moment_date(decision.closed_at)}, with {question.ballot_count.with_noun("ballot", "ballots")}"
+        </span>
+        <span class="fact">
+          if question.my_vote is some(vote) {
+            "Your ballot: " <VoteBadge vote={vote}/>
+          } else {
+            "You didn't vote"
+          }
+        </span>
+      </div>
+    }
   </div>
 }

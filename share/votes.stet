@@ -1,4 +1,5 @@
-// What's written on a ballot.
+// What's written on a ballot, and how ballots decide a motion. The page uses this too, so the
+// verdict that it shows comes from the code that's proved here.
 import json { Json }
 
 pub table Side | label: Str {

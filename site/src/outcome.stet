@@ -1,0 +1,45 @@
+// A decision, in words.
+import locale
+import ../../share/votes { Tally }
+import ../../src/questions { Decision, Question }
+
+pub fn verdict(tally: Tally) -> Literal {
+  if tally.passes() { "Passed" } else { "Failed" }
+}
+
+pub fn explanation(tally: Tally) -> Literal {
+  Tally { yes, no } = tally
+  is_tied = yes.weight() == no.weight()
+  if tally.is_turned_around() {
+    return how_it_turned(tally.passes(), was_tied: yes.ballots == no.ballots, is_tied)
+  }
+
+  if yes.ballots + no.ballots == 0 { return "Nobody voted." }
+  if is_tied {
+    return "It was a tie, and a motion needs more votes for than against."
+  }
+
+  if yes.bonus + no.bonus == 0 {
+    "Nobody added bonus votes."
+  } else {
+    "Bonus votes didn't change the outcome."
+  }
+}
+
+table how_it_turned(has_passed: Bool, was_tied: Bool, is_tied: Bool) -> Literal {
+  true  | true  | _     => "Members were evenly split, and bonus votes broke the tie."
+  true  | false | _     => "More members said No, but bonus votes carried it."
+  false | _     | true  => "More members said Yes, but bonus votes made it a tie, and a tie fails."
+  false | _     | false => "More members said Yes, but bonus votes defeated it."
+}
+
+// A paragraph to paste into the club's minutes.
+pub fn minute(question: Question, decision: Decision) -> Text {
+  Decision { closed_at, tally } = decision
+  """
+    Question {question.number}: {question.proposal.title}
+    {verdict(tally)} on {locale.moment_date(closed_at, :long)}. {explanation(tally)}
+    Without bonus votes: {tally.yes.ballots} for, {tally.no.ballots} against.
+    With bonus votes: {tally.yes.weight()} for, {tally.no.weight()} against.
+    """
+}

@@ -1,0 +1,95 @@
+// Reads the results back from the page, and compares them with ones that were worked out by hand.
+import test_tabs { BrowserTab, css }
+import server/scenarios { TestClient, becomes_true }
+import ../share/votes { Bonus }
+import ./agenda { ask, cancel_now, close_now }
+import ./ballots { vote }
+import ./main { play }
+import ./people { as_secretary, joined }
+import ./questions { Title }
+
+// The secretary comes first.
+pub fn four_members() -> List<TestClient> {
+  [as_secretary(), joined("ann"), joined("bo"), joined("cy")]
+}
+
+// Posts a question, has the members vote in turn with these bonus votes, and closes it.
+pub fn decide(members: [TestClient], title: Title, yes: [Bonus], no: [Bonus]) {
+  number = ask(members[0], title)
+  for i, bonus in yes { vote(members[i], number, :yes, bonus) }
+  for i, bonus in no { vote(members[yes.size + i], number, :no, bonus) }
+  close_now(members[0], number)
+}
+
+// The lengths of a bar's ordinary and bonus parts, in percent.
+fn lengths(tab: BrowserTab, bar: Str) -> List<F64> {
+  ["ordinary", "added"].map(part => {
+    style = tab.attribute(css("{bar} .{part}"), "style") else panic("it has no style")
+    style.replace("width:", "").cut('%').0.trim().to_float() else panic("it has no width")
+  })
+}
+
+test "a result shows both counts, in figures, in bars and for the minutes"
+    with scenarios, test_tabs {
+  play(() => {
+    members = four_members()
+    decide(members, "Buy a boat?", yes: [4], no: [1, 0, 0])
+    tab = members[1].open_tab("/questions/1")
+    expect tab.texts(css(".headline")) == ["Passed"] and tab.is_visible("Turned around")
+    expect tab.texts(css(".caption"))
+      == ["Without bonus votes Would have failed", "With bonus votes Passed"]
+    expect tab.texts(css(".bar")) == ["Yes 1", "No 3", "Yes 5", "No 4"]
+    expect tab.is_visible("Bonus votes: 4 for Yes, 1 for No")
+    expect lengths(tab, ".plain-count .bar.yes") == [20.0, 0.0]
+    expect lengths(tab, ".plain-count .bar.no") == [60.0, 0.0]
+    expect lengths(tab, ".full-count .bar.yes") == [20.0, 80.0]
+    expect lengths(tab, ".full-count .bar.no") == [60.0, 20.0]
+    expect tab.texts(css(".vote")) == ["No + 1 bonus vote"]
+
+    tab.click("Copy for the minutes")
+    expect tab.copied() == """
+      Question 1: Buy a boat?
+      Passed on March 1, 2027. More members said No, but bonus votes carried it.
+      Without bonus votes: 1 for, 3 against.
+      With bonus votes: 5 for, 4 against.
+      """
+  })
+}
+
+test "each kind of outcome is explained" with scenarios, test_tabs {
+  play(() => {
+    members = four_members()
+    cases: List<(List<Bonus>, List<Bonus>, Text)> = [
+      ([], [], "Failed: Nobody voted."),
+      ([0], [0], "Failed: It was a tie, and a motion needs more votes for than against."),
+      ([0, 0], [0], "Passed: Nobody added bonus votes."),
+      ([0], [1, 0], "Failed: Bonus votes didn't change the outcome."),
+      ([1], [0], "Passed: Members were evenly split, and bonus votes broke the tie."),
+      (
+        [0, 0],
+        [1],
+        "Failed: More members said Yes, but bonus votes made it a tie, and a tie fails.",
+      ),
+      ([0, 0], [2], "Failed: More members said Yes, but bonus votes defeated it."),
+    ]
+
+    tab = members[3].open_tab("/")
+    for i, (yes, no, expected) in cases {
+      decide(members, "Buy a boat?", yes, no)
+      tab.visit("/questions/{i + 1}")
+      expect tab.texts(css(".headline, .explanation")).join(": ") == expected
+    }
+  })
+}
+
+test "a canceled question says so at once, and shows no count" with scenarios, test_tabs {
+  play(() => {
+    (secretary, ann) = (as_secretary(), joined("ann"))
+    boat = ask(secretary, "Buy a boat?")
+    vote(ann, boat, :yes, bonus: 2)
+    tab = ann.open_tab("/questions/{boat}")
+    cancel_now(secretary, boat)
+    expect becomes_true(15s, () => tab.is_visible("Canceled on Mar 1, 2027"))
+    expect not tab.has_text(css("main"), "Yes")
+  })
+}
