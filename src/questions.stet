@@ -43,6 +43,29 @@ export query open(user: User, db: State) -> List<Question> {
     .map(((number, saved)) => shown(db, user, number, saved))
 }
 
+export query ended(user: User, db: State) -> List<Question> {
+  latest_ended_first(db, user).map(((number, saved)) => shown(db, user, number, saved))
+}
+
+export query recently_ended(user: User, db: State) -> List<Question> {
+  var latest = latest_ended_first(db, user)
+  latest.truncate(3)
+  latest.map(((number, saved)) => shown(db, user, number, saved))
+}
+
+export query turned_around(user: User, db: State) -> List<Question> {
+  latest_ended_first(db, user)
+    .filter(((_, saved)) => saved.status is :closed(_, tally) and tally.is_turned_around())
+    .map(((number, saved)) => shown(db, user, number, saved))
+}
+
+fn latest_ended_first(db: State, user: User) -> List<(Int, state.Question)> {
+  access.questions(db, user)
+    .filter(((_, saved)) => saved.status is not :open)
+    .sorted_by(((_, saved)) => saved.status_since())
+    .reversed()
+}
+
 export query one(user: User, db: State, number: Int) -> Question {
   shown(db, user, number, access.question(db, user, number))
 }

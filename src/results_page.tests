@@ -1,6 +1,6 @@
 // Reads the results back from the page, and compares them with ones that were worked out by hand.
 import test_tabs { BrowserTab, css }
-import server/scenarios { TestClient, becomes_true }
+import server/scenarios { TestClient, becomes_true, day, wait }
 import ../share/votes { Bonus }
 import ./agenda { ask, cancel_now, close_now }
 import ./ballots { vote }
@@ -91,5 +91,56 @@ test "a canceled question says so at once, and shows no count" with scenarios, t
     cancel_now(secretary, boat)
     expect becomes_true(15s, () => tab.is_visible("Canceled on Mar 1, 2027"))
     expect not tab.has_text(css("main"), "Yes")
+  })
+}
+
+// The first question ends last, and one more is left open.
+fn a_busy_week() -> BrowserTab {
+  members = four_members()
+  gala = ask(members[0], "Hold a gala?")
+  decide(members, "Buy a boat?", yes: [4], no: [1, 0, 0])
+  wait(day)
+  decide(members, "Raise dues?", yes: [1, 0], no: [0])
+  wait(day)
+  decide(members, "Ban dogs?", yes: [0], no: [])
+  wait(day)
+  decide(members, "Row at dawn?", yes: [0, 0], no: [1])
+  wait(day)
+  cancel_now(members[0], gala)
+  _ = ask(members[0], "Paint the shed?")
+  members[1].open_tab("/")
+}
+
+test "the lists of results have the right questions, latest first" with scenarios, test_tabs {
+  play(() => {
+    tab = a_busy_week()
+    expect tab.texts(css(".recent a")) == ["Hold a gala?", "Row at dawn?", "Ban dogs?"]
+    expect tab.texts(css(".recent small"))
+      == ["Canceled, and bonus votes returned", "Failed Turned around", "Passed"]
+
+    tab.click("Turnarounds")
+    expect tab.is_visible("Without bonus votes, 2 decisions would have gone the other way.")
+    expect tab.texts(css("article h2")) == ["Row at dawn?", "Buy a boat?"]
+    expect tab.texts(css(".bar strong")) == ["2", "1", "2", "2", "1", "3", "5", "4"]
+
+    tab.click("Decisions")
+    expect tab.texts(css("tbody td")).chunks(6).map(cells => cells.join(" | ")) == [
+      "Hold a gala? | Mar 5, 2027 | Canceled | — | — | —",
+      "Row at dawn? | Mar 4, 2027 | Failed Turned around | 2–1 | 2–2 | Yes",
+      "Ban dogs? | Mar 3, 2027 | Passed | 1–0 | 1–0 | Didn't vote",
+      "Raise dues? | Mar 2, 2027 | Passed | 2–1 | 3–1 | Yes",
+      "Buy a boat? | Mar 1, 2027 | Passed Turned around | 1–3 | 5–4 | No + 1 bonus vote",
+    ]
+    tab.type("Search", "dues")
+    expect tab.texts(css(".row-link")) == ["Raise dues?"]
+  })
+}
+
+test "a new club's lists say that they're empty" with scenarios, test_tabs {
+  play(() => {
+    tab = joined("ann").open_tab("/decisions")
+    expect tab.is_visible("Nothing has been decided yet.")
+    tab.click("Turnarounds")
+    expect tab.has_text(css(".empty"), "it will be listed here")
   })
 }

@@ -51,6 +51,13 @@ pub data Question {
   status: Status = :open,
 }
 
+pub fn Question.status_since(self) -> Moment {
+  match @status {
+    :open => @posted_at
+    :closed(at, _) | :canceled(at) => at
+  }
+}
+
 // `year` is its question's.
 pub data Ballot { year: Int, vote: Vote }
 

@@ -4,6 +4,7 @@ import calls { CallError }
 import site
 import ./layout { Layout }
 import ./account_screen
+import ./decisions_screen
 import ./home_screen
 import ./people_screen
 import ./question_forms
@@ -11,6 +12,7 @@ import ./question_screen
 import ./reset_screens
 import ./settings_screen
 import ./sign_in { Welcome }
+import ./turnarounds_screen
 
 // The page's settings, which an ordinary app leaves as they are.
 const config = site.Config {}

@@ -7,12 +7,14 @@ import ../../src/club
 import ../../src/questions { Question }
 import ./layout { Shell }
 import ./question_parts { Progress, VoteBadge }
+import ./result_card { TurnedAround, Verdict }
 import ./supply_card { SupplyCard }
 
 view HomeScreen() at "/" in Shell {
   live me = await Server.account.me()
   live overview = await Server.club.overview()
   live open = await Server.questions.open()
+  live recent = await Server.questions.recently_ended()
   live supply = await Server.ballots.supply()
 
   <main class="flow">
@@ -35,6 +37,7 @@ view HomeScreen() at "/" in Shell {
         <SupplyCard supply={@supply}>
           "You get a fresh supply on {locale.date(@overview.renews_on, :long)}, and unused ones don't carry over."
         </SupplyCard>
+        if not @recent.is_empty() { <RecentResults recent={@recent}/> }
       </aside>
     </div>
   </main>
@@ -55,4 +58,27 @@ view QuestionCard(question: Question) {
       }
     </div>
   </article>
+}
+
+view RecentResults(recent: List<Question>) {
+  <section class="card stack recent" aria-label="Latest results">
+    <p class="eyebrow">"Latest results"</p>
+    <ul class="list">
+      for question in recent {
+        <li>
+          <div>
+            <a href="/questions/{question.number}">{question.proposal.title}</a>
+            <small>
+              if question.status is :closed(decision) {
+                <Verdict tally={decision.tally}/>
+                if decision.tally.is_turned_around() { " " <TurnedAround/> }
+              } else {
+                "Canceled, and bonus votes returned"
+              }
+            </small>
+          </div>
+        </li>
+      }
+    </ul>
+  </section>
 }

@@ -57,6 +57,12 @@ view Navigation() {
     <a href="/" aria-current={if @section == "" { "page" }}>
       <Icon name={icons.vote}/>"Vote"
     </a>
+    <a href="/decisions" aria-current={if @section == "decisions" { "page" }}>
+      <Icon name={icons.gavel}/>"Decisions"
+    </a>
+    <a href="/turnarounds" aria-current={if @section == "turnarounds" { "page" }}>
+      <Icon name={icons.scale}/>"Turnarounds"
+    </a>
   </nav>
 }
 
