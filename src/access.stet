@@ -3,8 +3,11 @@
 import calls
 import server/backend { User }
 import server/private_rows { Private }
+import ./roles
 import ./state { Question, State }
 import ../share/votes { Vote }
+
+pub fn is_secretary(user: User) -> Bool { roles.with_rank(user.role) is :secretary }
 
 // Every member may read every question. They come with their numbers, oldest first.
 pub fn questions(db: State, _member: User) -> List<(Int, Question)> { db.questions.all().to_list() }

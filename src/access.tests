@@ -13,6 +13,7 @@ test "each route keeps members apart" with scenarios {
   access_test.run(play, set_up_members, [
     :shared("/_calls/reset/*"),
     :shared("/_calls/club/overview"),
+    :shared("/_calls/people/list"),
     :shared("/_calls/questions/*"),
   ])
 }
@@ -45,9 +46,16 @@ fn set_up_members(name: Str) -> Customer {
   Customer {
     people: [member],
     staff: [copy secretary],
-    staff_only: ["/_calls/people/*", "/_calls/agenda/*", "/_calls/club/change_settings"],
+    staff_only: [
+      "/_calls/people/* except /_calls/people/list",
+      "/_calls/agenda/*",
+      "/_calls/club/change_settings",
+    ],
     refused: [
-      (signed_out, "/_calls/account/me /_calls/ballots/* /_calls/club/* /_calls/questions/*"),
+      (
+        signed_out,
+        "/_calls/account/me /_calls/ballots/* /_calls/club/* /_calls/people/* /_calls/questions/*",
+      ),
     ],
     leavers: [(leaver, secretary.new_call(removal))],
   }

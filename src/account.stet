@@ -1,7 +1,7 @@
 // Signing in, and a member's own account.
 import calls { Edit }
 import server/backend { Password, Session, User }
-import ./roles
+import ./access
 import ./state { database, State }
 
 pub type UserName = state.UserName
@@ -11,7 +11,7 @@ pub fn name_of(db: State, user_id: Str) -> UserName { db.names.get(user_id) else
 pub data Me { name: UserName, is_secretary: Bool }
 
 export query me(user: User, db: State) -> Me {
-  Me { name: name_of(db, user.id), is_secretary: roles.with_rank(user.role) is :secretary }
+  Me { name: name_of(db, user.id), is_secretary: access.is_secretary(user) }
 }
 
 export mutation rename(user: User, edit db: State, name: Edit<UserName>) -> UserName {

@@ -3,9 +3,11 @@
 //
 // Nothing here sets a password or an address, since whoever can do that can sign in as anyone, and
 // read their ballots. People choose their own passwords, by a link that's mailed to them.
-import server/backend { After, Staff, Tx }
+import fields
+import server/backend { After, Staff, Tx, User }
 import server/members
 import server/password_reset
+import ./access
 import ./account { UserName }
 import ./account_mail
 import ./roles { Role }
@@ -23,25 +25,30 @@ pub fn add_first_secretary() {
   )
 }
 
+pub type Standing = active | invited | removed
+
+// Only a secretary is sent `email`.
 pub data Person {
   key id: Text,
-  name: Text,
-  email: Text,
+  name: UserName,
+  email: Text?,
   role: Role,
-  is_invited: Bool,
-  is_disabled: Bool,
+  standing: Standing,
   may_change: Bool,
 }
 
-export query list(secretary: Staff) -> List<Person> {
+pub Person is fields.Fields
+
+// Every member sees everyone who has ever had a vote, so a secretary can't add voters unnoticed.
+export query list(user: User) -> List<Person> {
+  is_secretary = access.is_secretary(user)
   database.members().list().items.map(member => Person {
     id: member.id,
     name: account.name_of(database.state(), member.id),
-    email: member.name,
+    email: if is_secretary { member.name } else { none },
     role: roles.with_rank(member.role),
-    is_invited: member.invited,
-    is_disabled: member.disabled,
-    may_change: member.id != secretary.id,
+    standing: if member.disabled { :removed } else if member.invited { :invited } else { :active },
+    may_change: is_secretary and member.id != user.id,
   })
 }
 

@@ -1,5 +1,5 @@
-import test_tabs
-import server/scenarios { TestClient, anonymous, checkpoint }
+import test_tabs { css }
+import server/scenarios { TestClient, anonymous, becomes_true, checkpoint }
 import ./account { mailed_code, signed_in }
 import ./main { play }
 import ./people
@@ -24,19 +24,49 @@ pub fn id_of(secretary: TestClient, name: Str) -> Text {
 test "a secretary invites someone, promotes them, demotes them, and removes them"
     with scenarios, test_tabs {
   play(() => {
-    (office, since) = (as_secretary().open_tab("/people"), checkpoint())
+    (office, since) = (as_secretary().open_tab("/members"), checkpoint())
+    office.click("Invite members")
     office.type("Their name", "ann")
     office.type("Their email", "ann@example.com")
     office.click("Invite")
+    office.click("Done")
+    expect office.is_visible("Invited") and office.is_visible("1 person can vote.")
     anonymous().send(Server.reset.set_password(mailed_code("ann", since), "a-password"))
+    expect becomes_true(15s, () => office.is_visible("2 people can vote."))
 
     ann = signed_in("ann")
-    office.click("Make ann@example.com secretary")
-    expect ann.send(Server.people.list()).size == 2
-    office.click("Make ann@example.com member")
-    expect ann.send(Server.people.list()) fails e and e.kind is :forbidden
-    office.click("Disable ann@example.com")
-    expect ann.send(Server.people.list()) fails e and e.kind is :signed_out
+    for label in ["Manage ann", "Make a secretary", "Promote"] { office.click(label) }
+    expect ann.send(Server.account.me()).is_secretary
+    for label in ["Manage ann", "Make an ordinary member"] { office.click(label) }
+    expect not ann.send(Server.account.me()).is_secretary
+    for label in ["Manage ann", "Remove from the club", "Remove"] { office.click(label) }
+    expect ann.send(Server.account.me()) fails e and e.kind is :signed_out
+    expect office.is_visible("Removed") and office.is_visible("1 person can vote.")
+    for label in ["Manage ann", "Let back in"] { office.click(label) }
+    expect signed_in("ann").send(Server.account.me()).name == "ann"
+  })
+}
+
+test "an invitation can be sent again, or withdrawn" with scenarios, test_tabs {
+  play(() => {
+    (secretary, start) = (as_secretary(), checkpoint())
+    secretary.send(Server.people.invite("ann", "ann@example.com"))
+    _ = mailed_code("ann", start)
+    (office, since) = (secretary.open_tab("/members"), checkpoint())
+    for label in ["Manage ann", "Send the invitation again"] { office.click(label) }
+    code = mailed_code("ann", since)
+    for label in ["Manage ann", "Withdraw the invitation"] { office.click(label) }
+    expect office.texts(css(".member-name")) == ["Secretary"]
+    expect anonymous().send(Server.reset.set_password(code, "a-password")) fails _
+  })
+}
+
+test "a member sees who can vote, with no addresses and no buttons" with scenarios, test_tabs {
+  play(() => {
+    (_, tab) = (joined("bo"), joined("ann").open_tab("/members"))
+    expect tab.texts(css(".member-name")) == ["ann", "bo", "Secretary"]
+    expect not tab.received_text().contains("bo@example.com")
+    expect not tab.is_visible("Invite members") and not tab.is_visible("Manage bo")
   })
 }
 

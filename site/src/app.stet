@@ -6,7 +6,7 @@ import ./layout { Layout }
 import ./account_screen
 import ./decisions_screen
 import ./home_screen
-import ./people_screen
+import ./members_screen
 import ./question_forms
 import ./question_screen
 import ./reset_screens

@@ -63,6 +63,9 @@ view Navigation() {
     <a href="/turnarounds" aria-current={if @section == "turnarounds" { "page" }}>
       <Icon name={icons.scale}/>"Turnarounds"
     </a>
+    <a href="/members" aria-current={if @section == "members" { "page" }}>
+      <Icon name={icons.users}/>"Members"
+    </a>
   </nav>
 }
 
@@ -74,7 +77,6 @@ view AccountMenu(me: Me) {
     <menus.MenuLink href="/account">"Your account"</menus.MenuLink>
     if me.is_secretary {
       <menus.MenuLink href="/settings">"Club settings"</menus.MenuLink>
-      <menus.MenuLink href="/people">"People"</menus.MenuLink>
     }
     <menus.MenuItem on.click={Server.sign_out("/")}>"Sign out"</menus.MenuItem>
   </menus.Menu>
