@@ -15,30 +15,33 @@
   --gold-wash: light-dark(#fdf5de, #322a15);
 }
 
-h1, h2, h3 { overflow-wrap: anywhere }
+h1, h2 { font-family: var(--font-heading); overflow-wrap: anywhere }
+h2 { font-size: 1.45rem; line-height: 1.25; text-wrap: pretty }
 h1 { font-size: clamp(1.6rem, 4vw, 2.1rem); line-height: 1.2 }
 .brand { font-family: var(--font-heading); font-size: 1.15rem }
 .own-name { max-width: 10rem; overflow: hidden; text-overflow: ellipsis }
+
+.card.stack > * { margin-block: 0 }
+.flow > hgroup, .narrow > h1 { margin-bottom: 1.5rem }
+.flow form { max-width: none }
+.flow.narrow { max-width: 42rem }
+@media (min-width: 48rem) { .flow td { padding-block: .7rem } }
 
 textarea { min-height: 7rem }
 .hint { display: block; margin-top: .35rem; color: var(--muted-foreground) }
 .eyebrow { color: var(--muted-foreground); font-size: .8rem; letter-spacing: .06em; text-transform: uppercase }
 .background { max-width: 44rem; font-size: 1.05rem; line-height: 1.6; white-space: pre-line; overflow-wrap: anywhere }
-.excerpt { display: -webkit-box; -webkit-box-orient: vertical; -webkit-line-clamp: 2; overflow: hidden; overflow-wrap: anywhere }
 .facts { display: flex; flex-wrap: wrap; align-items: center; gap: .5rem 1.25rem }
 .fact { display: inline-flex; align-items: center; gap: .4rem; color: var(--muted-foreground); font-size: .9rem }
 
-.my-ballot { margin-inline-start: auto }
-.call { display: inline-flex; align-items: center; gap: .35rem; color: var(--primary-text); font-weight: 600 }
-
 .heading { gap: .6rem }
+.heading + * { margin-top: 1.5rem }
 .with-aside { display: grid; grid-template-columns: minmax(0, 1fr); gap: 1.5rem 2rem; align-items: start }
 @media (min-width: 56rem) { .with-aside { grid-template-columns: minmax(0, 1fr) 20rem } }
 
 /* A card whose heading's link covers all of it. */
 .linked { position: relative; --gap: .6rem }
 .linked:hover { border-color: var(--primary-text) }
-.linked h2 { font-size: 1.35rem; line-height: 1.3 }
 .linked h2 a { color: inherit; text-decoration: none }
 .linked h2 a::after { content: ""; position: absolute; inset: 0 }
 

@@ -6,7 +6,8 @@ import ./people { as_secretary, joined }
 
 test "the secretary names the club and chooses its year" with scenarios, test_tabs {
   play(() => {
-    tab = as_secretary().open_tab("/settings")
+    tab = as_secretary().open_tab("/")
+    tab.click("Set up the club")
     tab.type("Club name", "Riverside Rowing")
     tab.type("The club's year starts in", "September")
     tab.type("Bonus votes for each member, each year", each("0", "21"))

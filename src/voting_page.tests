@@ -114,6 +114,7 @@ test "a question from last year, whose day has passed, still takes last year's b
     tab.click("Seal my ballot")
     expect tab.is_visible("Your bonus votes for 2027") and coins(tab) == (1, 4, 0)
     tab.visit("/")
+    expect tab.is_visible("Takes bonus votes from 2027")
     expect tab.is_visible("Your bonus votes for 2028") and coins(tab) == (5, 0, 0)
   })
 }

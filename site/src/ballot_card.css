@@ -6,8 +6,10 @@
 .side-tile {
   display: flex; align-items: center; justify-content: center; gap: .6rem; width: auto; padding: 1rem;
   border: 2px solid var(--border); border-radius: var(--radius); cursor: pointer;
-  font: 700 1.5rem var(--font-heading); --primary: var(--side);
+  font: 700 1.5rem var(--font-heading);
 }
+.side-tile input { font-size: 1rem }
+.side-tile input:checked { border-color: var(--side); background-color: var(--side) }
 .side-tile:hover { border-color: var(--side) }
 .side-tile:has(:checked) { border-color: var(--side); color: var(--side); background: color-mix(in srgb, var(--side) 10%, transparent) }
 
@@ -23,4 +25,5 @@
 .amount:has(:checked) { border-style: solid; background: var(--muted) }
 .amount.lit { border-style: solid; background: var(--gold); color: #4a3100 }
 .amount:has(:focus-visible) { outline: 2px solid var(--ring); outline-offset: 2px }
-.preview { color: var(--muted-foreground) }
+.preview { margin: 0 }
+.ballot .primary { padding: .7rem 1.25rem }

@@ -30,8 +30,18 @@ view HomeScreen() at "/" in Shell {
     </header>
     <div class="with-aside">
       <div class="stack">
-        if @open.is_empty() { <p class="empty">"Nothing to vote on right now"</p> }
-        for question in @open { <QuestionCard question={question}/> }
+        if @me.is_secretary and not @overview.has_questions {
+          <FirstSteps/>
+        } else if @open.is_empty() {
+          <div class="card empty">
+            <Icon name={icons.vote}/>
+            <h2>"Nothing to vote on right now"</h2>
+            <p>"When the secretary posts a question, it will appear here."</p>
+          </div>
+        }
+        for question in @open {
+          <QuestionCard question={question} this_year={@overview.year}/>
+        }
       </div>
       <aside class="stack">
         <SupplyCard supply={@supply}>
@@ -43,7 +53,25 @@ view HomeScreen() at "/" in Shell {
   </main>
 }
 
-view QuestionCard(question: Question) {
+view FirstSteps() {
+  <section class="card stack">
+    <h2>"Get your club ready to vote"</h2>
+    <ol class="steps">
+      <li>
+        <a href="/settings">"Set up the club"</a>
+        " with its name, its year and its supply of bonus votes."
+      </li>
+      <li><a href="/account">"Give your own name"</a>", since you vote too."</li>
+      <li><a href="/members">"Invite the members"</a>" by email."</li>
+      <li>
+        <a href="/new-question">"Post the first question"</a>
+        ", and close it when they've had their say."
+      </li>
+    </ol>
+  </section>
+}
+
+view QuestionCard(question: Question, this_year: Str) {
   <article class="card stack linked">
     <h2><a href="/questions/{question.number}">{question.proposal.title}</a></h2>
     if not question.proposal.background.is_blank() {
@@ -51,6 +79,9 @@ view QuestionCard(question: Question) {
     }
     <div class="facts">
       <Progress question={question}/>
+      if question.year != this_year {
+        <span class="badge warning">"Takes bonus votes from {question.year}"</span>
+      }
       if question.my_vote is some(vote) {
         <span class="my-ballot fact">"Your ballot: " <VoteBadge vote={vote}/></span>
       } else {

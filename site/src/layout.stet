@@ -72,7 +72,9 @@ view Navigation() {
 view AccountMenu(me: Me) {
   <menus.Menu aria-label="Account menu" class="ghost">
     view label() {
-      <Avatar name={me.name}/> <span class="wide-only own-name">{me.name}</span>
+      <Avatar name={me.name}/> <span class="wide-only own-name">{me.name}</span> <Icon
+        name={icons.chevron_down}
+      />
     }
     <menus.MenuLink href="/account">"Your account"</menus.MenuLink>
     if me.is_secretary {

@@ -3,7 +3,8 @@
 .verdict { display: inline-flex; align-items: center; gap: .3em; color: var(--side); font-weight: 600; vertical-align: middle }
 .verdict :global(svg), .turned :global(svg) { width: 1em; height: 1em }
 .turned {
-  display: inline-flex; align-items: center; gap: .3em; padding: .1rem .6rem; border-radius: 2rem; vertical-align: middle;
+  display: inline-flex; align-items: center; gap: .3em; vertical-align: middle;
+  margin-inline-start: .25rem; padding: .1rem .6rem; border-radius: 2rem;
   background: var(--gold); color: #4a3100; font-size: .85rem; font-weight: 600; white-space: nowrap;
 }
 

@@ -1,5 +1,6 @@
 // A secretary's buttons for an open question.
 import calls { Seen }
+import icons { Icon }
 import widgets/dialog
 import ../../src/agenda { Standing }
 import ../../src/questions { Question }
@@ -16,24 +17,25 @@ pub view SecretaryCard(question: Question) {
   <section class="card stack" aria-label="For the secretary">
     <p class="eyebrow">"For the secretary"</p>
     <p class="muted">"Nobody sees the totals until you close the question, not even you."</p>
-    <button
-      on.click={
-        seen = Seen.of(@standing)
-        if await confirm_closing(seen.value.ballot_count) { await Server.agenda.close(seen) }
-      }
-    >
-      "Close and count"
-    </button>
     <div class="row">
-      <a class="button ghost" href="/questions/{question.number}/edit">"Edit"</a>
       <button
-        class="ghost end"
+        on.click={
+          seen = Seen.of(@standing)
+          if await confirm_closing(seen.value.ballot_count) { await Server.agenda.close(seen) }
+        }
+      >
+        <Icon name={icons.gavel}/>"Close and count"
+      </button>
+      <a class="button" href="/questions/{question.number}/edit">
+        <Icon name={icons.pencil}/>"Edit"
+      </a>
+      <button
         on.click={
           seen = Seen.of(@standing)
           if await confirm_canceling() { await Server.agenda.cancel(seen) }
         }
       >
-        "Cancel the question"
+        <Icon name={icons.ban}/>"Cancel the question"
       </button>
     </div>
   </section>
