@@ -1,8 +1,8 @@
 import server/access_test { Customer }
-import server/scenarios { anonymous }
+import server/scenarios { TestClient, anonymous }
 import server/two_worlds
-import ./agenda { ask }
-import ./ballots { paper, vote }
+import ./agenda { ask, cancel_now, close_now }
+import ./ballots { casting, left, paper, vote }
 import ./main { play }
 import ./people { as_secretary, id_of, joined }
 
@@ -15,6 +15,7 @@ test "each route keeps members apart" with scenarios {
     :shared("/_calls/club/overview"),
     :shared("/_calls/people/list"),
     :shared("/_calls/questions/*"),
+    :shared_input("/_calls/ballots/*", "number"),  // Every member votes on the same questions.
   ])
 }
 
@@ -30,17 +31,65 @@ test "only a secretary can tell what a member's email address is" with scenarios
       () => secretary.post_call(Server.people.invite("Ann", "ann@example.com")),
       () => secretary.post_call(Server.people.invite("Ann", "amy@example.com")),
     )
+    try_voting([bo], ask(secretary, "Buy a boat?"))
   })
+}
+
+test "nobody, not even the secretary, can tell what's on my ballot or what I have left"
+    with scenarios {
+  set_time_limit(5m)
+  is_canceled = each(false, true)
+
+  // Closing a question is meant to show its totals.
+  two_worlds.run(
+    play,
+    worlds => {
+      (secretary, ann, bo) = (as_secretary(), joined("ann"), joined("bo"))
+      boat = ask(secretary, "Buy a boat?")
+      _ = worlds.secretly_either(
+        owner: ann,
+        outsiders: [bo, secretary, anonymous()],
+        () => ann.post_call(casting(ann, boat, :yes, 4)),
+        () => ann.post_call(casting(ann, boat, :no, 0)),
+      )
+      try_voting([bo, secretary], boat)
+      _ = left(ann)  // Canceling destroys the secret, so Ann has to read it first.
+      cancel_now(secretary, if is_canceled { boat } else { ask(secretary, "Raise dues?") })
+    },
+    except: ["POST /_calls/agenda/close"],
+  )
+}
+
+test "a result doesn't say who voted, or whose bonus votes were spent" with scenarios {
+  set_time_limit(5m)
+  two_worlds.run(play, worlds => {
+    (secretary, ann, bo, cy) = (as_secretary(), joined("ann"), joined("bo"), joined("cy"))
+    boat = ask(secretary, "Buy a boat?")
+    _ = worlds.secretly_either(
+      owner: ann,
+      outsiders: [bo, secretary, anonymous()],
+      () => ann.post_call(casting(ann, boat, :yes, 4)),
+      () => cy.post_call(casting(cy, boat, :yes, 4)),
+    )
+    try_voting([bo, secretary], boat)
+    close_now(secretary, boat)
+  })
+}
+
+// The tests above can't make up a ballot paper by themselves.
+fn try_voting(outsiders: [TestClient], number: Int) {
+  for outsider in outsiders {
+    vote(outsider, number, :no, bonus: 5)
+    outsider.send(Server.ballots.withdraw(paper(outsider, number)))
+  }
 }
 
 // This is called for each of two members, on one server.
 fn set_up_members(name: Str) -> Customer {
   (member, signed_out, secretary) = (joined(name), joined("old-{name}"), as_secretary())
   expect signed_out.post("/_calls/sign_out", "").status() == 204
-  number = ask(secretary, "Buy a boat?")
-  vote(member, number, :no)
-  member.send(Server.ballots.withdraw(paper(member, number)))
-  vote(member, number, :yes, bonus: 2)
+  try_voting([member], ask(secretary, "Buy a boat?"))
+  vote(member, ask(secretary, "Raise dues?"), :yes)
   leaver = joined("left-{name}")
   removal = Server.people.set_disabled(id_of(secretary, "left-{name}"), true)
   Customer {

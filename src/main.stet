@@ -15,6 +15,7 @@ import server/saved_state
 import ./access
 import ./people
 import ./routes
+import ./secrecy  // so that its claims are proved
 import ./state { database }
 
 // These are the only ways to look inside a ballot or a supply. The first gives a member their own,

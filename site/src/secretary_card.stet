@@ -20,6 +20,7 @@ pub view SecretaryCard(question: Question) {
     <div class="row">
       <button
         on.click={
+          // allow(unchecked-edit): ballots keep coming in as they watch
           seen = Seen.of(@standing)
           if await confirm_closing(seen.value.ballot_count) { await Server.agenda.close(seen) }
         }
@@ -31,6 +32,7 @@ pub view SecretaryCard(question: Question) {
       </a>
       <button
         on.click={
+          // allow(unchecked-edit): ballots keep coming in as they watch
           seen = Seen.of(@standing)
           if await confirm_canceling() { await Server.agenda.cancel(seen) }
         }
