@@ -40,3 +40,4 @@ Voting:
 - Every member sees the names of everyone who is invited, in the club or removed from it.
 - A removed member's ballots still count, even on a question that's open. If they're let back in, their supply is as they left it.
 - There can be several secretaries. Each can demote or remove any other, but not themselves.
+- Members are emailed when a question is posted, closed or canceled, unless they've turned that off. The secretary who did it isn't.

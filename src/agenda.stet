@@ -2,6 +2,7 @@
 import calls { Edit, Seen }
 import time { Date }
 import server/backend { Staff, Tx }
+import ./notices
 import ./questions { Proposal }
 import ./state { Question, State }
 
@@ -19,6 +20,7 @@ export mutation post(_: Staff, edit db: State, edit tx: Tx, proposal: Proposal) 
     vote_by: proposal.vote_by,
   })
 
+  notices.announce(edit tx, number, :posted)
   number
 }
 
@@ -60,11 +62,13 @@ pub data Standing { number: Int, title: Text, ballot_count: Int }
 export mutation close(_: Staff, edit db: State, edit tx: Tx, seen: Seen<Standing>) {
   check_standing(db, seen)
   db.close(seen.value.number, tx.now)
+  notices.announce(edit tx, seen.value.number, :ended)
 }
 
 export mutation cancel(_: Staff, edit db: State, edit tx: Tx, seen: Seen<Standing>) {
   check_standing(db, seen)
   db.cancel(seen.value.number, tx.now)
+  notices.announce(edit tx, seen.value.number, :ended)
 }
 
 fn check_standing(db: State, seen: Seen<Standing>) {

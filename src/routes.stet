@@ -6,6 +6,7 @@ import ./account_mail
 import ./agenda
 import ./ballots
 import ./club
+import ./notices
 import ./people
 import ./questions
 import ./reset
@@ -29,6 +30,7 @@ pub fn add(edit router: backend.Router) {
   reset.add_routes(edit router)
   backend.add_sign_out(edit router, database)
   router.background(() => account_mail.send_links(database))
+  router.background(() => notices.send_all())
 }
 
 // Says who sent each request.

@@ -10,11 +10,14 @@ pub State is saved_state.Stored {
 
   fn rules(before: State, after: State, edit tx: saved_state.Tx) {
     // A new table won't compile until it's listed here.
-    State { settings, names, allowances, questions, ballots, committed: _ } = after
+    State { settings, names, muted, allowances, questions, ballots, committed: _ } = after
     is_secretary = tx.role >= Role.secretary.rank
 
     only_own_name = names.all_changes(before.names, (member_id, _, _) => member_id == tx.user_id)
     tx.guard_rule("only a secretary can set someone else's name", only_own_name or is_secretary)
+
+    only_own_mail = muted.all_changes(before.muted, (member_id, _, _) => member_id == tx.user_id)
+    tx.guard_rule("only I can turn off my notices", only_own_mail)
 
     leaves_club_alone = settings == before.settings
       and allowances.all_changes(before.allowances, (_, _, _) => false)

@@ -43,6 +43,12 @@ test "only a secretary can set someone else's name" {
   expect broken_by("bo", club => club.names.put("ann", "Ann")).contains("someone else's name")
 }
 
+test "only I can turn off my notices" {
+  expect broken_by("ann", club => club.muted.put("ann", Moment.epoch())) == ""
+  expect broken_by("sec", club => club.muted.put("ann", Moment.epoch()))
+    == "only I can turn off my notices"
+}
+
 test "only a secretary can change the settings or a question" {
   rule = "only a secretary can change the settings or a question"
   expect broken_by("sec", club => club.questions.put(9, asked_in(1970))) == ""

@@ -67,6 +67,9 @@ pub type State {
   // By member's id. Show these to others, and not email addresses.
   pub names: store.Table<Text, UserName> = store.Table(),
 
+  // When each member who has turned off their notices did so.
+  pub muted: store.Table<Text, Moment> = store.Table(),
+
   // By year. A year's first question copies this from the settings.
   pub allowances: store.Table<Int, Allowance> = store.Table(),
 

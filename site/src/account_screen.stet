@@ -11,6 +11,17 @@ view AccountScreen() at "/account" in Shell {
   <main class="flow narrow">
     <h1>"Your account"</h1>
     <NameForm name={@me.name}/>
+    <div class="card">
+      <label>
+        <input
+          type="checkbox"
+          role="switch"
+          checked={@me.gets_notices}
+          on.change={await Server.account.set_notices(checked)}
+        />
+        "Email me when a question is posted, closed or canceled"
+      </label>
+    </div>
     <PasswordForm/>
   </main>
 }

@@ -1,0 +1,89 @@
+// Mails members when a question is posted, and again when it's over. Questions come at odd times
+// through the year, so nobody would think to look otherwise. A notice says nothing of anyone's own
+// ballot or supply, since mail isn't private.
+import error
+import json { Json }
+import smtp
+import server/backend { Tx }
+import server/jobs
+import server/mail
+import ./mail_settings { Mailer }
+import ./state { database, Question }
+
+pub type Occasion = posted | ended
+
+data Notice { member_id: Text, number: Int, occasion: Occasion }
+Notice is Json { is_saved = true }
+
+data Notices {}
+
+Notices is jobs.Queue {
+  name = "notices"
+  Value = Notice
+}
+
+// Queues a notice for everyone but the secretary who is making this change.
+pub fn announce(edit tx: Tx, number: Int, occasion: Occasion) {
+  everyone = tx.members.list().items
+  for member in everyone {
+    if member.id != tx.user_id {
+      Notices {}.add(edit tx, "club", Notice { member_id: member.id, number, occasion })
+    }
+  }
+}
+
+// Sends the notices until the server stops. account_mail.stet logs what's wrong with the settings.
+pub fn send_all() {
+  (mailer, site_url) = (mail_settings.mailer(), mail_settings.site_url()) catch _ { return }
+  Notices {}.run_calls(database, :one_peer, job => send(mailer, site_url, job.value))
+}
+
+// If this fails, it's called again later, so it looks up who still wants it and what's still true.
+fn send(mailer: Mailer, site_url: Href, notice: Notice) {
+  db = database.state()
+  member = database.members().get(notice.member_id) else return
+  if member.disabled or member.invited or db.muted.has(member.id) { return }
+
+  question = db.questions.get(notice.number) else panic("no question is ever deleted")
+  if notice.occasion is :posted and question.status is not :open { return }
+
+  address =
+    smtp.Address.parse_international(member.name) else fail jobs.give_up(error.other("bad address"))
+  link: Href = "{site_url}/questions/{notice.number}"
+  message = smtp.Mail {
+    sender: smtp.Mailbox { name: "Save Your Say", address: mailer.sender },
+    to: [smtp.Mailbox { name: "", address }],
+    subject: subject(question),
+    text: "{question.wording.title}\n\n{news(question)}\n\n{link}\n\n{closing}",
+  }
+
+  with mail.Transport = mailer.relay { jobs.require_sent(mail.try_send("", message)) }
+}
+
+const closing = "You can turn these emails off under Your account.\n"
+
+fn subject(question: Question) -> Text {
+  var line: Text = match question.status {
+    :open => "Please vote: "
+    :closed(_, tally) => if tally.passes() { "Passed: " } else { "Failed: " }
+    :canceled(_) => "Canceled: "
+  }
+
+  // A subject can't hold a line break or another control character.
+  for letter in question.wording.title.chars {
+    line.push_char(if letter < ' ' or letter == '\u{7f}' { ' ' } else { letter })
+  }
+
+  line
+}
+
+fn news(question: Question) -> Text {
+  match question.status {
+    :open => if question.vote_by is some(day) { "Please vote by {day}." } else { "Voting is open." }
+    :closed(_, tally) => """
+      With bonus votes: {tally.yes.weight()} for, {tally.no.weight()} against.
+      Without bonus votes: {tally.yes.ballots} for, {tally.no.ballots} against.
+      """
+    :canceled(_) => "Any bonus votes that you put on it have been returned."
+  }
+}

@@ -1,0 +1,59 @@
+import test_tabs
+import server/scenarios { Checkpoint, checkpoint, wait }
+import ./agenda { ask, cancel_now, close_now }
+import ./ballots { vote }
+import ./main { play }
+import ./people { as_secretary, id_of, joined }
+
+fn mail_to(name: Str, since: Checkpoint) -> List<Text> {
+  wait(30s)
+  since.outgoing_calls("MAIL {name}@example.com").map(call => "{call.text}\n{call.body}")
+}
+
+test "members hear when a question is posted, and how it came out" with scenarios {
+  play(() => {
+    (secretary, ann, since) = (as_secretary(), joined("ann"), checkpoint())
+    boat = ask(secretary, "Buy a boat?", vote_by: "2027-03-14")
+    expect mail_to("ann", since) is [posted]
+      and posted.contains("Please vote: Buy a boat?")
+      and posted.contains("by 2027-03-14")
+      and posted.contains("https://app.example/questions/1")
+
+    vote(ann, boat, :yes, bonus: 2)
+    vote(secretary, boat, :no)
+    close_now(secretary, boat)
+    expect mail_to("ann", since) is [_, closed]
+      and closed.contains("Passed: Buy a boat?")
+      and closed.contains("With bonus votes: 3 for, 1 against.")
+      and closed.contains("Without bonus votes: 1 for, 1 against.")
+    expect mail_to("secretary", since).is_empty()
+  })
+}
+
+test "members hear of a cancellation, even if the title has a line break" with scenarios {
+  play(() => {
+    (secretary, _, since) = (as_secretary(), joined("ann"), checkpoint())
+    cancel_now(secretary, ask(secretary, "Buy\na boat?"))
+    expect mail_to("ann", since).last() is some(canceled)
+      and canceled.contains("Canceled: Buy a boat?")
+  })
+}
+
+test "nothing goes to someone who has turned it off, has left or hasn't yet accepted"
+    with scenarios, test_tabs {
+  play(() => {
+    (secretary, tab, _) = (as_secretary(), joined("ann").open_tab("/account"), joined("bo"))
+    switch = "Email me when a question is posted, closed or canceled"
+    tab.click(switch)
+    secretary.send(Server.people.set_disabled(id_of(secretary, "bo"), true))
+    secretary.send(Server.people.invite("cy", "cy@example.com"))
+    wait(30s)
+
+    since = checkpoint()
+    boat = ask(secretary, "Buy a boat?")
+    for name in ["ann", "bo", "cy"] { expect mail_to(name, since).is_empty() }
+    tab.click(switch)
+    close_now(secretary, boat)
+    expect mail_to("ann", since).size == 1
+  })
+}
