@@ -31,7 +31,9 @@ test "only a secretary can tell what a member's email address is" with scenarios
       () => secretary.post_call(Server.people.invite("Ann", "ann@example.com")),
       () => secretary.post_call(Server.people.invite("Ann", "amy@example.com")),
     )
-    try_voting([bo], ask(secretary, "Buy a boat?"))
+    boat = ask(secretary, "Buy a boat?")
+    try_voting([bo], boat)
+    expect cancel_now(bo, boat) fails e and e.kind is :forbidden
   })
 }
 

@@ -12,6 +12,18 @@ fn State.committed_by(self, member_id: Str, year: Int) -> Size {
 
 // Puts in a member's ballot, in place of any that they had on this question.
 pub fn State.cast(edit self, number: Int, member_id: Str, vote: Vote) {
+  // The rules would all hold if this refused everything, or saved another vote than the one chosen.
+  claim if (old @questions).row(number) is some(asked)
+      and asked.status is :open
+      and (old self).committed_by(member_id, asked.year) + vote.bonus
+        <= ((old @allowances).row(asked.year) else 0) {
+    succeeds
+  }
+
+  claim if succeeds {
+    @ballots.row((number, member_id)) is some(saved) and unsealed(saved).vote == vote
+  }
+
   year = @open_question(number).year
 
   // A refusal below undoes this too, so the earlier ballot then stands.
