@@ -35,9 +35,10 @@ test "a member can't change the settings" with scenarios, test_tabs {
 test "a question fixes the year's start, and this year's supply" with scenarios, test_tabs {
   play(() => {
     secretary = as_secretary()
-    _ = ask(secretary, "Buy a boat?")
     tab = secretary.open_tab("/settings")
-    expect tab.is_disabled("The club's year starts in")
+    tab.type("The club's year starts in", "March")
+    _ = ask(secretary, "Buy a boat?")
+    expect scenarios.becomes_true(15s, () => tab.is_disabled("The club's year starts in"))
     moving = Edit.of(Settings {}, Settings { first_month: :march })
     expect secretary.send(Server.club.change_settings(moving)) fails e
       and e.message == "The year's start can't move once a question has been posted."
@@ -45,5 +46,6 @@ test "a question fixes the year's start, and this year's supply" with scenarios,
     tab.type("Bonus votes for each member, each year", "8")
     tab.click("Save settings")
     expect tab.is_visible("The supply for 2027 is fixed at 5, so a change applies from next year.")
+    expect secretary.send(Server.club.overview()).settings == Settings { allowance: 8 }
   })
 }

@@ -50,6 +50,22 @@ test "once there's a ballot, only the date can be edited, and never by a member"
   })
 }
 
+test "a ballot that arrives during an edit puts the wording back, and the date can still be saved"
+    with scenarios, test_tabs {
+  play(() => {
+    (secretary, ann) = (as_secretary(), joined("ann"))
+    boat = ask(secretary, "Buy a boat?")
+    office = secretary.open_tab("/questions/{boat}/edit")
+    office.type("Question", "Sell the boat?")
+    vote(ann, boat, :yes)
+    if each(false, true) { office.reload() }
+    expect becomes_true(15s, () => office.value("Question") == "Buy a boat?")
+    office.type("Vote by", "2027-04-02")
+    office.click("Save")
+    expect office.is_visible("Vote by Apr 2, 2027")
+  })
+}
+
 test "closing asks first, and asks again if a ballot comes in meanwhile" with scenarios, test_tabs {
   play(() => {
     (secretary, ann) = (as_secretary(), joined("ann"))

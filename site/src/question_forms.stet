@@ -41,6 +41,14 @@ view EditQuestionScreen(number: Int) at "/questions/{number}/edit" in SecretaryO
   live question = await Server.questions.one(number)
   var draft = Draft.of(@question.proposal)
 
+  // The first ballot locks the wording, so take back whatever was being typed there.
+  task restore_wording {
+    run while @question.ballot_count > 0
+
+    @draft.title.set(@question.proposal.title)
+    @draft.background.set(@question.proposal.background)
+  }
+
   <title>"Edit question {number}"</title>
   <h1>"Edit question {number}"</h1>
   if @question.ballot_count > 0 {

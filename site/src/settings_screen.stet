@@ -22,6 +22,13 @@ view SettingsScreen() at "/settings" in SecretaryOnly {
 view SettingsForm(overview: Overview) {
   var draft = Draft.of(overview.settings)
 
+  // The first question locks the month, so take back a choice that hadn't been saved by then.
+  task restore_month {
+    run while overview.has_questions
+
+    @draft.first_month.set(overview.settings.first_month)
+  }
+
   <form
     class="card"
     edits={edit @draft}
