@@ -33,7 +33,7 @@ Voting:
 - A member may put all of their remaining bonus votes on one question. They count on the same side as the ordinary vote.
 - Bonus votes on a closed question are spent, whether that side won or lost.
 - Unused bonus votes don't carry over. Someone who joins partway through a year gets its whole supply.
-- A canceled question's ballots are destroyed uncounted.
+- A canceled question's ballots are discarded uncounted.
 - The supply is from 1 to 20 bonus votes, and is 5 unless a secretary changes it. A change applies from the first year that has no question yet.
 - The club's year starts at midnight UTC on the first of a month, which is January unless a secretary chooses another before the club's first question.
 - A question's "vote by" day is the secretary's plan, and closes nothing. It can't be set to a day that has passed in every time zone.

@@ -1,5 +1,5 @@
-// The only code that edits ballots, and the totals of what each member has committed. It looks
-// inside them to do that, and returns nothing of what it sees.
+// Every change to the ballots, and to the totals of what each member has committed. This code looks
+// inside them to keep the books, and lets out only a closed question's tally.
 part of state
 
 fn unsealed<T>(sealed: Private<T>) -> read T {
@@ -60,7 +60,7 @@ fn count_ballots(ballots: store.Table<(Int, Text), Private<Ballot>>, number: Int
   votes.count(on_question.map(((_, sealed)) => unsealed(sealed).vote))
 }
 
-// Destroys the question's ballots uncounted, which returns their bonus votes.
+// Discards the question's ballots uncounted, which returns their bonus votes.
 pub fn State.cancel(edit self, number: Int, now: Moment) {
   question = @open_question(number)
   @take_out_all(number)

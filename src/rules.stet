@@ -1,6 +1,6 @@
 // The rules that every change has to follow, whichever mutation or job made it. A change that broke
-// one would save nothing, and `stet prove` shows that none does. rules.tests breaks each on
-// purpose.
+// one would save nothing. For each `keeps_rule`, `stet prove` also shows that no change ever does.
+// rules.tests breaks each on purpose.
 part of state
 
 pub State is saved_state.Stored {

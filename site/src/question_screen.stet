@@ -31,7 +31,7 @@ view QuestionScreen(number: Int) at "/questions/{number}" in Shell {
       :closed(decision) => <ResultCard question={@question} decision={decision}/>
       :canceled(at) => <section class="card stack">
         <h2>"Canceled on {locale.moment_date(at)}"</h2>
-        <p>"Its ballots were destroyed uncounted, and everyone got their bonus votes back."</p>
+        <p>"Its ballots were discarded uncounted, and everyone got their bonus votes back."</p>
       </section>
     }
   </main>

@@ -61,7 +61,7 @@ table closing_advice(ballot_count: Int) -> Str {
 fn confirm_canceling() -> Bool {
   await dialog.confirm(
     "Cancel this question?",
-    detail: "Its ballots will be destroyed uncounted, and everyone gets their bonus votes back. It can't be reopened.",
+    detail: "Its ballots will be discarded uncounted, and everyone gets their bonus votes back. It can't be reopened.",
     accept: "Cancel it",
     decline: "Keep it open",
     is_destructive: true,

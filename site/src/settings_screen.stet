@@ -54,7 +54,7 @@ view SettingsForm(overview: Overview) {
         </select>
       </label>
       <small class="hint">
-        "Supplies are renewed on the first of this month. The club's first question fixes it for good."
+        "Supplies are renewed on the first day of that month. The club's first question fixes it for good."
       </small>
     </div>
     <footer><button class="primary">"Save settings"</button></footer>
