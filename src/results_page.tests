@@ -39,6 +39,7 @@ test "a result shows both counts, in figures, in bars and for the minutes"
     expect tab.texts(css(".caption"))
       == ["Without bonus votes Would have failed", "With bonus votes Passed"]
     expect tab.texts(css(".bar")) == ["Yes 1", "No 3", "Yes 5", "No 4"]
+    expect tab.is_visible("Closed Mar 1, 2027, with 4 ballots")
     expect tab.is_visible("Bonus votes: 4 for Yes, 1 for No")
     expect lengths(tab, ".plain-count .bar.yes") == [20.0, 0.0]
     expect lengths(tab, ".plain-count .bar.no") == [60.0, 0.0]
@@ -131,6 +132,9 @@ test "the lists of results have the right questions, latest first" with scenario
       "Raise dues? | Mar 2, 2027 | Passed | 2–1 | 3–1 | Yes",
       "Buy a boat? | Mar 1, 2027 | Passed Turned around | 1–3 | 5–4 | No + 1 bonus vote",
     ]
+    tab.click(css("th button", text: "Outcome"))
+    expect tab.texts(css(".row-link"))
+      == ["Ban dogs?", "Raise dues?", "Buy a boat?", "Row at dawn?", "Hold a gala?"]
     tab.type("Search", "dues")
     expect tab.texts(css(".row-link")) == ["Raise dues?"]
   })

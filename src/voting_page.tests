@@ -116,5 +116,6 @@ test "a question from last year, whose day has passed, still takes last year's b
     tab.visit("/")
     expect tab.is_visible("Takes bonus votes from 2027")
     expect tab.is_visible("Your bonus votes for 2028") and coins(tab) == (5, 0, 0)
+    expect tab.count(css(".legend li")) == 0 and tab.has_text(css(".supply"), "January 1, 2029")
   })
 }
