@@ -96,13 +96,13 @@ test "closing counts that question's ballots, spends their bonuses, and is final
 
 test "a ballot that races with the close is counted, or else costs nothing" with scenarios {
   play(() => {
+    (secretary, ann) = (as_secretary(), joined("ann"))
+    boat = ask(secretary, "Buy a boat?")
+    racing = [
+      ann.new_call(casting(ann, boat, :yes, 2)),
+      secretary.new_call(Server.agenda.close(standing(ann, boat))),
+    ]
     simulate(only: [], () => {
-      (secretary, ann) = (as_secretary(), joined("ann"))
-      boat = ask(secretary, "Buy a boat?")
-      racing = [
-        ann.new_call(casting(ann, boat, :yes, 2)),
-        secretary.new_call(Server.agenda.close(standing(ann, boat))),
-      ]
       worked = tasks.map_index(2, i => racing[i].send().status() == 200)
       expect worked[0] != worked[1]
 

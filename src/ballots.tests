@@ -58,9 +58,9 @@ test "a changed ballot replaces the first, and a refused change leaves it standi
 test "of four ballots that race for the same bonus votes, only those that fit are taken"
     with scenarios {
   play(() => {
+    (secretary, ann) = (as_secretary(), joined("ann"))
+    racing = List.filled_by(4, _ => casting(ann, ask(secretary, "Buy a boat?"), :yes, 2))
     simulate(only: [], () => {
-      (secretary, ann) = (as_secretary(), joined("ann"))
-      racing = List.filled_by(4, _ => casting(ann, ask(secretary, "Buy a boat?"), :yes, 2))
       replies = tasks.map_index(racing.size, i => ann.post_call(racing[i]))
       expect replies.count(reply => reply.status() == 200) == 2 and left(ann) == 1
     })
