@@ -26,8 +26,9 @@ pub data Tally { yes: Support, no: Support }
 pub Tally is Json
 
 pub fn count(votes: [Vote]) -> Tally {
-  claim result.yes.ballots == votes.count(vote => vote.side is :yes)
-  claim result.no.ballots == votes.count(vote => vote.side is :no)
+  claim result.yes.ballots == ballots_on(:yes, votes)
+    and result.no.ballots == ballots_on(:no, votes)
+  claim result.yes.bonus == bonus_on(:yes, votes) and result.no.bonus == bonus_on(:no, votes)
   claim result.yes.ballots + result.yes.bonus == weight_on(:yes, votes)
   claim result.no.ballots + result.no.bonus == weight_on(:no, votes)
 
@@ -48,6 +49,12 @@ pub fn Tally.passes_without_bonuses(self) -> Bool { @yes.ballots > @no.ballots }
 pub fn Tally.is_turned_around(self) -> Bool { @passes() != @passes_without_bonuses() }
 
 // ## What's proved
+
+pub spec fn ballots_on(side: Side, votes: [Vote]) -> Int { votes.count(vote => vote.side == side) }
+
+pub spec fn bonus_on(side: Side, votes: [Vote]) -> Int {
+  votes.sum(vote => if vote.side == side { vote.bonus } else { 0 })
+}
 
 spec fn weight_on(side: Side, votes: [Vote]) -> Int {
   votes.sum(vote => if vote.side == side { 1 + vote.bonus } else { 0 })

@@ -47,17 +47,23 @@ pub fn State.withdraw(edit self, number: Int, member_id: Str) {
 
 pub fn State.close(edit self, number: Int, now: Moment) {
   question = @open_question(number)
-  @questions.put(number, Question {
-    ..question,
-    status: :closed(now, count_ballots(@ballots, number)),
-  })
+  @questions.put(number, Question { ..question, status: :closed(now, @count_ballots(number)) })
+}
+
+fn State.count_ballots(self, number: Int) -> Tally {
+  claim @adds_up_to(number, result)
+
+  votes.count(@votes_on(number))
 }
 
 // This walks every ballot, since a proof only knows the order of a whole table. That is quick at a
 // club's size, and is only done when a question closes.
-fn count_ballots(ballots: store.Table<(Int, Text), Private<Ballot>>, number: Int) -> Tally {
-  on_question = ballots.all().to_list().filter(((key, _)) => key.0 == number)
-  votes.count(on_question.map(((_, sealed)) => unsealed(sealed).vote))
+fn State.votes_on(self, number: Int) -> List<Vote> {
+  claim every side: votes.Side { votes.ballots_on(side, result) == @ballots_for(number, side) }
+  claim every side: votes.Side { votes.bonus_on(side, result) == @bonus_for(number, side) }
+
+  on_question = @ballots.all().to_list().filter(((key, _)) => key.0 == number)
+  on_question.map(((_, sealed)) => unsealed(sealed).vote)
 }
 
 // Discards the question's ballots uncounted, which returns their bonus votes.

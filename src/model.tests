@@ -1,7 +1,7 @@
 // Plays generated club business against the server and against a plain model of the brief, and
 // compares them after each step. The model keeps no totals, and shares no logic with the server.
 import server/scenarios { TestClient, kill, start }
-import ../share/votes { Side }
+import ../share/votes { Side, Support, Tally }
 import ./agenda { ask, cancel_now, close_now }
 import ./ballots { paper, vote }
 import ./main { play }
@@ -108,7 +108,14 @@ fn compare_results(reader: TestClient, model: Model) {
     expect match reader.send(Server.questions.one(i + 1)).status {
       :open => stage is :open
       :canceled(_) => stage is :canceled
-      :closed(decision) => stage is :closed and decision.tally.passes() == (weight > 0)
+      :closed(decision) => stage is :closed
+        and decision.tally == Tally { yes: support(slips, :yes), no: support(slips, :no) }
+        and decision.tally.passes() == (weight > 0)
     }
   }
+}
+
+fn support(slips: [Slip], side: Side) -> Support {
+  on_side = slips.filter(slip => slip.side == side)
+  Support { ballots: on_side.size, bonus: on_side.sum(slip => Int(slip.bonus)) }
 }

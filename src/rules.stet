@@ -121,9 +121,11 @@ fn is_filed_rightly(ballot: Private<Ballot>?, member_id: Str, question: Question
   sealed.owner == member_id and unsealed(sealed).year == question.year
 }
 
+// `close` calls `count_ballots` too, so it's that function's claim which says that the count is
+// right.
 fn results_are_true(before: State, after: State) -> Bool {
   after.questions.all_changes(before.questions, (number, _, question) => match question?.status {
-    some(:closed(_, tally)) => tally == count_ballots(after.ballots, number)
+    some(:closed(_, tally)) => tally == after.count_ballots(number)
     else => true
   })
 }

@@ -112,6 +112,27 @@ test "a result is the sum of its ballots" {
     == "a result is the sum of its ballots"
 }
 
+test "each of a result's four figures has to be right, and leaves out other questions" {
+  by_hand = Tally {
+    yes: votes.Support { ballots: 1, bonus: 2 },
+    no: votes.Support { ballots: 0, bonus: 0 },
+  }
+
+  expect broken_by_closing_with(by_hand) == ""
+
+  var wrong = copy by_hand
+  edit support = if each(true, false) { wrong.yes } else { wrong.no }
+  if each(true, false) { support.ballots += 1 } else { support.bonus += 1 }
+  expect broken_by_closing_with(wrong) == "a result is the sum of its ballots"
+}
+
+fn broken_by_closing_with(tally: Tally) -> Text {
+  broken_by("sec", club => {
+    force_ballot(edit club, 2, "sec", 3)
+    club.questions.put(1, Question { ..asked_in(1970), status: :closed(Moment.epoch(), tally) })
+  })
+}
+
 test "canceling a question returns its bonus votes" {
   expect broken_by("sec", club => club.cancel(1, Moment.epoch())) == ""
   only_marked = Question { ..asked_in(1970), status: :canceled(Moment.epoch()) }
