@@ -107,13 +107,3 @@ fn State.take_out(edit self, key: (Int, Text)) {
   @committed.put((sealed.owner, year), Private<Size>(sealed.owner, remaining))
   @ballots.remove(key)
 }
-
-// How much of a member's total for a year isn't on any of their ballots.
-spec fn unexplained(db: State, account: (Text, Int)) -> Int {
-  on_ballots = db.ballots.sum(sealed => {
-    ballot = sealed.read(read_as(sealed.owner))
-    if (sealed.owner, ballot?.year else 0) == account { ballot?.vote.bonus else 0 } else { 0 }
-  })
-
-  db.committed_by(account.0, account.1) - on_ballots
-}

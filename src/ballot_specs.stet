@@ -22,3 +22,63 @@ spec fn State.bonus_for(self, number: Int, side: votes.Side) -> Int {
     else => 0
   })
 }
+
+// ## The books
+
+// True of every state that the server can be in, as `State.invariants` proves. Other claims rest on
+// it, since a proof otherwise starts from any rows at all.
+pub spec fn State.is_in_order(self) -> Bool {
+  @ballots_are_filed()
+    and @totals_are_filed()
+    and @years_have_supplies()
+    and @totals_are_right()
+    and @totals_are_within_supply()
+}
+
+pub proof fn a_new_club_is_in_order() { claim State {}.is_in_order() }
+
+spec fn State.ballots_are_filed(self) -> Bool {
+  every key: (Int, Text) {
+    if @ballots.row(key) is some(sealed) {
+      sealed.owner == key.1
+        and @questions.row(key.0) is some(question)
+        and inside(sealed)?.year == question.year
+        and question.status is not :canceled(_)
+    }
+  }
+}
+
+spec fn State.totals_are_filed(self) -> Bool {
+  every account: (Text, Int) {
+    if @committed.row(account) is some(total) { total.owner == account.0 }
+  }
+}
+
+spec fn State.years_have_supplies(self) -> Bool {
+  every number: Int {
+    if @questions.row(number) is some(question) { @allowances.row(question.year) is not none }
+  }
+}
+
+spec fn State.totals_are_right(self) -> Bool {
+  every account: (Text, Int) { unexplained(self, account) == 0 }
+}
+
+spec fn State.totals_are_within_supply(self) -> Bool {
+  every account: (Text, Int) { @total_of(account) <= (@allowances.row(account.1) else 0) }
+}
+
+// An account is a member's id and a year.
+spec fn State.total_of(self, account: (Text, Int)) -> Int {
+  if @committed.row(account) is some(total) { inside(total) else 0 } else { 0 }
+}
+
+// How much of a member's total for a year isn't on any of their ballots.
+spec fn unexplained(db: State, account: (Text, Int)) -> Int {
+  on_ballots = db.ballots.sum(sealed => {
+    ballot = sealed.read(read_as(sealed.owner))
+    if (sealed.owner, ballot?.year else 0) == account { ballot?.vote.bonus else 0 } else { 0 }
+  })
+
+  db.total_of(account) - on_ballots
+}

@@ -72,10 +72,9 @@ pub State is saved_state.Stored {
   // A release also tests these on the rows that it starts with. The limit on a member's bonus votes
   // takes two rules: the first keeps their total right, and the second limits it.
   fn invariants(before: State, after: State, edit checks: saved_state.Checks) {
-    kept_totals = checks.keeps_rule(
-      "what I've committed is the sum of my ballots' bonuses",
-      totals_add_up(before, after),
-    )
+    adds_up = totals_add_up(before, after)
+    kept_totals =
+      checks.keeps_rule("what I've committed is the sum of my ballots' bonuses", adds_up)
     proved require kept_totals
 
     kept_supply = checks.keeps_rule(
@@ -83,6 +82,17 @@ pub State is saved_state.Stored {
       within_supply(before, after),
     )
     proved require kept_supply
+
+    // `rules` sees to most of this in each change. Here it also covers the rows of a backup, or of
+    // an earlier release.
+    is_filed = all_filed(before, after)
+    kept_filing = checks.keeps_rule("every ballot and total is filed where it belongs", is_filed)
+    proved require kept_filing
+
+    // So the books are always in order. The first two lines are steps toward the third.
+    prove if before.is_in_order() and checks.have_passed() { adds_up and is_filed }
+    proved require if before.is_in_order() and checks.have_passed() { after.totals_are_right() }
+    proved require if before.is_in_order() and checks.have_passed() { after.is_in_order() }
   }
 }
 
@@ -147,5 +157,37 @@ fn within_supply(before: State, after: State) -> Bool {
   after.committed.all_changes(before.committed, ((member_id, year), _, _) => {
     total = after.committed_by(member_id, year)
     total <= before.committed_by(member_id, year) or total <= (after.allowances.get(year) else 0)
+  })
+}
+
+fn all_filed(before: State, after: State) -> Bool {
+  ballots_filed(before, after)
+    and none_stranded(before, after)
+    and totals_filed(before, after)
+    and years_stay(before, after)
+}
+
+fn ballots_filed(before: State, after: State) -> Bool {
+  after.ballots.all_changes(before.ballots, (key, _, ballot) => {
+    sealed = ballot else return true
+    question = after.questions.get(key.0) else return false
+    sealed.owner == key.1
+      and sealed.read(read_as(sealed.owner))?.year == question.year
+      and question.status is not :canceled(_)
+  })
+}
+
+// A ballot that isn't touched can still be misfiled, by a change to its question.
+fn none_stranded(before: State, after: State) -> Bool {
+  after.questions.all_changes(before.questions, (number, old_question, new_question) => {
+    question = new_question else return false
+    (old_question is none or old_question?.year == question.year)
+      and (question.status is not :canceled(_) or after.ballots.count_under(number) == 0)
+  })
+}
+
+fn totals_filed(before: State, after: State) -> Bool {
+  after.committed.all_changes(before.committed, (account, _, total) => {
+    total is none or total?.owner == account.0
   })
 }

@@ -146,3 +146,28 @@ test "a question that has a ballot keeps its wording" {
   expect broken_by("sec", club => club.questions.put(1, reworded))
     == "a question that has a ballot keeps its wording"
 }
+
+// Whether a start would find everything well filed, if Ann's ballot and then this edit were saved.
+fn is_filed_at_start(make_edit: fn(edit State)) -> Bool {
+  nothing_yet = State {}
+  var saved = copy nothing_yet
+  saved.allowances.insert(1970, 3)
+  saved.questions.insert(1, asked_in(1970))
+  force_ballot(edit saved, 1, "ann", 2)
+  make_edit(edit saved)
+  all_filed(nothing_yet, saved)
+}
+
+test "every ballot and total is filed where it belongs" {
+  expect broken_by("bo", club => club.committed.put(("ann", 1970), Private<Size>("bo", 2)))
+    == "every ballot and total is filed where it belongs"
+
+  // In a change, another rule would refuse each of these first.
+  only_marked = Question { ..asked_in(1970), status: :canceled(Moment.epoch()) }
+  expect is_filed_at_start(club => club.close(1, Moment.epoch()))
+  expect not is_filed_at_start(club => club.ballots.put((1, "bo"), Private("ann", yes_in(1970, 0))))
+  expect not is_filed_at_start(club => club.ballots.put((1, "bo"), Private("bo", yes_in(1971, 0))))
+  expect not is_filed_at_start(club => force_ballot(edit club, 9, "bo", 0))
+  expect not is_filed_at_start(club => club.questions.put(1, only_marked))
+  expect not is_filed_at_start(club => club.questions.put(2, asked_in(1971)))
+}
