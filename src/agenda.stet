@@ -60,12 +60,22 @@ fn check_not_past(vote_by: Date?, now: Moment) {
 pub data Standing { number: Int, title: Text, ballot_count: Int }
 
 export mutation close(_: Staff, edit db: State, edit tx: Tx, seen: Seen<Standing>) {
+  claim succeeds == is_open_as_seen(old db, seen.value)
+  claim if succeeds {
+    db.questions.row(seen.value.number)?.status is some(:closed(_, _))
+  }
+
   check_standing(db, seen)
   db.close(seen.value.number, tx.now)
   notices.announce(edit tx, seen.value.number, :ended)
 }
 
 export mutation cancel(_: Staff, edit db: State, edit tx: Tx, seen: Seen<Standing>) {
+  claim succeeds == is_open_as_seen(old db, seen.value)
+  claim if succeeds {
+    db.questions.row(seen.value.number)?.status is some(:canceled(_))
+  }
+
   check_standing(db, seen)
   db.cancel(seen.value.number, tx.now)
   notices.announce(edit tx, seen.value.number, :ended)
@@ -78,4 +88,10 @@ fn check_standing(db: State, seen: Seen<Standing>) {
     Standing { number, title, ballot_count: db.ballots.count_under(number) },
     message: "The question or its number of ballots has just changed. Look again, and then choose.",
   )
+}
+
+spec fn is_open_as_seen(db: State, standing: Standing) -> Bool {
+  db.is_open(standing.number)
+    and db.questions.row(standing.number)?.wording.title == standing.title
+    and db.ballots.count_in(:under(standing.number)) == standing.ballot_count
 }

@@ -13,16 +13,14 @@ fn State.committed_by(self, member_id: Str, year: Int) -> Size {
 // Puts in a member's ballot, in place of any that they had on this question.
 pub fn State.cast(edit self, number: Int, member_id: Str, vote: Vote) {
   // The rules would all hold if this refused everything, or saved another vote than the one chosen.
-  claim if (old @questions).row(number) is some(asked)
-      and asked.status is :open
-      and (old self).committed_by(member_id, asked.year) + vote.bonus
-        <= ((old @allowances).row(asked.year) else 0) {
-    succeeds
-  }
+  claim if (old self).is_in_order() { succeeds == (old self).has_room_for(number, member_id, vote) }
+  claim if succeeds { @vote_of(number, member_id) == vote }
 
-  claim if succeeds {
-    @ballots.row((number, member_id)) is some(saved) and unsealed(saved).vote == vote
-  }
+  // Running out of bonus votes never costs anyone their ordinary vote, or a ballot elsewhere.
+  claim if (old self).is_in_order() and (old self).is_open(number) and vote.bonus == 0 { succeeds }
+  claim @ballots.differs_only_at(old @ballots, (number, member_id))
+
+  claim every account: (Text, Int) { unexplained(self, account) == unexplained(old self, account) }
 
   year = @open_question(number).year
 
@@ -41,11 +39,24 @@ pub fn State.cast(edit self, number: Int, member_id: Str, vote: Vote) {
 }
 
 pub fn State.withdraw(edit self, number: Int, member_id: Str) {
+  claim succeeds == (old self).is_open(number)
+  claim if succeeds { @vote_of(number, member_id) is none }
+  claim @ballots.differs_only_at(old @ballots, (number, member_id))
+
   _ = @open_question(number)
   @take_out((number, member_id))
 }
 
 pub fn State.close(edit self, number: Int, now: Moment) {
+  claim succeeds == (old self).is_open(number)
+  claim if succeeds {
+    @questions.row(number)?.status is some(:closed(at, tally))
+      and at == now
+      and (old self).adds_up_to(number, tally)
+  }
+
+  claim if succeeds { @questions.differs_only_at(old @questions, number) }
+
   question = @open_question(number)
   @questions.put(number, Question { ..question, status: :closed(now, @count_ballots(number)) })
 }
@@ -68,6 +79,14 @@ fn State.votes_on(self, number: Int) -> List<Vote> {
 
 // Discards the question's ballots uncounted, which returns their bonus votes.
 pub fn State.cancel(edit self, number: Int, now: Moment) {
+  claim succeeds == (old self).is_open(number)
+  claim if succeeds { @questions.row(number)?.status == Status.canceled(now) }
+  claim every key: (Int, Text) {
+    key.0 == number or identical(@ballots.row(key), (old @ballots).row(key))
+  }
+
+  claim if succeeds { @questions.differs_only_at(old @questions, number) }
+
   question = @open_question(number)
   @take_out_all(number)
   @questions.put(number, Question { ..question, status: :canceled(now) })

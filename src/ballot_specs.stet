@@ -4,6 +4,26 @@ part of state
 
 spec fn inside<T>(sealed: Private<T>) -> T? { sealed.read(read_as(sealed.owner)) }
 
+pub spec fn State.vote_of(self, number: Int, member_id: Text) -> Vote? {
+  inside(try @ballots.row((number, member_id)))?.vote
+}
+
+pub spec fn State.is_open(self, number: Int) -> Bool {
+  @questions.row(number)?.status is some(:open)
+}
+
+// Whether the question is open, and the member's ballots would be within its year's supply with
+// this vote in place of any that they have on it.
+pub spec fn State.has_room_for(self, number: Int, member_id: Text, vote: Vote) -> Bool {
+  question = @questions.row(number) else return false
+  replaced = @vote_of(number, member_id)?.bonus else 0
+  question.status is :open
+    and @on_ballots((member_id, question.year)) - replaced + vote.bonus
+      <= (@allowances.row(question.year) else 0)
+}
+
+// ## Results
+
 // Whether each of the tally's four figures adds up this question's ballots, and no others.
 pub spec fn State.adds_up_to(self, number: Int, tally: Tally) -> Bool {
   tally.yes.ballots == @ballots_for(number, :yes)
@@ -75,10 +95,12 @@ spec fn State.total_of(self, account: (Text, Int)) -> Int {
 
 // How much of a member's total for a year isn't on any of their ballots.
 spec fn unexplained(db: State, account: (Text, Int)) -> Int {
-  on_ballots = db.ballots.sum(sealed => {
+  db.total_of(account) - db.on_ballots(account)
+}
+
+spec fn State.on_ballots(self, account: (Text, Int)) -> Int {
+  @ballots.sum(sealed => {
     ballot = sealed.read(read_as(sealed.owner))
     if (sealed.owner, ballot?.year else 0) == account { ballot?.vote.bonus else 0 } else { 0 }
   })
-
-  db.total_of(account) - on_ballots
 }

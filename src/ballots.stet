@@ -41,12 +41,29 @@ pub data Paper { number: Int, title: Text, background: Text, earlier_vote: Vote?
 
 // allow(mass-assignment): a member chooses all of their vote
 export mutation cast(user: User, edit db: State, edit tx: Tx, seen: Seen<Paper>, vote: Vote) {
+  spec number = seen.value.number
+
+  // The server always passes the caller's own `tx`, but a proof doesn't know that.
+  claim if (old db).is_in_order() and user.id == old tx.user_id {
+    succeeds
+      == (is_current(old db, user, seen.value) and (old db).has_room_for(number, user.id, vote))
+  }
+
+  claim if succeeds { db.vote_of(number, tx.user_id) == vote }
+
   check_paper(db, user, seen)
   db.cast(seen.value.number, tx.user_id, vote)
 }
 
 // allow(mass-assignment): the vote that they saw is only compared
 export mutation withdraw(user: User, edit db: State, edit tx: Tx, seen: Seen<Paper>) {
+  spec number = seen.value.number
+  claim if (old db).is_in_order() {
+    succeeds == (is_current(old db, user, seen.value) and (old db).is_open(number))
+  }
+
+  claim if succeeds { db.vote_of(number, tx.user_id) is none }
+
   check_paper(db, user, seen)
   db.withdraw(seen.value.number, tx.user_id)
 }
@@ -58,4 +75,11 @@ fn check_paper(db: State, user: User, seen: Seen<Paper>) {
     Paper { number, title, background, earlier_vote: access.own_vote(db, user, number) },
     message: "The question or your ballot has changed since you saw it. Look again, and then choose.",
   )
+}
+
+spec fn is_current(db: State, user: User, paper: Paper) -> Bool {
+  db.questions.row(paper.number) is some(question)
+    and paper.title == question.wording.title
+    and paper.background == question.wording.background
+    and paper.earlier_vote == db.vote_of(paper.number, user.id)
 }

@@ -55,6 +55,17 @@ test "a changed ballot replaces the first, and a refused change leaves it standi
   })
 }
 
+test "someone with nothing left can still change sides, with all of that ballot's bonus votes"
+    with scenarios {
+  play(() => {
+    (boat, ann) = (ask(as_secretary(), "Buy a boat?"), joined("ann"))
+    vote(ann, boat, :yes, bonus: 5)
+    vote(ann, boat, :no, bonus: 5)
+    expect ann.send(Server.questions.one(boat)).my_vote == Vote { side: :no, bonus: 5 }
+    expect left(ann) == 0
+  })
+}
+
 test "of four ballots that race for the same bonus votes, only those that fit are taken"
     with scenarios {
   play(() => {

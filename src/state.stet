@@ -1,6 +1,6 @@
 // What the server saves. Rows are held in memory, and each change is synced to a log on disk before
 // the reply is sent.
-part ballot_box, ballot_specs, rules
+part ballot_box, ballot_specs, no_panics, rules
 
 import calls
 import json { Json }

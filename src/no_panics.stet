@@ -1,0 +1,38 @@
+// A claim that a call succeeds says nothing of a call that panics, so these rule that out for the
+// ballot box. Nothing calls them. The store's own checks on a walk are let off.
+part of state
+
+pub fn casting_never_panics(edit db: State, number: Int, member_id: Str, vote: Vote) {
+  proved require db.is_in_order()
+  claim never panics
+
+  db.cast(number, member_id, vote)
+}
+
+pub fn withdrawing_never_panics(edit db: State, number: Int, member_id: Str) {
+  proved require db.is_in_order()
+  claim never panics
+
+  db.withdraw(number, member_id)
+}
+
+pub fn closing_never_panics(edit db: State, number: Int, now: Moment) {
+  claim never panics except [
+    store.panic_too_many_rows,
+    store.panic_key_has_wrong_type,
+    store.panic_missing_row,
+  ]
+
+  db.close(number, now)
+}
+
+// The proof for withdrawing covers one `take_out`, but this one doesn't follow it round a loop.
+pub fn canceling_never_panics(edit db: State, number: Int, now: Moment) {
+  claim never panics except [
+    State.take_out,
+    store.panic_too_many_rows,
+    store.panic_key_has_wrong_type,
+  ]
+
+  db.cancel(number, now)
+}
