@@ -75,3 +75,20 @@ pub proof fn voting_never_hurts_my_side(others: [Vote], mine: Vote, everyone: [V
   claim if mine.side is :yes and count(others).passes() { count(everyone).passes() }
   claim if mine.side is :no and count(everyone).passes() { count(others).passes() }
 }
+
+pub proof fn a_turnaround_would_have_gone_the_other_way(votes: [Vote]) {
+  claim count(votes).is_turned_around()
+    == ((weight_on(:yes, votes) > weight_on(:no, votes))
+      != (ballots_on(:yes, votes) > ballots_on(:no, votes)))
+}
+
+// Strong feeling is never credited with a result unless the side that won had more of it.
+pub proof fn a_turnaround_takes_more_bonus_votes(votes: [Vote]) {
+  claim if count(votes).is_turned_around() {
+    if count(votes).passes() {
+      bonus_on(:yes, votes) > bonus_on(:no, votes)
+    } else {
+      bonus_on(:no, votes) > bonus_on(:yes, votes)
+    }
+  }
+}

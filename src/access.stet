@@ -10,7 +10,16 @@ import ../share/votes { Vote }
 pub fn is_secretary(user: User) -> Bool { roles.with_rank(user.role) is :secretary }
 
 // Every member may read every question. They come with their numbers, oldest first.
-pub fn questions(db: State, _member: User) -> List<(Int, Question)> { db.questions.all().to_list() }
+pub fn questions(db: State, _member: User) -> List<(Int, Question)> {
+  claim identical(result, db.questions.entries())
+  claim every number: Int {
+    if db.questions.row(number) is some(saved) { result.has((number, saved)) }
+  }
+
+  claim result.all_distinct(((number, _)) => number)
+
+  db.questions.all().to_list()
+}
 
 pub fn question(db: State, _member: User, number: Int) -> Question {
   db.questions.get(number) else fail calls.not_found("There's no question with that number.")

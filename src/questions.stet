@@ -54,19 +54,45 @@ export query recently_ended(user: User, db: State) -> List<Question> {
 }
 
 export query turned_around(user: User, db: State) -> List<Question> {
+  claim succeeds and every listed in result {
+    was_turned_around(db, listed.number) and has_saved_status(db, listed)
+  }
+
+  claim succeeds and every number: Int {
+    if was_turned_around(db, number) {
+      any listed in result { listed.number == number }
+    }
+  }
+
+  claim succeeds and result.all_distinct(listed => listed.number)
+
   latest_ended_first(db, user)
     .filter(((_, saved)) => saved.status is :closed(_, tally) and tally.is_turned_around())
     .map(((number, saved)) => shown(db, user, number, saved))
 }
 
 fn latest_ended_first(db: State, user: User) -> List<(Int, state.Question)> {
-  access.questions(db, user)
-    .filter(((_, saved)) => saved.status is not :open)
-    .sorted_by(((_, saved)) => saved.status_since())
-    .reversed()
+  claim every (number, saved) in result { db.questions.row(number) == saved }
+  claim every number: Int {
+    if db.questions.row(number) is some(saved) and saved.status is not :open {
+      result.has((number, saved))
+    }
+  }
+
+  claim result.all_distinct(((number, _)) => number)
+
+  over = access.questions(db, user).filter(((_, saved)) => saved.status is not :open)
+  prove over.all_distinct(((number, _)) => number)
+  in_order = over.sorted_by(((_, saved)) => saved.status_since())
+  prove in_order.all_distinct(((number, _)) => number)
+  in_order.reversed()
 }
 
 export query one(user: User, db: State, number: Int) -> Question {
+  claim succeeds == (db.questions.row(number) is not none)
+  claim if succeeds { result.number == number and has_saved_status(db, result) }
+  claim if succeeds and db.is_in_order() { result.my_vote == db.vote_of(number, user.id) }
+
   shown(db, user, number, access.question(db, user, number))
 }
 
@@ -87,5 +113,24 @@ fn shown_status(saved: state.Status) -> Status {
     :open => :open
     :canceled(at) => :canceled(at)
     :closed(closed_at, tally) => :closed(Decision { closed_at, tally })
+  }
+}
+
+// ## What the claims mean
+
+// Bonus votes carried a motion that had no majority, or stopped one that had.
+spec fn was_turned_around(db: State, number: Int) -> Bool {
+  some(:closed(_, Tally { yes, no })) = db.questions.row(number)?.status else return false
+  lead = Int(yes.ballots) - no.ballots
+  lead_with_bonuses = lead + yes.bonus - no.bonus
+  lead <= 0 < lead_with_bonuses or lead_with_bonuses <= 0 < lead
+}
+
+spec fn has_saved_status(db: State, question: Question) -> Bool {
+  saved = db.questions.row(question.number) else return false
+  match question.status {
+    :open => saved.status is :open
+    :closed(decision) => saved.status == state.Status.closed(decision.closed_at, decision.tally)
+    :canceled(at) => saved.status == state.Status.canceled(at)
   }
 }
