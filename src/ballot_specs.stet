@@ -89,7 +89,7 @@ spec fn State.totals_are_within_supply(self) -> Bool {
 }
 
 // An account is a member's id and a year.
-spec fn State.total_of(self, account: (Text, Int)) -> Int {
+pub spec fn State.total_of(self, account: (Text, Int)) -> Int {
   if @committed.row(account) is some(total) { inside(total) else 0 } else { 0 }
 }
 

@@ -10,21 +10,47 @@ import ../share/votes { Vote }
 pub data Supply { year: Text, allowance: Int, left: Int, held: Int, spent: Int }
 
 export query supply(user: User, db: State, now: Now) -> Supply {
+  claim succeeds and if db.is_in_order() { result.is_true_of(db, user.id, db.year_at(now)) }
+
   supply_in(db, user, db.year_at(now))
 }
 
 // The supply that a question draws on, which is that of the year that it was posted in.
 export query supply_for(user: User, db: State, number: Int) -> Supply {
+  claim if db.is_in_order() and db.questions.row(number) is some(question) {
+    succeeds and result.is_true_of(db, user.id, question.year)
+  }
+
+  // Nobody is shown bonus votes that the ballot box would refuse, or has any that they aren't
+  // shown.
+  claim every vote: Vote {
+    if succeeds and db.is_in_order() and db.is_open(number) {
+      db.has_room_for(number, user.id, vote)
+        == (vote.bonus <= result.left + db.bonus_of(number, user.id))
+    }
+  }
+
   supply_in(db, user, access.question(db, user, number).year)
 }
 
 fn supply_in(db: State, user: User, year: Int) -> Supply {
+  claim if db.is_in_order() { result.is_true_of(db, user.id, year) }
+  claim if db.is_in_order() {
+    result.left == result.allowance - db.total_of((user.id, year))
+  }
+
   allowance = db.allowances.get(year) else db.settings.allowance
   committed = access.own_committed(db, user, year)
   held = access.questions(db, user)
     .filter(((_, question)) => question.year == year and question.status is :open)
     .map(((number, _)) => Int(access.own_vote(db, user, number)?.bonus else 0))
     .sum()
+  prove if db.is_in_order() { held == db.held_by(user.id, year) }
+  prove if db.is_in_order() {
+    committed == db.held_by(user.id, year) + db.spent_by(user.id, year)
+  } by {
+    state.a_total_is_held_or_spent(db, user.id, year)
+  }
 
   Supply {
     year: db.year_label(year),
@@ -75,6 +101,16 @@ fn check_paper(db: State, user: User, seen: Seen<Paper>) {
     Paper { number, title, background, earlier_vote: access.own_vote(db, user, number) },
     message: "The question or your ballot has changed since you saw it. Look again, and then choose.",
   )
+}
+
+// ## What the claims mean
+
+spec fn Supply.is_true_of(self, db: State, member_id: Text, year: Int) -> Bool {
+  @allowance == (db.allowances.row(year) else db.settings.allowance)
+    and @held == db.held_by(member_id, year)
+    and @spent == db.spent_by(member_id, year)
+    and @left + @held + @spent == @allowance
+    and @left >= 0
 }
 
 spec fn is_current(db: State, user: User, paper: Paper) -> Bool {

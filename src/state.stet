@@ -1,6 +1,6 @@
 // What the server saves. Rows are held in memory, and each change is synced to a log on disk before
 // the reply is sent.
-part ballot_box, ballot_specs, no_panics, rules
+part ballot_box, ballot_specs, no_panics, rules, supply_specs
 
 import calls
 import json { Json }
@@ -86,6 +86,10 @@ pub type State {
 pub State is store.Tables
 
 pub fn State.year_at(self, moment: Moment) -> Int {
+  // The rules and claims call this too, so it needs a claim of its own.
+  spec day = time.date(moment)
+  claim 0 <= (Int(day.year) - result) * 12 + day.month - @settings.first_month.number < 12
+
   club_year.containing(time.date(moment), @settings.first_month)
 }
 
