@@ -1,88 +1,230 @@
 // Plays generated club business against the server and against a plain model of the brief, and
 // compares them after each step. The model keeps no totals, and shares no logic with the server.
-import server/scenarios { TestClient, kill, start }
-import ../share/votes { Side, Support, Tally }
+import calls
+import time { Date }
+import server/scenarios { TestClient, day, kill, move_clock, start }
+import ../share/votes { Side, Support, Tally, Vote }
+import ./account { signed_in }
 import ./agenda { ask, cancel_now, close_now }
-import ./ballots { paper, vote }
+import ./ballots { Paper }
+import ./club { Settings }
+import ./club_year { Month }
 import ./main { play }
-import ./people { as_secretary, joined }
+import ./people { as_secretary, id_of, joined }
 import ./questions
 
-type OneOfThree = Int where 0 <= it <= 2
+// The first three are in the club at the start.
+type Person = secretary | ann | bo | cy
+
+// A question, counting back from the latest, and going round again if there are too few.
+type Recent = Int where 0 <= it <= 3
+
 type Amount = Int where 0 <= it <= 6
-data Slip { member: OneOfThree, question: OneOfThree, side: Side, bonus: Amount }
+type Allowance = Int where 1 <= it <= 8
+data Slip { member: Person, question: Recent, side: Side, bonus: Amount }
 
 type Event =
-  | withdraw(member: OneOfThree, question: OneOfThree)
-  | close(OneOfThree)
-  | cancel(OneOfThree)
+  | close(Recent)
+  | cancel(Recent)
+  | withdraw(member: Person, question: Recent)
+  | post
+  | change_supply(Allowance)
+  | half_a_year
+  | leave_or_join(Person)
   | crash
 
-// Some voting comes before each event, or most questions would end with no ballots.
-data Round { slips: List<Slip>, event: Event } where slips.size <= 6
-type Rounds = List<Round> where it.size <= 5
+// Some voting comes before the events, or most questions would end with no ballots.
+data Round { slips: List<Slip>, events: List<Event> } where slips.size <= 6 and events.size <= 3
+type Rounds = List<Round> where it.size <= 6
+
+// ## The model
 
 type Stage = open | closed | canceled
-data Model { stages: List<Stage> = [:open, :open, :open], slips: List<Slip> = [] }
+data Motion { year: Int, stage: Stage = :open, slips: List<Slip> = [] }
 
-fn Model.bonus_on(self, member: Int, stage: Stage) -> Int {
-  @slips
-    .filter(slip => slip.member == member and @stages[slip.question] == stage)
-    .sum(slip => Int(slip.bonus))
+data Model {
+  first_month: Month,
+  next_supply: Int,
+  month: Int = 2027 * 12 + 2,  // counted from January of the year 0, so this is March 2027
+  fixed_supplies: Map<Int, Int> = Map(),
+  motions: List<Motion> = [],
+  present: List<Person> = [:secretary, :ann, :bo],
+}
+
+fn Model.year(self) -> Int { (@month - Int(@first_month)) / 12 }
+
+fn Model.today(self) -> Date {
+  Date.of(@month / 12, @month % 12 + 1, 1) else panic("no such day")
+}
+
+fn Model.supply(self, year: Int) -> Int { @fixed_supplies.get(year) else @next_supply }
+
+fn Model.position(self, question: Recent) -> Int { @motions.size - 1 - question % @motions.size }
+
+fn Motion.vote_of(self, member: Person) -> Vote? {
+  slip = try @slips.first_where(it => it.member == member)
+  Vote { side: slip.side, bonus: slip.bonus }
+}
+
+fn Motion.support(self, side: Side) -> Support {
+  on_side = @slips.filter(slip => slip.side == side)
+  Support { ballots: on_side.size, bonus: on_side.sum(slip => Int(slip.bonus)) }
+}
+
+fn Model.bonus_on(self, member: Person, year: Int, stage: Stage) -> Int {
+  @motions
+    .filter(motion => motion.year == year and motion.stage == stage)
+    .sum(motion => Int(motion.vote_of(member)?.bonus else 0))
+}
+
+fn Model.post(edit self) {
+  year = @year()
+  @fixed_supplies[year] = @supply(year)
+  @motions.push(Motion { year })
 }
 
 // Each of these returns whether it was allowed.
-fn Model.withdraw(edit self, member: Int, question: Int) -> Bool {
-  if @stages[question] != :open { return false }
-  @slips.retain(slip => slip.member != member or slip.question != question)
+fn Model.withdraw(edit self, member: Person, at: Int) -> Bool {
+  if not @present.has(member) or @motions[at].stage != :open { return false }
+  @motions[at].slips.retain(slip => slip.member != member)
   true
 }
 
-fn Model.cast(edit self, slip: Slip) -> Bool {
+fn Model.cast(edit self, slip: Slip, at: Int) -> Bool {
   var trial = copy self
-  if not trial.withdraw(slip.member, slip.question) { return false }
-  trial.slips.push(slip)
-  if trial.bonus_on(slip.member, :open) + trial.bonus_on(slip.member, :closed) > 5 { return false }
+  if not trial.withdraw(slip.member, at) { return false }
+  trial.motions[at].slips.push(slip)
+  year = @motions[at].year
+  used = trial.bonus_on(slip.member, year, :open) + trial.bonus_on(slip.member, year, :closed)
+  if used > @supply(year) { return false }
   self = trial
   true
 }
 
-fn Model.end(edit self, question: Int, stage: Stage) -> Bool {
-  if @stages[question] != :open { return false }
-  @stages[question] = stage
+fn Model.end(edit self, at: Int, stage: Stage) -> Bool {
+  if @motions[at].stage != :open { return false }
+  @motions[at].stage = stage
+  if stage is :canceled { @motions[at].slips.clear() }
   true
 }
 
-test "the server agrees with a plain model of the brief" (rounds: Rounds) with scenarios {
-  set_time_limit(5m)
-  play(() => {
-    members = [as_secretary(), joined("ann"), joined("bo")]
-    for _ in 0..3 { _ = ask(members[0], "Buy a boat?") }
-    var model = Model {}
-    for round in rounds {
-      for slip in round.slips {
-        is_allowed = model.cast(slip)
-        expect is_allowed
-          != (vote(members[slip.member], slip.question + 1, slip.side, slip.bonus) fails _)
-      }
+// ## The comparison
 
-      apply(round.event, members, edit model)
-      compare_supplies(members, model)
-      compare_results(members[1], model)
-    }
-  })
+test "the server agrees with a plain model of the brief" (
+  first_month: Month,
+  allowance: Allowance,
+  rounds: Rounds,
+) with scenarios {
+  set_time_limit(5m)
+  play(() => play_both(first_month, allowance, rounds))
 }
 
-fn apply(event: Event, members: [TestClient], edit model: Model) {
-  match event {
-    :withdraw(member, question) => {
-      call = Server.ballots.withdraw(paper(members[member], question + 1))
-      expect model.withdraw(member, question) != (members[member].send(call) fails _)
+// Few generated histories have all of this in the right order.
+test "they agree through three years, as the supply changes and members come and go"
+    with scenarios {
+  set_time_limit(5m)
+  rounds = [
+    Round {
+      slips: [
+        voting(:ann, 0, :yes, 3), voting(:bo, 0, :no, 1), voting(:secretary, 0, :no, 0),
+        voting(:ann, 1, :no, 1),
+      ],
+      events: [:leave_or_join(:ann), :change_supply(2), :close(0)],
+    },
+    // Ann can't vote while she's out, and this year's supply is still four.
+    Round {
+      slips: [voting(:ann, 1, :yes, 0), voting(:bo, 1, :yes, 3)],
+      events: [:post, :leave_or_join(:cy), :leave_or_join(:ann)],
+    },
+    // Ann has none left, Cy has the whole supply, and then the year ends.
+    Round {
+      slips: [voting(:ann, 0, :no, 1), voting(:cy, 0, :no, 4)],
+      events: [:half_a_year, :post, :change_supply(6)],
+    },
+    // Each question takes its own year's bonus votes.
+    Round {
+      slips: [
+        voting(:cy, 0, :yes, 3), voting(:cy, 0, :yes, 2), voting(:cy, 1, :yes, 4),
+        voting(:secretary, 1, :no, 4),
+      ],
+      events: [:cancel(1), :close(2), :crash],
+    },
+    Round { slips: [voting(:cy, 0, :no, 3)], events: [:half_a_year, :half_a_year, :post] },
+    Round { slips: [voting(:cy, 0, :no, 6)], events: [:withdraw(:cy, 1), :close(1), :close(0)] },
+  ]
+
+  play(() => play_both(:september, 4, rounds))
+}
+
+fn voting(member: Person, question: Recent, side: Side, bonus: Amount) -> Slip {
+  Slip { member, question, side, bonus }
+}
+
+// Someone who has been removed keeps their client, and goes on trying to use it.
+data Both { model: Model, clients: Map<Person, TestClient> }
+
+fn play_both(first_month: Month, allowance: Allowance, rounds: [Round]) {
+  var both = Both { model: Model { first_month, next_supply: allowance }, clients: Map() }
+  both.clients[:secretary] = as_secretary()
+  for member in [Person.ann, :bo] { both.clients[member] = joined(member.name) }
+  for event in [Event.change_supply(allowance), :post, :post, :post] { both.apply(event) }
+
+  for round in rounds {
+    for slip in round.slips { both.cast(slip) }
+    both.compare()
+    for event in round.events {
+      both.apply(event)
+      both.compare()
     }
-    :close(question) =>
-      expect model.end(question, :closed) != (close_now(members[0], question + 1) fails _)
-    :cancel(question) =>
-      expect model.end(question, :canceled) != (cancel_now(members[0], question + 1) fails _)
+  }
+}
+
+fn Both.paper(self, member: Person, at: Int) -> calls.Seen<Paper> {
+  earlier_vote = @model.motions[at].vote_of(member)
+  calls.Seen.of(Paper { number: at + 1, title: "Buy a boat?", background: "", earlier_vote })
+}
+
+fn Both.cast(edit self, slip: Slip) {
+  client = @clients.get(slip.member) else return
+  at = @model.position(slip.question)
+  call = Server.ballots.cast(@paper(slip.member, at), Vote { side: slip.side, bonus: slip.bonus })
+  expect @model.cast(slip, at) == is_allowed(() => client.send(call))
+}
+
+fn Both.apply(edit self, event: Event) {
+  secretary = copy @clients[:secretary]
+  match event {
+    :close(question) => {
+      at = @model.position(question)
+      expect @model.end(at, :closed) == is_allowed(() => close_now(secretary, at + 1))
+    }
+    :cancel(question) => {
+      at = @model.position(question)
+      expect @model.end(at, :canceled) == is_allowed(() => cancel_now(secretary, at + 1))
+    }
+    :withdraw(member, question) => {
+      client = @clients.get(member) else return
+      at = @model.position(question)
+      call = Server.ballots.withdraw(@paper(member, at))
+      expect @model.withdraw(member, at) == is_allowed(() => client.send(call))
+    }
+    :post => {
+      @model.post()
+      expect ask(secretary, "Buy a boat?") == @model.motions.size
+    }
+    :change_supply(allowance) => {
+      @model.next_supply = allowance
+      saved = secretary.send(Server.club.overview()).settings
+      wanted = Settings { first_month: @model.first_month, allowance }
+      _ = secretary.send(Server.club.change_settings(calls.Edit.of(saved, wanted)))
+    }
+    :half_a_year => {
+      earlier = @model.today()
+      @model.month += 6
+      move_clock((@model.today().day_number() - earlier.day_number()) * day)
+      for member in @model.present { @clients[member] = signed_in(member.name) }
+    }
+    :leave_or_join(member) => if member is not :secretary { @leave_or_join(member, secretary) }
     :crash => {
       kill()
       start([])
@@ -90,32 +232,68 @@ fn apply(event: Event, members: [TestClient], edit model: Model) {
   }
 }
 
-fn compare_supplies(members: [TestClient], model: Model) {
-  for i, member in members {
-    supply = member.send(Server.ballots.supply())
-    (held, spent) = (model.bonus_on(i, :open), model.bonus_on(i, :closed))
-    expect (supply.left, supply.held, supply.spent) == (5 - held - spent, held, spent)
+fn Both.leave_or_join(edit self, member: Person, secretary: TestClient) {
+  if @model.present.has(member) {
+    @model.present.retain(other => other != member)
+    secretary.send(Server.people.set_disabled(id_of(secretary, member.name), true))
+  } else if @clients.has(member) {
+    @model.present.push(member)
+    secretary.send(Server.people.set_disabled(id_of(secretary, member.name), false))
+    @clients[member] = signed_in(member.name)
+  } else {
+    @model.present.push(member)
+    @clients[member] = joined(member.name)
   }
 }
 
-fn compare_results(reader: TestClient, model: Model) {
+// A panic or a broken rule doesn't count as a refusal.
+fn is_allowed(call: fn() fails calls.CallError) -> Bool {
+  call() catch refusal {
+    expect refusal.kind is :invalid | :signed_out
+    return false
+  }
+
+  true
+}
+
+fn Both.compare(self) {
+  for member in @model.present {
+    client = @clients[member]
+    @compare_supply(client.send(Server.ballots.supply()), member, @model.year())
+    listed = client.send(Server.questions.open()) + client.send(Server.questions.ended())
+    expect listed.sorted_by(it => it.number).map(it => (it.ballot_count, it.my_vote))
+      == @model.motions.map(motion => (Int(motion.slips.size), motion.vote_of(member)))
+
+    // The first question of each year stands for that year.
+    for at, motion in @model.motions {
+      if at > 0 and @model.motions[at - 1].year == motion.year { continue }
+      @compare_supply(client.send(Server.ballots.supply_for(at + 1)), member, motion.year)
+    }
+  }
+
+  @compare_results(@clients[@model.present[@model.present.size - 1]])
+}
+
+fn Both.compare_supply(self, shown: ballots.Supply, member: Person, year: Int) {
+  (held, spent) = (@model.bonus_on(member, year, :open), @model.bonus_on(member, year, :closed))
+  supply = @model.supply(year)
+  expect (shown.allowance, shown.left, shown.held, shown.spent)
+    == (supply, supply - held - spent, held, spent)
+}
+
+fn Both.compare_results(self, reader: TestClient) {
   turned = reader.send(Server.questions.turned_around()).map(question => question.number)
-  for i, stage in model.stages {
-    slips = model.slips.filter(slip => slip.question == i)
-    heads = slips.sum(slip => if slip.side is :yes { 1 } else { -1 })
-    weight = slips.sum(slip => if slip.side is :yes { 1 + slip.bonus } else { -1 - slip.bonus })
-    expect turned.has(i + 1) == (stage is :closed and (heads > 0) != (weight > 0))
-    expect match reader.send(Server.questions.one(i + 1)).status {
+  for at, motion in @model.motions {
+    Motion { stage, slips, .. } = motion
+    heads = slips.sum(it => if it.side is :yes { 1 } else { -1 })
+    weight = slips.sum(it => if it.side is :yes { 1 + it.bonus } else { -1 - it.bonus })
+    expect turned.has(at + 1) == (stage is :closed and (heads > 0) != (weight > 0))
+    expect match reader.send(Server.questions.one(at + 1)).status {
       :open => stage is :open
       :canceled(_) => stage is :canceled
       :closed(decision) => stage is :closed
-        and decision.tally == Tally { yes: support(slips, :yes), no: support(slips, :no) }
+        and decision.tally == Tally { yes: motion.support(:yes), no: motion.support(:no) }
         and decision.tally.passes() == (weight > 0)
     }
   }
-}
-
-fn support(slips: [Slip], side: Side) -> Support {
-  on_side = slips.filter(slip => slip.side == side)
-  Support { ballots: on_side.size, bonus: on_side.sum(slip => Int(slip.bonus)) }
 }
