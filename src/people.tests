@@ -1,9 +1,13 @@
 import test_tabs { css }
 import server/scenarios { TestClient, anonymous, becomes_true, checkpoint }
 import ./account { mailed_code, signed_in }
+import ./agenda { ask, cancel_now, close_now }
+import ./ballots { casting, left, vote }
 import ./main { play }
 import ./people
+import ./questions
 import ./reset
+import ../share/votes { Support, Tally, Vote }
 
 // The settings in `play` add the secretary.
 pub fn as_secretary() -> TestClient { signed_in("secretary") }
@@ -93,5 +97,62 @@ test "a secretary can remove another, even the first, but not themselves" with s
     ann.send(Server.people.set_disabled(id_of(ann, "secretary"), true))
     expect first.send(Server.people.list()) fails e and e.kind is :signed_out
     expect ann.send(Server.people.set_disabled(ann_id, true)) fails e and e.kind is :forbidden
+  })
+}
+
+test "a removed member's ballot still counts, and they can't change it" with scenarios {
+  play(() => {
+    (secretary, ann) = (as_secretary(), joined("ann"))
+    boat = ask(secretary, "Buy a boat?")
+    vote(ann, boat, :no, bonus: 2)
+    vote(secretary, boat, :yes, bonus: 1)
+    second_thoughts = casting(ann, boat, :yes, 5)
+    secretary.send(Server.people.set_disabled(id_of(secretary, "ann"), true))
+    expect ann.send(second_thoughts) fails e and e.kind is :signed_out
+
+    close_now(secretary, boat)
+    expect secretary.send(Server.questions.one(boat)).status is :closed(decision)
+      and decision.tally
+        == Tally { yes: Support { ballots: 1, bonus: 1 }, no: Support { ballots: 1, bonus: 2 } }
+  })
+}
+
+test "someone who is let back in has the supply that they left, and anything canceled since"
+    with scenarios {
+  play(() => {
+    (secretary, ann) = (as_secretary(), joined("ann"))
+    (boat, dues) = (ask(secretary, "Buy a boat?"), ask(secretary, "Raise dues?"))
+    vote(ann, boat, :yes, bonus: 1)
+    vote(ann, dues, :no, bonus: 3)
+    close_now(secretary, boat)
+
+    secretary.send(Server.people.set_disabled(id_of(secretary, "ann"), true))
+    is_canceled = each(false, true)
+    if is_canceled { cancel_now(secretary, dues) }
+    secretary.send(Server.people.set_disabled(id_of(secretary, "ann"), false))
+
+    back = signed_in("ann")
+    supply = back.send(Server.ballots.supply())
+    expect (supply.left, supply.held, supply.spent)
+      == if is_canceled { (4, 0, 1) } else { (1, 3, 1) }
+    expect back.send(Server.questions.one(boat)).my_vote == Vote { side: :yes, bonus: 1 }
+    expect vote(back, ask(secretary, "Paint the shed?"), :yes, bonus: 5) fails e
+      and e.message.starts_with("You have only {supply.left} bonus")
+  })
+}
+
+test "a member can't be given a fresh supply by inviting their address again" with scenarios {
+  play(() => {
+    secretary = as_secretary()
+    vote(joined("ann"), ask(secretary, "Buy a boat?"), :yes, bonus: 5)
+    id = id_of(secretary, "ann")
+    secretary.send(Server.people.set_disabled(id, each(false, true)))
+    expect secretary.send(Server.people.withdraw(id)) fails e and e.code == "in_use"
+    for address in ["ann@example.com", "Ann@Example.com"] {
+      expect secretary.send(Server.people.invite("ann", address)) fails e and e.code == "taken"
+    }
+
+    secretary.send(Server.people.set_disabled(id, false))
+    expect left(signed_in("ann")) == 0
   })
 }
