@@ -26,15 +26,15 @@ pub fn question(db: State, _member: User, number: Int) -> Question {
 }
 
 // Every member may know how many have voted, but not who.
-pub fn ballot_count(db: State, _member: User, number: Int) -> Int { db.ballots.count_under(number) }
+pub fn ballot_count(db: State, _member: User, number: Int) -> Int { db.ballot_count(number) }
 
 pub fn own_vote(db: State, user: User, number: Int) -> Vote? {
-  sealed = try db.ballots.get((number, user.id))
+  sealed = try db.own_ballot(user, number)
   own(user, sealed)?.vote
 }
 
 pub fn own_committed(db: State, user: User, year: Int) -> Size {
-  sealed = db.committed.get((user.id, year)) else return 0
+  sealed = db.own_total(user, year) else return 0
   own(user, sealed) else panic("a total is filed under its owner")
 }
 

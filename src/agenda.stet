@@ -34,7 +34,7 @@ export mutation revise(
   saved = db.open_question(number)
   proposal = change.over(questions.proposal_of(saved))
   if proposal.vote_by != saved.vote_by { check_not_past(proposal.vote_by, tx.now) }
-  if proposal.wording() != saved.wording and db.ballots.count_under(number) > 0 {
+  if proposal.wording() != saved.wording and db.ballot_count(number) > 0 {
     fail calls.invalid(
       "Someone has already voted on this wording. To change it, cancel the question and post a new one."
     )
@@ -85,7 +85,7 @@ fn check_standing(db: State, seen: Seen<Standing>) {
   number = seen.value.number
   title = db.open_question(number).wording.title
   seen.check_unchanged(
-    Standing { number, title, ballot_count: db.ballots.count_under(number) },
+    Standing { number, title, ballot_count: db.ballot_count(number) },
     message: "The question or its number of ballots has just changed. Look again, and then choose.",
   )
 }
@@ -93,5 +93,5 @@ fn check_standing(db: State, seen: Seen<Standing>) {
 spec fn is_open_as_seen(db: State, standing: Standing) -> Bool {
   db.is_open(standing.number)
     and db.questions.row(standing.number)?.wording.title == standing.title
-    and db.ballots.count_in(:under(standing.number)) == standing.ballot_count
+    and db.turnout(standing.number) == standing.ballot_count
 }

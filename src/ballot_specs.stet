@@ -8,6 +8,8 @@ pub spec fn State.vote_of(self, number: Int, member_id: Text) -> Vote? {
   inside(try @ballots.row((number, member_id)))?.vote
 }
 
+pub spec fn State.turnout(self, number: Int) -> Int { @ballots.count_in(:under(number)) }
+
 pub spec fn State.is_open(self, number: Int) -> Bool {
   @questions.row(number)?.status is some(:open)
 }

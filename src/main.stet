@@ -13,6 +13,8 @@ import server/http
 import server/private_rows
 import server/saved_state
 import ./access
+import ./agenda
+import ./ballots
 import ./people
 import ./routes
 import ./secrecy  // so that its claims are proved
@@ -29,6 +31,13 @@ claim never uses private_rows.read_as except [
   state.State.rules,
   state.State.invariants,
 ]
+
+// Any other caller could close a copy of the State to see the totals early, or try votes in someone
+// else's name to find out what they have left.
+claim never uses state.State.cast except [ballots.cast]
+claim never uses state.State.withdraw except [ballots.withdraw]
+claim never uses state.State.close except [agenda.close]
+claim never uses state.State.cancel except [agenda.cancel]
 
 fn main() {
   system.private_file_modes()  // so that this machine's other users can't read what it saves

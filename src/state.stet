@@ -5,6 +5,7 @@ part ballot_box, ballot_specs, no_panics, rules, supply_specs
 import calls
 import json { Json }
 import time
+import server/backend { User }
 import server/members
 import server/private_rows { Private, read_as }
 import server/saved_state
@@ -76,11 +77,12 @@ pub type State {
   // By number, counting from 1 in the order that they were posted.
   pub questions: store.Table<Int, Question> = store.Table(),
 
-  // By question and member, so nobody has two on one question.
-  pub readonly ballots: store.Table<(Int, Text), Private<Ballot>> = store.Table(),
+  // By question and member, so nobody has two on one question. This table and the next are private,
+  // since their keys say who has voted, and a sealed row can be compared with a guess.
+  ballots: store.Table<(Int, Text), Private<Ballot>> = store.Table(),
 
   // How many bonus votes are on a member's ballots, open or counted, by member and year.
-  pub readonly committed: store.Table<(Text, Int), Private<Size>> = store.Table(),
+  committed: store.Table<(Text, Int), Private<Size>> = store.Table(),
 }
 
 pub State is store.Tables
@@ -105,6 +107,18 @@ pub fn State.open_question(self, number: Int) -> Question {
       fail calls.invalid("It's too late for that. This question has been closed and counted.")
     :canceled(_) => fail calls.invalid("It's too late for that. This question has been canceled.")
   }
+}
+
+// These three are the only ways for another module to read the ballots or the totals. Only the
+// server library can make a `User`.
+pub fn State.ballot_count(self, number: Int) -> Int { @ballots.count_under(number) }
+
+pub fn State.own_ballot(self, user: User, number: Int) -> Private<Ballot>? {
+  @ballots.get((number, user.id))
+}
+
+pub fn State.own_total(self, user: User, year: Int) -> Private<Size>? {
+  @committed.get((user.id, year))
 }
 
 pub const database = saved_state.Database<State>.new()
