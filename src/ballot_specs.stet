@@ -106,3 +106,24 @@ spec fn State.on_ballots(self, account: (Text, Int)) -> Int {
     if (sealed.owner, ballot?.year else 0) == account { ballot?.vote.bonus else 0 } else { 0 }
   })
 }
+
+// ## Secrets
+
+// Whether two clubs agree in all that this member may know. The other members' ballots and totals
+// can be any at all, so long as each question has as many ballots in both.
+pub spec fn State.looks_like(self, other: State, member_id: Text) -> Bool {
+  // A new table won't compile until it's listed here.
+  State { settings, names, muted, allowances, questions, ballots, committed } = other
+  identical(@settings, settings)
+    and identical(@names, names)
+    and identical(@muted, muted)
+    and identical(@allowances, allowances)
+    and identical(@questions, questions)
+    and every number: Int { @turnout(number) == other.turnout(number) }
+    and every number: Int {
+      identical(@ballots.row((number, member_id)), ballots.row((number, member_id)))
+    }
+    and every year: Int {
+      identical(@committed.row((member_id, year)), committed.row((member_id, year)))
+    }
+}

@@ -131,16 +131,3 @@ pub const store_options: saved_state.Options = saved_state.Options {
     top_role: Role.secretary.rank,  // so that a secretary who leaves can be removed by another
   },
 }
-
-// Any ballot and any total that a member might have. This is only for the proofs in secrecy.stet.
-pub data Secrets { member_id: Text, number: Int, ballot: Ballot, year: Int, committed: Size }
-
-// The number of ballots is public, so this only replaces a ballot that's there.
-pub fn State.swap_secrets(edit self, secrets: Secrets) {
-  Secrets { member_id, number, ballot, year, committed } = secrets
-  if @ballots.has((number, member_id)) {
-    @ballots.put((number, member_id), Private(member_id, ballot))
-  }
-
-  @committed.put((member_id, year), Private<Size>(member_id, committed))
-}
