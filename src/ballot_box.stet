@@ -87,12 +87,37 @@ pub fn State.cancel(edit self, number: Int, now: Moment) {
 
   claim if succeeds { @questions.differs_only_at(old @questions, number) }
 
+  // Everyone gets back just what they put on it, in the year that it came from.
+  claim if succeeds and (old self).is_in_order() {
+    every account: (Text, Int) {
+      @total_of(account) == (old self).total_of(account) - (old self).stake_in(number, account)
+    }
+  }
+
   question = @open_question(number)
   @take_out_all(number)
   @questions.put(number, Question { ..question, status: :canceled(now) })
 }
 
 fn State.take_out_all(edit self, number: Int) {
+  claim every other: Int {
+    @turnout(other) == if other == number { 0 } else { (old self).turnout(other) }
+  }
+
+  claim every key: (Int, Text) {
+    if key.0 == number {
+      @ballots.row(key) is none
+    } else {
+      identical(@ballots.row(key), (old @ballots).row(key))
+    }
+  }
+
+  claim if (old self).ballots_are_filed() {
+    every account: (Text, Int) {
+      @total_of(account) == (old self).total_of(account) - (old self).stake_in(number, account)
+    }
+  }
+
   keys = @ballots.keys_in(:under(number))
   for done, key in keys {
     // This question's ballots go one at a time, and no others are touched.
@@ -110,6 +135,17 @@ fn State.take_out_all(edit self, number: Int) {
 
     invariant every account: (Text, Int) {
       @committed_by(account.0, account.1) <= (old self).committed_by(account.0, account.1)
+    }
+
+    invariant every other: Int {
+      other == number or @turnout(other) == (old self).turnout(other)
+    }
+
+    invariant if (old self).ballots_are_filed() {
+      every account: (Text, Int) {
+        @total_of(account) - @stake_in(number, account)
+          == (old self).total_of(account) - (old self).stake_in(number, account)
+      }
     }
 
     @take_out(key)

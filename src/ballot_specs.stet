@@ -113,7 +113,7 @@ spec fn State.on_ballots(self, account: (Text, Int)) -> Int {
 // can be any at all, so long as each question has as many ballots in both.
 pub spec fn State.looks_like(self, other: State, member_id: Text) -> Bool {
   // A new table won't compile until it's listed here.
-  State { settings, names, muted, allowances, questions, ballots, committed } = other
+  State { settings, names, muted, allowances, questions, ballots, committed: _ } = other
   identical(@settings, settings)
     and identical(@names, names)
     and identical(@muted, muted)
@@ -124,6 +124,6 @@ pub spec fn State.looks_like(self, other: State, member_id: Text) -> Bool {
       identical(@ballots.row((number, member_id)), ballots.row((number, member_id)))
     }
     and every year: Int {
-      identical(@committed.row((member_id, year)), committed.row((member_id, year)))
+      @total_of((member_id, year)) == other.total_of((member_id, year))
     }
 }

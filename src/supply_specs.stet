@@ -47,6 +47,10 @@ pub proof fn a_total_is_held_or_spent(db: State, member_id: Text, year: Int) {
   }
 }
 
+spec fn State.stake_in(self, number: Int, account: (Text, Int)) -> Int {
+  charge(@ballots.row((number, account.0)), account)
+}
+
 // What a ballot costs an account.
 spec fn charge(row: Private<Ballot>?, account: (Text, Int)) -> Int {
   sealed = row else return 0
