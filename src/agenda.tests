@@ -153,3 +153,19 @@ test "a new year has a fresh supply, which last year's questions neither use nor
     expect vote(ann, dues, :no, bonus: 5) fails e and e.message.contains("only 4 bonus votes")
   })
 }
+
+test "the supply is renewed at midnight UTC, and not a minute before" with scenarios {
+  play(() => {
+    vote(joined("ann"), ask(as_secretary(), "Buy a boat?"), :yes, bonus: 5)
+    move_clock(305 * day + 14h + 59m)  // from 09:00 on March 1
+    expect left(signed_in("ann")) == 0
+    move_clock(1m)
+    expect left(signed_in("ann")) == 5
+  })
+}
+
+test "a day has passed only once it has in every time zone" {
+  noon = time.parse("2027-03-02T12:00:00Z") else panic("that's a valid time")
+  expect check_not_past(Date.parse("2027-03-01"), noon - 1s) succeeds
+  expect check_not_past(Date.parse("2027-03-01"), noon) fails _
+}

@@ -39,6 +39,21 @@ test "members hear of a cancellation, even if the title has a line break" with s
   })
 }
 
+test "someone who voted gets just the same mail as someone who didn't" with scenarios {
+  play(() => {
+    (secretary, ann, _, since) = (as_secretary(), joined("ann"), joined("bo"), checkpoint())
+    boat = ask(secretary, "Buy a boat?")
+    vote(ann, boat, :yes, bonus: 2)
+    wait(30s)
+    if each(true, false) { close_now(secretary, boat) } else { cancel_now(secretary, boat) }
+    wait(30s)
+
+    to_ann = since.outgoing_calls("MAIL ann@example.com").map(call => call.body)
+    expect to_ann.size == 2
+    expect to_ann == since.outgoing_calls("MAIL bo@example.com").map(call => call.body)
+  })
+}
+
 test "nothing goes to someone who has turned it off, has left or hasn't yet accepted"
     with scenarios, test_tabs {
   play(() => {

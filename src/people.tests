@@ -97,6 +97,7 @@ test "a secretary can remove another, even the first, but not themselves" with s
     ann.send(Server.people.set_disabled(id_of(ann, "secretary"), true))
     expect first.send(Server.people.list()) fails e and e.kind is :signed_out
     expect ann.send(Server.people.set_disabled(ann_id, true)) fails e and e.kind is :forbidden
+    expect ann.send(Server.people.set_role(ann_id, :member)) fails e and e.kind is :forbidden
   })
 }
 
