@@ -2,7 +2,7 @@
 
 ## Open questions
 
-- **A result can give a voter away.** The brief asks for exact totals, and also that nobody sees another's supply. If only two people vote, each can subtract their own ballot from the totals, and a unanimous result shows how every voter voted. The app publishes the totals anyway, never says who voted, and warns the secretary before they close a question that has only one or two ballots. Should there be a quorum instead?
+- **A result can give a voter away.** The brief asks for exact totals, and also that nobody sees another's supply. If only two people vote, each can subtract their own ballot from the totals, and a unanimous result shows how every voter voted. The number of ballots is shown as it changes, so it tells when everyone has voted, or that someone who is known to be voting just has. The app publishes the totals anyway, never says who voted, and warns the secretary before they close a question that has only one or two ballots. Should there be a quorum instead?
 - **Whose year is a question that's still open when the year ends?** Here it stays with the year that it was posted in. It takes that year's bonus votes, and if it's canceled they go back to that year, where they may no longer be of use.
 - **Does the secretary vote?** Here they do, as a member like any other.
 
@@ -38,6 +38,6 @@ Voting:
 - The club's year starts at midnight UTC on the first of a month, which is January unless a secretary chooses another before the club's first question.
 - A question's "vote by" day is the secretary's plan, and closes nothing. It can't be set to a day that has passed in every time zone.
 - Every member sees the names of everyone who is invited, in the club or removed from it.
-- A removed member's ballots still count, even on a question that's open. If they're let back in, their supply is as they left it.
+- A removed member's ballots still count, even on a question that's open. If they're let back in, their supply is as they left it, plus whatever a cancellation has returned since.
 - There can be several secretaries. Each can demote or remove any other, but not themselves.
 - Members are emailed when a question is posted, closed or canceled, unless they've turned that off. The secretary who did it isn't.

@@ -10,29 +10,55 @@ Open http://127.0.0.1:8081 and sign in with those. You're the secretary, and the
 
 ## What's proved
 
-These hold for every change that the server can make, including any that's added later (src/rules.stet):
+These hold for every change that the server can make, including any that's added later (src/rules.stet). No change may skip their proof.
 
 - Nobody commits more bonus votes than a year's supply, across all of that year's questions.
+- Each of a result's four figures, the ballots and the bonus votes on each side, adds up that question's ballots and no others.
 - A canceled question keeps no ballots, so nothing that was put on it counts against anyone's supply.
 - Apart from a cancellation, only you can cast, change or withdraw your ballot, and only while its question is open.
-- Only a secretary changes the settings or a question. A question that has a ballot keeps its wording, and one that's over never changes.
+- Only a secretary changes the settings or a question. A question that has a ballot keeps its wording, one that's over never changes, and none is deleted.
 - Once a year has a question, its supply and the month that it starts in don't change.
+- The books stay in order: each ballot is charged to its voter, in its question's year, and each member's saved total is the sum of their ballots. Most of the proofs below rest on this.
 
-These are proved of the functions that do the work:
+Of voting (src/ballots.stet, src/agenda.stet and src/ballot_box.stet):
 
-- A motion passes exactly when the votes that are counted weigh strictly more for than against, and voting never hurts your own side (share/votes.stet). Every saved result comes from that count. That it's given just that question's ballots is only tested.
-- On an open question, the ballot box takes any vote that fits in what you have left, and saves it as you chose it (src/ballot_box.stet). The check before that, for an out-of-date screen, is only tested.
-- What's on another member's ballot, and how much they have left, makes no difference to any query about questions or supplies, even for a secretary (src/secrecy.stet). The totals that are saved when a question closes are public.
+- A vote is taken exactly when the question is open, your screen is up to date, and its bonus votes fit in what you have left plus those on the ballot that it replaces. So an ordinary vote always fits. It's saved as you chose it.
+- Withdrawing, closing and canceling succeed exactly when the question is open and the screen is up to date, and each then does what it says.
+- The ballot box touches no other ballot when it takes or withdraws one. Canceling gives each member back just what they put on that question.
+
+Of what the server tells you (share/votes.stet, src/questions.stet and src/ballots.stet):
+
+- A motion passes exactly when its votes weigh strictly more for than against, and voting never hurts your own side.
+- The list of turnarounds has each closed question that would have gone the other way without bonus votes, once, and no others. The side that won a turnaround always had more bonus votes.
+- A question's own page is sent its saved status and result, and your own ballot.
+- Your held and spent figures add up your bonus votes on that year's open and closed questions. What's left is the rest of the year's supply, and is never negative. On an open question, it's just what the ballot box would let you add.
+
+Of secrets, even from a secretary (src/secrecy.stet):
+
+- Who else has voted, how they voted and what they have left make no difference to any query about questions, supplies, the club's settings or your account.
+- They make none to the reply or the refusal when you cast, withdraw, post, edit, close, cancel or change the settings, nor to what those queries tell you afterward, apart from a closed question's totals.
+- When someone else casts or withdraws a ballot, those queries show only the number of ballots changing, and no mail is queued.
+
+### Where the proofs stop
+
+- They begin at a query or a mutation. They trust Stet's libraries to say who is calling and in what role, and to store the rows.
+- A claim says nothing of a call that panics. src/no_panics.stet rules that out for the ballot box, apart from the store's own checks and the subtraction of each refund when a question is canceled. It doesn't cover the queries, the check for an out-of-date screen or the queueing of mail.
+- The number of ballots and a result's totals are public, and can give a voter away (NOTES.md). The secrecy proofs say nothing of timing, or of what's in a mail.
+- The secrecy proofs cover the calls that they name, and not those that list or manage people, change an account or reset a password. For those, and for any new call, the compiler checks less. The ballot tables are private to src/state.stet and its parts, which hand out only a question's count and the caller's own rows. Each of the ballot box's four changes can be reached only through its own mutation (src/main.stet).
+
+## What's checked as it runs
+
+Every change is checked against all of the rules in src/rules.stet, and saves nothing if it breaks one. Two of them are checked and not proved: that only a secretary sets someone else's name, and that only you turn off your notices. When the server starts on rows that another build saved, such as an old backup's, it checks that the books are in order, and won't start if they aren't.
 
 ## What's only tested
 
-Everything else: the page and its figures, the list of turnarounds, mail, accounts, races, lost replies and crashes. So is that nobody learns who voted, and that no mutation's reply gives away a ballot. src/model.tests compares the server with a plain model of the brief.
+Everything else: how the page draws and words what it's sent, the lists of open and ended questions, the order of each list, that posting, editing and changing the settings save what was asked for, mail, accounts, removed members, races, lost replies and crashes. src/model.tests compares the server with a plain model of the brief, as years pass, the supply changes, and members join, leave and come back. src/access.tests looks for leaks through the app's own routes.
 
 Ballots are sealed from members and secretaries, but not from whoever can read the server's data folder or its mail.
 
 ## Finding your way
 
-- src/ is the server. Start with state.stet for the data, rules.stet for the rules, and access.stet for who sees what. The page calls agenda, ballots, questions, club, people, account and reset.
+- src/ is the server. Start with state.stet for the data, rules.stet for the rules, and access.stet for who sees what. ballot_specs.stet and supply_specs.stet define the terms that the claims use. The page calls agenda, ballots, questions, club, people, account and reset.
 - site/ is the page, which starts in site/src/app.stet. It uses Stet's look, data table, dialogs, menus, toasts, icons and avatars. The coins and the result bars are drawn by hand, since Stet has no part for charts. The tabs widget isn't used, since each section is a screen with an address of its own.
 - share/votes.stet has the counting, which both use.
 - After changing a saved type, run `stet accept`, and commit what it writes.
