@@ -1,15 +1,22 @@
 // Editing and ending questions through the page.
 import calls { Edit }
 import test_tabs { css }
-import server/scenarios { becomes_true, wait }
+import server/scenarios { TestClient, becomes_true, wait }
 import ./agenda { ask }
 import ./ballots { casting, left, vote }
 import ./main { play }
-import ./people { as_secretary, joined }
+import ./people { as_secretary, id_of, joined }
 import ./questions { Proposal }
 
 fn rewording() -> Edit<Proposal> {
   Edit.of(Proposal { title: "Buy a boat?" }, Proposal { title: "Sell the boat?" })
+}
+
+fn second_secretary() -> TestClient {
+  bo = joined("bo")
+  first = as_secretary()
+  first.send(Server.people.set_role(id_of(first, "bo"), :secretary))
+  bo
 }
 
 test "nobody's ballot counts for a wording that they haven't seen" with scenarios, test_tabs {
@@ -83,6 +90,30 @@ test "closing asks first, and asks again if a ballot comes in meanwhile" with sc
       and office.has_text(css("dialog"), "With so few ballots")
     office.click("Close it")
     expect ann.send(Server.questions.one(boat)).status is :closed(_)
+  })
+}
+
+test "a question isn't ended on the strength of a date or a background that has since been edited"
+    with scenarios, test_tabs {
+  play(() => {
+    (secretary, bo) = (as_secretary(), second_secretary())
+    boat = ask(secretary, "Buy a boat?", vote_by: "2027-03-01")
+    office = secretary.open_tab("/questions/{boat}")
+    (button, answer) = each(("Close and count", "Close it"), ("Cancel the question", "Cancel it"))
+    office.click(button)
+
+    editor = bo.open_tab("/questions/{boat}/edit")
+    (field, entry) = each(("Vote by", "2027-04-01"), ("Background", "It costs 900, not 9,000."))
+    editor.type(field, entry)
+    editor.click("Save")
+    office.click(answer)
+    expect bo.send(Server.questions.one(boat)).status is :open
+    expect office.has_text(css("body"), "has just changed. Look again")
+
+    wait(15s)
+    office.click(button)
+    office.click(answer)
+    expect bo.send(Server.questions.one(boat)).status is not :open
   })
 }
 
