@@ -95,3 +95,14 @@ spec fn is_open_as_seen(db: State, standing: Standing) -> Bool {
     and db.questions.row(standing.number)?.wording.title == standing.title
     and db.turnout(standing.number) == standing.ballot_count
 }
+
+// What a secretary saw leaves nothing about the question in doubt, so no edit can come between
+// their decision and its effect. This covers a field that's added later too. Only posting sets the
+// year and the time.
+pub proof fn no_edit_goes_unseen(then: State, now: State, standing: Standing) {
+  require is_open_as_seen(then, standing) and is_open_as_seen(now, standing)
+  claim then.turnout(standing.number) == now.turnout(standing.number)
+  claim then.questions.row(standing.number) is some(shown)
+    and now.questions.row(standing.number) is some(saved)
+    and if shown.year == saved.year and shown.posted_at == saved.posted_at { shown == saved }
+}
