@@ -57,7 +57,7 @@ fn check_not_past(vote_by: Date?, now: Moment) {
 }
 
 // What a secretary knew of a question when they chose to end it.
-pub data Standing { number: Int, title: Text, ballot_count: Int }
+pub data Standing { number: Int, proposal: Proposal, ballot_count: Int }
 
 export mutation close(_: Staff, edit db: State, edit tx: Tx, seen: Seen<Standing>) {
   claim succeeds == is_open_as_seen(old db, seen.value)
@@ -83,16 +83,25 @@ export mutation cancel(_: Staff, edit db: State, edit tx: Tx, seen: Seen<Standin
 
 fn check_standing(db: State, seen: Seen<Standing>) {
   number = seen.value.number
-  title = db.open_question(number).wording.title
+  proposal = questions.proposal_of(db.open_question(number))
   seen.check_unchanged(
-    Standing { number, title, ballot_count: db.ballot_count(number) },
+    Standing { number, proposal, ballot_count: db.ballot_count(number) },
     message: "The question or its number of ballots has just changed. Look again, and then choose.",
   )
 }
 
+// ## What the claims mean
+
+spec fn reads_as(question: Question, proposal: Proposal) -> Bool {
+  question.wording.title == proposal.title
+    and question.wording.background == proposal.background
+    and question.vote_by == proposal.vote_by
+}
+
 spec fn is_open_as_seen(db: State, standing: Standing) -> Bool {
-  db.is_open(standing.number)
-    and db.questions.row(standing.number)?.wording.title == standing.title
+  db.questions.row(standing.number) is some(question)
+    and question.status is :open
+    and reads_as(question, standing.proposal)
     and db.turnout(standing.number) == standing.ballot_count
 }
 

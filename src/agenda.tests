@@ -15,7 +15,7 @@ pub fn ask(secretary: TestClient, title: questions.Title, vote_by: Str = "") -> 
 
 pub fn standing(viewer: TestClient, number: Int) -> Seen<Standing> {
   question = viewer.send(Server.questions.one(number))
-  Seen.of(Standing { number, title: question.proposal.title, ballot_count: question.ballot_count })
+  Seen.of(Standing { number, proposal: question.proposal, ballot_count: question.ballot_count })
 }
 
 pub fn close_now(secretary: TestClient, number: Int) {

@@ -6,11 +6,11 @@ import ../../src/agenda { Standing }
 import ../../src/questions { Question }
 
 // Each button notes how the question stood before it asks, so that the server refuses if a ballot
-// comes or goes while the dialog is open.
+// comes or goes, or another secretary edits it, while the dialog is open.
 pub view SecretaryCard(question: Question) {
   live standing = Standing {
     number: question.number,
-    title: question.proposal.title,
+    proposal: question.proposal,
     ballot_count: question.ballot_count,
   }
 
