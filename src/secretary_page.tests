@@ -73,6 +73,19 @@ test "a ballot that arrives during an edit puts the wording back, and the date c
   })
 }
 
+test "a background that was being rewritten isn't lost when the first ballot arrives"
+    with scenarios, test_tabs {
+  play(() => {
+    (secretary, ann) = (as_secretary(), joined("ann"))
+    boat = ask(secretary, "Buy a boat?")
+    office = secretary.open_tab("/questions/{boat}/edit")
+    office.type("Background", "An hour of careful work")
+    vote(ann, boat, :yes)
+    expect becomes_true(15s, () => office.has_text(css("main"), "Someone has already voted"))
+    expect office.screen().contains("An hour of careful work")
+  })
+}
+
 test "closing asks first, and asks again if a ballot comes in meanwhile" with scenarios, test_tabs {
   play(() => {
     (secretary, ann) = (as_secretary(), joined("ann"))
