@@ -12,7 +12,7 @@ fn rewording() -> Edit<Proposal> {
   Edit.of(Proposal { title: "Buy a boat?" }, Proposal { title: "Sell the boat?" })
 }
 
-fn second_secretary() -> TestClient {
+pub fn second_secretary() -> TestClient {
   bo = joined("bo")
   first = as_secretary()
   first.send(Server.people.set_role(id_of(first, "bo"), :secretary))

@@ -1,0 +1,74 @@
+// Whatever happens while a secretary rewrites a question, they can still read what they typed.
+import calls { Edit }
+import test_tabs { BrowserTab }
+import time { Date }
+import server/scenarios { TestClient, wait }
+import ./agenda { ask, cancel_now, close_now }
+import ./ballots { paper, vote }
+import ./main { play }
+import ./people { as_secretary }
+import ./questions { Proposal }
+import ./secretary_page { second_secretary }
+
+type Action = vote | withdraw | reword | change_date | close | cancel
+type Interruption = colleague(Action) | reload | save
+type Interruptions = List<Interruption> where it.size <= 5
+
+test "no run of interruptions loses a rewritten wording" (interruptions: Interruptions)
+    with scenarios, test_tabs {
+  set_time_limit(5m)
+  type_through(interruptions)
+}
+
+// A quick run draws too few of those to be sure of any one.
+test "nor does any pair of them" with scenarios, test_tabs {
+  set_time_limit(5m)
+  var kinds: List<Interruption> = Action.all.map(action => Interruption.colleague(action))
+  kinds.extend([Interruption.reload, :save])
+  type_through([kinds[each(0..kinds.size)], kinds[each(0..kinds.size)]])
+}
+
+fn type_through(interruptions: [Interruption]) {
+  play(() => {
+    (secretary, colleague) = (as_secretary(), second_secretary())
+    boat = ask(secretary, "Buy a boat?")
+    office = secretary.open_tab("/questions/{boat}/edit")
+    office.type("Question", "Buy two boats?")
+    office.type("Background", "An hour of careful work")
+
+    for interruption in interruptions {
+      match interruption {
+        :colleague(action) => act(colleague, boat, action)
+        :reload => office.reload()
+        :save => office.click("Save")
+      }
+
+      wait(15s)
+      expect office.screen().contains("Buy two boats?")
+      expect office.screen().contains("An hour of careful work")
+      if office.address() == "/questions/{boat}" { return }  // It has been saved.
+    }
+  })
+}
+
+// Does nothing where the server would refuse.
+fn act(colleague: TestClient, number: Int, action: Action) {
+  question = colleague.send(Server.questions.one(number))
+  if question.status is not :open { return }
+
+  saved = question.proposal
+  match action {
+    :vote => vote(colleague, number, :yes)
+    :withdraw => colleague.send(Server.ballots.withdraw(paper(colleague, number)))
+    :reword => if question.ballot_count == 0 {
+      reworded = Proposal { ..saved, title: "Sell the boat?", background: "It leaks." }
+      _ = colleague.send(Server.agenda.revise(number, Edit.of(saved, reworded)))
+    }
+    :change_date => {
+      postponed = Proposal { ..saved, vote_by: Date.parse("2027-04-01") }
+      _ = colleague.send(Server.agenda.revise(number, Edit.of(saved, postponed)))
+    }
+    :close => close_now(colleague, number)
+    :cancel => cancel_now(colleague, number)
+  }
+}
