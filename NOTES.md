@@ -37,6 +37,7 @@ Voting:
 - The supply is from 1 to 20 bonus votes, and is 5 unless a secretary changes it. A change applies from the first year that has no question yet.
 - The club's year starts at midnight UTC on the first of a month, which is January unless a secretary chooses another before the club's first question.
 - A question's "vote by" day is the secretary's plan, and closes nothing. It can't be set to a day that has passed in every time zone.
+- If a ballot arrives while a secretary is rewording its question, their text can't be saved, but stays on the screen for them to copy.
 - Every member sees the names of everyone who is invited, in the club or removed from it.
 - A removed member's ballots still count, even on a question that's open. If they're let back in, their supply is as they left it, plus whatever a cancellation has returned since.
 - There can be several secretaries. Each can demote or remove any other, but not themselves.

@@ -57,7 +57,7 @@ test "once there's a ballot, only the date can be edited, and never by a member"
   })
 }
 
-test "a ballot that arrives during an edit puts the wording back, and the date can still be saved"
+test "if a ballot arrives during an edit, the wording can be put back and the date still saved"
     with scenarios, test_tabs {
   play(() => {
     (secretary, ann) = (as_secretary(), joined("ann"))
@@ -65,7 +65,13 @@ test "a ballot that arrives during an edit puts the wording back, and the date c
     office = secretary.open_tab("/questions/{boat}/edit")
     office.type("Question", "Sell the boat?")
     vote(ann, boat, :yes)
-    if each(false, true) { office.reload() }
+    if each(false, true) {
+      office.reload()  // The typing is then quoted in a notice.
+    } else {
+      wait(15s)
+      office.click("Put the old wording back")
+    }
+
     expect becomes_true(15s, () => office.value("Question") == "Buy a boat?")
     office.type("Vote by", "2027-04-02")
     office.click("Save")

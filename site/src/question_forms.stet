@@ -40,18 +40,25 @@ view NewQuestionScreen() at "/new-question" in SecretaryOnly {
 view EditQuestionScreen(number: Int) at "/questions/{number}/edit" in SecretaryOnly {
   live question = await Server.questions.one(number)
   var draft = Draft.of(@question.proposal)
+  live has_ballots = @question.ballot_count > 0
+  live is_reworded = @draft.title.text() != @question.proposal.title
+    or @draft.background.text() != @question.proposal.background
 
-  // The first ballot locks the wording, so take back whatever was being typed there.
-  task restore_wording {
-    run while @question.ballot_count > 0
-
+  // A ballot may arrive while they type. They may want that text for a new question, so it stays
+  // until they choose to drop it.
+  fn restore_wording() {
     @draft.title.set(@question.proposal.title)
     @draft.background.set(@question.proposal.background)
   }
 
   <title>"Edit question {number}"</title>
   <h1>"Edit question {number}"</h1>
-  if @question.ballot_count > 0 {
+  if @has_ballots and @is_reworded {
+    <p class="alert warning" role="alert">
+      "Someone has already voted on the old wording, so yours can't be saved. To use it, copy it, cancel this question and post a new one."
+    </p>
+    <p><button on.click={restore_wording()}>"Put the old wording back"</button></p>
+  } else if @has_ballots {
     <p class="alert">
       "Someone has already voted on this wording, so you can change only the date."
     </p>
@@ -65,7 +72,7 @@ view EditQuestionScreen(number: Int) at "/questions/{number}/edit" in SecretaryO
       router.push("/questions/{number}")
     }
   >
-    <ProposalFields proposal={edit @draft} is_wording_fixed={@question.ballot_count > 0}/>
+    <ProposalFields proposal={edit @draft} is_wording_fixed={@has_ballots and not @is_reworded}/>
     <footer>
       <button type="button" on.click={router.push("/questions/{number}")}>"Back"</button>
       <button class="primary">"Save"</button>
