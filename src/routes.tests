@@ -1,9 +1,11 @@
 // What the server's log says. Every member can match an id to a name, from the list of members.
-import server/scenarios { checkpoint, wait }
-import ./agenda { ask }
-import ./ballots { vote }
+import test_tabs
+import server/scenarios { TestClient, checkpoint, wait }
+import ./agenda { ask, cancel_now, close_now }
+import ./ballots { casting, paper, vote }
 import ./main { play }
 import ./people { as_secretary, id_of, joined }
+import ../share/votes { Vote }
 
 test "the log doesn't say who voted" with scenarios {
   play(() => {
@@ -14,4 +16,41 @@ test "the log doesn't say who voted" with scenarios {
     wait(1m)
     expect not since.was_logged(ann_id)
   })
+}
+
+// The server refuses many of these, as when a vote has too many bonus votes.
+type Attempt = cast(Vote) | cast_twice(Vote) | withdraw | look
+type Attempts = List<Attempt> where 1 <= it.size <= 4
+
+test "nothing that a voter does puts them in the log, or anywhere else outside the store" (
+  while_open: Attempts,
+  is_canceled: Bool,
+  too_late: Attempts,
+) with scenarios, test_tabs {
+  set_time_limit(5m)
+  play(() => {
+    (secretary, ann) = (as_secretary(), joined("ann"))
+    (boat, ann_id) = (ask(secretary, "Buy a boat?"), id_of(secretary, "ann"))
+    since = checkpoint()
+    for attempt in while_open { make(attempt, ann, boat) }
+    if is_canceled { cancel_now(secretary, boat) } else { close_now(secretary, boat) }
+    for attempt in too_late { make(attempt, ann, boat) }
+
+    wait(1m)
+    expect since.places_reached(ann_id).is_empty()
+    expect not since.was_logged("ann@example.com")
+    expect since.places_reached("You have only").is_empty()
+  })
+}
+
+fn make(attempt: Attempt, voter: TestClient, number: Int) {
+  match attempt {
+    :cast(Vote { side, bonus }) => _ = voter.post_call(casting(voter, number, side, bonus))
+    :cast_twice(Vote { side, bonus }) => {
+      ballot = casting(voter, number, side, bonus)
+      for _ in 0..2 { _ = voter.post_call(ballot) }
+    }
+    :withdraw => _ = voter.post_call(Server.ballots.withdraw(paper(voter, number)))
+    :look => voter.open_tab("/questions/{number}").close()
+  }
 }
