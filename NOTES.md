@@ -41,4 +41,5 @@ Voting:
 - Every member sees the names of everyone who is invited, in the club or removed from it.
 - A removed member's ballots still count, even on a question that's open. If they're let back in, their supply is as they left it, plus whatever a cancellation has returned since.
 - There can be several secretaries. Each can demote or remove any other, but not themselves.
+- The server's log says which secretary did what, and who signs in, but not who votes.
 - Members are emailed when a question is posted, closed or canceled, unless they've turned that off. The secretary who did it isn't.

@@ -21,6 +21,7 @@ export mutation post(_: Staff, edit db: State, edit tx: Tx, proposal: Proposal) 
   })
 
   notices.announce(edit tx, number, :posted)
+  tx.log_after_commit("secretary {tx.user_id} posted question {number}")
   number
 }
 
@@ -46,6 +47,7 @@ export mutation revise(
     vote_by: proposal.vote_by,
   })
 
+  tx.log_after_commit("secretary {tx.user_id} edited question {number}")
   proposal
 }
 
@@ -68,6 +70,7 @@ export mutation close(_: Staff, edit db: State, edit tx: Tx, seen: Seen<Standing
   check_standing(db, seen)
   db.close(seen.value.number, tx.now)
   notices.announce(edit tx, seen.value.number, :ended)
+  tx.log_after_commit("secretary {tx.user_id} closed question {seen.value.number}")
 }
 
 export mutation cancel(_: Staff, edit db: State, edit tx: Tx, seen: Seen<Standing>) {
@@ -79,6 +82,7 @@ export mutation cancel(_: Staff, edit db: State, edit tx: Tx, seen: Seen<Standin
   check_standing(db, seen)
   db.cancel(seen.value.number, tx.now)
   notices.announce(edit tx, seen.value.number, :ended)
+  tx.log_after_commit("secretary {tx.user_id} canceled question {seen.value.number}")
 }
 
 fn check_standing(db: State, seen: Seen<Standing>) {

@@ -1,7 +1,7 @@
 // The club's settings, which every member may read and a secretary may change.
 import calls { Edit }
 import time
-import server/backend { Now, Staff, User }
+import server/backend { Now, Staff, Tx, User }
 import ./club_year
 import ./state { State }
 
@@ -28,12 +28,18 @@ export query overview(_: User, db: State, now: Now) -> Overview {
 }
 
 // allow(mass-assignment): a secretary may choose every one of the settings
-export mutation change_settings(_: Staff, edit db: State, change: Edit<Settings>) -> Settings {
+export mutation change_settings(
+  _: Staff,
+  edit db: State,
+  edit tx: Tx,
+  change: Edit<Settings>,
+) -> Settings {
   wanted = change.over(db.settings)
   if wanted.first_month != db.settings.first_month and db.questions.size() > 0 {
     fail calls.invalid("The year's start can't move once a question has been posted.")
   }
 
   db.settings = wanted
+  tx.log_after_commit("secretary {tx.user_id} changed the settings")
   wanted
 }

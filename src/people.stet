@@ -66,6 +66,7 @@ Invitation is backend.Change {
   fn save(self, secretary: Staff, edit db: State, edit tx: Tx) {
     member = password_reset.invite(edit tx, @email, members.as_staff(secretary), database)
     db.names.put(member.id, @name)
+    tx.log_after_commit("secretary {tx.user_id} invited {member.id}")
   }
 }
 
@@ -73,10 +74,12 @@ Invitation is backend.Change {
 export mutation withdraw(secretary: Staff, edit db: State, edit tx: Tx, id: Text) {
   members.withdraw_invitation(edit tx, id, members.as_staff(secretary), database)
   db.names.remove(id)
+  tx.log_after_commit("secretary {tx.user_id} withdrew the invitation of {id}")
 }
 
 export mutation set_role(secretary: Staff, edit _db: State, edit tx: Tx, id: Text, role: Role) {
   members.set_role(edit tx, id, role.rank, members.as_staff(secretary), database)
+  tx.log_after_commit("secretary {tx.user_id} set the role of {id}")
 }
 
 // For someone who has left. They're signed out and can't sign in, and their ballots stay.
@@ -89,7 +92,9 @@ export mutation set_disabled(
 ) {
   if is_disabled {
     members.disable(edit tx, id, members.as_staff(secretary), database)
+    tx.log_after_commit("secretary {tx.user_id} removed {id}")
   } else {
     members.enable(edit tx, id, members.as_staff(secretary), database)
+    tx.log_after_commit("secretary {tx.user_id} let back in {id}")
   }
 }

@@ -15,7 +15,9 @@ import ./state { database }
 // To keep one user from filling the server, add `calls_per_tenant` (`stet doc OVERLOAD`).
 pub fn config() -> http.Config {
   http.Config {
-    logged_params: ["id"],  // The log shows each mutation's id, so it mustn't be a secret.
+    // An audit line has its caller's id, so the log would list the voters. A secretary's mutations
+    // log who made them instead.
+    audit_before_write: false,
   }
 }
 

@@ -1,10 +1,13 @@
 // What the server's log says. Every member can match an id to a name, from the list of members.
+import calls { Edit }
 import test_tabs
 import server/scenarios { TestClient, checkpoint, wait }
 import ./agenda { ask, cancel_now, close_now }
 import ./ballots { casting, paper, vote }
+import ./club { Settings }
 import ./main { play }
 import ./people { as_secretary, id_of, joined }
+import ./questions { Proposal }
 import ../share/votes { Vote }
 
 test "the log doesn't say who voted" with scenarios {
@@ -53,4 +56,38 @@ fn make(attempt: Attempt, voter: TestClient, number: Int) {
     :withdraw => _ = voter.post_call(Server.ballots.withdraw(paper(voter, number)))
     :look => voter.open_tab("/questions/{number}").close()
   }
+}
+
+test "the log says which secretary did what" with scenarios {
+  play(() => {
+    (secretary, _, since) = (as_secretary(), joined("ann"), checkpoint())
+    _ = secretary.send(Server.club.change_settings(Edit.of(Settings {}, Settings { allowance: 3 })))
+    (boat, dues) = (ask(secretary, "Buy a boat?"), ask(secretary, "Raise dues?"))
+    rewording = Edit.of(Proposal { title: "Buy a boat?" }, Proposal { title: "Sell the boat?" })
+    _ = secretary.send(Server.agenda.revise(boat, rewording))
+    close_now(secretary, boat)
+    cancel_now(secretary, dues)
+
+    secretary.send(Server.people.invite("bo", "bo@example.com"))
+    (ann_id, bo_id) = (id_of(secretary, "ann"), id_of(secretary, "bo"))
+    secretary.send(Server.people.withdraw(bo_id))
+    secretary.send(Server.people.set_role(ann_id, :secretary))
+    secretary.send(Server.people.set_disabled(ann_id, true))
+    secretary.send(Server.people.set_disabled(ann_id, false))
+
+    who: Text = "secretary {id_of(secretary, "secretary")} "
+    expect since.log_lines().filter_map(line => line.cut_text(who).1.map(deed => Text(deed))) == [
+      "changed the settings",
+      "posted question 1",
+      "posted question 2",
+      "edited question 1",
+      "closed question 1",
+      "canceled question 2",
+      "invited {bo_id}",
+      "withdrew the invitation of {bo_id}",
+      "set the role of {ann_id}",
+      "removed {ann_id}",
+      "let back in {ann_id}",
+    ]
+  })
 }

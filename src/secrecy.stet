@@ -139,7 +139,7 @@ pub fn change_settings_keeps_secrets(
 ) -> ProofOnly<Bool> fails nothing {
   claim result
 
-  both.agree_on((edit db, edit _tx) => club.change_settings(staff, edit db, change))
+  both.agree_on((edit db, edit tx) => club.change_settings(staff, edit db, edit tx, change))
 }
 
 // The reply or the refusal is the same. The clubs also still look alike afterward, so no series of
