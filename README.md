@@ -25,7 +25,7 @@ Of voting (src/ballots.stet, src/agenda.stet and src/ballot_box.stet):
 - A vote is taken exactly when the question is open, your screen is up to date, and its bonus votes fit in what you have left plus those on the ballot that it replaces. So an ordinary vote always fits. It's saved as you chose it.
 - Withdrawing, closing and canceling succeed exactly when the question is open and the screen is up to date, and each then does what it says.
 - A voter's screen is up to date if it has the question's present wording and their present ballot. A secretary's needs its wording, its "vote by" day and its number of ballots. A change that has since been changed back isn't noticed.
-- The ballot box touches no other ballot when it takes or withdraws one. Canceling gives each member back just what they put on that question.
+- Casting or withdrawing touches no other ballot, not even another of yours, and closing or canceling touches no other question. Canceling gives each member back just what they put on that question.
 
 Of what the server tells you (share/votes.stet, src/questions.stet and src/ballots.stet):
 

@@ -67,6 +67,8 @@ export mutation close(_: Staff, edit db: State, edit tx: Tx, seen: Seen<Standing
     db.questions.row(seen.value.number)?.status is some(:closed(_, _))
   }
 
+  claim db.questions.differs_only_at(old db.questions, seen.value.number)
+
   check_standing(db, seen)
   db.close(seen.value.number, tx.now)
   notices.announce(edit tx, seen.value.number, :ended)
@@ -78,6 +80,8 @@ export mutation cancel(_: Staff, edit db: State, edit tx: Tx, seen: Seen<Standin
   claim if succeeds {
     db.questions.row(seen.value.number)?.status is some(:canceled(_))
   }
+
+  claim db.questions.differs_only_at(old db.questions, seen.value.number)
 
   check_standing(db, seen)
   db.cancel(seen.value.number, tx.now)

@@ -8,6 +8,10 @@ pub spec fn State.vote_of(self, number: Int, member_id: Text) -> Vote? {
   inside(try @ballots.row((number, member_id)))?.vote
 }
 
+pub spec fn State.keeps_other_ballots(self, before: State, number: Int, member_id: Text) -> Bool {
+  @ballots.differs_only_at(before.ballots, (number, member_id))
+}
+
 pub spec fn State.turnout(self, number: Int) -> Int { @ballots.count_in(:under(number)) }
 
 pub spec fn State.is_open(self, number: Int) -> Bool {

@@ -76,6 +76,7 @@ export mutation cast(user: User, edit db: State, edit tx: Tx, seen: Seen<Paper>,
   }
 
   claim if succeeds { db.vote_of(number, tx.user_id) == vote }
+  claim db.keeps_other_ballots(old db, number, tx.user_id)
   claim identical(tx, old tx)  // so it queues no mail, which could give the voter away
 
   check_paper(db, user, seen)
@@ -90,6 +91,7 @@ export mutation withdraw(user: User, edit db: State, edit tx: Tx, seen: Seen<Pap
   }
 
   claim if succeeds { db.vote_of(number, tx.user_id) is none }
+  claim db.keeps_other_ballots(old db, number, tx.user_id)
   claim identical(tx, old tx)
 
   check_paper(db, user, seen)
