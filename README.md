@@ -20,8 +20,10 @@ These hold for every change that the server can make, including any that's added
 - Once a year has a question, its supply and the month that it starts in don't change.
 - The books stay in order: each ballot is charged to its voter, in its question's year, and each member's saved total is the sum of their ballots. Most of the proofs below rest on this.
 
-Of voting (src/ballots.stet, src/agenda.stet and src/ballot_box.stet):
+Of questions and voting (src/agenda.stet, src/club.stet, src/ballots.stet and src/ballot_box.stet):
 
+- Posting adds one open question, as it was written, and changes no year's supply. It always succeeds if there's no "vote by" day.
+- If an edit of a question or of the settings is taken, it saves what was typed, and only over what the secretary had seen.
 - A vote is taken exactly when the question is open, your screen is up to date, and its bonus votes fit in what you have left plus those on the ballot that it replaces. So an ordinary vote always fits. It's saved as you chose it.
 - Withdrawing, closing and canceling succeed exactly when the question is open and the screen is up to date, and each then does what it says.
 - A voter's screen is up to date if it has the question's present wording and their present ballot. A secretary's needs its wording, its "vote by" day and its number of ballots. A change that has since been changed back isn't noticed.
@@ -53,7 +55,7 @@ Every change is checked against all of the rules in src/rules.stet, and saves no
 
 ## What's only tested
 
-Everything else: how the page draws and words what it's sent, the lists of open and ended questions, the order of each list, that posting, editing and changing the settings save what was asked for, mail, accounts, removed members, races, lost replies and crashes. src/model.tests compares the server with a plain model of the brief, as years pass, the supply changes, and members join, leave and come back. src/access.tests looks for leaks through the app's own routes.
+Everything else: how the page draws and words what it's sent, the lists of open and ended questions, the order of each list, which dates and edits are accepted, mail, accounts, removed members, races, lost replies and crashes. src/model.tests compares the server with a plain model of the brief, as years pass, the supply changes, and members join, leave and come back. src/access.tests looks for leaks through the app's own routes.
 
 Ballots are sealed from members and secretaries, but not from whoever can read the server's data folder or its mail.
 

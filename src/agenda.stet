@@ -8,6 +8,21 @@ import ./state { Question, State }
 
 // Returns the new question's number.
 export mutation post(_: Staff, edit db: State, edit tx: Tx, proposal: Proposal) -> Int {
+  claim if proposal.vote_by is none { succeeds }
+  claim if succeeds {
+    (old db).questions.row(result) is none
+      and db.questions.differs_only_at(old db.questions, result)
+  }
+
+  claim if succeeds {
+    db.questions.row(result) is some(question)
+      and question.status is :open
+      and reads_as(question, proposal)
+  }
+
+  // The supply that it fixes is the one that members were already being shown.
+  claim every any_year: Int { db.supply_of(any_year) == (old db).supply_of(any_year) }
+
   check_not_past(proposal.vote_by, tx.now)
   year = db.year_at(tx.now)
   if not db.allowances.has(year) { db.allowances.insert(year, db.settings.allowance) }
@@ -32,6 +47,24 @@ export mutation revise(
   number: Int,
   change: Edit<Proposal>,
 ) -> Proposal {
+  claim db.questions.differs_only_at(old db.questions, number)
+  claim if succeeds {
+    db.questions.row(number) is some(question)
+      and question.status is :open
+      and reads_as(question, result)
+  }
+
+  // What's saved is what was typed, over just what they saw.
+  claim every seen: Proposal {
+    every typed: Proposal {
+      if succeeds and identical(change, Edit.of(seen, typed)) {
+        result == typed
+          and (old db).questions.row(number) is some(earlier)
+          and reads_as(earlier, seen)
+      }
+    }
+  }
+
   saved = db.open_question(number)
   proposal = change.over(questions.proposal_of(saved))
   if proposal.vote_by != saved.vote_by { check_not_past(proposal.vote_by, tx.now) }

@@ -110,7 +110,7 @@ fn check_paper(db: State, user: User, seen: Seen<Paper>) {
 // ## What the claims mean
 
 spec fn Supply.is_true_of(self, db: State, member_id: Text, year: Int) -> Bool {
-  @allowance == (db.allowances.row(year) else db.settings.allowance)
+  @allowance == db.supply_of(year)
     and @held == db.held_by(member_id, year)
     and @spent == db.spent_by(member_id, year)
     and @left + @held + @spent == @allowance

@@ -34,6 +34,15 @@ export mutation change_settings(
   edit tx: Tx,
   change: Edit<Settings>,
 ) -> Settings {
+  // What's saved is what was typed, over just what they saw.
+  claim every seen: Settings {
+    every typed: Settings {
+      if succeeds and identical(change, Edit.of(seen, typed)) {
+        db.settings == typed and old db.settings == seen
+      }
+    }
+  }
+
   wanted = change.over(db.settings)
   if wanted.first_month != db.settings.first_month and db.questions.size() > 0 {
     fail calls.invalid("The year's start can't move once a question has been posted.")

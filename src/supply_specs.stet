@@ -2,6 +2,10 @@
 // saved total is those two added together.
 part of state
 
+pub spec fn State.supply_of(self, year: Int) -> Int {
+  @allowances.row(year) else @settings.allowance
+}
+
 pub spec fn State.held_by(self, member_id: Text, year: Int) -> Int {
   @questions.entries().sum(((number, question)) => {
     if question.year == year and question.status is :open {
