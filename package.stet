@@ -9,6 +9,12 @@ limits src/main.stet
   may edit ($DATA or data) including $MORE_DATA
   nobody may use saved_state.Tx.skip_proof  // so that the rules are proved of every change
 
+  // A dry run of one of these could show the totals early. src/secrecy only makes them in proofs.
+  only src/secrecy may use src/agenda.close, src/agenda.cancel, src/ballots.cast, src/ballots.withdraw
+
+  // Each of these could let a secretary sign in as a member, and so read their ballots.
+  nobody may use members.set_name, members.set_password, password_reset.invite_by_hand
+
 // The sites that the page may load from or send to. It checks each address against this as it runs (stet doc NEEDS, Pages).
 limits site
   may connect to self

@@ -142,6 +142,22 @@ pub fn change_settings_keeps_secrets(
   both.agree_on((edit db, edit tx) => club.change_settings(staff, edit db, edit tx, change))
 }
 
+pub fn rename_keeps_secrets(both: TwoChanges, name: Edit<account.UserName>) -> ProofOnly<Bool>
+    fails nothing {
+  claim result
+
+  both.agree_on((edit db, edit _tx) => account.rename(both.clubs.user, edit db, name))
+}
+
+pub fn set_notices_keeps_secrets(both: TwoChanges, now: Now, are_wanted: Bool) -> ProofOnly<Bool>
+    fails nothing {
+  claim result
+
+  both.agree_on(
+    (edit db, edit _tx) => account.set_notices(both.clubs.user, edit db, now, are_wanted)
+  )
+}
+
 // The reply or the refusal is the same. The clubs also still look alike afterward, so no series of
 // calls can tell them apart either, until a question closes with different totals.
 fn TwoChanges.agree_on<T, E>(
