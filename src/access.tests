@@ -1,5 +1,5 @@
 import server/access_test { Customer }
-import server/scenarios { TestClient, anonymous }
+import server/scenarios { TestClient, anonymous, served_routes }
 import server/two_worlds
 import ./agenda { ask, cancel_now, close_now }
 import ./ballots { casting, left, paper, vote }
@@ -75,6 +75,31 @@ test "a result doesn't say who voted, or whose bonus votes were spent" with scen
     )
     try_voting([bo, secretary], boat)
     close_now(secretary, boat)
+  })
+}
+
+// The proofs cover only the calls that they name, and the tests above pass over a call whose
+// arguments they can't make up. So add a new call to secrecy.stet before you list it here.
+test "every call has a secrecy proof, or has nothing to do with ballots" with scenarios {
+  proved_secret = """
+    account/me account/rename account/set_notices
+    agenda/post agenda/revise agenda/close agenda/cancel
+    ballots/supply ballots/supply_for ballots/cast ballots/withdraw
+    club/overview club/change_settings
+    questions/open questions/ended questions/recently_ended questions/turned_around questions/one
+    """
+  about_accounts = """
+    account/has_secretary account/sign_in account/change_password
+    people/list people/invite people/withdraw people/set_role people/set_disabled
+    reset/send_link reset/set_password
+    """
+  from_the_library = "live session sign_out"
+  listed = [proved_secret, about_accounts, from_the_library].join(" ")
+
+  play(() => {
+    paths = served_routes().map(((_, path)) => copy path)
+    expect paths.filter(path => path.starts_with("/_calls/")).sorted()
+      == listed.words().list().map(name => "/_calls/{name}").sorted()
   })
 }
 
