@@ -1,5 +1,5 @@
 import test_tabs
-import server/scenarios { Checkpoint, checkpoint, wait }
+import server/scenarios { Checkpoint, checkpoint, kill, set_peer, start, wait }
 import ./agenda { ask, cancel_now, close_now }
 import ./ballots { vote }
 import ./main { play }
@@ -36,6 +36,27 @@ test "members hear of a cancellation, even if the title has a line break" with s
     cancel_now(secretary, ask(secretary, "Buy\na boat?"))
     expect mail_to("ann", since).last() is some(canceled)
       and canceled.contains("Canceled: Buy a boat?")
+  })
+}
+
+test "after the relay has been down and the server has crashed, members get what's still news"
+    with scenarios {
+  play(() => {
+    (secretary, _) = (as_secretary(), joined("ann"))
+    set_peer("smtp", :down)
+    close_now(secretary, ask(secretary, "Buy a boat?"))
+    _ = ask(secretary, "Raise dues?")
+    wait(1m)
+    kill()
+    start([])
+
+    since = checkpoint()
+    set_peer("smtp", :ok)
+    wait(20m)
+    mails = mail_to("ann", since)
+    expect mails.size == 2
+      and mails.any(it => it.contains("Failed: Buy a boat?"))
+      and mails.any(it => it.contains("Please vote: Raise dues?"))
   })
 }
 

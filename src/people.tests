@@ -1,5 +1,6 @@
+import tasks
 import test_tabs { css }
-import server/scenarios { TestClient, anonymous, becomes_true, checkpoint }
+import server/scenarios { TestClient, anonymous, becomes_true, checkpoint, kill, start }
 import ./account { mailed_code, signed_in }
 import ./agenda { ask, cancel_now, close_now }
 import ./ballots { casting, left, vote }
@@ -98,6 +99,28 @@ test "a secretary can remove another, even the first, but not themselves" with s
     expect first.send(Server.people.list()) fails e and e.kind is :signed_out
     expect ann.send(Server.people.set_disabled(ann_id, true)) fails e and e.kind is :forbidden
     expect ann.send(Server.people.set_role(ann_id, :member)) fails e and e.kind is :forbidden
+  })
+}
+
+test "of two secretaries who oust each other at once, just one is left, even after a restart"
+    with scenarios {
+  play(() => {
+    (first, ann, bo) = (as_secretary(), joined("ann"), joined("bo"))
+    (first_id, ann_id) = (id_of(first, "secretary"), id_of(first, "ann"))
+    first.send(Server.people.set_role(ann_id, :secretary))
+    racing = [
+      first.new_call(Server.people.set_disabled(ann_id, true)),
+      ann.new_call(Server.people.set_role(first_id, :member)),
+    ]
+    simulate(only: [], () => {
+      worked = tasks.map_index(2, i => racing[i].send().status() == 200)
+      expect worked[0] != worked[1]
+    })
+
+    kill()
+    start([])
+    everyone = bo.send(Server.people.list())
+    expect everyone.count(it => it.role is :secretary and it.standing is :active) == 1
   })
 }
 
