@@ -2,8 +2,9 @@
 
 ## Open questions
 
-- **A result can give a voter away.** The brief asks for exact totals, and also that nobody sees another's supply. If only two people vote, each can subtract their own ballot from the totals, and a unanimous result shows how every voter voted. The number of ballots is shown as it changes, so it tells when everyone has voted, or that someone who is known to be voting just has. The app publishes the totals anyway, never says who voted, and warns the secretary before they close a question that has only one or two ballots. Should there be a quorum instead?
-- **Whose year is a question that's still open when the year ends?** Here it stays with the year that it was posted in. It takes that year's bonus votes, and if it's canceled they go back to that year, where they may no longer be of use.
+- **A result can give a voter away.** The brief asks for exact totals, and also that nobody sees another's supply. If only two people vote, each can subtract their own ballot from the totals, and a unanimous result shows how every voter voted. The number of ballots is shown as it changes, so it tells when everyone has voted, or that someone who is known to be voting just has. The app publishes the totals anyway, never says who voted, and warns the secretary before they close a question that has only one or two ballots. Members aren't warned: their screen says that nobody else can see their ballot. **Please decide this before release.** Should there be a quorum, or should members be told the limits of the seal? A quorum wouldn't hide a unanimous result.
+- **Should a question's voters be fixed when it's posted?** Here they're whoever is in the club at the moment. So a secretary can remove opponents until a question has closed, or remove everyone but one member, and read that member's ballot off the result. Once they're let back in, only the server's log shows that it happened. A secretary can also invite other addresses of their own, each with a full supply, though those stay on the list of members. The alternative is a fixed roll for each question, or a history of removals that members can read.
+- **Whose year is a question that's still open when the year ends?** Here it stays with the year that it was posted in. It takes that year's bonus votes, and if it's canceled they go back to that year, where they may no longer be of use. So a secretary can carry unused bonus votes over, by posting a question early and rewording it next year, and someone who joins next year gets the old year's supply too. The alternative is to end a year's questions with that year.
 - **Does the secretary vote?** Here they do, as a member like any other.
 
 ## Rules that always hold
@@ -40,6 +41,7 @@ Voting:
 - If a ballot arrives while a secretary is rewording its question, their text can't be saved, but stays on the screen for them to copy.
 - Every member sees the names of everyone who is invited, in the club or removed from it.
 - A removed member's ballots still count, even on a question that's open. If they're let back in, their supply is as they left it, plus whatever a cancellation has returned since.
-- There can be several secretaries. Each can demote or remove any other, but not themselves.
+- There can be several secretaries. Each can demote or remove any other, but not themselves. One who is removed and let back in is a secretary again.
+- Two members can have the same name.
 - The server's log says which secretary did what, and who signs in, but not who votes.
 - Members are emailed when a question is posted, closed or canceled, unless they've turned that off. The secretary who did it isn't.

@@ -55,9 +55,9 @@ Every change is checked against all of the rules in src/rules.stet, and saves no
 
 ## What's only tested
 
-Everything else: how the page draws and words what it's sent, the lists of open and ended questions, the order of each list, which dates and edits are accepted, mail, accounts, removed members, races, lost replies and crashes. src/model.tests compares the server with a plain model of the brief, as years pass, the supply changes, and members join, leave and come back. src/access.tests looks for leaks through the app's own routes.
+Everything else: how the page draws and words what it's sent, the lists of open and ended questions, the order of each list, which dates and edits are accepted, that the log doesn't say who voted, that a secretary's rewording isn't lost, mail, accounts, removed members, races, lost replies and crashes. src/model.tests compares the server with a plain model of the brief, as years pass, the supply changes, and members join, leave and come back. src/access.tests looks for leaks through the app's own routes.
 
-Ballots are sealed from members and secretaries, but not from whoever can read the server's data folder or its mail.
+Apart from what a result gives away, ballots are sealed from members and secretaries, but not from whoever can read the server's data folder or its mail.
 
 ## Finding your way
 
