@@ -1,0 +1,41 @@
+// A question that's still open when its year ends.
+import calls { Edit }
+import test_tabs { css }
+import time { Date }
+import server/scenarios { TestClient, checkpoint, move_clock }
+import ./agenda { ask }
+import ./main { play }
+import ./people { as_secretary }
+import ./questions { Proposal }
+
+// A long jump ends everyone's session.
+pub fn set_clock(to: Str) {
+  moment = time.parse(to) else panic("{to} isn't a time")
+  move_clock(Duration.from_ms(moment.ms() - checkpoint().at))
+}
+
+fn revise(secretary: TestClient, number: Int, make_edit: fn(edit Proposal)) {
+  saved = secretary.send(Server.questions.one(number)).proposal
+  var typed = copy saved
+  make_edit(edit typed)
+  _ = secretary.send(Server.agenda.revise(number, Edit.of(saved, typed)))
+}
+
+test "a question can be reworded until its year ends, and then only given another day"
+    with scenarios {
+  play(() => {
+    number = ask(as_secretary(), "Placeholder?")
+    set_clock("2027-12-31T23:59:00Z")
+    secretary = as_secretary()
+    revise(secretary, number, it => { it.title = "Buy a boat?" })
+
+    set_clock("2028-01-01T00:00:00Z")
+    expect revise(secretary, number, it => { it.title = "Sell the clubhouse?" }) fails e
+      and e.message.contains("cancel the question and post a new one")
+    expect revise(secretary, number, it => { it.background = "And sell the clubhouse." }) fails e
+      and e.message.contains("cancel the question and post a new one")
+    revise(secretary, number, it => { it.vote_by = Date.parse("2028-01-20") })
+    expect secretary.send(Server.questions.one(number)).proposal
+      == Proposal { title: "Buy a boat?", vote_by: Date.parse("2028-01-20") }
+  })
+}
