@@ -46,6 +46,12 @@ pub State is saved_state.Stored {
       tx.keeps_rule("a question that has a ballot keeps its wording", wording_stays(before, after))
     proved require kept_wording
 
+    kept_old_wording = tx.keeps_rule(
+      "no question is reworded after its year has ended",
+      worded_in_own_year(before, after, tx.now),
+    )
+    proved require kept_old_wording
+
     is_final = questions.all_old_rows(before.questions, question => question.status is :open)
     kept_final = tx.keeps_rule("a question that's over never changes again", is_final)
     proved require kept_final
@@ -111,6 +117,14 @@ fn wording_stays(before: State, after: State) -> Bool {
   after.questions.all_changes(before.questions, (number, old_question, new_question) => {
     earlier = old_question else return true
     new_question?.wording == earlier.wording or after.ballots.count_under(number) == 0
+  })
+}
+
+// New words make a new question, which mustn't take an old year's bonus votes.
+fn worded_in_own_year(before: State, after: State, now: Moment) -> Bool {
+  after.questions.all_changes(before.questions, (_, old_question, new_question) => {
+    question = new_question else return true
+    old_question?.wording == question.wording or after.year_at(now) <= question.year
   })
 }
 

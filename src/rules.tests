@@ -29,10 +29,10 @@ fn asked_in(year: Int) -> Question {
 }
 
 // Returns the name of the first rule that the edit breaks, or "". The secretary is "sec".
-fn broken_by(user_id: Str, make_edit: fn(edit State)) -> Text {
+fn broken_by(user_id: Str, make_edit: fn(edit State), now: Moment = Moment.epoch()) -> Text {
   before = sample_club()
   role = if user_id == "sec" { Role.secretary } else { Role.member }
-  var after = copy before, tx = saved_state.fake_tx(user_id, Moment.epoch(), role.rank)
+  var after = copy before, tx = saved_state.fake_tx(user_id, now, role.rank)
   make_edit(edit after)
   saved_state.run_rules(before, after, edit tx)
   if tx.broken_rule is some(rule) { "{rule}" } else { "" }
@@ -145,6 +145,21 @@ test "a question that has a ballot keeps its wording" {
   expect broken_by("sec", club => club.questions.put(2, reworded)) == ""
   expect broken_by("sec", club => club.questions.put(1, reworded))
     == "a question that has a ballot keeps its wording"
+}
+
+test "no question is reworded after its year has ended" {
+  new_year = Moment.epoch() + 24h * 365
+  wording = each(
+    Wording { title: "Sell the boat?" },
+    Wording { title: "Buy a boat?", background: "And sell the clubhouse." },
+  )
+  reworded = Question { ..asked_in(1970), wording }
+  expect broken_by("sec", club => club.questions.put(2, reworded), now: new_year - 1ms) == ""
+  expect broken_by("sec", club => club.questions.put(2, reworded), now: new_year)
+    == "no question is reworded after its year has ended"
+
+  postponed = Question { ..asked_in(1970), vote_by: time.Date.parse("1971-01-20") }
+  expect broken_by("sec", club => club.questions.put(2, postponed), now: new_year) == ""
 }
 
 // Whether a start would find everything well filed, if Ann's ballot and then this edit were saved.
