@@ -21,7 +21,7 @@ Voting:
 - Nobody can commit more bonus votes than they have, even across several open questions at once.
 - Only I can cast, change or withdraw my ballot, and only while its question is open.
 - Nobody else sees my ballot or my remaining supply. No totals are shown until a question closes.
-- A question's wording doesn't change while it has a ballot.
+- A question's wording doesn't change while it has a ballot, or once its year has ended.
 - A result is the sum of the ballots that its question had when it closed.
 - A motion passes only with strictly more weight for than against, so a tie fails.
 - Canceling a question returns every bonus vote that was put on it.
@@ -38,7 +38,8 @@ Voting:
 - The supply is from 1 to 20 bonus votes, and is 5 unless a secretary changes it. A change applies from the first year that has no question yet.
 - The club's year starts at midnight UTC on the first of a month, which is January unless a secretary chooses another before the club's first question.
 - A question's "vote by" day is the secretary's plan, and closes nothing. It can't be set to a day that has passed in every time zone.
-- If a ballot arrives while a secretary is rewording its question, their text can't be saved, but stays on the screen for them to copy.
+- A question belongs to the year that it was posted in, and takes that year's bonus votes. After that year it can still be voted on, given another "vote by" day, closed or canceled. If it's canceled, its bonus votes go back to that year.
+- If a ballot arrives or the year ends while a secretary is rewording a question, their text can't be saved, but stays on the screen for them to copy. They're told to cancel the question and post a new one.
 - Every member sees the names of everyone who is invited, in the club or removed from it.
 - A removed member's ballots still count, even on a question that's open. If they're let back in, their supply is as they left it, plus whatever a cancellation has returned since.
 - There can be several secretaries. Each can demote or remove any other, but not themselves. One who is removed and let back in is a secretary again.

@@ -68,7 +68,14 @@ export mutation revise(
   saved = db.open_question(number)
   proposal = change.over(questions.proposal_of(saved))
   if proposal.vote_by != saved.vote_by { check_not_past(proposal.vote_by, tx.now) }
-  if proposal.wording() != saved.wording and db.ballot_count(number) > 0 {
+  is_reworded = proposal.wording() != saved.wording
+  if is_reworded and db.year_at(tx.now) > saved.year {
+    fail calls.invalid(
+      "This question's year has ended. To change its wording, cancel the question and post a new one."
+    )
+  }
+
+  if is_reworded and db.ballot_count(number) > 0 {
     fail calls.invalid(
       "Someone has already voted on this wording. To change it, cancel the question and post a new one."
     )

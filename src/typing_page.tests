@@ -2,16 +2,18 @@
 import calls { Edit }
 import test_tabs { BrowserTab }
 import time { Date }
-import server/scenarios { TestClient, wait }
+import server/scenarios { TestClient, move_clock, wait }
 import ./agenda { ask, cancel_now, close_now }
 import ./ballots { paper, vote }
 import ./main { play }
 import ./people { as_secretary }
 import ./questions { Proposal }
 import ./secretary_page { second_secretary }
+import ./year_end { set_clock }
+import ./club
 
 type Action = vote | withdraw | reword | change_date | close | cancel
-type Interruption = colleague(Action) | reload | save
+type Interruption = colleague(Action) | reload | save | new_year
 type Interruptions = List<Interruption> where it.size <= 5
 
 test "no run of interruptions loses a rewritten wording" (interruptions: Interruptions)
@@ -24,12 +26,13 @@ test "no run of interruptions loses a rewritten wording" (interruptions: Interru
 test "nor does any pair of them" with scenarios, test_tabs {
   set_time_limit(5m)
   var kinds: List<Interruption> = Action.all.map(action => Interruption.colleague(action))
-  kinds.extend([Interruption.reload, :save])
+  kinds.extend([Interruption.reload, :save, :new_year])
   type_through([kinds[each(0..kinds.size)], kinds[each(0..kinds.size)]])
 }
 
 fn type_through(interruptions: [Interruption]) {
   play(() => {
+    set_clock("2027-12-31T23:00:00Z")
     (secretary, colleague) = (as_secretary(), second_secretary())
     boat = ask(secretary, "Buy a boat?")
     office = secretary.open_tab("/questions/{boat}/edit")
@@ -41,6 +44,7 @@ fn type_through(interruptions: [Interruption]) {
         :colleague(action) => act(colleague, boat, action)
         :reload => office.reload()
         :save => office.click("Save")
+        :new_year => move_clock(1h)
       }
 
       wait(15s)
@@ -57,15 +61,16 @@ fn act(colleague: TestClient, number: Int, action: Action) {
   if question.status is not :open { return }
 
   saved = question.proposal
+  is_this_years = question.year == colleague.send(Server.club.overview()).year
   match action {
     :vote => vote(colleague, number, :yes)
     :withdraw => colleague.send(Server.ballots.withdraw(paper(colleague, number)))
-    :reword => if question.ballot_count == 0 {
+    :reword => if question.ballot_count == 0 and is_this_years {
       reworded = Proposal { ..saved, title: "Sell the boat?", background: "It leaks." }
       _ = colleague.send(Server.agenda.revise(number, Edit.of(saved, reworded)))
     }
     :change_date => {
-      postponed = Proposal { ..saved, vote_by: Date.parse("2027-04-01") }
+      postponed = Proposal { ..saved, vote_by: Date.parse("2028-04-01") }
       _ = colleague.send(Server.agenda.revise(number, Edit.of(saved, postponed)))
     }
     :close => close_now(colleague, number)

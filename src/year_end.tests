@@ -39,3 +39,38 @@ test "a question can be reworded until its year ends, and then only given anothe
       == Proposal { title: "Buy a boat?", vote_by: Date.parse("2028-01-20") }
   })
 }
+
+test "a secretary who is typing as the year ends is told what to do, and keeps their text"
+    with scenarios, test_tabs {
+  play(() => {
+    number = ask(as_secretary(), "Placeholder?")
+    set_clock("2027-12-31T23:59:00Z")
+    office = as_secretary().open_tab("/questions/{number}/edit")
+    office.type("Question", "Sell the clubhouse?")
+    office.type("Background", "An hour of careful work")
+    office.type("Vote by", "2028-01-20")
+    set_clock("2028-01-01T00:00:00Z")
+    office.click("Save")
+    expect office.has_text(css("form"), "cancel the question and post a new one")
+    expect office.value("Question") == "Sell the clubhouse?"
+    expect office.value("Background") == "An hour of careful work"
+
+    expect office.has_text(css(".alert.warning"), "year has ended, so your wording can't be saved")
+    office.click("Put the old wording back")
+    office.click("Save")
+    expect office.texts(css("h1")) == ["Placeholder?"] and office.is_visible("Vote by Jan 20, 2028")
+  })
+}
+
+test "the form for last year's question says that only its day can change"
+    with scenarios, test_tabs {
+  play(() => {
+    number = ask(as_secretary(), "Placeholder?")
+    set_clock("2028-04-01T09:00:00Z")
+    office = as_secretary().open_tab("/questions/{number}/edit")
+    expect office.has_text(css(".alert"), "To reword it, cancel this question and post a new one.")
+    for field in ["Question", "Background"] {
+      expect office.attribute(field, "readonly") is not none
+    }
+  })
+}

@@ -39,13 +39,15 @@ view NewQuestionScreen() at "/new-question" in SecretaryOnly {
 
 view EditQuestionScreen(number: Int) at "/questions/{number}/edit" in SecretaryOnly {
   live question = await Server.questions.one(number)
+  live overview = await Server.club.overview()
   var draft = Draft.of(@question.proposal)
-  live has_ballots = @question.ballot_count > 0
+  live has_year_ended = @question.year != @overview.year
+  live is_wording_fixed = @has_year_ended or @question.ballot_count > 0
   live is_reworded = @draft.title.text() != @question.proposal.title
     or @draft.background.text() != @question.proposal.background
 
-  // A ballot may arrive while they type. They may want that text for a new question, so it stays
-  // until they choose to drop it.
+  // A ballot may arrive, or the year end, while they type. They may want that text for a new
+  // question, so it stays until they choose to drop it.
   fn restore_wording() {
     @draft.title.set(@question.proposal.title)
     @draft.background.set(@question.proposal.background)
@@ -53,12 +55,22 @@ view EditQuestionScreen(number: Int) at "/questions/{number}/edit" in SecretaryO
 
   <title>"Edit question {number}"</title>
   <h1>"Edit question {number}"</h1>
-  if @has_ballots and @is_reworded {
+  if @is_wording_fixed and @is_reworded {
+    reason = if @has_year_ended {
+      "This question's year has ended, so your wording can't be saved."
+    } else {
+      "Someone has already voted on the old wording, so yours can't be saved."
+    }
+
     <p class="alert warning" role="alert">
-      "Someone has already voted on the old wording, so yours can't be saved. To use it, copy it, cancel this question and post a new one."
+      "{reason} To use it, copy it, cancel this question and post a new one."
     </p>
     <p><button on.click={restore_wording()}>"Put the old wording back"</button></p>
-  } else if @has_ballots {
+  } else if @has_year_ended {
+    <p class="alert">
+      "This question's year has ended, so you can change only the date. To reword it, cancel this question and post a new one."
+    </p>
+  } else if @is_wording_fixed {
     <p class="alert">
       "Someone has already voted on this wording, so you can change only the date."
     </p>
@@ -72,7 +84,10 @@ view EditQuestionScreen(number: Int) at "/questions/{number}/edit" in SecretaryO
       router.push("/questions/{number}")
     }
   >
-    <ProposalFields proposal={edit @draft} is_wording_fixed={@has_ballots and not @is_reworded}/>
+    <ProposalFields
+      proposal={edit @draft}
+      is_wording_fixed={@is_wording_fixed and not @is_reworded}
+    />
     <footer>
       <button type="button" on.click={router.push("/questions/{number}")}>"Back"</button>
       <button class="primary">"Save"</button>
