@@ -2,11 +2,14 @@
 import calls { Edit }
 import test_tabs { css }
 import time { Date }
-import server/scenarios { TestClient, checkpoint, move_clock }
-import ./agenda { ask }
+import server/scenarios { TestClient, anonymous, checkpoint, kill, move_clock, start }
+import ./account { mailed_code, signed_in }
+import ./agenda { ask, cancel_now }
+import ./ballots { left, vote }
 import ./main { play }
-import ./people { as_secretary }
+import ./people { as_secretary, id_of, joined }
 import ./questions { Proposal }
+import ./reset
 
 // A long jump ends everyone's session.
 pub fn set_clock(to: Str) {
@@ -72,5 +75,67 @@ test "the form for last year's question says that only its day can change"
     for field in ["Question", "Background"] {
       expect office.attribute(field, "readonly") is not none
     }
+  })
+}
+
+test "someone invited after a year ended has only their ordinary vote on its questions"
+    with scenarios {
+  play(() => {
+    _ = joined("ann")
+    set_clock("2027-12-15T09:00:00Z")
+    boat = ask(as_secretary(), "Buy a boat?")
+    set_clock("2028-01-02T09:00:00Z")
+    (secretary, ann, di) = (as_secretary(), signed_in("ann"), joined("di"))
+    dues = ask(secretary, "Raise dues?")
+
+    expect vote(di, boat, :yes, bonus: 1) fails e and e.message.contains("invited after 2027 ended")
+    vote(di, boat, :yes)
+    vote(di, dues, :yes, bonus: 5)
+    for number in [boat, dues] { vote(ann, number, :yes, bonus: 5) }
+    cancel_now(secretary, boat)
+    expect left(ann) == 0 and left(di) == 0
+  })
+}
+
+test "so has a secretary who is added by the server's settings after it ended" with scenarios {
+  play(() => {
+    boat = ask(as_secretary(), "Buy a boat?")
+    set_clock("2028-01-02T09:00:00Z")
+    kill()
+    start(["ADMIN_EMAIL=di@example.com"])
+    expect vote(signed_in("di"), boat, :yes, bonus: 1) fails e
+      and e.message.contains("invited after 2027 ended")
+    vote(as_secretary(), boat, :yes, bonus: 5)
+  })
+}
+
+test "sending an invitation again doesn't change when they were invited" with scenarios {
+  play(() => {
+    boat = ask(as_secretary(), "Buy a boat?")
+    var code = ""
+    for moment in ["2027-12-31T23:59:00Z", "2028-01-02T09:00:00Z"] {
+      set_clock(moment)
+      since = checkpoint()
+      as_secretary().send(Server.people.invite("ed", "ed@example.com"))
+      code = mailed_code("ed", since)
+    }
+
+    anonymous().send(Server.reset.set_password(code, "a-password"))
+    vote(signed_in("ed"), boat, :yes, bonus: 5)
+  })
+}
+
+test "nor does removing them and letting them back in" with scenarios {
+  play(() => {
+    (boat, _) = (ask(as_secretary(), "Buy a boat?"), joined("ann"))
+    set_clock("2028-01-01T00:00:00Z")
+    (secretary, _) = (as_secretary(), joined("di"))
+    for id in [id_of(secretary, "ann"), id_of(secretary, "di")] {
+      for is_out in [true, false] { secretary.send(Server.people.set_disabled(id, is_out)) }
+    }
+
+    vote(signed_in("ann"), boat, :yes, bonus: 5)
+    expect vote(signed_in("di"), boat, :yes, bonus: 1) fails e
+      and e.message.contains("invited after 2027 ended")
   })
 }
