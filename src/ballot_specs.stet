@@ -59,6 +59,7 @@ pub spec fn State.is_in_order(self) -> Bool {
     and @years_have_supplies()
     and @totals_are_right()
     and @totals_are_within_supply()
+    and @missed_years_are_unused()
 }
 
 pub proof fn a_new_club_is_in_order() { claim State {}.is_in_order() }
@@ -94,6 +95,20 @@ spec fn State.totals_are_within_supply(self) -> Bool {
   every account: (Text, Int) { @total_of(account) <= (@allowances.row(account.1) else 0) }
 }
 
+spec fn State.missed_years_are_unused(self) -> Bool {
+  every account: (Text, Int) {
+    if @has_missed(account) { @total_of(account) == 0 }
+  }
+}
+
+// Whether the member was invited twelve months or more after the year began.
+pub spec fn State.has_missed(self, account: (Text, Int)) -> Bool {
+  (member_id, year) = account
+  moment = @invited_at.row(member_id) else return false
+  day = time.date(moment)
+  (Int(day.year) - year) * 12 + day.month - @settings.first_month.number >= 12
+}
+
 // An account is a member's id and a year.
 pub spec fn State.total_of(self, account: (Text, Int)) -> Int {
   if @committed.row(account) is some(total) { inside(total) else 0 } else { 0 }
@@ -117,9 +132,10 @@ spec fn State.on_ballots(self, account: (Text, Int)) -> Int {
 // can be any at all, so long as each question has as many ballots in both.
 pub spec fn State.looks_like(self, other: State, member_id: Text) -> Bool {
   // A new table won't compile until it's listed here.
-  State { settings, names, muted, allowances, questions, ballots, committed: _ } = other
+  State { settings, names, invited_at, muted, allowances, questions, ballots, committed: _ } = other
   identical(@settings, settings)
     and identical(@names, names)
+    and identical(@invited_at, invited_at)
     and identical(@muted, muted)
     and identical(@allowances, allowances)
     and identical(@questions, questions)

@@ -49,6 +49,7 @@ data Model {
   fixed_supplies: Map<Int, Int> = Map(),
   motions: List<Motion> = [],
   present: List<Person> = [:secretary, :ann, :bo],
+  first_years: Map<Person, Int> = Map(),  // of those who are invited later
 }
 
 fn Model.year(self) -> Int { (@month - Int(@first_month)) / 12 }
@@ -58,6 +59,10 @@ fn Model.today(self) -> Date {
 }
 
 fn Model.supply(self, year: Int) -> Int { @fixed_supplies.get(year) else @next_supply }
+
+fn Model.given_to(self, member: Person, year: Int) -> Int {
+  if @first_years.get(member) is some(first) and year < first { 0 } else { @supply(year) }
+}
 
 fn Model.position(self, question: Recent) -> Int { @motions.size - 1 - question % @motions.size }
 
@@ -96,7 +101,7 @@ fn Model.cast(edit self, slip: Slip, at: Int) -> Bool {
   trial.motions[at].slips.push(slip)
   year = @motions[at].year
   used = trial.bonus_on(slip.member, year, :open) + trial.bonus_on(slip.member, year, :closed)
-  if used > @supply(year) { return false }
+  if used > @given_to(slip.member, year) { return false }
   self = trial
   true
 }
@@ -154,6 +159,24 @@ test "they agree through three years, as the supply changes and members come and
   ]
 
   play(() => play_both(:september, 4, rounds))
+}
+
+test "they agree on a newcomer's years, whichever month the club's year starts in" with scenarios {
+  set_time_limit(5m)
+  rounds = [
+    Round { slips: [], events: [:half_a_year, :leave_or_join(:cy), :post] },
+    Round {
+      slips: [voting(:cy, 1, :yes, 0), voting(:cy, 2, :yes, 1), voting(:cy, 0, :no, 4)],
+      events: [:leave_or_join(:cy), :half_a_year, :leave_or_join(:cy)],
+    },
+    Round {
+      slips: [voting(:cy, 0, :yes, 3), voting(:cy, 1, :no, 1)],
+      events: [:close(1), :cancel(2)],
+    },
+  ]
+
+  first_month = Month.all[each(0..12)]
+  play(() => play_both(first_month, 4, rounds))
 }
 
 fn voting(member: Person, question: Recent, side: Side, bonus: Amount) -> Slip {
@@ -242,6 +265,7 @@ fn Both.leave_or_join(edit self, member: Person, secretary: TestClient) {
     @clients[member] = signed_in(member.name)
   } else {
     @model.present.push(member)
+    @model.first_years[member] = @model.year()
     @clients[member] = joined(member.name)
   }
 }
@@ -276,7 +300,7 @@ fn Both.compare(self) {
 
 fn Both.compare_supply(self, shown: ballots.Supply, member: Person, year: Int) {
   (held, spent) = (@model.bonus_on(member, year, :open), @model.bonus_on(member, year, :closed))
-  supply = @model.supply(year)
+  supply = @model.given_to(member, year)
   expect (shown.allowance, shown.left, shown.held, shown.spent)
     == (supply, supply - held - spent, held, spent)
 }

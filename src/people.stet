@@ -21,7 +21,10 @@ pub fn add_first_secretary() {
     "ADMIN_PASSWORD",
     database,
     Role.secretary.rank,
-    (draft, secretary) => { draft.state.names.insert(secretary.id, "Secretary") },
+    (draft, secretary) => {
+      draft.state.names.insert(secretary.id, "Secretary")
+      draft.state.invited_at.insert(secretary.id, draft.tx.now)
+    },
   )
 }
 
@@ -65,6 +68,8 @@ data Invitation { name: UserName, email: Text }
 Invitation is backend.Change {
   fn save(self, secretary: Staff, edit db: State, edit tx: Tx) {
     member = password_reset.invite(edit tx, @email, members.as_staff(secretary), database)
+    is_new = not db.names.has(member.id)
+    if is_new { db.invited_at.insert(member.id, tx.now) }
     db.names.put(member.id, @name)
     tx.log_after_commit("secretary {tx.user_id} invited {member.id}")
   }
@@ -74,6 +79,7 @@ Invitation is backend.Change {
 export mutation withdraw(secretary: Staff, edit db: State, edit tx: Tx, id: Text) {
   members.withdraw_invitation(edit tx, id, members.as_staff(secretary), database)
   db.names.remove(id)
+  db.invited_at.remove(id)
   tx.log_after_commit("secretary {tx.user_id} withdrew the invitation of {id}")
 }
 

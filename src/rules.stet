@@ -10,11 +10,23 @@ pub State is saved_state.Stored {
 
   fn rules(before: State, after: State, edit tx: saved_state.Tx) {
     // A new table won't compile until it's listed here.
-    State { settings, names, muted, allowances, questions, ballots, committed: _ } = after
+    State { settings, names, invited_at, muted, allowances, questions, ballots, committed: _ } =
+      after
     is_secretary = tx.role >= Role.secretary.rank
 
     only_own_name = names.all_changes(before.names, (member_id, _, _) => member_id == tx.user_id)
     tx.guard_rule("only a secretary can set someone else's name", only_own_name or is_secretary)
+
+    // Everyone has a name from when they're added until their invitation is withdrawn.
+    is_dated = names.all_changes(before.names, (member_id, old_name, new_name) => {
+      old_name is not none or new_name is none or invited_at.get(member_id) == tx.now
+    })
+
+    tx.guard_rule("whoever is added is saved with when they were invited", is_dated)
+
+    kept_invitations =
+      tx.keeps_rule("when someone was invited never changes", invitations_stay(before, after))
+    proved require kept_invitations
 
     only_own_mail = muted.all_changes(before.muted, (member_id, _, _) => member_id == tx.user_id)
     tx.guard_rule("only I can turn off my notices", only_own_mail)
@@ -89,6 +101,19 @@ pub State is saved_state.Stored {
     )
     proved require kept_supply
 
+    kept_newcomers = checks.keeps_rule(
+      "nobody commits bonus votes from a year that ended before they were invited",
+      only_own_years(before, after),
+    )
+    proved require kept_newcomers
+
+    // A proof doesn't know that the library gives each new member an unused id.
+    starts_afresh = after.invited_at.all_changes(before.invited_at, (member_id, _, moment) => {
+      moment is none or before.committed.count_under(member_id) == 0
+    })
+
+    checks.guard_rule("nobody has voted before they're invited", starts_afresh)
+
     // `rules` sees to most of this in each change. Here it also covers the rows of a backup, or of
     // an earlier release.
     is_filed = all_filed(before, after)
@@ -100,6 +125,12 @@ pub State is saved_state.Stored {
     proved require if before.is_in_order() and checks.have_passed() { after.totals_are_right() }
     proved require if before.is_in_order() and checks.have_passed() { after.is_in_order() }
   }
+}
+
+fn invitations_stay(before: State, after: State) -> Bool {
+  after.invited_at.all_changes(before.invited_at, (member_id, _, _) => {
+    not (before.names.has(member_id) and after.names.has(member_id))
+  })
 }
 
 // Moving the year's start could begin a new year early, and so refill everyone's supply.
@@ -171,6 +202,13 @@ fn within_supply(before: State, after: State) -> Bool {
   after.committed.all_changes(before.committed, ((member_id, year), _, _) => {
     total = after.committed_by(member_id, year)
     total <= before.committed_by(member_id, year) or total <= (after.allowances.get(year) else 0)
+  })
+}
+
+fn only_own_years(before: State, after: State) -> Bool {
+  after.committed.all_changes(before.committed, ((member_id, year), _, _) => {
+    after.committed_by(member_id, year) <= before.committed_by(member_id, year)
+      or not after.was_invited_after(member_id, year)
   })
 }
 

@@ -1,10 +1,16 @@
 // These tests break each rule on purpose. The mutations never do, so nothing else would notice if a
 // rule were weakened or removed.
 
+const new_year = Moment.epoch() + 24h * 365
+
 // It's 1970, and the supply is three. Questions 1 and 2 are open, and 3 is closed. Ann has put two
-// bonus votes on the first.
+// bonus votes on the first. She has always been in the club, Cy was invited as 1970 was ending, and
+// Di just after.
 fn sample_club() -> State {
   var club = State {}
+  for member_id in ["ann", "cy", "di"] { club.names.insert(member_id, "Member") }
+  club.invited_at.insert("cy", new_year - 1ms)
+  club.invited_at.insert("di", new_year)
   club.allowances.insert(1970, 3)
   for number in 1..=3 { club.questions.insert(number, asked_in(1970)) }
   club.close(3, Moment.epoch())
@@ -41,6 +47,27 @@ fn broken_by(user_id: Str, make_edit: fn(edit State), now: Moment = Moment.epoch
 test "only a secretary can set someone else's name" {
   expect broken_by(each("ann", "sec"), club => club.names.put("ann", "Ann")) == ""
   expect broken_by("bo", club => club.names.put("ann", "Ann")).contains("someone else's name")
+}
+
+test "whoever is added is saved with when they were invited" {
+  moment: Moment? = each(some(Moment.epoch()), some(new_year), none)
+  broken = broken_by("sec", club => {
+    club.names.put("ed", "Ed")
+    if moment is some(at) { club.invited_at.put("ed", at) }
+  })
+
+  expect broken
+    == if moment == Moment.epoch() {
+      ""
+    } else {
+      "whoever is added is saved with when they were invited"
+    }
+}
+
+test "when someone was invited never changes" {
+  rule = "when someone was invited never changes"
+  expect broken_by("sec", club => club.invited_at.put(each("ann", "di"), Moment.epoch())) == rule
+  expect broken_by("sec", club => club.invited_at.remove("di")) == rule
 }
 
 test "only I can turn off my notices" {
@@ -100,6 +127,20 @@ test "nobody commits more bonus votes than they have" {
   expect broken_by("ann", club => force_ballot(edit club, 2, "ann", 2)) == rule
 }
 
+test "nobody commits bonus votes from a year that ended before they were invited" {
+  expect broken_by("cy", club => force_ballot(edit club, 1, "cy", 3)) == ""
+  expect broken_by("di", club => force_ballot(edit club, 1, "di", 0)) == ""
+  expect broken_by("di", club => force_ballot(edit club, 1, "di", 1))
+    == "nobody commits bonus votes from a year that ended before they were invited"
+}
+
+test "nobody has voted before they're invited" {
+  expect "nobody has voted before they're invited" == broken_by("sec", club => {
+    club.names.remove("ann")
+    club.invited_at.put("ann", new_year)
+  })
+}
+
 test "a question that's over never changes again" {
   rule = "a question that's over never changes again"
   expect broken_by("sec", club => club.questions.put(3, asked_in(1970))) == rule
@@ -148,7 +189,6 @@ test "a question that has a ballot keeps its wording" {
 }
 
 test "no question is reworded after its year has ended" {
-  new_year = Moment.epoch() + 24h * 365
   wording = each(
     Wording { title: "Sell the boat?" },
     Wording { title: "Buy a boat?", background: "And sell the clubhouse." },

@@ -68,6 +68,10 @@ pub type State {
   // By member's id. Show these to others, and not email addresses.
   pub names: store.Table<Text, UserName> = store.Table(),
 
+  // When each member was first invited. Anyone who isn't here counts as having always been in the
+  // club.
+  pub invited_at: store.Table<Text, Moment> = store.Table(),
+
   // When each member who has turned off their notices did so.
   pub muted: store.Table<Text, Moment> = store.Table(),
 
@@ -93,6 +97,13 @@ pub fn State.year_at(self, moment: Moment) -> Int {
   claim 0 <= (Int(day.year) - result) * 12 + day.month - @settings.first_month.number < 12
 
   club_year.containing(time.date(moment), @settings.first_month)
+}
+
+// Whether the year had ended by the time that they were invited.
+pub fn State.was_invited_after(self, member_id: Str, year: Int) -> Bool {
+  claim result == @has_missed((Text(member_id), year))
+
+  @invited_at.get(member_id) is some(moment) and @year_at(moment) > year
 }
 
 pub fn State.year_label(self, year: Int) -> Text { club_year.label(year, @settings.first_month) }
