@@ -4,7 +4,6 @@
 
 - **A result can give a voter away.** The brief asks for exact totals, and also that nobody sees another's supply. If only two people vote, each can subtract their own ballot from the totals, and a unanimous result shows how every voter voted. The number of ballots is shown as it changes, so it tells when everyone has voted, or that someone who is known to be voting just has. The app publishes the totals anyway, never says who voted, and warns the secretary before they close a question that has only one or two ballots. Members aren't warned: their screen says that nobody else can see their ballot. **Please decide this before release.** Should there be a quorum, or should members be told the limits of the seal? A quorum wouldn't hide a unanimous result.
 - **Should a question's voters be fixed when it's posted?** Here they're whoever is in the club at the moment. So a secretary can remove opponents until a question has closed, or remove everyone but one member, and read that member's ballot off the result. Once they're let back in, only the server's log shows that it happened. A secretary can also invite other addresses of their own, each with a full supply, though those stay on the list of members. The alternative is a fixed roll for each question, or a history of removals that members can read.
-- **Whose year is a question that's still open when the year ends?** Here it stays with the year that it was posted in. It takes that year's bonus votes, and if it's canceled they go back to that year, where they may no longer be of use. So a secretary can carry unused bonus votes over, by posting a question early and rewording it next year, and someone who joins next year gets the old year's supply too. The alternative is to end a year's questions with that year.
 - **Does the secretary vote?** Here they do, as a member like any other.
 
 ## Rules that always hold
@@ -19,6 +18,7 @@ Voting:
 
 - Every member has one ordinary vote on each question.
 - Nobody can commit more bonus votes than they have, even across several open questions at once.
+- Nobody commits bonus votes from a year that ended before they were invited.
 - Only I can cast, change or withdraw my ballot, and only while its question is open.
 - Nobody else sees my ballot or my remaining supply. No totals are shown until a question closes.
 - A question's wording doesn't change while it has a ballot, or once its year has ended.
@@ -33,7 +33,8 @@ Voting:
 - A decision was "turned around" if it would have gone the other way without bonus votes. That includes a tie that they broke in favor, and a majority in favor that they brought to a tie.
 - A member may put all of their remaining bonus votes on one question. They count on the same side as the ordinary vote.
 - Bonus votes on a closed question are spent, whether that side won or lost.
-- Unused bonus votes don't carry over. Someone who joins partway through a year gets its whole supply.
+- Unused bonus votes don't carry over. Someone who joins partway through a year gets its whole supply. On an earlier year's question they have only their ordinary vote, and their ballot says why.
+- Sending an invitation again, or removing someone and letting them back in, doesn't change when they were invited. Withdrawing an invitation and making a new one does. A secretary added by ADMIN_EMAIL is invited when they're added. People who were saved before these dates were kept count as having always been there.
 - A canceled question's ballots are discarded uncounted.
 - The supply is from 1 to 20 bonus votes, and is 5 unless a secretary changes it. A change applies from the first year that has no question yet.
 - The club's year starts at midnight UTC on the first of a month, which is January unless a secretary chooses another before the club's first question.

@@ -23,6 +23,11 @@ pub fn State.cast(edit self, number: Int, member_id: Str, vote: Vote) {
   claim every account: (Text, Int) { unexplained(self, account) == unexplained(old self, account) }
 
   year = @open_question(number).year
+  if vote.bonus > 0 and @was_invited_after(member_id, year) {
+    fail calls.invalid(
+      "You were invited after {@year_label(year)} ended, so you have no bonus votes for this question."
+    )
+  }
 
   // A refusal below undoes this too, so the earlier ballot then stands.
   @take_out((number, member_id))

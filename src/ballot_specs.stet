@@ -19,11 +19,12 @@ pub spec fn State.is_open(self, number: Int) -> Bool {
 }
 
 // Whether the question is open, and the member's ballots would be within its year's supply with
-// this vote in place of any that they have on it.
+// this vote in place of any that they have on it. They have no supply for a year that they missed.
 pub spec fn State.has_room_for(self, number: Int, member_id: Text, vote: Vote) -> Bool {
   question = @questions.row(number) else return false
   replaced = @vote_of(number, member_id)?.bonus else 0
   question.status is :open
+    and (vote.bonus == 0 or not @has_missed((member_id, question.year)))
     and @on_ballots((member_id, question.year)) - replaced + vote.bonus
       <= (@allowances.row(question.year) else 0)
 }

@@ -6,8 +6,15 @@ import ./state { State }
 import ../share/votes { Vote }
 
 // One member's bonus votes for one year. Those that are `held` are on open questions, and may yet
-// come back.
-pub data Supply { year: Text, allowance: Int, left: Int, held: Int, spent: Int }
+// come back. The `allowance` is 0 for someone who was invited after the year ended.
+pub data Supply {
+  year: Text,
+  was_invited_after: Bool,
+  allowance: Int,
+  left: Int,
+  held: Int,
+  spent: Int,
+}
 
 export query supply(user: User, db: State, now: Now) -> Supply {
   claim succeeds and if db.is_in_order() { result.is_true_of(db, user.id, db.year_at(now)) }
@@ -39,7 +46,13 @@ fn supply_in(db: State, user: User, year: Int) -> Supply {
     result.left == result.allowance - db.total_of((user.id, year))
   }
 
-  allowance = db.allowances.get(year) else db.settings.allowance
+  was_invited_after = db.was_invited_after(user.id, year)
+  allowance = if was_invited_after {
+    0
+  } else {
+    Int(db.allowances.get(year) else db.settings.allowance)
+  }
+
   committed = access.own_committed(db, user, year)
   held = access.questions(db, user)
     .filter(((_, question)) => question.year == year and question.status is :open)
@@ -54,6 +67,7 @@ fn supply_in(db: State, user: User, year: Int) -> Supply {
 
   Supply {
     year: db.year_label(year),
+    was_invited_after,
     allowance,
     left: allowance - committed,
     held,
@@ -110,7 +124,8 @@ fn check_paper(db: State, user: User, seen: Seen<Paper>) {
 // ## What the claims mean
 
 spec fn Supply.is_true_of(self, db: State, member_id: Text, year: Int) -> Bool {
-  @allowance == db.supply_of(year)
+  @was_invited_after == db.has_missed((member_id, year))
+    and @allowance == (if @was_invited_after { 0 } else { db.supply_of(year) })
     and @held == db.held_by(member_id, year)
     and @spent == db.spent_by(member_id, year)
     and @left + @held + @spent == @allowance

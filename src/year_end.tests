@@ -139,3 +139,17 @@ test "nor does removing them and letting them back in" with scenarios {
       and e.message.contains("invited after 2027 ended")
   })
 }
+
+test "a newcomer's ballot says why it offers no bonus votes" with scenarios, test_tabs {
+  play(() => {
+    boat = ask(as_secretary(), "Buy a boat?")
+    set_clock("2028-04-01T09:00:00Z")
+    tab = joined("di").open_tab("/questions/{boat}")
+    expect tab.has_text(css(".ballot"), "invited after 2027 ended, so you have no bonus votes")
+    expect tab.count(css(".amount")) == 0 and tab.count(css(".supply")) == 0
+    for label in ["Yes", "Seal my ballot"] { tab.click(label) }
+    expect tab.texts(css(".vote")) == ["Yes"]
+    tab.visit("/")
+    expect tab.is_visible("Your bonus votes for 2028") and tab.is_visible("5 of 5 left")
+  })
+}

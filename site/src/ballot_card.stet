@@ -57,7 +57,13 @@ view BallotForm(earlier: Vote?, supply: Supply, on.cast: Vote, on.keep) {
     on.submit={if @side is some(side) { await on.cast(Vote { side, bonus: @bonus }) }}
   >
     <SidePicker side={edit @side}/>
-    <BonusPicker bonus={edit @bonus} available={@available}/>
+    if supply.was_invited_after {
+      <p class="alert">
+        "You were invited after {supply.year} ended, so you have no bonus votes for that year's questions. Your ordinary vote counts as usual."
+      </p>
+    } else {
+      <BonusPicker bonus={edit @bonus} available={@available}/>
+    }
     <p class="preview" role="status">{preview(@side, @bonus, @available, supply.year)}</p>
     <div class="row">
       <button class="primary" disabled={@side is none or @bonus > @available}>

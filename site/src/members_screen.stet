@@ -126,7 +126,7 @@ view InviteDialog(on.close) {
     >
       <h2>"Invite a member"</h2>
       <p class="muted">
-        "They get an email with a link to choose a password, and a full supply of bonus votes."
+        "They get an email with a link to choose a password, and a full supply of bonus votes for this year."
       </p>
       <Field label="Their name" id="invitee" name="name" required autocomplete="off"/>
       <Field label="Their email" name="email" type="email" required autocomplete="off"/>

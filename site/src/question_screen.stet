@@ -22,9 +22,11 @@ view QuestionScreen(number: Int) at "/questions/{number}" in Shell {
       :open => <div class="with-aside">
         <BallotCard question={@question} supply={@supply}/>
         <aside class="stack">
-          <SupplyCard supply={@supply}>
-            "What you add is spent when the question closes, win or lose, and comes back if it's canceled."
-          </SupplyCard>
+          if not @supply.was_invited_after {
+            <SupplyCard supply={@supply}>
+              "What you add is spent when the question closes, win or lose, and comes back if it's canceled."
+            </SupplyCard>
+          }
           if @me.is_secretary { <SecretaryCard question={@question}/> }
         </aside>
       </div>
