@@ -26,6 +26,14 @@ pub fn id_of(secretary: TestClient, name: Str) -> Text {
   copy (everyone.first_where(it => it.email == "{name}@example.com") else panic("not listed")).id
 }
 
+pub fn remove(secretary: TestClient, name: Str) {
+  secretary.send(Server.people.set_disabled(id_of(secretary, name), true))
+}
+
+pub fn let_back_in(secretary: TestClient, name: Str) {
+  secretary.send(Server.people.set_disabled(id_of(secretary, name), false))
+}
+
 test "a secretary invites someone, promotes them, demotes them, and removes them"
     with scenarios, test_tabs {
   play(() => {

@@ -1,0 +1,64 @@
+// What members can read of who was removed and let back in.
+import test_tabs { css }
+import server/scenarios { TestClient }
+import ./agenda { ask, close_now }
+import ./ballots { vote }
+import ./main { play }
+import ./people { as_secretary, joined, let_back_in, remove }
+import ./questions
+
+// Each entry's member, change and secretary.
+fn history_shown_to(member: TestClient) -> List<Text> {
+  cells = member.open_tab("/members").texts(css(".history td"))
+  cells.chunks(4).filter(row => row.size == 4).map(row => row[..3].join(" | "))
+}
+
+fn named_on(member: TestClient, number: Int) -> List<Text> {
+  member.open_tab("/questions/{number}").texts(css(".shut-out li"))
+}
+
+test "members can see who was kept out of a question, once they're let back in"
+    with scenarios, test_tabs {
+  play(() => {
+    (secretary, ann, _, _) = (as_secretary(), joined("ann"), joined("bo"), joined("cy"))
+    for name in ["bo", "cy"] { remove(secretary, name) }
+    boat = ask(secretary, "Buy a boat?")
+    vote(ann, boat, :yes)
+    close_now(secretary, boat)
+    decided = ann.send(Server.questions.one(boat))
+
+    let_back_in(secretary, "bo")
+    expect history_shown_to(ann) == [
+      "bo | Was let back in | Secretary",
+      "cy | Was removed | Secretary",
+      "bo | Was removed | Secretary",
+    ]
+    expect named_on(ann, boat) == ["bo"]
+
+    let_back_in(secretary, "cy")
+    expect named_on(ann, boat) == ["bo", "cy"]
+    expect ann.send(Server.questions.one(boat)) == decided
+    expect named_on(ann, ask(secretary, "Raise dues?")).is_empty()
+  })
+}
+
+test "a question's page names each of them once, and alike, whether or not they voted"
+    with scenarios, test_tabs {
+  play(() => {
+    (secretary, ann, bo, _) = (as_secretary(), joined("ann"), joined("bo"), joined("cy"))
+    boat = ask(secretary, "Buy a boat?")
+    vote(bo, boat, :no, bonus: 2)
+    for name in ["bo", "cy"] {
+      remove(secretary, name)
+      let_back_in(secretary, name)
+      remove(secretary, name)
+    }
+
+    expect history_shown_to(ann).size == 6
+    expect named_on(ann, boat) == ["bo", "cy"]
+    close_now(secretary, boat)
+    expect named_on(ann, boat) == ["bo", "cy"]
+    expect ann.send(Server.questions.one(boat)).status is :closed(decision)
+      and decision.tally.no.weight() == 3
+  })
+}
