@@ -133,10 +133,22 @@ spec fn State.on_ballots(self, account: (Text, Int)) -> Int {
 // can be any at all, so long as each question has as many ballots in both.
 pub spec fn State.looks_like(self, other: State, member_id: Text) -> Bool {
   // A new table won't compile until it's listed here.
-  State { settings, names, invited_at, muted, allowances, questions, ballots, committed: _ } = other
+  State {
+    settings,
+    names,
+    invited_at,
+    history,
+    muted,
+    allowances,
+    questions,
+    ballots,
+    committed: _,
+  } = other
+
   identical(@settings, settings)
     and identical(@names, names)
     and identical(@invited_at, invited_at)
+    and identical(@history, history)
     and identical(@muted, muted)
     and identical(@allowances, allowances)
     and identical(@questions, questions)

@@ -10,6 +10,7 @@ import server/compression
 import server/config
 import server/earlier_pages
 import server/http
+import server/members
 import server/private_rows
 import server/saved_state
 import ./access
@@ -38,6 +39,10 @@ claim never uses state.State.cast except [ballots.cast]
 claim never uses state.State.withdraw except [ballots.withdraw]
 claim never uses state.State.close except [agenda.close]
 claim never uses state.State.cancel except [agenda.cancel]
+
+// The rules can't see an account being disabled, so it's only done where it's put in the history.
+claim never uses members.disable except [people.set_disabled]
+claim never uses members.enable except [people.set_disabled]
 
 fn main() {
   system.private_file_modes()  // so that this machine's other users can't read what it saves

@@ -91,11 +91,21 @@ export mutation set_role(secretary: Staff, edit _db: State, edit tx: Tx, id: Tex
 // For someone who has left. They're signed out and can't sign in, and their ballots stay.
 export mutation set_disabled(
   secretary: Staff,
-  edit _db: State,
+  edit db: State,
   edit tx: Tx,
   id: Text,
   is_disabled: Bool,
 ) {
+  spec changes_nothing = (old tx).members.get(id)?.disabled == is_disabled
+  claim if succeeds and changes_nothing { identical(db, old db) }
+  claim if succeeds and not changes_nothing {
+    db.history.row((old db).history.size() + 1) is some(entry)
+      and entry.member_id == id
+      and (entry.move is :removed) == is_disabled
+      and (if db.names.row(id) is some(name) { entry.member_name == name })
+      and (if db.names.row(tx.user_id) is some(name) { entry.secretary_name == name })
+  }
+
   if is_disabled {
     members.disable(edit tx, id, members.as_staff(secretary), database)
     tx.log_after_commit("secretary {tx.user_id} removed {id}")

@@ -10,8 +10,18 @@ pub State is saved_state.Stored {
 
   fn rules(before: State, after: State, edit tx: saved_state.Tx) {
     // A new table won't compile until it's listed here.
-    State { settings, names, invited_at, muted, allowances, questions, ballots, committed: _ } =
-      after
+    State {
+      settings,
+      names,
+      invited_at,
+      history,
+      muted,
+      allowances,
+      questions,
+      ballots,
+      committed: _,
+    } = after
+
     is_secretary = tx.role >= Role.secretary.rank
 
     only_own_name = names.all_changes(before.names, (member_id, _, _) => member_id == tx.user_id)
@@ -27,6 +37,24 @@ pub State is saved_state.Stored {
     kept_invitations =
       tx.keeps_rule("when someone was invited never changes", invitations_stay(before, after))
     proved require kept_invitations
+
+    kept_history = tx.keeps_rule(
+      "no entry in the history is ever changed or lost",
+      history.all_old_rows(before.history, _ => false),
+    )
+    proved require kept_history
+
+    is_signed = history.all_changes(before.history, (number, _, new_entry) => {
+      entry = new_entry else return true
+      number == before.history.size() + 1
+        and is_secretary
+        and entry.secretary_id == tx.user_id
+        and entry.at == tx.now
+    })
+
+    kept_signature =
+      tx.keeps_rule("a new entry comes last, and says which secretary made it and when", is_signed)
+    proved require kept_signature
 
     only_own_mail = muted.all_changes(before.muted, (member_id, _, _) => member_id == tx.user_id)
     tx.guard_rule("only I can turn off my notices", only_own_mail)

@@ -5,12 +5,13 @@ const new_year = Moment.epoch() + 24h * 365
 
 // It's 1970, and the supply is three. Questions 1 and 2 are open, and 3 is closed. Ann has put two
 // bonus votes on the first. She has always been in the club, Cy was invited as 1970 was ending, and
-// Di just after.
+// Di just after. Flo has been removed.
 fn sample_club() -> State {
   var club = State {}
   for member_id in ["ann", "cy", "di"] { club.names.insert(member_id, "Member") }
   club.invited_at.insert("cy", new_year - 1ms)
   club.invited_at.insert("di", new_year)
+  club.history.insert(1, removal_by("sec"))
   club.allowances.insert(1970, 3)
   for number in 1..=3 { club.questions.insert(number, asked_in(1970)) }
   club.close(3, Moment.epoch())
@@ -24,6 +25,17 @@ fn force_ballot(edit club: State, number: Int, member_id: Str, bonus: votes.Bonu
   club.ballots.put((number, member_id), Private(member_id, yes_in(1970, bonus)))
   total = club.committed_by(member_id, 1970) + bonus
   club.committed.put((member_id, 1970), Private<Size>(member_id, total))
+}
+
+fn removal_by(secretary_id: Str) -> HistoryEntry {
+  HistoryEntry {
+    move: :removed,
+    member_id: "flo",
+    member_name: "Flo",
+    secretary_id,
+    secretary_name: "Sam",
+    at: Moment.epoch(),
+  }
 }
 
 fn yes_in(year: Int, bonus: votes.Bonus) -> Ballot {
@@ -68,6 +80,22 @@ test "when someone was invited never changes" {
   rule = "when someone was invited never changes"
   expect broken_by("sec", club => club.invited_at.put(each("ann", "di"), Moment.epoch())) == rule
   expect broken_by("sec", club => club.invited_at.remove("di")) == rule
+}
+
+test "no entry in the history is ever changed or lost" {
+  rule = "no entry in the history is ever changed or lost"
+  renamed = HistoryEntry { ..removal_by("sec"), secretary_name: "Sal" }
+  expect broken_by("sec", club => club.history.put(1, renamed)) == rule
+  expect broken_by("sec", club => club.history.remove(1)) == rule
+}
+
+test "a new entry comes last, and says which secretary made it and when" {
+  rule = "a new entry comes last, and says which secretary made it and when"
+  misdated = HistoryEntry { ..removal_by("sec"), at: new_year }
+  expect broken_by("sec", club => club.history.put(2, removal_by("sec"))) == ""
+  expect broken_by("sec", club => club.history.put(each(0, 3), removal_by("sec"))) == rule
+  expect broken_by(each("sec", "ann"), club => club.history.put(2, removal_by("ann"))) == rule
+  expect broken_by("sec", club => club.history.put(2, misdated)) == rule
 }
 
 test "only I can turn off my notices" {

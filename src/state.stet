@@ -62,6 +62,18 @@ pub fn Question.status_since(self) -> Moment {
 // `year` is its question's.
 pub data Ballot { year: Int, vote: Vote }
 
+pub type Move = removed | let_back_in
+
+// The names are as they were at the time.
+pub data HistoryEntry {
+  move: Move,
+  member_id: Text,
+  member_name: UserName,
+  secretary_id: Text,
+  secretary_name: UserName,
+  at: Moment,
+}
+
 pub type State {
   pub settings: Settings = Settings {},
 
@@ -71,6 +83,10 @@ pub type State {
   // When each member was first invited. Anyone who isn't here counts as having always been in the
   // club.
   pub invited_at: store.Table<Text, Moment> = store.Table(),
+
+  // Each removal and each letting back in, by number, counting from 1 in the order that they
+  // happened.
+  pub history: store.Table<Int, HistoryEntry> = store.Table(),
 
   // When each member who has turned off their notices did so.
   pub muted: store.Table<Text, Moment> = store.Table(),
