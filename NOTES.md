@@ -12,6 +12,7 @@ Who may see and do what:
 
 - A visitor can only sign in, or ask for a link to choose a password. Nobody joins without a secretary's invitation.
 - A member sees every question, how many ballots it has, every result and the other members' names. They see and change only their own ballots, and see only their own supply.
+- Every removal and every letting back in is in the history, and no entry is ever changed or lost. Every member can read it, and it has no email addresses.
 - A secretary is a member who also posts, edits, closes and cancels questions, changes the club's settings, and invites and removes people. Only a secretary sees email addresses. They see no more of anyone's ballot or supply than other members do.
 
 Voting:
@@ -42,6 +43,7 @@ Voting:
 - A question belongs to the year that it was posted in, and takes that year's bonus votes. After that year it can still be voted on, given another "vote by" day, closed or canceled. If it's canceled, its bonus votes go back to that year.
 - If a ballot arrives or the year ends while a secretary is rewording a question, their text can't be saved, but stays on the screen for them to copy. They're told to cancel the question and post a new one.
 - Every member sees the names of everyone who is invited, in the club or removed from it.
+- The history is on the Members screen, newest first. An entry says who, by which secretary and when, with the names as they were then. A request that's refused or changes nothing adds none. It starts empty in an existing club.
 - A removed member's ballots still count, even on a question that's open. If they're let back in, their supply is as they left it, plus whatever a cancellation has returned since.
 - There can be several secretaries. Each can demote or remove any other, but not themselves. One who is removed and let back in is a secretary again.
 - Two members can have the same name.

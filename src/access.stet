@@ -4,7 +4,7 @@ import calls
 import server/backend { User }
 import server/private_rows { Private }
 import ./roles
-import ./state { Question, State }
+import ./state { HistoryEntry, Question, State }
 import ../share/votes { Vote }
 
 pub fn is_secretary(user: User) -> Bool { roles.with_rank(user.role) is :secretary }
@@ -24,6 +24,9 @@ pub fn questions(db: State, _member: User) -> List<(Int, Question)> {
 pub fn question(db: State, _member: User, number: Int) -> Question {
   db.questions.get(number) else fail calls.not_found("There's no question with that number.")
 }
+
+// Every member may read all of the history. Its entries come with their numbers, oldest first.
+pub fn history(db: State, _member: User) -> List<(Int, HistoryEntry)> { db.history.all().to_list() }
 
 // Every member may know how many have voted, but not who.
 pub fn ballot_count(db: State, _member: User, number: Int) -> Int { db.ballot_count(number) }

@@ -13,6 +13,7 @@ test "each route keeps members apart" with scenarios {
   access_test.run(play, set_up_members, [
     :shared("/_calls/reset/*"),
     :shared("/_calls/club/overview"),
+    :shared("/_calls/history/*"),
     :shared("/_calls/people/list"),
     :shared("/_calls/questions/*"),
     :shared_input("/_calls/ballots/*", "number"),  // Every member votes on the same questions.
@@ -86,6 +87,7 @@ test "every call has a secrecy proof, or has nothing to do with ballots" with sc
     agenda/post agenda/revise agenda/close agenda/cancel
     ballots/supply ballots/supply_for ballots/cast ballots/withdraw
     club/overview club/change_settings
+    history/list
     questions/open questions/ended questions/recently_ended questions/turned_around questions/one
     """
   about_accounts = """
@@ -130,7 +132,7 @@ fn set_up_members(name: Str) -> Customer {
     refused: [
       (
         signed_out,
-        "/_calls/account/me /_calls/ballots/* /_calls/club/* /_calls/people/* /_calls/questions/*",
+        "/_calls/account/me /_calls/ballots/* /_calls/club/* /_calls/history/* /_calls/people/* /_calls/questions/*",
       ),
     ],
     leavers: [(leaver, secretary.new_call(removal))],

@@ -11,7 +11,7 @@ import ./access
 import ./account { UserName }
 import ./account_mail
 import ./roles { Role }
-import ./state { database, State }
+import ./state { database, HistoryEntry, Move, State }
 
 // If the role went to whoever came first, a stranger could take over a new server. If no secretary
 // can sign in, a new ADMIN_EMAIL adds another, who can then remove the old ones.
@@ -106,11 +106,25 @@ export mutation set_disabled(
       and (if db.names.row(tx.user_id) is some(name) { entry.secretary_name == name })
   }
 
+  was_disabled = tx.members.get(id)?.disabled == true
   if is_disabled {
     members.disable(edit tx, id, members.as_staff(secretary), database)
+    if not was_disabled { add_to_history(edit db, tx, id, :removed) }
     tx.log_after_commit("secretary {tx.user_id} removed {id}")
   } else {
     members.enable(edit tx, id, members.as_staff(secretary), database)
+    if was_disabled { add_to_history(edit db, tx, id, :let_back_in) }
     tx.log_after_commit("secretary {tx.user_id} let back in {id}")
   }
+}
+
+fn add_to_history(edit db: State, tx: Tx, member_id: Str, move: Move) {
+  db.history.insert(db.history.size() + 1, HistoryEntry {
+    move,
+    member_id,
+    member_name: account.name_of(db, member_id),
+    secretary_id: tx.user_id,
+    secretary_name: account.name_of(db, tx.user_id),
+    at: tx.now,
+  })
 }

@@ -6,6 +6,7 @@ import ./account_mail
 import ./agenda
 import ./ballots
 import ./club
+import ./history
 import ./notices
 import ./people
 import ./questions
@@ -27,6 +28,7 @@ pub fn add(edit router: backend.Router) {
   agenda.add_routes(edit router)
   ballots.add_routes(edit router)
   club.add_routes(edit router)
+  history.add_routes(edit router)
   people.add_routes(edit router)
   questions.add_routes(edit router)
   reset.add_routes(edit router)

@@ -7,6 +7,7 @@ import ./account
 import ./agenda { Standing }
 import ./ballots { Paper }
 import ./club
+import ./history
 import ./questions { Proposal }
 import ./state { State }
 import ../share/votes { Tally, Vote }
@@ -69,6 +70,12 @@ pub fn supply_for_keeps_secrets(clubs: TwoClubs, number: Int) -> ProofOnly<Bool>
   claim result
 
   clubs.agree_on(db => ballots.supply_for(clubs.user, db, number))
+}
+
+pub fn history_keeps_secrets(clubs: TwoClubs) -> ProofOnly<Bool> fails nothing {
+  claim result
+
+  clubs.agree_on(db => history.list(clubs.user, db))
 }
 
 fn TwoClubs.agree_on<T, E>(self, query: fn(State) -> T fails E) -> ProofOnly<Bool> {

@@ -1,4 +1,5 @@
-// Who can vote. A secretary also invites, promotes and removes people here.
+// Who can vote, and who has been removed. A secretary also invites, promotes and removes people
+// here.
 import avatar { Avatar }
 import icons { Icon }
 import extra/data_table { Column, column }
@@ -6,12 +7,15 @@ import widgets/dialog
 import widgets/menus
 import widgets/toasts
 import ../../src/account
+import ../../src/history
 import ../../src/people { Person }
+import ./history_table { HistoryTable }
 import ./layout { Field, Shell }
 
 view MembersScreen() at "/members" in Shell {
   live me = await Server.account.me()
   live everyone = await Server.people.list()
+  live entries = await Server.history.list()
   live table = data_table.table(
     @everyone,
     person => person.id,
@@ -35,6 +39,7 @@ view MembersScreen() at "/members" in Shell {
       view cell(person, field) { <Cell person={person} field={field}/> }
     </data_table.Table>
     <data_table.Footer table={@table}/>
+    <HistoryTable entries={@entries}/>
     if @is_inviting { <InviteDialog on.close={@is_inviting = false}/> }
   </main>
 }
@@ -108,7 +113,7 @@ fn promote(person: Person) {
 }
 
 fn remove(person: Person) {
-  detail = "They won't be able to sign in. Any ballots that they've already cast still count."
+  detail = "They won't be able to sign in. Any ballots that they've already cast still count. Every member will see that you removed them."
   if await dialog.confirm("Remove {person.name}?", detail, accept: "Remove", is_destructive: true) {
     await Server.people.set_disabled(person.id, true)
   }

@@ -1,0 +1,37 @@
+// Each removal and each letting back in, newest first.
+import locale
+import extra/data_table { column }
+import ../../src/history { Entry }
+
+pub view HistoryTable(entries: List<Entry>) {
+  live columns = [
+    column("member", "Member", sortable: false, cell_class: "wrap"),
+    column("move", "What happened", sortable: false),
+    column("secretary", "By", sortable: false, cell_class: "wrap"),
+    column("at", "When", sortable: false),
+  ]
+  live table = data_table.table(entries, entry => "{entry.number}", @columns)
+
+  <section class="history">
+    <h2>"Removals and returns"</h2>
+    if entries.is_empty() {
+      <p class="muted">
+        "When a secretary removes someone or lets them back in, every member can read it here."
+      </p>
+    } else {
+      <data_table.Table table={@table} label="Removals and returns">
+        view cell(entry, field) { <Cell entry={entry} field={field}/> }
+      </data_table.Table>
+      <data_table.Footer table={@table}/>
+    }
+  </section>
+}
+
+view Cell(entry: Entry, field: Str) {
+  match field {
+    "member" => "{entry.member}"
+    "move" => if entry.move is :removed { "Was removed" } else { "Was let back in" }
+    "secretary" => "{entry.secretary}"
+    else => "{locale.date_time(entry.at)}"
+  }
+}
