@@ -3,7 +3,8 @@
 ## Open questions
 
 - **A result can give a voter away.** The brief asks for exact totals, and also that nobody sees another's supply. If only two people vote, each can subtract their own ballot from the totals, and a unanimous result shows how every voter voted. The number of ballots is shown as it changes, so it tells when everyone has voted, or that someone who is known to be voting just has. The app publishes the totals anyway, never says who voted, and warns the secretary before they close a question that has only one or two ballots. Members aren't warned: their screen says that nobody else can see their ballot. **Please decide this before release.** Should there be a quorum, or should members be told the limits of the seal? A quorum wouldn't hide a unanimous result.
-- **Should a question's voters be fixed when it's posted?** Here they're whoever is in the club at the moment. So a secretary can remove opponents until a question has closed, or remove everyone but one member, and read that member's ballot off the result. Once they're let back in, only the server's log shows that it happened. A secretary can also invite other addresses of their own, each with a full supply, though those stay on the list of members. The alternative is a fixed roll for each question, or a history of removals that members can read.
+- **Should a question that ended before there was a history name anyone?** Here it doesn't. If someone who was removed back then is let back in, nothing says when they left, so naming them on old questions would be a guess. They are named on every question that was open between the upgrade and their return.
+- **Is withdrawing an invitation a removal?** Here it isn't, since that person never joined, and it adds no entry. So a secretary can still keep an invited person from voting, and members see only that the name has left the list.
 - **Does the secretary vote?** Here they do, as a member like any other.
 
 ## Rules that always hold
@@ -44,6 +45,7 @@ Voting:
 - If a ballot arrives or the year ends while a secretary is rewording a question, their text can't be saved, but stays on the screen for them to copy. They're told to cancel the question and post a new one.
 - Every member sees the names of everyone who is invited, in the club or removed from it.
 - The history is on the Members screen, newest first. An entry says who, by which secretary and when, with the names as they were then. A request that's refused or changes nothing adds none. It starts empty in an existing club.
+- A question's page names, once each, everyone who was removed while it was open, or who was out at some time while it was open and has since been let back in. It uses the name that they had while they were out, and never shows whether they voted.
 - A removed member's ballots still count, even on a question that's open. If they're let back in, their supply is as they left it, plus whatever a cancellation has returned since.
 - There can be several secretaries. Each can demote or remove any other, but not themselves. One who is removed and let back in is a secretary again.
 - Two members can have the same name.

@@ -4,7 +4,7 @@ import server/two_worlds
 import ./agenda { ask, cancel_now, close_now }
 import ./ballots { casting, left, paper, vote }
 import ./main { play }
-import ./people { as_secretary, id_of, joined }
+import ./people { as_secretary, id_of, joined, let_back_in, remove }
 
 // This fails if a member can see or change what's another's, or use what's only for a secretary. It
 // finds each export by itself. What the club is meant to share is listed here.
@@ -79,6 +79,25 @@ test "a result doesn't say who voted, or whose bonus votes were spent" with scen
   })
 }
 
+test "removing people doesn't show which of them voted" with scenarios {
+  set_time_limit(5m)
+  two_worlds.run(play, worlds => {
+    (secretary, ann, bo, cy) = (as_secretary(), joined("ann"), joined("bo"), joined("cy"))
+    boat = ask(secretary, "Buy a boat?")
+    _ = worlds.secretly_either(
+      owner: bo,
+      outsiders: [ann, secretary, anonymous()],
+      () => bo.post_call(casting(bo, boat, :no, 2)),
+      () => cy.post_call(casting(cy, boat, :no, 2)),
+    )
+    try_voting([ann, secretary], boat)
+    _ = left(bo)  // He can't read his secret once he's out.
+    for name in ["bo", "cy"] { remove(secretary, name) }
+    let_back_in(secretary, "cy")
+    close_now(secretary, boat)
+  })
+}
+
 // The proofs cover only the calls that they name, and the tests above pass over a call whose
 // arguments they can't make up. So add a new call to secrecy.stet before you list it here.
 test "every call has a secrecy proof, or has nothing to do with ballots" with scenarios {
@@ -87,7 +106,7 @@ test "every call has a secrecy proof, or has nothing to do with ballots" with sc
     agenda/post agenda/revise agenda/close agenda/cancel
     ballots/supply ballots/supply_for ballots/cast ballots/withdraw
     club/overview club/change_settings
-    history/list
+    history/list history/shut_out_of
     questions/open questions/ended questions/recently_ended questions/turned_around questions/one
     """
   about_accounts = """

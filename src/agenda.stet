@@ -33,6 +33,7 @@ export mutation post(_: Staff, edit db: State, edit tx: Tx, proposal: Proposal) 
     year,
     posted_at: tx.now,
     vote_by: proposal.vote_by,
+    history_when_posted: db.history.size(),
   })
 
   notices.announce(edit tx, number, :posted)
@@ -155,11 +156,16 @@ spec fn is_open_as_seen(db: State, standing: Standing) -> Bool {
 
 // What a secretary saw leaves nothing about the question in doubt, so no edit can come between
 // their decision and its effect. This covers a field that's added later too. Only posting sets the
-// year and the time.
+// year and the time, and only posting and ending set its place in the history.
 pub proof fn no_edit_goes_unseen(then: State, now: State, standing: Standing) {
   require is_open_as_seen(then, standing) and is_open_as_seen(now, standing)
   claim then.turnout(standing.number) == now.turnout(standing.number)
   claim then.questions.row(standing.number) is some(shown)
     and now.questions.row(standing.number) is some(saved)
-    and if shown.year == saved.year and shown.posted_at == saved.posted_at { shown == saved }
+    and if shown.year == saved.year
+        and shown.posted_at == saved.posted_at
+        and shown.history_when_posted == saved.history_when_posted
+        and shown.history_when_ended == saved.history_when_ended {
+          shown == saved
+        }
 }

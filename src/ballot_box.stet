@@ -63,7 +63,11 @@ pub fn State.close(edit self, number: Int, now: Moment) {
   claim if succeeds { @questions.differs_only_at(old @questions, number) }
 
   question = @open_question(number)
-  @questions.put(number, Question { ..question, status: :closed(now, @count_ballots(number)) })
+  @questions.put(number, @ended(question, :closed(now, @count_ballots(number))))
+}
+
+fn State.ended(self, question: Question, status: Status) -> Question {
+  Question { ..question, status, history_when_ended: @history.size() }
 }
 
 fn State.count_ballots(self, number: Int) -> Tally {
@@ -101,7 +105,7 @@ pub fn State.cancel(edit self, number: Int, now: Moment) {
 
   question = @open_question(number)
   @take_out_all(number)
-  @questions.put(number, Question { ..question, status: :canceled(now) })
+  @questions.put(number, @ended(question, :canceled(now)))
 }
 
 fn State.take_out_all(edit self, number: Int) {

@@ -1,10 +1,11 @@
 import calls { Edit }
 import tasks
-import server/scenarios { TestClient, anonymous, checkpoint, kill, start }
+import server/scenarios { TestClient, anonymous, checkpoint, kill, move_clock, start }
+import ./account
+import ./agenda { ask, cancel_now, close_now }
 import ./main { play }
 import ./people { as_secretary, id_of, joined, let_back_in, remove }
 import ./secretary_page { second_secretary }
-import ./account
 
 fn read_by(member: TestClient) -> List<Text> {
   member.send(Server.history.list()).map(it => "{it.member} {it.move.name} by {it.secretary}")
@@ -77,4 +78,58 @@ test "an entry stays when its member's invitation is withdrawn" with scenarios {
     secretary.send(Server.people.withdraw(id_of(secretary, "ed")))
     expect read_by(secretary) == ["ed removed by Secretary"]
   })
+}
+
+fn named_on(member: TestClient, number: Int) -> List<Text> {
+  member.send(Server.history.shut_out_of(number)).map(it => it.name)
+}
+
+test "a question names those who were out while it was open, even if the clock is set back"
+    with scenarios {
+  play(() => {
+    (secretary, _, _) = (as_secretary(), joined("bo"), joined("cy"))
+    remove(secretary, "bo")
+    move_clock(-1h)
+    boat = ask(secretary, "Buy a boat?")
+    if each(false, true) { cancel_now(secretary, boat) } else { close_now(secretary, boat) }
+    move_clock(-1h)
+    remove(secretary, "cy")
+    expect named_on(secretary, boat).is_empty()
+    for name in ["cy", "bo"] { let_back_in(secretary, name) }
+    expect named_on(secretary, boat) == ["bo"]
+  })
+}
+
+test "two people who share a name are both named" with scenarios {
+  play(() => {
+    (secretary, _, cy) = (as_secretary(), joined("bo"), joined("cy"))
+    _ = cy.send(Server.account.rename(Edit<account.UserName>.of("cy", "bo")))
+    boat = ask(secretary, "Buy a boat?")
+    for name in ["bo", "cy"] { remove(secretary, name) }
+    expect named_on(secretary, boat) == ["bo", "bo"]
+  })
+}
+
+test "someone who was removed before there was a history is named only where it's known that they were out" {
+  returned = HistoryEntry {
+    move: :let_back_in,
+    member_id: "bo",
+    member_name: "Bo",
+    secretary_id: "sec",
+    secretary_name: "Sam",
+    at: Moment.epoch(),
+  }
+
+  still_open = Question {
+    wording: state.Wording { title: "Buy a boat?" },
+    year: 1970,
+    posted_at: Moment.epoch(),
+  }
+
+  ended_earlier = Question { ..still_open, status: :canceled(Moment.epoch()) }
+  ended_since = Question { ..ended_earlier, history_when_ended: 0 }
+
+  expect absent_from(each(still_open, ended_since), [(1, returned)])
+    == [Absentee { id: "bo", name: "Bo" }]
+  expect absent_from(ended_earlier, [(1, returned)]).is_empty()
 }

@@ -9,6 +9,7 @@ import ./agenda { ask, cancel_now, close_now }
 import ./ballots { Paper }
 import ./club { Settings }
 import ./club_year { Month }
+import ./history
 import ./main { play }
 import ./people { as_secretary, id_of, joined }
 import ./questions
@@ -40,7 +41,15 @@ type Rounds = List<Round> where it.size <= 6
 // ## The model
 
 type Stage = open | closed | canceled
-data Motion { year: Int, stage: Stage = :open, slips: List<Slip> = [] }
+
+// Those who are `away` were out when it was posted. Its page names the people in `named`.
+data Motion {
+  year: Int,
+  stage: Stage = :open,
+  slips: List<Slip> = [],
+  away: List<Person>,
+  named: Set<Person> = Set(),
+}
 
 data Model {
   first_month: Month,
@@ -50,6 +59,8 @@ data Model {
   motions: List<Motion> = [],
   present: List<Person> = [:secretary, :ann, :bo],
   first_years: Map<Person, Int> = Map(),  // of those who are invited later
+  removed: List<Person> = [],
+  moves: List<(Person, history.Move)> = [],
 }
 
 fn Model.year(self) -> Int { (@month - Int(@first_month)) / 12 }
@@ -85,7 +96,25 @@ fn Model.bonus_on(self, member: Person, year: Int, stage: Stage) -> Int {
 fn Model.post(edit self) {
   year = @year()
   @fixed_supplies[year] = @supply(year)
-  @motions.push(Motion { year })
+  @motions.push(Motion { year, away: @removed })
+}
+
+fn Model.remove(edit self, member: Person) {
+  @present.retain(other => other != member)
+  @removed.push(member)
+  @moves.insert(0, (member, :removed))
+  for edit motion in @motions {
+    if motion.stage is :open { motion.named.add(member) }
+  }
+}
+
+fn Model.let_back_in(edit self, member: Person) {
+  @present.push(member)
+  @removed.retain(other => other != member)
+  @moves.insert(0, (member, :let_back_in))
+  for edit motion in @motions {
+    if motion.away.has(member) { motion.named.add(member) }
+  }
 }
 
 // Each of these returns whether it was allowed.
@@ -179,6 +208,26 @@ test "they agree on a newcomer's years, whichever month the club's year starts i
   play(() => play_both(first_month, 4, rounds))
 }
 
+type Turn = leave_or_join(Person) | post | close(Recent) | cancel(Recent)
+type Turns = List<Turn> where it.size <= 16
+
+// The first test seldom draws enough removals to try their order against a question's.
+test "they agree on who was shut out of each question" (turns: Turns) with scenarios {
+  set_time_limit(5m)
+  rounds = turns.map(turn => {
+    event: Event = match turn {
+      :leave_or_join(member) => :leave_or_join(member)
+      :post => :post
+      :close(question) => :close(question)
+      :cancel(question) => :cancel(question)
+    }
+
+    Round { slips: [], events: [event] }
+  })
+
+  play(() => play_both(:january, 5, rounds))
+}
+
 fn voting(member: Person, question: Recent, side: Side, bonus: Amount) -> Slip {
   Slip { member, question, side, bonus }
 }
@@ -257,10 +306,10 @@ fn Both.apply(edit self, event: Event) {
 
 fn Both.leave_or_join(edit self, member: Person, secretary: TestClient) {
   if @model.present.has(member) {
-    @model.present.retain(other => other != member)
+    @model.remove(member)
     secretary.send(Server.people.set_disabled(id_of(secretary, member.name), true))
   } else if @clients.has(member) {
-    @model.present.push(member)
+    @model.let_back_in(member)
     secretary.send(Server.people.set_disabled(id_of(secretary, member.name), false))
     @clients[member] = signed_in(member.name)
   } else {
@@ -295,7 +344,9 @@ fn Both.compare(self) {
     }
   }
 
-  @compare_results(@clients[@model.present[@model.present.size - 1]])
+  reader = @clients[@model.present[@model.present.size - 1]]
+  @compare_results(reader)
+  @compare_removals(reader)
 }
 
 fn Both.compare_supply(self, shown: ballots.Supply, member: Person, year: Int) {
@@ -319,5 +370,14 @@ fn Both.compare_results(self, reader: TestClient) {
         and decision.tally == Tally { yes: motion.support(:yes), no: motion.support(:no) }
         and decision.tally.passes() == (weight > 0)
     }
+  }
+}
+
+fn Both.compare_removals(self, reader: TestClient) {
+  expect reader.send(Server.history.list()).map(entry => (entry.member, entry.move))
+    == @model.moves.map(((member, move)) => (Text(member.name), move))
+  for at, motion in @model.motions {
+    expect reader.send(Server.history.shut_out_of(at + 1)).map(it => it.name).sorted()
+      == Person.all.filter(it => motion.named.has(it)).map(it => Text(it.name))
   }
 }

@@ -96,6 +96,12 @@ pub State is saved_state.Stored {
     kept_final = tx.keeps_rule("a question that's over never changes again", is_final)
     proved require kept_final
 
+    kept_place = tx.keeps_rule(
+      "a question notes where the history stood when it was posted, and when it ended",
+      placed_in_history(before, after),
+    )
+    proved require kept_place
+
     kept_count =
       tx.keeps_rule("a result is the sum of its ballots", results_are_true(before, after))
     proved require kept_count
@@ -184,6 +190,16 @@ fn worded_in_own_year(before: State, after: State, now: Moment) -> Bool {
   after.questions.all_changes(before.questions, (_, old_question, new_question) => {
     question = new_question else return true
     old_question?.wording == question.wording or after.year_at(now) <= question.year
+  })
+}
+
+fn placed_in_history(before: State, after: State) -> Bool {
+  so_far = after.history.size()
+  after.questions.all_changes(before.questions, (_, old_question, new_question) => {
+    question = new_question else return true
+    question.history_when_posted == (old_question?.history_when_posted else so_far)
+      and question.history_when_ended
+        == (if question.status is :open { old_question?.history_when_ended } else { so_far })
   })
 }
 

@@ -43,7 +43,16 @@ fn yes_in(year: Int, bonus: votes.Bonus) -> Ballot {
 }
 
 fn asked_in(year: Int) -> Question {
-  Question { wording: Wording { title: "Buy a boat?" }, year, posted_at: Moment.epoch() }
+  Question {
+    wording: Wording { title: "Buy a boat?" },
+    year,
+    posted_at: Moment.epoch(),
+    history_when_posted: 1,
+  }
+}
+
+fn ended_as(status: Status) -> Question {
+  Question { ..asked_in(1970), status, history_when_ended: 1 }
 }
 
 // Returns the name of the first rule that the edit breaks, or "". The secretary is "sec".
@@ -176,7 +185,7 @@ test "a question that's over never changes again" {
 
 test "a result is the sum of its ballots" {
   expect broken_by("sec", club => club.close(1, Moment.epoch())) == ""
-  without_ann = Question { ..asked_in(1970), status: :closed(Moment.epoch(), votes.count([])) }
+  without_ann = ended_as(:closed(Moment.epoch(), votes.count([])))
   expect broken_by("sec", club => club.questions.put(1, without_ann))
     == "a result is the sum of its ballots"
 }
@@ -198,13 +207,13 @@ test "each of a result's four figures has to be right, and leaves out other ques
 fn broken_by_closing_with(tally: Tally) -> Text {
   broken_by("sec", club => {
     force_ballot(edit club, 2, "sec", 3)
-    club.questions.put(1, Question { ..asked_in(1970), status: :closed(Moment.epoch(), tally) })
+    club.questions.put(1, ended_as(:closed(Moment.epoch(), tally)))
   })
 }
 
 test "canceling a question returns its bonus votes" {
   expect broken_by("sec", club => club.cancel(1, Moment.epoch())) == ""
-  only_marked = Question { ..asked_in(1970), status: :canceled(Moment.epoch()) }
+  only_marked = ended_as(:canceled(Moment.epoch()))
   expect broken_by("sec", club => club.questions.put(1, only_marked))
     == "canceling a question returns its bonus votes"
 }
@@ -230,6 +239,17 @@ test "no question is reworded after its year has ended" {
   expect broken_by("sec", club => club.questions.put(2, postponed), now: new_year) == ""
 }
 
+test "a question notes where the history stood when it was posted, and when it ended" {
+  rule = "a question notes where the history stood when it was posted, and when it ended"
+  misplaced = each(
+    Question { ..asked_in(1970), history_when_posted: 2 },
+    Question { ..asked_in(1970), history_when_ended: 1 },
+    Question { ..asked_in(1970), status: :canceled(Moment.epoch()) },
+    Question { ..asked_in(1970), status: :canceled(Moment.epoch()), history_when_ended: 0 },
+  )
+  expect broken_by("sec", club => club.questions.put(each(2, 9), misplaced)) == rule
+}
+
 // Whether a start would find everything well filed, if Ann's ballot and then this edit were saved.
 fn is_filed_at_start(make_edit: fn(edit State)) -> Bool {
   nothing_yet = State {}
@@ -246,7 +266,7 @@ test "every ballot and total is filed where it belongs" {
     == "every ballot and total is filed where it belongs"
 
   // In a change, another rule would refuse each of these first.
-  only_marked = Question { ..asked_in(1970), status: :canceled(Moment.epoch()) }
+  only_marked = ended_as(:canceled(Moment.epoch()))
   expect is_filed_at_start(club => club.close(1, Moment.epoch()))
   expect not is_filed_at_start(club => club.ballots.put((1, "bo"), Private("ann", yes_in(1970, 0))))
   expect not is_filed_at_start(club => club.ballots.put((1, "bo"), Private("bo", yes_in(1971, 0))))

@@ -78,6 +78,12 @@ pub fn history_keeps_secrets(clubs: TwoClubs) -> ProofOnly<Bool> fails nothing {
   clubs.agree_on(db => history.list(clubs.user, db))
 }
 
+pub fn shut_out_of_keeps_secrets(clubs: TwoClubs, number: Int) -> ProofOnly<Bool> fails nothing {
+  claim result
+
+  clubs.agree_on(db => history.shut_out_of(clubs.user, db, number))
+}
+
 fn TwoClubs.agree_on<T, E>(self, query: fn(State) -> T fails E) -> ProofOnly<Bool> {
   (first, second) = (outcome(() => query(@here)), outcome(() => query(@there)))
   proof_only(identical(first, second))

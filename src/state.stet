@@ -50,6 +50,11 @@ pub data Question {
   posted_at: Moment,
   vote_by: time.Date? = none,
   status: Status = :open,
+
+  // How many entries the history had then. Times could tie, or be set back. A question that ended
+  // before there was a history has none for the second.
+  history_when_posted: Int = 0,
+  history_when_ended: Int? = none,
 }
 
 pub fn Question.status_since(self) -> Moment {

@@ -2,6 +2,7 @@
 import locale
 import ../../src/account
 import ../../src/ballots
+import ../../src/history { Absentee }
 import ../../src/questions { Question }
 import ./ballot_card { BallotCard }
 import ./layout { Shell }
@@ -14,10 +15,12 @@ view QuestionScreen(number: Int) at "/questions/{number}" in Shell {
   live me = await Server.account.me()
   live question = await Server.questions.one(number)
   live supply = await Server.ballots.supply_for(number)
+  live absentees = await Server.history.shut_out_of(number)
 
   <title>{@question.proposal.title}</title>
   <main class="flow">
     <Heading question={@question}/>
+    if not @absentees.is_empty() { <ShutOut absentees={@absentees}/> }
     match @question.status {
       :open => <div class="with-aside">
         <BallotCard question={@question} supply={@supply}/>
@@ -63,5 +66,17 @@ view Heading(question: Question) {
         </span>
       </div>
     }
+  </div>
+}
+
+view ShutOut(absentees: List<Absentee>) {
+  <div class="alert warning shut-out">
+    <div>
+      "Out of the club at some time while this question was open:"
+      <ul>
+        for absentee in absentees { <li>{absentee.name}</li> }
+      </ul>
+      <a href="/members">"See the removals and returns"</a>
+    </div>
   </div>
 }
