@@ -188,3 +188,17 @@ test "a member can't be given a fresh supply by inviting their address again" wi
     expect left(signed_in("ann")) == 0
   })
 }
+
+test "a secretary who is removed and let back in is an ordinary member" with scenarios {
+  play(() => {
+    (secretary, _) = (as_secretary(), joined("cy"))
+    secretary.send(Server.people.set_role(id_of(secretary, "cy"), :secretary))
+    remove(secretary, "cy")
+    let_back_in(secretary, "cy")
+
+    cy = signed_in("cy")
+    expect cy.send(Server.people.list()).first_where(it => it.name == "cy")?.role == Role.member
+    vote(cy, ask(secretary, "Buy a boat?"), :yes)
+    expect ask(cy, "Free beer?") fails e and e.kind is :forbidden
+  })
+}
