@@ -8,6 +8,7 @@ import ./main { play }
 import ./people
 import ./questions
 import ./reset
+import ./secretary_page { second_secretary }
 import ../share/votes { Support, Tally, Vote }
 
 // The settings in `play` add the secretary.
@@ -200,5 +201,39 @@ test "a secretary who is removed and let back in is an ordinary member" with sce
     expect cy.send(Server.people.list()).first_where(it => it.name == "cy")?.role == Role.member
     vote(cy, ask(secretary, "Buy a boat?"), :yes)
     expect ask(cy, "Free beer?") fails e and e.kind is :forbidden
+  })
+}
+
+type Treatment = promote | demote | remove | let_back_in | restart
+
+// This is done to the first secretary, whom the server's settings name again at each start.
+test "someone is a secretary just if they've been made one since they last came back"
+    with scenarios {
+  set_time_limit(5m)
+  treatments = List.filled_by(3, _ => Treatment.all[each(0..Treatment.all.size)])
+  play(() => {
+    (colleague, id) = (second_secretary(), id_of(as_secretary(), "secretary"))
+    var role = Role.secretary, is_out = false
+    for treatment in treatments {
+      match treatment {
+        :promote | :demote => {
+          role = if treatment is :promote { :secretary } else { :member }
+          colleague.send(Server.people.set_role(id, role))
+        }
+        :remove | :let_back_in => {
+          if is_out { role = :member }
+          is_out = treatment is :remove
+          colleague.send(Server.people.set_disabled(id, is_out))
+        }
+        :restart => {
+          kill()
+          start([])
+        }
+      }
+
+      if not is_out {
+        expect as_secretary().send(Server.account.me()).is_secretary == (role is :secretary)
+      }
+    }
   })
 }
