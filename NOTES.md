@@ -47,7 +47,7 @@ Voting:
 - The history is on the Members screen, newest first. An entry says who, by which secretary and when, with the names as they were then. A request that's refused or changes nothing adds none. It starts empty in an existing club.
 - A question's page names, once each, everyone who was removed while it was open, or who was out at some time while it was open and has since been let back in. It uses the name that they had while they were out, and never shows whether they voted.
 - A removed member's ballots still count, even on a question that's open. If they're let back in, their supply is as they left it, plus whatever a cancellation has returned since.
-- There can be several secretaries. Each can demote or remove any other, but not themselves. One who is removed and let back in is a secretary again.
+- There can be several secretaries. Each can demote or remove any other, but not themselves. One who is removed and let back in returns as an ordinary member.
 - Two members can have the same name.
 - The server's log says which secretary did what, and who signs in, but not who votes.
 - Members are emailed when a question is posted, closed or canceled, unless they've turned that off. The secretary who did it isn't.

@@ -89,6 +89,7 @@ export mutation set_role(secretary: Staff, edit _db: State, edit tx: Tx, id: Tex
 }
 
 // For someone who has left. They're signed out and can't sign in, and their ballots stay.
+// Whoever is let back in returns as an ordinary member.
 export mutation set_disabled(
   secretary: Staff,
   edit db: State,
@@ -113,7 +114,11 @@ export mutation set_disabled(
     tx.log_after_commit("secretary {tx.user_id} removed {id}")
   } else {
     members.enable(edit tx, id, members.as_staff(secretary), database)
-    if was_disabled { add_to_history(edit db, tx, id, :let_back_in) }
+    if was_disabled {
+      members.set_role(edit tx, id, Role.member.rank, members.as_staff(secretary), database)
+      add_to_history(edit db, tx, id, :let_back_in)
+    }
+
     tx.log_after_commit("secretary {tx.user_id} let back in {id}")
   }
 }
