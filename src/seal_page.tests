@@ -1,0 +1,29 @@
+// What a member is told of how secret their ballot is.
+import test_tabs { css }
+import server/scenarios
+import ./agenda { ask, close_now }
+import ./main { play }
+import ./people { as_secretary, joined }
+import ./questions
+
+const limit = "No name is ever shown with a ballot. But the totals are published, and can give a vote away when few people vote or all agree."
+
+test "a lone voter reads the seal's limit before and after, and the totals are still exact"
+    with scenarios, test_tabs {
+  play(() => {
+    (secretary, ann) = (as_secretary(), joined("ann"))
+    boat = ask(secretary, "Buy a boat?")
+    tab = ann.open_tab("/questions/{boat}")
+    expect tab.has_text(css(".ballot"), limit)
+    for label in ["Yes", "3 bonus votes", "Seal my ballot"] { tab.click(label) }
+    expect tab.is_visible("Your ballot is sealed") and tab.has_text(css(".ballot"), limit)
+    expect tab.is_visible("1 sealed ballot")
+
+    close_now(secretary, boat)
+    :closed(decision) = ann.send(Server.questions.one(boat)).status else panic("it was closed")
+    (yes, no) = (decision.tally.yes, decision.tally.no)
+    expect (yes.weight(), no.weight()) == (4, 0) and (yes.ballots, no.ballots) == (1, 0)
+    tab.reload()
+    expect tab.is_visible("Passed")
+  })
+}
