@@ -1,7 +1,8 @@
 // What a member is told of how secret their ballot is.
 import test_tabs { css }
 import server/scenarios
-import ./agenda { ask, close_now }
+import ./agenda { ask, cancel_now, close_now }
+import ./ballots { vote }
 import ./main { play }
 import ./people { as_secretary, joined }
 import ./questions
@@ -26,4 +27,43 @@ test "a lone voter reads the seal's limit before and after, and the totals are s
     tab.reload()
     expect tab.is_visible("Passed")
   })
+}
+
+type Stage = blank | sealed | counted | discarded
+
+test "every screen that takes a ballot, or says who can see one, gives the limit"
+    with scenarios, test_tabs {
+  set_time_limit(5m)
+  stage = Stage.all[each(0..Stage.all.size)]
+  play(() => {
+    (secretary, ann) = (as_secretary(), joined("ann"))
+    voter = each(ann, secretary)
+    boat = ask(secretary, "Buy a boat?")
+    if stage is not :blank { vote(voter, boat, :yes, bonus: 3) }
+    if stage is :counted { close_now(secretary, boat) }
+    if stage is :discarded { cancel_now(secretary, boat) }
+
+    for address in [
+      "/",
+      "/decisions",
+      "/turnarounds",
+      "/members",
+      "/account",
+      "/questions/{boat}",
+    ] {
+      tab = voter.open_tab(address)
+      expect is_frank(tab.screen())
+      if tab.is_visible("Change my ballot") {
+        tab.click("Change my ballot")
+        expect is_frank(tab.screen())
+      }
+
+      tab.close()
+    }
+  })
+}
+
+fn is_frank(screen: Str) -> Bool {
+  promises = ["Seal my ballot", "is sealed", "else can see", "can see your"]
+  screen.contains(limit) or not promises.any(promise => screen.contains(promise))
 }
