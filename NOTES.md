@@ -2,7 +2,6 @@
 
 ## Open questions
 
-- **A result can give a voter away.** The brief asks for exact totals, and also that nobody sees another's supply. If only two people vote, each can subtract their own ballot from the totals, and a unanimous result shows how every voter voted. The number of ballots is shown as it changes, so it tells when everyone has voted, or that someone who is known to be voting just has. The app publishes the totals anyway, never says who voted, and warns the secretary before they close a question that has only one or two ballots. Members aren't warned: their screen says that nobody else can see their ballot. **Please decide this before release.** Should there be a quorum, or should members be told the limits of the seal? A quorum wouldn't hide a unanimous result.
 - **Should a question that ended before there was a history name anyone?** Here it doesn't. If someone who was removed back then is let back in, nothing says when they left, so naming them on old questions would be a guess. They are named on every question that was open between the upgrade and their return.
 - **Is withdrawing an invitation a removal?** Here it isn't, since that person never joined, and it adds no entry. So a secretary can still keep an invited person from voting, and members see only that the name has left the list.
 - **Does the secretary vote?** Here they do, as a member like any other.
@@ -22,7 +21,7 @@ Voting:
 - Nobody can commit more bonus votes than they have, even across several open questions at once.
 - Nobody commits bonus votes from a year that ended before they were invited.
 - Only I can cast, change or withdraw my ballot, and only while its question is open.
-- Nobody else sees my ballot or my remaining supply. No totals are shown until a question closes.
+- Nobody else is shown whether I voted, my ballot or my remaining supply. No totals are shown until a question closes.
 - A question's wording doesn't change while it has a ballot, or once its year has ended.
 - A result is the sum of the ballots that its question had when it closed.
 - A motion passes only with strictly more weight for than against, so a tie fails.
@@ -33,6 +32,7 @@ Voting:
 ## Other rules that a user would notice
 
 - A decision was "turned around" if it would have gone the other way without bonus votes. That includes a tie that they broke in favor, and a majority in favor that they brought to a tie.
+- Totals are exact, and the number of ballots is shown as it changes. Before and after sealing a ballot, and on the Decisions screen, members read that no name is ever shown with a ballot, but that the totals can give a vote away when few people vote or all agree. A secretary is warned before closing a question that has only one or two ballots.
 - A member may put all of their remaining bonus votes on one question. They count on the same side as the ordinary vote.
 - Bonus votes on a closed question are spent, whether that side won or lost.
 - Unused bonus votes don't carry over. Someone who joins partway through a year gets its whole supply. On an earlier year's question they have only their ordinary vote, and their ballot says why.

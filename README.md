@@ -1,6 +1,6 @@
 # Save Your Say
 
-Yes-or-no ballots for a club. Every member has one vote on each question, and a few bonus votes a year to add where it matters most to them. Ballots are sealed. When the secretary closes a question, everyone sees the result with and without bonuses, and the decisions that bonuses turned around get a list of their own. NOTES.md has the rules in full.
+Yes-or-no ballots for a club. Every member has one vote on each question, and a few bonus votes a year to add where it matters most to them. Ballots are sealed: no name is ever shown with one. But the totals are published, and can give a vote away when few people vote or all agree. When the secretary closes a question, everyone sees the result with and without bonuses, and the decisions that bonuses turned around get a list of their own. NOTES.md has the rules in full.
 
 ## Starting it
 

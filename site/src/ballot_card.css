@@ -25,5 +25,5 @@
 .amount:has(:checked) { border-style: solid; background: var(--muted) }
 .amount.lit { border-style: solid; background: var(--gold); color: #4a3100 }
 .amount:has(:focus-visible) { outline: 2px solid var(--ring); outline-offset: 2px }
-.preview { margin: 0 }
+.ballot form > p { margin: 0 }
 .ballot .primary { padding: .7rem 1.25rem }

@@ -4,7 +4,7 @@ import icons { Icon }
 import ../../src/ballots { Paper, Supply }
 import ../../src/questions { Question }
 import ../../share/votes { Bonus, Side, Vote }
-import ./question_parts { VoteBadge, bonus_votes }
+import ./question_parts { VoteBadge, bonus_votes, seal_limit }
 
 pub view BallotCard(question: Question, supply: Supply) {
   live paper = calls.deciding_on(Paper {
@@ -20,9 +20,8 @@ pub view BallotCard(question: Question, supply: Supply) {
     if question.my_vote is some(vote) and not @is_changing {
       <h2><Icon name={icons.lock}/>"Your ballot is sealed"</h2>
       <p class="sealed"><VoteBadge vote={vote}/></p>
-      <p class="muted">
-        "Nobody else can see it. You can change your mind until the question closes."
-      </p>
+      <p class="muted">{seal_limit}</p>
+      <p class="muted">"You can change your mind until the question closes."</p>
       <div class="row">
         <button on.click={@is_changing = true}>"Change my ballot"</button>
         <button class="ghost" on.click={await Server.ballots.withdraw(@paper.seen)}>
@@ -65,6 +64,7 @@ view BallotForm(earlier: Vote?, supply: Supply, on.cast: Vote, on.keep) {
       <BonusPicker bonus={edit @bonus} available={@available}/>
     }
     <p class="preview" role="status">{preview(@side, @bonus, @available, supply.year)}</p>
+    <p class="muted">{seal_limit}</p>
     <div class="row">
       <button class="primary" disabled={@side is none or @bonus > @available}>
         <Icon name={icons.lock}/>"Seal my ballot"

@@ -5,7 +5,7 @@ import extra/data_table { FilterOption, column }
 import ../../share/votes { Tally }
 import ../../src/questions { Question }
 import ./layout { Shell }
-import ./question_parts { VoteBadge }
+import ./question_parts { VoteBadge, seal_limit }
 import ./result_card { TurnedAround, Verdict }
 
 table Outcome | label: Str {
@@ -73,9 +73,7 @@ view DecisionsScreen() at "/decisions" in Shell {
   <main class="flow">
     <hgroup>
       <h1>"Decisions"</h1>
-      <p>
-        "Every question that's over, with its votes for and against. Only you can see your own ballots."
-      </p>
+      <p>"Every question that's over, with its votes for and against. {seal_limit}"</p>
     </hgroup>
     <div class="row">
       <data_table.Search table={@table}/>

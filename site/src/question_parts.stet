@@ -5,6 +5,9 @@ import time
 import ../../src/questions { Question }
 import ../../share/votes { Vote }
 
+// Goes wherever a ballot is cast, or is said to be secret.
+pub const seal_limit = "No name is ever shown with a ballot. But the totals are published, and can give a vote away when few people vote or all agree."
+
 pub fn bonus_votes(count: Int) -> Text { count.with_noun("bonus vote", "bonus votes") }
 
 pub view VoteBadge(vote: Vote) {
