@@ -106,7 +106,7 @@ spec fn State.missed_years_are_unused(self) -> Bool {
 pub spec fn State.has_missed(self, account: (Text, Int)) -> Bool {
   (member_id, year) = account
   moment = @invited_at.row(member_id) else return false
-  day = time.date(moment)
+  day = time.date_of(moment)
   (Int(day.year) - year) * 12 + day.month - @settings.first_month.number >= 12
 }
 

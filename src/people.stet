@@ -21,10 +21,7 @@ pub fn add_first_secretary() {
     "ADMIN_PASSWORD",
     database,
     Role.secretary.rank,
-    (draft, secretary) => {
-      draft.state.names.insert(secretary.id, "Secretary")
-      draft.state.invited_at.insert(secretary.id, draft.tx.now)
-    },
+    (draft, secretary) => draft.state.add_member(secretary.id, "Secretary", draft.tx.now),
   )
 }
 
@@ -68,9 +65,13 @@ data Invitation { name: UserName, email: Text }
 Invitation is backend.Change {
   fn save(self, secretary: Staff, edit db: State, edit tx: Tx) {
     member = password_reset.invite(edit tx, @email, members.as_staff(secretary), database)
-    is_new = not db.names.has(member.id)
-    if is_new { db.invited_at.insert(member.id, tx.now) }
-    db.names.put(member.id, @name)
+    is_sent_again = db.names.has(member.id)
+    if is_sent_again {
+      db.names.put(member.id, @name)
+    } else {
+      db.add_member(member.id, @name, tx.now)
+    }
+
     tx.log_after_commit("secretary {tx.user_id} invited {member.id}")
   }
 }

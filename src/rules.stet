@@ -128,6 +128,7 @@ pub State is saved_state.Stored {
     kept_totals =
       checks.keeps_rule("what I've committed is the sum of my ballots' bonuses", adds_up)
     proved require kept_totals
+    proved require if before.is_in_order() and checks.have_passed() { after.totals_are_right() }
 
     kept_supply = checks.keeps_rule(
       "nobody commits more bonus votes than they have",
@@ -135,18 +136,12 @@ pub State is saved_state.Stored {
     )
     proved require kept_supply
 
+    in_own_years = only_own_years(before, after)
     kept_newcomers = checks.keeps_rule(
       "nobody commits bonus votes from a year that ended before they were invited",
-      only_own_years(before, after),
+      in_own_years,
     )
     proved require kept_newcomers
-
-    // A proof doesn't know that the library gives each new member an unused id.
-    starts_afresh = after.invited_at.all_changes(before.invited_at, (member_id, _, moment) => {
-      moment is none or before.committed.count_under(member_id) == 0
-    })
-
-    checks.guard_rule("nobody has voted before they're invited", starts_afresh)
 
     // `rules` sees to most of this in each change. Here it also covers the rows of a backup, or of
     // an earlier release.
@@ -154,11 +149,26 @@ pub State is saved_state.Stored {
     kept_filing = checks.keeps_rule("every ballot and total is filed where it belongs", is_filed)
     proved require kept_filing
 
-    // So the books are always in order. The first two lines are steps toward the third.
-    prove if before.is_in_order() and checks.have_passed() { adds_up and is_filed }
-    proved require if before.is_in_order() and checks.have_passed() { after.totals_are_right() }
+    // So the books are always in order. The other lines are steps toward the last.
+    prove if before.is_in_order() and checks.have_passed() { adds_up and is_filed and in_own_years }
+    prove if before.is_in_order() and before.questions.count_in(:all) == 0 {
+      every account: (Text, Int) { before.total_of(account) == 0 }
+    } by {
+      no_totals_without_questions(before)
+    }
+
+    prove if before.is_in_order() and checks.have_passed() { after.missed_years_are_unused() }
+
     proved require if before.is_in_order() and checks.have_passed() { after.is_in_order() }
   }
+}
+
+// So moving the year's start, which is only allowed then, can't put a ballot in a missed year.
+proof fn no_totals_without_questions(db: State) {
+  require db.is_in_order() and db.questions.count_in(:all) == 0
+  claim every account: (Text, Int) { db.total_of(account) == 0 }
+
+  prove every key: (Int, Text) { db.ballots.row(key) is none }
 }
 
 fn invitations_stay(before: State, after: State) -> Bool {

@@ -171,13 +171,6 @@ test "nobody commits bonus votes from a year that ended before they were invited
     == "nobody commits bonus votes from a year that ended before they were invited"
 }
 
-test "nobody has voted before they're invited" {
-  expect "nobody has voted before they're invited" == broken_by("sec", club => {
-    club.names.remove("ann")
-    club.invited_at.put("ann", new_year)
-  })
-}
-
 test "a question that's over never changes again" {
   rule = "a question that's over never changes again"
   expect broken_by("sec", club => club.questions.put(3, asked_in(1970))) == rule

@@ -120,6 +120,14 @@ pub fn State.year_at(self, moment: Moment) -> Int {
   club_year.containing(time.date(moment), @settings.first_month)
 }
 
+pub fn State.add_member(edit self, member_id: Str, name: UserName, now: Moment) {
+  @names.insert(member_id, name)
+  @invited_at.insert(member_id, now)
+
+  // The proofs don't know this of the library's ids.
+  if @committed.count_under(member_id) > 0 { panic("a new member's id is unused") }
+}
+
 // Whether the year had ended by the time that they were invited.
 pub fn State.was_invited_after(self, member_id: Str, year: Int) -> Bool {
   claim result == @has_missed((Text(member_id), year))
