@@ -31,17 +31,40 @@ pub data Absentee { key id: Text, name: Text }
 // Everyone who was removed while the question was open, or who was out at some time while it was
 // open and has since been let back in.
 export query shut_out_of(user: User, db: State, number: Int) -> List<Absentee> {
+  claim succeeds == (db.questions.row(number) is not none)
+  claim if succeeds and db.questions.row(number) is some(question) {
+    result.all_distinct(it => it.id) and every id: Text {
+      result.any(it => it.id == id) == was_shut_out(id, question, db.history.entries())
+    }
+  }
+
   absent_from(access.question(db, user, number), access.history(db, user))
 }
 
 fn absent_from(question: Question, entries: [(Int, HistoryEntry)]) -> List<Absentee> {
+  proved require every j in 0..entries.size {
+    every i in 0..j { entries[i].0 < entries[j].0 }
+  }
+
   is_older_than_history = question.status is not :open and question.history_when_ended is none
   if is_older_than_history { return [] }
 
   // Each person's first entry since the posting settles it. If that lets them back in, they were
   // out when it was posted.
   var settled = Set<Text>(), absentees = List<Absentee>()
-  for (position, entry) in entries {
+  for done, (position, entry) in entries {
+    invariant absentees.all_distinct(it => it.id)
+    invariant every id: Text {
+      settled.has(id) == any i in 0..done {
+        entries[i].0 > question.history_when_posted and entries[i].1.member_id == id
+      }
+    }
+
+    invariant every id: Text {
+      absentees.any(it => it.id == id)
+        == any i in 0..done { shows_absence(entries, i, id, question) }
+    }
+
     if position <= question.history_when_posted or settled.has(entry.member_id) { continue }
     settled.add(entry.member_id)
     had_ended = question.history_when_ended is some(last) and last < position
@@ -60,4 +83,30 @@ spec fn Entry.reads_as(self, saved: HistoryEntry) -> Bool {
     and @move == saved.move
     and @secretary == saved.secretary_name
     and @at == saved.at
+}
+
+spec fn was_shut_out(id: Text, question: Question, entries: [(Int, HistoryEntry)]) -> Bool {
+  (question.status is :open or question.history_when_ended is not none)
+    and any i in 0..entries.size { shows_absence(entries, i, id, question) }
+}
+
+// Whether this entry removed them while the question was open, or let them back in after it was
+// posted, from a removal that didn't come after its end.
+spec fn shows_absence(
+  entries: [(Int, HistoryEntry)],
+  i: Int,
+  id: Text,
+  question: Question,
+) -> Bool {
+  (position, entry) = entries.get(i) else return false
+  if entry.member_id != id or position <= question.history_when_posted { return false }
+  last = question.history_when_ended else return true
+  match entry.move {
+    :removed => position <= last
+    :let_back_in => not any j in 0..i {
+      entries[j].1.member_id == id
+        and entries[j].1.move is :removed
+        and entries[j].0 > max(last, question.history_when_posted)
+    }
+  }
 }
