@@ -165,6 +165,8 @@ test "nobody commits more bonus votes than they have" {
 }
 
 test "nobody commits bonus votes from a year that ended before they were invited" {
+  expect broken_by("ann", club => club.cast(2, "ann", Vote { side: :no, bonus: 1 }), now: new_year)
+    == ""
   expect broken_by("cy", club => force_ballot(edit club, 1, "cy", 3)) == ""
   expect broken_by("di", club => force_ballot(edit club, 1, "di", 0)) == ""
   expect broken_by("di", club => force_ballot(edit club, 1, "di", 1))

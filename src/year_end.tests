@@ -140,6 +140,18 @@ test "nor does removing them and letting them back in" with scenarios {
   })
 }
 
+test "a new invitation, after the first was withdrawn, counts from its own day" with scenarios {
+  play(() => {
+    boat = ask(as_secretary(), "Buy a boat?")
+    as_secretary().send(Server.people.invite("ed", "ed@example.com"))
+    set_clock("2028-01-02T09:00:00Z")
+    secretary = as_secretary()
+    secretary.send(Server.people.withdraw(id_of(secretary, "ed")))
+    expect vote(joined("ed"), boat, :yes, bonus: 1) fails e
+      and e.message.contains("invited after 2027 ended")
+  })
+}
+
 test "a newcomer's ballot says why it offers no bonus votes" with scenarios, test_tabs {
   play(() => {
     boat = ask(as_secretary(), "Buy a boat?")
