@@ -4,7 +4,6 @@
 
 - **Should a question that ended before there was a history name anyone?** Here it doesn't. If someone who was removed back then is let back in, nothing says when they left, so naming them on old questions would be a guess. They are named on every question that was open between the upgrade and their return.
 - **Is withdrawing an invitation a removal?** Here it isn't, since that person never joined, and it adds no entry. So a secretary can still keep an invited person from voting, and members see only that the name has left the list.
-- **Does the secretary vote?** Here they do, as a member like any other.
 
 ## Rules that always hold
 
@@ -17,7 +16,7 @@ Who may see and do what:
 
 Voting:
 
-- Every member has one ordinary vote on each question.
+- Every member has one ordinary vote on each question. That includes a secretary, and someone who joins while it's open.
 - Nobody can commit more bonus votes than they have, even across several open questions at once.
 - Nobody commits bonus votes from a year that ended before they were invited.
 - Only I can cast, change or withdraw my ballot, and only while its question is open.
@@ -34,6 +33,7 @@ Voting:
 - A decision was "turned around" if it would have gone the other way without bonus votes. That includes a tie that they broke in favor, and a majority in favor that they brought to a tie.
 - Totals are exact, and the number of ballots is shown as it changes. Before and after sealing a ballot, and on the Decisions screen, members read that no name is ever shown with a ballot, but that the totals can give a vote away when few people vote or all agree. A secretary is warned before closing a question that has only one or two ballots.
 - A member may put all of their remaining bonus votes on one question. They count on the same side as the ordinary vote.
+- There's no quorum.
 - Bonus votes on a closed question are spent, whether that side won or lost.
 - Unused bonus votes don't carry over. Someone who joins partway through a year gets its whole supply. On an earlier year's question they have only their ordinary vote, and their ballot says why.
 - Sending an invitation again, or removing someone and letting them back in, doesn't change when they were invited. Withdrawing an invitation and making a new one does. A secretary added by ADMIN_EMAIL is invited when they're added. People who were saved before these dates were kept count as having always been there.

@@ -1,6 +1,6 @@
 # Save Your Say
 
-Yes-or-no ballots for a club. Every member has one vote on each question, and a few bonus votes a year to add where it matters most to them. Ballots are sealed: no name is ever shown with one. But the totals are published, and can give a vote away when few people vote or all agree. When the secretary closes a question, everyone sees the result with and without bonuses, and the decisions that bonuses turned around get a list of their own. NOTES.md has the rules in full.
+Yes-or-no ballots for a club. Every member has one vote on each question, and a few bonus votes a year to add where it matters most to them. Ballots are sealed: no name is ever shown with one. But the totals are published, and can give a vote away when few people vote or all agree. When the secretary closes a question, everyone sees the result with and without bonuses, and the decisions that bonuses turned around get a list of their own. Every member can read who was removed or let back in, and by whom. NOTES.md has the rules in full.
 
 ## Starting it
 
@@ -12,7 +12,9 @@ Open http://127.0.0.1:8081 and sign in with those. You're the secretary, and the
 
 These hold for every change that the server can make, including any that's added later (src/rules.stet). No change may skip their proof.
 
-- Nobody commits more bonus votes than a year's supply, across all of that year's questions.
+- Nobody commits more bonus votes than a year's supply, across all of that year's questions, or any from a year that ended before their saved date of invitation. That date never changes while they're on the list of members.
+- No question is reworded after its year has ended.
+- No entry in the history of removals is ever changed or lost. A new one takes the next number, and has the id of the secretary who made it and the time. Each question notes where the history stood when it was posted and when it ended.
 - Each of a result's four figures, the ballots and the bonus votes on each side, adds up that question's ballots and no others.
 - A canceled question keeps no ballots, so nothing that was put on it counts against anyone's supply.
 - Apart from a cancellation, only you can cast, change or withdraw your ballot, and only while its question is open.
@@ -29,39 +31,49 @@ Of questions and voting (src/agenda.stet, src/club.stet, src/ballots.stet and sr
 - A voter's screen is up to date if it has the question's present wording and their present ballot. A secretary's needs its wording, its "vote by" day and its number of ballots. A change that has since been changed back isn't noticed.
 - Casting or withdrawing touches no other ballot, not even another of yours, and closing or canceling touches no other question. Canceling gives each member back just what they put on that question.
 
-Of what the server tells you (share/votes.stet, src/questions.stet and src/ballots.stet):
+Of removals (src/people.stet and src/main.stet):
+
+- Only one mutation can disable or enable an account. When it does, it adds an entry with both people's names at the time, and if the account already stood that way it adds none.
+
+Of what the server tells you (share/votes.stet, src/questions.stet, src/ballots.stet and src/history.stet):
 
 - A motion passes exactly when its votes weigh strictly more for than against, and voting never hurts your own side.
 - The list of turnarounds has each closed question that would have gone the other way without bonus votes, once, and no others. The side that won a turnaround always had more bonus votes.
 - A question's own page is sent its saved status and result, and your own ballot.
-- Your held and spent figures add up your bonus votes on that year's open and closed questions. What's left is the rest of the year's supply, and is never negative. On an open question, it's just what the ballot box would let you add.
+- Your held and spent figures add up your bonus votes on that year's open and closed questions. What's left is the rest of the year's supply, or none if you were invited after that year, and is never negative. On an open question, it's just what the ballot box would let you add.
+- You're sent the whole history as it was saved, newest first.
+- A question's page is sent just those who, by the history, were removed while it was open, or were out then and have since been let back in, once each. Which name each is sent under is only tested.
 
 Of secrets, even from a secretary (src/secrecy.stet):
 
-- Who else has voted, how they voted and what they have left make no difference to any query about questions, supplies, the club's settings or your account.
+- Who else has voted, how they voted and what they have left make no difference to any query about questions, supplies, the history, the club's settings or your account.
 - They make none to the reply or the refusal when you cast, withdraw, post, edit, close, cancel, or change the settings, your name or your notices, nor to what those queries tell you afterward, apart from a closed question's totals.
 - When someone else casts or withdraws a ballot, those queries show only the number of ballots changing, and no mail is queued.
 
 ### Where the proofs stop
 
-- They begin at a query or a mutation. They trust Stet's libraries to say who is calling and in what role, and to store the rows.
+- They begin at a query or a mutation. They trust Stet's libraries to say who is calling and in what role, to disable and enable an account when asked, and to store the rows.
 - A claim says nothing of a call that panics. src/no_panics.stet rules that out for the ballot box, apart from the store's own checks and the subtraction of each refund when a question is canceled. It doesn't cover the queries, the check for an out-of-date screen or the queueing of mail.
-- The number of ballots and a result's totals are public, and can give a voter away (NOTES.md). The secrecy proofs say nothing of timing, or of what's in a mail.
+- The number of ballots and a result's totals are public, and can give a voter away (Limits, below). The secrecy proofs say nothing of timing, or of what's in a mail.
 - The secrecy proofs cover the calls that they name, and not those that list or manage people, sign in, or change or reset a password. For those, and for any new call, the compiler checks less. The ballot tables are private to src/state.stet and its parts, which hand out only a question's count and the caller's own rows. Each of the ballot box's four changes can be reached only through its own mutation (src/main.stet), which no other file may call outside the proofs (package.stet). That file also keeps the app from setting a member's address or password for them. A new mutation beside `close` could still try it on a copy of the data, so src/access.tests fails at any call that it doesn't list.
 
 ## What's checked as it runs
 
-Every change is checked against all of the rules in src/rules.stet, and saves nothing if it breaks one. Two of them are checked and not proved: that only a secretary sets someone else's name, and that only you turn off your notices. When the server starts on rows that another build saved, such as an old backup's, it checks that the books are in order, and won't start if they aren't.
+Every change is checked against all of the rules in src/rules.stet, and saves nothing if it breaks one. Three of them are checked and not proved: that only a secretary sets someone else's name, that whoever is added is saved with when they were invited, and that only you turn off your notices. When the server starts on rows that another build saved, such as an old backup's, it checks that the books are in order, and won't start if they aren't.
 
 ## What's only tested
 
-Everything else: how the page draws and words what it's sent, the lists of open and ended questions, the order of each list, which dates and edits are accepted, that the log doesn't say who voted, that a secretary's rewording isn't lost, mail, accounts, removed members, races, lost replies and crashes. src/model.tests compares the server with a plain model of the brief, as years pass, the supply changes, and members join, leave and come back. src/access.tests looks for leaks through the app's own routes.
+Everything else: how the page draws and words what it's sent, the lists of open and ended questions, the order of each list but the history, which dates and edits are accepted, that the log doesn't say who voted, that a secretary's rewording isn't lost, mail, accounts, that a removed member is kept out and comes back as an ordinary member, races, lost replies and crashes. src/model.tests compares the server with a plain model of the brief, as years pass, the supply changes, and members join, leave and come back. src/access.tests looks for leaks through the app's own routes.
 
-Apart from what a result gives away, ballots are sealed from members and secretaries, but not from whoever can read the server's data folder or its mail.
+## Limits
+
+- A result's totals are exact, and there's no quorum. A lone ballot is there for all to read, two voters can each work out the other's, and a unanimous result shows how every voter voted. The live number of ballots can show that everyone who could vote has.
+- Apart from that, ballots are sealed from members and secretaries, but not from whoever can read the server's data folder or its mail.
+- A delayed ballot may still be taken if it arrives after its member has cast and withdrawn on another device.
 
 ## Finding your way
 
-- src/ is the server. Start with state.stet for the data, rules.stet for the rules, and access.stet for who sees what. ballot_specs.stet and supply_specs.stet define the terms that the claims use. The page calls agenda, ballots, questions, club, people, account and reset.
+- src/ is the server. Start with state.stet for the data, rules.stet for the rules, and access.stet for who sees what. ballot_specs.stet and supply_specs.stet define the terms that the claims use. The page calls agenda, ballots, questions, club, people, history, account and reset.
 - site/ is the page, which starts in site/src/app.stet. It uses Stet's look, data table, dialogs, menus, toasts, icons and avatars. The coins and the result bars are drawn by hand, since Stet has no part for charts. The tabs widget isn't used, since each section is a screen with an address of its own.
 - share/votes.stet has the counting, which both use.
 - After changing a saved type, run `stet accept`, and commit what it writes.

@@ -149,7 +149,8 @@ pub State is saved_state.Stored {
     kept_filing = checks.keeps_rule("every ballot and total is filed where it belongs", is_filed)
     proved require kept_filing
 
-    // So the books are always in order. The other lines are steps toward the last.
+    // So the books are always in order. Each line without a rule of its own is a step toward the
+    // last.
     prove if before.is_in_order() and checks.have_passed() { adds_up and is_filed and in_own_years }
     prove if before.is_in_order() and before.questions.count_in(:all) == 0 {
       every account: (Text, Int) { before.total_of(account) == 0 }
