@@ -33,7 +33,7 @@ Of questions and voting (src/agenda.stet, src/club.stet, src/ballots.stet and sr
 
 Of removals (src/people.stet and src/main.stet):
 
-- Only one mutation can disable or enable an account. When it does, it adds an entry with both people's names at the time, and if the account already stood that way it adds none.
+- Only one mutation can disable or enable an account. Each request that it takes adds an entry with both people's names at the time, unless the account already stood that way, and then it adds none. That it changes the account as asked is only tested.
 
 Of what the server tells you (share/votes.stet, src/questions.stet, src/ballots.stet and src/history.stet):
 
@@ -52,7 +52,7 @@ Of secrets, even from a secretary (src/secrecy.stet):
 
 ### Where the proofs stop
 
-- They begin at a query or a mutation. They trust Stet's libraries to say who is calling and in what role, to disable and enable an account when asked, and to store the rows.
+- They begin at a query or a mutation. They trust Stet's libraries to say who is calling and in what role, and to store the rows.
 - A claim says nothing of a call that panics. src/no_panics.stet rules that out for the ballot box, apart from the store's own checks and the subtraction of each refund when a question is canceled. It doesn't cover the queries, the check for an out-of-date screen or the queueing of mail.
 - The number of ballots and a result's totals are public, and can give a voter away (Limits, below). The secrecy proofs say nothing of timing, or of what's in a mail.
 - The secrecy proofs cover the calls that they name, and not those that list or manage people, sign in, or change or reset a password. For those, and for any new call, the compiler checks less. The ballot tables are private to src/state.stet and its parts, which hand out only a question's count and the caller's own rows. Each of the ballot box's four changes can be reached only through its own mutation (src/main.stet), which no other file may call outside the proofs (package.stet). That file also keeps the app from setting a member's address or password for them. A new mutation beside `close` could still try it on a copy of the data, so src/access.tests fails at any call that it doesn't list.
