@@ -2,8 +2,8 @@
 
 ## Open questions
 
-- **Should a question that ended before there was a history name anyone?** Here it doesn't. If someone who was removed back then is let back in, nothing says when they left, so naming them on old questions would be a guess. They are named on every question that was open between the upgrade and their return.
-- **Is withdrawing an invitation a removal?** Here it isn't, since that person never joined, and it adds no entry. So a secretary can still keep an invited person from voting, and members see only that the name has left the list.
+- **Does a day bind if it's added to, or moved on, a question from before there were deadlines?** Here it doesn't. Such a question's day is always a plan, so it can also be moved earlier or cleared, and a secretary closes it.
+- **Should members be told when a day is added or moved?** Here no email says so. A day that's added with less than 48 hours to go gets no reminder either, so only the question's page gives warning of it.
 
 ## Rules that always hold
 
@@ -19,35 +19,48 @@ Voting:
 - Every member has one ordinary vote on each question. That includes a secretary, and someone who joins while it's open.
 - Nobody can commit more bonus votes than they have, even across several open questions at once.
 - Nobody commits bonus votes from a year that ended before they were invited.
-- Only I can cast, change or withdraw my ballot, and only while its question is open.
+- Only I can cast, change or withdraw my ballot, and only while its question is open and before any deadline.
 - Nobody else is shown whether I voted, my ballot or my remaining supply. No totals are shown until a question closes.
+- No page, reply or line of the log tells anyone who was reminded, or how many.
+- An abstention takes no bonus votes, and is on neither side.
 - A question's wording doesn't change while it has a ballot, or once its year has ended.
 - A result is the sum of the ballots that its question had when it closed.
 - A motion passes only with strictly more weight for than against, so a tie fails.
-- Canceling a question returns every bonus vote that was put on it.
-- A question that has been closed or canceled never changes again, and no question is ever deleted.
+- How many ballots a question needs is fixed when it's posted. It never passes, fails or shows totals with fewer.
+- A question with a deadline is never counted early, and its result is that of the ballots held at the deadline. From then on it can't be edited or canceled.
+- A deadline is never moved earlier or cleared.
+- A cancellation or a lapse returns every bonus vote that was put on the question.
+- A question that has been closed, has lapsed or has been canceled never changes again, and no question is ever deleted.
 - Everyone has the same supply in a year, and it doesn't change once that year has a question.
 
 ## Other rules that a user would notice
 
 - A decision was "turned around" if it would have gone the other way without bonus votes. That includes a tie that they broke in favor, and a majority in favor that they brought to a tie.
-- Totals are exact, and the number of ballots is shown as it changes. Before and after sealing a ballot, and on the Decisions screen, members read that no name is ever shown with a ballot, but that the totals can give a vote away when few people vote or all agree. A secretary is warned before closing a question that has only one or two ballots.
+- Totals are exact, and the number of ballots is shown as it changes. Before and after sealing a ballot, and on the Decisions screen, members read that no name is ever shown with a ballot, but that the totals can give a vote away when few people vote or all agree. A secretary is warned before closing a question that would lapse, or else has only one or two ballots.
 - A member may put all of their remaining bonus votes on one question. They count on the same side as the ordinary vote.
-- There's no quorum.
-- Bonus votes on a closed question are spent, whether that side won or lost.
+- A ballot may be Abstain. It's sealed, changed and withdrawn like any other, and a result gives the number of abstentions. If every ballot abstains, the motion fails.
+- The quorum is a whole percentage from 0 to 100, which a secretary sets. It starts at 0, meaning none. A question needs that percentage of the people who can vote when it's posted, rounded up. Someone who is only invited, or has been removed, can't vote.
+- Each ballot counts once toward the quorum, whatever its bonus votes. That includes an abstention, a newcomer's and a removed member's.
+- A question that closes with too few ballots lapses. Its outcome is "No quorum", and it shows only how many ballots it had and needed. It's listed in Decisions, and is never a turnaround.
+- Ballots are shown against the quorum on open questions, in results, in the emails about both and in the text for the minutes. A question with no quorum shows just its number of ballots.
+- Bonus votes on a question that's counted are spent, whether that side won or lost.
 - Unused bonus votes don't carry over. Someone who joins partway through a year gets its whole supply. On an earlier year's question they have only their ordinary vote, and their ballot says why.
 - Sending an invitation again, or removing someone and letting them back in, doesn't change when they were invited. Withdrawing an invitation and making a new one does. A secretary added by ADMIN_EMAIL is invited when they're added. People who were saved before these dates were kept count as having always been there.
-- A canceled question's ballots are discarded uncounted.
+- The ballots of a question that's canceled or lapses are discarded uncounted, so nobody sees even their own afterward.
 - The supply is from 1 to 20 bonus votes, and is 5 unless a secretary changes it. A change applies from the first year that has no question yet.
 - The club's year starts at midnight UTC on the first of a month, which is January unless a secretary chooses another before the club's first question.
-- A question's "vote by" day is the secretary's plan, and closes nothing. It can't be set to a day that has passed in every time zone.
-- A question belongs to the year that it was posted in, and takes that year's bonus votes. After that year it can still be voted on, given another "vote by" day, closed or canceled. If it's canceled, its bonus votes go back to that year.
+- A "vote by" day binds. Its deadline is 12:00 UTC the next day, when it has passed in every time zone. Pages give that in the reader's own time, and emails in UTC. A day can be added or moved later, but not set to one whose deadline has come.
+- A question with a deadline closes itself within a minute, or when a stopped server next starts, and is dated at its deadline. A secretary can't close it, but may cancel it until then. A question with no day is closed by a secretary.
+- 48 hours before a deadline, a reminder goes to everyone who can vote, has no ballot on the question and hasn't turned notices off. Each deadline has one, unless it was set less than 48 hours ahead. Moving the day drops the old one's if it's unsent.
+- A reminder that's held up, by a stopped server or a mail relay that's down, goes later to those who still have no ballot, unless the deadline has passed.
+- A question that was posted before there were quorums and deadlines has neither, and no reminder. Its day is only the secretary's plan.
+- A question belongs to the year that it was posted in, and takes that year's bonus votes. After that year it can still be voted on, given a later "vote by" day, closed or canceled. If it's canceled or lapses, its bonus votes go back to that year.
 - If a ballot arrives or the year ends while a secretary is rewording a question, their text can't be saved, but stays on the screen for them to copy. They're told to cancel the question and post a new one.
 - Every member sees the names of everyone who is invited, in the club or removed from it.
-- The history is on the Members screen, newest first. An entry says who, by which secretary and when, with the names as they were then. A request that's refused or changes nothing adds none. It starts empty in an existing club.
-- A question's page names, once each, everyone who was removed while it was open, or who was out at some time while it was open and has since been let back in. It uses the name that they had while they were out, and never shows whether they voted.
-- A removed member's ballots still count, even on a question that's open. If they're let back in, their supply is as they left it, plus whatever a cancellation has returned since.
+- The history is on the Members screen, newest first. An entry says who, by which secretary and when, with the names as they were then. A request that's refused or changes nothing adds none. It starts empty in an existing club. Withdrawing an invitation isn't a removal, and adds none.
+- A question's page names, once each, everyone who was removed while it was open, or who was out at some time while it was open and has since been let back in. It uses the name that they had while they were out, and never shows whether they voted. A removal after its deadline doesn't count, even if the question hadn't yet closed itself. A question that ended before there was a history names nobody.
+- A removed member's ballots still count, even on a question that's open. If they're let back in, their supply is as they left it, plus whatever a cancellation or a lapse has returned since.
 - There can be several secretaries. Each can demote or remove any other, but not themselves. One who is removed and let back in returns as an ordinary member.
 - Two members can have the same name.
 - The server's log says which secretary did what, and who signs in, but not who votes.
-- Members are emailed when a question is posted, closed or canceled, unless they've turned that off. The secretary who did it isn't.
+- Members are emailed when a question is posted, closed or canceled, unless they've turned that off. The secretary who did it isn't. When a question closes itself, secretaries are emailed too.
