@@ -2,15 +2,18 @@
 // verdict that it shows comes from the code that's proved here.
 import json { Json }
 
+// An abstention is a ballot that's on neither side.
 pub table Side | label: Str {
   yes          | "Yes"
   no           | "No"
+  abstain      | "Abstain"
 }
 
 pub type Bonus = Int where 0 <= it <= 20, "Choose from 0 to 20 bonus votes."
 
 // One ordinary vote, and the bonus votes that go with it.
 pub data Vote { side: Side, bonus: Bonus }
+  where side is not :abstain or bonus == 0, "An abstention takes no bonus votes."
 
 pub Vote is Json
 
@@ -21,25 +24,32 @@ pub Support is Json
 
 pub fn Support.weight(self) -> Int { @ballots + @bonus }
 
-pub data Tally { yes: Support, no: Support }
+pub data Tally { yes: Support, no: Support, abstentions: Size = 0 }
 
 pub Tally is Json
 
 pub fn count(votes: [Vote]) -> Tally {
   claim result.yes.ballots == ballots_on(:yes, votes)
     and result.no.ballots == ballots_on(:no, votes)
+  claim result.abstentions == ballots_on(:abstain, votes)
   claim result.yes.bonus == bonus_on(:yes, votes) and result.no.bonus == bonus_on(:no, votes)
   claim result.yes.ballots + result.yes.bonus == weight_on(:yes, votes)
   claim result.no.ballots + result.no.bonus == weight_on(:no, votes)
 
   var yes = Support { ballots: 0, bonus: 0 }, no = Support { ballots: 0, bonus: 0 }
+  var abstentions: Size = 0
   for vote in votes {
+    if vote.side is :abstain {
+      abstentions += 1
+      continue
+    }
+
     edit support = if vote.side is :yes { yes } else { no }
     support.ballots += 1
     support.bonus += vote.bonus
   }
 
-  Tally { yes, no }
+  Tally { yes, no, abstentions }
 }
 
 pub fn Tally.passes(self) -> Bool { @yes.weight() > @no.weight() }
@@ -67,13 +77,18 @@ pub proof fn a_motion_needs_strictly_more_weight(votes: [Vote]) {
 }
 
 pub proof fn nothing_passes_that_nobody_voted_for(votes: [Vote]) {
-  claim if votes.all(vote => vote.side is :no) { not count(votes).passes() }
+  claim if votes.all(vote => vote.side is not :yes) { not count(votes).passes() }
 }
 
 pub proof fn voting_never_hurts_my_side(others: [Vote], mine: Vote, everyone: [Vote]) {
   require everyone == others + [mine]
   claim if mine.side is :yes and count(others).passes() { count(everyone).passes() }
   claim if mine.side is :no and count(everyone).passes() { count(others).passes() }
+}
+
+pub proof fn abstaining_helps_neither_side(others: [Vote], mine: Vote, everyone: [Vote]) {
+  require everyone == others + [mine] and mine.side is :abstain
+  claim count(everyone).yes == count(others).yes and count(everyone).no == count(others).no
 }
 
 pub proof fn a_turnaround_would_have_gone_the_other_way(votes: [Vote]) {

@@ -22,3 +22,12 @@ test "bonus votes that only widen a margin turn nothing around" {
   expect outcome([5, 0], [0]) == (true, false)
   expect outcome([0], [5]) == (false, false)
 }
+
+test "an abstention is counted, on neither side" {
+  (yes, abstain) = (Vote { side: :yes, bonus: 1 }, Vote { side: :abstain, bonus: 0 })
+  expect count([abstain, yes, abstain]) == Tally {
+    yes: Support { ballots: 1, bonus: 1 },
+    no: Support { ballots: 0, bonus: 0 },
+    abstentions: 2,
+  }
+}

@@ -31,12 +31,13 @@ pub spec fn State.has_room_for(self, number: Int, member_id: Text, vote: Vote) -
 
 // ## Results
 
-// Whether each of the tally's four figures adds up this question's ballots, and no others.
+// Whether each of the tally's five figures adds up this question's ballots, and no others.
 pub spec fn State.adds_up_to(self, number: Int, tally: Tally) -> Bool {
   tally.yes.ballots == @ballots_for(number, :yes)
     and tally.yes.bonus == @bonus_for(number, :yes)
     and tally.no.ballots == @ballots_for(number, :no)
     and tally.no.bonus == @bonus_for(number, :no)
+    and tally.abstentions == @ballots_for(number, :abstain)
 }
 
 spec fn State.ballots_for(self, number: Int, side: votes.Side) -> Int {

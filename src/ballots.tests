@@ -1,7 +1,7 @@
 // These scenes call the server directly, as anyone could.
 import calls { ExportCall }
 import tasks
-import server/scenarios { TestClient, anonymous, kill, start }
+import server/scenarios { Reply, TestClient, anonymous, kill, start }
 import ./agenda { ask }
 import ./main { play }
 import ./people { as_secretary, joined }
@@ -21,6 +21,13 @@ pub fn casting(member: TestClient, number: Int, side: Side, bonus: Bonus) -> Exp
 
 pub fn vote(member: TestClient, number: Int, side: Side, bonus: Bonus = 0) {
   member.send(casting(member, number, side, bonus))
+}
+
+// A `Vote` can't hold this, so it's written as a forger would.
+pub fn abstaining_with(member: TestClient, number: Int, bonus: Bonus) -> Reply {
+  honest = member.new_call(casting(member, number, :abstain, 0)).body
+  (plain, forged) = (`"vote":{"side":"abstain","bonus":0`, `"vote":{"side":"abstain","bonus":`)
+  member.post("/_calls/ballots/cast", honest.replace(plain, "{forged}{bonus}"))
 }
 
 pub fn left(member: TestClient) -> Int { member.send(Server.ballots.supply()).left }
@@ -63,6 +70,25 @@ test "someone with nothing left can still change sides, with all of that ballot'
     vote(ann, boat, :no, bonus: 5)
     expect ann.send(Server.questions.one(boat)).my_vote == Vote { side: :no, bonus: 5 }
     expect left(ann) == 0
+  })
+}
+
+test "an abstention takes no bonus votes, and is changed and withdrawn like any ballot"
+    with scenarios {
+  play(() => {
+    (boat, ann) = (ask(as_secretary(), "Buy a boat?"), joined("ann"))
+    vote(ann, boat, :yes, bonus: 2)
+    refusal = abstaining_with(ann, boat, 1)
+    expect refusal.status() == 400 and refusal.contains("An abstention takes no bonus votes.")
+    expect left(ann) == 3
+
+    vote(ann, boat, :abstain)
+    question = ann.send(Server.questions.one(boat))
+    expect question.ballot_count == 1 and question.my_vote == Vote { side: :abstain, bonus: 0 }
+    expect left(ann) == 5
+
+    ann.send(Server.ballots.withdraw(paper(ann, boat)))
+    expect ann.send(Server.questions.one(boat)).ballot_count == 0
   })
 }
 

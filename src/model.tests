@@ -22,7 +22,9 @@ type Recent = Int where 0 <= it <= 3
 
 type Amount = Int where 0 <= it <= 6
 type Allowance = Int where 1 <= it <= 8
+
 data Slip { member: Person, question: Recent, side: Side, bonus: Amount }
+  where side is not :abstain or bonus == 0  // as in a `Vote`
 
 type Event =
   | close(Recent)
@@ -360,14 +362,19 @@ fn Both.compare_results(self, reader: TestClient) {
   turned = reader.send(Server.questions.turned_around()).map(question => question.number)
   for at, motion in @model.motions {
     Motion { stage, slips, .. } = motion
-    heads = slips.sum(it => if it.side is :yes { 1 } else { -1 })
-    weight = slips.sum(it => if it.side is :yes { 1 + it.bonus } else { -1 - it.bonus })
+    sided = slips.filter(it => it.side != :abstain)
+    heads = sided.sum(it => if it.side is :yes { 1 } else { -1 })
+    weight = sided.sum(it => if it.side is :yes { 1 + it.bonus } else { -1 - it.bonus })
     expect turned.has(at + 1) == (stage is :closed and (heads > 0) != (weight > 0))
     expect match reader.send(Server.questions.one(at + 1)).status {
       :open => stage is :open
       :canceled(_) => stage is :canceled
       :closed(decision) => stage is :closed
-        and decision.tally == Tally { yes: motion.support(:yes), no: motion.support(:no) }
+        and decision.tally == Tally {
+          yes: motion.support(:yes),
+          no: motion.support(:no),
+          abstentions: slips.size - sided.size,
+        }
         and decision.tally.passes() == (weight > 0)
     }
   }

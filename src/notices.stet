@@ -83,6 +83,7 @@ fn news(question: Question) -> Text {
     :closed(_, tally) => """
       With bonus votes: {tally.yes.weight()} for, {tally.no.weight()} against.
       Without bonus votes: {tally.yes.ballots} for, {tally.no.ballots} against.
+      Abstentions: {tally.abstentions}.
       """
     :canceled(_) => "Any bonus votes that you put on it have been returned."
   }

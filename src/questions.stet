@@ -120,7 +120,7 @@ fn shown_status(saved: state.Status) -> Status {
 
 // Bonus votes carried a motion that had no majority, or stopped one that had.
 spec fn was_turned_around(db: State, number: Int) -> Bool {
-  some(:closed(_, Tally { yes, no })) = db.questions.row(number)?.status else return false
+  some(:closed(_, Tally { yes, no, .. })) = db.questions.row(number)?.status else return false
   lead = Int(yes.ballots) - no.ballots
   lead_with_bonuses = lead + yes.bonus - no.bonus
   lead <= 0 < lead_with_bonuses or lead_with_bonuses <= 0 < lead

@@ -53,6 +53,7 @@ test "a result shows both counts, in figures, in bars and for the minutes"
       Passed on March 1, 2027. More members said No, but bonus votes carried it.
       Without bonus votes: 1 for, 3 against.
       With bonus votes: 5 for, 4 against.
+      Abstentions: 0.
       """
   })
 }

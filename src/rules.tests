@@ -185,7 +185,7 @@ test "a result is the sum of its ballots" {
     == "a result is the sum of its ballots"
 }
 
-test "each of a result's four figures has to be right, and leaves out other questions" {
+test "each of a result's five figures has to be right, and leaves out other questions" {
   by_hand = Tally {
     yes: votes.Support { ballots: 1, bonus: 2 },
     no: votes.Support { ballots: 0, bonus: 0 },
@@ -196,7 +196,9 @@ test "each of a result's four figures has to be right, and leaves out other ques
   var wrong = copy by_hand
   edit support = if each(true, false) { wrong.yes } else { wrong.no }
   if each(true, false) { support.ballots += 1 } else { support.bonus += 1 }
-  expect broken_by_closing_with(wrong) == "a result is the sum of its ballots"
+  for tally in [wrong, Tally { ..by_hand, abstentions: 1 }] {
+    expect broken_by_closing_with(tally) == "a result is the sum of its ballots"
+  }
 }
 
 fn broken_by_closing_with(tally: Tally) -> Text {

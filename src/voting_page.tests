@@ -37,6 +37,26 @@ test "a member casts, changes and withdraws a ballot" with scenarios, test_tabs 
   })
 }
 
+test "a member changes a ballot with bonus votes to Abstain, and gets them back"
+    with scenarios, test_tabs {
+  play(() => {
+    (secretary, ann) = (as_secretary(), joined("ann"))
+    boat = ask(secretary, "Buy a boat?")
+    vote(ann, boat, :yes, bonus: 2)
+    tab = ann.open_tab("/questions/{boat}")
+    for label in ["Change my ballot", "Abstain"] { tab.click(label) }
+    expect tab.count(css(".amount")) == 0 and tab.has_text(css(".preview"), "for neither side")
+    tab.click("Seal my ballot")
+    expect tab.texts(css(".vote")) == ["Abstain"] and coins(tab) == (5, 0, 0)
+
+    close_now(secretary, boat)
+    tab.reload()
+    expect tab.texts(css(".headline, .explanation"))
+      == ["Failed", "Every ballot was an abstention."]
+    expect tab.is_visible("1 abstention")
+  })
+}
+
 test "the first screen shows my ballots and my supply, and follows a cancellation"
     with scenarios, test_tabs {
   play(() => {

@@ -2,9 +2,9 @@
 .ballot fieldset { margin: 0; padding: 0; border: 0 }
 .sealed :global(.vote) { padding: .5rem 1rem; font-size: 1.2rem }
 
-.sides { display: grid; grid-template-columns: 1fr 1fr; gap: .75rem; width: 100% }
+.sides { display: flex; flex-wrap: wrap; gap: .75rem; width: 100% }
 .side-tile {
-  display: flex; align-items: center; justify-content: center; gap: .6rem; width: auto; padding: 1rem;
+  display: flex; flex: 1 1 7rem; align-items: center; justify-content: center; gap: .6rem; width: auto; padding: 1rem;
   border: 2px solid var(--border); border-radius: var(--radius); cursor: pointer;
   font: 700 1.5rem var(--font-heading);
 }

@@ -50,23 +50,26 @@ view BallotForm(earlier: Vote?, supply: Supply, on.cast: Vote, on.keep) {
   // A new ballot replaces the earlier one, so it can use that one's bonus votes too.
   live available = supply.left + (earlier?.bonus else 0)
 
+  // The coins that they'd chosen are still there if they go back to Yes or No.
+  live added: Bonus = if @side is some(:abstain) { 0 } else { @bonus }
+
   // A half-filled ballot isn't kept on the device, which may be shared.
   <form
     data-never-store=""
-    on.submit={if @side is some(side) { await on.cast(Vote { side, bonus: @bonus }) }}
+    on.submit={if @side is some(side) { await on.cast(Vote { side, bonus: @added }) }}
   >
     <SidePicker side={edit @side}/>
     if supply.was_invited_after {
       <p class="alert">
         "You were invited after {supply.year} ended, so you have no bonus votes for that year's questions. Your ordinary vote counts as usual."
       </p>
-    } else {
+    } else if @side is not some(:abstain) {
       <BonusPicker bonus={edit @bonus} available={@available}/>
     }
-    <p class="preview" role="status">{preview(@side, @bonus, @available, supply.year)}</p>
+    <p class="preview" role="status">{preview(@side, @added, @available, supply.year)}</p>
     <p class="muted">{seal_limit}</p>
     <div class="row">
-      <button class="primary" disabled={@side is none or @bonus > @available}>
+      <button class="primary" disabled={@side is none or @added > @available}>
         <Icon name={icons.lock}/>"Seal my ballot"
       </button>
       if earlier is not none {
@@ -119,6 +122,10 @@ fn preview(side: Side?, bonus: Int, available: Int, year: Str) -> Text {
     return "You've just used some of those bonus votes on another question. Choose fewer."
   }
 
-  chosen = side else return "Choose Yes or No."
+  chosen = side else return "Choose Yes, No or Abstain."
+  if chosen is :abstain {
+    return "This counts toward any quorum, but for neither side. It takes no bonus votes."
+  }
+
   "This counts as {(1 + bonus).with_noun("vote", "votes")} for {chosen.label}, and leaves you {bonus_votes(available - bonus)} for {year}."
 }

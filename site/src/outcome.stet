@@ -8,13 +8,16 @@ pub fn verdict(tally: Tally) -> Literal {
 }
 
 pub fn explanation(tally: Tally) -> Literal {
-  Tally { yes, no } = tally
+  Tally { yes, no, abstentions } = tally
   is_tied = yes.weight() == no.weight()
   if tally.is_turned_around() {
     return how_it_turned(tally.passes(), was_tied: yes.ballots == no.ballots, is_tied)
   }
 
-  if yes.ballots + no.ballots == 0 { return "Nobody voted." }
+  if yes.ballots + no.ballots == 0 {
+    return if abstentions == 0 { "Nobody voted." } else { "Every ballot was an abstention." }
+  }
+
   if is_tied {
     return "It was a tie, and a motion needs more votes for than against."
   }
@@ -41,5 +44,6 @@ pub fn minute(question: Question, decision: Decision) -> Text {
     {verdict(tally)} on {locale.moment_date(closed_at, :long)}. {explanation(tally)}
     Without bonus votes: {tally.yes.ballots} for, {tally.no.ballots} against.
     With bonus votes: {tally.yes.weight()} for, {tally.no.weight()} against.
+    Abstentions: {tally.abstentions}.
     """
 }

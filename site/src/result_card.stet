@@ -52,7 +52,7 @@ pub view Comparison(tally: Tally) {
       </p>
       <Bar side={:yes} support={Support { ..tally.yes, bonus: 0 }} scale={@scale}/>
       <Bar side={:no} support={Support { ..tally.no, bonus: 0 }} scale={@scale}/>
-      <small>"One vote for each member who voted"</small>
+      <small>"One vote for each member who said Yes or No"</small>
     </div>
     <div class="count full-count">
       <p class="caption"><strong>"With bonus votes "</strong><Verdict tally={tally}/></p>
@@ -64,6 +64,7 @@ pub view Comparison(tally: Tally) {
       </small>
     </div>
   </div>
+  <p class="muted">{tally.abstentions.with_noun("abstention", "abstentions")}</p>
 }
 
 view Bar(side: Side, support: Support, scale: Int) {
