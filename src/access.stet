@@ -2,12 +2,15 @@
 // user themselves.
 import calls
 import server/backend { User }
+import server/members { Member }
 import server/private_rows { Private }
 import ./roles
 import ./state { HistoryEntry, Question, State }
 import ../share/votes { Vote }
 
 pub fn is_secretary(user: User) -> Bool { roles.with_rank(user.role) is :secretary }
+
+pub fn can_vote(member: Member) -> Bool { not member.disabled and not member.invited }
 
 // Every member may read every question. They come with their numbers, oldest first.
 pub fn questions(db: State, _member: User) -> List<(Int, Question)> {

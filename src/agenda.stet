@@ -2,9 +2,11 @@
 import calls { Edit, Seen }
 import time { Date }
 import server/backend { Staff, Tx }
+import ./access
 import ./notices
 import ./questions { Proposal }
 import ./state { Question, State }
+import ../share/quorum
 
 // Returns the new question's number.
 export mutation post(_: Staff, edit db: State, edit tx: Tx, proposal: Proposal) -> Int {
@@ -20,6 +22,12 @@ export mutation post(_: Staff, edit db: State, edit tx: Tx, proposal: Proposal) 
       and reads_as(question, proposal)
   }
 
+  // It needs the fewest ballots that make up the quorum's share of those who can vote now.
+  spec voter_count = (old tx).members.list().items.count(it => not it.disabled and not it.invited)
+  claim if succeeds and db.questions.row(result)?.ballots_needed is some(needed) {
+    (needed - 1) * 100 < (old db).settings.quorum * voter_count <= needed * 100
+  }
+
   // The supply that it fixes is the one that members were already being shown.
   claim every any_year: Int { db.supply_of(any_year) == (old db).supply_of(any_year) }
 
@@ -27,12 +35,14 @@ export mutation post(_: Staff, edit db: State, edit tx: Tx, proposal: Proposal) 
   year = db.year_at(tx.now)
   if not db.allowances.has(year) { db.allowances.insert(year, db.settings.allowance) }
 
+  voters = tx.members.list().items.count(member => access.can_vote(member))
   number = db.questions.size() + 1
   db.questions.insert(number, Question {
     wording: proposal.wording(),
     year,
     posted_at: tx.now,
     vote_by: proposal.vote_by,
+    ballots_needed: quorum.ballots_needed(db.settings.quorum, voters),
     history_when_posted: db.history.size(),
   })
 
@@ -156,7 +166,7 @@ spec fn is_open_as_seen(db: State, standing: Standing) -> Bool {
 
 // What a secretary saw leaves nothing about the question in doubt, so no edit can come between
 // their decision and its effect. This covers a field that's added later too. Only posting sets the
-// year and the time, and only posting and ending set its place in the history.
+// year, the time and the ballots needed, and only posting and ending set its place in the history.
 pub proof fn no_edit_goes_unseen(then: State, now: State, standing: Standing) {
   require is_open_as_seen(then, standing) and is_open_as_seen(now, standing)
   claim then.turnout(standing.number) == now.turnout(standing.number)
@@ -164,6 +174,7 @@ pub proof fn no_edit_goes_unseen(then: State, now: State, standing: Standing) {
     and now.questions.row(standing.number) is some(saved)
     and if shown.year == saved.year
         and shown.posted_at == saved.posted_at
+        and shown.ballots_needed == saved.ballots_needed
         and shown.history_when_posted == saved.history_when_posted
         and shown.history_when_ended == saved.history_when_ended {
           shown == saved

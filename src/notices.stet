@@ -7,8 +7,10 @@ import smtp
 import server/backend { Tx }
 import server/jobs
 import server/mail
+import ./access
 import ./mail_settings { Mailer }
 import ./state { database, Question }
+import ../share/quorum
 
 pub type Occasion = posted | ended
 
@@ -42,7 +44,7 @@ pub fn send_all() {
 fn send(mailer: Mailer, site_url: Href, notice: Notice) {
   db = database.state()
   member = database.members().get(notice.member_id) else return
-  if member.disabled or member.invited or db.muted.has(member.id) { return }
+  if not access.can_vote(member) or db.muted.has(member.id) { return }
 
   question = db.questions.get(notice.number) else panic("no question is ever deleted")
   if notice.occasion is :posted and question.status is not :open { return }
@@ -50,11 +52,12 @@ fn send(mailer: Mailer, site_url: Href, notice: Notice) {
   address =
     smtp.Address.parse_international(member.name) else fail jobs.give_up(error.other("bad address"))
   link: Href = "{site_url}/questions/{notice.number}"
+  news = news_of(question, db.ballot_count(notice.number))
   message = smtp.Mail {
     sender: smtp.Mailbox { name: "Save Your Say", address: mailer.sender },
     to: [smtp.Mailbox { name: "", address }],
     subject: subject(question),
-    text: "{question.wording.title}\n\n{news(question)}\n\n{link}\n\n{closing}",
+    text: "{question.wording.title}\n\n{news}\n\n{link}\n\n{closing}",
   }
 
   with mail.Transport = mailer.relay { jobs.require_sent(mail.try_send("", message)) }
@@ -77,14 +80,21 @@ fn subject(question: Question) -> Text {
   line
 }
 
-fn news(question: Question) -> Text {
+fn news_of(question: Question, ballot_count: Int) -> Text {
+  turnout = quorum.turnout(ballot_count, question.ballots_needed)
   match question.status {
-    :open => if question.vote_by is some(day) { "Please vote by {day}." } else { "Voting is open." }
+    :open if question.ballots_needed > 0 => "{call_to_vote(question)}\nSo far it has {turnout}."
+    :open => call_to_vote(question)
     :closed(_, tally) => """
       With bonus votes: {tally.yes.weight()} for, {tally.no.weight()} against.
       Without bonus votes: {tally.yes.ballots} for, {tally.no.ballots} against.
       Abstentions: {tally.abstentions}.
+      It had {turnout}.
       """
     :canceled(_) => "Any bonus votes that you put on it have been returned."
   }
+}
+
+fn call_to_vote(question: Question) -> Text {
+  if question.vote_by is some(day) { "Please vote by {day}." } else { "Voting is open." }
 }

@@ -5,7 +5,7 @@ import ./ballots { vote }
 import ./main { play }
 import ./people { as_secretary, id_of, joined }
 
-fn mail_to(name: Str, since: Checkpoint) -> List<Text> {
+pub fn mail_to(name: Str, since: Checkpoint) -> List<Text> {
   wait(30s)
   since.outgoing_calls("MAIL {name}@example.com").map(call => "{call.text}\n{call.body}")
 }

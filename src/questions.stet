@@ -32,6 +32,7 @@ pub data Question {
   posted_at: Moment,
   status: Status,
   ballot_count: Int,
+  ballots_needed: Int,
   my_vote: Vote?,
 }
 
@@ -104,6 +105,7 @@ fn shown(db: State, user: User, number: Int, saved: state.Question) -> Question 
     posted_at: saved.posted_at,
     status: shown_status(saved.status),
     ballot_count: access.ballot_count(db, user, number),
+    ballots_needed: saved.ballots_needed,
     my_vote: access.own_vote(db, user, number),
   }
 }
@@ -128,7 +130,7 @@ spec fn was_turned_around(db: State, number: Int) -> Bool {
 
 spec fn has_saved_status(db: State, question: Question) -> Bool {
   saved = db.questions.row(question.number) else return false
-  match question.status {
+  question.ballots_needed == saved.ballots_needed and match question.status {
     :open => saved.status is :open
     :closed(decision) => saved.status == state.Status.closed(decision.closed_at, decision.tally)
     :canceled(at) => saved.status == state.Status.canceled(at)

@@ -54,6 +54,7 @@ test "a result shows both counts, in figures, in bars and for the minutes"
       Without bonus votes: 1 for, 3 against.
       With bonus votes: 5 for, 4 against.
       Abstentions: 0.
+      It had 4 ballots.
       """
   })
 }
@@ -126,12 +127,12 @@ test "the lists of results have the right questions, latest first" with scenario
     expect tab.texts(css(".bar strong")) == ["2", "1", "2", "2", "1", "3", "5", "4"]
 
     tab.click("Decisions")
-    expect tab.texts(css("tbody td")).chunks(6).map(cells => cells.join(" | ")) == [
-      "Hold a gala? | Mar 5, 2027 | Canceled | — | — | —",
-      "Row at dawn? | Mar 4, 2027 | Failed Turned around | 2–1 | 2–2 | Yes",
-      "Ban dogs? | Mar 3, 2027 | Passed | 1–0 | 1–0 | Didn't vote",
-      "Raise dues? | Mar 2, 2027 | Passed | 2–1 | 3–1 | Yes",
-      "Buy a boat? | Mar 1, 2027 | Passed Turned around | 1–3 | 5–4 | No + 1 bonus vote",
+    expect tab.texts(css("tbody td")).chunks(7).map(cells => cells.join(" | ")) == [
+      "Hold a gala? | Mar 5, 2027 | Canceled | — | — | — | —",
+      "Row at dawn? | Mar 4, 2027 | Failed Turned around | 3 ballots | Yes 2, No 1 | Yes 2, No 2 | Yes",
+      "Ban dogs? | Mar 3, 2027 | Passed | 1 ballot | Yes 1, No 0 | Yes 1, No 0 | Didn't vote",
+      "Raise dues? | Mar 2, 2027 | Passed | 3 ballots | Yes 2, No 1 | Yes 3, No 1 | Yes",
+      "Buy a boat? | Mar 1, 2027 | Passed Turned around | 4 ballots | Yes 1, No 3 | Yes 5, No 4 | No + 1 bonus vote",
     ]
     tab.click(css("th button", text: "Outcome"))
     expect tab.texts(css(".row-link"))

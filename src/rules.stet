@@ -82,6 +82,10 @@ pub State is saved_state.Stored {
     kept_own_year = tx.keeps_rule("a question stays in the year that it was posted in", in_own_year)
     proved require kept_own_year
 
+    kept_quorum =
+      tx.keeps_rule("how many ballots a question needs never changes", quorums_stay(before, after))
+    proved require kept_quorum
+
     kept_wording =
       tx.keeps_rule("a question that has a ballot keeps its wording", wording_stays(before, after))
     proved require kept_wording
@@ -187,6 +191,12 @@ fn years_stay(before: State, after: State) -> Bool {
       year => after.allowances.has(year),
     )
     and (before.questions.size() == 0 or after.settings.first_month == before.settings.first_month)
+}
+
+fn quorums_stay(before: State, after: State) -> Bool {
+  after.questions.all_changes(before.questions, (_, old_question, new_question) => {
+    old_question is none or old_question?.ballots_needed == new_question?.ballots_needed
+  })
 }
 
 fn wording_stays(before: State, after: State) -> Bool {

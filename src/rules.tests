@@ -139,6 +139,13 @@ test "a question stays in the year that it was posted in" {
   })
 }
 
+test "how many ballots a question needs never changes" {
+  needing_two = Question { ..asked_in(1970), ballots_needed: 2 }
+  expect broken_by("sec", club => club.questions.put(9, needing_two)) == ""
+  expect broken_by("sec", club => club.questions.put(each(1, 2), needing_two))
+    == "how many ballots a question needs never changes"
+}
+
 test "only I can cast, change or withdraw my ballot, and only on an open question" {
   rule = "only I can cast, change or withdraw my ballot, and only on an open question"
   other = each("bo", "sec")

@@ -12,6 +12,7 @@ import server/saved_state
 import server/store
 import ./club_year { Month }
 import ./roles { Role }
+import ../share/quorum { Percent }
 import ../share/votes { Tally, Vote }
 
 // A form shows the message that follows each `where`.
@@ -28,6 +29,7 @@ pub data Settings {
   name: ClubName = "Our club",
   first_month: Month = :january,
   allowance: Allowance = 5,
+  quorum: Percent = 0,
 }
 
 pub Settings is Json
@@ -50,6 +52,7 @@ pub data Question {
   posted_at: Moment,
   vote_by: time.Date? = none,
   status: Status = :open,
+  ballots_needed: Size = 0,
 
   // How many entries the history had then. Times could tie, or be set back. A question that ended
   // before there was a history has none for the second.

@@ -5,6 +5,7 @@ import extra/data_table { FilterOption, column }
 import ../../share/votes { Tally }
 import ../../src/questions { Question }
 import ./layout { Shell }
+import ./outcome
 import ./question_parts { VoteBadge, seal_limit }
 import ./result_card { TurnedAround, Verdict }
 
@@ -58,6 +59,7 @@ view DecisionsScreen() at "/decisions" in Shell {
       value: it.name,
       label: it.label,
     })),
+    column("turnout", "Turnout", has_data: false),
     column("without", "Without bonuses", has_data: false),
     column("with", "With bonuses", has_data: false),
     column("mine", "Your ballot", has_data: false),
@@ -103,8 +105,14 @@ view Cell(question: Question, field: Str) {
       <Verdict tally={counted}/>
       if counted.is_turned_around() { " " <TurnedAround/> }
     }
-    ("without", some(counted)) => "{counted.yes.ballots}–{counted.no.ballots}"
-    ("with", some(counted)) => <strong>"{counted.yes.weight()}–{counted.no.weight()}"</strong>
+    ("turnout", some(counted)) => {
+      {outcome.turnout(question)}
+      if counted.abstentions > 0 {
+        " " <small class="hint">{counted.abstentions.with_noun("abstention", "abstentions")}</small>
+      }
+    }
+    ("without", some(counted)) => "{figures(counted.yes.ballots, counted.no.ballots)}"
+    ("with", some(counted)) => <strong>{figures(counted.yes.weight(), counted.no.weight())}</strong>
     ("mine", some(_)) => if question.my_vote is some(vote) {
       <VoteBadge vote={vote}/>
     } else {
@@ -113,3 +121,5 @@ view Cell(question: Question, field: Str) {
     else => <span class="muted">"—"</span>
   }
 }
+
+fn figures(yes: Int, no: Int) -> Text { "Yes {yes}, No {no}" }

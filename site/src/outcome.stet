@@ -1,5 +1,6 @@
 // A decision, in words.
 import locale
+import ../../share/quorum
 import ../../share/votes { Tally }
 import ../../src/questions { Decision, Question }
 
@@ -36,6 +37,10 @@ table how_it_turned(has_passed: Bool, was_tied: Bool, is_tied: Bool) -> Literal 
   false | _     | false => "More members said Yes, but bonus votes defeated it."
 }
 
+pub fn turnout(question: Question) -> Text {
+  quorum.turnout(question.ballot_count, question.ballots_needed)
+}
+
 // A paragraph to paste into the club's minutes.
 pub fn minute(question: Question, decision: Decision) -> Text {
   Decision { closed_at, tally } = decision
@@ -45,5 +50,6 @@ pub fn minute(question: Question, decision: Decision) -> Text {
     Without bonus votes: {tally.yes.ballots} for, {tally.no.ballots} against.
     With bonus votes: {tally.yes.weight()} for, {tally.no.weight()} against.
     Abstentions: {tally.abstentions}.
+    It had {turnout(question)}.
     """
 }

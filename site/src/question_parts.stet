@@ -3,6 +3,7 @@ import icons { Icon }
 import locale
 import time
 import ../../src/questions { Question }
+import ../../share/quorum
 import ../../share/votes { Vote }
 
 // Goes wherever a ballot is cast, or is said to be secret.
@@ -21,7 +22,8 @@ pub view VoteBadge(vote: Vote) {
 pub view Progress(question: Question) {
   if question.proposal.vote_by is some(day) { <VoteBy day={day}/> }
   <span class="fact">
-    <Icon name={icons.mail}/>{question.ballot_count.with_noun("sealed ballot", "sealed ballots")}
+    <Icon name={icons.mail}/>
+    {quorum.turnout(question.ballot_count, question.ballots_needed, noun: "sealed ballot")}
   </span>
 }
 

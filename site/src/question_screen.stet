@@ -6,6 +6,7 @@ import ../../src/history { Absentee }
 import ../../src/questions { Question }
 import ./ballot_card { BallotCard }
 import ./layout { Shell }
+import ./outcome
 import ./question_parts { Progress, VoteBadge }
 import ./result_card { ResultCard }
 import ./secretary_card { SecretaryCard }
@@ -55,7 +56,7 @@ view Heading(question: Question) {
     if question.status is :closed(decision) {
       <div class="facts">
         <span class="fact">
-          "Closed {locale.moment_date(decision.closed_at)}, with {question.ballot_count.with_noun("ballot", "ballots")}"
+          "Closed {locale.moment_date(decision.closed_at)}, with {outcome.turnout(question)}"
         </span>
         <span class="fact">
           if question.my_vote is some(vote) {

@@ -1,4 +1,4 @@
-// Where a secretary names the club, and sets its year and its supply of bonus votes.
+// Where a secretary names the club, and sets its year, its supply of bonus votes and its quorum.
 import editing { Draft }
 import locale
 import widgets/toasts
@@ -44,6 +44,13 @@ view SettingsForm(overview: Overview) {
       hint={allowance_hint(overview)}
       type="number"
       value={edit @draft.allowance}
+      required
+    />
+    <Field
+      label="Quorum, in percent"
+      hint="A question needs ballots from this share of the people who can vote when it's posted, rounded up. 0 means no quorum. A change applies only to questions that are posted after it."
+      type="number"
+      value={edit @draft.quorum}
       required
     />
     <div>

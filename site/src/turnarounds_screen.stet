@@ -34,7 +34,7 @@ view TurnaroundsScreen() at "/turnarounds" in Shell {
 view Turnaround(question: Question, decision: Decision) {
   <article class="card stack linked">
     <p class="eyebrow">
-      "Question {question.number} · Closed {locale.moment_date(decision.closed_at)}"
+      "Question {question.number} · Closed {locale.moment_date(decision.closed_at)}, with {outcome.turnout(question)}"
     </p>
     <h2><a href="/questions/{question.number}">{question.proposal.title}</a></h2>
     <p>{outcome.explanation(decision.tally)}</p>
