@@ -58,7 +58,7 @@ textarea { min-height: 7rem }
 
 .yes { --side: var(--yes) }
 .no { --side: var(--no) }
-.abstain { --side: var(--muted-foreground) }
+.abstain, .lapsed { --side: var(--muted-foreground) }
 .vote {
   display: inline-block; padding: .15rem .7rem; border-radius: 2rem; font-weight: 600; white-space: nowrap;
   color: var(--side); background: color-mix(in srgb, var(--side) 10%, transparent);

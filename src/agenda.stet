@@ -114,9 +114,7 @@ pub data Standing { number: Int, proposal: Proposal, ballot_count: Int }
 
 export mutation close(_: Staff, edit db: State, edit tx: Tx, seen: Seen<Standing>) {
   claim succeeds == is_open_as_seen(old db, seen.value)
-  claim if succeeds {
-    db.questions.row(seen.value.number)?.status is some(:closed(_, _))
-  }
+  claim if succeeds { db.was_decided(old db, seen.value.number) }
 
   claim db.questions.differs_only_at(old db.questions, seen.value.number)
 

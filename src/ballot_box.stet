@@ -52,18 +52,44 @@ pub fn State.withdraw(edit self, number: Int, member_id: Str) {
   @take_out((number, member_id))
 }
 
+// Counts the question's ballots, or discards them uncounted if there are too few.
 pub fn State.close(edit self, number: Int, now: Moment) {
+  spec has_quorum = (old self).has_quorum(number)
   claim succeeds == (old self).is_open(number)
-  claim if succeeds {
+  claim if succeeds and has_quorum {
     @questions.row(number)?.status is some(:closed(at, tally))
       and at == now
       and (old self).adds_up_to(number, tally)
+      and identical(@ballots, old @ballots)
+  }
+
+  claim if succeeds and not has_quorum {
+    @questions.row(number)?.status is some(:lapsed(at, ballot_count))
+      and at == now
+      and ballot_count == (old self).turnout(number)
+  }
+
+  // A lapse gives everyone back just what they put on it, in the year that it came from.
+  claim if succeeds and not has_quorum and (old self).is_in_order() {
+    every account: (Text, Int) {
+      @total_of(account) == (old self).total_of(account) - (old self).stake_in(number, account)
+    }
+  }
+
+  claim every key: (Int, Text) {
+    key.0 == number or identical(@ballots.row(key), (old @ballots).row(key))
   }
 
   claim if succeeds { @questions.differs_only_at(old @questions, number) }
 
   question = @open_question(number)
-  @questions.put(number, @ended(question, :closed(now, @count_ballots(number))))
+  ballot_count = @ballot_count(number)
+  if ballot_count >= question.ballots_needed {
+    @questions.put(number, @ended(question, :closed(now, @count_ballots(number))))
+  } else {
+    @take_out_all(number)
+    @questions.put(number, @ended(question, :lapsed(now, ballot_count)))
+  }
 }
 
 fn State.ended(self, question: Question, status: Status) -> Question {

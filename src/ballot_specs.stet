@@ -31,6 +31,19 @@ pub spec fn State.has_room_for(self, number: Int, member_id: Text, vote: Vote) -
 
 // ## Results
 
+pub spec fn State.has_quorum(self, number: Int) -> Bool {
+  @questions.row(number) is some(question) and @turnout(number) >= question.ballots_needed
+}
+
+// Whether the question has been counted if it had its quorum before, and has lapsed if it didn't.
+pub spec fn State.was_decided(self, before: State, number: Int) -> Bool {
+  match @questions.row(number)?.status {
+    some(:closed(_, tally)) => before.has_quorum(number) and before.adds_up_to(number, tally)
+    some(:lapsed(_, _)) => not before.has_quorum(number)
+    else => false
+  }
+}
+
 // Whether each of the tally's five figures adds up this question's ballots, and no others.
 pub spec fn State.adds_up_to(self, number: Int, tally: Tally) -> Bool {
   tally.yes.ballots == @ballots_for(number, :yes)
@@ -72,7 +85,7 @@ spec fn State.ballots_are_filed(self) -> Bool {
       sealed.owner == key.1
         and @questions.row(key.0) is some(question)
         and inside(sealed)?.year == question.year
-        and question.status is not :canceled(_)
+        and question.status is :open | :closed(_, _)
     }
   }
 }

@@ -3,6 +3,7 @@
 import calls
 import time { Date }
 import server/scenarios { TestClient, day, kill, move_clock, start }
+import ../share/quorum { Percent }
 import ../share/votes { Side, Support, Tally, Vote }
 import ./account { signed_in }
 import ./agenda { ask, cancel_now, close_now }
@@ -13,6 +14,7 @@ import ./history
 import ./main { play }
 import ./people { as_secretary, id_of, joined }
 import ./questions
+import ./turnout { set_quorum }
 
 // The first three are in the club at the start.
 type Person = secretary | ann | bo | cy
@@ -32,6 +34,7 @@ type Event =
   | withdraw(member: Person, question: Recent)
   | post
   | change_supply(Allowance)
+  | change_quorum(Percent)
   | half_a_year
   | leave_or_join(Person)
   | crash
@@ -42,13 +45,15 @@ type Rounds = List<Round> where it.size <= 6
 
 // ## The model
 
-type Stage = open | closed | canceled
+type Stage = open | closed | canceled | lapsed
 
 // Those who are `away` were out when it was posted. Its page names the people in `named`.
 data Motion {
   year: Int,
   stage: Stage = :open,
+  needed: Int,
   slips: List<Slip> = [],
+  lapsed_with: Int = 0,
   away: List<Person>,
   named: Set<Person> = Set(),
 }
@@ -56,6 +61,7 @@ data Motion {
 data Model {
   first_month: Month,
   next_supply: Int,
+  quorum: Int = 0,
   month: Int = 2027 * 12 + 2,  // counted from January of the year 0, so this is March 2027
   fixed_supplies: Map<Int, Int> = Map(),
   motions: List<Motion> = [],
@@ -98,7 +104,9 @@ fn Model.bonus_on(self, member: Person, year: Int, stage: Stage) -> Int {
 fn Model.post(edit self) {
   year = @year()
   @fixed_supplies[year] = @supply(year)
-  @motions.push(Motion { year, away: @removed })
+  var needed = 0
+  while needed * 100 < @quorum * @present.size { needed += 1 }
+  @motions.push(Motion { year, needed, away: @removed })
 }
 
 fn Model.remove(edit self, member: Person) {
@@ -139,8 +147,14 @@ fn Model.cast(edit self, slip: Slip, at: Int) -> Bool {
 
 fn Model.end(edit self, at: Int, stage: Stage) -> Bool {
   if @motions[at].stage != :open { return false }
-  @motions[at].stage = stage
-  if stage is :canceled { @motions[at].slips.clear() }
+  edit motion = @motions[at]
+  motion.stage = stage
+  if stage is :closed and motion.slips.size < motion.needed {
+    motion.stage = :lapsed
+    motion.lapsed_with = motion.slips.size
+  }
+
+  if motion.stage is not :closed { motion.slips.clear() }
   true
 }
 
@@ -149,10 +163,11 @@ fn Model.end(edit self, at: Int, stage: Stage) -> Bool {
 test "the server agrees with a plain model of the brief" (
   first_month: Month,
   allowance: Allowance,
+  percent: Percent,
   rounds: Rounds,
 ) with scenarios {
   set_time_limit(5m)
-  play(() => play_both(first_month, allowance, rounds))
+  play(() => play_both(first_month, allowance, rounds, percent: percent))
 }
 
 // Few generated histories have all of this in the right order.
@@ -189,7 +204,7 @@ test "they agree through three years, as the supply changes and members come and
     Round { slips: [voting(:cy, 0, :no, 6)], events: [:withdraw(:cy, 1), :close(1), :close(0)] },
   ]
 
-  play(() => play_both(:september, 4, rounds))
+  play(() => play_both(:september, 4, rounds, percent: each(0, 67)))
 }
 
 test "they agree on a newcomer's years, whichever month the club's year starts in" with scenarios {
@@ -237,11 +252,13 @@ fn voting(member: Person, question: Recent, side: Side, bonus: Amount) -> Slip {
 // Someone who has been removed keeps their client, and goes on trying to use it.
 data Both { model: Model, clients: Map<Person, TestClient> }
 
-fn play_both(first_month: Month, allowance: Allowance, rounds: [Round]) {
+fn play_both(first_month: Month, allowance: Allowance, rounds: [Round], percent: Percent = 0) {
   var both = Both { model: Model { first_month, next_supply: allowance }, clients: Map() }
   both.clients[:secretary] = as_secretary()
   for member in [Person.ann, :bo] { both.clients[member] = joined(member.name) }
-  for event in [Event.change_supply(allowance), :post, :post, :post] { both.apply(event) }
+  for event in [Event.change_supply(allowance), :change_quorum(percent), :post, :post, :post] {
+    both.apply(event)
+  }
 
   for round in rounds {
     for slip in round.slips { both.cast(slip) }
@@ -289,8 +306,12 @@ fn Both.apply(edit self, event: Event) {
     :change_supply(allowance) => {
       @model.next_supply = allowance
       saved = secretary.send(Server.club.overview()).settings
-      wanted = Settings { first_month: @model.first_month, allowance }
+      wanted = Settings { ..saved, first_month: @model.first_month, allowance }
       _ = secretary.send(Server.club.change_settings(calls.Edit.of(saved, wanted)))
+    }
+    :change_quorum(percent) => {
+      @model.quorum = percent
+      set_quorum(secretary, percent)
     }
     :half_a_year => {
       earlier = @model.today()
@@ -337,7 +358,9 @@ fn Both.compare(self) {
     @compare_supply(client.send(Server.ballots.supply()), member, @model.year())
     listed = client.send(Server.questions.open()) + client.send(Server.questions.ended())
     expect listed.sorted_by(it => it.number).map(it => (it.ballot_count, it.my_vote))
-      == @model.motions.map(motion => (Int(motion.slips.size), motion.vote_of(member)))
+      == @model.motions.map(
+        motion => (motion.slips.size + motion.lapsed_with, motion.vote_of(member))
+      )
 
     // The first question of each year stands for that year.
     for at, motion in @model.motions {
@@ -366,7 +389,10 @@ fn Both.compare_results(self, reader: TestClient) {
     heads = sided.sum(it => if it.side is :yes { 1 } else { -1 })
     weight = sided.sum(it => if it.side is :yes { 1 + it.bonus } else { -1 - it.bonus })
     expect turned.has(at + 1) == (stage is :closed and (heads > 0) != (weight > 0))
-    expect match reader.send(Server.questions.one(at + 1)).status {
+    shown = reader.send(Server.questions.one(at + 1))
+    expect shown.ballots_needed == motion.needed
+    expect match shown.status {
+      :lapsed(_) => stage is :lapsed
       :open => stage is :open
       :canceled(_) => stage is :canceled
       :closed(decision) => stage is :closed

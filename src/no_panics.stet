@@ -16,8 +16,10 @@ pub fn withdrawing_never_panics(edit db: State, number: Int, member_id: Str) {
   db.withdraw(number, member_id)
 }
 
+// A lapse discards the ballots as a cancellation does, and the next claim covers that.
 pub fn closing_never_panics(edit db: State, number: Int, now: Moment) {
   claim never panics except [
+    State.take_out_all,
     store.panic_too_many_rows,
     store.panic_key_has_wrong_type,
     store.panic_missing_row,

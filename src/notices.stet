@@ -64,12 +64,14 @@ fn send(mailer: Mailer, site_url: Href, notice: Notice) {
 }
 
 const closing = "You can turn these emails off under Your account.\n"
+const refund = "Any bonus votes that you put on it have been returned."
 
 fn subject(question: Question) -> Text {
   var line: Text = match question.status {
     :open => "Please vote: "
     :closed(_, tally) => if tally.passes() { "Passed: " } else { "Failed: " }
     :canceled(_) => "Canceled: "
+    :lapsed(_, _) => "No quorum: "
   }
 
   // A subject can't hold a line break or another control character.
@@ -91,7 +93,11 @@ fn news_of(question: Question, ballot_count: Int) -> Text {
       Abstentions: {tally.abstentions}.
       It had {turnout}.
       """
-    :canceled(_) => "Any bonus votes that you put on it have been returned."
+    :canceled(_) => refund
+    :lapsed(_, had) => """
+      It had {quorum.turnout(had, question.ballots_needed)}, so it has neither passed nor failed.
+      {refund}
+      """
   }
 }
 

@@ -23,8 +23,9 @@ pub fn proposal_of(saved: state.Question) -> Proposal {
 
 pub data Decision { closed_at: Moment, tally: Tally }
 
-pub type Status = open | closed(Decision) | canceled(at: Moment)
+pub type Status = open | closed(Decision) | canceled(at: Moment) | lapsed(at: Moment)
 
+// If it has lapsed, `ballot_count` is how many it had.
 pub data Question {
   key number: Int,
   proposal: Proposal,
@@ -104,7 +105,10 @@ fn shown(db: State, user: User, number: Int, saved: state.Question) -> Question 
     year: db.year_label(saved.year),
     posted_at: saved.posted_at,
     status: shown_status(saved.status),
-    ballot_count: access.ballot_count(db, user, number),
+    ballot_count: match saved.status {
+      :lapsed(_, ballot_count) => ballot_count
+      else => access.ballot_count(db, user, number)
+    },
     ballots_needed: saved.ballots_needed,
     my_vote: access.own_vote(db, user, number),
   }
@@ -114,6 +118,7 @@ fn shown_status(saved: state.Status) -> Status {
   match saved {
     :open => :open
     :canceled(at) => :canceled(at)
+    :lapsed(at, _) => :lapsed(at)
     :closed(closed_at, tally) => :closed(Decision { closed_at, tally })
   }
 }
@@ -134,5 +139,6 @@ spec fn has_saved_status(db: State, question: Question) -> Bool {
     :open => saved.status is :open
     :closed(decision) => saved.status == state.Status.closed(decision.closed_at, decision.tally)
     :canceled(at) => saved.status == state.Status.canceled(at)
+    :lapsed(at) => saved.status == state.Status.lapsed(at, question.ballot_count)
   }
 }

@@ -110,12 +110,19 @@ pub State is saved_state.Stored {
       tx.keeps_rule("a result is the sum of its ballots", results_are_true(before, after))
     proved require kept_count
 
+    kept_turnout = tx.keeps_rule(
+      "a question is counted if it has the ballots that it needed, and otherwise lapses",
+      quorums_decide(before, after),
+    )
+    proved require kept_turnout
+
     // By the invariants, a ballot that's gone no longer counts against anyone's supply.
     leaves_no_ballots = questions.all_changes(before.questions, (number, _, question) => {
-      question?.status is not some(:canceled(_)) or ballots.count_under(number) == 0
+      question?.status is not some(:canceled(_) | :lapsed(_, _)) or ballots.count_under(number) == 0
     })
 
-    kept_refunds = tx.keeps_rule("canceling a question returns its bonus votes", leaves_no_ballots)
+    kept_refunds =
+      tx.keeps_rule("a cancellation or a lapse returns the bonus votes", leaves_no_ballots)
     proved require kept_refunds
 
     kept_own_ballots = tx.keeps_rule(
@@ -230,7 +237,7 @@ fn only_own_ballots(before: State, after: State, user_id: Str) -> Bool {
     match question.status {
       :open => member_id == user_id and is_filed_rightly(new_ballot, member_id, question)
       :closed(_, _) => false
-      :canceled(_) => new_ballot is none
+      :canceled(_) | :lapsed(_, _) => new_ballot is none
     }
   })
 }
@@ -247,6 +254,18 @@ fn results_are_true(before: State, after: State) -> Bool {
   after.questions.all_changes(before.questions, (number, _, question) => match question?.status {
     some(:closed(_, tally)) => tally == after.count_ballots(number)
     else => true
+  })
+}
+
+fn quorums_decide(before: State, after: State) -> Bool {
+  after.questions.all_changes(before.questions, (number, _, new_question) => {
+    question = new_question else return true
+    match question.status {
+      :open | :canceled(_) => true
+      :closed(_, _) => after.ballots.count_under(number) >= question.ballots_needed
+      :lapsed(_, ballot_count) => ballot_count == before.ballots.count_under(number)
+        and ballot_count < question.ballots_needed
+    }
   })
 }
 
@@ -290,7 +309,7 @@ fn ballots_filed(before: State, after: State) -> Bool {
     question = after.questions.get(key.0) else return false
     sealed.owner == key.1
       and sealed.read(read_as(sealed.owner))?.year == question.year
-      and question.status is not :canceled(_)
+      and question.status is :open | :closed(_, _)
   })
 }
 
@@ -299,7 +318,7 @@ fn none_stranded(before: State, after: State) -> Bool {
   after.questions.all_changes(before.questions, (number, old_question, new_question) => {
     question = new_question else return false
     (old_question is none or old_question?.year == question.year)
-      and (question.status is not :canceled(_) or after.ballots.count_under(number) == 0)
+      and (question.status is :open | :closed(_, _) or after.ballots.count_under(number) == 0)
   })
 }
 

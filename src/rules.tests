@@ -57,7 +57,10 @@ fn ended_as(status: Status) -> Question {
 
 // Returns the name of the first rule that the edit breaks, or "". The secretary is "sec".
 fn broken_by(user_id: Str, make_edit: fn(edit State), now: Moment = Moment.epoch()) -> Text {
-  before = sample_club()
+  broken_in(sample_club(), user_id, now, make_edit)
+}
+
+fn broken_in(before: State, user_id: Str, now: Moment, make_edit: fn(edit State)) -> Text {
   role = if user_id == "sec" { Role.secretary } else { Role.member }
   var after = copy before, tx = saved_state.fake_tx(user_id, now, role.rank)
   make_edit(edit after)
@@ -215,11 +218,32 @@ fn broken_by_closing_with(tally: Tally) -> Text {
   })
 }
 
-test "canceling a question returns its bonus votes" {
+// Question 1 needs this many ballots, and ends as `status`, with its ballot kept or discarded.
+fn broken_by_ending(needed: Size, status: Status, keeps_ballot: Bool) -> Text {
+  var before = sample_club()
+  before.questions.put(1, Question { ..asked_in(1970), ballots_needed: needed })
+  broken_in(before, "sec", Moment.epoch(), club => {
+    if not keeps_ballot { club.take_out((1, "ann")) }
+    club.questions.put(1, Question { ..ended_as(status), ballots_needed: needed })
+  })
+}
+
+test "a question is counted if it has the ballots that it needed, and otherwise lapses" {
+  rule = "a question is counted if it has the ballots that it needed, and otherwise lapses"
+  counted = Status.closed(Moment.epoch(), votes.count([yes_in(1970, 2).vote]))
+  expect broken_by_ending(1, counted, true) == ""
+  expect broken_by_ending(2, counted, true) == rule
+  expect broken_by_ending(2, :lapsed(Moment.epoch(), 1), false) == ""
+  expect broken_by_ending(each(1, 2), :lapsed(Moment.epoch(), 0), false) == rule
+  expect broken_by_ending(1, :lapsed(Moment.epoch(), 1), false) == rule
+}
+
+test "a cancellation or a lapse returns the bonus votes" {
+  rule = "a cancellation or a lapse returns the bonus votes"
+  expect broken_by_ending(2, :lapsed(Moment.epoch(), 1), true) == rule
   expect broken_by("sec", club => club.cancel(1, Moment.epoch())) == ""
   only_marked = ended_as(:canceled(Moment.epoch()))
-  expect broken_by("sec", club => club.questions.put(1, only_marked))
-    == "canceling a question returns its bonus votes"
+  expect broken_by("sec", club => club.questions.put(1, only_marked)) == rule
 }
 
 test "a question that has a ballot keeps its wording" {
@@ -270,7 +294,7 @@ test "every ballot and total is filed where it belongs" {
     == "every ballot and total is filed where it belongs"
 
   // In a change, another rule would refuse each of these first.
-  only_marked = ended_as(:canceled(Moment.epoch()))
+  only_marked = ended_as(each(Status.canceled(Moment.epoch()), Status.lapsed(Moment.epoch(), 1)))
   expect is_filed_at_start(club => club.close(1, Moment.epoch()))
   expect not is_filed_at_start(club => club.ballots.put((1, "bo"), Private("ann", yes_in(1970, 0))))
   expect not is_filed_at_start(club => club.ballots.put((1, "bo"), Private("bo", yes_in(1971, 0))))

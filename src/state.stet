@@ -42,7 +42,12 @@ pub type Background = Text where it.char_count() <= 4_000, "Keep this to 4,000 c
 // What members are asked to say yes or no to.
 pub data Wording { title: Title, background: Background = "" }
 
-pub type Status = open | closed(at: Moment, tally: Tally) | canceled(at: Moment)
+// A question that closes with too few ballots lapses, and keeps only their number.
+pub type Status =
+  | open
+  | closed(at: Moment, tally: Tally)
+  | canceled(at: Moment)
+  | lapsed(at: Moment, ballot_count: Int)
 
 // `year` says whose bonus votes it takes. `vote_by` is only the day that the secretary plans to
 // close it.
@@ -63,7 +68,7 @@ pub data Question {
 pub fn Question.status_since(self) -> Moment {
   match @status {
     :open => @posted_at
-    :closed(at, _) | :canceled(at) => at
+    :closed(at, _) | :canceled(at) | :lapsed(at, _) => at
   }
 }
 
@@ -149,6 +154,8 @@ pub fn State.open_question(self, number: Int) -> Question {
     :closed(_, _) =>
       fail calls.invalid("It's too late for that. This question has been closed and counted.")
     :canceled(_) => fail calls.invalid("It's too late for that. This question has been canceled.")
+    :lapsed(_, _) =>
+      fail calls.invalid("It's too late for that. This question has closed without a quorum.")
   }
 }
 

@@ -43,7 +43,7 @@ pub proof fn a_total_is_held_or_spent(db: State, member_id: Text, year: Int) {
   sum_by_question(ballots, questions, account)
   prove every (number, question) in questions {
     charge(ballots.get((number, member_id)), account)
-      == if question.year == year and question.status is not :canceled(_) {
+      == if question.year == year and question.status is :open | :closed(_, _) {
         db.bonus_of(number, member_id)
       } else {
         0

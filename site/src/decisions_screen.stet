@@ -7,11 +7,12 @@ import ../../src/questions { Question }
 import ./layout { Shell }
 import ./outcome
 import ./question_parts { VoteBadge, seal_limit }
-import ./result_card { TurnedAround, Verdict }
+import ./result_card { NoQuorum, TurnedAround, Verdict }
 
 table Outcome | label: Str {
   passed      | "Passed"
   failed      | "Failed"
+  lapsed      | "No quorum"
   canceled    | "Canceled"
 }
 
@@ -36,6 +37,7 @@ fn row_for(question: Question) -> Row {
     ended_at: ended_at(question),
     outcome: match question.status {
       :closed(decision) => if decision.tally.passes() { :passed } else { :failed }
+      :lapsed(_) => :lapsed
       else => :canceled
     },
   }
@@ -45,7 +47,7 @@ fn ended_at(question: Question) -> Moment? {
   match question.status {
     :open => none
     :closed(decision) => decision.closed_at
-    :canceled(at) => at
+    :canceled(at) | :lapsed(at) => at
   }
 }
 
@@ -100,11 +102,13 @@ view Cell(question: Question, field: Str) {
       {question.proposal.title}
     </a>
     ("ended_at", _) => if ended_at(question) is some(at) { {locale.moment_date(at)} }
+    ("outcome", none) if question.status is :lapsed(_) => <NoQuorum/>
     ("outcome", none) => <span class="muted">"Canceled"</span>
     ("outcome", some(counted)) => {
       <Verdict tally={counted}/>
       if counted.is_turned_around() { " " <TurnedAround/> }
     }
+    ("turnout", none) if question.status is :lapsed(_) => "{outcome.turnout(question)}"
     ("turnout", some(counted)) => {
       {outcome.turnout(question)}
       if counted.abstentions > 0 {

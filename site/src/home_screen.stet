@@ -7,7 +7,7 @@ import ../../src/club
 import ../../src/questions { Question }
 import ./layout { Shell }
 import ./question_parts { Progress, VoteBadge }
-import ./result_card { TurnedAround, Verdict }
+import ./result_card { NoQuorum, TurnedAround, Verdict }
 import ./supply_card { SupplyCard }
 
 view HomeScreen() at "/" in Shell {
@@ -103,6 +103,8 @@ view RecentResults(recent: List<Question>) {
               if question.status is :closed(decision) {
                 <Verdict tally={decision.tally}/>
                 if decision.tally.is_turned_around() { " " <TurnedAround/> }
+              } else if question.status is :lapsed(_) {
+                <NoQuorum/>
               } else {
                 "Canceled, and bonus votes returned"
               }

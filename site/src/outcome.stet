@@ -41,7 +41,11 @@ pub fn turnout(question: Question) -> Text {
   quorum.turnout(question.ballot_count, question.ballots_needed)
 }
 
-// A paragraph to paste into the club's minutes.
+pub fn lapse(question: Question) -> Text {
+  "It had {turnout(question)}, so it has neither passed nor failed."
+}
+
+// These two give a paragraph to paste into the club's minutes.
 pub fn minute(question: Question, decision: Decision) -> Text {
   Decision { closed_at, tally } = decision
   """
@@ -51,5 +55,12 @@ pub fn minute(question: Question, decision: Decision) -> Text {
     With bonus votes: {tally.yes.weight()} for, {tally.no.weight()} against.
     Abstentions: {tally.abstentions}.
     It had {turnout(question)}.
+    """
+}
+
+pub fn lapse_minute(question: Question, at: Moment) -> Text {
+  """
+    Question {question.number}: {question.proposal.title}
+    No quorum on {locale.moment_date(at, :long)}. {lapse(question)}
     """
 }

@@ -8,7 +8,7 @@ import ./ballot_card { BallotCard }
 import ./layout { Shell }
 import ./outcome
 import ./question_parts { Progress, VoteBadge }
-import ./result_card { ResultCard }
+import ./result_card { LapseCard, ResultCard }
 import ./secretary_card { SecretaryCard }
 import ./supply_card { SupplyCard }
 
@@ -28,13 +28,14 @@ view QuestionScreen(number: Int) at "/questions/{number}" in Shell {
         <aside class="stack">
           if not @supply.was_invited_after {
             <SupplyCard supply={@supply}>
-              "What you add is spent when the question closes, win or lose, and comes back if it's canceled."
+              "What you add is spent when the question closes, win or lose, and comes back if it's canceled or has no quorum."
             </SupplyCard>
           }
           if @me.is_secretary { <SecretaryCard question={@question}/> }
         </aside>
       </div>
       :closed(decision) => <ResultCard question={@question} decision={decision}/>
+      :lapsed(at) => <LapseCard question={@question} at={at}/>
       :canceled(at) => <section class="card stack">
         <h2>"Canceled on {locale.moment_date(at)}"</h2>
         <p>"Its ballots were discarded uncounted, and everyone got their bonus votes back."</p>
@@ -53,6 +54,9 @@ view Heading(question: Question) {
       <p class="background">{question.proposal.background}</p>
     }
     if question.status is :open { <div class="facts"><Progress question={question}/></div> }
+    if question.status is :lapsed(at) {
+      <div class="facts"><span class="fact">"Closed {locale.moment_date(at)}"</span></div>
+    }
     if question.status is :closed(decision) {
       <div class="facts">
         <span class="fact">

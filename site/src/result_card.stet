@@ -10,13 +10,28 @@ pub view ResultCard(question: Question, decision: Decision) {
     <div class="row">
       <h2 class="headline"><Verdict tally={decision.tally}/></h2>
       if decision.tally.is_turned_around() { <TurnedAround/> }
-      <button class="ghost end" on.click={await copy_text(outcome.minute(question, decision))}>
-        <Icon name={icons.clipboard_copy}/>"Copy for the minutes"
-      </button>
+      <CopyButton minute={outcome.minute(question, decision)}/>
     </div>
     <p class="explanation">{outcome.explanation(decision.tally)}</p>
     <Comparison tally={decision.tally}/>
   </section>
+}
+
+pub view LapseCard(question: Question, at: Moment) {
+  <section class="card stack" aria-label="Result">
+    <div class="row">
+      <h2 class="headline"><NoQuorum/></h2>
+      <CopyButton minute={outcome.lapse_minute(question, at)}/>
+    </div>
+    <p class="explanation">{outcome.lapse(question)}</p>
+    <p>"Its ballots were discarded uncounted, and everyone got their bonus votes back."</p>
+  </section>
+}
+
+view CopyButton(minute: Str) {
+  <button class="ghost end" on.click={await copy_text(minute)}>
+    <Icon name={icons.clipboard_copy}/>"Copy for the minutes"
+  </button>
 }
 
 fn copy_text(text: Str) {
@@ -32,6 +47,10 @@ pub view Verdict(tally: Tally) {
     <Icon name={if tally.passes() { icons.circle_check } else { icons.circle_x }}/>
     {outcome.verdict(tally)}
   </span>
+}
+
+pub view NoQuorum() {
+  <span class="verdict lapsed"><Icon name={icons.circle_minus}/>"No quorum"</span>
 }
 
 pub view TurnedAround() {

@@ -2,6 +2,7 @@
 import calls { Seen }
 import icons { Icon }
 import widgets/dialog
+import ../../share/quorum
 import ../../src/agenda { Standing }
 import ../../src/questions { Question }
 
@@ -22,7 +23,9 @@ pub view SecretaryCard(question: Question) {
         on.click={
           // allow(unchecked-edit): ballots keep coming in as they watch
           seen = Seen.of(@standing)
-          if await confirm_closing(seen.value.ballot_count) { await Server.agenda.close(seen) }
+          if await confirm_closing(seen.value.ballot_count, question.ballots_needed) {
+            await Server.agenda.close(seen)
+          }
         }
       >
         <Icon name={icons.gavel}/>"Close and count"
@@ -43,7 +46,8 @@ pub view SecretaryCard(question: Question) {
   </section>
 }
 
-fn confirm_closing(ballot_count: Int) -> Bool {
+fn confirm_closing(ballot_count: Int, needed: Int) -> Bool {
+  if ballot_count < needed { return await confirm_lapse(ballot_count, needed) }
   await dialog.confirm(
     "Close this question, and count {ballot_count.with_noun("ballot", "ballots")}?",
     detail: "{closing_advice(ballot_count)} It can't be reopened.",
@@ -56,6 +60,16 @@ table closing_advice(ballot_count: Int) -> Str {
   0     => "Nobody has voted, so the motion will fail."
   1..=2 => "With so few ballots, the totals may give away how someone voted."
   else  => "Everyone will see the result."
+}
+
+fn confirm_lapse(ballot_count: Int, needed: Int) -> Bool {
+  await dialog.confirm(
+    "Close this question with no quorum?",
+    detail: "It has only {quorum.turnout(ballot_count, needed)}, so it will lapse, and neither pass nor fail. Its ballots will be discarded uncounted, and everyone gets their bonus votes back. It can't be reopened.",
+    accept: "Let it lapse",
+    decline: "Keep it open",
+    is_destructive: true,
+  )
 }
 
 fn confirm_canceling() -> Bool {

@@ -1,10 +1,10 @@
 // How many ballots a question needs, and what happens if it has too few.
 import calls { Edit }
 import test_tabs { css }
-import server/scenarios { TestClient, anonymous, checkpoint }
+import server/scenarios { TestClient, anonymous, checkpoint, wait }
 import ./account { mailed_code }
-import ./agenda { ask, close_now }
-import ./ballots { vote }
+import ./agenda { ask, cancel_now, close_now }
+import ./ballots { abstaining_with, left, vote }
 import ./club { Settings }
 import ./main { play }
 import ./notices { mail_to }
@@ -12,6 +12,7 @@ import ./people { as_secretary, joined, remove }
 import ./questions
 import ./reset
 import ../share/quorum { Percent }
+import ../share/votes { Support, Tally }
 
 pub data Five {
   secretary: TestClient,
@@ -101,5 +102,76 @@ test "ballots are shown against the quorum, on the page, in mail and for the min
     expect tab.has_text(css("article"), "4 ballots (3 needed)") and tab.is_visible("1 abstention")
     tab.click("Decisions")
     expect tab.texts(css("tbody td"))[3] == "4 ballots (3 needed) 1 abstention"
+  })
+}
+
+test "abstentions make a quorum, even a removed member's, and a secretary is warned of a lapse"
+    with scenarios, test_tabs {
+  play(() => {
+    Five { secretary, ann, bo, cy, .. } = club_of_five()
+    boat = ask(secretary, "Buy a boat?")
+    vote(ann, boat, :yes, bonus: 2)
+    vote(ann, boat, :abstain)
+    expect left(ann) == 5 and abstaining_with(bo, boat, 1).status() == 400
+    for voter in [bo, cy] { vote(voter, boat, :abstain) }
+    remove(secretary, "cy")
+    close_now(secretary, boat)
+    nobody = Support { ballots: 0, bonus: 0 }
+    expect ann.send(Server.questions.one(boat)).status is :closed(decision)
+      and decision.tally == Tally { yes: nobody, no: nobody, abstentions: 3 }
+      and not decision.tally.passes()
+
+    clubhouse = ask(secretary, "Sell the clubhouse?")
+    vote(secretary, clubhouse, :yes)
+    office = secretary.open_tab("/questions/{clubhouse}")
+    office.click("Close and count")
+    expect office.has_text(css("dialog"), "It has only 1 ballot (2 needed), so it will lapse")
+    office.click("Let it lapse")
+    expect office.texts(css(".headline")) == ["No quorum"]
+  })
+}
+
+test "a newcomer's ballot counts toward the quorum, and bonus votes don't" with scenarios {
+  play(() => {
+    Five { secretary, ann, bo, .. } = club_of_five()
+    boat = ask(secretary, "Buy a boat?")
+    for voter in [ann, bo] { vote(voter, boat, :yes, bonus: 5) }
+    has_newcomer = each(false, true)
+    if has_newcomer { vote(joined("ed"), boat, :no) }
+    set_quorum(secretary, if has_newcomer { 100 } else { 0 })
+    close_now(secretary, boat)
+    expect (ann.send(Server.questions.one(boat)).status is :closed(_)) == has_newcomer
+    expect left(ann) == if has_newcomer { 0 } else { 5 }
+  })
+}
+
+test "a lapse is final, and shows only how many ballots it had and needed"
+    with scenarios, test_tabs {
+  play(() => {
+    Five { secretary, ann, bo, .. } = club_of_five()
+    boat = ask(secretary, "Buy a boat?")
+    vote(ann, boat, :yes, bonus: 5)
+    vote(bo, boat, :no)
+    wait(30s)
+    since = checkpoint()
+    close_now(secretary, boat)
+    expect vote(ann, boat, :yes) fails e and e.message.contains("closed without a quorum")
+    expect close_now(secretary, boat) fails e and e.message.contains("closed without a quorum")
+    expect cancel_now(secretary, boat) fails e and e.message.contains("closed without a quorum")
+
+    reason = "It had 2 ballots (3 needed), so it has neither passed nor failed."
+    expect mail_to("ann", since) is [notice]
+      and notice.contains("No quorum: Buy a boat?")
+      and notice.contains(reason)
+    tab = ann.open_tab("/questions/{boat}")
+    expect tab.texts(css(".headline, .explanation")) == ["No quorum", reason]
+    tab.click("Copy for the minutes")
+    expect tab.copied() == "Question 1: Buy a boat?\nNo quorum on March 1, 2027. {reason}"
+    tab.click("Vote")
+    expect tab.texts(css(".recent small")) == ["No quorum"] and tab.is_visible("5 of 5 left")
+    tab.click("Decisions")
+    expect tab.texts(css("tbody td")).join(" | ")
+      == "Buy a boat? | Mar 1, 2027 | No quorum | 2 ballots (3 needed) | — | — | —"
+    expect ann.send(Server.questions.turned_around()).is_empty()
   })
 }
