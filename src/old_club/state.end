@@ -1,0 +1,2 @@
+
+3004467153 20699 35 2 5627

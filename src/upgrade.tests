@@ -1,0 +1,58 @@
+// A club that was saved before there were quorums and deadlines.
+import test_tabs { css }
+import server/scenarios { anonymous, checkpoint, day, wait }
+import ./account { mailed_code, signed_in }
+import ./agenda { close_now }
+import ./ballots { left, vote }
+import ./main { play_on }
+import ./people { as_secretary }
+import ./reset
+import ./turnout { set_quorum }
+import ./club
+
+// The build at commit dd9bf18 wrote these on January 8, 2027, for a secretary, Ann and Bo.
+// Questions 1 and 2 are closed. Question 3 is open, with "vote by" February 20 and no ballots.
+const first_log: [u8] = embed "old_club/state.0"
+const second_log: [u8] = embed "old_club/state.1"
+const log_end: [u8] = embed "old_club/state.end"
+
+pub const old_question = 3
+
+pub fn play_in_old_club(scene: fn()) {
+  files: [(Str, [u8])] = [
+    ("data/state.0", first_log),
+    ("data/state.1", second_log),
+    ("data/state.end", log_end),
+  ]
+  play_on(files, () => {
+    // A scene can't check a password that the built program hashed.
+    for name in ["secretary", "ann"] {
+      since = checkpoint()
+      anonymous().send(Server.reset.send_link("{name}@example.com"))
+      anonymous().send(Server.reset.set_password(mailed_code(name, since), "a-password"))
+    }
+
+    scene()
+  })
+}
+
+test "an old question has no quorum, deadline or reminder, and old results stand"
+    with scenarios, test_tabs {
+  play_in_old_club(() => {
+    (secretary, ann, since) = (as_secretary(), signed_in("ann"), checkpoint())
+    expect ann.send(Server.club.overview()).settings.quorum == 0
+    set_quorum(secretary, 50)
+    wait(day)
+    expect since.outgoing_calls("MAIL").is_empty()
+
+    vote(ann, old_question, :yes)
+    close_now(secretary, old_question)
+    expect ann.open_tab("/decisions").texts(css("tbody td")).chunks(7).map(it => it.join(" | "))
+      == [
+        "Paint the shed? | Mar 2, 2027 | Passed | 1 ballot | Yes 1, No 0 | Yes 1, No 0 | Yes",
+        "Raise dues? | Jan 8, 2027 | Failed | 0 ballots | Yes 0, No 0 | Yes 0, No 0 | Didn't vote",
+        "Buy a boat? | Jan 8, 2027 | Passed Turned around | 3 ballots | Yes 1, No 2 | Yes 4, No 2 | Yes + 3 bonus votes",
+      ]
+    expect left(ann) == 2
+  })
+}
