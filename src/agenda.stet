@@ -6,6 +6,7 @@ import ./access
 import ./notices
 import ./questions { Proposal }
 import ./state { Question, State }
+import ../share/deadline
 import ../share/quorum
 
 // Returns the new question's number.
@@ -20,6 +21,7 @@ export mutation post(_: Staff, edit db: State, edit tx: Tx, proposal: Proposal) 
     db.questions.row(result) is some(question)
       and question.status is :open
       and reads_as(question, proposal)
+      and question.is_day_binding
   }
 
   // It needs the fewest ballots that make up the quorum's share of those who can vote now.
@@ -43,6 +45,7 @@ export mutation post(_: Staff, edit db: State, edit tx: Tx, proposal: Proposal) 
     posted_at: tx.now,
     vote_by: proposal.vote_by,
     ballots_needed: quorum.ballots_needed(db.settings.quorum, voters),
+    is_day_binding: true,
     history_when_posted: db.history.size(),
   })
 
@@ -76,8 +79,9 @@ export mutation revise(
     }
   }
 
-  saved = db.open_question(number)
+  saved = db.open_question_at(number, tx.now)
   proposal = change.over(questions.proposal_of(saved))
+  if saved.is_day_binding { check_not_brought_forward(saved.vote_by, proposal.vote_by) }
   if proposal.vote_by != saved.vote_by { check_not_past(proposal.vote_by, tx.now) }
   is_reworded = proposal.wording() != saved.wording
   if is_reworded and db.year_at(tx.now) > saved.year {
@@ -102,9 +106,17 @@ export mutation revise(
   proposal
 }
 
-// The server doesn't know the club's time zone, so a day has passed only once it has everywhere.
+fn check_not_brought_forward(promised: Date?, wanted: Date?) {
+  earliest = promised else return
+  if wanted is some(day) and day >= earliest { return }
+  fail calls.invalid(
+    "This day can be moved later, but not earlier, and can't be cleared.",
+    field: "vote_by",
+  )
+}
+
 fn check_not_past(vote_by: Date?, now: Moment) {
-  if vote_by is some(day) and day < time.date(now - 12h) {
+  if vote_by is some(day) and deadline.after(day) <= now {
     fail calls.invalid("That day has already passed.", field: "vote_by")
   }
 }
@@ -113,19 +125,25 @@ fn check_not_past(vote_by: Date?, now: Moment) {
 pub data Standing { number: Int, proposal: Proposal, ballot_count: Int }
 
 export mutation close(_: Staff, edit db: State, edit tx: Tx, seen: Seen<Standing>) {
-  claim succeeds == is_open_as_seen(old db, seen.value)
+  claim succeeds
+    == (is_open_as_seen(old db, seen.value) and (old db).deadline_of(seen.value.number) is none)
   claim if succeeds { db.was_decided(old db, seen.value.number) }
 
   claim db.questions.differs_only_at(old db.questions, seen.value.number)
 
   check_standing(db, seen)
+  if db.open_question(seen.value.number).deadline() is not none {
+    fail calls.invalid("This question closes by itself at its deadline, and not before.")
+  }
+
   db.close(seen.value.number, tx.now)
   notices.announce(edit tx, seen.value.number, :ended)
   tx.log_after_commit("secretary {tx.user_id} closed question {seen.value.number}")
 }
 
 export mutation cancel(_: Staff, edit db: State, edit tx: Tx, seen: Seen<Standing>) {
-  claim succeeds == is_open_as_seen(old db, seen.value)
+  claim succeeds
+    == (is_open_as_seen(old db, seen.value) and (old db).is_open_at(seen.value.number, tx.now))
   claim if succeeds {
     db.questions.row(seen.value.number)?.status is some(:canceled(_))
   }
@@ -164,7 +182,8 @@ spec fn is_open_as_seen(db: State, standing: Standing) -> Bool {
 
 // What a secretary saw leaves nothing about the question in doubt, so no edit can come between
 // their decision and its effect. This covers a field that's added later too. Only posting sets the
-// year, the time and the ballots needed, and only posting and ending set its place in the history.
+// year, the time, the ballots needed and whether its day binds, and only posting and ending set its
+// place in the history.
 pub proof fn no_edit_goes_unseen(then: State, now: State, standing: Standing) {
   require is_open_as_seen(then, standing) and is_open_as_seen(now, standing)
   claim then.turnout(standing.number) == now.turnout(standing.number)
@@ -173,6 +192,7 @@ pub proof fn no_edit_goes_unseen(then: State, now: State, standing: Standing) {
     and if shown.year == saved.year
         and shown.posted_at == saved.posted_at
         and shown.ballots_needed == saved.ballots_needed
+        and shown.is_day_binding == saved.is_day_binding
         and shown.history_when_posted == saved.history_when_posted
         and shown.history_when_ended == saved.history_when_ended {
           shown == saved

@@ -11,18 +11,23 @@ fn State.committed_by(self, member_id: Str, year: Int) -> Size {
 }
 
 // Puts in a member's ballot, in place of any that they had on this question.
-pub fn State.cast(edit self, number: Int, member_id: Str, vote: Vote) {
+pub fn State.cast(edit self, number: Int, member_id: Str, vote: Vote, now: Moment) {
+  spec is_in_time = (old self).is_open_at(number, now)
+
   // The rules would all hold if this refused everything, or saved another vote than the one chosen.
-  claim if (old self).is_in_order() { succeeds == (old self).has_room_for(number, member_id, vote) }
+  claim if (old self).is_in_order() {
+    succeeds == (is_in_time and (old self).has_room_for(number, member_id, vote))
+  }
+
   claim if succeeds { @vote_of(number, member_id) == vote }
 
   // Running out of bonus votes never costs anyone their ordinary vote, or a ballot elsewhere.
-  claim if (old self).is_in_order() and (old self).is_open(number) and vote.bonus == 0 { succeeds }
+  claim if (old self).is_in_order() and is_in_time and vote.bonus == 0 { succeeds }
   claim @ballots.differs_only_at(old @ballots, (number, member_id))
 
   claim every account: (Text, Int) { unexplained(self, account) == unexplained(old self, account) }
 
-  year = @open_question(number).year
+  year = @open_question_at(number, now).year
   if vote.bonus > 0 and @was_invited_after(member_id, year) {
     fail calls.invalid(
       "You were invited after {@year_label(year)} ended, so you have no bonus votes for this question."
@@ -43,29 +48,30 @@ pub fn State.cast(edit self, number: Int, member_id: Str, vote: Vote) {
   @committed.put((member_id, year), Private<Size>(member_id, committed + vote.bonus))
 }
 
-pub fn State.withdraw(edit self, number: Int, member_id: Str) {
-  claim succeeds == (old self).is_open(number)
+pub fn State.withdraw(edit self, number: Int, member_id: Str, now: Moment) {
+  claim succeeds == (old self).is_open_at(number, now)
   claim if succeeds { @vote_of(number, member_id) is none }
   claim @ballots.differs_only_at(old @ballots, (number, member_id))
 
-  _ = @open_question(number)
+  _ = @open_question_at(number, now)
   @take_out((number, member_id))
 }
 
 // Counts the question's ballots, or discards them uncounted if there are too few.
 pub fn State.close(edit self, number: Int, now: Moment) {
   spec has_quorum = (old self).has_quorum(number)
-  claim succeeds == (old self).is_open(number)
+  spec closing_time = (old self).deadline_of(number) else now
+  claim succeeds == ((old self).is_open(number) and closing_time <= now)
   claim if succeeds and has_quorum {
     @questions.row(number)?.status is some(:closed(at, tally))
-      and at == now
+      and at == closing_time
       and (old self).adds_up_to(number, tally)
       and identical(@ballots, old @ballots)
   }
 
   claim if succeeds and not has_quorum {
     @questions.row(number)?.status is some(:lapsed(at, ballot_count))
-      and at == now
+      and at == closing_time
       and ballot_count == (old self).turnout(number)
   }
 
@@ -83,17 +89,30 @@ pub fn State.close(edit self, number: Int, now: Moment) {
   claim if succeeds { @questions.differs_only_at(old @questions, number) }
 
   question = @open_question(number)
+  closed_at = question.deadline() else now
+  if now < closed_at {
+    fail calls.invalid("This question stays open until its deadline.")
+  }
+
   ballot_count = @ballot_count(number)
   if ballot_count >= question.ballots_needed {
-    @questions.put(number, @ended(question, :closed(now, @count_ballots(number))))
+    @questions.put(number, @ended(question, :closed(closed_at, @count_ballots(number))))
   } else {
     @take_out_all(number)
-    @questions.put(number, @ended(question, :lapsed(now, ballot_count)))
+    @questions.put(number, @ended(question, :lapsed(closed_at, ballot_count)))
   }
 }
 
 fn State.ended(self, question: Question, status: Status) -> Question {
-  Question { ..question, status, history_when_ended: @history.size() }
+  Question { ..question, status, history_when_ended: @history_by_end_of(question) }
+}
+
+// A question closes itself a little after its deadline, and someone may be removed in between.
+fn State.history_by_end_of(self, question: Question) -> Int {
+  if question.deadline() is none { return @history.size() }
+  @history.all().to_list().count(((position, entry)) => {
+    position <= question.history_when_posted or not question.is_due(entry.at)
+  })
 }
 
 fn State.count_ballots(self, number: Int) -> Tally {
@@ -114,7 +133,7 @@ fn State.votes_on(self, number: Int) -> List<Vote> {
 
 // Discards the question's ballots uncounted, which returns their bonus votes.
 pub fn State.cancel(edit self, number: Int, now: Moment) {
-  claim succeeds == (old self).is_open(number)
+  claim succeeds == (old self).is_open_at(number, now)
   claim if succeeds { @questions.row(number)?.status == Status.canceled(now) }
   claim every key: (Int, Text) {
     key.0 == number or identical(@ballots.row(key), (old @ballots).row(key))
@@ -129,7 +148,7 @@ pub fn State.cancel(edit self, number: Int, now: Moment) {
     }
   }
 
-  question = @open_question(number)
+  question = @open_question_at(number, now)
   @take_out_all(number)
   @questions.put(number, @ended(question, :canceled(now)))
 }

@@ -18,6 +18,17 @@ pub spec fn State.is_open(self, number: Int) -> Bool {
   @questions.row(number)?.status is some(:open)
 }
 
+// Whether it's open, and any deadline that it has is still to come.
+pub spec fn State.is_open_at(self, number: Int, now: Moment) -> Bool {
+  @is_open(number) and if @deadline_of(number) is some(end) { now < end }
+}
+
+pub spec fn State.deadline_of(self, number: Int) -> Moment? {
+  question = try @questions.row(number)
+  day = try question.vote_by
+  if question.is_day_binding { deadline.after(day) } else { none }
+}
+
 // Whether the question is open, and the member's ballots would be within its year's supply with
 // this vote in place of any that they have on it. They have no supply for a year that they missed.
 pub spec fn State.has_room_for(self, number: Int, member_id: Text, vote: Vote) -> Bool {

@@ -86,7 +86,9 @@ export mutation cast(user: User, edit db: State, edit tx: Tx, seen: Seen<Paper>,
   // The server always passes the caller's own `tx`, but a proof doesn't know that.
   claim if (old db).is_in_order() and user.id == old tx.user_id {
     succeeds
-      == (is_current(old db, user, seen.value) and (old db).has_room_for(number, user.id, vote))
+      == (is_current(old db, user, seen.value)
+        and (old db).is_open_at(number, tx.now)
+        and (old db).has_room_for(number, user.id, vote))
   }
 
   claim if succeeds { db.vote_of(number, tx.user_id) == vote }
@@ -94,14 +96,14 @@ export mutation cast(user: User, edit db: State, edit tx: Tx, seen: Seen<Paper>,
   claim identical(tx, old tx)  // so it queues no mail, which could give the voter away
 
   check_paper(db, user, seen)
-  db.cast(seen.value.number, tx.user_id, vote)
+  db.cast(seen.value.number, tx.user_id, vote, tx.now)
 }
 
 // allow(mass-assignment): the vote that they saw is only compared
 export mutation withdraw(user: User, edit db: State, edit tx: Tx, seen: Seen<Paper>) {
   spec number = seen.value.number
   claim if (old db).is_in_order() {
-    succeeds == (is_current(old db, user, seen.value) and (old db).is_open(number))
+    succeeds == (is_current(old db, user, seen.value) and (old db).is_open_at(number, tx.now))
   }
 
   claim if succeeds { db.vote_of(number, tx.user_id) is none }
@@ -109,7 +111,7 @@ export mutation withdraw(user: User, edit db: State, edit tx: Tx, seen: Seen<Pap
   claim identical(tx, old tx)
 
   check_paper(db, user, seen)
-  db.withdraw(seen.value.number, tx.user_id)
+  db.withdraw(seen.value.number, tx.user_id, tx.now)
 }
 
 fn check_paper(db: State, user: User, seen: Seen<Paper>) {

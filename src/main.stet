@@ -16,6 +16,7 @@ import server/saved_state
 import ./access
 import ./agenda
 import ./ballots
+import ./deadlines
 import ./people
 import ./routes
 import ./secrecy  // so that its claims are proved
@@ -37,7 +38,7 @@ claim never uses private_rows.read_as except [
 // else's name to find out what they have left.
 claim never uses state.State.cast except [ballots.cast]
 claim never uses state.State.withdraw except [ballots.withdraw]
-claim never uses state.State.close except [agenda.close]
+claim never uses state.State.close except [agenda.close, deadlines.close]
 claim never uses state.State.cancel except [agenda.cancel]
 
 // The rules can't see an account being disabled, so it's only done where it's put in the history.

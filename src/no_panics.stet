@@ -2,18 +2,18 @@
 // ballot box. Nothing calls them. The store's own checks on a walk are let off.
 part of state
 
-pub fn casting_never_panics(edit db: State, number: Int, member_id: Str, vote: Vote) {
+pub fn casting_never_panics(edit db: State, number: Int, member_id: Str, vote: Vote, now: Moment) {
   proved require db.is_in_order()
   claim never panics
 
-  db.cast(number, member_id, vote)
+  db.cast(number, member_id, vote, now)
 }
 
-pub fn withdrawing_never_panics(edit db: State, number: Int, member_id: Str) {
+pub fn withdrawing_never_panics(edit db: State, number: Int, member_id: Str, now: Moment) {
   proved require db.is_in_order()
   claim never panics
 
-  db.withdraw(number, member_id)
+  db.withdraw(number, member_id, now)
 }
 
 // A lapse discards the ballots as a cancellation does, and the next claim covers that.

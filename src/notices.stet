@@ -24,7 +24,7 @@ Notices is jobs.Queue {
   Value = Notice
 }
 
-// Queues a notice for everyone but the secretary who is making this change.
+// Queues a notice for everyone but the secretary who is making this change, if one is.
 pub fn announce(edit tx: Tx, number: Int, occasion: Occasion) {
   everyone = tx.members.list().items
   for member in everyone {
@@ -47,7 +47,8 @@ fn send(mailer: Mailer, site_url: Href, notice: Notice) {
   if not access.can_vote(member) or db.muted.has(member.id) { return }
 
   question = db.questions.get(notice.number) else panic("no question is ever deleted")
-  if notice.occasion is :posted and question.status is not :open { return }
+  is_too_late = question.status is not :open or question.is_due(Clock.now())
+  if notice.occasion is :posted and is_too_late { return }
 
   address =
     smtp.Address.parse_international(member.name) else fail jobs.give_up(error.other("bad address"))

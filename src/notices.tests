@@ -4,6 +4,7 @@ import ./agenda { ask, cancel_now, close_now }
 import ./ballots { vote }
 import ./main { play }
 import ./people { as_secretary, id_of, joined }
+import ./year_end { set_clock }
 
 pub fn mail_to(name: Str, since: Checkpoint) -> List<Text> {
   wait(30s)
@@ -21,11 +22,20 @@ test "members hear when a question is posted, and how it came out" with scenario
 
     vote(ann, boat, :yes, bonus: 2)
     vote(secretary, boat, :no)
-    close_now(secretary, boat)
+    expect mail_to("secretary", since).is_empty()
+    set_clock("2027-03-15T12:00:00Z")
     expect mail_to("ann", since) is [_, closed]
       and closed.contains("Passed: Buy a boat?")
       and closed.contains("With bonus votes: 3 for, 1 against.")
       and closed.contains("Without bonus votes: 1 for, 1 against.")
+  })
+}
+
+test "the secretary who closes a question isn't told so" with scenarios {
+  play(() => {
+    (secretary, _, since) = (as_secretary(), joined("ann"), checkpoint())
+    close_now(secretary, ask(secretary, "Buy a boat?"))
+    expect mail_to("ann", since).any(mail => mail.contains("Failed: Buy a boat?"))
     expect mail_to("secretary", since).is_empty()
   })
 }

@@ -6,6 +6,7 @@ import ./account_mail
 import ./agenda
 import ./ballots
 import ./club
+import ./deadlines
 import ./history
 import ./notices
 import ./people
@@ -35,6 +36,7 @@ pub fn add(edit router: backend.Router) {
   backend.add_sign_out(edit router, database)
   router.background(() => account_mail.send_links(database))
   router.background(() => notices.send_all())
+  router.background(() => deadlines.close_all())
 }
 
 // Says who sent each request.

@@ -61,9 +61,12 @@ pub State is saved_state.Stored {
 
     leaves_club_alone = settings == before.settings
       and allowances.all_changes(before.allowances, (_, _, _) => false)
-      and questions.all_changes(before.questions, (_, _, _) => false)
+      and questions.all_changes(before.questions, (_, old_question, _) => {
+        old_question is some(question) and question.is_due(tx.now)
+      })
+
     kept_office = tx.keeps_rule(
-      "only a secretary can change the settings or a question",
+      "only a secretary can change the settings, or a question that isn't due to close",
       is_secretary or leaves_club_alone,
     )
     proved require kept_office
@@ -100,6 +103,18 @@ pub State is saved_state.Stored {
     kept_final = tx.keeps_rule("a question that's over never changes again", is_final)
     proved require kept_final
 
+    kept_promise = tx.keeps_rule(
+      "a deadline is set ahead, and is never moved earlier or cleared",
+      deadlines_stay(before, after, tx.now),
+    )
+    proved require kept_promise
+
+    kept_deadline = tx.keeps_rule(
+      "a question isn't closed before its deadline, and from then on can only close as of then",
+      deadlines_bind(before, after, tx.now),
+    )
+    proved require kept_deadline
+
     kept_place = tx.keeps_rule(
       "a question notes where the history stood when it was posted, and when it ended",
       placed_in_history(before, after),
@@ -126,8 +141,8 @@ pub State is saved_state.Stored {
     proved require kept_refunds
 
     kept_own_ballots = tx.keeps_rule(
-      "only I can cast, change or withdraw my ballot, and only on an open question",
-      only_own_ballots(before, after, tx.user_id),
+      "only I can cast, change or withdraw my ballot, and only on an open question before its deadline",
+      only_own_ballots(before, after, tx.user_id, tx.now),
     )
     proved require kept_own_ballots
   }
@@ -221,21 +236,55 @@ fn worded_in_own_year(before: State, after: State, now: Moment) -> Bool {
   })
 }
 
+fn deadlines_stay(before: State, after: State, now: Moment) -> Bool {
+  after.questions.all_changes(before.questions, (_, old_question, new_question) => {
+    question = new_question else return true
+    promised = if old_question is some(earlier) { earlier.deadline() } else { none }
+    question.is_day_binding == (old_question?.is_day_binding else true)
+      and match (promised, question.deadline()) {
+        (some(old_end), some(end)) => old_end <= end
+        (some(_), none) => false
+        (none, _) => not question.is_due(now)
+      }
+  })
+}
+
+fn deadlines_bind(before: State, after: State, now: Moment) -> Bool {
+  after.questions.all_changes(before.questions, (_, old_question, new_question) => {
+    earlier = old_question else return true
+    question = new_question else return true
+    end = earlier.deadline() else return true
+    match question.status {
+      :open | :canceled(_) => now < end
+      :closed(at, _) | :lapsed(at, _) => end <= now
+        and at == end
+        and question.vote_by == earlier.vote_by
+        and question.wording == earlier.wording
+    }
+  })
+}
+
 fn placed_in_history(before: State, after: State) -> Bool {
   so_far = after.history.size()
   after.questions.all_changes(before.questions, (_, old_question, new_question) => {
     question = new_question else return true
     question.history_when_posted == (old_question?.history_when_posted else so_far)
       and question.history_when_ended
-        == (if question.status is :open { old_question?.history_when_ended } else { so_far })
+        == (if question.status is :open {
+          old_question?.history_when_ended
+        } else {
+          after.history_by_end_of(question)
+        })
   })
 }
 
-fn only_own_ballots(before: State, after: State, user_id: Str) -> Bool {
+fn only_own_ballots(before: State, after: State, user_id: Str, now: Moment) -> Bool {
   after.ballots.all_changes(before.ballots, ((number, member_id), _, new_ballot) => {
     question = after.questions.get(number) else return false
     match question.status {
-      :open => member_id == user_id and is_filed_rightly(new_ballot, member_id, question)
+      :open => member_id == user_id
+        and not question.is_due(now)
+        and is_filed_rightly(new_ballot, member_id, question)
       :closed(_, _) => false
       :canceled(_) | :lapsed(_, _) => new_ballot is none
     }

@@ -47,8 +47,21 @@ fn asked_in(year: Int) -> Question {
     wording: Wording { title: "Buy a boat?" },
     year,
     posted_at: Moment.epoch(),
+    is_day_binding: true,
     history_when_posted: 1,
   }
+}
+
+// The deadline of January 10.
+const eleventh = Moment.epoch() + 24h * 10 + 12h
+
+fn due_by(day: Str) -> Question { Question { ..asked_in(1970), vote_by: time.Date.parse(day) } }
+
+// Question 1 has "vote by" January 10.
+fn club_with_deadline() -> State {
+  var club = sample_club()
+  club.questions.put(1, due_by("1970-01-10"))
+  club
 }
 
 fn ended_as(status: Status) -> Question {
@@ -116,8 +129,8 @@ test "only I can turn off my notices" {
     == "only I can turn off my notices"
 }
 
-test "only a secretary can change the settings or a question" {
-  rule = "only a secretary can change the settings or a question"
+test "only a secretary can change the settings, or a question that isn't due to close" {
+  rule = "only a secretary can change the settings, or a question that isn't due to close"
   expect broken_by("sec", club => club.questions.put(9, asked_in(1970))) == ""
   expect broken_by("ann", club => club.questions.put(9, asked_in(1970))) == rule
   expect broken_by("sec", club => { club.settings.allowance = 9 }) == ""
@@ -149,8 +162,8 @@ test "how many ballots a question needs never changes" {
     == "how many ballots a question needs never changes"
 }
 
-test "only I can cast, change or withdraw my ballot, and only on an open question" {
-  rule = "only I can cast, change or withdraw my ballot, and only on an open question"
+test "only I can cast, change or withdraw my ballot, and only on an open question before its deadline" {
+  rule = "only I can cast, change or withdraw my ballot, and only on an open question before its deadline"
   other = each("bo", "sec")
   expect broken_by("ann", club => force_ballot(edit club, each(1, 2), "ann", 1)) == ""
   expect broken_by(other, club => force_ballot(edit club, each(1, 2), "ann", 1)) == rule
@@ -175,8 +188,11 @@ test "nobody commits more bonus votes than they have" {
 }
 
 test "nobody commits bonus votes from a year that ended before they were invited" {
-  expect broken_by("ann", club => club.cast(2, "ann", Vote { side: :no, bonus: 1 }), now: new_year)
-    == ""
+  expect broken_by(
+    "ann",
+    club => club.cast(2, "ann", Vote { side: :no, bonus: 1 }, new_year),
+    now: new_year,
+  ) == ""
   expect broken_by("cy", club => force_ballot(edit club, 1, "cy", 3)) == ""
   expect broken_by("di", club => force_ballot(edit club, 1, "di", 0)) == ""
   expect broken_by("di", club => force_ballot(edit club, 1, "di", 1))
@@ -265,6 +281,59 @@ test "no question is reworded after its year has ended" {
 
   postponed = Question { ..asked_in(1970), vote_by: time.Date.parse("1971-01-20") }
   expect broken_by("sec", club => club.questions.put(2, postponed), now: new_year) == ""
+}
+
+test "a deadline is set ahead, and is never moved earlier or cleared" {
+  rule = "a deadline is set ahead, and is never moved earlier or cleared"
+  (before, now) = (club_with_deadline(), Moment.epoch())
+  expect broken_in(before, "sec", now, club => club.questions.put(1, due_by("1970-01-11"))) == ""
+  mere_plan = Question { ..due_by("1970-01-10"), is_day_binding: false }
+  for question in [due_by("1970-01-09"), asked_in(1970), mere_plan] {
+    expect broken_in(before, "sec", now, club => club.questions.put(1, question)) == rule
+  }
+
+  number = each(2, 9)
+  expect broken_by("sec", club => club.questions.put(number, mere_plan)) == rule
+  for (moment, broken) in [(eleventh - 1ms, ""), (eleventh, rule)] {
+    expect broken
+      == broken_by("sec", club => club.questions.put(number, due_by("1970-01-10")), now: moment)
+  }
+}
+
+test "a question isn't closed before its deadline, and from then on can only close as of then" {
+  rule = "a question isn't closed before its deadline, and from then on can only close as of then"
+  (before, early, late) = (club_with_deadline(), eleventh - 1ms, eleventh + 1h)
+  expect broken_in(before, "", each(eleventh, late), club => club.close(1, late)) == ""
+  expect broken_in(before, "sec", early, club => club.close(1, late)) == rule
+  expect broken_in(before, "", early, club => club.close(1, late)).starts_with("only a secretary")
+
+  expect broken_in(before, "sec", early, club => club.cancel(1, early)) == ""
+  expect broken_in(before, "sec", eleventh, club => club.cancel(1, early)) == rule
+  misdated = Question {
+    ..due_by("1970-01-10"),
+    status: :closed(late, before.count_ballots(1)),
+    history_when_ended: 1,
+  }
+
+  for question in [misdated, due_by("1970-01-20")] {
+    expect broken_in(before, "sec", late, club => club.questions.put(1, question)) == rule
+  }
+}
+
+test "no ballot is cast, changed or withdrawn from the deadline on" {
+  (before, early) = (club_with_deadline(), eleventh - 1ms)
+  vote: Vote? = each(none, some(Vote { side: :no, bonus: 0 }))
+  for now in [early, eleventh] {
+    broken = broken_in(before, "ann", now, club => {
+      if vote is some(chosen) {
+        club.cast(1, "ann", chosen, early)
+      } else {
+        club.withdraw(1, "ann", early)
+      }
+    })
+
+    expect broken.ends_with("before its deadline") == (now == eleventh)
+  }
 }
 
 test "a question notes where the history stood when it was posted, and when it ended" {

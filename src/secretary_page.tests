@@ -2,11 +2,13 @@
 import calls { Edit }
 import test_tabs { css }
 import server/scenarios { TestClient, becomes_true, wait }
+import ./account { signed_in }
 import ./agenda { ask }
 import ./ballots { casting, left, vote }
 import ./main { play }
 import ./people { as_secretary, id_of, joined }
 import ./questions { Proposal }
+import ./upgrade { old_question, play_in_old_club }
 
 fn rewording() -> Edit<Proposal> {
   Edit.of(Proposal { title: "Buy a boat?" }, Proposal { title: "Sell the boat?" })
@@ -114,25 +116,26 @@ test "closing asks first, and asks again if a ballot comes in meanwhile" with sc
 
 test "a question isn't ended on the strength of a date or a background that has since been edited"
     with scenarios, test_tabs {
-  play(() => {
-    (secretary, bo) = (as_secretary(), second_secretary())
-    boat = ask(secretary, "Buy a boat?", vote_by: "2027-03-01")
+  // Only a question from before there were deadlines has a day, and can still be closed.
+  play_in_old_club(() => {
+    (secretary, ann, boat) = (as_secretary(), signed_in("ann"), old_question)
+    secretary.send(Server.people.set_role(id_of(secretary, "ann"), :secretary))
     office = secretary.open_tab("/questions/{boat}")
     (button, answer) = each(("Close and count", "Close it"), ("Cancel the question", "Cancel it"))
     office.click(button)
 
-    editor = bo.open_tab("/questions/{boat}/edit")
+    editor = ann.open_tab("/questions/{boat}/edit")
     (field, entry) = each(("Vote by", "2027-04-01"), ("Background", "It costs 900, not 9,000."))
     editor.type(field, entry)
     editor.click("Save")
     office.click(answer)
-    expect bo.send(Server.questions.one(boat)).status is :open
+    expect ann.send(Server.questions.one(boat)).status is :open
     expect office.has_text(css("body"), "has just changed. Look again")
 
     wait(15s)
     office.click(button)
     office.click(answer)
-    expect bo.send(Server.questions.one(boat)).status is not :open
+    expect ann.send(Server.questions.one(boat)).status is not :open
   })
 }
 

@@ -12,6 +12,7 @@ import server/saved_state
 import server/store
 import ./club_year { Month }
 import ./roles { Role }
+import ../share/deadline
 import ../share/quorum { Percent }
 import ../share/votes { Tally, Vote }
 
@@ -49,8 +50,7 @@ pub type Status =
   | canceled(at: Moment)
   | lapsed(at: Moment, ballot_count: Int)
 
-// `year` says whose bonus votes it takes. `vote_by` is only the day that the secretary plans to
-// close it.
+// `year` says whose bonus votes it takes.
 pub data Question {
   wording: Wording,
   year: Int,
@@ -59,10 +59,27 @@ pub data Question {
   status: Status = :open,
   ballots_needed: Size = 0,
 
+  // On a question from before there were deadlines, `vote_by` is only the secretary's plan.
+  is_day_binding: Bool = false,
+
   // How many entries the history had then. Times could tie, or be set back. A question that ended
   // before there was a history has none for the second.
   history_when_posted: Int = 0,
   history_when_ended: Int? = none,
+}
+
+pub fn Question.deadline(self) -> Moment? {
+  if @is_day_binding { deadline.after(try @vote_by) } else { none }
+}
+
+pub fn Question.is_due(self, now: Moment) -> Bool { @deadline() is some(end) and end <= now }
+
+pub data QuestionIndexes { closes: store.Due }
+
+pub QuestionIndexes is store.Indexes<Int, Question> {
+  fn add_keys(edit self, _number: Int, question: Question) {
+    if question.status is :open { @closes.add(question.deadline()) }
+  }
 }
 
 pub fn Question.status_since(self) -> Moment {
@@ -108,7 +125,7 @@ pub type State {
   pub allowances: store.Table<Int, Allowance> = store.Table(),
 
   // By number, counting from 1 in the order that they were posted.
-  pub questions: store.Table<Int, Question> = store.Table(),
+  pub questions: store.Table<Int, Question, store.InMemory, QuestionIndexes> = store.Table(),
 
   // By question and member, so nobody has two on one question. This table and the next are private,
   // since their keys say who has voted, and a sealed row can be compared with a guess.
@@ -157,6 +174,16 @@ pub fn State.open_question(self, number: Int) -> Question {
     :lapsed(_, _) =>
       fail calls.invalid("It's too late for that. This question has closed without a quorum.")
   }
+}
+
+// The same, but this also refuses one whose deadline has come, and that hasn't yet closed itself.
+pub fn State.open_question_at(self, number: Int, now: Moment) -> Question {
+  question = @open_question(number)
+  if question.is_due(now) {
+    fail calls.invalid("It's too late for that. This question's deadline has passed.")
+  }
+
+  question
 }
 
 // These three are the only ways for another module to read the ballots or the totals. Only the

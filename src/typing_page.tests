@@ -73,7 +73,7 @@ fn act(colleague: TestClient, number: Int, action: Action) {
       postponed = Proposal { ..saved, vote_by: Date.parse("2028-04-01") }
       _ = colleague.send(Server.agenda.revise(number, Edit.of(saved, postponed)))
     }
-    :close => close_now(colleague, number)
+    :close => if saved.vote_by is none { close_now(colleague, number) }
     :cancel => cancel_now(colleague, number)
   }
 }

@@ -1,5 +1,6 @@
 // A club that was saved before there were quorums and deadlines.
 import test_tabs { css }
+import time { Date }
 import server/scenarios { anonymous, checkpoint, day, wait }
 import ./account { mailed_code, signed_in }
 import ./agenda { close_now }
@@ -8,6 +9,7 @@ import ./main { play_on }
 import ./people { as_secretary }
 import ./reset
 import ./turnout { set_quorum }
+import ./year_end { revise }
 import ./club
 
 // The build at commit dd9bf18 wrote these on January 8, 2027, for a secretary, Ann and Bo.
@@ -54,5 +56,18 @@ test "an old question has no quorum, deadline or reminder, and old results stand
         "Buy a boat? | Jan 8, 2027 | Passed Turned around | 3 ballots | Yes 1, No 2 | Yes 4, No 2 | Yes + 3 bonus votes",
       ]
     expect left(ann) == 2
+  })
+}
+
+test "an old question's day stays a plan, wherever it's moved" with scenarios {
+  play_in_old_club(() => {
+    (secretary, since) = (as_secretary(), checkpoint())
+    for plan in ["2027-03-20", "", "2027-03-10", "2027-03-05"] {
+      revise(secretary, old_question, it => { it.vote_by = Date.parse(plan) })
+    }
+
+    wait(25 * day)
+    vote(signed_in("ann"), old_question, :yes)
+    expect since.outgoing_calls("MAIL").is_empty()
   })
 }

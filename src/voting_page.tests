@@ -1,11 +1,14 @@
 // Voting through the page.
 import test_tabs { BrowserTab, css }
+import time { Date }
 import server/scenarios { becomes_true, day, move_clock, wait }
 import ./account { signed_in }
 import ./agenda { ask, cancel_now, close_now }
 import ./ballots { left, vote }
 import ./main { play }
 import ./people { as_secretary, joined }
+import ./upgrade { old_question, play_in_old_club }
+import ./year_end { revise }
 
 // How many coins are drawn as free, as held on open questions, and as spent.
 fn coins(tab: BrowserTab) -> (Int, Int, Int) {
@@ -122,17 +125,17 @@ test "a member whose ballot arrives just after the close is told so" with scenar
   })
 }
 
-test "a question from last year, whose day has passed, still takes last year's bonus votes"
+test "a question from last year, whose day was only a plan, still takes last year's bonus votes"
     with scenarios, test_tabs {
-  play(() => {
-    (boat, _) = (ask(as_secretary(), "Buy a boat?", vote_by: "2027-12-20"), joined("ann"))
+  play_in_old_club(() => {
+    revise(as_secretary(), old_question, it => { it.vote_by = Date.parse("2027-12-20") })
     move_clock(310 * day)
-    tab = signed_in("ann").open_tab("/questions/{boat}")
+    tab = signed_in("ann").open_tab("/questions/{old_question}")
     expect tab.is_visible("Was due Dec 20, 2027, and may close at any time")
     tab.click("Yes")
-    tab.click("4 bonus votes")
+    tab.click("2 bonus votes")
     tab.click("Seal my ballot")
-    expect tab.is_visible("Your bonus votes for 2027") and coins(tab) == (1, 4, 0)
+    expect tab.is_visible("Your bonus votes for 2027") and coins(tab) == (0, 2, 3)
     tab.visit("/")
     expect tab.is_visible("Takes bonus votes from 2027")
     expect tab.is_visible("Your bonus votes for 2028") and coins(tab) == (5, 0, 0)

@@ -17,7 +17,7 @@ pub fn set_clock(to: Str) {
   move_clock(Duration.from_ms(moment.ms() - checkpoint().at))
 }
 
-fn revise(secretary: TestClient, number: Int, make_edit: fn(edit Proposal)) {
+pub fn revise(secretary: TestClient, number: Int, make_edit: fn(edit Proposal)) {
   saved = secretary.send(Server.questions.one(number)).proposal
   var typed = copy saved
   make_edit(edit typed)

@@ -1,0 +1,199 @@
+import sim
+import tasks
+import time { Date }
+import server/scenarios { TestClient, checkpoint, kill, start, wait }
+import ./account { signed_in }
+import ./agenda { ask, cancel_now, close_now }
+import ./ballots { casting, left, paper, vote }
+import ./history
+import ./main { play }
+import ./notices { mail_to }
+import ./people { as_secretary, joined, remove }
+import ./questions { Decision }
+import ./turnout { Five, club_of_five }
+import ./year_end { revise, set_clock }
+import ../share/votes { Support, Tally }
+
+// The deadline of March 14.
+pub const ides = "2027-03-15T12:00:00Z"
+
+pub const five_names: [Str] = ["secretary", "ann", "bo", "cy", "di"]
+
+pub fn move_day(secretary: TestClient, number: Int, to: Str) {
+  revise(secretary, number, it => { it.vote_by = Date.parse(to) })
+}
+
+fn moment(text: Str) -> Moment { time.parse(text) else panic("{text} isn't a time") }
+
+test "a question takes ballots until its deadline, and then closes itself" with scenarios {
+  play(() => {
+    Five { secretary, ann, bo, cy, di } = club_of_five()
+    boat = ask(secretary, "Buy a boat?", vote_by: "2027-03-14")
+    vote(ann, boat, :yes, bonus: 3)
+    vote(bo, boat, :no)
+    vote(cy, boat, :abstain)
+    set_clock("2027-03-10T09:00:00Z")
+    expect close_now(secretary, boat) fails e and e.message.contains("closes by itself")
+    set_clock("2027-03-15T11:59:00Z")
+    vote(di, boat, :no)
+
+    // They're refused whether or not it has closed yet.
+    since = checkpoint()
+    set_clock(ides)
+    wait(each(0s, 1m))
+    expect vote(secretary, boat, :yes) fails e and e.message.contains("too late")
+    expect di.send(Server.ballots.withdraw(paper(di, boat))) fails e
+      and e.message.contains("too late")
+    expect move_day(secretary, boat, "2027-03-20") fails e and e.message.contains("too late")
+    expect cancel_now(secretary, boat) fails e and e.message.contains("too late")
+
+    set_clock("2027-03-15T12:00:55Z")
+    wait(5s)
+    tally = Tally {
+      yes: Support { ballots: 1, bonus: 3 },
+      no: Support { ballots: 2, bonus: 0 },
+      abstentions: 1,
+    }
+
+    expect ann.send(Server.questions.turned_around()) is [question]
+      and question.status == questions.Status.closed(Decision { closed_at: moment(ides), tally })
+      and (question.ballot_count, question.ballots_needed) == (4, 3)
+    for name in five_names {
+      expect mail_to(name, since) is [result]
+        and result.contains("Passed: Buy a boat?")
+        and result.contains("With bonus votes: 4 for, 2 against.")
+    }
+  })
+}
+
+test "a question that has too few ballots at its deadline lapses" with scenarios {
+  play(() => {
+    Five { secretary, ann, bo, cy, .. } = club_of_five()
+    boat = ask(secretary, "Buy a boat?", vote_by: "2027-03-14")
+    vote(ann, boat, :yes, bonus: 5)
+    for voter in [bo, cy] { vote(voter, boat, :yes) }
+    cy.send(Server.ballots.withdraw(paper(cy, boat)))
+    wait(30s)
+    since = checkpoint()
+    set_clock(ides)
+
+    expect mail_to("secretary", since) is [notice]
+      and notice.contains("No quorum: Buy a boat?")
+      and not notice.contains("against")
+    question = secretary.send(Server.questions.one(boat))
+    expect question.status == questions.Status.lapsed(moment(ides))
+    expect (question.ballot_count, question.ballots_needed) == (2, 3)
+    expect not secretary.post_call(Server.questions.ended()).contains("tally")
+    expect left(ann) == 5 and ann.send(Server.questions.turned_around()).is_empty()
+    expect move_day(secretary, boat, "2027-03-20") fails e and e.message.contains("too late")
+    expect close_now(secretary, boat) fails e and e.message.contains("too late")
+    expect cancel_now(secretary, boat) fails e and e.message.contains("too late")
+  })
+}
+
+test "a day can be added or moved later, and the question canceled until its deadline"
+    with scenarios {
+  play(() => {
+    secretary = as_secretary()
+    boat = ask(secretary, "Buy a boat?")
+    move_day(secretary, boat, "2027-03-10")
+    move_day(secretary, boat, "2027-03-14")
+    for day in ["2027-03-13", ""] {
+      expect move_day(secretary, boat, day) fails e and e.message.contains("can be moved later")
+    }
+
+    expect close_now(secretary, boat) fails e and e.message.contains("closes by itself")
+    set_clock("2027-03-15T11:59:00Z")
+    cancel_now(secretary, boat)
+    wait(5m)
+    expect secretary.send(Server.questions.one(boat)).status is :canceled(_)
+  })
+}
+
+test "a server that was stopped closes a question as it starts, as of its deadline" with scenarios {
+  play(() => {
+    Five { secretary, ann, bo, cy, di } = club_of_five()
+    boat = ask(secretary, "Buy a boat?", vote_by: "2027-03-14")
+    for voter in [ann, bo, cy] { vote(voter, boat, :yes) }
+    wait(30s)
+    late = casting(di, boat, :no, 5)
+    set_clock("2027-03-12T09:00:00Z")
+    kill()
+    set_clock("2027-03-17T09:00:00Z")
+    since = checkpoint()
+    start([])
+
+    expect di.send(late) fails e and e.message.contains("too late")
+    tally = Tally { yes: Support { ballots: 3, bonus: 0 }, no: Support { ballots: 0, bonus: 0 } }
+    expect di.send(Server.questions.one(boat)).status
+      == questions.Status.closed(Decision { closed_at: moment(ides), tally })
+    for name in five_names {
+      expect mail_to(name, since) is [result] and result.contains("Passed: Buy a boat?")
+    }
+  })
+}
+
+test "a lapse returns bonus votes to the year that they came from" with scenarios {
+  play(() => {
+    _ = club_of_five()
+    set_clock("2027-12-20T09:00:00Z")
+    boat = ask(as_secretary(), "Buy a boat?", vote_by: "2028-01-05")
+    dues = ask(as_secretary(), "Raise dues?")
+    set_clock("2028-01-02T09:00:00Z")
+    (shed, ann) = (ask(as_secretary(), "Paint the shed?"), signed_in("ann"))
+    vote(ann, boat, :yes, bonus: 4)
+    vote(ann, shed, :yes, bonus: 2)
+    expect vote(ann, dues, :yes, bonus: 5) fails e and e.message.contains("only 1 bonus vote")
+
+    set_clock("2028-01-06T12:00:00Z")
+    wait(5s)
+    expect ann.send(Server.questions.one(boat)).status
+      == questions.Status.lapsed(moment("2028-01-06T12:00:00Z"))
+    vote(ann, dues, :yes, bonus: 5)
+    expect left(ann) == 3
+  })
+}
+
+test "someone who is removed just after a deadline wasn't shut out of that question"
+    with scenarios {
+  play(() => {
+    (secretary, _, _) = (as_secretary(), joined("ann"), joined("bo"))
+    boat = ask(secretary, "Buy a boat?", vote_by: "2027-03-14")
+    remove(secretary, "ann")
+    set_clock(ides)
+    remove(secretary, "bo")
+    expect secretary.send(Server.questions.one(boat)).status is :open
+    wait(5s)
+    expect secretary.send(Server.history.shut_out_of(boat)).map(it => it.name) == ["ann"]
+  })
+}
+
+test "ballots that race with the deadline either count or cost nothing" with scenarios {
+  play(() => {
+    Five { secretary, ann, bo, cy, di } = club_of_five()
+    boat = ask(secretary, "Buy a boat?", vote_by: "2027-03-14")
+    voters = [ann, bo, cy, di]
+    racing = voters.map(voter => voter.new_call(casting(voter, boat, :yes, 2)))
+    set_clock("2027-03-15T11:59:59Z")
+    simulate(only: [], () => {
+      worked = tasks.map_index(4, i => {
+        wait(990ms + Duration.from_ms(Sim.below(14)))
+        racing[i].send().status() == 200
+      })
+
+      wait(5s)
+      taken = worked.count(it => it)
+      question = secretary.send(Server.questions.one(boat))
+      expect question.ballot_count == taken
+      expect match question.status {
+        :closed(decision) => taken >= 3 and decision.tally.yes.weight() == 3 * taken
+        :lapsed(_) => taken < 3
+        else => false
+      }
+
+      for i, voter in voters {
+        expect left(voter) == if worked[i] and taken >= 3 { 3 } else { 5 }
+      }
+    })
+  })
+}
