@@ -9,4 +9,10 @@ pub fn after(day: Date) -> Moment {
   day.start_of_day() + 36h
 }
 
+// The same moment in words, for mail. A `Date` can't be in the year 10000.
+pub fn in_utc(day: Date) -> Text {
+  if day.plus_days(1) is some(next) { "12:00 UTC on {next}" } else { "12:00 UTC on 10000-01-01" }
+}
+
+expect in_utc(Date { year: 2027, month: 12, day: 31 }) == "12:00 UTC on 2028-01-01"
 expect "{after(Date { year: 2027, month: 3, day: 14 })}" == "2027-03-15T12:00:00.000Z"

@@ -10,6 +10,7 @@ import server/mail
 import ./access
 import ./mail_settings { Mailer }
 import ./state { database, Question }
+import ../share/deadline
 import ../share/quorum
 
 pub type Occasion = posted | ended
@@ -89,19 +90,27 @@ fn news_of(question: Question, ballot_count: Int) -> Text {
     :open if question.ballots_needed > 0 => "{call_to_vote(question)}\nSo far it has {turnout}."
     :open => call_to_vote(question)
     :closed(_, tally) => """
-      With bonus votes: {tally.yes.weight()} for, {tally.no.weight()} against.
+      {dateline(question)}With bonus votes: {tally.yes.weight()} for, {tally.no.weight()} against.
       Without bonus votes: {tally.yes.ballots} for, {tally.no.ballots} against.
       Abstentions: {tally.abstentions}.
       It had {turnout}.
       """
     :canceled(_) => refund
     :lapsed(_, had) => """
-      It had {quorum.turnout(had, question.ballots_needed)}, so it has neither passed nor failed.
+      {dateline(question)}It had {quorum.turnout(had, question.ballots_needed)}, so it has neither passed nor failed.
       {refund}
       """
   }
 }
 
 fn call_to_vote(question: Question) -> Text {
-  if question.vote_by is some(day) { "Please vote by {day}." } else { "Voting is open." }
+  day = question.vote_by else return "Voting is open."
+  if not question.is_day_binding { return "Please vote by {day}." }
+  "Please vote by {day}. Voting closes at {deadline.in_utc(day)}."
+}
+
+// Says when it closed, if that was at a deadline.
+fn dateline(question: Question) -> Text {
+  day = question.vote_by else return ""
+  if question.is_day_binding { "Voting closed at {deadline.in_utc(day)}.\n" } else { "" }
 }

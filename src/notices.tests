@@ -17,7 +17,7 @@ test "members hear when a question is posted, and how it came out" with scenario
     boat = ask(secretary, "Buy a boat?", vote_by: "2027-03-14")
     expect mail_to("ann", since) is [posted]
       and posted.contains("Please vote: Buy a boat?")
-      and posted.contains("by 2027-03-14")
+      and posted.contains("by 2027-03-14. Voting closes at 12:00 UTC on 2027-03-15.")
       and posted.contains("https://app.example/questions/1")
 
     vote(ann, boat, :yes, bonus: 2)
@@ -26,6 +26,7 @@ test "members hear when a question is posted, and how it came out" with scenario
     set_clock("2027-03-15T12:00:00Z")
     expect mail_to("ann", since) is [_, closed]
       and closed.contains("Passed: Buy a boat?")
+      and closed.contains("Voting closed at 12:00 UTC on 2027-03-15.")
       and closed.contains("With bonus votes: 3 for, 1 against.")
       and closed.contains("Without bonus votes: 1 for, 1 against.")
   })

@@ -34,6 +34,7 @@ pub data Question {
   status: Status,
   ballot_count: Int,
   ballots_needed: Int,
+  is_day_binding: Bool,
   my_vote: Vote?,
 }
 
@@ -110,6 +111,7 @@ fn shown(db: State, user: User, number: Int, saved: state.Question) -> Question 
       else => access.ballot_count(db, user, number)
     },
     ballots_needed: saved.ballots_needed,
+    is_day_binding: saved.is_day_binding,
     my_vote: access.own_vote(db, user, number),
   }
 }

@@ -59,12 +59,19 @@ test "an old question has no quorum, deadline or reminder, and old results stand
   })
 }
 
-test "an old question's day stays a plan, wherever it's moved" with scenarios {
+test "an old question's day stays a plan, wherever it's moved" with scenarios, test_tabs {
   play_in_old_club(() => {
     (secretary, since) = (as_secretary(), checkpoint())
     for plan in ["2027-03-20", "", "2027-03-10", "2027-03-05"] {
       revise(secretary, old_question, it => { it.vote_by = Date.parse(plan) })
     }
+
+    office = secretary.open_tab("/questions/{old_question}")
+    expect office.texts(css(".fact")) == ["Vote by Mar 5, 2027", "0 sealed ballots"]
+    office.click("Edit")
+    expect office.has_text(css("form"), "when you plan to close it")
+    expect not office.has_text(css("form"), "Voting closes")
+    office.close()
 
     wait(25 * day)
     vote(signed_in("ann"), old_question, :yes)

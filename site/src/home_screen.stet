@@ -65,7 +65,7 @@ view FirstSteps() {
       <li><a href="/members">"Invite the members"</a>" by email."</li>
       <li>
         <a href="/new-question">"Post the first question"</a>
-        ", and close it when they've had their say."
+        ", and give it a deadline, or close it when they've had their say."
       </li>
     </ol>
   </section>

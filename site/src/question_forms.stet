@@ -1,10 +1,13 @@
 // Where a secretary writes a question.
 import editing { Draft }
 import router
+import time { Date }
+import ../../share/deadline
 import ../../src/agenda
 import ../../src/club
 import ../../src/questions { Proposal }
 import ./layout { Field, SecretaryOnly }
+import ./question_parts { your_time }
 
 view NewQuestionScreen() at "/new-question" in SecretaryOnly {
   live overview = await Server.club.overview()
@@ -86,6 +89,7 @@ view EditQuestionScreen(number: Int) at "/questions/{number}/edit" in SecretaryO
   >
     <ProposalFields
       proposal={edit @draft}
+      is_day_binding={@question.is_day_binding}
       is_wording_fixed={@is_wording_fixed and not @is_reworded}
     />
     <footer>
@@ -95,7 +99,11 @@ view EditQuestionScreen(number: Int) at "/questions/{number}/edit" in SecretaryO
   </form>
 }
 
-view ProposalFields(edit proposal: Draft<Proposal>, is_wording_fixed: Bool = false) {
+view ProposalFields(
+  edit proposal: Draft<Proposal>,
+  is_day_binding: Bool = true,
+  is_wording_fixed: Bool = false,
+) {
   <Field
     label="Question"
     hint="Word it so that Yes makes the change. If it's a tie, the motion fails."
@@ -117,8 +125,16 @@ view ProposalFields(edit proposal: Draft<Proposal>, is_wording_fixed: Bool = fal
   </div>
   <Field
     label="Vote by"
-    hint="Optional. This tells members when you plan to close it. Voting stays open until you do."
+    hint={day_hint(is_day_binding)}
     type="date"
     value={edit @proposal.vote_by}
   />
+  if is_day_binding and Date.parse(@proposal.vote_by.text()) is some(day) {
+    <p role="status">"Voting closes {your_time(deadline.after(day))}."</p>
+  }
+}
+
+table day_hint(is_binding: Bool) -> Str {
+  true  => "Optional. A day is binding: the question closes by itself once that day has passed everywhere, and you can't close it early. You can move the day later, but never earlier, and can't clear it. With no day, you close the question yourself."
+  false => "Optional. This tells members when you plan to close it. Voting stays open until you do."
 }

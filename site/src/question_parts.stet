@@ -3,6 +3,7 @@ import icons { Icon }
 import locale
 import time
 import ../../src/questions { Question }
+import ../../share/deadline
 import ../../share/quorum
 import ../../share/votes { Vote }
 
@@ -10,6 +11,17 @@ import ../../share/votes { Vote }
 pub const seal_limit = "No name is ever shown with a ballot. But the totals are published, and can give a vote away when few people vote or all agree."
 
 pub fn bonus_votes(count: Int) -> Text { count.with_noun("bonus vote", "bonus votes") }
+
+pub fn deadline_of(question: Question) -> Moment? {
+  if question.is_day_binding { deadline.after(try question.proposal.vote_by) } else { none }
+}
+
+pub fn your_time(moment: Moment) -> Text { "{locale.date_time(moment)}, your time" }
+
+// The time of day matters if it was a deadline.
+pub fn closing_date(question: Question, at: Moment) -> Text {
+  if deadline_of(question) is none { locale.moment_date(at) } else { your_time(at) }
+}
 
 pub view VoteBadge(vote: Vote) {
   <span class="vote {vote.side.name}">
@@ -20,14 +32,22 @@ pub view VoteBadge(vote: Vote) {
 
 // All that anyone can know of how an open question is going.
 pub view Progress(question: Question) {
-  if question.proposal.vote_by is some(day) { <VoteBy day={day}/> }
+  if question.proposal.vote_by is some(day) {
+    if question.is_day_binding { <Deadline day={day}/> } else { <PlannedDay day={day}/> }
+  }
   <span class="fact">
     <Icon name={icons.mail}/>
     {quorum.turnout(question.ballot_count, question.ballots_needed, noun: "sealed ballot")}
   </span>
 }
 
-view VoteBy(day: time.Date) {
+view Deadline(day: time.Date) {
+  <span class="fact"><Icon name={icons.calendar}/>"Vote by {locale.date(day)}"</span>
+  <span class="fact"><Icon name={icons.clock}/>"Closes {your_time(deadline.after(day))}"</span>
+}
+
+// For a question from before there were deadlines.
+view PlannedDay(day: time.Date) {
   var today = locale.local_date(Clock.now())
 
   <span class="fact">

@@ -7,7 +7,7 @@ import ../../src/questions { Question }
 import ./ballot_card { BallotCard }
 import ./layout { Shell }
 import ./outcome
-import ./question_parts { Progress, VoteBadge }
+import ./question_parts { Progress, VoteBadge, closing_date }
 import ./result_card { LapseCard, ResultCard }
 import ./secretary_card { SecretaryCard }
 import ./supply_card { SupplyCard }
@@ -55,12 +55,12 @@ view Heading(question: Question) {
     }
     if question.status is :open { <div class="facts"><Progress question={question}/></div> }
     if question.status is :lapsed(at) {
-      <div class="facts"><span class="fact">"Closed {locale.moment_date(at)}"</span></div>
+      <div class="facts"><span class="fact">"Closed {closing_date(question, at)}"</span></div>
     }
     if question.status is :closed(decision) {
       <div class="facts">
         <span class="fact">
-          "Closed {locale.moment_date(decision.closed_at)}, with {outcome.turnout(question)}"
+          "Closed {closing_date(question, decision.closed_at)}, with {outcome.turnout(question)}"
         </span>
         <span class="fact">
           if question.my_vote is some(vote) {

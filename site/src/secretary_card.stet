@@ -5,6 +5,7 @@ import widgets/dialog
 import ../../share/quorum
 import ../../src/agenda { Standing }
 import ../../src/questions { Question }
+import ./question_parts { deadline_of }
 
 // Each button notes how the question stood before it asks, so that the server refuses if a ballot
 // comes or goes, or another secretary edits it, while the dialog is open.
@@ -17,19 +18,27 @@ pub view SecretaryCard(question: Question) {
 
   <section class="card stack" aria-label="For the secretary">
     <p class="eyebrow">"For the secretary"</p>
-    <p class="muted">"Nobody sees the totals until you close the question, not even you."</p>
+    <p class="muted">
+      if deadline_of(question) is none {
+        "Nobody sees the totals until you close the question, not even you."
+      } else {
+        "This question closes by itself at its deadline. Until then nobody sees the totals, not even you."
+      }
+    </p>
     <div class="row">
-      <button
-        on.click={
-          // allow(unchecked-edit): ballots keep coming in as they watch
-          seen = Seen.of(@standing)
-          if await confirm_closing(seen.value.ballot_count, question.ballots_needed) {
-            await Server.agenda.close(seen)
+      if deadline_of(question) is none {
+        <button
+          on.click={
+            // allow(unchecked-edit): ballots keep coming in as they watch
+            seen = Seen.of(@standing)
+            if await confirm_closing(seen.value.ballot_count, question.ballots_needed) {
+              await Server.agenda.close(seen)
+            }
           }
-        }
-      >
-        <Icon name={icons.gavel}/>"Close and count"
-      </button>
+        >
+          <Icon name={icons.gavel}/>"Close and count"
+        </button>
+      }
       <a class="button" href="/questions/{question.number}/edit">
         <Icon name={icons.pencil}/>"Edit"
       </a>
