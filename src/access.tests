@@ -1,10 +1,15 @@
 import server/access_test { Customer }
-import server/scenarios { TestClient, anonymous, served_routes }
+import server/scenarios { TestClient, anonymous, served_routes, wait }
 import server/two_worlds
+import ./account
 import ./agenda { ask, cancel_now, close_now }
 import ./ballots { casting, left, paper, vote }
 import ./main { play }
 import ./people { as_secretary, id_of, joined, let_back_in, remove }
+import ./turnout { set_quorum }
+import ./year_end { set_clock }
+import ../share/quorum { Percent }
+import ./questions
 
 // This fails if a member can see or change what's another's, or use what's only for a secretary. It
 // finds each export by itself. What the club is meant to share is listed here.
@@ -98,6 +103,33 @@ test "removing people doesn't show which of them voted" with scenarios {
   })
 }
 
+test "a deadline and its reminders don't show who voted" with scenarios {
+  set_time_limit(5m)
+  percent: Percent = each(0, 100)
+  two_worlds.run(play, worlds => {
+    (secretary, ann, bo, cy) = (as_secretary(), joined("ann"), joined("bo"), joined("cy"))
+    set_quorum(secretary, percent)
+    boat = ask(secretary, "Buy a boat?", vote_by: "2027-03-03")
+
+    // One more person is reminded if it's Cy who votes.
+    cy.send(Server.account.set_notices(false))
+    _ = worlds.secretly_either(
+      owner: ann,
+      outsiders: [bo, secretary, anonymous()],
+      () => ann.post_call(casting(ann, boat, :yes, 4)),
+      () => cy.post_call(casting(cy, boat, :yes, 4)),
+    )
+    try_voting([bo, secretary], boat)
+    _ = left(ann)  // A lapse destroys the secret, so Ann has to read it first.
+    for moment in ["2027-03-02T12:00:00Z", "2027-03-04T12:00:00Z"] {
+      set_clock(moment)
+      wait(10s)
+    }
+
+    expect bo.send(Server.questions.open()).all(question => question.number != boat)
+  })
+}
+
 // The proofs cover only the calls that they name, and the tests above pass over a call whose
 // arguments they can't make up. So add a new call to secrecy.stet before you list it here.
 test "every call has a secrecy proof, or has nothing to do with ballots" with scenarios {
@@ -138,6 +170,7 @@ fn set_up_members(name: Str) -> Customer {
   expect signed_out.post("/_calls/sign_out", "").status() == 204
   try_voting([member], ask(secretary, "Buy a boat?"))
   vote(member, ask(secretary, "Raise dues?"), :yes)
+  vote(member, ask(secretary, "Paint the shed?"), :abstain)
   leaver = joined("left-{name}")
   removal = Server.people.set_disabled(id_of(secretary, "left-{name}"), true)
   Customer {

@@ -5,6 +5,7 @@ import server/backend { Staff, Tx }
 import ./access
 import ./notices
 import ./questions { Proposal }
+import ./reminders
 import ./state { Question, State }
 import ../share/deadline
 import ../share/quorum
@@ -49,6 +50,7 @@ export mutation post(_: Staff, edit db: State, edit tx: Tx, proposal: Proposal) 
     history_when_posted: db.history.size(),
   })
 
+  reminders.schedule(edit db, number, tx.now)
   notices.announce(edit tx, number, :posted)
   tx.log_after_commit("secretary {tx.user_id} posted question {number}")
   number
@@ -102,6 +104,7 @@ export mutation revise(
     vote_by: proposal.vote_by,
   })
 
+  if proposal.vote_by != saved.vote_by { reminders.schedule(edit db, number, tx.now) }
   tx.log_after_commit("secretary {tx.user_id} edited question {number}")
   proposal
 }

@@ -166,6 +166,7 @@ pub spec fn State.looks_like(self, other: State, member_id: Text) -> Bool {
     muted,
     allowances,
     questions,
+    reminders,
     ballots,
     committed: _,
   } = other
@@ -177,6 +178,7 @@ pub spec fn State.looks_like(self, other: State, member_id: Text) -> Bool {
     and identical(@muted, muted)
     and identical(@allowances, allowances)
     and identical(@questions, questions)
+    and identical(@reminders, reminders)
     and every number: Int { @turnout(number) == other.turnout(number) }
     and every number: Int {
       identical(@ballots.row((number, member_id)), ballots.row((number, member_id)))

@@ -18,6 +18,7 @@ import ./agenda
 import ./ballots
 import ./deadlines
 import ./people
+import ./reminders
 import ./routes
 import ./secrecy  // so that its claims are proved
 import ./state { database }
@@ -40,6 +41,9 @@ claim never uses state.State.cast except [ballots.cast]
 claim never uses state.State.withdraw except [ballots.withdraw]
 claim never uses state.State.close except [agenda.close, deadlines.close]
 claim never uses state.State.cancel except [agenda.cancel]
+
+// Who has voted decides who is reminded, and nothing else.
+claim never uses state.State.has_voted except [reminders.send_all]
 
 // The rules can't see an account being disabled, so it's only done where it's put in the history.
 claim never uses members.disable except [people.set_disabled]

@@ -9,7 +9,7 @@ import server/jobs
 import server/mail
 import ./access
 import ./mail_settings { Mailer }
-import ./state { database, Question }
+import ./state { database, Question, State }
 import ../share/deadline
 import ../share/quorum
 
@@ -44,37 +44,56 @@ pub fn send_all() {
 // If this fails, it's called again later, so it looks up who still wants it and what's still true.
 fn send(mailer: Mailer, site_url: Href, notice: Notice) {
   db = database.state()
-  member = database.members().get(notice.member_id) else return
-  if not access.can_vote(member) or db.muted.has(member.id) { return }
-
+  email = recipient(db, notice.member_id) else return
   question = db.questions.get(notice.number) else panic("no question is ever deleted")
   is_too_late = question.status is not :open or question.is_due(Clock.now())
   if notice.occasion is :posted and is_too_late { return }
 
-  address =
-    smtp.Address.parse_international(member.name) else fail jobs.give_up(error.other("bad address"))
-  link: Href = "{site_url}/questions/{notice.number}"
-  news = news_of(question, db.ballot_count(notice.number))
-  message = smtp.Mail {
+  message = compose(db, mailer, site_url, email, notice.number, heading_for(question))
+    else fail jobs.give_up(error.other("bad address"))
+  with mail.Transport = mailer.relay { jobs.require_sent(mail.try_send("", message)) }
+}
+
+// Returns a member's address, if they can vote and haven't turned their notices off.
+pub fn recipient(db: State, member_id: Str) -> Text? {
+  member = try database.members().get(member_id)
+  if access.can_vote(member) and not db.muted.has(member_id) { member.name } else { none }
+}
+
+// A mail that says how a question stands now, or none if the address is bad.
+pub fn compose(
+  db: State,
+  mailer: Mailer,
+  site_url: Href,
+  email: Str,
+  number: Int,
+  heading: Str,
+) -> smtp.Mail? {
+  question = db.questions.get(number) else panic("no question is ever deleted")
+  news = news_of(question, db.ballot_count(number))
+  link: Href = "{site_url}/questions/{number}"
+  smtp.Mail {
     sender: smtp.Mailbox { name: "Save Your Say", address: mailer.sender },
-    to: [smtp.Mailbox { name: "", address }],
-    subject: subject(question),
+    to: [smtp.Mailbox { name: "", address: try smtp.Address.parse_international(email) }],
+    subject: subject(heading, question),
     text: "{question.wording.title}\n\n{news}\n\n{link}\n\n{closing}",
   }
-
-  with mail.Transport = mailer.relay { jobs.require_sent(mail.try_send("", message)) }
 }
 
 const closing = "You can turn these emails off under Your account.\n"
 const refund = "Any bonus votes that you put on it have been returned."
 
-fn subject(question: Question) -> Text {
-  var line: Text = match question.status {
-    :open => "Please vote: "
-    :closed(_, tally) => if tally.passes() { "Passed: " } else { "Failed: " }
-    :canceled(_) => "Canceled: "
-    :lapsed(_, _) => "No quorum: "
+fn heading_for(question: Question) -> Literal {
+  match question.status {
+    :open => "Please vote"
+    :closed(_, tally) => if tally.passes() { "Passed" } else { "Failed" }
+    :canceled(_) => "Canceled"
+    :lapsed(_, _) => "No quorum"
   }
+}
+
+fn subject(heading: Str, question: Question) -> Text {
+  var line: Text = "{heading}: "
 
   // A subject can't hold a line break or another control character.
   for letter in question.wording.title.chars {

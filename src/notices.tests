@@ -90,7 +90,7 @@ test "nothing goes to someone who has turned it off, has left or hasn't yet acce
     with scenarios, test_tabs {
   play(() => {
     (secretary, tab, _) = (as_secretary(), joined("ann").open_tab("/account"), joined("bo"))
-    switch = "Email me when a question is posted, closed or canceled"
+    switch = "Email me when a question is posted, closed or canceled, and remind me to vote"
     tab.click(switch)
     secretary.send(Server.people.set_disabled(id_of(secretary, "bo"), true))
     secretary.send(Server.people.invite("cy", "cy@example.com"))

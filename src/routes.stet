@@ -11,6 +11,7 @@ import ./history
 import ./notices
 import ./people
 import ./questions
+import ./reminders
 import ./reset
 import ./state { database }
 
@@ -37,6 +38,8 @@ pub fn add(edit router: backend.Router) {
   router.background(() => account_mail.send_links(database))
   router.background(() => notices.send_all())
   router.background(() => deadlines.close_all())
+  router.background(() => reminders.queue_all())
+  router.background(() => reminders.send_all())
 }
 
 // Says who sent each request.

@@ -18,6 +18,7 @@ pub State is saved_state.Stored {
       muted,
       allowances,
       questions,
+      reminders: _,
       ballots,
       committed: _,
     } = after
@@ -114,6 +115,12 @@ pub State is saved_state.Stored {
       deadlines_bind(before, after, tx.now),
     )
     proved require kept_deadline
+
+    kept_reminders = tx.keeps_rule(
+      "a deadline that's set at least 48 hours ahead has one reminder, due 48 hours before it",
+      reminders_are_scheduled(before, after, tx.now) and reminders_stay(before, after, tx.now),
+    )
+    proved require kept_reminders
 
     kept_place = tx.keeps_rule(
       "a question notes where the history stood when it was posted, and when it ended",
@@ -236,12 +243,13 @@ fn worded_in_own_year(before: State, after: State, now: Moment) -> Bool {
   })
 }
 
+fn deadline_in(db: State, number: Int) -> Moment? { (try db.questions.get(number)).deadline() }
+
 fn deadlines_stay(before: State, after: State, now: Moment) -> Bool {
-  after.questions.all_changes(before.questions, (_, old_question, new_question) => {
+  after.questions.all_changes(before.questions, (number, old_question, new_question) => {
     question = new_question else return true
-    promised = if old_question is some(earlier) { earlier.deadline() } else { none }
     question.is_day_binding == (old_question?.is_day_binding else true)
-      and match (promised, question.deadline()) {
+      and match (deadline_in(before, number), question.deadline()) {
         (some(old_end), some(end)) => old_end <= end
         (some(_), none) => false
         (none, _) => not question.is_due(now)
@@ -261,6 +269,22 @@ fn deadlines_bind(before: State, after: State, now: Moment) -> Bool {
         and question.vote_by == earlier.vote_by
         and question.wording == earlier.wording
     }
+  })
+}
+
+fn reminders_are_scheduled(before: State, after: State, now: Moment) -> Bool {
+  after.questions.all_changes(before.questions, (number, _, _) => {
+    end = deadline_in(after, number) else return true
+    deadline_in(before, number) == end
+      or after.reminders.get(number) == (if end - now >= 48h { some(end - 48h) } else { none })
+  })
+}
+
+// Without a new deadline, a reminder can only be taken off, once it's due.
+fn reminders_stay(before: State, after: State, now: Moment) -> Bool {
+  after.reminders.all_changes(before.reminders, (number, old_time, new_time) => {
+    deadline_in(before, number) != deadline_in(after, number)
+      or (old_time is some(due) and due <= now and new_time is none)
   })
 }
 

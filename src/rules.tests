@@ -280,13 +280,20 @@ test "no question is reworded after its year has ended" {
     == "no question is reworded after its year has ended"
 
   postponed = Question { ..asked_in(1970), vote_by: time.Date.parse("1971-01-20") }
-  expect broken_by("sec", club => club.questions.put(2, postponed), now: new_year) == ""
+  expect "" == broken_in(sample_club(), "sec", new_year, club => {
+    club.questions.put(2, postponed)
+    club.reminders.put(2, new_year + 24h * 18 + 12h)
+  })
 }
 
 test "a deadline is set ahead, and is never moved earlier or cleared" {
   rule = "a deadline is set ahead, and is never moved earlier or cleared"
   (before, now) = (club_with_deadline(), Moment.epoch())
-  expect broken_in(before, "sec", now, club => club.questions.put(1, due_by("1970-01-11"))) == ""
+  expect "" == broken_in(before, "sec", now, club => {
+    club.questions.put(1, due_by("1970-01-11"))
+    club.reminders.put(1, eleventh - 24h)
+  })
+
   mere_plan = Question { ..due_by("1970-01-10"), is_day_binding: false }
   for question in [due_by("1970-01-09"), asked_in(1970), mere_plan] {
     expect broken_in(before, "sec", now, club => club.questions.put(1, question)) == rule
@@ -318,6 +325,26 @@ test "a question isn't closed before its deadline, and from then on can only clo
   for question in [misdated, due_by("1970-01-20")] {
     expect broken_in(before, "sec", late, club => club.questions.put(1, question)) == rule
   }
+}
+
+test "a deadline that's set at least 48 hours ahead has one reminder, due 48 hours before it" {
+  rule = "a deadline that's set at least 48 hours ahead has one reminder, due 48 hours before it"
+  due = eleventh - 48h
+  (now, right): (Moment, Moment?) = each((due, some(due)), (due + 1ms, none))
+  for scheduled in [none, some(due), some(due + 1h)] {
+    broken = broken_in(sample_club(), "sec", now, club => {
+      club.questions.put(1, due_by("1970-01-10"))
+      if scheduled is some(at) { club.reminders.put(1, at) }
+    })
+
+    expect broken == if scheduled == right { "" } else { rule }
+  }
+
+  var waiting = club_with_deadline()
+  waiting.reminders.put(1, due)
+  expect broken_in(waiting, "", due, club => club.reminders.remove(1)) == ""
+  expect broken_in(waiting, "", due - 1ms, club => club.reminders.remove(1)) == rule
+  expect broken_in(club_with_deadline(), "", due, club => club.reminders.put(1, due)) == rule
 }
 
 test "no ballot is cast, changed or withdrawn from the deadline on" {

@@ -7,8 +7,10 @@ import ./account
 import ./agenda { Standing }
 import ./ballots { Paper }
 import ./club
+import ./deadlines
 import ./history
 import ./questions { Proposal }
+import ./reminders
 import ./state { State }
 import ../share/votes { Tally, Vote }
 
@@ -169,6 +171,20 @@ pub fn set_notices_keeps_secrets(both: TwoChanges, now: Now, are_wanted: Bool) -
   both.agree_on(
     (edit db, edit _tx) => account.set_notices(both.clubs.user, edit db, now, are_wanted)
   )
+}
+
+// ## What the server does by itself
+
+pub fn deadline_keeps_secrets(both: TwoChanges, number: Int) -> ProofOnly<Bool> fails nothing {
+  claim result
+
+  both.agree_on((edit db, edit tx) => deadlines.close(edit db, edit tx, number), publishes: number)
+}
+
+pub fn reminding_keeps_secrets(both: TwoChanges, number: Int) -> ProofOnly<Bool> fails nothing {
+  claim result
+
+  both.agree_on((edit db, edit tx) => reminders.queue(edit db, edit tx, number))
 }
 
 // The reply or the refusal is the same. The clubs also still look alike afterward, so no series of

@@ -92,6 +92,12 @@ pub fn Question.status_since(self) -> Moment {
 // `year` is its question's.
 pub data Ballot { year: Int, vote: Vote }
 
+pub data ReminderIndexes { goes: store.Due }
+
+pub ReminderIndexes is store.Indexes<Int, Moment> {
+  fn add_keys(edit self, _number: Int, due: Moment) { @goes.add(due) }
+}
+
 pub type Move = removed | let_back_in
 
 // The names are as they were at the time.
@@ -126,6 +132,9 @@ pub type State {
 
   // By number, counting from 1 in the order that they were posted.
   pub questions: store.Table<Int, Question, store.InMemory, QuestionIndexes> = store.Table(),
+
+  // When each question's reminder is due, until it has been queued. Nothing here says who gets it.
+  pub reminders: store.Table<Int, Moment, store.InMemory, ReminderIndexes> = store.Table(),
 
   // By question and member, so nobody has two on one question. This table and the next are private,
   // since their keys say who has voted, and a sealed row can be compared with a guess.
@@ -186,7 +195,7 @@ pub fn State.open_question_at(self, number: Int, now: Moment) -> Question {
   question
 }
 
-// These three are the only ways for another module to read the ballots or the totals. Only the
+// These four are the only ways for another module to read the ballots or the totals. Only the
 // server library can make a `User`.
 pub fn State.ballot_count(self, number: Int) -> Int { @ballots.count_under(number) }
 
@@ -196,6 +205,11 @@ pub fn State.own_ballot(self, user: User, number: Int) -> Private<Ballot>? {
 
 pub fn State.own_total(self, user: User, year: Int) -> Private<Size>? {
   @committed.get((user.id, year))
+}
+
+// src/main.stet keeps this for the sending of reminders.
+pub fn State.has_voted(self, member_id: Str, number: Int) -> Bool {
+  @ballots.has((number, member_id))
 }
 
 pub const database = saved_state.Database<State>.new()

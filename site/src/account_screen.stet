@@ -19,7 +19,7 @@ view AccountScreen() at "/account" in Shell {
           checked={@me.gets_notices}
           on.change={await Server.account.set_notices(checked)}
         />
-        "Email me when a question is posted, closed or canceled"
+        "Email me when a question is posted, closed or canceled, and remind me to vote"
       </label>
     </div>
     <PasswordForm/>
