@@ -2,7 +2,7 @@
 // compares them after each step. The model keeps no totals, and shares no logic with the server.
 import calls
 import time { Date }
-import server/scenarios { TestClient, day, kill, move_clock, start }
+import server/scenarios { TestClient, checkpoint, day, kill, move_clock, start }
 import ../share/quorum { Percent }
 import ../share/votes { Side, Support, Tally, Vote }
 import ./account { signed_in }
@@ -14,7 +14,9 @@ import ./history
 import ./main { play }
 import ./people { as_secretary, id_of, joined }
 import ./questions
+import ./reminders { reminded }
 import ./turnout { set_quorum }
+import ./year_end { revise }
 
 // The first three are in the club at the start.
 type Person = secretary | ann | bo | cy
@@ -22,6 +24,7 @@ type Person = secretary | ann | bo | cy
 // A question, counting back from the latest, and going round again if there are too few.
 type Recent = Int where 0 <= it <= 3
 
+type DaysAhead = Int where -2 <= it <= 2
 type Amount = Int where 0 <= it <= 6
 type Allowance = Int where 1 <= it <= 8
 
@@ -35,6 +38,8 @@ type Event =
   | post
   | change_supply(Allowance)
   | change_quorum(Percent)
+  | set_day(question: Recent, ahead: DaysAhead?)
+  | next_day
   | half_a_year
   | leave_or_join(Person)
   | crash
@@ -54,6 +59,8 @@ data Motion {
   needed: Int,
   slips: List<Slip> = [],
   lapsed_with: Int = 0,
+  vote_by: Int? = none,  // as a day's number
+  awaits_reminder: Bool = false,
   away: List<Person>,
   named: Set<Person> = Set(),
 }
@@ -63,6 +70,7 @@ data Model {
   next_supply: Int,
   quorum: Int = 0,
   month: Int = 2027 * 12 + 2,  // counted from January of the year 0, so this is March 2027
+  day_of_month: Int = 1,       // It's always just after 09:00 UTC.
   fixed_supplies: Map<Int, Int> = Map(),
   motions: List<Motion> = [],
   present: List<Person> = [:secretary, :ann, :bo],
@@ -74,7 +82,7 @@ data Model {
 fn Model.year(self) -> Int { (@month - Int(@first_month)) / 12 }
 
 fn Model.today(self) -> Date {
-  Date.of(@month / 12, @month % 12 + 1, 1) else panic("no such day")
+  Date.of(@month / 12, @month % 12 + 1, @day_of_month) else panic("no such day")
 }
 
 fn Model.supply(self, year: Int) -> Int { @fixed_supplies.get(year) else @next_supply }
@@ -143,6 +151,36 @@ fn Model.cast(edit self, slip: Slip, at: Int) -> Bool {
   if used > @given_to(slip.member, year) { return false }
   self = trial
   true
+}
+
+fn Model.set_day(edit self, at: Int, vote_by: Int?) -> Bool {
+  today = @today().day_number()
+  edit motion = @motions[at]
+  if motion.stage != :open { return false }
+  if vote_by == motion.vote_by { return true }
+  last = vote_by else return false
+  if last < today - 1 or last < (motion.vote_by else last) { return false }
+  motion.vote_by = last
+  motion.awaits_reminder = last > today
+  true
+}
+
+// Does what has come due by this morning, and returns a name for each reminder.
+fn Model.catch_up(edit self) -> List<Text> {
+  today = @today().day_number()
+  var names = List<Text>()
+  for at in 0..@motions.size {
+    last = @motions[at].vote_by else continue
+    if today >= last + 2 { _ = @end(at, :closed) }
+    if today >= last and @motions[at].stage is :open and @motions[at].awaits_reminder {
+      @motions[at].awaits_reminder = false
+      for member in @present {
+        if @motions[at].vote_of(member) is none { names.push(member.name) }
+      }
+    }
+  }
+
+  names.sorted()
 }
 
 fn Model.end(edit self, at: Int, stage: Stage) -> Bool {
@@ -245,6 +283,22 @@ test "they agree on who was shut out of each question" (turns: Turns) with scena
   play(() => play_both(:january, 5, rounds))
 }
 
+data Morning { question: Recent, ahead: DaysAhead?, slips: List<Slip>, event: Event }
+  where slips.size <= 3
+
+type Mornings = List<Morning> where 3 <= it.size <= 8
+
+// Nor does it often let enough days pass for a deadline to come.
+test "they agree on deadlines and reminders" (percent: Percent, mornings: Mornings) with scenarios {
+  set_time_limit(5m)
+  rounds = mornings.map(it => Round {
+    slips: it.slips,
+    events: [:set_day(it.question, it.ahead), it.event, :next_day],
+  })
+
+  play(() => play_both(:january, 5, rounds, percent: percent))
+}
+
 fn voting(member: Person, question: Recent, side: Side, bonus: Amount) -> Slip {
   Slip { member, question, side, bonus }
 }
@@ -287,7 +341,9 @@ fn Both.apply(edit self, event: Event) {
   match event {
     :close(question) => {
       at = @model.position(question)
-      expect @model.end(at, :closed) == is_allowed(() => close_now(secretary, at + 1))
+      is_by_hand = @model.motions[at].vote_by is none
+      expect (is_by_hand and @model.end(at, :closed))
+        == is_allowed(() => close_now(secretary, at + 1))
     }
     :cancel(question) => {
       at = @model.position(question)
@@ -313,18 +369,29 @@ fn Both.apply(edit self, event: Event) {
       @model.quorum = percent
       set_quorum(secretary, percent)
     }
-    :half_a_year => {
-      earlier = @model.today()
-      @model.month += 6
-      move_clock((@model.today().day_number() - earlier.day_number()) * day)
-      for member in @model.present { @clients[member] = signed_in(member.name) }
+    :set_day(question, ahead) => {
+      at = @model.position(question)
+      vote_by = if ahead is some(days) { @model.today().plus_days(days) } else { none }
+      expect @model.set_day(at, vote_by?.day_number())
+        == is_allowed(() => revise(secretary, at + 1, it => { it.vote_by = vote_by }))
     }
+    :next_day => @let_time_pass(months: 0, days: 1)
+    :half_a_year => @let_time_pass(months: 6, days: 0)
     :leave_or_join(member) => if member is not :secretary { @leave_or_join(member, secretary) }
     :crash => {
       kill()
       start([])
     }
   }
+}
+
+fn Both.let_time_pass(edit self, months: Int, days: Int) {
+  (earlier, since) = (@model.today(), checkpoint())
+  @model.month += months
+  @model.day_of_month += days
+  move_clock((@model.today().day_number() - earlier.day_number()) * day)
+  expect reminded(since).sorted() == @model.catch_up()
+  for member in @model.present { @clients[member] = signed_in(member.name) }
 }
 
 fn Both.leave_or_join(edit self, member: Person, secretary: TestClient) {

@@ -13,9 +13,9 @@ import ./year_end { revise, set_clock }
 const thirteenth = "2027-03-13T12:00:00Z"
 
 // Has a name once for each reminder that they've been sent.
-pub fn reminded(since: Checkpoint, names: [Str] = five_names) -> List<Text> {
+pub fn reminded(since: Checkpoint) -> List<Text> {
   wait(10s)
-  names.flat_map(
+  five_names.flat_map(
     name => since.outgoing_calls("MAIL {name}@example.com")
       .filter(call => call.header("subject").starts_with("Reminder"))
       .map(_ => Text(name))
