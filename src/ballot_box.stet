@@ -25,6 +25,13 @@ pub fn State.cast(edit self, number: Int, member_id: Str, vote: Vote, now: Momen
   claim if (old self).is_in_order() and is_in_time and vote.bonus == 0 { succeeds }
   claim @ballots.differs_only_at(old @ballots, (number, member_id))
 
+  // It's filed under its voter, in its question's year.
+  claim if succeeds {
+    @ballots.row((number, member_id)) is some(sealed)
+      and sealed.owner == member_id
+      and inside(sealed)?.year == @questions.row(number)?.year
+  }
+
   claim every account: (Text, Int) { unexplained(self, account) == unexplained(old self, account) }
 
   year = @open_question_at(number, now).year
@@ -95,24 +102,27 @@ pub fn State.close(edit self, number: Int, now: Moment) {
   }
 
   ballot_count = @ballot_count(number)
+  ended = Question { ..question, history_when_ended: @history_by_end_of(question) }
   if ballot_count >= question.ballots_needed {
-    @questions.put(number, @ended(question, :closed(closed_at, @count_ballots(number))))
+    @questions.put(number, Question { ..ended, status: :closed(closed_at, @count_ballots(number)) })
   } else {
     @take_out_all(number)
-    @questions.put(number, @ended(question, :lapsed(closed_at, ballot_count)))
+    @questions.put(number, Question { ..ended, status: :lapsed(closed_at, ballot_count) })
   }
 }
 
-fn State.ended(self, question: Question, status: Status) -> Question {
-  Question { ..question, status, history_when_ended: @history_by_end_of(question) }
-}
-
-// A question closes itself a little after its deadline, and someone may be removed in between.
+// How many entries the history had when voting ended. A question closes itself a little after its
+// deadline, and someone may be removed in between.
 fn State.history_by_end_of(self, question: Question) -> Int {
-  if question.deadline() is none { return @history.size() }
-  @history.all().to_list().count(((position, entry)) => {
-    position <= question.history_when_posted or not question.is_due(entry.at)
-  })
+  claim if question.deadline() is some(end) {
+    result == entries_before(@history.entries(), question.history_when_posted, end)
+  } else {
+    result == @history.count_in(:all)
+  }
+
+  end = question.deadline() else return @history.size()
+  posted = question.history_when_posted
+  @history.all().to_list().count(((position, entry)) => position <= posted or entry.at < end)
 }
 
 fn State.count_ballots(self, number: Int) -> Tally {
@@ -150,7 +160,11 @@ pub fn State.cancel(edit self, number: Int, now: Moment) {
 
   question = @open_question_at(number, now)
   @take_out_all(number)
-  @questions.put(number, @ended(question, :canceled(now)))
+  @questions.put(number, Question {
+    ..question,
+    status: :canceled(now),
+    history_when_ended: @history.size(),
+  })
 }
 
 fn State.take_out_all(edit self, number: Int) {

@@ -75,6 +75,11 @@ spec fn State.bonus_for(self, number: Int, side: votes.Side) -> Int {
   })
 }
 
+// The first `posted` entries came before the question, whatever the clock said.
+spec fn entries_before(entries: [(Int, HistoryEntry)], posted: Int, end: Moment) -> Int {
+  entries.count(((position, entry)) => position <= posted or entry.at < end)
+}
+
 // ## The books
 
 // True of every state that the server can be in, as `State.invariants` proves. Other claims rest on

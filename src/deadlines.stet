@@ -16,13 +16,12 @@ pub fn close(edit db: State, edit tx: Tx, number: Int) {
   claim db.questions.differs_only_at(old db.questions, number)
 
   // The clock may have been set back since it came due. It's then tried again.
-  is_due = db.questions.get(number) is some(question) and question.is_due(tx.now)
+  is_due = db.questions.get(number) is some(question)
+    and question.status is :open
+    and question.is_due(tx.now)
   if not is_due { fail error.other("question {number} isn't due") }
 
-  db.close(number, tx.now) catch refusal {
-    fail error.other("question {number}: {refusal.message}")
-  }
-
+  db.close(number, tx.now) catch _ { panic("a question that's due can close") }
   notices.announce(edit tx, number, :ended)
   tx.log_after_commit("question {number} closed at its deadline")
 }

@@ -16,10 +16,10 @@ pub fn withdrawing_never_panics(edit db: State, number: Int, member_id: Str, now
   db.withdraw(number, member_id, now)
 }
 
-// A lapse discards the ballots as a cancellation does, and the next claim covers that.
+// A lapse discards the ballots as a cancellation does, so the note on that applies here too.
 pub fn closing_never_panics(edit db: State, number: Int, now: Moment) {
   claim never panics except [
-    State.take_out_all,
+    State.take_out,
     store.panic_too_many_rows,
     store.panic_key_has_wrong_type,
     store.panic_missing_row,

@@ -293,12 +293,11 @@ fn placed_in_history(before: State, after: State) -> Bool {
   after.questions.all_changes(before.questions, (_, old_question, new_question) => {
     question = new_question else return true
     question.history_when_posted == (old_question?.history_when_posted else so_far)
-      and question.history_when_ended
-        == (if question.status is :open {
-          old_question?.history_when_ended
-        } else {
-          after.history_by_end_of(question)
-        })
+      and question.history_when_ended == match question.status {
+        :open => old_question?.history_when_ended
+        :canceled(_) => some(so_far)
+        :closed(_, _) | :lapsed(_, _) => some(after.history_by_end_of(question))
+      }
   })
 }
 
