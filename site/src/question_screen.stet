@@ -28,7 +28,7 @@ view QuestionScreen(number: Int) at "/questions/{number}" in Shell {
         <aside class="stack">
           if not @supply.was_invited_after {
             <SupplyCard supply={@supply}>
-              "What you add is spent when the question closes, win or lose, and comes back if it's canceled or has no quorum."
+              "What you add is spent when the question closes, win or lose, and comes back if it's canceled or has too few ballots."
             </SupplyCard>
           }
           if @me.is_secretary { <SecretaryCard question={@question}/> }
