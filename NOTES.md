@@ -42,7 +42,7 @@ Voting:
 - The quorum is a whole percentage from 0 to 100, which a secretary sets. It starts at 0, meaning none. A question needs that percentage of the people who can vote when it's posted, rounded up. Someone who is only invited, or has been removed, can't vote.
 - Each ballot counts once toward the quorum, whatever its bonus votes. That includes an abstention, a newcomer's and a removed member's.
 - A question that closes with too few ballots lapses. Its outcome is "No quorum", and it shows only how many ballots it had and needed. It's listed in Decisions, and is never a turnaround.
-- Ballots are shown against the quorum on open questions, in results, in the emails about both and in the text for the minutes. A question with no quorum shows just its number of ballots.
+- Ballots are shown against the quorum on open questions, in results, in the emails about both and in the text for the minutes. A question that needs no ballots shows just its number of ballots.
 - Bonus votes on a question that's counted are spent, whether that side won or lost.
 - Unused bonus votes don't carry over. Someone who joins partway through a year gets its whole supply. On an earlier year's question they have only their ordinary vote, and their ballot says why.
 - Sending an invitation again, or removing someone and letting them back in, doesn't change when they were invited. Withdrawing an invitation and making a new one does. A secretary added by ADMIN_EMAIL is invited when they're added. People who were saved before these dates were kept count as having always been there.
@@ -52,7 +52,7 @@ Voting:
 - A "vote by" day binds. Its deadline is 12:00 UTC the next day, when it has passed in every time zone. Pages give that in the reader's own time, and emails in UTC. A day can be added or moved later, but not set to one whose deadline has come.
 - A question with a deadline closes itself within a minute, or when a stopped server next starts, and is dated at its deadline. A secretary can't close it, but may cancel it until then. A question with no day is closed by a secretary.
 - 48 hours before a deadline, a reminder goes to everyone who can vote, has no ballot on the question and hasn't turned notices off. Each deadline has one, unless it was set less than 48 hours ahead. Moving the day drops the old one's if it's unsent.
-- A reminder that's held up, by a stopped server or a mail relay that's down, goes later to those who still have no ballot, unless the deadline has passed.
+- A reminder that's held up, by a stopped server or a mail relay that's down, goes later to those who still have no ballot, unless the deadline has passed. One that the relay refuses for good, or may already have taken, isn't sent again.
 - A question that was posted before there were quorums and deadlines has neither, and no reminder. Its day is only the secretary's plan.
 - A question belongs to the year that it was posted in, and takes that year's bonus votes. After that year it can still be voted on, given a later "vote by" day, closed or canceled. If it's canceled or lapses, its bonus votes go back to that year.
 - If a ballot arrives or the year ends while a secretary is rewording a question, their text can't be saved, but stays on the screen for them to copy. They're told to cancel the question and post a new one.

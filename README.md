@@ -1,6 +1,6 @@
 # Save Your Say
 
-Yes-or-no ballots for a club. Every member has one vote on each question, and a few bonus votes a year to add where it matters most to them. Ballots are sealed: no name is ever shown with one. But the totals are published, and can give a vote away when few people vote or all agree. When the secretary closes a question, everyone sees the result with and without bonuses, and the decisions that bonuses turned around get a list of their own. Every member can read who was removed or let back in, and by whom. NOTES.md has the rules in full.
+Yes-or-no ballots for a club. Every member has one vote on each question, and a few bonus votes a year to add where it matters most to them. Ballots are sealed: no name is ever shown with one. But the totals are published, and can give a vote away when few people vote or all agree. A member may also abstain. A question with a "vote by" day closes itself at its deadline, after a reminder to those who haven't voted, and a secretary closes any other. If it has fewer ballots than the club's quorum asked for, it lapses. Otherwise everyone sees the result with and without bonuses, and the decisions that bonuses turned around get a list of their own. Every member can read who was removed or let back in, and by whom. NOTES.md has the rules in full.
 
 ## Starting it
 
@@ -15,21 +15,26 @@ These hold for every change that the server can make, including any that's added
 - Nobody commits more bonus votes than a year's supply, across all of that year's questions, or any from a year that ended before their saved date of invitation. That date never changes while they're on the list of members.
 - No question is reworded after its year has ended.
 - No entry in the history of removals is ever changed or lost. A new one takes the next number, and has the id of the secretary who made it and the time. Each question notes where the history stood when it was posted and when it ended.
-- Each of a result's four figures, the ballots and the bonus votes on each side, adds up that question's ballots and no others.
-- A canceled question keeps no ballots, so nothing that was put on it counts against anyone's supply.
-- Apart from a cancellation, only you can cast, change or withdraw your ballot, and only while its question is open.
-- Only a secretary changes the settings or a question. A question that has a ballot keeps its wording, one that's over never changes, and none is deleted.
+- Each of a result's five figures, the ballots and the bonus votes on each side and the abstentions, adds up that question's ballots and no others.
+- How many ballots a question needs never changes. It's never counted with fewer, and never lapses with enough. A lapse saves how many it had, and no totals.
+- A new question's day binds, and an old question's never does. A deadline is 12:00 UTC after that day, is only set ahead, and is never moved earlier or cleared.
+- A question with a deadline isn't counted, and doesn't lapse, before then. From then on it can only close, dated at its deadline, with the ballots that it held.
+- Each deadline that's set at least 48 hours ahead has one reminder scheduled, for 48 hours before it, in place of any earlier one. Any other has none. Sending it, and to whom, is only tested.
+- A question that's canceled or lapses keeps no ballots, so nothing that was put on it counts against anyone's supply.
+- Apart from a cancellation or a lapse, only you can cast, change or withdraw your ballot, and only while its question is open and before any deadline.
+- Only a secretary changes the settings or a question, apart from its closing at its deadline. A question that has a ballot keeps its wording, one that's over never changes, and none is deleted.
 - Once a year has a question, its supply and the month that it starts in don't change.
 - The books stay in order: each ballot is charged to its voter, in its question's year, and each member's saved total is the sum of their ballots. Most of the proofs below rest on this.
 
-Of questions and voting (src/agenda.stet, src/club.stet, src/ballots.stet and src/ballot_box.stet):
+Of questions and voting (src/agenda.stet, src/club.stet, src/deadlines.stet, src/ballots.stet and src/ballot_box.stet):
 
-- Posting adds one open question, as it was written, and changes no year's supply. It always succeeds if there's no "vote by" day.
+- Posting adds one open question, as it was written, and changes no year's supply. It always succeeds if there's no "vote by" day. The question needs the quorum's share of the members who have accepted and haven't been removed, rounded up.
 - If an edit of a question or of the settings is taken, it saves what was typed, and only over what the secretary had seen.
-- A vote is taken exactly when the question is open, your screen is up to date, and its bonus votes fit in what you have left plus those on the ballot that it replaces. So an ordinary vote always fits. It's saved as you chose it.
-- Withdrawing, closing and canceling succeed exactly when the question is open and the screen is up to date, and each then does what it says.
+- A vote is taken exactly when the question is open, any deadline is still to come, your screen is up to date, and its bonus votes fit in what you have left plus those on the ballot that it replaces. So an ordinary vote always fits. It's saved as you chose it.
+- Withdrawing and canceling succeed exactly when the question is open, any deadline is still to come and the screen is up to date. So does a secretary's closing, but only if there's no deadline at all. Each then does what it says.
+- The step that closes a question at its deadline succeeds exactly when it's open and that has come. That the step is run within a minute, or at the next start, is only tested.
 - A voter's screen is up to date if it has the question's present wording and their present ballot. A secretary's needs its wording, its "vote by" day and its number of ballots. A change that has since been changed back isn't noticed.
-- Casting or withdrawing touches no other ballot, not even another of yours, and closing or canceling touches no other question. Canceling gives each member back just what they put on that question.
+- Casting or withdrawing touches no other ballot, not even another of yours, and closing or canceling touches no other question. A cancellation or a lapse gives each member back just what they put on that question.
 
 Of removals (src/people.stet and src/main.stet):
 
@@ -37,9 +42,9 @@ Of removals (src/people.stet and src/main.stet):
 
 Of what the server tells you (share/votes.stet, src/questions.stet, src/ballots.stet and src/history.stet):
 
-- A motion passes exactly when its votes weigh strictly more for than against, and voting never hurts your own side.
+- A motion passes exactly when its votes weigh strictly more for than against, voting never hurts your own side, and abstaining adds to neither. That's of a question that's counted: a ballot can also complete a quorum (Limits, below).
 - The list of turnarounds has each closed question that would have gone the other way without bonus votes, once, and no others. The side that won a turnaround always had more bonus votes.
-- A question's own page is sent its saved status and result, and your own ballot.
+- A question's own page is sent its saved status and result, how many ballots it needs, and your own ballot.
 - Your held and spent figures add up your bonus votes on that year's open and closed questions. What's left is the rest of the year's supply, or none if you were invited after that year, and is never negative. On an open question, it's just what the ballot box would let you add.
 - You're sent the whole history as it was saved, newest first.
 - A question's page is sent just those who, by the history, were removed while it was open, or were out then and have since been let back in, once each. Which name each is sent under is only tested.
@@ -48,34 +53,39 @@ Of secrets, even from a secretary (src/secrecy.stet):
 
 - Who else has voted, how they voted and what they have left make no difference to any query about questions, supplies, the history, the club's settings or your account.
 - They make none to the reply or the refusal when you cast, withdraw, post, edit, close, cancel, or change the settings, your name or your notices, nor to what those queries tell you afterward, apart from a closed question's totals.
+- Nor do they make any to what those queries tell you once a question has closed itself or its reminder has been queued, again apart from the totals.
 - When someone else casts or withdraws a ballot, those queries show only the number of ballots changing, and no mail is queued.
 
 ### Where the proofs stop
 
 - They begin at a query or a mutation. They trust Stet's libraries to say who is calling and in what role, and to store the rows.
-- A claim says nothing of a call that panics. src/no_panics.stet rules that out for the ballot box, apart from the store's own checks and the subtraction of each refund when a question is canceled. It doesn't cover the queries, the check for an out-of-date screen or the queueing of mail.
-- The number of ballots and a result's totals are public, and can give a voter away (Limits, below). The secrecy proofs say nothing of timing, or of what's in a mail.
-- The secrecy proofs cover the calls that they name, and not those that list or manage people, sign in, or change or reset a password. For those, and for any new call, the compiler checks less. The ballot tables are private to src/state.stet and its parts, which hand out only a question's count and the caller's own rows. Each of the ballot box's four changes can be reached only through its own mutation (src/main.stet), which no other file may call outside the proofs (package.stet). That file also keeps the app from setting a member's address or password for them. A new mutation beside `close` could still try it on a copy of the data, so src/access.tests fails at any call that it doesn't list.
+- A claim says nothing of a call that panics. src/no_panics.stet rules that out for the ballot box, apart from the store's own checks and the subtraction of each refund when a question is canceled or lapses. It doesn't cover the queries, the check for an out-of-date screen or the queueing of mail.
+- The number of ballots and a result's totals are public, and can give a voter away (Limits, below). The secrecy proofs say nothing of timing, of the log, or of what's in a mail and who gets it.
+- The secrecy proofs cover the calls that they name, and not those that list or manage people, sign in, or change or reset a password. For those, and for any new call, the compiler checks less. The ballot tables are private to src/state.stet and its parts, which hand out only a question's count and the caller's own rows, and tell the sender of reminders alone who has a ballot. Each of the ballot box's four changes can be reached only through its own mutation, or for closing, through the deadline's step too (src/main.stet). No other file may call those mutations outside the proofs (package.stet). That file also keeps the app from setting a member's address or password for them. A new mutation beside `close` could still try it on a copy of the data, so src/access.tests fails at any call that it doesn't list.
 
 ## What's checked as it runs
 
-Every change is checked against all of the rules in src/rules.stet, and saves nothing if it breaks one. Three of them are checked and not proved: that only a secretary sets someone else's name, that whoever is added is saved with when they were invited, and that only you turn off your notices. When the server starts on rows that another build saved, such as an old backup's, it checks that the books are in order, and won't start if they aren't.
+Every change is checked against all of the rules in src/rules.stet, and saves nothing if it breaks one. Three of them are checked and not proved: that only a secretary sets someone else's name, that whoever is added is saved with when they were invited, and that only you turn off your notices. An abstention with bonus votes is refused as its call is read. When the server starts on rows that another build saved, such as an old backup's, it checks that the books are in order, and won't start if they aren't.
 
 ## What's only tested
 
-Everything else: how the page draws and words what it's sent, the lists of open and ended questions, the order of each list but the history, which dates and edits are accepted, that the log doesn't say who voted, that a secretary's rewording isn't lost, mail, accounts, that a removed member is kept out and comes back as an ordinary member, races, lost replies and crashes. src/model.tests compares the server with a plain model of the brief, as years pass, the supply changes, and members join, leave and come back. src/access.tests looks for leaks through the app's own routes.
+Everything else: how the page draws and words what it's sent, the lists of open and ended questions, the order of each list but the history, which dates and edits are accepted, that the log doesn't say who voted or was reminded, that a secretary's rewording isn't lost, mail and reminders, that an earlier release's data opens, accounts, that a removed member is kept out and comes back as an ordinary member, races, lost replies and crashes. src/model.tests compares the server with a plain model of the brief, as deadlines and years pass, the supply and the quorum change, and members join, leave and come back. src/access.tests looks for leaks through the app's own routes.
 
 ## Limits
 
-- A result's totals are exact, and there's no quorum. A lone ballot is there for all to read, two voters can each work out the other's, and a unanimous result shows how every voter voted. The live number of ballots can show that everyone who could vote has.
+- A No ballot can complete a quorum, and so let a motion pass that would have lapsed. So can an abstention.
+- A secretary can lower the quorum before posting a question, and raise it again afterward. The question shows how many ballots it needs.
+- Whoever reads the server's mail can tell who was reminded, and so who hadn't voted. On your own machine, where mail is printed, that's whoever reads the log.
+- A reminder that can't be delivered isn't logged, since that would give its member away. If the relay is down, the log says only that the queue of reminders is held up, which shows that at least one is waiting.
+- A result's totals are exact. If the quorum lets it be counted, a lone ballot is there for all to read, two voters can each work out the other's, and a unanimous result shows how every voter voted. The live number of ballots can show that everyone who could vote has.
 - Apart from that, ballots are sealed from members and secretaries, but not from whoever can read the server's data folder or its mail.
 - A delayed ballot may still be taken if it arrives after its member has cast and withdrawn on another device.
 
 ## Finding your way
 
-- src/ is the server. Start with state.stet for the data, rules.stet for the rules, and access.stet for who sees what. ballot_specs.stet and supply_specs.stet define the terms that the claims use. The page calls agenda, ballots, questions, club, people, history, account and reset.
+- src/ is the server. Start with state.stet for the data, rules.stet for the rules, and access.stet for who sees what. ballot_specs.stet and supply_specs.stet define the terms that the claims use. The page calls agenda, ballots, questions, club, people, history, account and reset. deadlines.stet and reminders.stet run by themselves.
 - site/ is the page, which starts in site/src/app.stet. It uses Stet's look, data table, dialogs, menus, toasts, icons and avatars. The coins and the result bars are drawn by hand, since Stet has no part for charts. The tabs widget isn't used, since each section is a screen with an address of its own.
-- share/votes.stet has the counting, which both use.
+- share/ has the counting, the quorum and the time of a deadline, which both use.
 - After changing a saved type, run `stet accept`, and commit what it writes.
 
 ## Putting it online
