@@ -17,7 +17,7 @@ These hold for every change that the server can make, including any that's added
 - No entry in the history of removals is ever changed or lost. A new one takes the next number, and has the id of the secretary who made it and the time. Each question notes where the history stood when it was posted and when it ended.
 - Each of a result's five figures, the ballots and the bonus votes on each side and the abstentions, adds up that question's ballots and no others.
 - How many ballots a question needs never changes. It's never counted with fewer, and never lapses with enough. A lapse saves how many it had, and no totals.
-- A new question's day binds, and an old question's never does. A deadline is 12:00 UTC after that day, is only set ahead, and is never moved earlier or cleared.
+- A new question's day binds, and an old question's never does. A deadline is 12:00 UTC on the next day, is only set ahead, and is never moved earlier or cleared.
 - A question with a deadline isn't counted, and doesn't lapse, before then. From then on it can only close, dated at its deadline, with the ballots that it held.
 - Each deadline that's set at least 48 hours ahead has one reminder scheduled, for 48 hours before it, in place of any earlier one. Any other has none. Sending it, and to whom, is only tested.
 - A question that's canceled or lapses keeps no ballots, so nothing that was put on it counts against anyone's supply.
