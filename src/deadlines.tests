@@ -10,7 +10,7 @@ import ./main { play }
 import ./notices { mail_to }
 import ./people { as_secretary, joined, remove }
 import ./questions { Decision }
-import ./turnout { Five, club_of_five }
+import ./turnout { Five, club_of_five, set_quorum }
 import ./year_end { revise, set_clock }
 import ../share/votes { Support, Tally }
 
@@ -195,5 +195,26 @@ test "ballots that race with the deadline either count or cost nothing" with sce
         expect left(voter) == if worked[i] and taken >= 3 { 3 } else { 5 }
       }
     })
+  })
+}
+
+test "a question lapses once at its deadline, even if the server crashes or its disk fails"
+    with scenarios {
+  play(() => {
+    (secretary, ann) = (as_secretary(), joined("ann"))
+    set_quorum(secretary, 100)
+    (boat, dues) =
+      (ask(secretary, "Buy a boat?", vote_by: "2027-03-14"), ask(secretary, "Raise dues?"))
+    vote(ann, boat, :yes, bonus: 3)
+    vote(ann, dues, :no, bonus: 1)
+    wait(30s)
+    set_clock("2027-03-15T11:59:00Z")
+    wait(55s)
+    simulate(() => wait(10s))
+    kill()
+    start([])
+    wait(1m)
+    expect ann.send(Server.questions.one(boat)).status == questions.Status.lapsed(moment(ides))
+    expect left(ann) == 4
   })
 }

@@ -1,3 +1,4 @@
+import test_tabs
 import server/scenarios { Checkpoint, PeerResponse, checkpoint, kill, set_peer, start, wait }
 import ./account
 import ./agenda { ask, cancel_now }
@@ -166,5 +167,29 @@ test "the log is the same however many are reminded, whatever the relay does" wi
     // The library says this of any queue that's held up.
     warning = "jobs: reminders: the oldest pending item has waited 2 minutes, so whatever should handle it is down, is rejecting it or is falling behind"
     expect since.log_lines().join("\n") == if is_held_up { warning } else { "" }
+  })
+}
+
+test "an open page is sent the same however many are reminded" with scenarios, test_tabs {
+  play(() => {
+    Five { secretary, ann, bo, cy, di } = club_of_five()
+    _ = ask(secretary, "Buy a boat?", vote_by: "2027-03-14")
+    _ = ask(secretary, "Raise dues?", vote_by: "2027-03-15")
+    wait(30s)
+    set_peer("smtp", :slow(3s))
+    var received = List<Text>()
+    tab = secretary.open_tab("/")
+    for (day, count) in [("2027-03-13", 5), ("2027-03-14", 1)] {
+      set_clock("{day}T11:59:45Z")
+      wait(5s)
+      (earlier, since) = (tab.received_text().size, checkpoint())
+      wait(30s)
+      expect reminded(since).size == count
+      received.push(tab.received_text()[earlier..])
+      for member in [ann, bo, cy, di] { member.send(Server.account.set_notices(false)) }
+      wait(1m)  // so that the page has caught up with that
+    }
+
+    expect received[0] == received[1]
   })
 }
