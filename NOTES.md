@@ -2,8 +2,7 @@
 
 ## Open questions
 
-- **Does a day bind if it's added to, or moved on, a question from before there were deadlines?** Here it doesn't. Such a question's day is always a plan, so it can also be moved earlier or cleared, and a secretary closes it.
-- **Should members be told when a day is added or moved?** Here no email says so. A day that's added with less than 48 hours to go gets no reminder either, so only the question's page gives warning of it.
+- **Can bonus votes be moved between two years' questions?** The ticket doesn't say, and a question can stay open past its year. Here they can't: such a question isn't listed, and the move is refused. It would either carry one year's bonus votes into another's supply, or change what the member has left in both.
 
 ## Rules that always hold
 
@@ -20,6 +19,8 @@ Voting:
 - Nobody can commit more bonus votes than they have, even across several open questions at once.
 - Nobody commits bonus votes from a year that ended before they were invited.
 - Only I can cast, change or withdraw my ballot, and only while its question is open and before any deadline.
+- A move of bonus votes happens whole or not at all, and changes nothing but the bonus votes on two of my own ballots.
+- Until a result is counted, a move changes nothing that anyone else sees, and no email or line of the log tells of it.
 - Nobody else is shown whether I voted, my ballot or my remaining supply. No totals are shown until a question closes.
 - No page, reply or line of the log tells anyone who was reminded, or how many.
 - An abstention takes no bonus votes, and is on neither side.
@@ -38,6 +39,9 @@ Voting:
 - A decision was "turned around" if it would have gone the other way without bonus votes. That includes a tie that they broke in favor, and a majority in favor that they brought to a tie.
 - Totals are exact, and the number of ballots is shown as it changes. Before and after sealing a ballot, and on the Decisions screen, members read that no name is ever shown with a ballot, but that the totals can give a vote away when few people vote or all agree. A secretary is warned before closing a question that would lapse, or else has only one or two ballots.
 - A member may put all of their remaining bonus votes on one question. They count on the same side as the ordinary vote.
+- A sealed Yes or No ballot on an open question offers "Move bonus votes here", if any of the member's other open questions of that year holds some of theirs. It lists those in the order posted, with how many each holds. They choose one and a number from 1 up to that, see how both ballots will read, and confirm.
+- A move needs no bonus votes left, and leaves as many as before. Both ballots keep their sides, and one that gives up all of its bonus votes stays as a plain ballot. The moved votes are then spent or returned with the question that they were moved to.
+- A move is refused, with the reason, if the number is out of range, the questions are the same or of different years, the receiving ballot is missing or is Abstain, either question is over, or either ballot has changed since the screen showed it. A question is over from its deadline on, even if it hasn't yet closed itself.
 - A ballot may be Abstain. It's sealed, changed and withdrawn like any other, and a result gives the number of abstentions. If every ballot abstains, the motion fails.
 - The quorum is a whole percentage from 0 to 100, which a secretary sets. It starts at 0, meaning none. A question needs that percentage of the people who can vote when it's posted, rounded up. Someone who is only invited, or has been removed, can't vote.
 - Each ballot counts once toward the quorum, whatever its bonus votes. That includes an abstention, a newcomer's and a removed member's.
@@ -49,11 +53,11 @@ Voting:
 - The ballots of a question that's canceled or lapses are discarded uncounted, so nobody sees even their own afterward.
 - The supply is from 1 to 20 bonus votes, and is 5 unless a secretary changes it. A change applies from the first year that has no question yet.
 - The club's year starts at midnight UTC on the first of a month, which is January unless a secretary chooses another before the club's first question.
-- A "vote by" day binds. Its deadline is 12:00 UTC the next day, when it has passed in every time zone. Pages give that in the reader's own time, and emails in UTC. A day can be added or moved later, but not set to one whose deadline has come.
+- A "vote by" day binds. Its deadline is 12:00 UTC the next day, when it has passed in every time zone. Pages give that in the reader's own time, and emails in UTC. A day can be added or moved later, but not set to one whose deadline has come. No email says that a day was added or moved.
 - A question with a deadline closes itself within a minute, or when a stopped server next starts, and is dated at its deadline. A secretary can't close it, but may cancel it until then. A question with no day is closed by a secretary.
 - 48 hours before a deadline, a reminder goes to everyone who can vote, has no ballot on the question and hasn't turned notices off. Each deadline has one, unless it was set less than 48 hours ahead. Moving the day drops the old one's if it's unsent.
 - A reminder that's held up, by a stopped server or a mail relay that's down, goes later to those who still have no ballot, unless the deadline has passed. One that the relay refuses for good, or may already have taken, isn't sent again.
-- A question that was posted before there were quorums and deadlines has neither, and no reminder. Its day is only the secretary's plan.
+- A question that was posted before there were quorums and deadlines has neither, and no reminder. Its day is only the secretary's plan, even one that's added or moved later.
 - A question belongs to the year that it was posted in, and takes that year's bonus votes. After that year it can still be voted on, given a later "vote by" day, closed or canceled. If it's canceled or lapses, its bonus votes go back to that year.
 - If a ballot arrives or the year ends while a secretary is rewording a question, their text can't be saved, but stays on the screen for them to copy. They're told to cancel the question and post a new one.
 - Every member sees the names of everyone who is invited, in the club or removed from it.
