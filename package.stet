@@ -10,7 +10,7 @@ limits src/main.stet
   nobody may use saved_state.Tx.skip_proof  // so that the rules are proved of every change
 
   // A dry run of one of these could show the totals early. src/secrecy only makes them in proofs.
-  only src/secrecy may use src/agenda.close, src/agenda.cancel, src/ballots.cast, src/ballots.withdraw
+  only src/secrecy may use src/agenda.close, src/agenda.cancel, src/ballots.cast, src/ballots.withdraw, src/ballots.move_bonus
 
   // Each of these could let a secretary sign in as a member, and so read their ballots.
   nobody may use members.set_name, members.set_password, password_reset.invite_by_hand

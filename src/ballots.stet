@@ -114,13 +114,39 @@ export mutation withdraw(user: User, edit db: State, edit tx: Tx, seen: Seen<Pap
   db.withdraw(seen.value.number, tx.user_id, tx.now)
 }
 
+// allow(mass-assignment): the votes that they saw are only compared
+export mutation move_bonus(
+  user: User,
+  edit db: State,
+  edit tx: Tx,
+  source: Seen<Paper>,
+  target: Seen<Paper>,
+  count: Int,
+) {
+  // This comes first, so that a canceled question isn't reported as a changed ballot.
+  _ = db.year_of_move(source.value.number, target.value.number, tx.now)
+  for seen in [source, target] {
+    number = seen.value.number
+    seen.check_unchanged(
+      paper_for(db, user, number, db.open_question(number)),
+      message: "Your ballot on question {number} has changed since you saw it. Look again, and then choose.",
+    )
+  }
+
+  db.move_bonus(source.value.number, target.value.number, tx.user_id, count, tx.now)
+}
+
 fn check_paper(db: State, user: User, seen: Seen<Paper>) {
   number = seen.value.number
-  state.Wording { title, background } = db.open_question(number).wording
   seen.check_unchanged(
-    Paper { number, title, background, earlier_vote: access.own_vote(db, user, number) },
+    paper_for(db, user, number, db.open_question(number)),
     message: "The question or your ballot has changed since you saw it. Look again, and then choose.",
   )
+}
+
+fn paper_for(db: State, user: User, number: Int, question: state.Question) -> Paper {
+  state.Wording { title, background } = question.wording
+  Paper { number, title, background, earlier_vote: access.own_vote(db, user, number) }
 }
 
 // ## What the claims mean

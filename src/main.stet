@@ -29,6 +29,7 @@ claim never uses private_rows.read_as except [
   access.own,
   state.State.cast,
   state.State.withdraw,
+  state.State.move_bonus,
   state.State.close,
   state.State.cancel,
   state.State.rules,
@@ -39,6 +40,7 @@ claim never uses private_rows.read_as except [
 // else's name to find out what they have left.
 claim never uses state.State.cast except [ballots.cast]
 claim never uses state.State.withdraw except [ballots.withdraw]
+claim never uses state.State.move_bonus except [ballots.move_bonus]
 claim never uses state.State.close except [agenda.close, deadlines.close]
 claim never uses state.State.cancel except [agenda.cancel]
 

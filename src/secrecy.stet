@@ -112,6 +112,19 @@ pub fn withdraw_keeps_secrets(both: TwoChanges, seen: Seen<Paper>) -> ProofOnly<
   both.agree_on((edit db, edit tx) => ballots.withdraw(both.clubs.user, edit db, edit tx, seen))
 }
 
+pub fn move_bonus_keeps_secrets(
+  both: TwoChanges,
+  source: Seen<Paper>,
+  target: Seen<Paper>,
+  count: Int,
+) -> ProofOnly<Bool> fails nothing {
+  claim result
+
+  both.agree_on(
+    (edit db, edit tx) => ballots.move_bonus(both.clubs.user, edit db, edit tx, source, target, count)
+  )
+}
+
 pub fn post_keeps_secrets(both: TwoChanges, staff: Staff, proposal: Proposal) -> ProofOnly<Bool>
     fails nothing {
   claim result

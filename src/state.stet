@@ -74,6 +74,8 @@ pub fn Question.deadline(self) -> Moment? {
 
 pub fn Question.is_due(self, now: Moment) -> Bool { @deadline() is some(end) and end <= now }
 
+pub fn Question.takes_ballots(self, now: Moment) -> Bool { @status is :open and not @is_due(now) }
+
 pub data QuestionIndexes { closes: store.Due }
 
 pub QuestionIndexes is store.Indexes<Int, Question> {
@@ -190,6 +192,30 @@ pub fn State.open_question_at(self, number: Int, now: Moment) -> Question {
   question = @open_question(number)
   if question.is_due(now) {
     fail calls.invalid("It's too late for that. This question's deadline has passed.")
+  }
+
+  question
+}
+
+// Returns the year whose bonus votes both questions take, or says why none can move between them.
+pub fn State.year_of_move(self, source: Int, target: Int, now: Moment) -> Int {
+  if source == target { fail calls.invalid("Choose another question to move bonus votes from.") }
+  (year, other_year) = (@question_in_move(source, now).year, @question_in_move(target, now).year)
+  if year != other_year {
+    fail calls.invalid(
+      "Bonus votes for {@year_label(year)} can't be moved to a question from {@year_label(other_year)}."
+    )
+  }
+
+  year
+}
+
+// A move has two questions, so its refusal says which of them is over.
+fn State.question_in_move(self, number: Int, now: Moment) -> Question {
+  question =
+    @questions.get(number) else fail calls.not_found("There's no question with that number.")
+  if not question.takes_ballots(now) {
+    fail calls.invalid("It's too late for that. Voting on question {number} is over.")
   }
 
   question
