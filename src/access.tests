@@ -136,7 +136,8 @@ test "every call has a secrecy proof, or has nothing to do with ballots" with sc
   proved_secret = """
     account/me account/rename account/set_notices
     agenda/post agenda/revise agenda/close agenda/cancel
-    ballots/supply ballots/supply_for ballots/cast ballots/withdraw ballots/move_bonus
+    ballots/supply ballots/supply_for ballots/cast ballots/withdraw
+    ballots/move_sources ballots/move_bonus
     club/overview club/change_settings
     history/list history/shut_out_of
     questions/open questions/ended questions/recently_ended questions/turned_around questions/one

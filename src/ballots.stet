@@ -114,6 +114,23 @@ export mutation withdraw(user: User, edit db: State, edit tx: Tx, seen: Seen<Pap
   db.withdraw(seen.value.number, tx.user_id, tx.now)
 }
 
+// The member's ballots that could give bonus votes to their ballot on this question, in the order
+// that the questions were posted.
+export query move_sources(user: User, db: State, now: Now, number: Int) -> List<Paper> {
+  target = access.question(db, user, number)
+  has_side = access.own_vote(db, user, number)?.side is some(:yes | :no)
+  if not (has_side and target.takes_ballots(now)) { return [] }
+
+  access.questions(db, user)
+    .filter(((other, question)) => {
+      other != number
+        and question.year == target.year
+        and question.takes_ballots(now)
+        and (access.own_vote(db, user, other)?.bonus else 0) > 0
+    })
+    .map(((other, question)) => paper_for(db, user, other, question))
+}
+
 // allow(mass-assignment): the votes that they saw are only compared
 export mutation move_bonus(
   user: User,

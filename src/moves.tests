@@ -44,6 +44,33 @@ pub fn ballots_on(member: TestClient, numbers: [Int]) -> Text {
     .join(", ")
 }
 
+// The questions that a member is offered as sources, with how many bonus votes each holds.
+fn sources_for(member: TestClient, number: Int) -> List<(Int, Int)> {
+  member.send(Server.ballots.move_sources(number))
+    .map(it => (it.number, Int(it.earlier_vote?.bonus else 0)))
+}
+
+test "a Yes or No is offered my other open ballots that hold bonus votes, in the order posted"
+    with scenarios {
+  play(() => {
+    Four { secretary, ann, bo, .. } = club_of_four()
+    vote(ann, 2, :no, bonus: 1)
+    vote(ann, 1, :yes, bonus: 2)
+    vote(ann, 3, :yes)
+    vote(ann, 4, :abstain)
+    for number in [1, 2] { vote(bo, number, :yes) }
+    expect sources_for(ann, 3) == [(1, 2), (2, 1)] and sources_for(ann, 1) == [(2, 1)]
+    for number in [4, 5] { expect sources_for(ann, number).is_empty() }
+    for number in 1..=5 { expect sources_for(bo, number).is_empty() }
+
+    // The list of open questions would now put the second one first.
+    move_day(secretary, 2, "2027-03-14")
+    expect sources_for(ann, 3) == [(1, 2), (2, 1)]
+    close_now(secretary, 1)
+    expect sources_for(ann, 3) == [(2, 1)] and sources_for(ann, 1).is_empty()
+  })
+}
+
 test "moved bonus votes are counted and spent with their new question" with scenarios {
   play(() => {
     Four { secretary, ann, bo, cy } = club_of_four()
@@ -173,6 +200,7 @@ test "a move is refused from either question's deadline on, even before it has c
 
     set_clock(ides)
     expect ann.send(late) fails e and e.message.contains("Voting on question {due} is over.")
+    for number in [1, 2] { expect sources_for(ann, number).is_empty() }
     expect ann.send(Server.questions.one(due)).status is :open
     wait(1m)
     expect ann.send(late) fails e and e.message.contains("Voting on question {due} is over.")
@@ -193,6 +221,8 @@ test "bonus votes stay in their own year, even once it has ended" with scenarios
       and e.message == "Bonus votes for 2027 can't be moved to a question from 2028."
     expect move(ann, 1, from: newer, to: 2) fails e
       and e.message == "Bonus votes for 2028 can't be moved to a question from 2027."
+
+    expect sources_for(ann, newer).is_empty() and sources_for(ann, 2) == [(1, 4)]
 
     move(ann, 3, from: 1, to: 2)
     expect ballots_on(ann, [1, 2, newer]) == "Yes +1, No +3, Yes +{bonus}"

@@ -74,6 +74,12 @@ pub fn supply_for_keeps_secrets(clubs: TwoClubs, number: Int) -> ProofOnly<Bool>
   clubs.agree_on(db => ballots.supply_for(clubs.user, db, number))
 }
 
+pub fn move_sources_keeps_secrets(clubs: TwoClubs, now: Now, number: Int) -> ProofOnly<Bool> fails nothing {
+  claim result
+
+  clubs.agree_on(db => ballots.move_sources(clubs.user, db, now, number))
+}
+
 pub fn history_keeps_secrets(clubs: TwoClubs) -> ProofOnly<Bool> fails nothing {
   claim result
 
