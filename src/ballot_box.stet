@@ -66,17 +66,30 @@ pub fn State.withdraw(edit self, number: Int, member_id: Str, now: Moment) {
 
 // Takes bonus votes off one of a member's ballots, and puts them on another. Both are charged to
 // the same year, so their total stays as it is.
-pub fn State.move_bonus(edit self, source: Int, target: Int, member_id: Str, count: Int, now: Moment) {
+pub fn State.move_bonus(
+  edit self,
+  source: Int,
+  target: Int,
+  member_id: Str,
+  count: Int,
+  now: Moment,
+) {
   year = @year_of_move(source, target, now)
   receiving = @vote_by(member_id, target) else fail calls.invalid(
     "You have no ballot on question {target}. Seal a Yes or No there first."
   )
   if receiving.side is :abstain { fail calls.invalid("An abstention takes no bonus votes.") }
 
-  giving = @vote_by(member_id, source) else fail calls.invalid("You have no ballot on question {source}.")
-  if giving.bonus == 0 { fail calls.invalid("You have no bonus votes on question {source}.") }
+  giving =
+    @vote_by(member_id, source) else fail calls.invalid("You have no ballot on question {source}.")
+  if giving.bonus == 0 {
+    fail calls.invalid("You have no bonus votes on question {source}.")
+  }
+
   if not 1 <= count <= giving.bonus {
-    fail calls.invalid("Choose a number from 1 up to the {giving.bonus} that you have on question {source}.")
+    fail calls.invalid(
+      "Choose a number from 1 up to the {giving.bonus} that you have on question {source}."
+    )
   }
 
   fewer = Vote { ..giving, bonus: giving.bonus - count }

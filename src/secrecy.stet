@@ -74,7 +74,8 @@ pub fn supply_for_keeps_secrets(clubs: TwoClubs, number: Int) -> ProofOnly<Bool>
   clubs.agree_on(db => ballots.supply_for(clubs.user, db, number))
 }
 
-pub fn move_sources_keeps_secrets(clubs: TwoClubs, now: Now, number: Int) -> ProofOnly<Bool> fails nothing {
+pub fn move_sources_keeps_secrets(clubs: TwoClubs, now: Now, number: Int) -> ProofOnly<Bool>
+    fails nothing {
   claim result
 
   clubs.agree_on(db => ballots.move_sources(clubs.user, db, now, number))
@@ -127,7 +128,14 @@ pub fn move_bonus_keeps_secrets(
   claim result
 
   both.agree_on(
-    (edit db, edit tx) => ballots.move_bonus(both.clubs.user, edit db, edit tx, source, target, count)
+    (edit db, edit tx) => ballots.move_bonus(
+      both.clubs.user,
+      edit db,
+      edit tx,
+      source,
+      target,
+      count,
+    )
   )
 }
 

@@ -199,7 +199,10 @@ pub fn State.open_question_at(self, number: Int, now: Moment) -> Question {
 
 // Returns the year whose bonus votes both questions take, or says why none can move between them.
 pub fn State.year_of_move(self, source: Int, target: Int, now: Moment) -> Int {
-  if source == target { fail calls.invalid("Choose another question to move bonus votes from.") }
+  if source == target {
+    fail calls.invalid("Choose another question to move bonus votes from.")
+  }
+
   (year, other_year) = (@question_in_move(source, now).year, @question_in_move(target, now).year)
   if year != other_year {
     fail calls.invalid(

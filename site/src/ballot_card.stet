@@ -4,15 +4,19 @@ import icons { Icon }
 import ../../src/ballots { Paper, Supply }
 import ../../src/questions { Question }
 import ../../share/votes { Bonus, Side, Vote }
+import ./coin_picker { CoinPicker }
+import ./move_dialog { MoveButton }
 import ./question_parts { VoteBadge, bonus_votes, seal_limit }
 
-pub view BallotCard(question: Question, supply: Supply) {
-  live paper = calls.deciding_on(Paper {
+pub view BallotCard(question: Question, supply: Supply, sources: List<Paper>) {
+  live shown = Paper {
     number: question.number,
     title: question.proposal.title,
     background: question.proposal.background,
     earlier_vote: question.my_vote,
-  })
+  }
+
+  live paper = calls.deciding_on(@shown)
 
   var is_changing = false
 
@@ -24,6 +28,7 @@ pub view BallotCard(question: Question, supply: Supply) {
       <p class="muted">"You can change your mind until the question closes."</p>
       <div class="row">
         <button on.click={@is_changing = true}>"Change my ballot"</button>
+        <MoveButton target={@shown} sources={sources} year={question.year}/>
         <button class="ghost" on.click={await Server.ballots.withdraw(@paper.seen)}>
           "Withdraw it"
         </button>
@@ -96,21 +101,7 @@ view SidePicker(edit side: Side?) {
 view BonusPicker(edit bonus: Bonus, available: Int) {
   <fieldset>
     <legend>"Does this one really matter to you? Add bonus votes."</legend>
-    <div class="amounts">
-      for number in 0..=available {
-        amount = Bonus.of(number) else continue
-        <label class="amount" class.lit={0 < amount <= @bonus}>
-          <input
-            type="radio"
-            name="bonus"
-            aria-label={bonus_votes(amount)}
-            checked={@bonus == amount}
-            on.change={@bonus = amount}
-          />
-          if amount == 0 { "None" } else { "+{amount}" }
-        </label>
-      }
-    </div>
+    <CoinPicker bonus={edit @bonus} least={0} most={available}/>
     if available == 0 {
       <small>"You have none left, but your ordinary vote always counts."</small>
     }

@@ -16,6 +16,7 @@ view QuestionScreen(number: Int) at "/questions/{number}" in Shell {
   live me = await Server.account.me()
   live question = await Server.questions.one(number)
   live supply = await Server.ballots.supply_for(number)
+  live sources = await Server.ballots.move_sources(number)
   live absentees = await Server.history.shut_out_of(number)
 
   <title>{@question.proposal.title}</title>
@@ -24,7 +25,7 @@ view QuestionScreen(number: Int) at "/questions/{number}" in Shell {
     if not @absentees.is_empty() { <ShutOut absentees={@absentees}/> }
     match @question.status {
       :open => <div class="with-aside">
-        <BallotCard question={@question} supply={@supply}/>
+        <BallotCard question={@question} supply={@supply} sources={@sources}/>
         <aside class="stack">
           if not @supply.was_invited_after {
             <SupplyCard supply={@supply}>
