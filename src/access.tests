@@ -5,6 +5,7 @@ import ./account
 import ./agenda { ask, cancel_now, close_now }
 import ./ballots { casting, left, paper, vote }
 import ./main { play }
+import ./moves { move, moving }
 import ./people { as_secretary, id_of, joined, let_back_in, remove }
 import ./turnout { set_quorum }
 import ./year_end { set_clock }
@@ -63,6 +64,30 @@ test "nobody, not even the secretary, can tell what's on my ballot or what I hav
       try_voting([bo, secretary], boat)
       _ = left(ann)  // Canceling destroys the secret, so Ann has to read it first.
       cancel_now(secretary, if is_canceled { boat } else { ask(secretary, "Raise dues?") })
+    },
+    except: ["POST /_calls/agenda/close"],
+  )
+}
+
+test "nobody else can tell that I've moved bonus votes" with scenarios {
+  set_time_limit(5m)
+
+  // Closing a question is meant to show its totals.
+  two_worlds.run(
+    play,
+    worlds => {
+      (secretary, ann, bo) = (as_secretary(), joined("ann"), joined("bo"))
+      (boat, dues) = (ask(secretary, "Buy a boat?"), ask(secretary, "Raise dues?"))
+      vote(ann, boat, :yes, bonus: 4)
+      vote(ann, dues, :no)
+      call = moving(ann, 1, from: boat, to: dues)
+      _ = worlds.secretly(
+        owner: ann,
+        outsiders: [bo, secretary, anonymous()],
+        () => ann.post_call(call),
+      )
+      try_voting([bo, secretary], boat)
+      cancel_now(secretary, boat)
     },
     except: ["POST /_calls/agenda/close"],
   )
@@ -159,9 +184,14 @@ test "every call has a secrecy proof, or has nothing to do with ballots" with sc
 
 // The tests above can't make up a ballot paper by themselves.
 fn try_voting(outsiders: [TestClient], number: Int) {
+  other = ask(as_secretary(), "Hire a band?")
   for outsider in outsiders {
     vote(outsider, number, :no, bonus: 5)
-    outsider.send(Server.ballots.withdraw(paper(outsider, number)))
+    vote(outsider, other, :yes)
+    move(outsider, 2, from: number, to: other)
+    for question in [number, other] {
+      outsider.send(Server.ballots.withdraw(paper(outsider, question)))
+    }
   }
 }
 

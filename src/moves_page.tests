@@ -1,6 +1,6 @@
 // Moving bonus votes through the page.
 import test_tabs { BrowserTab, css }
-import server/scenarios { becomes_true, kill, start, wait }
+import server/scenarios { becomes_true, checkpoint, kill, start, wait }
 import ./ballots { left, vote }
 import ./main { play }
 import ./moves { Four, Mishap, about_to_move, ballots_on, club_of_four }
@@ -131,5 +131,35 @@ test "a move is made once, whatever the network does, and lasts" with scenarios,
     kill()
     start([])
     expect ballots_on(ann, [1, 2]) == "Yes +3, No +1" and left(ann) == 1
+  })
+}
+
+// What each page is sent in 40 seconds. Even an idle one is told every 25 that nothing is new, so
+// this starts just after that.
+fn sent_while(tabs: [BrowserTab], act: fn()) -> List<Text> {
+  size = tabs[0].received_text().size
+  expect becomes_true(30s, () => tabs[0].received_text().size > size)
+  wait(2s)
+  (earlier, end) = (tabs.map(it => it.received_text().size), checkpoint().at + 40_000)
+  act()
+  wait(Duration.from_ms(end - checkpoint().at))
+  List.filled_by(tabs.size, i => Text(tabs[i].received_text()[earlier[i]..]))
+}
+
+test "other people's open pages are sent nothing of a move, even one that's sent twice"
+    with scenarios, test_tabs {
+  play(() => {
+    Four { secretary, ann, bo, .. } = about_to_move()
+    onlookers = [bo.open_tab("/"), bo.open_tab("/questions/1"), secretary.open_tab("/questions/2")]
+    tab = ann.open_tab("/questions/2")
+    tab.click(offer)
+    when_idle = sent_while(onlookers, () => {})
+    (screens, since) = (onlookers.map(it => it.screen()), checkpoint())
+
+    tab.set_network(:lost_reply(1))
+    expect sent_while(onlookers, () => tab.click("Confirm the move")) == when_idle
+    expect ballots_on(ann, [1, 2]) == "Yes +3, No +1"
+    expect onlookers.map(it => it.screen()) == screens
+    expect since.log_lines().is_empty() and since.outgoing_calls("MAIL").is_empty()
   })
 }

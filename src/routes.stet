@@ -21,6 +21,9 @@ pub fn config() -> http.Config {
     // An audit line has its caller's id, so the log would list the voters. A secretary's mutations
     // log who made them instead.
     audit_before_write: false,
+
+    // A development build would otherwise log each call's route, and so tell of every move.
+    log_requests: false,
   }
 }
 

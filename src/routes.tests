@@ -6,6 +6,7 @@ import ./agenda { ask, cancel_now, close_now }
 import ./ballots { casting, paper, vote }
 import ./club { Settings }
 import ./main { play }
+import ./moves { about_to_move, move, moving }
 import ./people { as_secretary, id_of, joined }
 import ./questions { Proposal }
 import ../share/votes { Vote }
@@ -56,6 +57,23 @@ fn make(attempt: Attempt, voter: TestClient, number: Int) {
     :withdraw => _ = voter.post_call(Server.ballots.withdraw(paper(voter, number)))
     :look => voter.open_tab("/questions/{number}").close()
   }
+}
+
+test "no email or line of the log tells of a move, whether it's taken or refused" with scenarios {
+  play(() => {
+    ann = about_to_move().ann
+    wait(1m)  // so that the mail about the new questions has gone
+    since = checkpoint()
+    twice = moving(ann, 1, from: 1, to: 2)
+    attempts = [twice, twice, moving(ann, 1, from: 1, to: 1)]
+    expect attempts.map(it => ann.post_call(it).status() == 200) == [true, false, false]
+    expect move(ann, 4, from: 1, to: 2) fails _
+    wait(1m)
+    expect since.log_lines().is_empty() and since.outgoing_calls("MAIL").is_empty()
+  })
+
+  // A scene isn't a development build, which by default logs each call.
+  expect config().log_requests == false
 }
 
 test "the log says which secretary did what" with scenarios {
