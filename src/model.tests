@@ -25,7 +25,8 @@ type Person = secretary | ann | bo | cy
 type Recent = Int where 0 <= it <= 3
 
 type DaysAhead = Int where -2 <= it <= 2
-type Amount = Int where 0 <= it <= 6
+type Amount = Int where 0 <= it <= 8
+type Count = Int where -1 <= it <= 4
 type Allowance = Int where 1 <= it <= 8
 
 data Slip { member: Person, question: Recent, side: Side, bonus: Amount }
@@ -35,6 +36,7 @@ type Event =
   | close(Recent)
   | cancel(Recent)
   | withdraw(member: Person, question: Recent)
+  | move_bonus(member: Person, from: Recent, to: Recent, count: Count)
   | post
   | change_supply(Allowance)
   | change_quorum(Percent)
@@ -151,6 +153,41 @@ fn Model.cast(edit self, slip: Slip, at: Int) -> Bool {
   if used > @given_to(slip.member, year) { return false }
   self = trial
   true
+}
+
+// This doesn't look at the questions' years. It allows a move only if no year's figures change.
+fn Model.move_bonus(edit self, member: Person, from: Int, to: Int, count: Int) -> Bool {
+  giving = @motions[from].vote_of(member) else return false
+  receiving = @motions[to].vote_of(member) else return false
+  if from == to or count < 1 or count > giving.bonus or receiving.side is :abstain { return false }
+
+  var trial = copy self
+  for (at, side, amount) in [
+    (from, giving.side, giving.bonus - count),
+    (to, receiving.side, receiving.bonus + count),
+  ] {
+    bonus = Amount.of(amount) else return false  // No supply here is that large.
+    if not trial.withdraw(member, at) { return false }
+    trial.motions[at].slips.push(Slip { member, question: 0, side, bonus })
+  }
+
+  for year in @fixed_supplies.keys() {
+    if trial.bonus_on(member, year, :open) != @bonus_on(member, year, :open) { return false }
+  }
+
+  self = trial
+  true
+}
+
+// The numbers of the questions from which a bonus vote could be moved to this one.
+fn Model.sources(self, member: Person, to: Int) -> List<Int> {
+  var numbers = List<Int>()
+  for from in 0..@motions.size {
+    var trial = copy self
+    if trial.move_bonus(member, from, to, 1) { numbers.push(from + 1) }
+  }
+
+  numbers
 }
 
 fn Model.set_day(edit self, at: Int, vote_by: Int?) -> Bool {
@@ -299,6 +336,32 @@ test "they agree on deadlines and reminders" (percent: Percent, mornings: Mornin
   play(() => play_both(:january, 5, rounds, percent: percent))
 }
 
+data Shift { from: Recent, to: Recent, count: Count, event: Event }
+type Shifts = List<Shift> where 3 <= it.size <= 6
+
+// Nor does it often give one member two ballots to move bonus votes between.
+test "they agree on moves" (is_year_over: Bool, shifts: Shifts) with scenarios {
+  set_time_limit(5m)
+  opening = [
+    Round {
+      slips: [voting(:ann, 0, :no, 3), voting(:ann, 1, :yes, 2), voting(:ann, 2, :yes, 0)],
+      events: if is_year_over { [:half_a_year, :post] } else { [:post] },
+    },
+    Round { slips: [voting(:ann, 0, :yes, 1)], events: [] },
+  ]
+
+  rounds = shifts.map(it => Round {
+    slips: [],
+    events: [
+      :move_bonus(:ann, it.from, it.to, it.count),
+      :move_bonus(:ann, it.to, it.from, 1),
+      it.event,
+    ],
+  })
+
+  play(() => play_both(:september, 6, opening + rounds))
+}
+
 fn voting(member: Person, question: Recent, side: Side, bonus: Amount) -> Slip {
   Slip { member, question, side, bonus }
 }
@@ -354,6 +417,17 @@ fn Both.apply(edit self, event: Event) {
       at = @model.position(question)
       call = Server.ballots.withdraw(@paper(member, at))
       expect @model.withdraw(member, at) == is_allowed(() => client.send(call))
+    }
+    :move_bonus(member, from, to, count) => {
+      client = @clients.get(member) else return
+      (source, target) = (@model.position(from), @model.position(to))
+      if @model.present.has(member) {
+        expect client.send(Server.ballots.move_sources(target + 1))
+          == @model.sources(member, target).map(number => @paper(member, number - 1).value)
+      }
+
+      call = Server.ballots.move_bonus(@paper(member, source), @paper(member, target), count)
+      expect @model.move_bonus(member, source, target, count) == is_allowed(() => client.send(call))
     }
     :post => {
       @model.post()
