@@ -74,14 +74,30 @@ pub fn State.move_bonus(
   count: Int,
   now: Moment,
 ) {
+  claim if (old self).is_in_order() {
+    succeeds == (old self).allows_move(source, target, member_id, count, now)
+  }
+
+  claim if fails { identical(self, old self) }
+  claim if succeeds { @has_only_moved(old self, source, target, member_id, count) }
+
+  // No move makes or loses a bonus vote, or carries one into another year.
+  claim every account: (Text, Int) { @on_ballots(account) == (old self).on_ballots(account) }
+
+  // Each is still filed under its voter, in its question's year.
+  claim if succeeds {
+    @is_filed(source, member_id) and @is_filed(target, member_id)
+  }
+
   year = @year_of_move(source, target, now)
-  receiving = @vote_by(member_id, target) else fail calls.invalid(
+  prove @questions.row(source)?.year == year and @questions.row(target)?.year == year
+  receiving = @vote_by(member_id, target, year) else fail calls.invalid(
     "You have no ballot on question {target}. Seal a Yes or No there first."
   )
   if receiving.side is :abstain { fail calls.invalid("An abstention takes no bonus votes.") }
 
-  giving =
-    @vote_by(member_id, source) else fail calls.invalid("You have no ballot on question {source}.")
+  giving = @vote_by(member_id, source, year)
+    else fail calls.invalid("You have no ballot on question {source}.")
   if giving.bonus == 0 {
     fail calls.invalid("You have no bonus votes on question {source}.")
   }
@@ -93,13 +109,27 @@ pub fn State.move_bonus(
   }
 
   fewer = Vote { ..giving, bonus: giving.bonus - count }
-  more = Vote { ..receiving, bonus: receiving.bonus + count }
   @ballots.put((source, member_id), Private(member_id, Ballot { year, vote: fewer }))
+
+  // Both ballots are paid for out of one supply, so the fuller one still fits a `Bonus`.
+  spec account = (Text(member_id), year)
+  prove if (old self).is_in_order() { (old self).on_ballots(account) <= 20 }
+  prove @on_ballots(account) == (old self).on_ballots(account) - count
+  prove receiving.bonus <= @on_ballots(account)
+  more = Vote { ..receiving, bonus: receiving.bonus + count }
   @ballots.put((target, member_id), Private(member_id, Ballot { year, vote: more }))
 }
 
-fn State.vote_by(self, member_id: Str, number: Int) -> Vote? {
-  unsealed(try @ballots.get((number, member_id))).vote
+fn State.vote_by(self, member_id: Str, number: Int, year: Int) -> Vote? {
+  sealed = try @ballots.get((number, member_id))
+  ballot = unsealed(sealed)
+
+  // The rules' proofs start from any rows at all, so they don't know this.
+  if sealed.owner != member_id or ballot.year != year {
+    panic("a ballot is filed under its voter, in its question's year")
+  }
+
+  ballot.vote
 }
 
 // Counts the question's ballots, or discards them uncounted if there are too few.

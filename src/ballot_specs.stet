@@ -40,6 +40,52 @@ pub spec fn State.has_room_for(self, number: Int, member_id: Text, vote: Vote) -
       <= (@allowances.row(question.year) else 0)
 }
 
+// ## Moves
+
+// Whether the member may move this many bonus votes. What they have left plays no part.
+pub spec fn State.allows_move(
+  self,
+  source: Int,
+  target: Int,
+  member_id: Text,
+  count: Int,
+  now: Moment,
+) -> Bool {
+  source != target
+    and @is_open_at(source, now)
+    and @is_open_at(target, now)
+    and @questions.row(source)?.year == @questions.row(target)?.year
+    and @vote_of(target, member_id)?.side is some(:yes | :no)
+    and 1 <= count <= @bonus_of(source, member_id)
+}
+
+// Whether that many have gone from the one ballot to the other, and all else is as it was.
+pub spec fn State.has_only_moved(
+  self,
+  before: State,
+  source: Int,
+  target: Int,
+  member_id: Text,
+  count: Int,
+) -> Bool {
+  @bonus_of(source, member_id) == before.bonus_of(source, member_id) - count
+    and @bonus_of(target, member_id) == before.bonus_of(target, member_id) + count
+    and @vote_of(source, member_id)?.side == before.vote_of(source, member_id)?.side
+    and @vote_of(target, member_id)?.side == before.vote_of(target, member_id)?.side
+    and identical(self, State { ..before, ballots: @ballots })
+    and every key: (Int, Text) {
+      key == (source, member_id)
+        or key == (target, member_id)
+        or identical(@ballots.row(key), before.ballots.row(key))
+    }
+}
+
+spec fn State.is_filed(self, number: Int, member_id: Text) -> Bool {
+  @ballots.row((number, member_id)) is some(sealed)
+    and sealed.owner == member_id
+    and inside(sealed)?.year == @questions.row(number)?.year
+}
+
 // ## Results
 
 pub spec fn State.has_quorum(self, number: Int) -> Bool {

@@ -117,18 +117,28 @@ export mutation withdraw(user: User, edit db: State, edit tx: Tx, seen: Seen<Pap
 // The member's ballots that could give bonus votes to their ballot on this question, in the order
 // that the questions were posted.
 export query move_sources(user: User, db: State, now: Now, number: Int) -> List<Paper> {
+  // It lists just those that the ballot box would take a bonus vote from, as they now stand.
+  claim succeeds == (db.questions.row(number) is not none)
+  claim if succeeds and db.is_in_order() {
+    every paper in result {
+      db.allows_move(paper.number, number, user.id, 1, now) and is_current(db, user, paper)
+    }
+  }
+
+  claim every source: Int {
+    if succeeds and db.is_in_order() and db.allows_move(source, number, user.id, 1, now) {
+      any paper in result { paper.number == source }
+    }
+  }
+
   target = access.question(db, user, number)
   has_side = access.own_vote(db, user, number)?.side is some(:yes | :no)
   if not (has_side and target.takes_ballots(now)) { return [] }
 
   access.questions(db, user)
-    .filter(((other, question)) => {
-      other != number
-        and question.year == target.year
-        and question.takes_ballots(now)
-        and (access.own_vote(db, user, other)?.bonus else 0) > 0
-    })
+    .filter(((other, it)) => other != number and it.year == target.year and it.takes_ballots(now))
     .map(((other, question)) => paper_for(db, user, other, question))
+    .filter(paper => (paper.earlier_vote?.bonus else 0) > 0)
 }
 
 // allow(mass-assignment): the votes that they saw are only compared
@@ -140,6 +150,23 @@ export mutation move_bonus(
   target: Seen<Paper>,
   count: Int,
 ) {
+  spec giving = source.value.number
+  spec receiving = target.value.number
+  claim if (old db).is_in_order() and user.id == old tx.user_id {
+    succeeds
+      == (is_current(old db, user, source.value)
+        and is_current(old db, user, target.value)
+        and (old db).allows_move(giving, receiving, user.id, count, tx.now))
+  }
+
+  claim if succeeds {
+    db.has_only_moved(old db, giving, receiving, tx.user_id, count)
+  } else {
+    identical(db, old db)
+  }
+
+  claim identical(tx, old tx)
+
   // This comes first, so that a canceled question isn't reported as a changed ballot.
   _ = db.year_of_move(source.value.number, target.value.number, tx.now)
   for seen in [source, target] {

@@ -217,10 +217,10 @@ test "bonus votes stay in their own year, even once it has ended" with scenarios
     // It makes no difference whether the new year has room for them.
     bonus: votes.Bonus = each(1, 5)
     vote(ann, newer, :yes, bonus: bonus)
-    expect move(ann, 1, from: 1, to: newer) fails e
-      and e.message == "Bonus votes for 2027 can't be moved to a question from 2028."
-    expect move(ann, 1, from: newer, to: 2) fails e
-      and e.message == "Bonus votes for 2028 can't be moved to a question from 2027."
+    for (from, to) in [(1, newer), (newer, 2)] {
+      expect move(ann, 1, from, to) fails e
+        and e.message == "Bonus votes can't be moved to a question from another year."
+    }
 
     expect sources_for(ann, newer).is_empty() and sources_for(ann, 2) == [(1, 4)]
 

@@ -16,6 +16,20 @@ pub fn withdrawing_never_panics(edit db: State, number: Int, member_id: Str, now
   db.withdraw(number, member_id, now)
 }
 
+pub fn moving_never_panics(
+  edit db: State,
+  source: Int,
+  target: Int,
+  member_id: Str,
+  count: Int,
+  now: Moment,
+) {
+  proved require db.is_in_order()
+  claim never panics
+
+  db.move_bonus(source, target, member_id, count, now)
+}
+
 // A lapse discards the ballots as a cancellation does, so the note on that applies here too.
 pub fn closing_never_panics(edit db: State, number: Int, now: Moment) {
   claim never panics except [

@@ -278,6 +278,34 @@ fn after_visit(take db: State, visit: Visit) -> State {
   db
 }
 
+// Another member's move leaves the club looking just as it did, down to each number of ballots.
+pub fn moving_leaves_no_trace(
+  before: State,
+  onlooker: User,
+  mover: User,
+  take tx: Tx,
+  source: Seen<Paper>,
+  target: Seen<Paper>,
+  count: Int,
+) -> ProofOnly<Bool> fails nothing {
+  claim result
+
+  if tx.user_id == onlooker.id { return proof_only(true) }
+  (_, after) = dry_run(
+    copy before,
+    tx,
+    (edit db, edit own_tx) => ballots.move_bonus(
+      mover,
+      edit db,
+      edit own_tx,
+      source,
+      target,
+      count,
+    ),
+  )
+  proof_only(after.looks_like(before, onlooker.id))
+}
+
 // A refusal could give a secret away too, so those are compared as well.
 type Outcome<T, E> = replied(T) | refused(E)
 

@@ -203,11 +203,9 @@ pub fn State.year_of_move(self, source: Int, target: Int, now: Moment) -> Int {
     fail calls.invalid("Choose another question to move bonus votes from.")
   }
 
-  (year, other_year) = (@question_in_move(source, now).year, @question_in_move(target, now).year)
-  if year != other_year {
-    fail calls.invalid(
-      "Bonus votes for {@year_label(year)} can't be moved to a question from {@year_label(other_year)}."
-    )
+  year = @question_in_move(source, now).year
+  if @question_in_move(target, now).year != year {
+    fail calls.invalid("Bonus votes can't be moved to a question from another year.")
   }
 
   year
