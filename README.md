@@ -1,6 +1,6 @@
 # Save Your Say
 
-Yes-or-no ballots for a club. Every member has one vote on each question, and a few bonus votes a year to add where it matters most to them. Ballots are sealed: no name is ever shown with one. But the totals are published, and can give a vote away when few people vote or all agree. A member may also abstain. A question with a "vote by" day closes itself at its deadline, after a reminder to those who haven't voted, and a secretary closes any other. If it has fewer ballots than the club's quorum asked for, it lapses. Otherwise everyone sees the result with and without bonuses, and the decisions that bonuses turned around get a list of their own. Every member can read who was removed or let back in, and by whom. NOTES.md has the rules in full.
+Yes-or-no ballots for a club. Every member has one vote on each question, and a few bonus votes a year to add where it matters most to them. Ballots are sealed: no name is ever shown with one. But the totals are published, and can give a vote away when few people vote or all agree. A member may also abstain, or move bonus votes from one of their open ballots to another in one step. A question with a "vote by" day closes itself at its deadline, after a reminder to those who haven't voted, and a secretary closes any other. If it has fewer ballots than the club's quorum asked for, it lapses. Otherwise everyone sees the result with and without bonuses, and the decisions that bonuses turned around get a list of their own. Every member can read who was removed or let back in, and by whom. NOTES.md has the rules in full.
 
 ## Starting it
 
@@ -31,6 +31,7 @@ Of questions and voting (src/agenda.stet, src/club.stet, src/deadlines.stet, src
 - Posting adds one open question, as it was written, and changes no year's supply. It always succeeds if there's no "vote by" day. The question needs the quorum's share of the members who have accepted and haven't been removed, rounded up.
 - If an edit of a question or of the settings is taken, it saves what was typed, and only over what the secretary had seen.
 - A vote is taken exactly when the question is open, any deadline is still to come, your screen is up to date, and its bonus votes fit in what you have left plus those on the ballot that it replaces. So an ordinary vote always fits. It's saved as you chose it.
+- A move is taken exactly when it's between two different questions of one year, both are open with any deadline still to come, your screen is up to date for both, the receiving ballot is Yes or No, and the number is from 1 up to what the other holds. That many come off the one and go on the other. Nothing else changes, including their sides and what you have left, and a move that's refused changes nothing.
 - Withdrawing and canceling succeed exactly when the question is open, any deadline is still to come and the screen is up to date. So does a secretary's closing, but only if there's no deadline at all. Each then does what it says.
 - The step that closes a question at its deadline succeeds exactly when it's open and that has come. That the step is run within a minute, or at the next start, is only tested.
 - A voter's screen is up to date if it has the question's present wording and their present ballot. A secretary's needs its wording, its "vote by" day and its number of ballots. A change that has since been changed back isn't noticed.
@@ -46,22 +47,24 @@ Of what the server tells you (share/votes.stet, src/questions.stet, src/ballots.
 - The list of turnarounds has each closed question that would have gone the other way without bonus votes, once, and no others. The side that won a turnaround always had more bonus votes.
 - A question's own page is sent its saved status and result, how many ballots it needs, and your own ballot.
 - Your held and spent figures add up your bonus votes on that year's open and closed questions. What's left is the rest of the year's supply, or none if you were invited after that year, and is never negative. On an open question, it's just what the ballot box would let you add.
+- For a move, you're sent just those of your ballots that the ballot box would let you move a bonus vote from, as they now stand. That they come once each, in the order posted, is only tested.
 - You're sent the whole history as it was saved, newest first.
 - A question's page is sent just those who, by the history, were removed while it was open, or were out then and have since been let back in, once each. Which name each is sent under is only tested.
 
 Of secrets, even from a secretary (src/secrecy.stet):
 
 - Who else has voted, how they voted and what they have left make no difference to any query about questions, supplies, the history, the club's settings or your account.
-- They make none to the reply or the refusal when you cast, withdraw, post, edit, close, cancel, or change the settings, your name or your notices, nor to what those queries tell you afterward, apart from a closed question's totals.
+- They make none to the reply or the refusal when you cast, withdraw, move bonus votes, post, edit, close, cancel, or change the settings, your name or your notices, nor to what those queries tell you afterward, apart from a closed question's totals.
 - Nor do they make any to what those queries tell you once a question has closed itself or its reminder has been queued, again apart from the totals.
 - When someone else casts or withdraws a ballot, those queries show only the number of ballots changing, and no mail is queued.
+- When someone else moves bonus votes, those queries show no change at all, and no mail is queued. A later result's totals can show it.
 
 ### Where the proofs stop
 
 - They begin at a query or a mutation. They trust Stet's libraries to say who is calling and in what role, and to store the rows.
 - A claim says nothing of a call that panics. src/no_panics.stet rules that out for the ballot box, apart from the store's own checks and the subtraction of each refund when a question is canceled or lapses. It doesn't cover the queries, the check for an out-of-date screen or the queueing of mail.
 - The number of ballots and a result's totals are public, and can give a voter away (Limits, below). The secrecy proofs say nothing of timing, of the log, or of what's in a mail and who gets it.
-- The secrecy proofs cover the calls that they name, and not those that list or manage people, sign in, or change or reset a password. For those, and for any new call, the compiler checks less. The ballot tables are private to src/state.stet and its parts, which hand out only a question's count and the caller's own rows, and tell the sender of reminders alone who has a ballot. Each of the ballot box's four changes can be reached only through its own mutation, or for closing, through the deadline's step too (src/main.stet). No other file may call those mutations outside the proofs (package.stet). That file also keeps the app from setting a member's address or password for them. A new mutation beside `close` could still try it on a copy of the data, so src/access.tests fails at any call that it doesn't list.
+- The secrecy proofs cover the calls that they name, and not those that list or manage people, sign in, or change or reset a password. For those, and for any new call, the compiler checks less. The ballot tables are private to src/state.stet and its parts, which hand out only a question's count and the caller's own rows, and tell the sender of reminders alone who has a ballot. Each of the ballot box's five changes can be reached only through its own mutation, or for closing, through the deadline's step too (src/main.stet). No other file may call those mutations outside the proofs (package.stet). That file also keeps the app from setting a member's address or password for them. A new mutation beside `close` could still try it on a copy of the data, so src/access.tests fails at any call that it doesn't list.
 
 ## What's checked as it runs
 
@@ -69,7 +72,7 @@ Every change is checked against all of the rules in src/rules.stet, and saves no
 
 ## What's only tested
 
-Everything else: how the page draws and words what it's sent, the lists of open and ended questions, the order of each list but the history, which dates and edits are accepted, that the log doesn't say who voted or was reminded, that a secretary's rewording isn't lost, mail and reminders, that an earlier release's data opens, accounts, that a removed member is kept out and comes back as an ordinary member, races, lost replies and crashes. src/model.tests compares the server with a plain model of the brief, as deadlines and years pass, the supply and the quorum change, and members join, leave and come back. src/access.tests looks for leaks through the app's own routes.
+Everything else: how the page draws and words what it's sent, the lists of open and ended questions, the order of each list but the history, which dates and edits are accepted, that the log doesn't say who voted or was reminded or tell of a move, that a secretary's rewording isn't lost, mail and reminders, that an earlier release's data opens, accounts, that a removed member is kept out and comes back as an ordinary member, races, lost replies and crashes. src/model.tests compares the server with a plain model of the brief, as deadlines and years pass, bonus votes are moved, the supply and the quorum change, and members join, leave and come back. src/access.tests looks for leaks through the app's own routes.
 
 ## Limits
 
@@ -79,7 +82,8 @@ Everything else: how the page draws and words what it's sent, the lists of open 
 - A reminder that can't be delivered isn't logged, since that would give its member away. If the relay is down, the log says only that the queue of reminders is held up, which shows that at least one is waiting.
 - A result's totals are exact. If the quorum lets it be counted, a lone ballot is there for all to read, two voters can each work out the other's, and a unanimous result shows how every voter voted. The live number of ballots can show that everyone who could vote has.
 - Apart from that, ballots are sealed from members and secretaries, but not from whoever can read the server's data folder or its mail.
-- A delayed ballot may still be taken if it arrives after its member has cast and withdrawn on another device.
+- A delayed ballot may still be taken if it arrives after its member has cast and withdrawn on another device. So may a delayed move, if its ballots were changed and then changed back.
+- The library logs any call from someone who isn't signed in, by its route and with no name. So if a session has just ended, the log shows that someone tried to cast or move, though nothing was saved.
 
 ## Finding your way
 
@@ -95,5 +99,5 @@ For a hosting service, run `stet release --verify --target x86_64-linux-gnu` and
 - STET_BEHIND_PROXY=https says that a proxy in front of it handles TLS. With no proxy, as on a local network, set it to `none`. Passwords and cookies then travel unencrypted.
 - DATA is the folder that it saves in, which has to be on a disk that lasts. After the first start, set DATA_THERE=1, so that it won't start empty if that disk is missing. Back it up with `out/backup --from FOLDER --to NEW_FOLDER`, and never with cp.
 - ADMIN_EMAIL and ADMIN_PASSWORD add the first secretary. Use an address that's theirs, since its mail can reset the password. If no secretary can sign in, a new address adds another.
-- Leave STET_AUDIT unset. Set to `all`, it has every call logged with its caller, which shows who voted.
+- Leave STET_AUDIT unset. Set to `all`, it has every call logged with its caller, which shows who voted and who moved bonus votes.
 - SMTP is the mail relay's HOST:PORT, and SMTP_LOGIN is user:password@HOST if it needs a login. MAIL_FROM is the sender's address, and SITE_URL is where a mail's links lead.
