@@ -14,10 +14,10 @@ These hold for every change that the server can make, including any that's added
 
 - Nobody commits more bonus votes than a year's supply, across all of that year's questions, or any from a year that ended before their saved date of invitation. That date never changes while they're on the list of members.
 - No question is reworded after its year has ended.
-- No entry in the history of removals is ever changed or lost. A new one takes the next number, and has the id of the secretary who made it and the time. Each question notes where the history stood when it was posted and when it ended.
+- No entry in the history of removals is ever changed or lost. A new one comes last, and says which secretary made it and when. Each question records which entries came before it was posted, and which before it ended.
 - Each of a result's five figures, the ballots and the bonus votes on each side and the abstentions, adds up that question's ballots and no others.
-- How many ballots a question needs never changes. It's never counted with fewer, and never lapses with enough. A lapse saves how many it had, and no totals.
-- A new question's day binds, and an old question's never does. A deadline is 12:00 UTC on the next day, is only set ahead, and is never moved earlier or cleared.
+- How many ballots a question needs never changes. It's never counted with fewer, and never lapses with enough. A question that lapses keeps its number of ballots, and no totals.
+- A "vote by" day sets a deadline of 12:00 UTC the next day, except on a question from before there were deadlines. A deadline is never set in the past, moved earlier or cleared.
 - A question with a deadline isn't counted, and doesn't lapse, before then. From then on it can only close, dated at its deadline, with the ballots that it held.
 - Each deadline that's set at least 48 hours ahead has one reminder scheduled, for 48 hours before it, in place of any earlier one. Any other has none. Sending it, and to whom, is only tested.
 - A question that's canceled or lapses keeps no ballots, so nothing that was put on it counts against anyone's supply.
@@ -29,42 +29,45 @@ These hold for every change that the server can make, including any that's added
 Of questions and voting (src/agenda.stet, src/club.stet, src/deadlines.stet, src/ballots.stet and src/ballot_box.stet):
 
 - Posting adds one open question, as it was written, and changes no year's supply. It always succeeds if there's no "vote by" day. The question needs the quorum's share of the members who have accepted and haven't been removed, rounded up.
-- If an edit of a question or of the settings is taken, it saves what was typed, and only over what the secretary had seen.
+- If an edit of a question or of the settings is taken, it saves what was typed, and never overwrites a change that the secretary hadn't seen.
+- Nobody votes, moves, withdraws, closes or cancels from an out-of-date screen. A voter's must have the question's present wording and their present ballot. A secretary's must have its wording, its "vote by" day and its number of ballots. A change that has since been changed back isn't noticed.
 - A vote is taken exactly when the question is open, any deadline is still to come, your screen is up to date, and its bonus votes fit in what you have left plus those on the ballot that it replaces. So an ordinary vote always fits. It's saved as you chose it.
 - A move is taken exactly when it's between two different questions of one year, both are open with any deadline still to come, your screen is up to date for both, the receiving ballot is Yes or No, and the number is from 1 up to what the other holds. That many come off the one and go on the other. Nothing else changes, including their sides and what you have left, and a move that's refused changes nothing.
 - Withdrawing and canceling succeed exactly when the question is open, any deadline is still to come and the screen is up to date. So does a secretary's closing, but only if there's no deadline at all. Each then does what it says.
 - The step that closes a question at its deadline succeeds exactly when it's open and that has come. That the step is run within a minute, or at the next start, is only tested.
-- A voter's screen is up to date if it has the question's present wording and their present ballot. A secretary's needs its wording, its "vote by" day and its number of ballots. A change that has since been changed back isn't noticed.
 - Casting or withdrawing touches no other ballot, not even another of yours, and closing or canceling touches no other question. A cancellation or a lapse gives each member back just what they put on that question.
 
 Of removals (src/people.stet and src/main.stet):
 
-- Only one mutation can disable or enable an account. Each request that it takes adds an entry with both people's names at the time, unless the account already stood that way, and then it adds none. That it changes the account as asked is only tested.
+- There's only one way to remove someone or let them back in, and it adds an entry to the history, with both people's names at the time. It adds none if they were already out, or already in. That they really are shut out or let in is only tested.
 
 Of what the server tells you (share/votes.stet, src/questions.stet, src/ballots.stet and src/history.stet):
 
-- A motion passes exactly when its votes weigh strictly more for than against, voting never hurts your own side, and abstaining adds to neither. That's of a question that's counted: a ballot can also complete a quorum (Limits, below).
+- A motion that's counted passes exactly when its votes weigh strictly more for than against. In that count, voting never hurts your own side, and abstaining adds to neither. But any ballot can complete a quorum (Limits, below).
 - The list of turnarounds has each closed question that would have gone the other way without bonus votes, once, and no others. The side that won a turnaround always had more bonus votes.
 - A question's own page is sent its saved status and result, how many ballots it needs, and your own ballot.
 - Your held and spent figures add up your bonus votes on that year's open and closed questions. What's left is the rest of the year's supply, or none if you were invited after that year, and is never negative. On an open question, it's just what the ballot box would let you add.
-- For a move, you're sent just those of your ballots that the ballot box would let you move a bonus vote from, as they now stand. That they come once each, in the order posted, is only tested.
+- "Move bonus votes here" is sent all of the ballots that you could move a bonus vote from, as they now stand, and no others. That they come once each, in the order posted, is only tested.
 - You're sent the whole history as it was saved, newest first.
 - A question's page is sent just those who, by the history, were removed while it was open, or were out then and have since been let back in, once each. Which name each is sent under is only tested.
 
-Of secrets, even from a secretary (src/secrecy.stet):
+Of secrets, even from a secretary (src/secrecy.stet). The secrets are who else has voted, how they voted and what they have left. Each question's number of ballots and a result's totals are public, and can give a voter away (Limits, below). Apart from those:
 
-- Who else has voted, how they voted and what they have left make no difference to any query about questions, supplies, the history, the club's settings or your account.
-- They make none to the reply or the refusal when you cast, withdraw, move bonus votes, post, edit, close, cancel, or change the settings, your name or your notices, nor to what those queries tell you afterward, apart from a closed question's totals.
-- Nor do they make any to what those queries tell you once a question has closed itself or its reminder has been queued, again apart from the totals.
-- When someone else casts or withdraws a ballot, those queries show only the number of ballots changing, and no mail is queued.
-- When someone else moves bonus votes, those queries show no change at all, and no mail is queued. A later result's totals can show it.
+- What you're sent about questions, supplies, the history, the club's settings and your account doesn't depend on the secrets.
+- You can't learn them by casting, withdrawing, moving bonus votes, posting, editing, closing or canceling, or by changing the settings, your name or your notices. They make no difference to the reply, to a refusal or to what you're sent afterward.
+- You learn none of them when a question closes itself, or its reminder is queued.
+- When someone else casts or withdraws a ballot, what you're sent doesn't show who it was or how they voted, and no mail is queued. That you see no other sign of it at all isn't proved.
+- When someone else moves bonus votes, what you're sent doesn't change at all, and no mail is queued.
 
 ### Where the proofs stop
 
-- They begin at a query or a mutation. They trust Stet's libraries to say who is calling and in what role, and to store the rows.
+- They begin at a query or a mutation. They trust Stet's libraries to say who is calling and in what role, and to store the rows. That the page sends what you chose, and previews a move correctly, is only tested.
 - A claim says nothing of a call that panics. src/no_panics.stet rules that out for the ballot box, apart from the store's own checks and the subtraction of each refund when a question is canceled or lapses. It doesn't cover the queries, the check for an out-of-date screen or the queueing of mail.
-- The number of ballots and a result's totals are public, and can give a voter away (Limits, below). The secrecy proofs say nothing of timing, of the log, or of what's in a mail and who gets it.
-- The secrecy proofs cover the calls that they name, and not those that list or manage people, sign in, or change or reset a password. For those, and for any new call, the compiler checks less. The ballot tables are private to src/state.stet and its parts, which hand out only a question's count and the caller's own rows, and tell the sender of reminders alone who has a ballot. Each of the ballot box's five changes can be reached only through its own mutation, or for closing, through the deadline's step too (src/main.stet). No other file may call those mutations outside the proofs (package.stet). That file also keeps the app from setting a member's address or password for them. A new mutation beside `close` could still try it on a copy of the data, so src/access.tests fails at any call that it doesn't list.
+- The secrecy proofs say nothing of timing, of the log, or of what's in a mail and who gets it.
+- Of what other people do, they cover only casting, withdrawing and moving. It isn't proved that someone's other actions, such as closing a question or changing their name, keep their own ballot from you.
+- The secrecy proofs cover the calls that they name, and not those that list or manage people, sign in, or change or reset a password.
+
+Those calls, and any new one, have only these safeguards. The ballot tables are private to src/state.stet and its parts, which hand out only a question's count and the caller's own rows, and tell the sender of reminders alone who has a ballot. Each of the ballot box's five changes can be reached only through its own mutation, or for closing, through the deadline's step too (src/main.stet). No other file may call those mutations outside the proofs (package.stet). That file also keeps the app from setting a member's address or password for them. A new mutation beside `close` could still try it on a copy of the data, so src/access.tests fails at any call that it doesn't list.
 
 ## What's checked as it runs
 
@@ -77,13 +80,13 @@ Everything else: how the page draws and words what it's sent, the lists of open 
 ## Limits
 
 - A No ballot can complete a quorum, and so let a motion pass that would have lapsed. So can an abstention.
-- A secretary can lower the quorum before posting a question, and raise it again afterward. The question shows how many ballots it needs.
+- A secretary can lower the quorum before posting a question, and raise it again afterward. The question shows how many ballots it needs, unless that's none.
 - Whoever reads the server's mail can tell who was reminded, and so who hadn't voted. On your own machine, where mail is printed, that's whoever reads the log.
 - A reminder that can't be delivered isn't logged, since that would give its member away. If the relay is down, the log says only that the queue of reminders is held up, which shows that at least one is waiting.
-- A result's totals are exact. If the quorum lets it be counted, a lone ballot is there for all to read, two voters can each work out the other's, and a unanimous result shows how every voter voted. The live number of ballots can show that everyone who could vote has.
+- A result's totals are exact. If the quorum lets it be counted, a lone ballot is there for all to read, two voters can each work out the other's, and a unanimous result shows how every voter voted. A ballot that's given away shows its bonus votes too, and so can show what its voter has left. The live number of ballots can show that everyone who could vote has.
 - Apart from that, ballots are sealed from members and secretaries, but not from whoever can read the server's data folder or its mail.
 - A delayed ballot may still be taken if it arrives after its member has cast and withdrawn on another device. So may a delayed move, if its ballots were changed and then changed back.
-- The library logs any call from someone who isn't signed in, by its route and with no name. So if a session has just ended, the log shows that someone tried to cast or move, though nothing was saved.
+- The library logs any call from someone who isn't signed in, by its route and with no name. So if a session has just ended, the log shows that someone tried to cast or move, though nothing was saved. Their signing in again is logged too, which can show who it was.
 
 ## Finding your way
 
