@@ -8,7 +8,7 @@ import ./people { as_secretary, joined, let_back_in, remove }
 import ./questions
 
 // Each entry's member, change and secretary.
-fn history_shown_to(member: TestClient) -> List<Text> {
+pub fn history_shown_to(member: TestClient) -> List<Text> {
   cells = member.open_tab("/members").texts(css(".history td"))
   cells.chunks(4).filter(row => row.size == 4).map(row => row[..3].join(" | "))
 }

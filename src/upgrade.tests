@@ -1,17 +1,21 @@
-// A club that was saved before there were quorums and deadlines.
+// Clubs that earlier releases saved.
 import test_tabs { css }
 import time { Date }
 import server/scenarios { anonymous, checkpoint, day, wait }
 import ./account { mailed_code, signed_in }
-import ./agenda { close_now }
+import ./agenda { cancel_now, close_now }
 import ./ballots { left, vote }
 import ./main { play_on }
 import ./people { as_secretary }
+import ./removals_page { history_shown_to }
 import ./reset
 import ./turnout { set_quorum }
 import ./year_end { revise }
 import ./club
+import ./history
+import ./questions
 
+// This one is from before there were quorums and deadlines.
 // The build at commit dd9bf18 wrote these on January 8, 2027, for a secretary, Ann and Bo.
 // Questions 1 and 2 are closed. Question 3 is open, with "vote by" February 20 and no ballots.
 const first_log: [u8] = embed "old_club/state.0"
@@ -20,11 +24,24 @@ const log_end: [u8] = embed "old_club/state.end"
 
 pub const old_question = 3
 
-pub fn play_in_old_club(scene: fn()) {
+pub fn play_in_old_club(scene: fn()) { play_on_logs(first_log, second_log, log_end, scene) }
+
+// The build at commit dd132b6 wrote these on January 8, 2027, for a secretary, Ann and Bo. Bo has
+// been removed, and Di is only invited. Questions 1 and 2 are open, with no ballots, and with
+// binding days of March 14, 2072 and December 31, 9999.
+const far_first_log: [u8] = embed "club_with_far_days/state.0"
+const far_second_log: [u8] = embed "club_with_far_days/state.1"
+const far_log_end: [u8] = embed "club_with_far_days/state.end"
+
+pub fn play_in_club_with_far_days(scene: fn()) {
+  play_on_logs(far_first_log, far_second_log, far_log_end, scene)
+}
+
+fn play_on_logs(first: [u8], second: [u8], end: [u8], scene: fn()) {
   files: [(Str, [u8])] = [
-    ("data/state.0", first_log),
-    ("data/state.1", second_log),
-    ("data/state.end", log_end),
+    ("data/state.0", first),
+    ("data/state.1", second),
+    ("data/state.end", end),
   ]
   play_on(files, () => {
     // A scene can't check a password that the built program hashed.
@@ -62,7 +79,7 @@ test "an old question has no quorum, deadline or reminder, and old results stand
 test "an old question's day stays a plan, wherever it's moved" with scenarios, test_tabs {
   play_in_old_club(() => {
     (secretary, since) = (as_secretary(), checkpoint())
-    for plan in ["2027-03-20", "", "2027-03-10", "2027-03-05"] {
+    for plan in ["2027-03-20", "", "2072-03-14", "2027-03-10", "2027-03-05"] {
       revise(secretary, old_question, it => { it.vote_by = Date.parse(plan) })
     }
 
@@ -76,5 +93,22 @@ test "an old question's day stays a plan, wherever it's moved" with scenarios, t
     wait(25 * day)
     vote(signed_in("ann"), old_question, :yes)
     expect since.outgoing_calls("MAIL").is_empty()
+  })
+}
+
+test "a saved club keeps its history as it was, and a far day that doesn't block other edits"
+    with scenarios, test_tabs {
+  play_in_club_with_far_days(() => {
+    (secretary, ann) = (as_secretary(), signed_in("ann"))
+    secretary.send(Server.people.invite("di", "di@example.com"))
+    expect history_shown_to(ann) == ["bo | Was removed | Secretary"]
+    expect ann.open_tab("/members").has_text(css(".history"), "Jan 8, 2027, 1:54 PM")
+    expect ann.send(Server.history.shut_out_of(1)).map(it => it.name) == ["bo"]
+
+    revise(secretary, 1, it => { it.title = "Buy two boats?" })
+    tab = ann.open_tab("/questions/1")
+    expect tab.texts(css("h1")) == ["Buy two boats?"] and tab.is_visible("Vote by Mar 14, 2072")
+    cancel_now(secretary, 1)
+    expect ann.send(Server.questions.one(1)).status is :canceled(_)
   })
 }
