@@ -7,7 +7,7 @@ import ./agenda { cancel_now, close_now }
 import ./ballots { left, vote }
 import ./main { play_on }
 import ./people { as_secretary }
-import ./removals_page { history_shown_to }
+import ./history_page { history_shown_to }
 import ./reset
 import ./turnout { set_quorum }
 import ./year_end { revise }

@@ -1,11 +1,12 @@
-// What members can read of who was removed and let back in.
+// What members can read of the club's history.
 import test_tabs { css }
-import server/scenarios { TestClient }
+import server/scenarios { TestClient, anonymous, kill, start }
 import ./agenda { ask, close_now }
 import ./ballots { vote }
 import ./main { play }
-import ./people { as_secretary, joined, let_back_in, remove }
+import ./people { as_secretary, id_of, joined, let_back_in, remove }
 import ./questions
+import ./history
 
 // Each entry's member, change and secretary.
 pub fn history_shown_to(member: TestClient) -> List<Text> {
@@ -60,5 +61,35 @@ test "a question's page names each of them once, and alike, whether or not they 
     expect named_on(ann, boat) == ["bo", "cy"]
     expect ann.send(Server.questions.one(boat)).status is :closed(decision)
       and decision.tally.no.weight() == 3
+  })
+}
+
+test "members can see that an invitation was withdrawn, and another made under its name"
+    with scenarios, test_tabs {
+  play(() => {
+    (secretary, ann, _, _) = (as_secretary(), joined("ann"), joined("bo"), joined("cy"))
+    boat = ask(secretary, "Buy a boat?")
+    for _ in 0..2 {
+      secretary.send(Server.people.invite("Eve", "eve@example.com"))
+    }
+
+    secretary.send(Server.people.withdraw(id_of(secretary, "eve")))
+    secretary.send(Server.people.invite("Eve", "other@example.com"))
+    if each(false, true) {
+      kill()
+      start([])
+    }
+
+    expect history_shown_to(ann) == [
+      "Eve | Was invited | Secretary",
+      "Eve | Had their invitation withdrawn | Secretary",
+      "Eve | Was invited | Secretary",
+      "cy | Was invited | Secretary",
+      "bo | Was invited | Secretary",
+      "ann | Was invited | Secretary",
+    ]
+    expect named_on(ann, boat).is_empty()
+    expect not secretary.post_call(Server.history.list()).contains("example.com")
+    expect anonymous().send(Server.history.list()) fails e and e.kind is :signed_out
   })
 }
