@@ -15,8 +15,8 @@ limits src/main.stet
   // Each of these could let a secretary sign in as a member, and so read their ballots.
   nobody may use members.set_name, members.set_password, password_reset.invite_by_hand
 
-  // Each of these could shut a member out, with no entry in the history.
-  nobody may use members.remove_account, members.end_sessions
+  // Each of these could add a member or shut one out, with no entry in the history.
+  nobody may use members.add_account, members.remove_account, members.end_sessions
 
 // The sites that the page may load from or send to. It checks each address against this as it runs (stet doc NEEDS, Pages).
 limits site

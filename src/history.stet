@@ -49,14 +49,16 @@ fn absent_from(question: Question, entries: [(Int, HistoryEntry)]) -> List<Absen
   is_older_than_history = question.status is not :open and question.history_when_ended is none
   if is_older_than_history { return [] }
 
-  // Each person's first entry since the posting settles it. If that lets them back in, they were
-  // out when it was posted.
+  // Each person's first removal or return since the posting settles it. If that's a return, they
+  // were out when it was posted.
   var settled = Set<Text>(), absentees = List<Absentee>()
   for done, (position, entry) in entries {
     invariant absentees.all_distinct(it => it.id)
     invariant every id: Text {
       settled.has(id) == any i in 0..done {
-        entries[i].0 > question.history_when_posted and entries[i].1.member_id == id
+        entries[i].0 > question.history_when_posted
+          and entries[i].1.member_id == id
+          and entries[i].1.move is :removed | :let_back_in
       }
     }
 
@@ -65,6 +67,7 @@ fn absent_from(question: Question, entries: [(Int, HistoryEntry)]) -> List<Absen
         == any i in 0..done { shows_absence(entries, i, id, question) }
     }
 
+    if entry.move is :invited | :withdrawn { continue }
     if position <= question.history_when_posted or settled.has(entry.member_id) { continue }
     settled.add(entry.member_id)
     had_ended = question.history_when_ended is some(last) and last < position
@@ -100,13 +103,12 @@ spec fn shows_absence(
 ) -> Bool {
   (position, entry) = entries.get(i) else return false
   if entry.member_id != id or position <= question.history_when_posted { return false }
+  if entry.move is :invited | :withdrawn { return false }
   last = question.history_when_ended else return true
-  match entry.move {
-    :removed => position <= last
-    :let_back_in => not any j in 0..i {
-      entries[j].1.member_id == id
-        and entries[j].1.move is :removed
-        and entries[j].0 > max(last, question.history_when_posted)
-    }
+  if entry.move is :removed { return position <= last }
+  not any j in 0..i {
+    entries[j].1.member_id == id
+      and entries[j].1.move is :removed
+      and entries[j].0 > max(last, question.history_when_posted)
   }
 }

@@ -11,6 +11,7 @@ import server/config
 import server/earlier_pages
 import server/http
 import server/members
+import server/password_reset
 import server/private_rows
 import server/saved_state
 import ./access
@@ -47,7 +48,9 @@ claim never uses state.State.cancel except [agenda.cancel]
 // Who has voted decides who is reminded, and nothing else.
 claim never uses state.State.has_voted except [reminders.send_all]
 
-// The rules can't see an account being disabled, so it's only done where it's put in the history.
+// The rules can't see the accounts, so each of these is only done where it's put in the history.
+claim never uses password_reset.invite except [people.Invitation.save]
+claim never uses members.withdraw_invitation except [people.withdraw]
 claim never uses members.disable except [people.set_disabled]
 claim never uses members.enable except [people.set_disabled]
 

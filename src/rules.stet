@@ -57,6 +57,12 @@ pub State is saved_state.Stored {
       tx.keeps_rule("a new entry comes last, and says which secretary made it and when", is_signed)
     proved require kept_signature
 
+    kept_arrivals = tx.keeps_rule(
+      "every invitation and every withdrawal is in the history",
+      invitations_are_entered(before, after, tx.user_id),
+    )
+    proved require kept_arrivals
+
     only_own_mail = muted.all_changes(before.muted, (member_id, _, _) => member_id == tx.user_id)
     tx.guard_rule("only I can turn off my notices", only_own_mail)
 
@@ -208,6 +214,21 @@ proof fn no_totals_without_questions(db: State) {
 fn invitations_stay(before: State, after: State) -> Bool {
   after.invited_at.all_changes(before.invited_at, (member_id, _, _) => {
     not (before.names.has(member_id) and after.names.has(member_id))
+  })
+}
+
+// Only a secretary who is added as the server starts adds themselves.
+fn invitations_are_entered(before: State, after: State, user_id: Str) -> Bool {
+  after.names.all_changes(before.names, (member_id, old_name, new_name) => {
+    entry = after.history.get(before.history.size() + 1)
+    is_theirs = entry?.member_id == member_id
+    match (old_name, new_name) {
+      (none, some(name)) => member_id == user_id
+        or (is_theirs and entry?.move == Move.invited and entry?.member_name == name)
+      (some(name), none) =>
+        is_theirs and entry?.move == Move.withdrawn and entry?.member_name == name
+      else => true
+    }
   })
 }
 

@@ -27,6 +27,10 @@ fn force_ballot(edit club: State, number: Int, member_id: Str, bonus: votes.Bonu
   club.committed.put((member_id, 1970), Private<Size>(member_id, total))
 }
 
+fn entry_about(member_id: Str, member_name: UserName, move: Move) -> HistoryEntry {
+  HistoryEntry { ..removal_by("sec"), move, member_id, member_name }
+}
+
 fn removal_by(secretary_id: Str) -> HistoryEntry {
   HistoryEntry {
     move: :removed,
@@ -90,6 +94,7 @@ test "whoever is added is saved with when they were invited" {
   moment: Moment? = each(some(Moment.epoch()), some(new_year), none)
   broken = broken_by("sec", club => {
     club.names.put("ed", "Ed")
+    club.history.put(2, entry_about("ed", "Ed", :invited))
     if moment is some(at) { club.invited_at.put("ed", at) }
   })
 
@@ -121,6 +126,31 @@ test "a new entry comes last, and says which secretary made it and when" {
   expect broken_by("sec", club => club.history.put(each(0, 3), removal_by("sec"))) == rule
   expect broken_by(each("sec", "ann"), club => club.history.put(2, removal_by("ann"))) == rule
   expect broken_by("sec", club => club.history.put(2, misdated)) == rule
+}
+
+test "every invitation and every withdrawal is in the history" {
+  rule = "every invitation and every withdrawal is in the history"
+  (id, move): (Str, Move) = each(("ed", :invited), ("cy", :withdrawn))
+  right = entry_about(id, "Member", move)
+  entry: HistoryEntry? = each(
+    none,
+    some(right),
+    some(entry_about("di", "Member", move)),
+    some(entry_about(id, "Eve", move)),
+    some(entry_about(id, "Member", :removed)),
+  )
+  broken = broken_by("sec", club => {
+    if move is :invited {
+      club.add_member(id, "Member", Moment.epoch())
+    } else {
+      club.names.remove(id)
+    }
+
+    if entry is some(entered) { club.history.put(2, entered) }
+  })
+
+  expect broken == if entry == right { "" } else { rule }
+  expect broken_by("sec", club => club.add_member("sec", "Secretary", Moment.epoch())) == ""
 }
 
 test "only I can turn off my notices" {

@@ -100,7 +100,7 @@ pub ReminderIndexes is store.Indexes<Int, Moment> {
   fn add_keys(edit self, _number: Int, due: Moment) { @goes.add(due) }
 }
 
-pub type Move = removed | let_back_in
+pub type Move = removed | let_back_in | invited | withdrawn
 
 // The names are as they were at the time.
 pub data HistoryEntry {
