@@ -1,4 +1,4 @@
-// Who was removed and let back in, as members read it. Nothing here depends on a ballot.
+// The club's history, as members read it. Nothing here depends on a ballot.
 import fields
 import server/backend { User }
 import ./access

@@ -15,7 +15,8 @@ test "a removal is entered once, under the names of the time, and outlasts a res
     with scenarios {
   play(() => {
     (secretary, ann, _, _) = (as_secretary(), joined("ann"), joined("bo"), joined("cy"))
-    expect read_by(ann).is_empty()
+    invitations = read_by(ann)
+    expect invitations == ["cy", "bo", "ann"].map(name => "{name} invited by Secretary")
     earliest = checkpoint().at
     for _ in 0..2 { remove(secretary, "bo") }
     latest = checkpoint().at
@@ -25,7 +26,7 @@ test "a removal is entered once, under the names of the time, and outlasts a res
     kill()
     start([])
 
-    expect read_by(ann) == ["bo removed by Secretary"]
+    expect read_by(ann) == ["bo removed by Secretary"] + invitations
     expect earliest <= ann.send(Server.history.list())[0].at.ms() <= latest
     expect not secretary.post_call(Server.history.list()).contains("example.com")
     expect read_by(anonymous()) fails e and e.kind is :signed_out
@@ -39,7 +40,9 @@ test "a secretary's request that's refused, or changes nothing, adds no entry" w
     expect remove(secretary, "secretary") fails e and e.kind is :forbidden
     expect secretary.send(Server.people.set_disabled("nobody", each(true, false))) fails e
       and e.kind is :not_found
-    expect read_by(ann).is_empty()
+    expect secretary.send(Server.people.invite("ann", each("ann@example.com", "ann"))) fails _
+    expect secretary.send(Server.people.withdraw(id_of(secretary, "ann"))) fails _
+    expect read_by(ann) == ["ann invited by Secretary"]
   })
 }
 
@@ -50,7 +53,8 @@ test "two secretaries who remove the same people at once make one entry for each
     racing = removals.map(it => first.new_call(it)) + removals.map(it => second.new_call(it))
     simulate(only: [], () => {
       expect tasks.map_index(racing.size, i => racing[i].send().status()).all(it => it == 200)
-      expect first.send(Server.history.list()).map(it => it.member).sorted() == ["ann", "cy"]
+      entries = first.send(Server.history.list()).filter(it => it.move is not :invited)
+      expect entries.map(it => it.member).sorted() == ["ann", "cy"]
     })
   })
 }
@@ -63,10 +67,10 @@ test "a removal and its entry are saved together, even if the server crashes or 
     _ = simulate(() => secretary.post_call(removal))
     kill()
     start([])
-    expect read_by(secretary).size
+    expect read_by(secretary).size - 1
       == secretary.send(Server.people.list()).count(it => it.standing is :removed)
     secretary.send(removal)
-    expect read_by(secretary) == ["ann removed by Secretary"]
+    expect read_by(secretary) == ["ann removed by Secretary", "ann invited by Secretary"]
   })
 }
 
@@ -76,7 +80,26 @@ test "an entry stays when its member's invitation is withdrawn" with scenarios {
     secretary.send(Server.people.invite("ed", "ed@example.com"))
     remove(secretary, "ed")
     secretary.send(Server.people.withdraw(id_of(secretary, "ed")))
-    expect read_by(secretary) == ["ed removed by Secretary"]
+    expect read_by(secretary)
+      == ["ed withdrawn by Secretary", "ed removed by Secretary", "ed invited by Secretary"]
+  })
+}
+
+test "an invitation and its entry are saved together, and so are a withdrawal and its own"
+    with scenarios {
+  play(() => {
+    secretary = as_secretary()
+    secretary.send(Server.people.invite("ed", "ed@example.com"))
+    (call, entry): (calls.ExportCall<()>, Str) = each(
+      (Server.people.invite("flo", "flo@example.com"), "flo invited by Secretary"),
+      (Server.people.withdraw(id_of(secretary, "ed")), "ed withdrawn by Secretary"),
+    )
+    _ = simulate(() => secretary.post_call(call))
+    kill()
+    start([])
+    is_saved = secretary.send(Server.people.list()).size != 2
+    expect read_by(secretary)
+      == if is_saved { [entry, "ed invited by Secretary"] } else { ["ed invited by Secretary"] }
   })
 }
 
@@ -96,6 +119,17 @@ test "a question names those who were out while it was open, even if the clock i
     remove(secretary, "cy")
     expect named_on(secretary, boat).is_empty()
     for name in ["cy", "bo"] { let_back_in(secretary, name) }
+    expect named_on(secretary, boat) == ["bo"]
+  })
+}
+
+test "a question names a newcomer who is removed, though their invitation came first"
+    with scenarios {
+  play(() => {
+    secretary = as_secretary()
+    (boat, _) = (ask(secretary, "Buy a boat?"), joined("bo"))
+    expect named_on(secretary, boat).is_empty()
+    remove(secretary, "bo")
     expect named_on(secretary, boat) == ["bo"]
   })
 }

@@ -33,6 +33,9 @@ test "members can see who was kept out of a question, once they're let back in"
       "bo | Was let back in | Secretary",
       "cy | Was removed | Secretary",
       "bo | Was removed | Secretary",
+      "cy | Was invited | Secretary",
+      "bo | Was invited | Secretary",
+      "ann | Was invited | Secretary",
     ]
     expect named_on(ann, boat) == ["bo"]
 
@@ -55,7 +58,7 @@ test "a question's page names each of them once, and alike, whether or not they 
       remove(secretary, name)
     }
 
-    expect history_shown_to(ann).size == 6
+    expect history_shown_to(ann).size == 3 + 6
     expect named_on(ann, boat) == ["bo", "cy"]
     close_now(secretary, boat)
     expect named_on(ann, boat) == ["bo", "cy"]

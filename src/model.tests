@@ -78,7 +78,7 @@ data Model {
   present: List<Person> = [:secretary, :ann, :bo],
   first_years: Map<Person, Int> = Map(),  // of those who are invited later
   removed: List<Person> = [],
-  moves: List<(Person, history.Move)> = [],
+  moves: List<(Person, history.Move)> = [(:bo, :invited), (:ann, :invited)],  // newest first
 }
 
 fn Model.year(self) -> Int { (@month - Int(@first_month)) / 12 }
@@ -479,6 +479,7 @@ fn Both.leave_or_join(edit self, member: Person, secretary: TestClient) {
   } else {
     @model.present.push(member)
     @model.first_years[member] = @model.year()
+    @model.moves.insert(0, (member, :invited))
     @clients[member] = joined(member.name)
   }
 }
@@ -512,7 +513,7 @@ fn Both.compare(self) {
 
   reader = @clients[@model.present[@model.present.size - 1]]
   @compare_results(reader)
-  @compare_removals(reader)
+  @compare_history(reader)
 }
 
 fn Both.compare_supply(self, shown: ballots.Supply, member: Person, year: Int) {
@@ -547,7 +548,7 @@ fn Both.compare_results(self, reader: TestClient) {
   }
 }
 
-fn Both.compare_removals(self, reader: TestClient) {
+fn Both.compare_history(self, reader: TestClient) {
   expect reader.send(Server.history.list()).map(entry => (entry.member, entry.move))
     == @model.moves.map(((member, move)) => (Text(member.name), move))
   for at, motion in @model.motions {

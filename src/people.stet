@@ -70,6 +70,7 @@ Invitation is backend.Change {
       db.names.put(member.id, @name)
     } else {
       db.add_member(member.id, @name, tx.now)
+      add_to_history(edit db, tx, member.id, :invited)
     }
 
     tx.log_after_commit("secretary {tx.user_id} invited {member.id}")
@@ -79,6 +80,7 @@ Invitation is backend.Change {
 // Removes someone who hasn't accepted, which ends their link and frees their address.
 export mutation withdraw(secretary: Staff, edit db: State, edit tx: Tx, id: Text) {
   members.withdraw_invitation(edit tx, id, members.as_staff(secretary), database)
+  add_to_history(edit db, tx, id, :withdrawn)
   db.names.remove(id)
   db.invited_at.remove(id)
   tx.log_after_commit("secretary {tx.user_id} withdrew the invitation of {id}")

@@ -122,8 +122,8 @@ pub type State {
   // club.
   pub invited_at: store.Table<Text, Moment> = store.Table(),
 
-  // Each removal and each letting back in, by number, counting from 1 in the order that they
-  // happened.
+  // Each invitation, withdrawal, removal and letting back in, by number, counting from 1 in the
+  // order that they happened.
   pub history: store.Table<Int, HistoryEntry> = store.Table(),
 
   // When each member who has turned off their notices did so.

@@ -1,7 +1,7 @@
-// Each removal and each letting back in, newest first.
+// The club's history, newest first.
 import locale
 import extra/data_table { column }
-import ../../src/history { Entry }
+import ../../src/history { Entry, Move }
 
 pub view HistoryTable(entries: List<Entry>) {
   live columns = [
@@ -13,13 +13,13 @@ pub view HistoryTable(entries: List<Entry>) {
   live table = data_table.table(entries, entry => "{entry.number}", @columns)
 
   <section class="history">
-    <h2>"Removals and returns"</h2>
+    <h2>"History"</h2>
     if entries.is_empty() {
       <p class="muted">
-        "When a secretary removes someone or lets them back in, every member can read it here."
+        "When a secretary invites someone, removes them or lets them back in, every member can read it here."
       </p>
     } else {
-      <data_table.Table table={@table} label="Removals and returns">
+      <data_table.Table table={@table} label="History">
         view cell(entry, field) { <Cell entry={entry} field={field}/> }
       </data_table.Table>
       <data_table.Footer table={@table}/>
@@ -30,8 +30,15 @@ pub view HistoryTable(entries: List<Entry>) {
 view Cell(entry: Entry, field: Str) {
   match field {
     "member" => "{entry.member}"
-    "move" => if entry.move is :removed { "Was removed" } else { "Was let back in" }
+    "move" => "{in_words(entry.move)}"
     "secretary" => "{entry.secretary}"
     else => "{locale.date_time(entry.at)}"
   }
+}
+
+table in_words(move: Move) -> Str {
+  :removed     => "Was removed"
+  :let_back_in => "Was let back in"
+  :invited     => "Was invited"
+  :withdrawn   => "Had their invitation withdrawn"
 }
