@@ -1,5 +1,5 @@
 // What members can read of the club's history.
-import test_tabs { css }
+import test_tabs { BrowserTab, css }
 import server/scenarios { TestClient, anonymous, kill, start }
 import ./agenda { ask, close_now }
 import ./ballots { vote }
@@ -10,7 +10,11 @@ import ./history
 
 // Each entry's member, change and secretary.
 pub fn history_shown_to(member: TestClient) -> List<Text> {
-  cells = member.open_tab("/members").texts(css(".history td"))
+  history_in(member.open_tab("/members"))
+}
+
+fn history_in(tab: BrowserTab) -> List<Text> {
+  cells = tab.texts(css(".history td"))
   cells.chunks(4).filter(row => row.size == 4).map(row => row[..3].join(" | "))
 }
 
@@ -94,5 +98,31 @@ test "members can see that an invitation was withdrawn, and another made under i
     expect named_on(ann, boat).is_empty()
     expect not secretary.post_call(Server.history.list()).contains("example.com")
     expect anonymous().send(Server.history.list()) fails e and e.kind is :signed_out
+  })
+}
+
+test "removals and returns are a step away, even behind 200 invitations" with scenarios, test_tabs {
+  set_time_limit(2m)
+  play(() => {
+    (secretary, ann, _) = (as_secretary(), joined("ann"), joined("bo"))
+    boat = ask(secretary, "Buy a boat?")
+    remove(secretary, "bo")
+    let_back_in(secretary, "bo")
+    for n in 1..=200 {
+      secretary.send(Server.people.invite("m{n}", "m{n}@example.com"))
+    }
+
+    secretary.send(Server.people.withdraw(id_of(secretary, "m1")))
+    removals: List<Text> = ["bo | Was let back in | Secretary", "bo | Was removed | Secretary"]
+
+    tab = ann.open_tab("/questions/{boat}")
+    tab.click("See the removals and returns")
+    expect history_in(tab) == removals
+
+    tab.click("Members")
+    expect history_in(tab)[0] == "m1 | Had their invitation withdrawn | Secretary"
+    tab.click(css(".history button", text: "What happened"))
+    tab.click("Removals and returns")
+    expect history_in(tab) == removals
   })
 }

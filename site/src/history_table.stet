@@ -1,39 +1,22 @@
 // The club's history, newest first.
+import fields
 import locale
-import extra/data_table { column }
+import extra/data_table { FilterOption, Query, column }
 import ../../src/history { Entry, Move }
 
-pub view HistoryTable(entries: List<Entry>) {
-  live columns = [
-    column("member", "Member", sortable: false, cell_class: "wrap"),
-    column("move", "What happened", sortable: false),
-    column("secretary", "By", sortable: false, cell_class: "wrap"),
-    column("at", "When", sortable: false),
-  ]
-  live table = data_table.table(entries, entry => "{entry.number}", @columns)
-
-  <section class="history">
-    <h2>"History"</h2>
-    if entries.is_empty() {
-      <p class="muted">
-        "When a secretary invites someone, removes them or lets them back in, every member can read it here."
-      </p>
-    } else {
-      <data_table.Table table={@table} label="History">
-        view cell(entry, field) { <Cell entry={entry} field={field}/> }
-      </data_table.Table>
-      <data_table.Footer table={@table}/>
-    }
-  </section>
+pub table Topic | label: Str {
+  removals    | "Removals and returns"
+  invitations | "Invitations and withdrawals"
 }
 
-view Cell(entry: Entry, field: Str) {
-  match field {
-    "member" => "{entry.member}"
-    "move" => "{in_words(entry.move)}"
-    "secretary" => "{entry.secretary}"
-    else => "{locale.date_time(entry.at)}"
-  }
+data Row { number: Int, member: Text, topic: Topic, deed: Text, secretary: Text, at: Moment }
+
+Row is fields.Fields
+
+fn row_for(entry: Entry) -> Row {
+  Entry { number, member, move, secretary, at } = entry
+  topic: Topic = if move is :removed | :let_back_in { :removals } else { :invitations }
+  Row { number, member, topic, deed: in_words(move), secretary, at }
 }
 
 table in_words(move: Move) -> Str {
@@ -41,4 +24,49 @@ table in_words(move: Move) -> Str {
   :let_back_in => "Was let back in"
   :invited     => "Was invited"
   :withdrawn   => "Had their invitation withdrawn"
+}
+
+// It starts filtered to `topic`, if there is one.
+pub view HistoryTable(entries: List<Entry>, topic: Topic?) {
+  var query = Query {}.with_filter_value("topic", topic?.name else "")
+  live columns = [
+    column("member", "Member", sortable: false, cell_class: "wrap"),
+    column("topic", "What happened", sortable: false, options: Topic.all.map(it => FilterOption {
+      value: it.name,
+      label: it.label,
+    })),
+    column("secretary", "By", sortable: false, cell_class: "wrap"),
+    column("at", "When", sortable: false),
+  ]
+  live table = data_table.table(
+    entries.map(row_for),
+    row => "{row.number}",
+    @columns,
+    @query,
+    on.query: @query = value,
+  )
+
+  <section id="history" class="history stack">
+    <h2>"History"</h2>
+    if entries.is_empty() {
+      <p class="muted">
+        "When a secretary invites someone, removes them or lets them back in, every member can read it here."
+      </p>
+    } else {
+      <div class="row"><data_table.Filter table={@table} field="topic"/></div>
+      <data_table.Table table={@table} label="History">
+        view cell(row, field) { <Cell row={row} field={field}/> }
+      </data_table.Table>
+      <data_table.Footer table={@table}/>
+    }
+  </section>
+}
+
+view Cell(row: Row, field: Str) {
+  match field {
+    "member" => "{row.member}"
+    "topic" => "{row.deed}"
+    "secretary" => "{row.secretary}"
+    else => "{locale.date_time(row.at)}"
+  }
 }

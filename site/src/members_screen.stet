@@ -9,10 +9,10 @@ import widgets/toasts
 import ../../src/account
 import ../../src/history
 import ../../src/people { Person }
-import ./history_table { HistoryTable }
+import ./history_table { HistoryTable, Topic }
 import ./layout { Field, Shell }
 
-view MembersScreen() at "/members" in Shell {
+view MembersScreen(topic: Topic? = none) at "/members" in Shell {
   live me = await Server.account.me()
   live everyone = await Server.people.list()
   live entries = await Server.history.list()
@@ -39,7 +39,7 @@ view MembersScreen() at "/members" in Shell {
       view cell(person, field) { <Cell person={person} field={field}/> }
     </data_table.Table>
     <data_table.Footer table={@table}/>
-    <HistoryTable entries={@entries}/>
+    <HistoryTable key={topic} entries={@entries} topic={topic}/>
     if @is_inviting { <InviteDialog on.close={@is_inviting = false}/> }
   </main>
 }

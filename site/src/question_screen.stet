@@ -82,7 +82,7 @@ view ShutOut(absentees: List<Absentee>) {
       <ul>
         for absentee in absentees { <li>{absentee.name}</li> }
       </ul>
-      <a href="/members">"See the removals and returns"</a>
+      <a href="/members?topic=removals#history">"See the removals and returns"</a>
     </div>
   </div>
 }
