@@ -1,14 +1,22 @@
 // The club's history, as members read it. Nothing here depends on a ballot.
-import fields
-import server/backend { User }
+import server/backend { Tx, User }
 import ./access
-import ./state { HistoryEntry, Question, State }
+import ./account
+import ./state { HistoryEntry, Party, Question, State }
 
 pub type Move = state.Move
 
-pub data Entry { key number: Int, member: Text, move: Move, secretary: Text, at: Moment }
+// Records what the calling secretary has just done.
+pub fn add(edit db: State, tx: Tx, event: state.Event) {
+  entry = HistoryEntry { event, secretary: party(db, tx.user_id), at: tx.now }
+  db.history.insert(db.history.size() + 1, entry)
+}
 
-pub Entry is fields.Fields
+pub fn party(db: State, id: Str) -> Party { Party { id, name: account.name_of(db, id) } }
+
+pub type Event = membership(move: Move, member: Text) | quorum(from: Int, to: Int)
+
+pub data Entry { key number: Int, event: Event, secretary: Text, at: Moment }
 
 // The newest comes first.
 export query list(user: User, db: State) -> List<Entry> {
@@ -18,9 +26,11 @@ export query list(user: User, db: State) -> List<Entry> {
 
   access.history(db, user).reversed().map(((number, entry)) => Entry {
     number,
-    member: entry.member_name,
-    move: entry.move,
-    secretary: entry.secretary_name,
+    event: match entry.event {
+      :membership(move, member) => :membership(move, member.name)
+      :quorum(from, to) => :quorum(from, to)
+    },
+    secretary: entry.secretary.name,
     at: entry.at,
   })
 }
@@ -57,8 +67,8 @@ fn absent_from(question: Question, entries: [(Int, HistoryEntry)]) -> List<Absen
     invariant every id: Text {
       settled.has(id) == any i in 0..done {
         entries[i].0 > question.history_when_posted
-          and entries[i].1.member_id == id
-          and entries[i].1.move is :removed | :let_back_in
+          and entries[i].1.event is :membership(:removed | :let_back_in, member)
+          and member.id == id
       }
     }
 
@@ -67,12 +77,13 @@ fn absent_from(question: Question, entries: [(Int, HistoryEntry)]) -> List<Absen
         == any i in 0..done { shows_absence(entries, i, id, question) }
     }
 
-    if entry.move is :invited | :withdrawn { continue }
-    if position <= question.history_when_posted or settled.has(entry.member_id) { continue }
-    settled.add(entry.member_id)
+    :membership(move, member) = entry.event else continue
+    if move is :invited | :withdrawn { continue }
+    if position <= question.history_when_posted or settled.has(member.id) { continue }
+    settled.add(member.id)
     had_ended = question.history_when_ended is some(last) and last < position
-    if entry.move is :let_back_in or not had_ended {
-      absentees.push(Absentee { id: entry.member_id, name: entry.member_name })
+    if move is :let_back_in or not had_ended {
+      absentees.push(Absentee { id: member.id, name: member.name })
     }
   }
 
@@ -82,10 +93,10 @@ fn absent_from(question: Question, entries: [(Int, HistoryEntry)]) -> List<Absen
 // ## What the claims mean
 
 spec fn Entry.reads_as(self, saved: HistoryEntry) -> Bool {
-  @member == saved.member_name
-    and @move == saved.move
-    and @secretary == saved.secretary_name
-    and @at == saved.at
+  @secretary == saved.secretary.name and @at == saved.at and match saved.event {
+    :membership(move, member) => @event == Event.membership(move, member.name)
+    :quorum(from, to) => @event == Event.quorum(from, to)
+  }
 }
 
 spec fn was_shut_out(id: Text, question: Question, entries: [(Int, HistoryEntry)]) -> Bool {
@@ -102,13 +113,14 @@ spec fn shows_absence(
   question: Question,
 ) -> Bool {
   (position, entry) = entries.get(i) else return false
-  if entry.member_id != id or position <= question.history_when_posted { return false }
-  if entry.move is :invited | :withdrawn { return false }
+  :membership(move, member) = entry.event else return false
+  if member.id != id or position <= question.history_when_posted { return false }
+  if move is :invited | :withdrawn { return false }
   last = question.history_when_ended else return true
-  if entry.move is :removed { return position <= last }
+  if move is :removed { return position <= last }
   not any j in 0..i {
-    entries[j].1.member_id == id
-      and entries[j].1.move is :removed
+    entries[j].1.event is :membership(:removed, removed)
+      and removed.id == id
       and entries[j].0 > max(last, question.history_when_posted)
   }
 }

@@ -7,8 +7,11 @@ import ./main { play }
 import ./people { as_secretary, id_of, joined, let_back_in, remove }
 import ./secretary_page { second_secretary }
 
-fn read_by(member: TestClient) -> List<Text> {
-  member.send(Server.history.list()).map(it => "{it.member} {it.move.name} by {it.secretary}")
+pub fn read_by(reader: TestClient) -> List<Text> {
+  reader.send(Server.history.list()).map(entry => match entry.event {
+    :membership(move, member) => "{member} {move.name} by {entry.secretary}"
+    :quorum(from, to) => "{from}% to {to}% by {entry.secretary}"
+  })
 }
 
 test "a removal is entered once, under the names of the time, and outlasts a restart"
@@ -53,8 +56,9 @@ test "two secretaries who remove the same people at once make one entry for each
     racing = removals.map(it => first.new_call(it)) + removals.map(it => second.new_call(it))
     simulate(only: [], () => {
       expect tasks.map_index(racing.size, i => racing[i].send().status()).all(it => it == 200)
-      entries = first.send(Server.history.list()).filter(it => it.move is not :invited)
-      expect entries.map(it => it.member).sorted() == ["ann", "cy"]
+      deeds = read_by(first).map(line => Text(line.cut_text(" by ").0))
+      expect deeds.filter(it => not it.ends_with("invited")).sorted()
+        == ["ann removed", "cy removed"]
     })
   })
 }
@@ -146,11 +150,8 @@ test "two people who share a name are both named" with scenarios {
 
 test "someone who was removed before there was a history is named only where it's known that they were out" {
   returned = HistoryEntry {
-    move: :let_back_in,
-    member_id: "bo",
-    member_name: "Bo",
-    secretary_id: "sec",
-    secretary_name: "Sam",
+    event: :membership(:let_back_in, Party { id: "bo", name: "Bo" }),
+    secretary: Party { id: "sec", name: "Sam" },
     at: Moment.epoch(),
   }
 

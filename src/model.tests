@@ -549,8 +549,8 @@ fn Both.compare_results(self, reader: TestClient) {
 }
 
 fn Both.compare_history(self, reader: TestClient) {
-  expect reader.send(Server.history.list()).map(entry => (entry.member, entry.move))
-    == @model.moves.map(((member, move)) => (Text(member.name), move))
+  expect reader.send(Server.history.list()).map(entry => entry.event)
+    == @model.moves.map(((member, move)) => history.Event.membership(move, member.name))
   for at, motion in @model.motions {
     expect reader.send(Server.history.shut_out_of(at + 1)).map(it => it.name).sorted()
       == Person.all.filter(it => motion.named.has(it)).map(it => Text(it.name))

@@ -10,8 +10,9 @@ import server/password_reset
 import ./access
 import ./account { UserName }
 import ./account_mail
+import ./history
 import ./roles { Role }
-import ./state { database, HistoryEntry, Move, State }
+import ./state { database, Move, State }
 
 // If the role went to whoever came first, a stranger could take over a new server. If no secretary
 // can sign in, a new ADMIN_EMAIL adds another, who can then remove the old ones.
@@ -104,10 +105,11 @@ export mutation set_disabled(
   claim if succeeds and changes_nothing { identical(db, old db) }
   claim if succeeds and not changes_nothing {
     db.history.row((old db).history.size() + 1) is some(entry)
-      and entry.member_id == id
-      and (entry.move is :removed) == is_disabled
-      and (if db.names.row(id) is some(name) { entry.member_name == name })
-      and (if db.names.row(tx.user_id) is some(name) { entry.secretary_name == name })
+      and entry.event is :membership(move, member)
+      and member.id == id
+      and move == (if is_disabled { Move.removed } else { Move.let_back_in })
+      and (if db.names.row(id) is some(name) { member.name == name })
+      and (if db.names.row(tx.user_id) is some(name) { entry.secretary.name == name })
   }
 
   was_disabled = tx.members.get(id)?.disabled == true
@@ -127,12 +129,5 @@ export mutation set_disabled(
 }
 
 fn add_to_history(edit db: State, tx: Tx, member_id: Str, move: Move) {
-  db.history.insert(db.history.size() + 1, HistoryEntry {
-    move,
-    member_id,
-    member_name: account.name_of(db, member_id),
-    secretary_id: tx.user_id,
-    secretary_name: account.name_of(db, tx.user_id),
-    at: tx.now,
-  })
+  history.add(edit db, tx, :membership(move, history.party(db, member_id)))
 }

@@ -49,7 +49,7 @@ pub State is saved_state.Stored {
       entry = new_entry else return true
       number == before.history.size() + 1
         and is_secretary
-        and entry.secretary_id == tx.user_id
+        and entry.secretary.id == tx.user_id
         and entry.at == tx.now
     })
 
@@ -219,17 +219,16 @@ fn invitations_stay(before: State, after: State) -> Bool {
 
 // Only a secretary who is added as the server starts adds themselves.
 fn invitations_are_entered(before: State, after: State, user_id: Str) -> Bool {
-  after.names.all_changes(before.names, (member_id, old_name, new_name) => {
-    entry = after.history.get(before.history.size() + 1)
-    is_theirs = entry?.member_id == member_id
-    match (old_name, new_name) {
-      (none, some(name)) => member_id == user_id
-        or (is_theirs and entry?.move == Move.invited and entry?.member_name == name)
-      (some(name), none) =>
-        is_theirs and entry?.move == Move.withdrawn and entry?.member_name == name
-      else => true
-    }
+  after.names.all_changes(before.names, (id, old_name, new_name) => match (old_name, new_name) {
+    (none, some(name)) =>
+      id == user_id or is_entered(before, after, :membership(:invited, Party { id, name }))
+    (some(name), none) => is_entered(before, after, :membership(:withdrawn, Party { id, name }))
+    else => true
   })
+}
+
+fn is_entered(before: State, after: State, event: Event) -> Bool {
+  after.history.get(before.history.size() + 1)?.event == event
 }
 
 // Moving the year's start could begin a new year early, and so refill everyone's supply.

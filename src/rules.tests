@@ -27,17 +27,14 @@ fn force_ballot(edit club: State, number: Int, member_id: Str, bonus: votes.Bonu
   club.committed.put((member_id, 1970), Private<Size>(member_id, total))
 }
 
-fn entry_about(member_id: Str, member_name: UserName, move: Move) -> HistoryEntry {
-  HistoryEntry { ..removal_by("sec"), move, member_id, member_name }
+fn entry_about(id: Str, name: UserName, move: Move) -> HistoryEntry {
+  HistoryEntry { ..removal_by("sec"), event: :membership(move, Party { id, name }) }
 }
 
 fn removal_by(secretary_id: Str) -> HistoryEntry {
   HistoryEntry {
-    move: :removed,
-    member_id: "flo",
-    member_name: "Flo",
-    secretary_id,
-    secretary_name: "Sam",
+    event: :membership(:removed, Party { id: "flo", name: "Flo" }),
+    secretary: Party { id: secretary_id, name: "Sam" },
     at: Moment.epoch(),
   }
 }
@@ -114,7 +111,7 @@ test "when someone was invited never changes" {
 
 test "no entry in the history is ever changed or lost" {
   rule = "no entry in the history is ever changed or lost"
-  renamed = HistoryEntry { ..removal_by("sec"), secretary_name: "Sal" }
+  renamed = HistoryEntry { ..removal_by("sec"), secretary: Party { id: "sec", name: "Sal" } }
   expect broken_by("sec", club => club.history.put(1, renamed)) == rule
   expect broken_by("sec", club => club.history.remove(1)) == rule
 }

@@ -102,8 +102,27 @@ pub ReminderIndexes is store.Indexes<Int, Moment> {
 
 pub type Move = removed | let_back_in | invited | withdrawn
 
-// The names are as they were at the time.
-pub data HistoryEntry {
+// Someone in an entry, under the name that they had at the time.
+pub data Party { id: Text, name: UserName }
+
+pub type Event = membership(move: Move, member: Party) | quorum(from: Percent, to: Percent)
+
+pub data HistoryEntry { event: Event, secretary: Party, at: Moment }
+
+pub HistoryEntry is store.Row {
+  version = 2
+
+  fn upgrade(take old: HistoryEntryV1) -> HistoryEntry {
+    HistoryEntry {
+      event: :membership(old.move, Party { id: old.member_id, name: old.member_name }),
+      secretary: Party { id: old.secretary_id, name: old.secretary_name },
+      at: old.at,
+    }
+  }
+}
+
+// As it was saved while every entry was about a member.
+data HistoryEntryV1 {
   move: Move,
   member_id: Text,
   member_name: UserName,
@@ -111,6 +130,8 @@ pub data HistoryEntry {
   secretary_name: UserName,
   at: Moment,
 }
+
+pub HistoryEntryV1 is store.Row
 
 pub type State {
   pub settings: Settings = Settings {},
@@ -122,8 +143,7 @@ pub type State {
   // club.
   pub invited_at: store.Table<Text, Moment> = store.Table(),
 
-  // Each invitation, withdrawal, removal and letting back in, by number, counting from 1 in the
-  // order that they happened.
+  // By number, counting from 1 in the order that they happened.
   pub history: store.Table<Int, HistoryEntry> = store.Table(),
 
   // When each member who has turned off their notices did so.

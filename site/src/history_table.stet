@@ -7,6 +7,7 @@ import ../../src/history { Entry, Move }
 pub table Topic | label: Str {
   removals    | "Removals and returns"
   invitations | "Invitations and withdrawals"
+  quorum      | "Changes of the quorum"
 }
 
 data Row { number: Int, member: Text, topic: Topic, deed: Text, secretary: Text, at: Moment }
@@ -14,9 +15,17 @@ data Row { number: Int, member: Text, topic: Topic, deed: Text, secretary: Text,
 Row is fields.Fields
 
 fn row_for(entry: Entry) -> Row {
-  Entry { number, member, move, secretary, at } = entry
-  topic: Topic = if move is :removed | :let_back_in { :removals } else { :invitations }
-  Row { number, member, topic, deed: in_words(move), secretary, at }
+  Entry { number, event, secretary, at } = entry
+  match event {
+    :membership(move, member) => {
+      topic: Topic = if move is :removed | :let_back_in { :removals } else { :invitations }
+      Row { number, member, topic, deed: in_words(move), secretary, at }
+    }
+    :quorum(from, to) => {
+      deed: Text = "The quorum was changed from {from}% to {to}%"
+      Row { number, member: "—", topic: :quorum, deed, secretary, at }
+    }
+  }
 }
 
 table in_words(move: Move) -> Str {
