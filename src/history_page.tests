@@ -1,11 +1,15 @@
 // What members can read of the club's history.
+import calls { Edit }
 import test_tabs { BrowserTab, css }
 import server/scenarios { TestClient, anonymous, kill, start }
-import ./agenda { ask, close_now }
+import ./agenda { ask, cancel_now, close_now }
 import ./ballots { vote }
+import ./club { Settings }
 import ./main { play }
 import ./people { as_secretary, id_of, joined, let_back_in, remove }
 import ./questions
+import ./turnout { set_quorum }
+import ../share/quorum { Percent }
 import ./history
 
 // Each entry's member, change and secretary.
@@ -124,5 +128,66 @@ test "removals and returns are a step away, even behind 200 invitations" with sc
     tab.click(css(".history button", text: "What happened"))
     tab.click("Removals and returns")
     expect history_in(tab) == removals
+  })
+}
+
+fn says_no_minimum(member: TestClient, number: Int) -> Bool {
+  tab = member.open_tab("/questions/{number}")
+  tab.is_visible("This question was posted with no minimum number of ballots.")
+}
+
+test "members can see that the quorum was lowered for a question, and put back"
+    with scenarios, test_tabs {
+  play(() => {
+    (secretary, ann, _, _) = (as_secretary(), joined("ann"), joined("bo"), joined("cy"))
+    for percent in [75, 0] { set_quorum(secretary, percent) }
+    boat = ask(secretary, "Buy a boat?")
+    set_quorum(secretary, 75)
+    vote(secretary, boat, :yes)
+    close_now(secretary, boat)
+
+    saved = Settings { quorum: 75 }
+    renamed = Settings { ..saved, name: "Riverside Rowing" }
+    _ = secretary.send(Server.club.change_settings(Edit.of(saved, renamed)))
+    honest = Server.club.change_settings(Edit.of(renamed, Settings { ..renamed, quorum: 77 }))
+    forged = secretary.new_call(honest).body.replace("77", "101")
+    expect secretary.post("/_calls/club/change_settings", forged).status() == 400
+
+    expect history_shown_to(ann) == [
+      "— | The quorum was changed from 0% to 75% | Secretary",
+      "— | The quorum was changed from 75% to 0% | Secretary",
+      "— | The quorum was changed from 0% to 75% | Secretary",
+      "cy | Was invited | Secretary",
+      "bo | Was invited | Secretary",
+      "ann | Was invited | Secretary",
+    ]
+
+    tab = ann.open_tab("/questions/{boat}")
+    expect tab.texts(css(".headline")) == ["Passed"]
+    expect tab.is_visible("Closed Mar 1, 2027, with 1 ballot") and says_no_minimum(ann, boat)
+
+    dues = ask(secretary, "Raise dues?")
+    expect ann.send(Server.questions.one(dues)).ballots_needed == 3
+    expect not says_no_minimum(ann, dues)
+    set_quorum(secretary, 0)
+    expect not says_no_minimum(ann, boat)
+  })
+}
+
+test "a question's page says that it needs no ballots just while the club has a quorum"
+    with scenarios, test_tabs {
+  play(() => {
+    (secretary, ann) = (as_secretary(), joined("ann"))
+    (then, now): (Percent, Percent) = (each(0, 1), each(0, 1))
+    set_quorum(secretary, then)
+    boat = ask(secretary, "Buy a boat?")
+    match each("open", "closed", "canceled") {
+      "closed" => close_now(secretary, boat)
+      "canceled" => cancel_now(secretary, boat)
+      else => {}
+    }
+
+    set_quorum(secretary, now)
+    expect says_no_minimum(ann, boat) == (then == 0 and now > 0)
   })
 }
