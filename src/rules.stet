@@ -63,6 +63,11 @@ pub State is saved_state.Stored {
     )
     proved require kept_arrivals
 
+    shows_quorum = settings.quorum == before.settings.quorum
+      or is_entered(before, after, :quorum(before.settings.quorum, settings.quorum))
+    kept_quorum_shown = tx.keeps_rule("every change of the quorum is in the history", shows_quorum)
+    proved require kept_quorum_shown
+
     only_own_mail = muted.all_changes(before.muted, (member_id, _, _) => member_id == tx.user_id)
     tx.guard_rule("only I can turn off my notices", only_own_mail)
 

@@ -150,6 +150,19 @@ test "every invitation and every withdrawal is in the history" {
   expect broken_by("sec", club => club.add_member("sec", "Secretary", Moment.epoch())) == ""
 }
 
+test "every change of the quorum is in the history" {
+  right = Event.quorum(0, 75)
+  event: Event? = each(none, some(right), some(Event.quorum(50, 75)), some(Event.quorum(0, 50)))
+  broken = broken_by("sec", club => {
+    club.settings.quorum = 75
+    if event is some(entered) {
+      club.history.put(2, HistoryEntry { ..removal_by("sec"), event: entered })
+    }
+  })
+
+  expect broken == if event == right { "" } else { "every change of the quorum is in the history" }
+}
+
 test "only I can turn off my notices" {
   expect broken_by("ann", club => club.muted.put("ann", Moment.epoch())) == ""
   expect broken_by("sec", club => club.muted.put("ann", Moment.epoch()))
