@@ -10,7 +10,7 @@ Who may see and do what:
 
 - A visitor can only sign in, or ask for a link to choose a password. Nobody joins without a secretary's invitation.
 - A member sees every question, how many ballots it has, every result and the other members' names. They see and change only their own ballots, and see only their own supply.
-- Every invitation, withdrawal, removal and letting back in is in the history, and no entry is ever changed or lost. Every member can read it, and it has no email addresses.
+- Every invitation, withdrawal, removal, letting back in and change of the quorum that a secretary makes is in the history, and no entry is ever changed or lost. Every member can read it, and it has no email addresses.
 - A secretary is a member who also posts, edits, closes and cancels questions, changes the club's settings, and invites and removes people. Only a secretary sees email addresses. They see no more of anyone's ballot or supply than other members do.
 
 Voting:
@@ -46,7 +46,7 @@ Voting:
 - The quorum is a whole percentage from 0 to 100, which a secretary sets. It starts at 0, meaning none. A question needs that percentage of the people who can vote when it's posted, rounded up. Someone who is only invited, or has been removed, can't vote.
 - Each ballot counts once toward the quorum, whatever its bonus votes. That includes an abstention, a newcomer's and a removed member's.
 - A question that closes with too few ballots lapses. Its outcome is "No quorum", and it shows only how many ballots it had and needed. It's listed in Decisions, and is never a turnaround.
-- Ballots are shown against the quorum on open questions, in results, in the emails about both and in the text for the minutes. A question that needs no ballots shows just its number of ballots.
+- Ballots are shown against the quorum on open questions, in results, in the emails about both and in the text for the minutes. A question that needs no ballots shows just its number of ballots. While the club has a quorum, that question's page also says that it was posted with no minimum number of ballots, whether it's open or over.
 - Bonus votes on a question that's counted are spent, whether that side won or lost.
 - Unused bonus votes don't carry over. Someone who joins partway through a year gets its whole supply. On an earlier year's question they have only their ordinary vote, and their ballot says why.
 - Sending an invitation again, or removing someone and letting them back in, doesn't change when they were invited. Withdrawing an invitation and making a new one does. A secretary added by ADMIN_EMAIL is invited when they're added. People who were saved before these dates were kept count as having always been there.
@@ -61,7 +61,7 @@ Voting:
 - A question belongs to the year that it was posted in, and takes that year's bonus votes. After that year it can still be voted on, given a later "vote by" day, closed or canceled. If it's canceled or lapses, its bonus votes go back to that year.
 - If a ballot arrives or the year ends while a secretary is rewording a question, their text can't be saved, but stays on the screen for them to copy. They're told to cancel the question and post a new one.
 - Every member sees the names of everyone who is invited, in the club or removed from it.
-- The history is on the Members screen, newest first, and can be filtered to one kind of entry, such as removals and returns. A question's page that names anyone links to just those. An entry says who, by which secretary and when, with the names as they were then. A request that's refused or changes nothing adds none. Nor does sending an invitation again, or a secretary's being added by ADMIN_EMAIL. An existing club gets no entries for the past.
+- The history is on the Members screen, newest first, and can be filtered to one kind of entry, such as removals and returns. A question's page that names anyone links to just those. An entry says who it's about, or what the quorum was changed from and to, and by which secretary and when, with the names as they were then. A request that's refused or changes nothing adds none. Nor does sending an invitation again, or a secretary's being added by ADMIN_EMAIL. An existing club gets no entries for the past.
 - A question's page names, once each, everyone who was removed while it was open, or who was out at some time while it was open and has since been let back in. It uses the name that they had while they were out, and never shows whether they voted. Withdrawing an invitation isn't a removal. A removal after its deadline doesn't count, even if the question hadn't yet closed itself. A question that ended before there was a history names nobody.
 - A removed member's ballots still count, even on a question that's open. If they're let back in, their supply is as they left it, plus whatever a cancellation or a lapse has returned since.
 - There can be several secretaries. Each can demote or remove any other, but not themselves. One who is removed and let back in returns as an ordinary member.

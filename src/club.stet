@@ -3,6 +3,7 @@ import calls { Edit }
 import time
 import server/backend { Now, Staff, Tx, User }
 import ./club_year
+import ./history
 import ./state { State }
 
 pub type Settings = state.Settings
@@ -43,9 +44,15 @@ export mutation change_settings(
     }
   }
 
+  claim if db.settings.quorum == old db.settings.quorum { identical(db.history, old db.history) }
+
   wanted = change.over(db.settings)
   if wanted.first_month != db.settings.first_month and db.questions.size() > 0 {
     fail calls.invalid("The year's start can't move once a question has been posted.")
+  }
+
+  if wanted.quorum != db.settings.quorum {
+    history.add(edit db, tx, :quorum(db.settings.quorum, wanted.quorum))
   }
 
   db.settings = wanted

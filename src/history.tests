@@ -3,9 +3,11 @@ import tasks
 import server/scenarios { TestClient, anonymous, checkpoint, kill, move_clock, start }
 import ./account
 import ./agenda { ask, cancel_now, close_now }
+import ./club { Settings }
 import ./main { play }
 import ./people { as_secretary, id_of, joined, let_back_in, remove }
 import ./secretary_page { second_secretary }
+import ../share/quorum { Percent }
 
 pub fn read_by(reader: TestClient) -> List<Text> {
   reader.send(Server.history.list()).map(entry => match entry.event {
@@ -61,6 +63,24 @@ test "two secretaries who remove the same people at once make one entry for each
         == ["ann removed", "cy removed"]
     })
   })
+}
+
+test "of two secretaries who change the quorum at once, just the one who succeeds is entered"
+    with scenarios {
+  play(() => {
+    (first, second) = (as_secretary(), second_secretary())
+    racing = [first.new_call(setting_quorum(25)), second.new_call(setting_quorum(75))]
+    simulate(only: [], () => {
+      worked = tasks.map_index(2, i => racing[i].send().status() == 200)
+      expect worked[0] != worked[1]
+      expect read_by(first).filter(it => it.contains("%"))
+        == [if worked[0] { "0% to 25% by Secretary" } else { "0% to 75% by bo" }]
+    })
+  })
+}
+
+fn setting_quorum(quorum: Percent) -> calls.ExportCall<Settings> {
+  Server.club.change_settings(Edit.of(Settings {}, Settings { quorum }))
 }
 
 test "a removal and its entry are saved together, even if the server crashes or its disk fails"

@@ -10,7 +10,7 @@ import ./agenda { ask, cancel_now, close_now }
 import ./ballots { Paper }
 import ./club { Settings }
 import ./club_year { Month }
-import ./history
+import ./history { read_by }
 import ./main { play }
 import ./people { as_secretary, id_of, joined }
 import ./questions
@@ -67,6 +67,8 @@ data Motion {
   named: Set<Person> = Set(),
 }
 
+type Deed = about(Person, history.Move) | quorum(from: Int, to: Int)
+
 data Model {
   first_month: Month,
   next_supply: Int,
@@ -78,7 +80,7 @@ data Model {
   present: List<Person> = [:secretary, :ann, :bo],
   first_years: Map<Person, Int> = Map(),  // of those who are invited later
   removed: List<Person> = [],
-  moves: List<(Person, history.Move)> = [(:bo, :invited), (:ann, :invited)],  // newest first
+  history: List<Deed> = [:about(:ann, :invited), :about(:bo, :invited)],
 }
 
 fn Model.year(self) -> Int { (@month - Int(@first_month)) / 12 }
@@ -122,7 +124,7 @@ fn Model.post(edit self) {
 fn Model.remove(edit self, member: Person) {
   @present.retain(other => other != member)
   @removed.push(member)
-  @moves.insert(0, (member, :removed))
+  @history.push(:about(member, :removed))
   for edit motion in @motions {
     if motion.stage is :open { motion.named.add(member) }
   }
@@ -131,7 +133,7 @@ fn Model.remove(edit self, member: Person) {
 fn Model.let_back_in(edit self, member: Person) {
   @present.push(member)
   @removed.retain(other => other != member)
-  @moves.insert(0, (member, :let_back_in))
+  @history.push(:about(member, :let_back_in))
   for edit motion in @motions {
     if motion.away.has(member) { motion.named.add(member) }
   }
@@ -440,6 +442,7 @@ fn Both.apply(edit self, event: Event) {
       _ = secretary.send(Server.club.change_settings(calls.Edit.of(saved, wanted)))
     }
     :change_quorum(percent) => {
+      if percent != @model.quorum { @model.history.push(:quorum(@model.quorum, percent)) }
       @model.quorum = percent
       set_quorum(secretary, percent)
     }
@@ -479,7 +482,7 @@ fn Both.leave_or_join(edit self, member: Person, secretary: TestClient) {
   } else {
     @model.present.push(member)
     @model.first_years[member] = @model.year()
-    @model.moves.insert(0, (member, :invited))
+    @model.history.push(:about(member, :invited))
     @clients[member] = joined(member.name)
   }
 }
@@ -549,8 +552,11 @@ fn Both.compare_results(self, reader: TestClient) {
 }
 
 fn Both.compare_history(self, reader: TestClient) {
-  expect reader.send(Server.history.list()).map(entry => entry.event)
-    == @model.moves.map(((member, move)) => history.Event.membership(move, member.name))
+  expect read_by(reader) == @model.history.reversed().map(deed => match deed {
+    :about(member, move) => "{member.name} {move.name} by Secretary"
+    :quorum(from, to) => "{from}% to {to}% by Secretary"
+  })
+
   for at, motion in @model.motions {
     expect reader.send(Server.history.shut_out_of(at + 1)).map(it => it.name).sorted()
       == Person.all.filter(it => motion.named.has(it)).map(it => Text(it.name))

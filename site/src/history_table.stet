@@ -59,7 +59,7 @@ pub view HistoryTable(entries: List<Entry>, topic: Topic?) {
     <h2>"History"</h2>
     if entries.is_empty() {
       <p class="muted">
-        "When a secretary invites someone, removes them or lets them back in, every member can read it here."
+        "When a secretary invites or removes someone, or changes the quorum, every member can read it here."
       </p>
     } else {
       <div class="row"><data_table.Filter table={@table} field="topic"/></div>

@@ -2,6 +2,7 @@
 import locale
 import ../../src/account
 import ../../src/ballots
+import ../../src/club
 import ../../src/history { Absentee }
 import ../../src/questions { Question }
 import ./ballot_card { BallotCard }
@@ -15,6 +16,7 @@ import ./supply_card { SupplyCard }
 view QuestionScreen(number: Int) at "/questions/{number}" in Shell {
   live me = await Server.account.me()
   live question = await Server.questions.one(number)
+  live overview = await Server.club.overview()
   live supply = await Server.ballots.supply_for(number)
   live sources = await Server.ballots.move_sources(number)
   live absentees = await Server.history.shut_out_of(number)
@@ -22,6 +24,9 @@ view QuestionScreen(number: Int) at "/questions/{number}" in Shell {
   <title>{@question.proposal.title}</title>
   <main class="flow">
     <Heading question={@question}/>
+    if @question.ballots_needed == 0 and @overview.settings.quorum > 0 {
+      <p class="alert warning">"This question was posted with no minimum number of ballots."</p>
+    }
     if not @absentees.is_empty() { <ShutOut absentees={@absentees}/> }
     match @question.status {
       :open => <div class="with-aside">

@@ -48,7 +48,7 @@ view SettingsForm(overview: Overview) {
     />
     <Field
       label="Quorum, in percent"
-      hint="A question needs ballots from this share of the people who can vote when it's posted, rounded up. 0 means no quorum. A change applies only to questions that are posted after it."
+      hint="A question needs ballots from this share of the people who can vote when it's posted, rounded up. 0 means no quorum. A change applies only to questions that are posted after it, and every member will see that you made it."
       type="number"
       value={edit @draft.quorum}
       required
