@@ -17,6 +17,10 @@ pub fn signed_in(name: Str) -> TestClient {
   as_user(name).with_login(anonymous().post_call(signing_in))
 }
 
+pub fn take_name(member: TestClient, name: UserName) {
+  _ = member.send(Server.account.rename(Edit.of(member.send(Server.account.me()).name, name)))
+}
+
 pub fn sign_in_by_form(tab: BrowserTab, name: Str, password: Str) {
   tab.type("Email", "{name}@example.com")
   tab.type("Password", password)

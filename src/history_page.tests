@@ -2,6 +2,7 @@
 import calls { Edit }
 import test_tabs { BrowserTab, css }
 import server/scenarios { TestClient, anonymous, kill, start }
+import ./account { signed_in, take_name }
 import ./agenda { ask, cancel_now, close_now }
 import ./ballots { vote }
 import ./club { Settings }
@@ -189,5 +190,26 @@ test "a question's page says that it needs no ballots just while the club has a 
 
     set_quorum(secretary, now)
     expect says_no_minimum(ann, boat) == (then == 0 and now > 0)
+  })
+}
+
+test "members can see who removed someone under a borrowed name" with scenarios, test_tabs {
+  play(() => {
+    (secretary, ann, _, cy) = (as_secretary(), joined("ann"), joined("bo"), joined("cy"))
+    secretary.send(Server.people.set_role(id_of(secretary, "ann"), :secretary))
+    take_name(secretary, "ann")
+    remove(secretary, "bo")
+    take_name(secretary, "Secretary")
+    expect history_shown_to(cy)[0] == "bo | Was removed | ann (now Secretary)"
+
+    let_back_in(ann, "bo")
+    take_name(signed_in("bo"), "Bob")
+    expect history_shown_to(cy) == [
+      "bo (now Bob) | Was let back in | ann",
+      "bo (now Bob) | Was removed | ann (now Secretary)",
+      "cy | Was invited | Secretary",
+      "bo (now Bob) | Was invited | Secretary",
+      "ann | Was invited | Secretary",
+    ]
   })
 }

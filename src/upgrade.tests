@@ -2,7 +2,7 @@
 import test_tabs { css }
 import time { Date }
 import server/scenarios { anonymous, checkpoint, day, wait }
-import ./account { mailed_code, signed_in }
+import ./account { mailed_code, signed_in, take_name }
 import ./agenda { cancel_now, close_now }
 import ./ballots { left, vote }
 import ./main { play_on }
@@ -93,6 +93,13 @@ test "an old question's day stays a plan, wherever it's moved" with scenarios, t
     wait(25 * day)
     vote(signed_in("ann"), old_question, :yes)
     expect since.outgoing_calls("MAIL").is_empty()
+  })
+}
+
+test "a saved club's entry gives a name that has changed since" with scenarios, test_tabs {
+  play_in_club_with_far_days(() => {
+    take_name(as_secretary(), "Sam")
+    expect history_shown_to(signed_in("ann")) == ["bo | Was removed | Secretary (now Sam)"]
   })
 }
 
