@@ -5,7 +5,7 @@ import time { Date }
 import server/scenarios { TestClient, checkpoint, day, kill, move_clock, start }
 import ../share/quorum { Percent }
 import ../share/votes { Side, Support, Tally, Vote }
-import ./account { signed_in }
+import ./account { signed_in, take_name }
 import ./agenda { ask, cancel_now, close_now }
 import ./ballots { Paper }
 import ./club { Settings }
@@ -44,6 +44,7 @@ type Event =
   | next_day
   | half_a_year
   | leave_or_join(Person)
+  | rename(member: Person, like: Person)
   | crash
 
 // Some voting comes before the events, or most questions would end with no ballots.
@@ -54,7 +55,7 @@ type Rounds = List<Round> where it.size <= 6
 
 type Stage = open | closed | canceled | lapsed
 
-// Those who are `away` were out when it was posted. Its page names the people in `named`.
+// Those who are `away` were out when it was posted. Its page has the names in `named`.
 data Motion {
   year: Int,
   stage: Stage = :open,
@@ -64,10 +65,13 @@ data Motion {
   vote_by: Int? = none,  // as a day's number
   awaits_reminder: Bool = false,
   away: List<Person>,
-  named: Set<Person> = Set(),
+  named: Map<Person, Text> = Map(),
 }
 
-type Deed = about(Person, history.Move) | quorum(from: Int, to: Int)
+type Deed = about(member: Person, name: Text, move: history.Move) | quorum(from: Int, to: Int)
+
+// `by` is the secretary's name at the time.
+data Line { deed: Deed, by: Text }
 
 data Model {
   first_month: Month,
@@ -80,7 +84,8 @@ data Model {
   present: List<Person> = [:secretary, :ann, :bo],
   first_years: Map<Person, Int> = Map(),  // of those who are invited later
   removed: List<Person> = [],
-  history: List<Deed> = [:about(:ann, :invited), :about(:bo, :invited)],
+  new_names: Map<Person, Text> = Map(),
+  history: List<Line> = [],
 }
 
 fn Model.year(self) -> Int { (@month - Int(@first_month)) / 12 }
@@ -93,6 +98,30 @@ fn Model.supply(self, year: Int) -> Int { @fixed_supplies.get(year) else @next_s
 
 fn Model.given_to(self, member: Person, year: Int) -> Int {
   if @first_years.get(member) is some(first) and year < first { 0 } else { @supply(year) }
+}
+
+fn first_name(member: Person) -> Text {
+  if member is :secretary { "Secretary" } else { member.name }
+}
+
+fn Model.name(self, member: Person) -> Text { @new_names.get(member) else first_name(member) }
+
+fn Model.enter(edit self, deed: Deed) { @history.push(Line { deed, by: @name(:secretary) }) }
+
+fn Model.enter_move(edit self, member: Person, move: history.Move) {
+  @enter(:about(member, @name(member), move))
+}
+
+fn Model.in_words(self, line: Line) -> Text {
+  by = @both_names(:secretary, line.by)
+  match line.deed {
+    :about(member, name, move) => "{@both_names(member, name)} {move.name} by {by}"
+    :quorum(from, to) => "{from}% to {to}% by {by}"
+  }
+}
+
+fn Model.both_names(self, member: Person, then: Text) -> Text {
+  if then == @name(member) { then } else { "{then} (now {@name(member)})" }
 }
 
 fn Model.position(self, question: Recent) -> Int { @motions.size - 1 - question % @motions.size }
@@ -124,18 +153,20 @@ fn Model.post(edit self) {
 fn Model.remove(edit self, member: Person) {
   @present.retain(other => other != member)
   @removed.push(member)
-  @history.push(:about(member, :removed))
+  @enter_move(member, :removed)
+  name = @name(member)
   for edit motion in @motions {
-    if motion.stage is :open { motion.named.add(member) }
+    if motion.stage is :open and not motion.named.has(member) { motion.named[member] = name }
   }
 }
 
 fn Model.let_back_in(edit self, member: Person) {
   @present.push(member)
   @removed.retain(other => other != member)
-  @history.push(:about(member, :let_back_in))
+  @enter_move(member, :let_back_in)
+  name = @name(member)
   for edit motion in @motions {
-    if motion.away.has(member) { motion.named.add(member) }
+    if motion.away.has(member) and not motion.named.has(member) { motion.named[member] = name }
   }
 }
 
@@ -322,6 +353,26 @@ test "they agree on who was shut out of each question" (turns: Turns) with scena
   play(() => play_both(:january, 5, rounds))
 }
 
+type Errand = leave_or_join(Person) | rename(member: Person, like: Person) | change_quorum(Percent)
+type Errands = List<Errand> where 4 <= it.size <= 16
+
+// Nor does it often have a name change between two entries.
+test "they agree on the history, as people borrow each other's names" (errands: Errands)
+    with scenarios {
+  set_time_limit(5m)
+  rounds = errands.map(errand => {
+    event: Event = match errand {
+      :leave_or_join(member) => :leave_or_join(member)
+      :rename(member, like) => :rename(member, like)
+      :change_quorum(percent) => :change_quorum(percent)
+    }
+
+    Round { slips: [], events: [event] }
+  })
+
+  play(() => play_both(:january, 5, rounds))
+}
+
 data Morning { question: Recent, ahead: DaysAhead?, slips: List<Slip>, event: Event }
   where slips.size <= 3
 
@@ -374,7 +425,11 @@ data Both { model: Model, clients: Map<Person, TestClient> }
 fn play_both(first_month: Month, allowance: Allowance, rounds: [Round], percent: Percent = 0) {
   var both = Both { model: Model { first_month, next_supply: allowance }, clients: Map() }
   both.clients[:secretary] = as_secretary()
-  for member in [Person.ann, :bo] { both.clients[member] = joined(member.name) }
+  for member in [Person.ann, :bo] {
+    both.model.enter_move(member, :invited)
+    both.clients[member] = joined(member.name)
+  }
+
   for event in [Event.change_supply(allowance), :change_quorum(percent), :post, :post, :post] {
     both.apply(event)
   }
@@ -442,7 +497,7 @@ fn Both.apply(edit self, event: Event) {
       _ = secretary.send(Server.club.change_settings(calls.Edit.of(saved, wanted)))
     }
     :change_quorum(percent) => {
-      if percent != @model.quorum { @model.history.push(:quorum(@model.quorum, percent)) }
+      if percent != @model.quorum { @model.enter(:quorum(@model.quorum, percent)) }
       @model.quorum = percent
       set_quorum(secretary, percent)
     }
@@ -455,6 +510,10 @@ fn Both.apply(edit self, event: Event) {
     :next_day => @let_time_pass(months: 0, days: 1)
     :half_a_year => @let_time_pass(months: 6, days: 0)
     :leave_or_join(member) => if member is not :secretary { @leave_or_join(member, secretary) }
+    :rename(member, like) => if @model.present.has(member) {
+      @model.new_names[member] = first_name(like)
+      take_name(@clients[member], first_name(like))
+    }
     :crash => {
       kill()
       start([])
@@ -482,7 +541,7 @@ fn Both.leave_or_join(edit self, member: Person, secretary: TestClient) {
   } else {
     @model.present.push(member)
     @model.first_years[member] = @model.year()
-    @model.history.push(:about(member, :invited))
+    @model.enter_move(member, :invited)
     @clients[member] = joined(member.name)
   }
 }
@@ -552,13 +611,9 @@ fn Both.compare_results(self, reader: TestClient) {
 }
 
 fn Both.compare_history(self, reader: TestClient) {
-  expect read_by(reader) == @model.history.reversed().map(deed => match deed {
-    :about(member, move) => "{member.name} {move.name} by Secretary"
-    :quorum(from, to) => "{from}% to {to}% by Secretary"
-  })
-
+  expect read_by(reader) == @model.history.reversed().map(line => @model.in_words(line))
   for at, motion in @model.motions {
     expect reader.send(Server.history.shut_out_of(at + 1)).map(it => it.name).sorted()
-      == Person.all.filter(it => motion.named.has(it)).map(it => Text(it.name))
+      == motion.named.values().sorted()
   }
 }
