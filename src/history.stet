@@ -1,4 +1,5 @@
 // The club's history, as members read it. Nothing here depends on a ballot.
+import fields
 import server/backend { Tx, User }
 import ./access
 import ./account
@@ -14,25 +15,36 @@ pub fn add(edit db: State, tx: Tx, event: state.Event) {
 
 pub fn party(db: State, id: Str) -> Party { Party { id, name: account.name_of(db, id) } }
 
-pub type Event = membership(move: Move, member: Text) | quorum(from: Int, to: Int)
+// `now` is none if they still have that name, or if their invitation was withdrawn.
+pub data Name { then: Text, now: Text? }
 
-pub data Entry { key number: Int, event: Event, secretary: Text, at: Moment }
+pub Name is fields.Fields
+
+pub type Event = membership(move: Move, member: Name) | quorum(from: Int, to: Int)
+
+pub data Entry { key number: Int, event: Event, secretary: Name, at: Moment }
 
 // The newest comes first.
 export query list(user: User, db: State) -> List<Entry> {
   spec saved = db.history.entries()
   claim succeeds and result.size == saved.size
-  claim succeeds and every i in 0..saved.size { result[i].reads_as(saved[saved.size - 1 - i].1) }
+  claim succeeds
+    and every i in 0..saved.size { result[i].reads_as(saved[saved.size - 1 - i].1, db) }
 
   access.history(db, user).reversed().map(((number, entry)) => Entry {
     number,
     event: match entry.event {
-      :membership(move, member) => :membership(move, member.name)
+      :membership(move, member) => :membership(move, names_of(db, member))
       :quorum(from, to) => :quorum(from, to)
     },
-    secretary: entry.secretary.name,
+    secretary: names_of(db, entry.secretary),
     at: entry.at,
   })
+}
+
+fn names_of(db: State, party: Party) -> Name {
+  now = db.names.get(party.id)
+  Name { then: party.name, now: if now == party.name { none } else { now } }
 }
 
 // `name` is the one that they had while they were out.
@@ -92,11 +104,19 @@ fn absent_from(question: Question, entries: [(Int, HistoryEntry)]) -> List<Absen
 
 // ## What the claims mean
 
-spec fn Entry.reads_as(self, saved: HistoryEntry) -> Bool {
-  @secretary == saved.secretary.name and @at == saved.at and match saved.event {
-    :membership(move, member) => @event == Event.membership(move, member.name)
+spec fn Entry.reads_as(self, saved: HistoryEntry, db: State) -> Bool {
+  @secretary.identifies(saved.secretary, db) and @at == saved.at and match saved.event {
+    :membership(move, member) =>
+      @event is :membership(shown, name) and shown == move and name.identifies(member, db)
     :quorum(from, to) => @event == Event.quorum(from, to)
   }
+}
+
+// Whether it starts with the name that they had, and ends with any that they have now.
+spec fn Name.identifies(self, party: Party, db: State) -> Bool {
+  @then == party.name
+    and (@now else @then) == (db.names.row(party.id) else party.name)
+    and @now != @then
 }
 
 spec fn was_shut_out(id: Text, question: Question, entries: [(Int, HistoryEntry)]) -> Bool {

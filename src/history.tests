@@ -11,17 +11,21 @@ import ../share/quorum { Percent }
 
 pub fn read_by(reader: TestClient) -> List<Text> {
   reader.send(Server.history.list()).map(entry => match entry.event {
-    :membership(move, member) => "{member} {move.name} by {entry.secretary}"
-    :quorum(from, to) => "{from}% to {to}% by {entry.secretary}"
+    :membership(move, member) => "{both(member)} {move.name} by {both(entry.secretary)}"
+    :quorum(from, to) => "{from}% to {to}% by {both(entry.secretary)}"
   })
+}
+
+fn both(name: Name) -> Text {
+  if name.now is some(now) { "{name.then} (now {now})" } else { name.then }
 }
 
 test "a removal is entered once, under the names of the time, and outlasts a restart"
     with scenarios {
   play(() => {
     (secretary, ann, _, _) = (as_secretary(), joined("ann"), joined("bo"), joined("cy"))
-    invitations = read_by(ann)
-    expect invitations == ["cy", "bo", "ann"].map(name => "{name} invited by Secretary")
+    invitations = ["cy", "bo", "ann"].map(name => "{name} invited")
+    expect read_by(ann) == invitations.map(deed => "{deed} by Secretary")
     earliest = checkpoint().at
     for _ in 0..2 { remove(secretary, "bo") }
     latest = checkpoint().at
@@ -31,7 +35,8 @@ test "a removal is entered once, under the names of the time, and outlasts a res
     kill()
     start([])
 
-    expect read_by(ann) == ["bo removed by Secretary"] + invitations
+    expect read_by(ann)
+      == (["bo removed"] + invitations).map(deed => "{deed} by Secretary (now Sam)")
     expect earliest <= ann.send(Server.history.list())[0].at.ms() <= latest
     expect not secretary.post_call(Server.history.list()).contains("example.com")
     expect read_by(anonymous()) fails e and e.kind is :signed_out

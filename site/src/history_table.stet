@@ -2,7 +2,7 @@
 import fields
 import locale
 import extra/data_table { FilterOption, Query, column }
-import ../../src/history { Entry, Move }
+import ../../src/history { Entry, Move, Name }
 
 pub table Topic | label: Str {
   removals    | "Removals and returns"
@@ -10,7 +10,7 @@ pub table Topic | label: Str {
   quorum      | "Changes of the quorum"
 }
 
-data Row { number: Int, member: Text, topic: Topic, deed: Text, secretary: Text, at: Moment }
+data Row { number: Int, member: Name?, topic: Topic, deed: Text, secretary: Name, at: Moment }
 
 Row is fields.Fields
 
@@ -23,7 +23,7 @@ fn row_for(entry: Entry) -> Row {
     }
     :quorum(from, to) => {
       deed: Text = "The quorum was changed from {from}% to {to}%"
-      Row { number, member: "—", topic: :quorum, deed, secretary, at }
+      Row { number, member: none, topic: :quorum, deed, secretary, at }
     }
   }
 }
@@ -39,12 +39,12 @@ table in_words(move: Move) -> Str {
 pub view HistoryTable(entries: List<Entry>, topic: Topic?) {
   var query = Query {}.with_filter_value("topic", topic?.name else "")
   live columns = [
-    column("member", "Member", sortable: false, cell_class: "wrap"),
+    column("member", "Member", cell_class: "wrap", has_data: false),
     column("topic", "What happened", sortable: false, options: Topic.all.map(it => FilterOption {
       value: it.name,
       label: it.label,
     })),
-    column("secretary", "By", sortable: false, cell_class: "wrap"),
+    column("secretary", "By", cell_class: "wrap", has_data: false),
     column("at", "When", sortable: false),
   ]
   live table = data_table.table(
@@ -73,9 +73,17 @@ pub view HistoryTable(entries: List<Entry>, topic: Topic?) {
 
 view Cell(row: Row, field: Str) {
   match field {
-    "member" => "{row.member}"
+    "member" => if row.member is some(name) { <BothNames name={name}/> } else { "—" }
     "topic" => "{row.deed}"
-    "secretary" => "{row.secretary}"
+    "secretary" => <BothNames name={row.secretary}/>
     else => "{locale.date_time(row.at)}"
   }
+}
+
+// Each is set apart, so that a mark in one name can't turn the other back to front.
+view BothNames(name: Name) {
+  <span>
+    <bdi>{name.then}</bdi>
+    if name.now is some(now) { " (now " <bdi>{now}</bdi> ")" }
+  </span>
 }
