@@ -1,7 +1,7 @@
 import calls { Edit }
 import tasks
 import server/scenarios { TestClient, anonymous, checkpoint, kill, move_clock, start }
-import ./account
+import ./account { take_name }
 import ./agenda { ask, cancel_now, close_now }
 import ./club { Settings }
 import ./main { play }
@@ -129,6 +129,20 @@ test "an invitation and its entry are saved together, and so are a withdrawal an
     is_saved = secretary.send(Server.people.list()).size != 2
     expect read_by(secretary)
       == if is_saved { [entry, "ed invited by Secretary"] } else { ["ed invited by Secretary"] }
+  })
+}
+
+test "an address that's typed as a name isn't shown" with scenarios {
+  play(() => {
+    (secretary, ann) = (as_secretary(), joined("ann"))
+    secretary.send(Server.people.invite("eve@example.com", "eve@example.com"))
+    secretary.send(Server.people.withdraw(id_of(secretary, "eve")))
+    take_name(ann, "Ann @ home, ann@example.com")
+    expect read_by(ann) == [
+      "eve@… withdrawn by Secretary",
+      "eve@… invited by Secretary",
+      "ann (now Ann @ home, ann@…) invited by Secretary",
+    ]
   })
 }
 
