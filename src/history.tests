@@ -146,6 +146,22 @@ test "an address that's typed as a name isn't shown" with scenarios {
   })
 }
 
+type Scrap = Text where it.char_count() <= 20
+
+test "nobody's name shows an address in the history, whatever is around it" (
+  before: Scrap,
+  after: Scrap,
+) with scenarios {
+  name: account.UserName = "{before}eve@example.com{after}"
+  play(() => {
+    (secretary, ann) = (as_secretary(), joined("ann"))
+    for member in [secretary, ann] { take_name(member, name) }
+    remove(secretary, "ann")
+    secretary.send(Server.people.invite(name, "eve@example.com"))
+    expect not secretary.post_call(Server.history.list()).contains("@example.com")
+  })
+}
+
 fn named_on(member: TestClient, number: Int) -> List<Text> {
   member.send(Server.history.shut_out_of(number)).map(it => it.name)
 }
