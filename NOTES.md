@@ -61,7 +61,7 @@ Voting:
 - A question belongs to the year that it was posted in, and takes that year's bonus votes. After that year it can still be voted on, given a later "vote by" day, closed or canceled. If it's canceled or lapses, its bonus votes go back to that year.
 - If a ballot arrives or the year ends while a secretary is rewording a question, their text can't be saved, but stays on the screen for them to copy. They're told to cancel the question and post a new one.
 - Every member sees the names of everyone who is invited, in the club or removed from it.
-- The history is on the Members screen, newest first, and can be filtered to one kind of entry, such as removals and returns. A question's page that names anyone links to just those. An entry says who it's about, or what the quorum was changed from and to, and by which secretary and when, with the names as they were then. Where someone in it now has another name, it shows both, as in "Ann (now Secretary)". Someone whose invitation was withdrawn has only the name that they had. A request that's refused or changes nothing adds none. Nor does sending an invitation again, or a secretary's being added by ADMIN_EMAIL. An existing club gets no entries for the past.
+- The history is on the Members screen, newest first, and can be filtered to one kind of entry, such as removals and returns. A question's page that names anyone links to just those. An entry says who it's about, or what the quorum was changed from and to, and by which secretary and when, with the names as they were then. Where someone in it now has another name, it shows both, as in "Ann (now Secretary)". Someone whose invitation was withdrawn has only the name that they had. An address that was typed as a name is cut short there, as in "eve@…". A request that's refused or changes nothing adds none. Nor does sending an invitation again, or a secretary's being added by ADMIN_EMAIL. An existing club gets no entries for the past.
 - A question's page names, once each, everyone who was removed while it was open, or who was out at some time while it was open and has since been let back in. It uses the name that they had while they were out, and never shows whether they voted. Withdrawing an invitation isn't a removal. A removal after its deadline doesn't count, even if the question hadn't yet closed itself. A question that ended before there was a history names nobody.
 - A removed member's ballots still count, even on a question that's open. If they're let back in, their supply is as they left it, plus whatever a cancellation or a lapse has returned since.
 - There can be several secretaries. Each can demote or remove any other, but not themselves. One who is removed and let back in returns as an ordinary member.

@@ -43,8 +43,24 @@ export query list(user: User, db: State) -> List<Entry> {
 }
 
 fn names_of(db: State, party: Party) -> Name {
-  now = db.names.get(party.id)
-  Name { then: party.name, now: if now == party.name { none } else { now } }
+  now = db.names.get(party.id) else party.name
+  Name {
+    then: without_addresses(party.name),
+    now: if now == party.name { none } else { without_addresses(now) },
+  }
+}
+
+// An address can be typed as a name, and an entry is there for good.
+fn without_addresses(name: Str) -> Text {
+  claim if not name.has('@') { result == name }
+
+  if not name.has('@') { return name }
+  words = name.split(' ').list().map(word => match word.cut('@') {
+    (start, some(domain)) if domain.has('.') => "{start}@…"
+    else => Text(word)
+  })
+
+  words.join(" ")
 }
 
 // `name` is the one that they had while they were out.
@@ -112,11 +128,12 @@ spec fn Entry.reads_as(self, saved: HistoryEntry, db: State) -> Bool {
   }
 }
 
-// Whether it starts with the name that they had, and ends with any that they have now.
+// Whether it has the name that they had, and any other that they have now.
 spec fn Name.identifies(self, party: Party, db: State) -> Bool {
-  @then == party.name
-    and (@now else @then) == (db.names.row(party.id) else party.name)
-    and @now != @then
+  @then == without_addresses(party.name) and match db.names.row(party.id) {
+    some(name) if name != party.name => @now == without_addresses(name)
+    else => @now is none
+  }
 }
 
 spec fn was_shut_out(id: Text, question: Question, entries: [(Int, HistoryEntry)]) -> Bool {
