@@ -10,6 +10,7 @@ import ./main { play }
 import ./notices { mail_to }
 import ./people { as_secretary, joined, remove }
 import ./questions { Decision }
+import ./reminders { reminded }
 import ./turnout { Five, club_of_five, set_quorum }
 import ./year_end { revise, set_clock }
 import ../share/votes { Support, Tally }
@@ -107,6 +108,47 @@ test "a day can be added or moved later, and the question canceled until its dea
     cancel_now(secretary, boat)
     wait(5m)
     expect secretary.send(Server.questions.one(boat)).status is :canceled(_)
+  })
+}
+
+const too_far = "That day is more than 360 days away. The latest day allowed is February 24, 2028."
+
+test "a day can't be posted, added or moved more than 360 days ahead" with scenarios {
+  play(() => {
+    (secretary, ann) = (as_secretary(), joined("ann"))
+    (boat, dues) =
+      (ask(secretary, "Buy a boat?", vote_by: "2027-03-14"), ask(secretary, "Raise dues?"))
+    vote(ann, boat, :yes, bonus: 2)
+    wait(30s)
+    (before, since) = (ann.send(Server.questions.open()), checkpoint())
+    for day in ["2072-03-14", "2028-03-14", "2028-02-25"] {
+      expect move_day(secretary, boat, day) fails e and e.message == too_far
+      expect move_day(secretary, dues, day) fails e and e.message == too_far
+      expect ask(secretary, "Paint the shed?", vote_by: day) fails e and e.message == too_far
+    }
+
+    wait(30s)
+    expect ann.send(Server.questions.open()) == before and since.outgoing_calls("MAIL").is_empty()
+    if each(true, false) {
+      set_clock("2027-03-13T12:00:00Z")
+      expect reminded(since) == ["secretary"]
+    } else {
+      for number in [boat, dues] { move_day(secretary, number, "2028-02-24") }
+      _ = ask(secretary, "Paint the shed?", vote_by: "2028-02-24")
+      expect ann.send(Server.questions.open())
+          .count(it => it.proposal.vote_by == Date.parse("2028-02-24"))
+        == 3
+    }
+  })
+}
+
+test "the 360 days are counted from today's date in UTC" with scenarios {
+  play(() => {
+    set_clock("2027-03-01T23:59:00Z")
+    expect ask(as_secretary(), "Buy a boat?", vote_by: "2028-02-25") fails e
+      and e.message == too_far
+    set_clock("2027-03-02T00:00:00Z")
+    expect ask(as_secretary(), "Buy a boat?", vote_by: "2028-02-25") == 1
   })
 }
 
