@@ -121,6 +121,12 @@ pub State is saved_state.Stored {
     )
     proved require kept_promise
 
+    kept_horizon = tx.keeps_rule(
+      "no binding day is set more than 360 days ahead",
+      days_are_near(before, after, tx.now),
+    )
+    proved require kept_horizon
+
     kept_deadline = tx.keeps_rule(
       "a question isn't closed before its deadline, and from then on can only close as of then",
       deadlines_bind(before, after, tx.now),
@@ -279,6 +285,17 @@ fn deadlines_stay(before: State, after: State, now: Moment) -> Bool {
         (some(_), none) => false
         (none, _) => not question.is_due(now)
       }
+  })
+}
+
+// A farther day that an earlier release saved may stay.
+fn days_are_near(before: State, after: State, now: Moment) -> Bool {
+  after.questions.all_changes(before.questions, (_, old_question, new_question) => {
+    question = new_question else return true
+    day = question.vote_by else return true
+    not question.is_day_binding
+      or old_question?.vote_by == day
+      or day.day_number() - time.date(now).day_number() <= 360
   })
 }
 

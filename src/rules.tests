@@ -347,6 +347,29 @@ test "a deadline is set ahead, and is never moved earlier or cleared" {
   }
 }
 
+test "no binding day is set more than 360 days ahead" {
+  rule = "no binding day is set more than 360 days ahead"
+  number = each(1, 2, 9)
+  for (day, broken) in [("1970-12-27", ""), ("1970-12-28", rule)] {
+    expect broken == broken_in(club_with_deadline(), "sec", Moment.epoch() + 24h - 1ms, club => {
+      club.questions.put(number, due_by(day))
+      if due_by(day).deadline() is some(end) { club.reminders.put(number, end - 48h) }
+    })
+  }
+
+  far = due_by("2072-03-14")
+  (earlier, later) = each(
+    (far, Question { ..far, wording: Wording { title: "Sell the boat?" } }),
+    (
+      Question { ..asked_in(1970), is_day_binding: false },
+      Question { ..far, is_day_binding: false },
+    ),
+  )
+  var saved = sample_club()
+  saved.questions.put(2, earlier)
+  expect broken_in(saved, "sec", Moment.epoch(), club => club.questions.put(2, later)) == ""
+}
+
 test "a question isn't closed before its deadline, and from then on can only close as of then" {
   rule = "a question isn't closed before its deadline, and from then on can only close as of then"
   (before, early, late) = (club_with_deadline(), eleventh - 1ms, eleventh + 1h)
