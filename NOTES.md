@@ -30,6 +30,7 @@ Voting:
 - How many ballots a question needs is fixed when it's posted. It never passes, fails or shows totals with fewer.
 - A question with a deadline is never counted early, and its result is that of the ballots held at the deadline. From then on it can't be edited or canceled.
 - A deadline is never moved earlier or cleared.
+- No binding day is set more than 360 days after today's date in UTC.
 - A cancellation or a lapse returns every bonus vote that was put on the question.
 - A question that has been closed, has lapsed or has been canceled never changes again, and no question is ever deleted.
 - Everyone has the same supply in a year, and it doesn't change once that year has a question.
@@ -53,11 +54,11 @@ Voting:
 - The ballots of a question that's canceled or lapses are discarded uncounted, so nobody sees even their own afterward.
 - The supply is from 1 to 20 bonus votes, and is 5 unless a secretary changes it. A change applies from the first year that has no question yet.
 - The club's year starts at midnight UTC on the first of a month, which is January unless a secretary chooses another before the club's first question.
-- A "vote by" day binds. Its deadline is 12:00 UTC the next day, when it has passed in every time zone. Pages give that in the reader's own time, and emails in UTC. A day can be added or moved later, but not set to one whose deadline has come. No email says that a day was added or moved.
+- A "vote by" day binds. Its deadline is 12:00 UTC the next day, when it has passed in every time zone. Pages give that in the reader's own time, and emails in UTC. A day can be added or moved later, but not set to one whose deadline has come. The refusal of one that's too far ahead gives the latest day allowed. A farther day that's already saved stays, and doesn't block other edits. No email says that a day was added or moved.
 - A question with a deadline closes itself within a minute, or when a stopped server next starts, and is dated at its deadline. A secretary can't close it, but may cancel it until then. A question with no day is closed by a secretary.
 - 48 hours before a deadline, a reminder goes to everyone who can vote, has no ballot on the question and hasn't turned notices off. Each deadline has one, unless it was set less than 48 hours ahead. Moving the day drops the old one's if it's unsent.
 - A reminder that's held up, by a stopped server or a mail relay that's down, goes later to those who still have no ballot, unless the deadline has passed. One that the relay refuses for good, or may already have taken, isn't sent again.
-- A question that was posted before there were quorums and deadlines has neither, and no reminder. Its day is only the secretary's plan, even one that's added or moved later.
+- A question that was posted before there were quorums and deadlines has neither, and no reminder. Its day is only the secretary's plan, even one that's added or moved later, and can be any distance ahead.
 - A question belongs to the year that it was posted in, and takes that year's bonus votes. After that year it can still be voted on, given a later "vote by" day, closed or canceled. If it's canceled or lapses, its bonus votes go back to that year.
 - If a ballot arrives or the year ends while a secretary is rewording a question, their text can't be saved, but stays on the screen for them to copy. They're told to cancel the question and post a new one.
 - Every member sees the names of everyone who is invited, in the club or removed from it.

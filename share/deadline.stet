@@ -1,6 +1,9 @@
 // When a "vote by" day ends. The page uses this too.
 import time { Date }
 
+// A binding day can't be moved back, so this catches a mistyped year.
+pub const max_days_ahead = 360
+
 // The server doesn't know the club's time zone, so a day has passed only once it has everywhere.
 pub fn after(day: Date) -> Moment {
   // That's 12:00 UTC the next day.
@@ -15,4 +18,5 @@ pub fn in_utc(day: Date) -> Text {
 }
 
 expect in_utc(Date { year: 2027, month: 12, day: 31 }) == "12:00 UTC on 2028-01-01"
+expect in_utc(Date { year: 9999, month: 12, day: 31 }) == "12:00 UTC on 10000-01-01"
 expect "{after(Date { year: 2027, month: 3, day: 14 })}" == "2027-03-15T12:00:00.000Z"

@@ -1,6 +1,7 @@
 // What a secretary does with questions.
 import calls { Edit, Seen }
 import time { Date }
+import zone
 import server/backend { Staff, Tx }
 import ./access
 import ./notices
@@ -12,7 +13,11 @@ import ../share/quorum
 
 // Returns the new question's number.
 export mutation post(_: Staff, edit db: State, edit tx: Tx, proposal: Proposal) -> Int {
-  claim if proposal.vote_by is none { succeeds }
+  claim succeeds
+    == if proposal.vote_by is some(day) {
+      tx.now < deadline.after(day) and day.day_number() <= time.date(tx.now).day_number() + 360
+    }
+
   claim if succeeds {
     (old db).questions.row(result) is none
       and db.questions.differs_only_at(old db.questions, result)
@@ -35,6 +40,7 @@ export mutation post(_: Staff, edit db: State, edit tx: Tx, proposal: Proposal) 
   claim every any_year: Int { db.supply_of(any_year) == (old db).supply_of(any_year) }
 
   check_not_past(proposal.vote_by, tx.now)
+  check_not_too_far(proposal.vote_by, tx.now)
   year = db.year_at(tx.now)
   if not db.allowances.has(year) { db.allowances.insert(year, db.settings.allowance) }
 
@@ -84,7 +90,11 @@ export mutation revise(
   saved = db.open_question_at(number, tx.now)
   proposal = change.over(questions.proposal_of(saved))
   if saved.is_day_binding { check_not_brought_forward(saved.vote_by, proposal.vote_by) }
-  if proposal.vote_by != saved.vote_by { check_not_past(proposal.vote_by, tx.now) }
+  if proposal.vote_by != saved.vote_by {
+    check_not_past(proposal.vote_by, tx.now)
+    if saved.is_day_binding { check_not_too_far(proposal.vote_by, tx.now) }
+  }
+
   is_reworded = proposal.wording() != saved.wording
   if is_reworded and db.year_at(tx.now) > saved.year {
     fail calls.invalid(
@@ -121,6 +131,18 @@ fn check_not_brought_forward(promised: Date?, wanted: Date?) {
 fn check_not_past(vote_by: Date?, now: Moment) {
   if vote_by is some(day) and deadline.after(day) <= now {
     fail calls.invalid("That day has already passed.", field: "vote_by")
+  }
+}
+
+fn check_not_too_far(vote_by: Date?, now: Moment) {
+  // If the calendar ends sooner, no day is too far.
+  latest = time.date(now).plus_days(deadline.max_days_ahead) else return
+  if vote_by is some(day) and day > latest {
+    in_words = zone.format("%B %-d, %Y", latest.start_of_day())
+    fail calls.invalid(
+      "That day is more than {deadline.max_days_ahead} days away. The latest day allowed is {in_words}.",
+      field: "vote_by",
+    )
   }
 }
 

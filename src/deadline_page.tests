@@ -1,7 +1,7 @@
 // Deadlines, as the page shows them.
 import test_tabs { css, open_blank_tab }
 import server/scenarios { becomes_true, checkpoint }
-import ./account { sign_in_by_form }
+import ./account { sign_in_by_form, signed_in }
 import ./agenda { ask }
 import ./ballots { vote }
 import ./deadlines { ides }
@@ -9,6 +9,7 @@ import ./main { play }
 import ./notices { mail_to }
 import ./people { as_secretary, joined }
 import ./turnout { set_quorum }
+import ./upgrade { play_in_club_with_far_days }
 import ./year_end { set_clock }
 
 test "the form says beforehand that a day binds, and then won't bring it forward"
@@ -60,11 +61,24 @@ test "a deadline is shown in the reader's own time, and the page follows the clo
   })
 }
 
-test "the last day of the calendar can be posted, shown and mailed" with scenarios, test_tabs {
+test "a mistyped year is refused on the form, with the latest day allowed"
+    with scenarios, test_tabs {
   play(() => {
-    (secretary, ann, since) = (as_secretary(), joined("ann"), checkpoint())
-    _ = ask(secretary, "Buy a boat?", vote_by: "9999-12-31")
-    expect mail_to("ann", since) is [posted] and posted.contains("12:00 UTC on 10000-01-01")
-    expect ann.open_tab("/").is_visible("Closes Jan 1, 10000, 12:00 PM, your time")
+    secretary = as_secretary()
+    boat = ask(secretary, "Buy a boat?", vote_by: "2027-03-14")
+    office = secretary.open_tab("/questions/{boat}/edit")
+    office.type("Vote by", each("2072-03-14", "9999-12-31"))
+    office.click("Save")
+    expect office.has_text(css("form"), "The latest day allowed is February 24, 2028.")
+    office.type("Vote by", "2028-02-24")
+    office.click("Save")
+    expect office.is_visible("Vote by Feb 24, 2028")
+  })
+}
+
+test "the last day of the calendar is shown, if an earlier release saved it"
+    with scenarios, test_tabs {
+  play_in_club_with_far_days(() => {
+    expect signed_in("ann").open_tab("/").is_visible("Closes Jan 1, 10000, 12:00 PM, your time")
   })
 }

@@ -41,6 +41,7 @@ type Event =
   | change_supply(Allowance)
   | change_quorum(Percent)
   | set_day(question: Recent, ahead: DaysAhead?)
+  | set_far_day(question: Recent, beyond_limit: DaysAhead)
   | next_day
   | half_a_year
   | leave_or_join(Person)
@@ -229,7 +230,7 @@ fn Model.set_day(edit self, at: Int, vote_by: Int?) -> Bool {
   if motion.stage != :open { return false }
   if vote_by == motion.vote_by { return true }
   last = vote_by else return false
-  if last < today - 1 or last < (motion.vote_by else last) { return false }
+  if last < today - 1 or last > today + 360 or last < (motion.vote_by else last) { return false }
   motion.vote_by = last
   motion.awaits_reminder = last > today
   true
@@ -501,12 +502,8 @@ fn Both.apply(edit self, event: Event) {
       @model.quorum = percent
       set_quorum(secretary, percent)
     }
-    :set_day(question, ahead) => {
-      at = @model.position(question)
-      vote_by = if ahead is some(days) { @model.today().plus_days(days) } else { none }
-      expect @model.set_day(at, vote_by?.day_number())
-        == is_allowed(() => revise(secretary, at + 1, it => { it.vote_by = vote_by }))
-    }
+    :set_day(question, ahead) => @set_day(question, ahead.map(days => Int(days)), secretary)
+    :set_far_day(question, beyond_limit) => @set_day(question, 360 + beyond_limit, secretary)
     :next_day => @let_time_pass(months: 0, days: 1)
     :half_a_year => @let_time_pass(months: 6, days: 0)
     :leave_or_join(member) => if member is not :secretary { @leave_or_join(member, secretary) }
@@ -519,6 +516,13 @@ fn Both.apply(edit self, event: Event) {
       start([])
     }
   }
+}
+
+fn Both.set_day(edit self, question: Recent, ahead: Int?, secretary: TestClient) {
+  at = @model.position(question)
+  vote_by = if ahead is some(days) { @model.today().plus_days(days) } else { none }
+  expect @model.set_day(at, vote_by?.day_number())
+    == is_allowed(() => revise(secretary, at + 1, it => { it.vote_by = vote_by }))
 }
 
 fn Both.let_time_pass(edit self, months: Int, days: Int) {

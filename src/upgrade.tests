@@ -112,6 +112,8 @@ test "a saved club keeps its history as it was, and a far day that doesn't block
     expect ann.open_tab("/members").has_text(css(".history"), "Jan 8, 2027, 1:54 PM")
     expect ann.send(Server.history.shut_out_of(1)).map(it => it.name) == ["bo"]
 
+    expect revise(secretary, 1, it => { it.vote_by = Date.parse("2072-03-15") }) fails e
+      and e.message.contains("February 24, 2028")
     revise(secretary, 1, it => { it.title = "Buy two boats?" })
     tab = ann.open_tab("/questions/1")
     expect tab.texts(css("h1")) == ["Buy two boats?"] and tab.is_visible("Vote by Mar 14, 2072")

@@ -134,7 +134,7 @@ view ProposalFields(
   }
 }
 
-table day_hint(is_binding: Bool) -> Str {
-  true  => "Optional. A day is binding: the question closes by itself once that day has passed everywhere, and you can't close it early. You can move the day later, but never earlier, and can't clear it. With no day, you close the question yourself."
+table day_hint(is_binding: Bool) -> Text {
+  true  => "Optional, and up to {deadline.max_days_ahead} days ahead. A day is binding: the question closes by itself once that day has passed everywhere, and you can't close it early. You can move the day later, but never earlier, and can't clear it. With no day, you close the question yourself."
   false => "Optional. This tells members when you plan to close it. Voting stays open until you do."
 }
