@@ -1,9 +1,10 @@
 import tasks
 import test_tabs { css }
-import server/scenarios { TestClient, anonymous, becomes_true, checkpoint, kill, start }
+import server/scenarios { TestClient, anonymous, becomes_true, checkpoint, kill, start, wait }
 import ./account { mailed_code, signed_in }
 import ./agenda { ask, cancel_now, close_now }
 import ./ballots { casting, left, vote }
+import ./history { read_by }
 import ./main { play }
 import ./people
 import ./questions
@@ -72,6 +73,78 @@ test "an invitation can be sent again, or withdrawn" with scenarios, test_tabs {
     for label in ["Manage ann", "Withdraw the invitation"] { office.click(label) }
     expect office.texts(css(".member-name")) == ["Secretary"]
     expect anonymous().send(Server.reset.set_password(code, "a-password")) fails _
+  })
+}
+
+test "a second person can't be invited at an address that has an invitation pending"
+    with scenarios {
+  play(() => {
+    (secretary, start) = (as_secretary(), checkpoint())
+    secretary.send(Server.people.invite("Pat", "home@example.com"))
+    code = mailed_code("home", start)
+    (listed, since) = (secretary.send(Server.people.list()), checkpoint())
+    for address in ["home@example.com", "HOME@Example.com"] {
+      expect secretary.send(Server.people.invite(each("Sam", "pat"), address)) fails e
+        and e.message.starts_with("Pat already has an invitation at that address.")
+    }
+
+    wait(1m)
+    expect since.outgoing_calls("MAIL").is_empty() and since.log_lines().is_empty()
+    expect secretary.send(Server.people.list()) == listed
+    expect read_by(secretary) == ["Pat invited by Secretary"]
+
+    match each("accepted", "sent again", "withdrawn") {
+      "accepted" => {
+        anonymous().send(Server.reset.set_password(code, "a-password"))
+        expect signed_in("home").send(Server.account.me()).name == "Pat"
+      }
+      "sent again" => {
+        secretary.send(Server.people.invite("Pat", "HOME@Example.com"))
+        anonymous().send(Server.reset.set_password(mailed_code("home", since), "a-password"))
+        expect read_by(signed_in("home")) == ["Pat invited by Secretary"]
+      }
+      else => {
+        secretary.send(Server.people.withdraw(id_of(secretary, "home")))
+        secretary.send(Server.people.invite("Sam", "home@example.com"))
+        expect secretary.send(Server.people.list()).map(it => it.name).sorted()
+          == ["Sam", "Secretary"]
+      }
+    }
+  })
+}
+
+test "the form says whose invitation is at an address, and what to do" with scenarios, test_tabs {
+  play(() => {
+    office = as_secretary().open_tab("/members")
+    office.click("Invite members")
+    for name in ["Pat", "Sam"] {
+      office.type("Their name", name)
+      office.type("Their email", "home@example.com")
+      office.click("Invite")
+    }
+
+    expect office.is_visible(
+      "Pat already has an invitation at that address. Each member needs their own address. To correct a name, withdraw the invitation and make a new one."
+    )
+    expect not office.is_visible("An invitation is on its way to Sam.")
+    office.click("Done")
+    expect office.texts(css(".member-name")) == ["Pat", "Secretary"]
+  })
+}
+
+test "of two people who are invited at one address at once, just one is" with scenarios {
+  play(() => {
+    (secretaries, names) = ([as_secretary(), second_secretary()], ["Pat", "Sam"])
+    racing = List.filled_by(
+      2,
+      i => secretaries[i].new_call(Server.people.invite(names[i], "home@example.com")),
+    )
+    simulate(only: [], () => {
+      worked = tasks.map_index(2, i => racing[i].send().status() == 200)
+      expect worked[0] != worked[1]
+      invited = secretaries[0].send(Server.people.list()).filter(it => it.standing is :invited)
+      expect invited.map(it => it.name) == [if worked[0] { "Pat" } else { "Sam" }]
+    })
   })
 }
 
