@@ -28,6 +28,13 @@ pub State is saved_state.Stored {
     only_own_name = names.all_changes(before.names, (member_id, _, _) => member_id == tx.user_id)
     tx.guard_rule("only a secretary can set someone else's name", only_own_name or is_secretary)
 
+    renames_no_other = names.all_changes(before.names, (member_id, old_name, new_name) => {
+      old_name is none or new_name is none or old_name == new_name or member_id == tx.user_id
+    })
+
+    kept_names = tx.keeps_rule("once I have a name, only I can change it", renames_no_other)
+    proved require kept_names
+
     // Everyone has a name from when they're added until their invitation is withdrawn.
     is_dated = names.all_changes(before.names, (member_id, old_name, new_name) => {
       old_name is not none or new_name is none or invited_at.get(member_id) == tx.now

@@ -83,8 +83,13 @@ fn broken_in(before: State, user_id: Str, now: Moment, make_edit: fn(edit State)
 }
 
 test "only a secretary can set someone else's name" {
-  expect broken_by(each("ann", "sec"), club => club.names.put("ann", "Ann")) == ""
+  expect broken_by("ann", club => club.names.put("ann", "Ann")) == ""
   expect broken_by("bo", club => club.names.put("ann", "Ann")).contains("someone else's name")
+}
+
+test "once I have a name, only I can change it" {
+  expect broken_by("sec", club => club.names.put(each("ann", "di"), "Sam"))
+    == "once I have a name, only I can change it"
 }
 
 test "whoever is added is saved with when they were invited" {
