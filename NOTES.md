@@ -11,6 +11,7 @@ Who may see and do what:
 - A visitor can only sign in, or ask for a link to choose a password. Nobody joins without a secretary's invitation.
 - A member sees every question, how many ballots it has, every result and the other members' names. They see and change only their own ballots, and see only their own supply.
 - Every invitation, withdrawal, removal, letting back in and change of the quorum that a secretary makes is in the history, and no entry is ever changed or lost. Every member can read it, and it has no email addresses.
+- An invitation never replaces or renames another person's.
 - A secretary is a member who also posts, edits, closes and cancels questions, changes the club's settings, and invites and removes people. Only a secretary sees email addresses. They see no more of anyone's ballot or supply than other members do.
 
 Voting:
@@ -50,6 +51,7 @@ Voting:
 - Ballots are shown against the quorum on open questions, in results, in the emails about both and in the text for the minutes. A question that needs no ballots shows just its number of ballots. While the club has a quorum, that question's page also says that it was posted with no minimum number of ballots, whether it's open or over.
 - Bonus votes on a question that's counted are spent, whether that side won or lost.
 - Unused bonus votes don't carry over. Someone who joins partway through a year gets its whole supply. On an earlier year's question they have only their ordinary vote, and their ballot says why.
+- An invitation to an address that has one pending under another name is refused, and the refusal says whose it is. Names have to match exactly, so "pat" is another name than "Pat". To correct a name, withdraw the invitation and make a new one.
 - Sending an invitation again, or removing someone and letting them back in, doesn't change when they were invited. Withdrawing an invitation and making a new one does. A secretary added by ADMIN_EMAIL is invited when they're added. People who were saved before these dates were kept count as having always been there.
 - The ballots of a question that's canceled or lapses are discarded uncounted, so nobody sees even their own afterward.
 - The supply is from 1 to 20 bonus votes, and is 5 unless a secretary changes it. A change applies from the first year that has no question yet.

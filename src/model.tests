@@ -21,6 +21,9 @@ import ./year_end { revise }
 // The first three are in the club at the start.
 type Person = secretary | ann | bo | cy
 
+// These two share an address, and never accept.
+type Guest = pat | sam
+
 // A question, counting back from the latest, and going round again if there are too few.
 type Recent = Int where 0 <= it <= 3
 
@@ -46,6 +49,8 @@ type Event =
   | half_a_year
   | leave_or_join(Person)
   | rename(member: Person, like: Person)
+  | invite(guest: Guest, is_in_capitals: Bool)
+  | withdraw_invitation
   | crash
 
 // Some voting comes before the events, or most questions would end with no ballots.
@@ -69,7 +74,10 @@ data Motion {
   named: Map<Person, Text> = Map(),
 }
 
-type Deed = about(member: Person, name: Text, move: history.Move) | quorum(from: Int, to: Int)
+type Deed =
+  | about(member: Person, name: Text, move: history.Move)
+  | about_guest(guest: Guest, move: history.Move)
+  | quorum(from: Int, to: Int)
 
 // `by` is the secretary's name at the time.
 data Line { deed: Deed, by: Text }
@@ -85,6 +93,7 @@ data Model {
   present: List<Person> = [:secretary, :ann, :bo],
   first_years: Map<Person, Int> = Map(),  // of those who are invited later
   removed: List<Person> = [],
+  pending: Guest? = none,
   new_names: Map<Person, Text> = Map(),
   history: List<Line> = [],
 }
@@ -117,6 +126,7 @@ fn Model.in_words(self, line: Line) -> Text {
   by = @both_names(:secretary, line.by)
   match line.deed {
     :about(member, name, move) => "{@both_names(member, name)} {move.name} by {by}"
+    :about_guest(guest, move) => "{guest.name} {move.name} by {by}"
     :quorum(from, to) => "{from}% to {to}% by {by}"
   }
 }
@@ -172,6 +182,13 @@ fn Model.let_back_in(edit self, member: Person) {
 }
 
 // Each of these returns whether it was allowed.
+fn Model.invite(edit self, guest: Guest) -> Bool {
+  if @pending is some(first) { return first == guest }
+  @pending = guest
+  @enter(:about_guest(guest, :invited))
+  true
+}
+
 fn Model.withdraw(edit self, member: Person, at: Int) -> Bool {
   if not @present.has(member) or @motions[at].stage != :open { return false }
   @motions[at].slips.retain(slip => slip.member != member)
@@ -354,18 +371,27 @@ test "they agree on who was shut out of each question" (turns: Turns) with scena
   play(() => play_both(:january, 5, rounds))
 }
 
-type Errand = leave_or_join(Person) | rename(member: Person, like: Person) | change_quorum(Percent)
+type Errand =
+  | leave_or_join(Person)
+  | rename(member: Person, like: Person)
+  | change_quorum(Percent)
+  | invite(guest: Guest, is_in_capitals: Bool)
+  | withdraw_invitation
+
 type Errands = List<Errand> where 4 <= it.size <= 16
 
-// Nor does it often have a name change between two entries.
-test "they agree on the history, as people borrow each other's names" (errands: Errands)
-    with scenarios {
+// Nor does it often have a name change between two entries, or two invitations to one address.
+test "they agree on the history, as people are invited and borrow each other's names" (
+  errands: Errands,
+) with scenarios {
   set_time_limit(5m)
   rounds = errands.map(errand => {
     event: Event = match errand {
       :leave_or_join(member) => :leave_or_join(member)
       :rename(member, like) => :rename(member, like)
       :change_quorum(percent) => :change_quorum(percent)
+      :invite(guest, is_in_capitals) => :invite(guest, is_in_capitals)
+      :withdraw_invitation => :withdraw_invitation
     }
 
     Round { slips: [], events: [event] }
@@ -511,6 +537,15 @@ fn Both.apply(edit self, event: Event) {
       @model.new_names[member] = first_name(like)
       take_name(@clients[member], first_name(like))
     }
+    :invite(guest, is_in_capitals) => {
+      address = if is_in_capitals { "HOME@Example.com" } else { "home@example.com" }
+      expect @model.invite(guest)
+        == is_allowed(() => secretary.send(Server.people.invite(guest.name, address)))
+    }
+    :withdraw_invitation => if @model.pending.take() is some(guest) {
+      @model.enter(:about_guest(guest, :withdrawn))
+      secretary.send(Server.people.withdraw(id_of(secretary, "home")))
+    }
     :crash => {
       kill()
       start([])
@@ -615,6 +650,8 @@ fn Both.compare_results(self, reader: TestClient) {
 }
 
 fn Both.compare_history(self, reader: TestClient) {
+  invited = reader.send(Server.people.list()).filter(it => it.standing is :invited)
+  expect invited.map(it => it.name).join(", ") == (@model.pending?.name else "")
   expect read_by(reader) == @model.history.reversed().map(line => @model.in_words(line))
   for at, motion in @model.motions {
     expect reader.send(Server.history.shut_out_of(at + 1)).map(it => it.name).sorted()

@@ -3,6 +3,7 @@
 //
 // Nothing here sets a password or an address, since whoever can do that can sign in as anyone, and
 // read their ballots. People choose their own passwords, by a link that's mailed to them.
+import calls
 import fields
 import server/backend { After, Staff, Tx, User }
 import server/members
@@ -66,9 +67,16 @@ data Invitation { name: UserName, email: Text }
 Invitation is backend.Change {
   fn save(self, secretary: Staff, edit db: State, edit tx: Tx) {
     member = password_reset.invite(edit tx, @email, members.as_staff(secretary), database)
-    is_sent_again = db.names.has(member.id)
-    if is_sent_again {
-      db.names.put(member.id, @name)
+
+    // The library has matched the address, however it's spelled. A refusal undoes what it did, so
+    // no mail goes, and the earlier link still works.
+    if db.names.get(member.id) is some(invitee) {
+      if invitee != @name {
+        fail calls.invalid(
+          "{invitee} already has an invitation at that address. Each member needs their own address. To correct a name, withdraw the invitation and make a new one.",
+          field: "email",
+        )
+      }
     } else {
       db.add_member(member.id, @name, tx.now)
       add_to_history(edit db, tx, member.id, :invited)

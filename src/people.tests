@@ -25,7 +25,8 @@ pub fn joined(name: Str) -> TestClient {
 
 pub fn id_of(secretary: TestClient, name: Str) -> Text {
   everyone = secretary.send(Server.people.list())
-  copy (everyone.first_where(it => it.email == "{name}@example.com") else panic("not listed")).id
+  copy (everyone.first_where(it => it.email?.lower_ascii() == "{name}@example.com")
+    else panic("not listed")).id
 }
 
 pub fn remove(secretary: TestClient, name: Str) {
@@ -89,7 +90,8 @@ test "a second person can't be invited at an address that has an invitation pend
     }
 
     wait(1m)
-    expect since.outgoing_calls("MAIL").is_empty() and since.log_lines().is_empty()
+    expect since.outgoing_calls("MAIL").is_empty()
+    expect not since.log_lines().any(line => line.contains("invited"))
     expect secretary.send(Server.people.list()) == listed
     expect read_by(secretary) == ["Pat invited by Secretary"]
 
