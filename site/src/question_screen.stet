@@ -25,7 +25,7 @@ view QuestionScreen(number: Int) at "/questions/{number}" in Shell {
   <main class="flow">
     <Heading question={@question}/>
     if @question.ballots_needed == 0 and @overview.settings.quorum > 0 {
-      <p class="alert warning">"This question was posted with no minimum number of ballots."</p>
+      <div class="alert warning">"This question was posted with no minimum number of ballots."</div>
     }
     if not @absentees.is_empty() { <ShutOut absentees={@absentees}/> }
     match @question.status {
