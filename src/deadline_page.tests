@@ -6,7 +6,6 @@ import ./agenda { ask }
 import ./ballots { vote }
 import ./deadlines { ides }
 import ./main { play }
-import ./notices { mail_to }
 import ./people { as_secretary, joined }
 import ./turnout { set_quorum }
 import ./upgrade { play_in_club_with_far_days }

@@ -5,9 +5,9 @@ import extra/data_table { FilterOption, Query, column }
 import ../../src/history { Entry, Move, Name }
 
 pub table Topic | label: Str {
-  removals    | "Removals and returns"
-  invitations | "Invitations and withdrawals"
-  quorum      | "Changes of the quorum"
+  removals      | "Removals and returns"
+  invitations   | "Invitations and withdrawals"
+  quorum        | "Changes of the quorum"
 }
 
 data Row { number: Int, member: Name?, topic: Topic, deed: Text, secretary: Name, at: Moment }
