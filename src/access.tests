@@ -2,15 +2,15 @@ import server/access_test { Customer }
 import server/scenarios { TestClient, anonymous, served_routes, wait }
 import server/two_worlds
 import ./account
-import ./agenda { ask, cancel_now, close_now }
-import ./ballots { casting, left, paper, vote }
+import ./ballots
+import ./helpers {
+  as_secretary, ask, cancel_now, casting, close_now, id_of, joined, left, let_back_in, move, moving,
+  paper, remove, set_clock, set_quorum, vote,
+}
 import ./main { play }
-import ./moves { move, moving }
-import ./people { as_secretary, id_of, joined, let_back_in, remove }
-import ./turnout { set_quorum }
-import ./year_end { set_clock }
-import ../share/quorum { Percent }
+import ./people
 import ./questions
+import ../share/quorum { Percent }
 
 // This fails if a member can see or change what's another's, or use what's only for a secretary. It
 // finds each export by itself. What the club is meant to share is listed here.

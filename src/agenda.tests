@@ -1,30 +1,13 @@
 import tasks
 import test_tabs { css }
-import server/scenarios { TestClient, day, move_clock, wait }
-import ./account { signed_in }
-import ./ballots { casting, left, paper, vote }
-import ./main { play }
-import ./people { as_secretary, joined }
-import ../share/votes { Support, Tally }
+import server/scenarios { day, move_clock, wait }
+import ./ballots
 import ./club
-
-// Posts a question, and returns its number.
-pub fn ask(secretary: TestClient, title: questions.Title, vote_by: Str = "") -> Int {
-  secretary.send(Server.agenda.post(Proposal { title, vote_by: Date.parse(vote_by) }))
+import ./helpers {
+  as_secretary, ask, cancel_now, casting, close_now, joined, left, paper, signed_in, standing, vote,
 }
-
-pub fn standing(viewer: TestClient, number: Int) -> Seen<Standing> {
-  question = viewer.send(Server.questions.one(number))
-  Seen.of(Standing { number, proposal: question.proposal, ballot_count: question.ballot_count })
-}
-
-pub fn close_now(secretary: TestClient, number: Int) {
-  secretary.send(Server.agenda.close(standing(secretary, number)))
-}
-
-pub fn cancel_now(secretary: TestClient, number: Int) {
-  secretary.send(Server.agenda.cancel(standing(secretary, number)))
-}
+import ./main { play }
+import ../share/votes { Support, Tally }
 
 test "the secretary posts a question, after correcting a blank title and a past date"
     with scenarios, test_tabs {

@@ -1,36 +1,10 @@
 // These scenes call the server directly, as anyone could.
-import calls { ExportCall }
 import tasks
-import server/scenarios { Reply, TestClient, anonymous, kill, start }
-import ./agenda { ask }
+import server/scenarios { anonymous, kill, start }
+import ./helpers { abstaining_with, as_secretary, ask, casting, joined, left, paper, vote }
 import ./main { play }
-import ./people { as_secretary, joined }
 import ./questions
-import ../share/votes { Bonus, Side }
-
-// The ballot paper as a member's page would have it now.
-pub fn paper(member: TestClient, number: Int) -> Seen<Paper> {
-  question = member.send(Server.questions.one(number))
-  questions.Proposal { title, background, .. } = question.proposal
-  Seen.of(Paper { number, title, background, earlier_vote: question.my_vote })
-}
-
-pub fn casting(member: TestClient, number: Int, side: Side, bonus: Bonus) -> ExportCall<()> {
-  Server.ballots.cast(paper(member, number), Vote { side, bonus })
-}
-
-pub fn vote(member: TestClient, number: Int, side: Side, bonus: Bonus = 0) {
-  member.send(casting(member, number, side, bonus))
-}
-
-// A `Vote` can't hold this, so it's written as a forger would.
-pub fn abstaining_with(member: TestClient, number: Int, bonus: Bonus) -> Reply {
-  honest = member.new_call(casting(member, number, :abstain, 0)).body
-  (plain, forged) = (`"vote":{"side":"abstain","bonus":0`, `"vote":{"side":"abstain","bonus":`)
-  member.post("/_calls/ballots/cast", honest.replace(plain, "{forged}{bonus}"))
-}
-
-pub fn left(member: TestClient) -> Int { member.send(Server.ballots.supply()).left }
+import ../share/votes
 
 test "two open questions draw on one supply" with scenarios {
   play(() => {

@@ -1,8 +1,7 @@
 import test_tabs { css }
 import server/scenarios
-import ./agenda { ask }
+import ./helpers { as_secretary, ask, joined }
 import ./main { play }
-import ./people { as_secretary, joined }
 
 test "the secretary names the club and chooses its year" with scenarios, test_tabs {
   play(() => {

@@ -1,15 +1,10 @@
 // Deadlines, as the page shows them.
 import test_tabs { css, open_blank_tab }
-import server/scenarios { becomes_true, checkpoint }
-import ./account { sign_in_by_form, signed_in }
-import ./agenda { ask }
-import ./ballots { vote }
-import ./deadlines { ides }
-import ./main { play }
-import ./people { as_secretary, joined }
-import ./turnout { set_quorum }
-import ./upgrade { play_in_club_with_far_days }
-import ./year_end { set_clock }
+import server/scenarios { becomes_true }
+import ./helpers {
+  as_secretary, ask, ides, joined, set_clock, set_quorum, sign_in_by_form, signed_in, vote,
+}
+import ./main { play, play_in_club_with_far_days }
 
 test "the form says beforehand that a day binds, and then won't bring it forward"
     with scenarios, test_tabs {

@@ -1,28 +1,16 @@
 import sim
 import tasks
 import time { Date }
-import server/scenarios { TestClient, checkpoint, kill, start, wait }
-import ./account { signed_in }
-import ./agenda { ask, cancel_now, close_now }
-import ./ballots { casting, left, paper, vote }
+import server/scenarios { checkpoint, kill, start, wait }
+import ./ballots
+import ./helpers {
+  Five, as_secretary, ask, cancel_now, casting, close_now, club_of_five, five_names, ides, joined,
+  left, mail_to, move_day, paper, reminded, remove, set_clock, set_quorum, signed_in, vote,
+}
 import ./history
 import ./main { play }
-import ./notices { mail_to }
-import ./people { as_secretary, joined, remove }
 import ./questions { Decision }
-import ./reminders { reminded }
-import ./turnout { Five, club_of_five, set_quorum }
-import ./year_end { revise, set_clock }
 import ../share/votes { Support, Tally }
-
-// The deadline of March 14.
-pub const ides = "2027-03-15T12:00:00Z"
-
-pub const five_names: [Str] = ["secretary", "ann", "bo", "cy", "di"]
-
-pub fn move_day(secretary: TestClient, number: Int, to: Str) {
-  revise(secretary, number, it => { it.vote_by = Date.parse(to) })
-}
 
 fn moment(text: Str) -> Moment { time.parse(text) else panic("{text} isn't a time") }
 

@@ -1,24 +1,14 @@
 import calls { Edit }
 import tasks
 import server/scenarios { TestClient, anonymous, checkpoint, kill, move_clock, start }
-import ./account { take_name }
-import ./agenda { ask, cancel_now, close_now }
 import ./club { Settings }
+import ./helpers {
+  as_secretary, ask, cancel_now, close_now, id_of, joined, let_back_in, read_by, remove,
+  second_secretary, take_name,
+}
 import ./main { play }
-import ./people { as_secretary, id_of, joined, let_back_in, remove }
-import ./secretary_page { second_secretary }
+import ./people
 import ../share/quorum { Percent }
-
-pub fn read_by(reader: TestClient) -> List<Text> {
-  reader.send(Server.history.list()).map(entry => match entry.event {
-    :membership(move, member) => "{both(member)} {move.name} by {both(entry.secretary)}"
-    :quorum(from, to) => "{from}% to {to}% by {both(entry.secretary)}"
-  })
-}
-
-fn both(name: Name) -> Text {
-  if name.now is some(now) { "{name.then} (now {now})" } else { name.then }
-}
 
 test "a removal is entered once, under the names of the time, and outlasts a restart"
     with scenarios {

@@ -1,27 +1,17 @@
 // What members can read of the club's history.
 import calls { Edit }
-import test_tabs { BrowserTab, css }
+import test_tabs { css }
 import server/scenarios { TestClient, anonymous, kill, start }
-import ./account { signed_in, take_name }
-import ./agenda { ask, cancel_now, close_now }
-import ./ballots { vote }
 import ./club { Settings }
-import ./main { play }
-import ./people { as_secretary, id_of, joined, let_back_in, remove }
-import ./questions
-import ./turnout { set_quorum }
-import ../share/quorum { Percent }
+import ./helpers {
+  as_secretary, ask, cancel_now, close_now, history_in, history_shown_to, id_of, joined,
+  let_back_in, remove, set_quorum, signed_in, take_name, vote,
+}
 import ./history
-
-// Each entry's member, change and secretary.
-pub fn history_shown_to(member: TestClient) -> List<Text> {
-  history_in(member.open_tab("/members"))
-}
-
-fn history_in(tab: BrowserTab) -> List<Text> {
-  cells = tab.texts(css(".history td"))
-  cells.chunks(4).filter(row => row.size == 4).map(row => row[..3].join(" | "))
-}
+import ./main { play }
+import ./people
+import ./questions
+import ../share/quorum { Percent }
 
 fn named_on(member: TestClient, number: Int) -> List<Text> {
   member.open_tab("/questions/{number}").texts(css(".shut-out li"))

@@ -3,20 +3,19 @@
 import calls
 import time { Date }
 import server/scenarios { TestClient, checkpoint, day, kill, move_clock, start }
-import ../share/quorum { Percent }
-import ../share/votes { Side, Support, Tally, Vote }
-import ./account { signed_in, take_name }
-import ./agenda { ask, cancel_now, close_now }
 import ./ballots { Paper }
 import ./club { Settings }
 import ./club_year { Month }
-import ./history { read_by }
+import ./helpers {
+  as_secretary, ask, cancel_now, close_now, id_of, joined, read_by, reminded, revise, set_quorum,
+  signed_in, take_name,
+}
+import ./history
 import ./main { play }
-import ./people { as_secretary, id_of, joined }
+import ./people
 import ./questions
-import ./reminders { reminded }
-import ./turnout { set_quorum }
-import ./year_end { revise }
+import ../share/quorum { Percent }
+import ../share/votes { Side, Support, Tally, Vote }
 
 // The first three are in the club at the start.
 type Person = secretary | ann | bo | cy

@@ -1,48 +1,15 @@
 // Moving bonus votes from one ballot to another. These scenes call the server directly.
-import calls { ExportCall }
 import tasks
 import server/scenarios { TestClient, anonymous, kill, start, wait }
-import ./account { signed_in }
-import ./agenda { ask, cancel_now, close_now }
-import ./ballots { casting, left, paper, vote }
-import ./deadlines { ides, move_day }
+import ./agenda
+import ./ballots
+import ./helpers {
+  Four, Mishap, about_to_move, as_secretary, ask, ballots_on, cancel_now, casting, close_now,
+  club_of_four, ides, left, move, move_day, moving, set_clock, signed_in, standing, vote,
+}
 import ./main { play }
-import ./people { as_secretary, joined }
 import ./questions
-import ./year_end { set_clock }
 import ../share/votes { Support, Tally }
-
-pub data Four { secretary: TestClient, ann: TestClient, bo: TestClient, cy: TestClient }
-
-// Questions 1 to 5 are open, with no "vote by" day. The supply is five, and there's no quorum.
-pub fn club_of_four() -> Four {
-  secretary = as_secretary()
-  club = Four { secretary, ann: joined("ann"), bo: joined("bo"), cy: joined("cy") }
-  for title in ["Buy a boat?", "Raise dues?", "Paint the shed?", "Hire a band?", "Get a cat?"] {
-    _ = ask(secretary, title)
-  }
-
-  club
-}
-
-pub fn moving(member: TestClient, count: Int, from: Int, to: Int) -> ExportCall<()> {
-  Server.ballots.move_bonus(paper(member, from), paper(member, to), count)
-}
-
-pub fn move(member: TestClient, count: Int, from: Int, to: Int) {
-  member.send(moving(member, count, from, to))
-}
-
-// A member's ballots on these questions, as in "Yes +3, No, none".
-pub fn ballots_on(member: TestClient, numbers: [Int]) -> Text {
-  numbers
-    .map(number => match member.send(Server.questions.one(number)).my_vote {
-      some(it) if it.bonus > 0 => "{it.side.label} +{it.bonus}"
-      some(it) => Text(it.side.label)
-      none => "none"
-    })
-    .join(", ")
-}
 
 // The questions that a member is offered as sources, with how many bonus votes each holds.
 fn sources_for(member: TestClient, number: Int) -> List<(Int, Int)> {
@@ -149,34 +116,6 @@ test "moved bonus votes are returned with their new question, and not their old 
   })
 }
 
-pub table Mishap  | reason: Str                             | ballots: Str   | left: Int {
-  fewer_on_first  | "Your ballot on question 1 has changed" | "Yes +3, No"   | 2
-  second_flipped  | "Your ballot on question 2 has changed" | "Yes +4, Yes"  | 1
-  first_closed    | "Voting on question 1 is over."         | "Yes +4, No"   | 1
-  first_canceled  | "Voting on question 1 is over."         | "none, No"     | 5
-  second_closed   | "Voting on question 2 is over."         | "Yes +4, No"   | 1
-  second_canceled | "Voting on question 2 is over."         | "Yes +4, none" | 1
-}
-
-// Ann has Yes +4 on question 1, and a plain No on question 2.
-pub fn about_to_move() -> Four {
-  club = club_of_four()
-  vote(club.ann, 1, :yes, bonus: 4)
-  vote(club.ann, 2, :no)
-  club
-}
-
-pub fn Four.suffer(self, mishap: Mishap) {
-  match mishap {
-    :fewer_on_first => vote(@ann, 1, :yes, bonus: 3)
-    :second_flipped => vote(@ann, 2, :yes)
-    :first_closed => close_now(@secretary, 1)
-    :first_canceled => cancel_now(@secretary, 1)
-    :second_closed => close_now(@secretary, 2)
-    :second_canceled => cancel_now(@secretary, 2)
-  }
-}
-
 test "a move is refused if either ballot has changed, or either question is over" with scenarios {
   mishap = Mishap.all[each(0..Mishap.all.size)]
   play(() => {
@@ -254,7 +193,7 @@ test "a move that races with a closing is either counted or refused" with scenar
     Four { secretary, ann, .. } = about_to_move()
     racing = [
       ann.new_call(moving(ann, 3, from: 1, to: 2)),
-      secretary.new_call(Server.agenda.close(agenda.standing(secretary, 1))),
+      secretary.new_call(Server.agenda.close(standing(secretary, 1))),
     ]
     simulate(only: [], () => {
       worked = tasks.map_index(2, i => racing[i].send().status() == 200)

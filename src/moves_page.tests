@@ -1,9 +1,8 @@
 // Moving bonus votes through the page.
 import test_tabs { BrowserTab, css }
 import server/scenarios { becomes_true, checkpoint, kill, start, wait }
-import ./ballots { left, vote }
+import ./helpers { Four, Mishap, about_to_move, ballots_on, club_of_four, left, vote }
 import ./main { play }
-import ./moves { Four, Mishap, about_to_move, ballots_on, club_of_four }
 
 const offer = "Move bonus votes here"
 

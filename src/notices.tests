@@ -1,15 +1,10 @@
 import test_tabs
-import server/scenarios { Checkpoint, checkpoint, kill, set_peer, start, wait }
-import ./agenda { ask, cancel_now, close_now }
-import ./ballots { vote }
-import ./main { play }
-import ./people { as_secretary, id_of, joined }
-import ./year_end { set_clock }
-
-pub fn mail_to(name: Str, since: Checkpoint) -> List<Text> {
-  wait(30s)
-  since.outgoing_calls("MAIL {name}@example.com").map(call => "{call.text}\n{call.body}")
+import server/scenarios { checkpoint, kill, set_peer, start, wait }
+import ./helpers {
+  as_secretary, ask, cancel_now, close_now, id_of, joined, mail_to, set_clock, vote,
 }
+import ./main { play }
+import ./people
 
 test "members hear when a question is posted, and how it came out" with scenarios {
   play(() => {

@@ -1,41 +1,16 @@
 import tasks
 import test_tabs { css }
-import server/scenarios { TestClient, anonymous, becomes_true, checkpoint, kill, start, wait }
-import ./account { mailed_code, signed_in }
-import ./agenda { ask, cancel_now, close_now }
-import ./ballots { casting, left, vote }
-import ./history { read_by }
+import server/scenarios { anonymous, becomes_true, checkpoint, kill, start, wait }
+import ./ballots
+import ./helpers {
+  as_secretary, ask, cancel_now, casting, close_now, id_of, joined, left, let_back_in, mailed_code,
+  read_by, remove, second_secretary, signed_in, vote,
+}
 import ./main { play }
 import ./people
 import ./questions
 import ./reset
-import ./secretary_page { second_secretary }
 import ../share/votes { Support, Tally, Vote }
-
-// The settings in `play` add the secretary.
-pub fn as_secretary() -> TestClient { signed_in("secretary") }
-
-// Returns a member who has been invited, has chosen a password and has signed in.
-pub fn joined(name: Str) -> TestClient {
-  since = checkpoint()
-  as_secretary().send(Server.people.invite(name, "{name}@example.com"))
-  anonymous().send(Server.reset.set_password(mailed_code(name, since), "a-password"))
-  signed_in(name)
-}
-
-pub fn id_of(secretary: TestClient, name: Str) -> Text {
-  everyone = secretary.send(Server.people.list())
-  copy (everyone.first_where(it => it.email?.lower_ascii() == "{name}@example.com")
-    else panic("not listed")).id
-}
-
-pub fn remove(secretary: TestClient, name: Str) {
-  secretary.send(Server.people.set_disabled(id_of(secretary, name), true))
-}
-
-pub fn let_back_in(secretary: TestClient, name: Str) {
-  secretary.send(Server.people.set_disabled(id_of(secretary, name), false))
-}
 
 test "a secretary invites someone, promotes them, demotes them, and removes them"
     with scenarios, test_tabs {

@@ -1,8 +1,7 @@
 import test_tabs { css, open_tab }
 import server/scenarios { anonymous }
-import ./agenda { ask }
+import ./helpers { as_secretary, ask, joined }
 import ./main { play }
-import ./people { as_secretary, joined }
 
 test "a new club has nothing to vote on, and a visitor isn't shown even that"
     with scenarios, test_tabs {

@@ -1,27 +1,17 @@
 import test_tabs
-import server/scenarios { Checkpoint, PeerResponse, checkpoint, kill, set_peer, start, wait }
+import server/scenarios { PeerResponse, checkpoint, kill, set_peer, start, wait }
 import ./account
-import ./agenda { ask, cancel_now }
-import ./ballots { paper, vote }
-import ./deadlines { five_names, ides, move_day }
+import ./ballots
+import ./helpers {
+  Five, as_secretary, ask, cancel_now, club_of_five, ides, joined, move_day, paper, reminded,
+  remove, revise, set_clock, vote,
+}
 import ./main { play }
-import ./people { as_secretary, joined, remove }
+import ./people
 import ./questions
-import ./turnout { Five, club_of_five }
-import ./year_end { revise, set_clock }
 
 // 48 hours before the deadline of March 14.
 const thirteenth = "2027-03-13T12:00:00Z"
-
-// Has a name once for each reminder that they've been sent.
-pub fn reminded(since: Checkpoint) -> List<Text> {
-  wait(10s)
-  five_names.flat_map(
-    name => since.outgoing_calls("MAIL {name}@example.com")
-      .filter(call => call.header("subject").starts_with("Reminder"))
-      .map(_ => Text(name))
-  )
-}
 
 test "those with no ballot are reminded once of each deadline" with scenarios {
   play(() => {

@@ -1,20 +1,18 @@
 // Reads the results back from the page, and compares them with ones that were worked out by hand.
 import test_tabs { BrowserTab, css }
 import server/scenarios { TestClient, becomes_true, day, wait }
-import ../share/votes { Bonus }
-import ./agenda { ask, cancel_now, close_now }
-import ./ballots { vote }
+import ./helpers { as_secretary, ask, cancel_now, close_now, joined, vote }
 import ./main { play }
-import ./people { as_secretary, joined }
 import ./questions { Title }
+import ../share/votes { Bonus }
 
 // The secretary comes first.
-pub fn four_members() -> List<TestClient> {
+fn four_members() -> List<TestClient> {
   [as_secretary(), joined("ann"), joined("bo"), joined("cy")]
 }
 
 // Posts a question, has the members vote in turn with these bonus votes, and closes it.
-pub fn decide(members: [TestClient], title: Title, yes: [Bonus], no: [Bonus]) {
+fn decide(members: [TestClient], title: Title, yes: [Bonus], no: [Bonus]) {
   number = ask(members[0], title)
   for i, bonus in yes { vote(members[i], number, :yes, bonus) }
   for i, bonus in no { vote(members[yes.size + i], number, :no, bonus) }

@@ -2,12 +2,12 @@
 import calls { Edit }
 import test_tabs
 import server/scenarios { TestClient, checkpoint, wait }
-import ./agenda { ask, cancel_now, close_now }
-import ./ballots { casting, paper, vote }
 import ./club { Settings }
+import ./helpers {
+  about_to_move, as_secretary, ask, cancel_now, casting, close_now, id_of, joined, move, moving,
+  paper, vote,
+}
 import ./main { play }
-import ./moves { about_to_move, move, moving }
-import ./people { as_secretary, id_of, joined }
 import ./questions { Proposal }
 import ../share/votes { Vote }
 

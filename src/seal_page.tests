@@ -1,10 +1,8 @@
 // What a member is told of how secret their ballot is.
 import test_tabs { css }
 import server/scenarios
-import ./agenda { ask, cancel_now, close_now }
-import ./ballots { vote }
+import ./helpers { as_secretary, ask, cancel_now, close_now, joined, vote }
 import ./main { play }
-import ./people { as_secretary, joined }
 import ./questions
 
 const limit = "No name is ever shown with a ballot. But the totals are published, and can give a vote away when few people vote or all agree."

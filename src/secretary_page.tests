@@ -1,24 +1,15 @@
 // Editing and ending questions through the page.
 import calls { Edit }
 import test_tabs { css }
-import server/scenarios { TestClient, becomes_true, wait }
-import ./account { signed_in }
-import ./agenda { ask }
-import ./ballots { casting, left, vote }
-import ./main { play }
-import ./people { as_secretary, id_of, joined }
+import server/scenarios { becomes_true, wait }
+import ./agenda
+import ./helpers { as_secretary, ask, casting, id_of, joined, left, signed_in, vote }
+import ./main { old_question, play, play_in_old_club }
+import ./people
 import ./questions { Proposal }
-import ./upgrade { old_question, play_in_old_club }
 
 fn rewording() -> Edit<Proposal> {
   Edit.of(Proposal { title: "Buy a boat?" }, Proposal { title: "Sell the boat?" })
-}
-
-pub fn second_secretary() -> TestClient {
-  bo = joined("bo")
-  first = as_secretary()
-  first.send(Server.people.set_role(id_of(first, "bo"), :secretary))
-  bo
 }
 
 test "nobody's ballot counts for a wording that they haven't seen" with scenarios, test_tabs {

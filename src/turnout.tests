@@ -1,39 +1,17 @@
 // How many ballots a question needs, and what happens if it has too few.
 import calls { Edit }
 import test_tabs { css }
-import server/scenarios { TestClient, anonymous, checkpoint, wait }
-import ./account { mailed_code }
-import ./agenda { ask, cancel_now, close_now }
-import ./ballots { abstaining_with, left, vote }
+import server/scenarios { anonymous, checkpoint, wait }
 import ./club { Settings }
+import ./helpers {
+  Five, abstaining_with, as_secretary, ask, cancel_now, close_now, club_of_five, joined, left,
+  mail_to, mailed_code, remove, set_quorum, vote,
+}
 import ./main { play }
-import ./notices { mail_to }
-import ./people { as_secretary, joined, remove }
+import ./people
 import ./questions
 import ./reset
-import ../share/quorum { Percent }
 import ../share/votes { Support, Tally }
-
-pub data Five {
-  secretary: TestClient,
-  ann: TestClient,
-  bo: TestClient,
-  cy: TestClient,
-  di: TestClient,
-}
-
-// Five people can vote, and the quorum is 50%, so a question needs three ballots.
-pub fn club_of_five() -> Five {
-  secretary = as_secretary()
-  set_quorum(secretary, 50)
-  Five { secretary, ann: joined("ann"), bo: joined("bo"), cy: joined("cy"), di: joined("di") }
-}
-
-pub fn set_quorum(secretary: TestClient, percent: Percent) {
-  saved = secretary.send(Server.club.overview()).settings
-  wanted = Settings { ..saved, quorum: percent }
-  _ = secretary.send(Server.club.change_settings(Edit.of(saved, wanted)))
-}
 
 test "posting fixes how many ballots a question needs, from those who can vote then"
     with scenarios {

@@ -1,16 +1,16 @@
 // Whatever happens while a secretary rewrites a question, they can still read what they typed.
 import calls { Edit }
-import test_tabs { BrowserTab }
+import test_tabs
 import time { Date }
 import server/scenarios { TestClient, move_clock, wait }
-import ./agenda { ask, cancel_now, close_now }
-import ./ballots { paper, vote }
-import ./main { play }
-import ./people { as_secretary }
-import ./questions { Proposal }
-import ./secretary_page { second_secretary }
-import ./year_end { set_clock }
+import ./agenda
+import ./ballots
 import ./club
+import ./helpers {
+  as_secretary, ask, cancel_now, close_now, paper, second_secretary, set_clock, vote,
+}
+import ./main { play }
+import ./questions { Proposal }
 
 type Action = vote | withdraw | reword | change_date | close | cancel
 type Interruption = colleague(Action) | reload | save | new_year

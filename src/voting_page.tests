@@ -2,13 +2,8 @@
 import test_tabs { BrowserTab, css }
 import time { Date }
 import server/scenarios { becomes_true, day, move_clock, wait }
-import ./account { signed_in }
-import ./agenda { ask, cancel_now, close_now }
-import ./ballots { left, vote }
-import ./main { play }
-import ./people { as_secretary, joined }
-import ./upgrade { old_question, play_in_old_club }
-import ./year_end { revise }
+import ./helpers { as_secretary, ask, cancel_now, close_now, joined, left, revise, signed_in, vote }
+import ./main { old_question, play, play_in_old_club }
 
 // How many coins are drawn as free, as held on open questions, and as spent.
 fn coins(tab: BrowserTab) -> (Int, Int, Int) {

@@ -1,28 +1,15 @@
 // A question that's still open when its year ends.
-import calls { Edit }
 import test_tabs { css }
 import time { Date }
-import server/scenarios { TestClient, anonymous, checkpoint, kill, move_clock, start }
-import ./account { mailed_code, signed_in }
-import ./agenda { ask, cancel_now }
-import ./ballots { left, vote }
+import server/scenarios { anonymous, checkpoint, kill, start }
+import ./helpers {
+  as_secretary, ask, cancel_now, id_of, joined, left, mailed_code, revise, set_clock, signed_in,
+  vote,
+}
 import ./main { play }
-import ./people { as_secretary, id_of, joined }
+import ./people
 import ./questions { Proposal }
 import ./reset
-
-// A long jump ends everyone's session.
-pub fn set_clock(to: Str) {
-  moment = time.parse(to) else panic("{to} isn't a time")
-  move_clock(Duration.from_ms(moment.ms() - checkpoint().at))
-}
-
-pub fn revise(secretary: TestClient, number: Int, make_edit: fn(edit Proposal)) {
-  saved = secretary.send(Server.questions.one(number)).proposal
-  var typed = copy saved
-  make_edit(edit typed)
-  _ = secretary.send(Server.agenda.revise(number, Edit.of(saved, typed)))
-}
 
 test "a question can be reworded until its year ends, and then only given another day"
     with scenarios {
