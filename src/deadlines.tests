@@ -4,7 +4,7 @@ import time { Date }
 import server/scenarios { checkpoint, kill, start, wait }
 import ./ballots
 import ./helpers {
-  Five, as_secretary, ask, cancel_now, casting, close_now, club_of_five, five_names, ides, joined,
+  Club, as_secretary, ask, cancel_now, casting, close_now, club_of_five, five_names, ides, joined,
   left, mail_to, move_day, paper, reminded, remove, set_clock, set_quorum, signed_in, vote,
 }
 import ./history
@@ -16,7 +16,7 @@ fn moment(text: Str) -> Moment { time.parse(text) else panic("{text} isn't a tim
 
 test "a question takes ballots until its deadline, and then closes itself" with scenarios {
   play(() => {
-    Five { secretary, ann, bo, cy, di } = club_of_five()
+    Club { secretary, ann, bo, cy, di } = club_of_five(quorum: 50)
     boat = ask(secretary, "Buy a boat?", vote_by: "2027-03-14")
     vote(ann, boat, :yes, bonus: 3)
     vote(bo, boat, :no)
@@ -57,7 +57,7 @@ test "a question takes ballots until its deadline, and then closes itself" with 
 
 test "a question that has too few ballots at its deadline lapses" with scenarios {
   play(() => {
-    Five { secretary, ann, bo, cy, .. } = club_of_five()
+    Club { secretary, ann, bo, cy, .. } = club_of_five(quorum: 50)
     boat = ask(secretary, "Buy a boat?", vote_by: "2027-03-14")
     vote(ann, boat, :yes, bonus: 5)
     for voter in [bo, cy] { vote(voter, boat, :yes) }
@@ -142,7 +142,7 @@ test "the 360 days are counted from today's date in UTC" with scenarios {
 
 test "a server that was stopped closes a question as it starts, as of its deadline" with scenarios {
   play(() => {
-    Five { secretary, ann, bo, cy, di } = club_of_five()
+    Club { secretary, ann, bo, cy, di } = club_of_five(quorum: 50)
     boat = ask(secretary, "Buy a boat?", vote_by: "2027-03-14")
     for voter in [ann, bo, cy] { vote(voter, boat, :yes) }
     wait(30s)
@@ -165,7 +165,7 @@ test "a server that was stopped closes a question as it starts, as of its deadli
 
 test "a lapse returns bonus votes to the year that they came from" with scenarios {
   play(() => {
-    _ = club_of_five()
+    _ = club_of_five(quorum: 50)
     set_clock("2027-12-20T09:00:00Z")
     boat = ask(as_secretary(), "Buy a boat?", vote_by: "2028-01-05")
     dues = ask(as_secretary(), "Raise dues?")
@@ -200,7 +200,7 @@ test "someone who is removed just after a deadline wasn't shut out of that quest
 
 test "ballots that race with the deadline either count or cost nothing" with scenarios {
   play(() => {
-    Five { secretary, ann, bo, cy, di } = club_of_five()
+    Club { secretary, ann, bo, cy, di } = club_of_five(quorum: 50)
     boat = ask(secretary, "Buy a boat?", vote_by: "2027-03-14")
     voters = [ann, bo, cy, di]
     racing = voters.map(voter => voter.new_call(casting(voter, boat, :yes, 2)))

@@ -66,22 +66,9 @@ pub fn take_name(member: TestClient, name: UserName) {
   _ = member.send(Server.account.rename(Edit.of(member.send(Server.account.me()).name, name)))
 }
 
-// ## Ready-made clubs
+// ## A ready-made club
 
-pub data Four { secretary: TestClient, ann: TestClient, bo: TestClient, cy: TestClient }
-
-// Questions 1 to 5 are open, with no "vote by" day. The supply is five, and there's no quorum.
-pub fn club_of_four() -> Four {
-  secretary = as_secretary()
-  club = Four { secretary, ann: joined("ann"), bo: joined("bo"), cy: joined("cy") }
-  for title in ["Buy a boat?", "Raise dues?", "Paint the shed?", "Hire a band?", "Get a cat?"] {
-    _ = ask(secretary, title)
-  }
-
-  club
-}
-
-pub data Five {
+pub data Club {
   secretary: TestClient,
   ann: TestClient,
   bo: TestClient,
@@ -89,14 +76,28 @@ pub data Five {
   di: TestClient,
 }
 
-// Five people can vote, and the quorum is 50%, so a question needs three ballots.
-pub fn club_of_five() -> Five {
-  secretary = as_secretary()
-  set_quorum(secretary, 50)
-  Five { secretary, ann: joined("ann"), bo: joined("bo"), cy: joined("cy"), di: joined("di") }
-}
-
 pub const five_names: [Str] = ["secretary", "ann", "bo", "cy", "di"]
+
+const titles: [Str] = [
+  "Buy a boat?", "Raise dues?", "Paint the shed?", "Hire a band?", "Get a cat?",
+]
+
+// Five people can vote, so a quorum of 50 takes three ballots. The open questions have the first of
+// those titles, and no "vote by" day. Everything else is as in a new club.
+pub fn club_of_five(quorum: Percent = 0, open_questions: Int = 0) -> Club {
+  secretary = as_secretary()
+  if quorum > 0 { set_quorum(secretary, quorum) }
+  club = Club {
+    secretary,
+    ann: joined("ann"),
+    bo: joined("bo"),
+    cy: joined("cy"),
+    di: joined("di"),
+  }
+
+  for title in titles[..open_questions] { _ = ask(secretary, title) }
+  club
+}
 
 pub fn set_quorum(secretary: TestClient, percent: Percent) {
   saved = secretary.send(Server.club.overview()).settings
@@ -183,8 +184,8 @@ pub fn move(member: TestClient, count: Int, from: Int, to: Int) {
 }
 
 // Ann has Yes +4 on question 1, and a plain No on question 2.
-pub fn about_to_move() -> Four {
-  club = club_of_four()
+pub fn about_to_move() -> Club {
+  club = club_of_five(open_questions: 5)
   vote(club.ann, 1, :yes, bonus: 4)
   vote(club.ann, 2, :no)
   club
@@ -199,7 +200,7 @@ pub table Mishap  | reason: Str                             | ballots: Str   | l
   second_canceled | "Voting on question 2 is over."         | "Yes +4, none" | 1
 }
 
-pub fn Four.suffer(self, mishap: Mishap) {
+pub fn Club.suffer(self, mishap: Mishap) {
   match mishap {
     :fewer_on_first => vote(@ann, 1, :yes, bonus: 3)
     :second_flipped => vote(@ann, 2, :yes)

@@ -4,8 +4,8 @@ import server/scenarios { TestClient, anonymous, kill, start, wait }
 import ./agenda
 import ./ballots
 import ./helpers {
-  Four, Mishap, about_to_move, as_secretary, ask, ballots_on, cancel_now, casting, close_now,
-  club_of_four, ides, left, move, move_day, moving, set_clock, signed_in, standing, vote,
+  Club, Mishap, about_to_move, as_secretary, ask, ballots_on, cancel_now, casting, close_now,
+  club_of_five, ides, left, move, move_day, moving, set_clock, signed_in, standing, vote,
 }
 import ./main { play }
 import ./questions
@@ -20,7 +20,7 @@ fn sources_for(member: TestClient, number: Int) -> List<(Int, Int)> {
 test "a Yes or No is offered my other open ballots that hold bonus votes, in the order posted"
     with scenarios {
   play(() => {
-    Four { secretary, ann, bo, .. } = club_of_four()
+    Club { secretary, ann, bo, .. } = club_of_five(open_questions: 5)
     vote(ann, 2, :no, bonus: 1)
     vote(ann, 1, :yes, bonus: 2)
     vote(ann, 3, :yes)
@@ -40,7 +40,7 @@ test "a Yes or No is offered my other open ballots that hold bonus votes, in the
 
 test "moved bonus votes are counted and spent with their new question" with scenarios {
   play(() => {
-    Four { secretary, ann, bo, cy } = club_of_four()
+    Club { secretary, ann, bo, cy, .. } = club_of_five(open_questions: 5)
     vote(ann, 1, :yes, bonus: 5)
     vote(ann, 2, :no)
     move(ann, 2, from: 1, to: 2)
@@ -61,7 +61,7 @@ test "moved bonus votes are counted and spent with their new question" with scen
 
 test "a ballot gives up from one to all of its bonus votes, and stays a ballot" with scenarios {
   play(() => {
-    ann = club_of_four().ann
+    ann = club_of_five(open_questions: 5).ann
     vote(ann, 1, :yes, bonus: 2)
     vote(ann, 2, :yes, bonus: 1)
     for count in [-1, 0, 3, -9_007_199_254_740_991, 9_007_199_254_740_991] {
@@ -80,7 +80,7 @@ test "a ballot gives up from one to all of its bonus votes, and stays a ballot" 
 
 test "a move needs bonus votes on one ballot, and a Yes or No on another" with scenarios {
   play(() => {
-    Four { ann, bo, .. } = club_of_four()
+    Club { ann, bo, .. } = club_of_five(open_questions: 5)
     vote(ann, 1, :yes, bonus: 2)
     vote(ann, 3, :yes)
     vote(ann, 4, :abstain)
@@ -107,7 +107,7 @@ test "moved bonus votes are returned with their new question, and not their old 
     with scenarios {
   (canceled, returned, ballots) = each((2, 2, "Yes +3, none"), (1, 3, "none, No +2"))
   play(() => {
-    Four { secretary, ann, .. } = club_of_four()
+    Club { secretary, ann, .. } = club_of_five(open_questions: 5)
     vote(ann, 1, :yes, bonus: 5)
     vote(ann, 2, :no)
     move(ann, 2, from: 1, to: 2)
@@ -131,7 +131,7 @@ test "a move is refused from either question's deadline on, even before it has c
     with scenarios {
   due = each(1, 2)
   play(() => {
-    Four { secretary, ann, .. } = about_to_move()
+    Club { secretary, ann, .. } = about_to_move()
     move_day(secretary, due, "2027-03-14")
     set_clock("2027-03-15T11:59:00Z")
     move(ann, 1, from: 1, to: 2)
@@ -190,7 +190,7 @@ test "of two moves and a ballot that race for the same bonus votes, just one is 
 
 test "a move that races with a closing is either counted or refused" with scenarios {
   play(() => {
-    Four { secretary, ann, .. } = about_to_move()
+    Club { secretary, ann, .. } = about_to_move()
     racing = [
       ann.new_call(moving(ann, 3, from: 1, to: 2)),
       secretary.new_call(Server.agenda.close(standing(secretary, 1))),

@@ -1,7 +1,7 @@
 // Moving bonus votes through the page.
 import test_tabs { BrowserTab, css }
 import server/scenarios { becomes_true, checkpoint, kill, start, wait }
-import ./helpers { Four, Mishap, about_to_move, ballots_on, club_of_four, left, vote }
+import ./helpers { Club, Mishap, about_to_move, ballots_on, club_of_five, left, vote }
 import ./main { play }
 
 const offer = "Move bonus votes here"
@@ -11,7 +11,7 @@ fn preview(tab: BrowserTab) -> List<Text> { tab.texts(css(".after > span")) }
 test "a member with none left moves two bonus votes, after seeing how both ballots will read"
     with scenarios, test_tabs {
   play(() => {
-    ann = club_of_four().ann
+    ann = club_of_five(open_questions: 5).ann
     vote(ann, 1, :yes, bonus: 5)
     tab = ann.open_tab("/questions/2")
     expect not tab.is_visible(offer)
@@ -40,7 +40,7 @@ test "a member with none left moves two bonus votes, after seeing how both ballo
 test "the page lists the questions that hold my bonus votes, and with none offers no move"
     with scenarios, test_tabs {
   play(() => {
-    Four { ann, bo, .. } = club_of_four()
+    Club { ann, bo, .. } = club_of_five(open_questions: 5)
     vote(ann, 1, :yes, bonus: 2)
     vote(ann, 2, :no, bonus: 1)
     vote(ann, 3, :yes)
@@ -148,7 +148,7 @@ fn sent_while(tabs: [BrowserTab], act: fn()) -> List<Text> {
 test "other people's open pages are sent nothing of a move, even one that's sent twice"
     with scenarios, test_tabs {
   play(() => {
-    Four { secretary, ann, bo, .. } = about_to_move()
+    Club { secretary, ann, bo, .. } = about_to_move()
     onlookers = [bo.open_tab("/"), bo.open_tab("/questions/1"), secretary.open_tab("/questions/2")]
     tab = ann.open_tab("/questions/2")
     tab.click(offer)

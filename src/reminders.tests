@@ -3,7 +3,7 @@ import server/scenarios { PeerResponse, checkpoint, kill, set_peer, start, wait 
 import ./account
 import ./ballots
 import ./helpers {
-  Five, as_secretary, ask, cancel_now, club_of_five, ides, joined, move_day, paper, reminded,
+  Club, as_secretary, ask, cancel_now, club_of_five, ides, joined, move_day, paper, reminded,
   remove, revise, set_clock, vote,
 }
 import ./main { play }
@@ -15,7 +15,7 @@ const thirteenth = "2027-03-13T12:00:00Z"
 
 test "those with no ballot are reminded once of each deadline" with scenarios {
   play(() => {
-    Five { secretary, ann, bo, cy, .. } = club_of_five()
+    Club { secretary, ann, bo, cy, .. } = club_of_five(quorum: 50)
     boat = ask(secretary, "Buy a boat?", vote_by: "2027-03-14")
     for day in ["2027-03-13", ""] {
       expect move_day(secretary, boat, day) fails e and e.kind is :invalid
@@ -135,7 +135,7 @@ test "a relay that takes a reminder and never confirms it isn't sent another" wi
 
 test "the log is the same however many are reminded, whatever the relay does" with scenarios {
   play(() => {
-    Five { secretary, ann, bo, cy, di } = club_of_five()
+    Club { secretary, ann, bo, cy, di } = club_of_five(quorum: 50)
     boat = ask(secretary, "Buy a boat?", vote_by: "2027-03-14")
     if each(false, true) {
       for voter in [ann, bo, cy, di] { vote(voter, boat, :yes) }
@@ -162,7 +162,7 @@ test "the log is the same however many are reminded, whatever the relay does" wi
 
 test "an open page is sent the same however many are reminded" with scenarios, test_tabs {
   play(() => {
-    Five { secretary, ann, bo, cy, di } = club_of_five()
+    Club { secretary, ann, bo, cy, di } = club_of_five(quorum: 50)
     _ = ask(secretary, "Buy a boat?", vote_by: "2027-03-14")
     _ = ask(secretary, "Raise dues?", vote_by: "2027-03-15")
     wait(30s)

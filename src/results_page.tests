@@ -1,22 +1,18 @@
 // Reads the results back from the page, and compares them with ones that were worked out by hand.
 import test_tabs { BrowserTab, css }
-import server/scenarios { TestClient, becomes_true, day, wait }
-import ./helpers { as_secretary, ask, cancel_now, close_now, joined, vote }
+import server/scenarios { becomes_true, day, wait }
+import ./helpers { Club, as_secretary, ask, cancel_now, close_now, club_of_five, joined, vote }
 import ./main { play }
 import ./questions { Title }
 import ../share/votes { Bonus }
 
-// The secretary comes first.
-fn four_members() -> List<TestClient> {
-  [as_secretary(), joined("ann"), joined("bo"), joined("cy")]
-}
-
 // Posts a question, has the members vote in turn with these bonus votes, and closes it.
-fn decide(members: [TestClient], title: Title, yes: [Bonus], no: [Bonus]) {
-  number = ask(members[0], title)
-  for i, bonus in yes { vote(members[i], number, :yes, bonus) }
-  for i, bonus in no { vote(members[yes.size + i], number, :no, bonus) }
-  close_now(members[0], number)
+fn decide(club: Club, title: Title, yes: [Bonus], no: [Bonus]) {
+  voters = [club.secretary, club.ann, club.bo, club.cy]
+  number = ask(club.secretary, title)
+  for i, bonus in yes { vote(voters[i], number, :yes, bonus) }
+  for i, bonus in no { vote(voters[yes.size + i], number, :no, bonus) }
+  close_now(club.secretary, number)
 }
 
 // The lengths of a bar's ordinary and bonus parts, in percent.
@@ -30,9 +26,9 @@ fn lengths(tab: BrowserTab, bar: Str) -> List<F64> {
 test "a result shows both counts, in figures, in bars and for the minutes"
     with scenarios, test_tabs {
   play(() => {
-    members = four_members()
-    decide(members, "Buy a boat?", yes: [4], no: [1, 0, 0])
-    tab = members[1].open_tab("/questions/1")
+    club = club_of_five()
+    decide(club, "Buy a boat?", yes: [4], no: [1, 0, 0])
+    tab = club.ann.open_tab("/questions/1")
     expect tab.texts(css(".headline")) == ["Passed"] and tab.is_visible("Turned around")
     expect tab.texts(css(".caption"))
       == ["Without bonus votes Would have failed", "With bonus votes Passed"]
@@ -59,7 +55,7 @@ test "a result shows both counts, in figures, in bars and for the minutes"
 
 test "each kind of outcome is explained" with scenarios, test_tabs {
   play(() => {
-    members = four_members()
+    club = club_of_five()
     cases: List<(List<Bonus>, List<Bonus>, Text)> = [
       ([], [], "Failed: Nobody voted."),
       ([0], [0], "Failed: It was a tie, and a motion needs more votes for than against."),
@@ -74,9 +70,9 @@ test "each kind of outcome is explained" with scenarios, test_tabs {
       ([0, 0], [2], "Failed: More members said Yes, but bonus votes defeated it."),
     ]
 
-    tab = members[3].open_tab("/")
+    tab = club.cy.open_tab("/")
     for i, (yes, no, expected) in cases {
-      decide(members, "Buy a boat?", yes, no)
+      decide(club, "Buy a boat?", yes, no)
       tab.visit("/questions/{i + 1}")
       expect tab.texts(css(".headline, .explanation")).join(": ") == expected
     }
@@ -97,19 +93,19 @@ test "a canceled question says so at once, and shows no count" with scenarios, t
 
 // The first question ends last, and one more is left open.
 fn a_busy_week() -> BrowserTab {
-  members = four_members()
-  gala = ask(members[0], "Hold a gala?")
-  decide(members, "Buy a boat?", yes: [4], no: [1, 0, 0])
+  club = club_of_five()
+  gala = ask(club.secretary, "Hold a gala?")
+  decide(club, "Buy a boat?", yes: [4], no: [1, 0, 0])
   wait(day)
-  decide(members, "Raise dues?", yes: [1, 0], no: [0])
+  decide(club, "Raise dues?", yes: [1, 0], no: [0])
   wait(day)
-  decide(members, "Ban dogs?", yes: [0], no: [])
+  decide(club, "Ban dogs?", yes: [0], no: [])
   wait(day)
-  decide(members, "Row at dawn?", yes: [0, 0], no: [1])
+  decide(club, "Row at dawn?", yes: [0, 0], no: [1])
   wait(day)
-  cancel_now(members[0], gala)
-  _ = ask(members[0], "Paint the shed?")
-  members[1].open_tab("/")
+  cancel_now(club.secretary, gala)
+  _ = ask(club.secretary, "Paint the shed?")
+  club.ann.open_tab("/")
 }
 
 test "the lists of results have the right questions, latest first" with scenarios, test_tabs {

@@ -4,7 +4,7 @@ import test_tabs { css }
 import server/scenarios { anonymous, checkpoint, wait }
 import ./club { Settings }
 import ./helpers {
-  Five, abstaining_with, as_secretary, ask, cancel_now, close_now, club_of_five, joined, left,
+  Club, abstaining_with, as_secretary, ask, cancel_now, close_now, club_of_five, joined, left,
   mail_to, mailed_code, remove, set_quorum, vote,
 }
 import ./main { play }
@@ -16,7 +16,7 @@ import ../share/votes { Support, Tally }
 test "posting fixes how many ballots a question needs, from those who can vote then"
     with scenarios {
   play(() => {
-    (Five { secretary, ann, .. }, since) = (club_of_five(), checkpoint())
+    (Club { secretary, ann, .. }, since) = (club_of_five(quorum: 50), checkpoint())
     secretary.send(Server.people.invite("ed", "ed@example.com"))
     for percent in [50, 60, 61] {
       set_quorum(secretary, percent)
@@ -57,7 +57,7 @@ test "the quorum starts at 0, and only a secretary sets it, from 0 to 100"
 test "ballots are shown against the quorum, on the page, in mail and for the minutes"
     with scenarios, test_tabs {
   play(() => {
-    (Five { secretary, ann, bo, cy, di }, since) = (club_of_five(), checkpoint())
+    (Club { secretary, ann, bo, cy, di }, since) = (club_of_five(quorum: 50), checkpoint())
     boat = ask(secretary, "Buy a boat?")
     expect mail_to("ann", since) is [posted] and posted.contains("it has 0 ballots (3 needed).")
     vote(ann, boat, :yes, bonus: 3)
@@ -86,7 +86,7 @@ test "ballots are shown against the quorum, on the page, in mail and for the min
 test "abstentions make a quorum, even a removed member's, and a secretary is warned of a lapse"
     with scenarios, test_tabs {
   play(() => {
-    Five { secretary, ann, bo, cy, .. } = club_of_five()
+    Club { secretary, ann, bo, cy, .. } = club_of_five(quorum: 50)
     boat = ask(secretary, "Buy a boat?")
     vote(ann, boat, :yes, bonus: 2)
     vote(ann, boat, :abstain)
@@ -111,7 +111,7 @@ test "abstentions make a quorum, even a removed member's, and a secretary is war
 
 test "a newcomer's ballot counts toward the quorum, and bonus votes don't" with scenarios {
   play(() => {
-    Five { secretary, ann, bo, .. } = club_of_five()
+    Club { secretary, ann, bo, .. } = club_of_five(quorum: 50)
     boat = ask(secretary, "Buy a boat?")
     for voter in [ann, bo] { vote(voter, boat, :yes, bonus: 5) }
     has_newcomer = each(false, true)
@@ -126,7 +126,7 @@ test "a newcomer's ballot counts toward the quorum, and bonus votes don't" with 
 test "a lapse is final, and shows only how many ballots it had and needed"
     with scenarios, test_tabs {
   play(() => {
-    Five { secretary, ann, bo, .. } = club_of_five()
+    Club { secretary, ann, bo, .. } = club_of_five(quorum: 50)
     boat = ask(secretary, "Buy a boat?")
     vote(ann, boat, :yes, bonus: 5)
     vote(bo, boat, :no)
