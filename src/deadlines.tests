@@ -4,10 +4,10 @@ import time { Date }
 import server/scenarios { checkpoint, kill, start, wait }
 import ./ballots
 import ./helpers {
-  Club, as_secretary, ask, cancel_now, casting, close_now, club_of_five, five_names, ides, joined,
-  left, mail_to, move_day, paper, reminded, remove, set_clock, set_quorum, signed_in, vote,
+  Club, absentees_sent_to, as_secretary, ask, cancel_now, casting, close_now, club_of_five,
+  five_names, ides, joined, left, mail_to, paper, reminded, remove, set_clock, set_day, set_quorum,
+  signed_in, vote,
 }
-import ./history
 import ./main { play }
 import ./questions { Decision }
 import ../share/votes { Support, Tally }
@@ -33,7 +33,7 @@ test "a question takes ballots until its deadline, and then closes itself" with 
     expect vote(secretary, boat, :yes) fails e and e.message.contains("too late")
     expect di.send(Server.ballots.withdraw(paper(di, boat))) fails e
       and e.message.contains("too late")
-    expect move_day(secretary, boat, "2027-03-20") fails e and e.message.contains("too late")
+    expect set_day(secretary, boat, "2027-03-20") fails e and e.message.contains("too late")
     expect cancel_now(secretary, boat) fails e and e.message.contains("too late")
 
     set_clock("2027-03-15T12:00:55Z")
@@ -74,7 +74,7 @@ test "a question that has too few ballots at its deadline lapses" with scenarios
     expect (question.ballot_count, question.ballots_needed) == (2, 3)
     expect not secretary.post_call(Server.questions.ended()).contains("tally")
     expect left(ann) == 5 and ann.send(Server.questions.turned_around()).is_empty()
-    expect move_day(secretary, boat, "2027-03-20") fails e and e.message.contains("too late")
+    expect set_day(secretary, boat, "2027-03-20") fails e and e.message.contains("too late")
     expect close_now(secretary, boat) fails e and e.message.contains("too late")
     expect cancel_now(secretary, boat) fails e and e.message.contains("too late")
   })
@@ -85,10 +85,10 @@ test "a day can be added or moved later, and the question canceled until its dea
   play(() => {
     secretary = as_secretary()
     boat = ask(secretary, "Buy a boat?")
-    move_day(secretary, boat, "2027-03-10")
-    move_day(secretary, boat, "2027-03-14")
+    set_day(secretary, boat, "2027-03-10")
+    set_day(secretary, boat, "2027-03-14")
     for day in ["2027-03-13", ""] {
-      expect move_day(secretary, boat, day) fails e and e.message.contains("can be moved later")
+      expect set_day(secretary, boat, day) fails e and e.message.contains("can be moved later")
     }
 
     expect close_now(secretary, boat) fails e and e.message.contains("closes by itself")
@@ -110,8 +110,8 @@ test "a day can't be posted, added or moved more than 360 days ahead" with scena
     wait(30s)
     (before, since) = (ann.send(Server.questions.open()), checkpoint())
     for day in ["2072-03-14", "2028-03-14", "2028-02-25"] {
-      expect move_day(secretary, boat, day) fails e and e.message == too_far
-      expect move_day(secretary, dues, day) fails e and e.message == too_far
+      expect set_day(secretary, boat, day) fails e and e.message == too_far
+      expect set_day(secretary, dues, day) fails e and e.message == too_far
       expect ask(secretary, "Paint the shed?", vote_by: day) fails e and e.message == too_far
     }
 
@@ -121,7 +121,7 @@ test "a day can't be posted, added or moved more than 360 days ahead" with scena
       set_clock("2027-03-13T12:00:00Z")
       expect reminded(since) == ["secretary"]
     } else {
-      for number in [boat, dues] { move_day(secretary, number, "2028-02-24") }
+      for number in [boat, dues] { set_day(secretary, number, "2028-02-24") }
       _ = ask(secretary, "Paint the shed?", vote_by: "2028-02-24")
       expect ann.send(Server.questions.open())
           .count(it => it.proposal.vote_by == Date.parse("2028-02-24"))
@@ -194,7 +194,7 @@ test "someone who is removed just after a deadline wasn't shut out of that quest
     remove(secretary, "bo")
     expect secretary.send(Server.questions.one(boat)).status is :open
     wait(5s)
-    expect secretary.send(Server.history.shut_out_of(boat)).map(it => it.name) == ["ann"]
+    expect absentees_sent_to(secretary, boat) == ["ann"]
   })
 }
 

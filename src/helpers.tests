@@ -25,7 +25,7 @@ pub fn as_secretary() -> TestClient { signed_in("secretary") }
 // Returns a member who has been invited, has chosen a password and has signed in.
 pub fn joined(name: Str) -> TestClient {
   since = checkpoint()
-  as_secretary().send(Server.people.invite(name, "{name}@example.com"))
+  send_invitation(as_secretary(), name)
   anonymous().send(Server.reset.set_password(mailed_code(name, since), "a-password"))
   signed_in(name)
 }
@@ -41,17 +41,30 @@ pub fn sign_in_by_form(tab: BrowserTab, name: Str, password: Str) {
   tab.click("Sign in")
 }
 
+// Bo joins, and is made a secretary.
 pub fn second_secretary() -> TestClient {
   bo = joined("bo")
-  first = as_secretary()
-  first.send(Server.people.set_role(id_of(first, "bo"), :secretary))
+  promote(as_secretary(), "bo")
   bo
 }
 
+// Finds them by their address, NAME@example.com, whatever they're called now.
 pub fn id_of(secretary: TestClient, name: Str) -> Text {
   everyone = secretary.send(Server.people.list())
   copy (everyone.first_where(it => it.email?.lower_ascii() == "{name}@example.com")
     else panic("not listed")).id
+}
+
+pub fn send_invitation(secretary: TestClient, name: Str) {
+  secretary.send(Server.people.invite(name, "{name}@example.com"))
+}
+
+pub fn withdraw_invitation(secretary: TestClient, name: Str) {
+  secretary.send(Server.people.withdraw(id_of(secretary, name)))
+}
+
+pub fn promote(secretary: TestClient, name: Str) {
+  secretary.send(Server.people.set_role(id_of(secretary, name), :secretary))
 }
 
 pub fn remove(secretary: TestClient, name: Str) {
@@ -119,7 +132,8 @@ pub fn revise(secretary: TestClient, number: Int, make_edit: fn(edit Proposal)) 
   _ = secretary.send(Server.agenda.revise(number, Edit.of(saved, typed)))
 }
 
-pub fn move_day(secretary: TestClient, number: Int, to: Str) {
+// "" clears the day.
+pub fn set_day(secretary: TestClient, number: Int, to: Str) {
   revise(secretary, number, it => { it.vote_by = Date.parse(to) })
 }
 
@@ -213,18 +227,19 @@ pub fn Club.suffer(self, mishap: Mishap) {
 
 // ## The history
 
-pub fn read_by(reader: TestClient) -> List<Text> {
+// Each entry in the server's reply, as in "bo removed by Secretary (now Sam)".
+pub fn history_sent_to(reader: TestClient) -> List<Text> {
   reader.send(Server.history.list()).map(entry => match entry.event {
-    :membership(move, member) => "{both(member)} {move.name} by {both(entry.secretary)}"
-    :quorum(from, to) => "{from}% to {to}% by {both(entry.secretary)}"
+    :membership(move, member) => "{both_names(member)} {move.name} by {both_names(entry.secretary)}"
+    :quorum(from, to) => "{from}% to {to}% by {both_names(entry.secretary)}"
   })
 }
 
-fn both(name: Name) -> Text {
+fn both_names(name: Name) -> Text {
   if name.now is some(now) { "{name.then} (now {now})" } else { name.then }
 }
 
-// Each entry's member, change and secretary.
+// Each row of the page's table, as in "bo | Was removed | Secretary".
 pub fn history_shown_to(member: TestClient) -> List<Text> {
   history_in(member.open_tab("/members"))
 }
@@ -232,6 +247,11 @@ pub fn history_shown_to(member: TestClient) -> List<Text> {
 pub fn history_in(tab: BrowserTab) -> List<Text> {
   cells = tab.texts(css(".history td"))
   cells.chunks(4).filter(row => row.size == 4).map(row => row[..3].join(" | "))
+}
+
+// Those whom the server says were out of the club while the question was open.
+pub fn absentees_sent_to(member: TestClient, number: Int) -> List<Text> {
+  member.send(Server.history.shut_out_of(number)).map(it => it.name)
 }
 
 // ## Mail

@@ -1,10 +1,10 @@
 import calls { Edit }
 import tasks
-import server/scenarios { TestClient, anonymous, checkpoint, kill, move_clock, start }
+import server/scenarios { anonymous, checkpoint, kill, move_clock, start }
 import ./club { Settings }
 import ./helpers {
-  as_secretary, ask, cancel_now, close_now, id_of, joined, let_back_in, read_by, remove,
-  second_secretary, take_name,
+  absentees_sent_to, as_secretary, ask, cancel_now, close_now, history_sent_to, id_of, joined,
+  let_back_in, remove, second_secretary, send_invitation, take_name, withdraw_invitation,
 }
 import ./main { play }
 import ./people
@@ -15,21 +15,21 @@ test "a removal is entered once, under the names of the time, and outlasts a res
   play(() => {
     (secretary, ann, _, _) = (as_secretary(), joined("ann"), joined("bo"), joined("cy"))
     invitations = ["cy", "bo", "ann"].map(name => "{name} invited")
-    expect read_by(ann) == invitations.map(deed => "{deed} by Secretary")
+    expect history_sent_to(ann) == invitations.map(deed => "{deed} by Secretary")
     earliest = checkpoint().at
     for _ in 0..2 { remove(secretary, "bo") }
     latest = checkpoint().at
     expect ann.send(Server.people.set_disabled(id_of(secretary, "cy"), true)) fails e
       and e.kind is :forbidden
-    _ = secretary.send(Server.account.rename(Edit<account.UserName>.of("Secretary", "Sam")))
+    take_name(secretary, "Sam")
     kill()
     start([])
 
-    expect read_by(ann)
+    expect history_sent_to(ann)
       == (["bo removed"] + invitations).map(deed => "{deed} by Secretary (now Sam)")
     expect earliest <= ann.send(Server.history.list())[0].at.ms() <= latest
     expect not secretary.post_call(Server.history.list()).contains("example.com")
-    expect read_by(anonymous()) fails e and e.kind is :signed_out
+    expect history_sent_to(anonymous()) fails e and e.kind is :signed_out
   })
 }
 
@@ -41,8 +41,8 @@ test "a secretary's request that's refused, or changes nothing, adds no entry" w
     expect secretary.send(Server.people.set_disabled("nobody", each(true, false))) fails e
       and e.kind is :not_found
     expect secretary.send(Server.people.invite("ann", each("ann@example.com", "ann"))) fails _
-    expect secretary.send(Server.people.withdraw(id_of(secretary, "ann"))) fails _
-    expect read_by(ann) == ["ann invited by Secretary"]
+    expect withdraw_invitation(secretary, "ann") fails _
+    expect history_sent_to(ann) == ["ann invited by Secretary"]
   })
 }
 
@@ -53,7 +53,7 @@ test "two secretaries who remove the same people at once make one entry for each
     racing = removals.map(it => first.new_call(it)) + removals.map(it => second.new_call(it))
     simulate(only: [], () => {
       expect tasks.map_index(racing.size, i => racing[i].send().status()).all(it => it == 200)
-      deeds = read_by(first).map(line => Text(line.cut_text(" by ").0))
+      deeds = history_sent_to(first).map(line => Text(line.cut_text(" by ").0))
       expect deeds.filter(it => not it.ends_with("invited")).sorted()
         == ["ann removed", "cy removed"]
     })
@@ -68,7 +68,7 @@ test "of two secretaries who change the quorum at once, just the one who succeed
     simulate(only: [], () => {
       worked = tasks.map_index(2, i => racing[i].send().status() == 200)
       expect worked[0] != worked[1]
-      expect read_by(first).filter(it => it.contains("%"))
+      expect history_sent_to(first).filter(it => it.contains("%"))
         == [if worked[0] { "0% to 25% by Secretary" } else { "0% to 75% by bo" }]
     })
   })
@@ -86,20 +86,20 @@ test "a removal and its entry are saved together, even if the server crashes or 
     _ = simulate(() => secretary.post_call(removal))
     kill()
     start([])
-    expect read_by(secretary).size - 1
+    expect history_sent_to(secretary).size - 1
       == secretary.send(Server.people.list()).count(it => it.standing is :removed)
     secretary.send(removal)
-    expect read_by(secretary) == ["ann removed by Secretary", "ann invited by Secretary"]
+    expect history_sent_to(secretary) == ["ann removed by Secretary", "ann invited by Secretary"]
   })
 }
 
 test "an entry stays when its member's invitation is withdrawn" with scenarios {
   play(() => {
     secretary = as_secretary()
-    secretary.send(Server.people.invite("ed", "ed@example.com"))
+    send_invitation(secretary, "ed")
     remove(secretary, "ed")
-    secretary.send(Server.people.withdraw(id_of(secretary, "ed")))
-    expect read_by(secretary)
+    withdraw_invitation(secretary, "ed")
+    expect history_sent_to(secretary)
       == ["ed withdrawn by Secretary", "ed removed by Secretary", "ed invited by Secretary"]
   })
 }
@@ -108,7 +108,7 @@ test "an invitation and its entry are saved together, and so are a withdrawal an
     with scenarios {
   play(() => {
     secretary = as_secretary()
-    secretary.send(Server.people.invite("ed", "ed@example.com"))
+    send_invitation(secretary, "ed")
     (call, entry): (calls.ExportCall<()>, Str) = each(
       (Server.people.invite("flo", "flo@example.com"), "flo invited by Secretary"),
       (Server.people.withdraw(id_of(secretary, "ed")), "ed withdrawn by Secretary"),
@@ -117,7 +117,7 @@ test "an invitation and its entry are saved together, and so are a withdrawal an
     kill()
     start([])
     is_saved = secretary.send(Server.people.list()).size != 2
-    expect read_by(secretary)
+    expect history_sent_to(secretary)
       == if is_saved { [entry, "ed invited by Secretary"] } else { ["ed invited by Secretary"] }
   })
 }
@@ -126,9 +126,9 @@ test "an address that's typed as a name isn't shown" with scenarios {
   play(() => {
     (secretary, ann) = (as_secretary(), joined("ann"))
     secretary.send(Server.people.invite("eve@example.com", "eve@example.com"))
-    secretary.send(Server.people.withdraw(id_of(secretary, "eve")))
+    withdraw_invitation(secretary, "eve")
     take_name(ann, "Ann @ home, ann@example.com")
-    expect read_by(ann) == [
+    expect history_sent_to(ann) == [
       "eve@… withdrawn by Secretary",
       "eve@… invited by Secretary",
       "ann (now Ann @ home, ann@…) invited by Secretary",
@@ -152,10 +152,6 @@ test "nobody's name shows an address in the history, whatever is around it" (
   })
 }
 
-fn named_on(member: TestClient, number: Int) -> List<Text> {
-  member.send(Server.history.shut_out_of(number)).map(it => it.name)
-}
-
 test "a question names those who were out while it was open, even if the clock is set back"
     with scenarios {
   play(() => {
@@ -166,9 +162,9 @@ test "a question names those who were out while it was open, even if the clock i
     if each(false, true) { cancel_now(secretary, boat) } else { close_now(secretary, boat) }
     move_clock(-1h)
     remove(secretary, "cy")
-    expect named_on(secretary, boat).is_empty()
+    expect absentees_sent_to(secretary, boat).is_empty()
     for name in ["cy", "bo"] { let_back_in(secretary, name) }
-    expect named_on(secretary, boat) == ["bo"]
+    expect absentees_sent_to(secretary, boat) == ["bo"]
   })
 }
 
@@ -177,19 +173,19 @@ test "a question names a newcomer who is removed, though their invitation came f
   play(() => {
     secretary = as_secretary()
     (boat, _) = (ask(secretary, "Buy a boat?"), joined("bo"))
-    expect named_on(secretary, boat).is_empty()
+    expect absentees_sent_to(secretary, boat).is_empty()
     remove(secretary, "bo")
-    expect named_on(secretary, boat) == ["bo"]
+    expect absentees_sent_to(secretary, boat) == ["bo"]
   })
 }
 
 test "two people who share a name are both named" with scenarios {
   play(() => {
     (secretary, _, cy) = (as_secretary(), joined("bo"), joined("cy"))
-    _ = cy.send(Server.account.rename(Edit<account.UserName>.of("cy", "bo")))
+    take_name(cy, "bo")
     boat = ask(secretary, "Buy a boat?")
     for name in ["bo", "cy"] { remove(secretary, name) }
-    expect named_on(secretary, boat) == ["bo", "bo"]
+    expect absentees_sent_to(secretary, boat) == ["bo", "bo"]
   })
 }
 

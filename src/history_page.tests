@@ -4,8 +4,8 @@ import test_tabs { css }
 import server/scenarios { TestClient, anonymous, kill, start }
 import ./club { Settings }
 import ./helpers {
-  as_secretary, ask, cancel_now, close_now, history_in, history_shown_to, id_of, joined,
-  let_back_in, remove, set_quorum, signed_in, take_name, vote,
+  as_secretary, ask, cancel_now, close_now, history_in, history_shown_to, joined, let_back_in,
+  promote, remove, send_invitation, set_quorum, signed_in, take_name, vote, withdraw_invitation,
 }
 import ./history
 import ./main { play }
@@ -13,7 +13,7 @@ import ./people
 import ./questions
 import ../share/quorum { Percent }
 
-fn named_on(member: TestClient, number: Int) -> List<Text> {
+fn absentees_shown_to(member: TestClient, number: Int) -> List<Text> {
   member.open_tab("/questions/{number}").texts(css(".shut-out li"))
 }
 
@@ -36,12 +36,12 @@ test "members can see who was kept out of a question, once they're let back in"
       "bo | Was invited | Secretary",
       "ann | Was invited | Secretary",
     ]
-    expect named_on(ann, boat) == ["bo"]
+    expect absentees_shown_to(ann, boat) == ["bo"]
 
     let_back_in(secretary, "cy")
-    expect named_on(ann, boat) == ["bo", "cy"]
+    expect absentees_shown_to(ann, boat) == ["bo", "cy"]
     expect ann.send(Server.questions.one(boat)) == decided
-    expect named_on(ann, ask(secretary, "Raise dues?")).is_empty()
+    expect absentees_shown_to(ann, ask(secretary, "Raise dues?")).is_empty()
   })
 }
 
@@ -58,9 +58,9 @@ test "a question's page names each of them once, and alike, whether or not they 
     }
 
     expect history_shown_to(ann).size == 3 + 6
-    expect named_on(ann, boat) == ["bo", "cy"]
+    expect absentees_shown_to(ann, boat) == ["bo", "cy"]
     close_now(secretary, boat)
-    expect named_on(ann, boat) == ["bo", "cy"]
+    expect absentees_shown_to(ann, boat) == ["bo", "cy"]
     expect ann.send(Server.questions.one(boat)).status is :closed(decision)
       and decision.tally.no.weight() == 3
   })
@@ -75,7 +75,7 @@ test "members can see that an invitation was withdrawn, and another made under i
       secretary.send(Server.people.invite("Eve", "eve@example.com"))
     }
 
-    secretary.send(Server.people.withdraw(id_of(secretary, "eve")))
+    withdraw_invitation(secretary, "eve")
     secretary.send(Server.people.invite("Eve", "other@example.com"))
     if each(false, true) {
       kill()
@@ -90,7 +90,7 @@ test "members can see that an invitation was withdrawn, and another made under i
       "bo | Was invited | Secretary",
       "ann | Was invited | Secretary",
     ]
-    expect named_on(ann, boat).is_empty()
+    expect absentees_shown_to(ann, boat).is_empty()
     expect not secretary.post_call(Server.history.list()).contains("example.com")
     expect anonymous().send(Server.history.list()) fails e and e.kind is :signed_out
   })
@@ -103,11 +103,9 @@ test "removals and returns are a step away, even behind 200 invitations" with sc
     boat = ask(secretary, "Buy a boat?")
     remove(secretary, "bo")
     let_back_in(secretary, "bo")
-    for n in 1..=200 {
-      secretary.send(Server.people.invite("m{n}", "m{n}@example.com"))
-    }
+    for n in 1..=200 { send_invitation(secretary, "m{n}") }
 
-    secretary.send(Server.people.withdraw(id_of(secretary, "m1")))
+    withdraw_invitation(secretary, "m1")
     removals: List<Text> = ["bo | Was let back in | Secretary", "bo | Was removed | Secretary"]
 
     tab = ann.open_tab("/questions/{boat}")
@@ -186,7 +184,7 @@ test "a question's page says that it needs no ballots just while the club has a 
 test "members can see who removed someone under a borrowed name" with scenarios, test_tabs {
   play(() => {
     (secretary, ann, _, cy) = (as_secretary(), joined("ann"), joined("bo"), joined("cy"))
-    secretary.send(Server.people.set_role(id_of(secretary, "ann"), :secretary))
+    promote(secretary, "ann")
     take_name(secretary, "ann")
     remove(secretary, "bo")
     take_name(secretary, "Secretary")

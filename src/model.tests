@@ -7,8 +7,8 @@ import ./ballots { Paper }
 import ./club { Settings }
 import ./club_year { Month }
 import ./helpers {
-  as_secretary, ask, cancel_now, close_now, id_of, joined, read_by, reminded, revise, set_quorum,
-  signed_in, take_name,
+  absentees_sent_to, as_secretary, ask, cancel_now, close_now, history_sent_to, joined, let_back_in,
+  reminded, remove, revise, set_day, set_quorum, signed_in, take_name, withdraw_invitation,
 }
 import ./history
 import ./main { play }
@@ -543,7 +543,7 @@ fn Both.apply(edit self, event: Event) {
     }
     :withdraw_invitation => if @model.pending.take() is some(guest) {
       @model.enter(:about_guest(guest, :withdrawn))
-      secretary.send(Server.people.withdraw(id_of(secretary, "home")))
+      withdraw_invitation(secretary, "home")
     }
     :crash => {
       kill()
@@ -571,10 +571,10 @@ fn Both.let_time_pass(edit self, months: Int, days: Int) {
 fn Both.leave_or_join(edit self, member: Person, secretary: TestClient) {
   if @model.present.has(member) {
     @model.remove(member)
-    secretary.send(Server.people.set_disabled(id_of(secretary, member.name), true))
+    remove(secretary, member.name)
   } else if @clients.has(member) {
     @model.let_back_in(member)
-    secretary.send(Server.people.set_disabled(id_of(secretary, member.name), false))
+    let_back_in(secretary, member.name)
     @clients[member] = signed_in(member.name)
   } else {
     @model.present.push(member)
@@ -651,9 +651,8 @@ fn Both.compare_results(self, reader: TestClient) {
 fn Both.compare_history(self, reader: TestClient) {
   invited = reader.send(Server.people.list()).filter(it => it.standing is :invited)
   expect invited.map(it => it.name).join(", ") == (@model.pending?.name else "")
-  expect read_by(reader) == @model.history.reversed().map(line => @model.in_words(line))
+  expect history_sent_to(reader) == @model.history.reversed().map(line => @model.in_words(line))
   for at, motion in @model.motions {
-    expect reader.send(Server.history.shut_out_of(at + 1)).map(it => it.name).sorted()
-      == motion.named.values().sorted()
+    expect absentees_sent_to(reader, at + 1).sorted() == motion.named.values().sorted()
   }
 }

@@ -5,7 +5,7 @@ import ./agenda
 import ./ballots
 import ./helpers {
   Club, Mishap, about_to_move, as_secretary, ask, ballots_on, cancel_now, casting, close_now,
-  club_of_five, ides, left, move, move_day, moving, set_clock, signed_in, standing, vote,
+  club_of_five, ides, left, move, moving, set_clock, set_day, signed_in, standing, vote,
 }
 import ./main { play }
 import ./questions
@@ -31,7 +31,7 @@ test "a Yes or No is offered my other open ballots that hold bonus votes, in the
     for number in 1..=5 { expect sources_for(bo, number).is_empty() }
 
     // The list of open questions would now put the second one first.
-    move_day(secretary, 2, "2027-03-14")
+    set_day(secretary, 2, "2027-03-14")
     expect sources_for(ann, 3) == [(1, 2), (2, 1)]
     close_now(secretary, 1)
     expect sources_for(ann, 3) == [(2, 1)] and sources_for(ann, 1).is_empty()
@@ -132,7 +132,7 @@ test "a move is refused from either question's deadline on, even before it has c
   due = each(1, 2)
   play(() => {
     Club { secretary, ann, .. } = about_to_move()
-    move_day(secretary, due, "2027-03-14")
+    set_day(secretary, due, "2027-03-14")
     set_clock("2027-03-15T11:59:00Z")
     move(ann, 1, from: 1, to: 2)
     late = moving(ann, 1, from: 1, to: 2)

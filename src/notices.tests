@@ -1,10 +1,10 @@
 import test_tabs
 import server/scenarios { checkpoint, kill, set_peer, start, wait }
 import ./helpers {
-  as_secretary, ask, cancel_now, close_now, id_of, joined, mail_to, set_clock, vote,
+  as_secretary, ask, cancel_now, close_now, ides, joined, mail_to, remove, send_invitation,
+  set_clock, vote,
 }
 import ./main { play }
-import ./people
 
 test "members hear when a question is posted, and how it came out" with scenarios {
   play(() => {
@@ -18,7 +18,7 @@ test "members hear when a question is posted, and how it came out" with scenario
     vote(ann, boat, :yes, bonus: 2)
     vote(secretary, boat, :no)
     expect mail_to("secretary", since).is_empty()
-    set_clock("2027-03-15T12:00:00Z")
+    set_clock(ides)
     expect mail_to("ann", since) is [_, closed]
       and closed.contains("Passed: Buy a boat?")
       and closed.contains("Voting closed at 12:00 UTC on 2027-03-15.")
@@ -87,8 +87,8 @@ test "nothing goes to someone who has turned it off, has left or hasn't yet acce
     (secretary, tab, _) = (as_secretary(), joined("ann").open_tab("/account"), joined("bo"))
     switch = "Email me when a question is posted, closed or canceled, and remind me to vote"
     tab.click(switch)
-    secretary.send(Server.people.set_disabled(id_of(secretary, "bo"), true))
-    secretary.send(Server.people.invite("cy", "cy@example.com"))
+    remove(secretary, "bo")
+    send_invitation(secretary, "cy")
     wait(30s)
 
     since = checkpoint()

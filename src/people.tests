@@ -3,8 +3,9 @@ import test_tabs { css }
 import server/scenarios { anonymous, becomes_true, checkpoint, kill, start, wait }
 import ./ballots
 import ./helpers {
-  as_secretary, ask, cancel_now, casting, close_now, id_of, joined, left, let_back_in, mailed_code,
-  read_by, remove, second_secretary, signed_in, vote,
+  as_secretary, ask, cancel_now, casting, close_now, history_sent_to, id_of, joined, left,
+  let_back_in, mailed_code, promote, remove, second_secretary, send_invitation, signed_in, vote,
+  withdraw_invitation,
 }
 import ./main { play }
 import ./people
@@ -41,7 +42,7 @@ test "a secretary invites someone, promotes them, demotes them, and removes them
 test "an invitation can be sent again, or withdrawn" with scenarios, test_tabs {
   play(() => {
     (secretary, start) = (as_secretary(), checkpoint())
-    secretary.send(Server.people.invite("ann", "ann@example.com"))
+    send_invitation(secretary, "ann")
     _ = mailed_code("ann", start)
     (office, since) = (secretary.open_tab("/members"), checkpoint())
     for label in ["Manage ann", "Send the invitation again"] { office.click(label) }
@@ -68,7 +69,7 @@ test "a second person can't be invited at an address that has an invitation pend
     expect since.outgoing_calls("MAIL").is_empty()
     expect not since.log_lines().any(line => line.contains("invited"))
     expect secretary.send(Server.people.list()) == listed
-    expect read_by(secretary) == ["Pat invited by Secretary"]
+    expect history_sent_to(secretary) == ["Pat invited by Secretary"]
 
     match each("accepted", "sent again", "withdrawn") {
       "accepted" => {
@@ -78,10 +79,10 @@ test "a second person can't be invited at an address that has an invitation pend
       "sent again" => {
         secretary.send(Server.people.invite("Pat", "HOME@Example.com"))
         anonymous().send(Server.reset.set_password(mailed_code("home", since), "a-password"))
-        expect read_by(signed_in("home")) == ["Pat invited by Secretary"]
+        expect history_sent_to(signed_in("home")) == ["Pat invited by Secretary"]
       }
       else => {
-        secretary.send(Server.people.withdraw(id_of(secretary, "home")))
+        withdraw_invitation(secretary, "home")
         secretary.send(Server.people.invite("Sam", "home@example.com"))
         expect secretary.send(Server.people.list()).map(it => it.name).sorted()
           == ["Sam", "Secretary"]
@@ -152,12 +153,12 @@ test "a member can't invite, promote or remove anyone" with scenarios {
 test "a secretary can remove another, even the first, but not themselves" with scenarios {
   play(() => {
     (ann, first) = (joined("ann"), as_secretary())
-    ann_id = id_of(first, "ann")
-    first.send(Server.people.set_role(ann_id, :secretary))
-    ann.send(Server.people.set_disabled(id_of(ann, "secretary"), true))
+    promote(first, "ann")
+    remove(ann, "secretary")
     expect first.send(Server.people.list()) fails e and e.kind is :signed_out
-    expect ann.send(Server.people.set_disabled(ann_id, true)) fails e and e.kind is :forbidden
-    expect ann.send(Server.people.set_role(ann_id, :member)) fails e and e.kind is :forbidden
+    expect remove(ann, "ann") fails e and e.kind is :forbidden
+    expect ann.send(Server.people.set_role(id_of(ann, "ann"), :member)) fails e
+      and e.kind is :forbidden
   })
 }
 
@@ -166,7 +167,7 @@ test "of two secretaries who oust each other at once, just one is left, even aft
   play(() => {
     (first, ann, bo) = (as_secretary(), joined("ann"), joined("bo"))
     (first_id, ann_id) = (id_of(first, "secretary"), id_of(first, "ann"))
-    first.send(Server.people.set_role(ann_id, :secretary))
+    promote(first, "ann")
     racing = [
       first.new_call(Server.people.set_disabled(ann_id, true)),
       ann.new_call(Server.people.set_role(first_id, :member)),
@@ -190,7 +191,7 @@ test "a removed member's ballot still counts, and they can't change it" with sce
     vote(ann, boat, :no, bonus: 2)
     vote(secretary, boat, :yes, bonus: 1)
     second_thoughts = casting(ann, boat, :yes, 5)
-    secretary.send(Server.people.set_disabled(id_of(secretary, "ann"), true))
+    remove(secretary, "ann")
     expect ann.send(second_thoughts) fails e and e.kind is :signed_out
 
     close_now(secretary, boat)
@@ -209,10 +210,10 @@ test "someone who is let back in has the supply that they left, and anything can
     vote(ann, dues, :no, bonus: 3)
     close_now(secretary, boat)
 
-    secretary.send(Server.people.set_disabled(id_of(secretary, "ann"), true))
+    remove(secretary, "ann")
     is_canceled = each(false, true)
     if is_canceled { cancel_now(secretary, dues) }
-    secretary.send(Server.people.set_disabled(id_of(secretary, "ann"), false))
+    let_back_in(secretary, "ann")
 
     back = signed_in("ann")
     supply = back.send(Server.ballots.supply())
@@ -228,14 +229,13 @@ test "a member can't be given a fresh supply by inviting their address again" wi
   play(() => {
     secretary = as_secretary()
     vote(joined("ann"), ask(secretary, "Buy a boat?"), :yes, bonus: 5)
-    id = id_of(secretary, "ann")
-    secretary.send(Server.people.set_disabled(id, each(false, true)))
-    expect secretary.send(Server.people.withdraw(id)) fails e and e.code == "in_use"
+    if each(false, true) { remove(secretary, "ann") } else { let_back_in(secretary, "ann") }
+    expect withdraw_invitation(secretary, "ann") fails e and e.code == "in_use"
     for address in ["ann@example.com", "Ann@Example.com"] {
       expect secretary.send(Server.people.invite("ann", address)) fails e and e.code == "taken"
     }
 
-    secretary.send(Server.people.set_disabled(id, false))
+    let_back_in(secretary, "ann")
     expect left(signed_in("ann")) == 0
   })
 }
@@ -243,7 +243,7 @@ test "a member can't be given a fresh supply by inviting their address again" wi
 test "a secretary who is removed and let back in is an ordinary member" with scenarios {
   play(() => {
     (secretary, _) = (as_secretary(), joined("cy"))
-    secretary.send(Server.people.set_role(id_of(secretary, "cy"), :secretary))
+    promote(secretary, "cy")
     remove(secretary, "cy")
     let_back_in(secretary, "cy")
 

@@ -3,11 +3,10 @@ import server/scenarios { PeerResponse, checkpoint, kill, set_peer, start, wait 
 import ./account
 import ./ballots
 import ./helpers {
-  Club, as_secretary, ask, cancel_now, club_of_five, ides, joined, move_day, paper, reminded,
-  remove, revise, set_clock, vote,
+  Club, as_secretary, ask, cancel_now, club_of_five, ides, joined, paper, reminded, remove, revise,
+  send_invitation, set_clock, set_day, vote,
 }
 import ./main { play }
-import ./people
 import ./questions
 
 // 48 hours before the deadline of March 14.
@@ -18,7 +17,7 @@ test "those with no ballot are reminded once of each deadline" with scenarios {
     Club { secretary, ann, bo, cy, .. } = club_of_five(quorum: 50)
     boat = ask(secretary, "Buy a boat?", vote_by: "2027-03-14")
     for day in ["2027-03-13", ""] {
-      expect move_day(secretary, boat, day) fails e and e.kind is :invalid
+      expect set_day(secretary, boat, day) fails e and e.kind is :invalid
     }
 
     vote(secretary, boat, :yes)
@@ -42,7 +41,7 @@ test "those with no ballot are reminded once of each deadline" with scenarios {
     kill()
     start([])
     set_clock("2027-03-14T09:00:00Z")
-    move_day(secretary, boat, "2027-03-20")
+    set_day(secretary, boat, "2027-03-20")
     vote(bo, boat, :no)
     set_clock("2027-03-16T09:00:00Z")
     expect reminded(second).is_empty() and bo.send(Server.questions.one(boat)).status is :open
@@ -56,7 +55,7 @@ test "a newcomer is reminded, but not someone who has left or hasn't yet accepte
     (secretary, _) = (as_secretary(), joined("ann"))
     _ = ask(secretary, "Buy a boat?", vote_by: "2027-03-14")
     remove(secretary, "ann")
-    secretary.send(Server.people.invite("bo", "bo@example.com"))
+    send_invitation(secretary, "bo")
     (_, since) = (joined("cy"), checkpoint())
     set_clock(thirteenth)
     expect reminded(since) == ["secretary", "cy"]
@@ -69,7 +68,7 @@ test "a deadline that's set less than 48 hours ahead gets no reminder" with scen
     (moment, count) = each(("2027-03-13T11:59:59Z", 1), ("2027-03-13T12:00:01Z", 0))
     set_clock(moment)
     boat = ask(secretary, "Buy a boat?", vote_by: each("", "2027-03-13", "2027-03-14"))
-    move_day(secretary, boat, "2027-03-14")
+    set_day(secretary, boat, "2027-03-14")
     expect reminded(since).size == count
 
     // Nor does rewording it bring another.
@@ -106,7 +105,7 @@ test "a reminder that the relay held up is only sent if it's still true" with sc
     match meanwhile {
       :nothing => {}
       :ann_votes => vote(ann, boat, :yes)
-      :day_moves => move_day(secretary, boat, "2027-03-20")
+      :day_moves => set_day(secretary, boat, "2027-03-20")
       :canceled => cancel_now(secretary, boat)
       :deadline_comes => set_clock(ides)
     }

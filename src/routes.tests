@@ -4,8 +4,8 @@ import test_tabs
 import server/scenarios { TestClient, checkpoint, wait }
 import ./club { Settings }
 import ./helpers {
-  about_to_move, as_secretary, ask, cancel_now, casting, close_now, id_of, joined, move, moving,
-  paper, vote,
+  about_to_move, as_secretary, ask, cancel_now, casting, close_now, id_of, joined, let_back_in,
+  move, moving, paper, promote, remove, send_invitation, vote, withdraw_invitation,
 }
 import ./main { play }
 import ./questions { Proposal }
@@ -86,12 +86,12 @@ test "the log says which secretary did what" with scenarios {
     close_now(secretary, boat)
     cancel_now(secretary, dues)
 
-    secretary.send(Server.people.invite("bo", "bo@example.com"))
+    send_invitation(secretary, "bo")
     (ann_id, bo_id) = (id_of(secretary, "ann"), id_of(secretary, "bo"))
-    secretary.send(Server.people.withdraw(bo_id))
-    secretary.send(Server.people.set_role(ann_id, :secretary))
-    secretary.send(Server.people.set_disabled(ann_id, true))
-    secretary.send(Server.people.set_disabled(ann_id, false))
+    withdraw_invitation(secretary, "bo")
+    promote(secretary, "ann")
+    remove(secretary, "ann")
+    let_back_in(secretary, "ann")
 
     who: Text = "secretary {id_of(secretary, "secretary")} "
     expect since.log_lines().filter_map(line => line.cut_text(who).1.map(deed => Text(deed))) == [

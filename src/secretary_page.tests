@@ -3,9 +3,8 @@ import calls { Edit }
 import test_tabs { css }
 import server/scenarios { becomes_true, wait }
 import ./agenda
-import ./helpers { as_secretary, ask, casting, id_of, joined, left, signed_in, vote }
+import ./helpers { as_secretary, ask, casting, joined, left, promote, signed_in, vote }
 import ./main { old_question, play, play_in_old_club }
-import ./people
 import ./questions { Proposal }
 
 fn rewording() -> Edit<Proposal> {
@@ -110,7 +109,7 @@ test "a question isn't ended on the strength of a date or a background that has 
   // Only a question from before there were deadlines has a day, and can still be closed.
   play_in_old_club(() => {
     (secretary, ann, boat) = (as_secretary(), signed_in("ann"), old_question)
-    secretary.send(Server.people.set_role(id_of(secretary, "ann"), :secretary))
+    promote(secretary, "ann")
     office = secretary.open_tab("/questions/{boat}")
     (button, answer) = each(("Close and count", "Close it"), ("Cancel the question", "Cancel it"))
     office.click(button)

@@ -5,10 +5,9 @@ import server/scenarios { anonymous, checkpoint, wait }
 import ./club { Settings }
 import ./helpers {
   Club, abstaining_with, as_secretary, ask, cancel_now, close_now, club_of_five, joined, left,
-  mail_to, mailed_code, remove, set_quorum, vote,
+  mail_to, mailed_code, remove, send_invitation, set_quorum, vote,
 }
 import ./main { play }
-import ./people
 import ./questions
 import ./reset
 import ../share/votes { Support, Tally }
@@ -17,7 +16,7 @@ test "posting fixes how many ballots a question needs, from those who can vote t
     with scenarios {
   play(() => {
     (Club { secretary, ann, .. }, since) = (club_of_five(quorum: 50), checkpoint())
-    secretary.send(Server.people.invite("ed", "ed@example.com"))
+    send_invitation(secretary, "ed")
     for percent in [50, 60, 61] {
       set_quorum(secretary, percent)
       _ = ask(secretary, "Buy a boat?")

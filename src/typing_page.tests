@@ -1,16 +1,14 @@
 // Whatever happens while a secretary rewrites a question, they can still read what they typed.
-import calls { Edit }
 import test_tabs
-import time { Date }
 import server/scenarios { TestClient, move_clock, wait }
-import ./agenda
 import ./ballots
 import ./club
 import ./helpers {
-  as_secretary, ask, cancel_now, close_now, paper, second_secretary, set_clock, vote,
+  as_secretary, ask, cancel_now, close_now, paper, revise, second_secretary, set_clock, set_day,
+  vote,
 }
 import ./main { play }
-import ./questions { Proposal }
+import ./questions
 
 type Action = vote | withdraw | reword | change_date | close | cancel
 type Interruption = colleague(Action) | reload | save | new_year
@@ -60,20 +58,18 @@ fn act(colleague: TestClient, number: Int, action: Action) {
   question = colleague.send(Server.questions.one(number))
   if question.status is not :open { return }
 
-  saved = question.proposal
   is_this_years = question.year == colleague.send(Server.club.overview()).year
   match action {
     :vote => vote(colleague, number, :yes)
     :withdraw => colleague.send(Server.ballots.withdraw(paper(colleague, number)))
     :reword => if question.ballot_count == 0 and is_this_years {
-      reworded = Proposal { ..saved, title: "Sell the boat?", background: "It leaks." }
-      _ = colleague.send(Server.agenda.revise(number, Edit.of(saved, reworded)))
+      revise(colleague, number, it => {
+        it.title = "Sell the boat?"
+        it.background = "It leaks."
+      })
     }
-    :change_date => {
-      postponed = Proposal { ..saved, vote_by: Date.parse("2028-04-01") }
-      _ = colleague.send(Server.agenda.revise(number, Edit.of(saved, postponed)))
-    }
-    :close => if saved.vote_by is none { close_now(colleague, number) }
+    :change_date => set_day(colleague, number, "2028-04-01")
+    :close => if question.proposal.vote_by is none { close_now(colleague, number) }
     :cancel => cancel_now(colleague, number)
   }
 }

@@ -1,15 +1,12 @@
 // Clubs that earlier releases saved.
 import test_tabs { css }
-import time { Date }
 import server/scenarios { checkpoint, day, wait }
 import ./club
 import ./helpers {
-  as_secretary, cancel_now, close_now, history_shown_to, left, revise, set_quorum, signed_in,
-  take_name, vote,
+  absentees_sent_to, as_secretary, cancel_now, close_now, history_shown_to, left, revise,
+  send_invitation, set_day, set_quorum, signed_in, take_name, vote,
 }
-import ./history
 import ./main { old_question, play_in_club_with_far_days, play_in_old_club }
-import ./people
 import ./questions
 
 test "an old question has no quorum, deadline or reminder, and old results stand"
@@ -37,7 +34,7 @@ test "an old question's day stays a plan, wherever it's moved" with scenarios, t
   play_in_old_club(() => {
     (secretary, since) = (as_secretary(), checkpoint())
     for plan in ["2027-03-20", "", "2072-03-14", "2027-03-10", "2027-03-05"] {
-      revise(secretary, old_question, it => { it.vote_by = Date.parse(plan) })
+      set_day(secretary, old_question, plan)
     }
 
     office = secretary.open_tab("/questions/{old_question}")
@@ -64,13 +61,12 @@ test "a saved club keeps its history as it was, and a far day that doesn't block
     with scenarios, test_tabs {
   play_in_club_with_far_days(() => {
     (secretary, ann) = (as_secretary(), signed_in("ann"))
-    secretary.send(Server.people.invite("di", "di@example.com"))
+    send_invitation(secretary, "di")
     expect history_shown_to(ann) == ["bo | Was removed | Secretary"]
     expect ann.open_tab("/members").has_text(css(".history"), "Jan 8, 2027, 1:54 PM")
-    expect ann.send(Server.history.shut_out_of(1)).map(it => it.name) == ["bo"]
+    expect absentees_sent_to(ann, 1) == ["bo"]
 
-    expect revise(secretary, 1, it => { it.vote_by = Date.parse("2072-03-15") }) fails e
-      and e.message.contains("February 24, 2028")
+    expect set_day(secretary, 1, "2072-03-15") fails e and e.message.contains("February 24, 2028")
     revise(secretary, 1, it => { it.title = "Buy two boats?" })
     tab = ann.open_tab("/questions/1")
     expect tab.texts(css("h1")) == ["Buy two boats?"] and tab.is_visible("Vote by Mar 14, 2072")

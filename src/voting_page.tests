@@ -1,8 +1,9 @@
 // Voting through the page.
 import test_tabs { BrowserTab, css }
-import time { Date }
 import server/scenarios { becomes_true, day, move_clock, wait }
-import ./helpers { as_secretary, ask, cancel_now, close_now, joined, left, revise, signed_in, vote }
+import ./helpers {
+  as_secretary, ask, cancel_now, close_now, joined, left, set_day, signed_in, vote,
+}
 import ./main { old_question, play, play_in_old_club }
 
 // How many coins are drawn as free, as held on open questions, and as spent.
@@ -123,7 +124,7 @@ test "a member whose ballot arrives just after the close is told so" with scenar
 test "a question from last year, whose day was only a plan, still takes last year's bonus votes"
     with scenarios, test_tabs {
   play_in_old_club(() => {
-    revise(as_secretary(), old_question, it => { it.vote_by = Date.parse("2027-12-20") })
+    set_day(as_secretary(), old_question, "2027-12-20")
     move_clock(310 * day)
     tab = signed_in("ann").open_tab("/questions/{old_question}")
     expect tab.is_visible("Was due Dec 20, 2027, and may close at any time")

@@ -3,11 +3,10 @@ import test_tabs { css }
 import time { Date }
 import server/scenarios { anonymous, checkpoint, kill, start }
 import ./helpers {
-  as_secretary, ask, cancel_now, id_of, joined, left, mailed_code, revise, set_clock, signed_in,
-  vote,
+  as_secretary, ask, cancel_now, joined, left, let_back_in, mailed_code, remove, revise,
+  send_invitation, set_clock, set_day, signed_in, vote, withdraw_invitation,
 }
 import ./main { play }
-import ./people
 import ./questions { Proposal }
 import ./reset
 
@@ -24,7 +23,7 @@ test "a question can be reworded until its year ends, and then only given anothe
       and e.message.contains("cancel the question and post a new one")
     expect revise(secretary, number, it => { it.background = "And sell the clubhouse." }) fails e
       and e.message.contains("cancel the question and post a new one")
-    revise(secretary, number, it => { it.vote_by = Date.parse("2028-01-20") })
+    set_day(secretary, number, "2028-01-20")
     expect secretary.send(Server.questions.one(number)).proposal
       == Proposal { title: "Buy a boat?", vote_by: Date.parse("2028-01-20") }
   })
@@ -103,7 +102,7 @@ test "sending an invitation again doesn't change when they were invited" with sc
     for moment in ["2027-12-31T23:59:00Z", "2028-01-02T09:00:00Z"] {
       set_clock(moment)
       since = checkpoint()
-      as_secretary().send(Server.people.invite("ed", "ed@example.com"))
+      send_invitation(as_secretary(), "ed")
       code = mailed_code("ed", since)
     }
 
@@ -117,8 +116,9 @@ test "nor does removing them and letting them back in" with scenarios {
     (boat, _) = (ask(as_secretary(), "Buy a boat?"), joined("ann"))
     set_clock("2028-01-01T00:00:00Z")
     (secretary, _) = (as_secretary(), joined("di"))
-    for id in [id_of(secretary, "ann"), id_of(secretary, "di")] {
-      for is_out in [true, false] { secretary.send(Server.people.set_disabled(id, is_out)) }
+    for name in ["ann", "di"] {
+      remove(secretary, name)
+      let_back_in(secretary, name)
     }
 
     vote(signed_in("ann"), boat, :yes, bonus: 5)
@@ -130,10 +130,10 @@ test "nor does removing them and letting them back in" with scenarios {
 test "a new invitation, after the first was withdrawn, counts from its own day" with scenarios {
   play(() => {
     boat = ask(as_secretary(), "Buy a boat?")
-    as_secretary().send(Server.people.invite("ed", "ed@example.com"))
+    send_invitation(as_secretary(), "ed")
     set_clock("2028-01-02T09:00:00Z")
     secretary = as_secretary()
-    secretary.send(Server.people.withdraw(id_of(secretary, "ed")))
+    withdraw_invitation(secretary, "ed")
     expect vote(joined("ed"), boat, :yes, bonus: 1) fails e
       and e.message.contains("invited after 2027 ended")
   })
