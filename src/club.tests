@@ -3,6 +3,22 @@ import server/scenarios
 import ./helpers { as_secretary, ask, joined }
 import ./main { play }
 
+test "a new club's secretary is told how to begin, until a question has been posted"
+    with scenarios, test_tabs {
+  play(() => {
+    secretary = as_secretary()
+    expect secretary.open_tab("/members").is_visible(
+      "When a secretary invites or removes someone, or changes the quorum, every member can read it here."
+    )
+
+    is_new = each(true, false)
+    if not is_new { _ = ask(secretary, "Buy a boat?") }
+    warning = "This is the first question of 2027. Posting it fixes the year's dates, and its supply at 5 bonus votes each."
+    expect secretary.open_tab("/").is_visible("Get your club ready to vote") == is_new
+    expect secretary.open_tab("/new-question").has_text(css("main"), warning) == is_new
+  })
+}
+
 test "the secretary names the club and chooses its year" with scenarios, test_tabs {
   play(() => {
     tab = as_secretary().open_tab("/")

@@ -5,11 +5,11 @@ import server/scenarios { checkpoint, kill, start, wait }
 import ./ballots
 import ./helpers {
   Club, absentees_sent_to, as_secretary, ask, cancel_now, casting, close_now, club_of_five,
-  five_names, ides, joined, left, mail_to, paper, reminded, remove, set_clock, set_day, set_quorum,
-  signed_in, vote,
+  five_names, ides, joined, left, mail_to, paper, reminded, remove, revise, set_clock, set_day,
+  set_quorum, signed_in, vote,
 }
 import ./main { play }
-import ./questions { Decision }
+import ./questions { Decision, Proposal }
 import ../share/votes { Support, Tally }
 
 fn moment(text: Str) -> Moment { time.parse(text) else panic("{text} isn't a time") }
@@ -127,6 +127,30 @@ test "a day can't be posted, added or moved more than 360 days ahead" with scena
           .count(it => it.proposal.vote_by == Date.parse("2028-02-24"))
         == 3
     }
+  })
+}
+
+test "an edit of both the day and the wording is refused for its day first" with scenarios {
+  play(() => {
+    (secretary, ann, _) = (as_secretary(), joined("ann"), joined("bo"))
+    boat = ask(secretary, "Buy a boat?", vote_by: "2027-03-14")
+    vote(ann, boat, :no)
+    too_early = "This day can be moved later, but not earlier, and can't be cleared."
+    for (day, refusal) in [
+      ("2027-03-10", too_early),
+      ("2027-02-20", too_early),
+      ("2072-03-14", too_far),
+      (
+        "2027-03-20",
+        "Someone has already voted on this wording. To change it, cancel the question and post a new one.",
+      ),
+    ] {
+      typed = Proposal { title: "Sell the boat?", vote_by: Date.parse(day) }
+      expect revise(secretary, boat, it => { it = typed }) fails e and e.message == refusal
+    }
+
+    expect ann.send(Server.questions.one(boat)).proposal
+      == Proposal { title: "Buy a boat?", vote_by: Date.parse("2027-03-14") }
   })
 }
 

@@ -120,6 +120,33 @@ test "removals and returns are a step away, even behind 200 invitations" with sc
   })
 }
 
+test "the history can be filtered to the quorum, or to invitations" with scenarios, test_tabs {
+  play(() => {
+    (secretary, ann, _) = (as_secretary(), joined("ann"), joined("bo"))
+    set_quorum(secretary, 50)
+    send_invitation(secretary, "eve")
+    withdraw_invitation(secretary, "eve")
+    remove(secretary, "bo")
+
+    (topic, rows): (Str, List<Text>) = each(
+      ("Changes of the quorum", ["— | The quorum was changed from 0% to 50% | Secretary"]),
+      (
+        "Invitations and withdrawals",
+        [
+          "eve | Had their invitation withdrawn | Secretary",
+          "eve | Was invited | Secretary",
+          "bo | Was invited | Secretary",
+          "ann | Was invited | Secretary",
+        ],
+      ),
+    )
+    tab = ann.open_tab("/members")
+    tab.click(css(".history button", text: "What happened"))
+    tab.click(topic)
+    expect history_in(tab) == rows
+  })
+}
+
 fn says_no_minimum(member: TestClient, number: Int) -> Bool {
   tab = member.open_tab("/questions/{number}")
   tab.is_visible("This question was posted with no minimum number of ballots.")

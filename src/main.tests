@@ -4,22 +4,27 @@ import ./helpers { as_secretary, joined, mailed_code }  // The first two are for
 import ./reset
 
 // Starts the server and runs a scene.
-pub fn play(scene: fn()) { play_on([], scene) }
+pub fn play(scene: fn()) { scenarios.run(main, settings: usual_settings(), scene) }
 
-// Its disk starts with these files.
-fn play_on(files: [(Str, [u8])], scene: fn()) {
-  settings: [Str] = [
+pub fn play_without_settings(scene: fn()) { scenarios.run(main, scene) }
+
+pub fn play_without_sender(scene: fn()) {
+  scenarios.run(
+    main,
+    settings: usual_settings().filter(it => not it.starts_with("MAIL_FROM=")),
+    scene,
+  )
+}
+
+fn usual_settings() -> List<Text> {
+  [
     "ADMIN_EMAIL=secretary@example.com",
     "ADMIN_PASSWORD=a-password",
     "SMTP={scenarios.mail_relay_address("smtp")}",
     "MAIL_FROM=app@example.com",
     "SITE_URL=https://app.example",
   ]
-
-  scenarios.run(main, settings: settings, files: files, scene)
 }
-
-pub fn play_without_settings(scene: fn()) { scenarios.run(main, scene) }
 
 // ## Clubs that earlier releases saved
 
@@ -51,7 +56,7 @@ fn play_on_logs(first: [u8], second: [u8], end: [u8], scene: fn()) {
     ("data/state.1", second),
     ("data/state.end", end),
   ]
-  play_on(files, () => {
+  scenarios.run(main, settings: usual_settings(), files: files, () => {
     // A scene can't check a password that the built program hashed.
     for name in ["secretary", "ann"] {
       since = checkpoint()

@@ -27,6 +27,44 @@ test "members hear when a question is posted, and how it came out" with scenario
   })
 }
 
+test "the mail about a question with no day and no quorum has neither" with scenarios {
+  play(() => {
+    (secretary, _, bo, since) = (as_secretary(), joined("ann"), joined("bo"), checkpoint())
+    dues = ask(secretary, "Raise dues?")
+    wait(30s)
+    vote(bo, dues, :no)
+    close_now(secretary, dues)
+    wait(30s)
+
+    mails = since.outgoing_calls("MAIL ann@example.com")
+    expect mails.map(it => Text(it.header("subject")))
+      == ["Please vote: Raise dues?", "Failed: Raise dues?"]
+    expect mails.map(it => it.body.lines().join("\n")) == [
+      """
+        Raise dues?
+
+        Voting is open.
+
+        https://app.example/questions/1
+
+        You can turn these emails off under Your account.
+        """,
+      """
+        Raise dues?
+
+        With bonus votes: 0 for, 1 against.
+        Without bonus votes: 0 for, 1 against.
+        Abstentions: 0.
+        It had 1 ballot.
+
+        https://app.example/questions/1
+
+        You can turn these emails off under Your account.
+        """,
+    ]
+  })
+}
+
 test "the secretary who closes a question isn't told so" with scenarios {
   play(() => {
     (secretary, _, since) = (as_secretary(), joined("ann"), checkpoint())

@@ -50,6 +50,18 @@ test "an old question's day stays a plan, wherever it's moved" with scenarios, t
   })
 }
 
+test "the mail about an old question's result gives no time of closing" with scenarios {
+  play_in_old_club(() => {
+    since = checkpoint()
+    vote(signed_in("ann"), old_question, :yes)
+    close_now(as_secretary(), old_question)
+    wait(30s)
+    expect since.outgoing_calls("MAIL ann@example.com") is [mail]
+      and mail.header("subject") == "Passed: Paint the shed?"
+      and not mail.body.contains("Voting closed at")
+  })
+}
+
 test "a saved club's entry gives a name that has changed since" with scenarios, test_tabs {
   play_in_club_with_far_days(() => {
     take_name(as_secretary(), "Sam")
