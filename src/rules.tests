@@ -1,5 +1,5 @@
 // These tests break each rule on purpose. The mutations never do, so nothing else would notice if a
-// rule were weakened or removed.
+// rule were weakened or removed. There's a section for each file in rules/.
 
 const new_year = Moment.epoch() + 24h * 365
 
@@ -82,14 +82,37 @@ fn broken_in(before: State, user_id: Str, now: Moment, make_edit: fn(edit State)
   if tx.broken_rule is some(rule) { "{rule}" } else { "" }
 }
 
-test "only a secretary can set someone else's name" {
-  expect broken_by("ann", club => club.names.put("ann", "Ann")) == ""
-  expect broken_by("bo", club => club.names.put("ann", "Ann")).contains("someone else's name")
+// Question 1 needs this many ballots, and ends as `status`, with its ballot kept or discarded.
+fn broken_by_ending(needed: Size, status: Status, keeps_ballot: Bool) -> Text {
+  var before = sample_club()
+  before.questions.put(1, Question { ..asked_in(1970), ballots_needed: needed })
+  broken_in(before, "sec", Moment.epoch(), club => {
+    if not keeps_ballot { club.take_out((1, "ann")) }
+    club.questions.put(1, Question { ..ended_as(status), ballots_needed: needed })
+  })
 }
 
+test "only a secretary can change the settings, or a question that isn't due to close" {
+  rule = "only a secretary can change the settings, or a question that isn't due to close"
+  expect broken_by("sec", club => club.questions.put(9, asked_in(1970))) == ""
+  expect broken_by("ann", club => club.questions.put(9, asked_in(1970))) == rule
+  expect broken_by("sec", club => { club.settings.allowance = 9 }) == ""
+  expect broken_by("ann", club => { club.settings.allowance = 9 }) == rule
+  expect broken_by("ann", club => club.allowances.put(1971, 9)) == rule
+}
+
+// ## Members
+
 test "once I have a name, only I can change it" {
-  expect broken_by("sec", club => club.names.put(each("ann", "di"), "Sam"))
+  expect broken_by("ann", club => club.names.put("ann", "Ann")) == ""
+  expect broken_by(each("sec", "bo"), club => club.names.put(each("ann", "di"), "Sam"))
     == "once I have a name, only I can change it"
+}
+
+test "only a secretary can put someone else on the list of members, or take them off it" {
+  rule = "only a secretary can put someone else on the list of members, or take them off it"
+  expect broken_by("bo", club => club.add_member("ed", "Ed", Moment.epoch())) == rule
+  expect broken_by("bo", club => club.names.remove("ann")) == rule
 }
 
 test "whoever is added is saved with when they were invited" {
@@ -114,198 +137,13 @@ test "when someone was invited never changes" {
   expect broken_by("sec", club => club.invited_at.remove("di")) == rule
 }
 
-test "no entry in the history is ever changed or lost" {
-  rule = "no entry in the history is ever changed or lost"
-  renamed = HistoryEntry { ..removal_by("sec"), secretary: Party { id: "sec", name: "Sal" } }
-  expect broken_by("sec", club => club.history.put(1, renamed)) == rule
-  expect broken_by("sec", club => club.history.remove(1)) == rule
-}
-
-test "a new entry comes last, and says which secretary made it and when" {
-  rule = "a new entry comes last, and says which secretary made it and when"
-  misdated = HistoryEntry { ..removal_by("sec"), at: new_year }
-  expect broken_by("sec", club => club.history.put(2, removal_by("sec"))) == ""
-  expect broken_by("sec", club => club.history.put(each(0, 3), removal_by("sec"))) == rule
-  expect broken_by(each("sec", "ann"), club => club.history.put(2, removal_by("ann"))) == rule
-  expect broken_by("sec", club => club.history.put(2, misdated)) == rule
-}
-
-test "every invitation and every withdrawal is in the history" {
-  rule = "every invitation and every withdrawal is in the history"
-  (id, move): (Str, Move) = each(("ed", :invited), ("cy", :withdrawn))
-  right = entry_about(id, "Member", move)
-  entry: HistoryEntry? = each(
-    none,
-    some(right),
-    some(entry_about("di", "Member", move)),
-    some(entry_about(id, "Eve", move)),
-    some(entry_about(id, "Member", :removed)),
-  )
-  broken = broken_by("sec", club => {
-    if move is :invited {
-      club.add_member(id, "Member", Moment.epoch())
-    } else {
-      club.names.remove(id)
-    }
-
-    if entry is some(entered) { club.history.put(2, entered) }
-  })
-
-  expect broken == if entry == right { "" } else { rule }
-  expect broken_by("sec", club => club.add_member("sec", "Secretary", Moment.epoch())) == ""
-}
-
-test "every change of the quorum is in the history" {
-  right = Event.quorum(0, 75)
-  event: Event? = each(none, some(right), some(Event.quorum(50, 75)), some(Event.quorum(0, 50)))
-  broken = broken_by("sec", club => {
-    club.settings.quorum = 75
-    if event is some(entered) {
-      club.history.put(2, HistoryEntry { ..removal_by("sec"), event: entered })
-    }
-  })
-
-  expect broken == if event == right { "" } else { "every change of the quorum is in the history" }
-}
-
 test "only I can turn off my notices" {
   expect broken_by("ann", club => club.muted.put("ann", Moment.epoch())) == ""
   expect broken_by("sec", club => club.muted.put("ann", Moment.epoch()))
     == "only I can turn off my notices"
 }
 
-test "only a secretary can change the settings, or a question that isn't due to close" {
-  rule = "only a secretary can change the settings, or a question that isn't due to close"
-  expect broken_by("sec", club => club.questions.put(9, asked_in(1970))) == ""
-  expect broken_by("ann", club => club.questions.put(9, asked_in(1970))) == rule
-  expect broken_by("sec", club => { club.settings.allowance = 9 }) == ""
-  expect broken_by("ann", club => { club.settings.allowance = 9 }) == rule
-  expect broken_by("ann", club => club.allowances.put(1971, 9)) == rule
-}
-
-test "a year and its supply are fixed by its first question" {
-  rule = "a year and its supply are fixed by its first question"
-  expect broken_by("sec", club => club.allowances.put(1970, 4)) == rule
-  expect broken_by("sec", club => club.allowances.remove(1970)) == rule
-  expect broken_by("sec", club => { club.settings.first_month = :may }) == rule
-  expect broken_by("sec", club => club.questions.put(9, asked_in(1971))) == rule
-}
-
-test "a question stays in the year that it was posted in" {
-  rule = "a question stays in the year that it was posted in"
-  expect broken_by("sec", club => club.questions.remove(2)) == rule
-  expect rule == broken_by("sec", club => {
-    club.allowances.put(1971, 3)
-    club.questions.put(each(2, 9), asked_in(1971))
-  })
-}
-
-test "how many ballots a question needs never changes" {
-  needing_two = Question { ..asked_in(1970), ballots_needed: 2 }
-  expect broken_by("sec", club => club.questions.put(9, needing_two)) == ""
-  expect broken_by("sec", club => club.questions.put(each(1, 2), needing_two))
-    == "how many ballots a question needs never changes"
-}
-
-test "only I can cast, change or withdraw my ballot, and only on an open question before its deadline" {
-  rule = "only I can cast, change or withdraw my ballot, and only on an open question before its deadline"
-  other = each("bo", "sec")
-  expect broken_by("ann", club => force_ballot(edit club, each(1, 2), "ann", 1)) == ""
-  expect broken_by(other, club => force_ballot(edit club, each(1, 2), "ann", 1)) == rule
-  expect broken_by(other, club => club.take_out((1, "ann"))) == rule
-  expect broken_by("bo", club => force_ballot(edit club, each(3, 9), "bo", 0)) == rule
-  expect broken_by("bo", club => club.ballots.put((1, "bo"), Private("ann", yes_in(1970, 0))))
-    == rule
-  expect broken_by("bo", club => club.ballots.put((1, "bo"), Private("bo", yes_in(1971, 0))))
-    == rule
-}
-
-test "what I've committed is the sum of my ballots' bonuses" {
-  rule = "what I've committed is the sum of my ballots' bonuses"
-  expect broken_by("ann", club => club.committed.remove(("ann", 1970))) == rule
-  expect broken_by("ann", club => club.ballots.remove((1, "ann"))) == rule
-}
-
-test "nobody commits more bonus votes than they have" {
-  rule = "nobody commits more bonus votes than they have"
-  expect broken_by("ann", club => force_ballot(edit club, 1, "ann", 4)) == rule
-  expect broken_by("ann", club => force_ballot(edit club, 2, "ann", 2)) == rule
-}
-
-test "nobody commits bonus votes from a year that ended before they were invited" {
-  expect broken_by(
-    "ann",
-    club => club.cast(2, "ann", Vote { side: :no, bonus: 1 }, new_year),
-    now: new_year,
-  ) == ""
-  expect broken_by("cy", club => force_ballot(edit club, 1, "cy", 3)) == ""
-  expect broken_by("di", club => force_ballot(edit club, 1, "di", 0)) == ""
-  expect broken_by("di", club => force_ballot(edit club, 1, "di", 1))
-    == "nobody commits bonus votes from a year that ended before they were invited"
-}
-
-test "a question that's over never changes again" {
-  rule = "a question that's over never changes again"
-  expect broken_by("sec", club => club.questions.put(3, asked_in(1970))) == rule
-}
-
-test "a result is the sum of its ballots" {
-  expect broken_by("sec", club => club.close(1, Moment.epoch())) == ""
-  without_ann = ended_as(:closed(Moment.epoch(), votes.count([])))
-  expect broken_by("sec", club => club.questions.put(1, without_ann))
-    == "a result is the sum of its ballots"
-}
-
-test "each of a result's five figures has to be right, and leaves out other questions" {
-  by_hand = Tally {
-    yes: votes.Support { ballots: 1, bonus: 2 },
-    no: votes.Support { ballots: 0, bonus: 0 },
-  }
-
-  expect broken_by_closing_with(by_hand) == ""
-
-  var wrong = copy by_hand
-  edit support = if each(true, false) { wrong.yes } else { wrong.no }
-  if each(true, false) { support.ballots += 1 } else { support.bonus += 1 }
-  for tally in [wrong, Tally { ..by_hand, abstentions: 1 }] {
-    expect broken_by_closing_with(tally) == "a result is the sum of its ballots"
-  }
-}
-
-fn broken_by_closing_with(tally: Tally) -> Text {
-  broken_by("sec", club => {
-    force_ballot(edit club, 2, "sec", 3)
-    club.questions.put(1, ended_as(:closed(Moment.epoch(), tally)))
-  })
-}
-
-// Question 1 needs this many ballots, and ends as `status`, with its ballot kept or discarded.
-fn broken_by_ending(needed: Size, status: Status, keeps_ballot: Bool) -> Text {
-  var before = sample_club()
-  before.questions.put(1, Question { ..asked_in(1970), ballots_needed: needed })
-  broken_in(before, "sec", Moment.epoch(), club => {
-    if not keeps_ballot { club.take_out((1, "ann")) }
-    club.questions.put(1, Question { ..ended_as(status), ballots_needed: needed })
-  })
-}
-
-test "a question is counted if it has the ballots that it needed, and otherwise lapses" {
-  rule = "a question is counted if it has the ballots that it needed, and otherwise lapses"
-  counted = Status.closed(Moment.epoch(), votes.count([yes_in(1970, 2).vote]))
-  expect broken_by_ending(1, counted, true) == ""
-  expect broken_by_ending(2, counted, true) == rule
-  expect broken_by_ending(2, :lapsed(Moment.epoch(), 1), false) == ""
-  expect broken_by_ending(each(1, 2), :lapsed(Moment.epoch(), 0), false) == rule
-  expect broken_by_ending(1, :lapsed(Moment.epoch(), 1), false) == rule
-}
-
-test "a cancellation or a lapse returns the bonus votes" {
-  rule = "a cancellation or a lapse returns the bonus votes"
-  expect broken_by_ending(2, :lapsed(Moment.epoch(), 1), true) == rule
-  expect broken_by("sec", club => club.cancel(1, Moment.epoch())) == ""
-  only_marked = ended_as(:canceled(Moment.epoch()))
-  expect broken_by("sec", club => club.questions.put(1, only_marked)) == rule
-}
+// ## Questions
 
 test "a question that has a ballot keeps its wording" {
   reworded = Question { ..asked_in(1970), wording: Wording { title: "Sell the boat?" } }
@@ -330,6 +168,32 @@ test "no question is reworded after its year has ended" {
     club.reminders.put(2, new_year + 24h * 18 + 12h)
   })
 }
+
+test "a question that's over never changes again" {
+  rule = "a question that's over never changes again"
+  expect broken_by("sec", club => club.questions.put(3, asked_in(1970))) == rule
+}
+
+// ## Years
+
+test "a year and its supply are fixed by its first question" {
+  rule = "a year and its supply are fixed by its first question"
+  expect broken_by("sec", club => club.allowances.put(1970, 4)) == rule
+  expect broken_by("sec", club => club.allowances.remove(1970)) == rule
+  expect broken_by("sec", club => { club.settings.first_month = :may }) == rule
+  expect broken_by("sec", club => club.questions.put(9, asked_in(1971))) == rule
+}
+
+test "a question stays in the year that it was posted in" {
+  rule = "a question stays in the year that it was posted in"
+  expect broken_by("sec", club => club.questions.remove(2)) == rule
+  expect rule == broken_by("sec", club => {
+    club.allowances.put(1971, 3)
+    club.questions.put(each(2, 9), asked_in(1971))
+  })
+}
+
+// ## Deadlines
 
 test "a deadline is set ahead, and is never moved earlier or cleared" {
   rule = "a deadline is set ahead, and is never moved earlier or cleared"
@@ -415,6 +279,91 @@ test "a deadline that's set at least 48 hours ahead has one reminder, due 48 hou
   expect broken_in(club_with_deadline(), "", due, club => club.reminders.put(1, due)) == rule
 }
 
+// ## The quorum
+
+test "every change of the quorum is in the history" {
+  right = Event.quorum(0, 75)
+  event: Event? = each(none, some(right), some(Event.quorum(50, 75)), some(Event.quorum(0, 50)))
+  broken = broken_by("sec", club => {
+    club.settings.quorum = 75
+    if event is some(entered) {
+      club.history.put(2, HistoryEntry { ..removal_by("sec"), event: entered })
+    }
+  })
+
+  expect broken == if event == right { "" } else { "every change of the quorum is in the history" }
+}
+
+test "how many ballots a question needs never changes" {
+  needing_two = Question { ..asked_in(1970), ballots_needed: 2 }
+  expect broken_by("sec", club => club.questions.put(9, needing_two)) == ""
+  expect broken_by("sec", club => club.questions.put(each(1, 2), needing_two))
+    == "how many ballots a question needs never changes"
+}
+
+test "a question is counted if it has the ballots that it needed, and otherwise lapses" {
+  rule = "a question is counted if it has the ballots that it needed, and otherwise lapses"
+  counted = Status.closed(Moment.epoch(), votes.count([yes_in(1970, 2).vote]))
+  expect broken_by_ending(1, counted, true) == ""
+  expect broken_by_ending(2, counted, true) == rule
+  expect broken_by_ending(2, :lapsed(Moment.epoch(), 1), false) == ""
+  expect broken_by_ending(each(1, 2), :lapsed(Moment.epoch(), 0), false) == rule
+  expect broken_by_ending(1, :lapsed(Moment.epoch(), 1), false) == rule
+}
+
+// ## Ballots
+
+test "a result is the sum of its ballots" {
+  expect broken_by("sec", club => club.close(1, Moment.epoch())) == ""
+  without_ann = ended_as(:closed(Moment.epoch(), votes.count([])))
+  expect broken_by("sec", club => club.questions.put(1, without_ann))
+    == "a result is the sum of its ballots"
+}
+
+test "each of a result's five figures has to be right, and leaves out other questions" {
+  by_hand = Tally {
+    yes: votes.Support { ballots: 1, bonus: 2 },
+    no: votes.Support { ballots: 0, bonus: 0 },
+  }
+
+  expect broken_by_closing_with(by_hand) == ""
+
+  var wrong = copy by_hand
+  edit support = if each(true, false) { wrong.yes } else { wrong.no }
+  if each(true, false) { support.ballots += 1 } else { support.bonus += 1 }
+  for tally in [wrong, Tally { ..by_hand, abstentions: 1 }] {
+    expect broken_by_closing_with(tally) == "a result is the sum of its ballots"
+  }
+}
+
+fn broken_by_closing_with(tally: Tally) -> Text {
+  broken_by("sec", club => {
+    force_ballot(edit club, 2, "sec", 3)
+    club.questions.put(1, ended_as(:closed(Moment.epoch(), tally)))
+  })
+}
+
+test "a cancellation or a lapse returns the bonus votes" {
+  rule = "a cancellation or a lapse returns the bonus votes"
+  expect broken_by_ending(2, :lapsed(Moment.epoch(), 1), true) == rule
+  expect broken_by("sec", club => club.cancel(1, Moment.epoch())) == ""
+  only_marked = ended_as(:canceled(Moment.epoch()))
+  expect broken_by("sec", club => club.questions.put(1, only_marked)) == rule
+}
+
+test "only I can cast, change or withdraw my ballot, and only on an open question before its deadline" {
+  rule = "only I can cast, change or withdraw my ballot, and only on an open question before its deadline"
+  other = each("bo", "sec")
+  expect broken_by("ann", club => force_ballot(edit club, each(1, 2), "ann", 1)) == ""
+  expect broken_by(other, club => force_ballot(edit club, each(1, 2), "ann", 1)) == rule
+  expect broken_by(other, club => club.take_out((1, "ann"))) == rule
+  expect broken_by("bo", club => force_ballot(edit club, each(3, 9), "bo", 0)) == rule
+  expect broken_by("bo", club => club.ballots.put((1, "bo"), Private("ann", yes_in(1970, 0))))
+    == rule
+  expect broken_by("bo", club => club.ballots.put((1, "bo"), Private("bo", yes_in(1971, 0))))
+    == rule
+}
+
 test "no ballot is cast, changed or withdrawn from the deadline on" {
   (before, early) = (club_with_deadline(), eleventh - 1ms)
   vote: Vote? = each(none, some(Vote { side: :no, bonus: 0 }))
@@ -431,6 +380,49 @@ test "no ballot is cast, changed or withdrawn from the deadline on" {
   }
 }
 
+// ## The history
+
+test "no entry in the history is ever changed or lost" {
+  rule = "no entry in the history is ever changed or lost"
+  renamed = HistoryEntry { ..removal_by("sec"), secretary: Party { id: "sec", name: "Sal" } }
+  expect broken_by("sec", club => club.history.put(1, renamed)) == rule
+  expect broken_by("sec", club => club.history.remove(1)) == rule
+}
+
+test "a new entry comes last, and says which secretary made it and when" {
+  rule = "a new entry comes last, and says which secretary made it and when"
+  misdated = HistoryEntry { ..removal_by("sec"), at: new_year }
+  expect broken_by("sec", club => club.history.put(2, removal_by("sec"))) == ""
+  expect broken_by("sec", club => club.history.put(each(0, 3), removal_by("sec"))) == rule
+  expect broken_by(each("sec", "ann"), club => club.history.put(2, removal_by("ann"))) == rule
+  expect broken_by("sec", club => club.history.put(2, misdated)) == rule
+}
+
+test "every invitation and every withdrawal is in the history" {
+  rule = "every invitation and every withdrawal is in the history"
+  (id, move): (Str, Move) = each(("ed", :invited), ("cy", :withdrawn))
+  right = entry_about(id, "Member", move)
+  entry: HistoryEntry? = each(
+    none,
+    some(right),
+    some(entry_about("di", "Member", move)),
+    some(entry_about(id, "Eve", move)),
+    some(entry_about(id, "Member", :removed)),
+  )
+  broken = broken_by("sec", club => {
+    if move is :invited {
+      club.add_member(id, "Member", Moment.epoch())
+    } else {
+      club.names.remove(id)
+    }
+
+    if entry is some(entered) { club.history.put(2, entered) }
+  })
+
+  expect broken == if entry == right { "" } else { rule }
+  expect broken_by("sec", club => club.add_member("sec", "Secretary", Moment.epoch())) == ""
+}
+
 test "a question notes where the history stood when it was posted, and when it ended" {
   rule = "a question notes where the history stood when it was posted, and when it ended"
   misplaced = each(
@@ -440,6 +432,32 @@ test "a question notes where the history stood when it was posted, and when it e
     Question { ..asked_in(1970), status: :canceled(Moment.epoch()), history_when_ended: 0 },
   )
   expect broken_by("sec", club => club.questions.put(each(2, 9), misplaced)) == rule
+}
+
+// ## The books
+
+test "what I've committed is the sum of my ballots' bonuses" {
+  rule = "what I've committed is the sum of my ballots' bonuses"
+  expect broken_by("ann", club => club.committed.remove(("ann", 1970))) == rule
+  expect broken_by("ann", club => club.ballots.remove((1, "ann"))) == rule
+}
+
+test "nobody commits more bonus votes than they have" {
+  rule = "nobody commits more bonus votes than they have"
+  expect broken_by("ann", club => force_ballot(edit club, 1, "ann", 4)) == rule
+  expect broken_by("ann", club => force_ballot(edit club, 2, "ann", 2)) == rule
+}
+
+test "nobody commits bonus votes from a year that ended before they were invited" {
+  expect broken_by(
+    "ann",
+    club => club.cast(2, "ann", Vote { side: :no, bonus: 1 }, new_year),
+    now: new_year,
+  ) == ""
+  expect broken_by("cy", club => force_ballot(edit club, 1, "cy", 3)) == ""
+  expect broken_by("di", club => force_ballot(edit club, 1, "di", 0)) == ""
+  expect broken_by("di", club => force_ballot(edit club, 1, "di", 1))
+    == "nobody commits bonus votes from a year that ended before they were invited"
 }
 
 // Whether a start would find everything well filed, if Ann's ballot and then this edit were saved.

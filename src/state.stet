@@ -1,6 +1,8 @@
 // What the server saves. Rows are held in memory, and each change is synced to a log on disk before
 // the reply is sent.
 part ballot_box, ballot_specs, no_panics, rules, supply_specs
+part rules/ballots, rules/books, rules/deadlines, rules/history
+part rules/members, rules/questions, rules/quorum, rules/years
 
 import calls
 import json { Json }
