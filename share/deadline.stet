@@ -1,5 +1,18 @@
-// When a "vote by" day ends. The page uses this too.
+// What a question's "vote by" day means, and when it ends. The page uses this too.
 import time { Date }
+
+// On a question from before there were deadlines, a day is only the secretary's plan.
+pub type Day = no_day | plan(Date) | binding(Date)
+
+// A question is saved and sent with these two fields, which this puts together.
+pub fn Day.of(vote_by: Date?, is_binding: Bool) -> Day {
+  date = vote_by else return :no_day
+  if is_binding { :binding(date) } else { :plan(date) }
+}
+
+pub fn Day.deadline(self) -> Moment? {
+  if self is :binding(date) { after(date) } else { none }
+}
 
 // A binding day can't be moved back, so this catches a mistyped year.
 pub const max_days_ahead = 360

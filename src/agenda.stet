@@ -39,8 +39,7 @@ export mutation post(_: Staff, edit db: State, edit tx: Tx, proposal: Proposal) 
   // The supply that it fixes is the one that members were already being shown.
   claim every any_year: Int { db.supply_of(any_year) == (old db).supply_of(any_year) }
 
-  check_not_past(proposal.vote_by, tx.now)
-  check_not_too_far(proposal.vote_by, tx.now)
+  check_can_bind(proposal.vote_by, tx.now)
   year = db.year_at(tx.now)
   if not db.allowances.has(year) { db.allowances.insert(year, db.settings.allowance) }
 
@@ -89,24 +88,9 @@ export mutation revise(
 
   saved = db.open_question_at(number, tx.now)
   proposal = change.over(questions.proposal_of(saved))
-  if saved.is_day_binding { check_not_brought_forward(saved.vote_by, proposal.vote_by) }
-  if proposal.vote_by != saved.vote_by {
-    check_not_past(proposal.vote_by, tx.now)
-    if saved.is_day_binding { check_not_too_far(proposal.vote_by, tx.now) }
-  }
-
-  is_reworded = proposal.wording() != saved.wording
-  if is_reworded and db.year_at(tx.now) > saved.year {
-    fail calls.invalid(
-      "This question's year has ended. To change its wording, cancel the question and post a new one."
-    )
-  }
-
-  if is_reworded and db.ballot_count(number) > 0 {
-    fail calls.invalid(
-      "Someone has already voted on this wording. To change it, cancel the question and post a new one."
-    )
-  }
+  has_new_day = proposal.vote_by != saved.vote_by
+  if has_new_day { check_new_day(saved, proposal.vote_by, tx.now) }
+  if proposal.wording() != saved.wording { check_may_reword(db, number, saved.year, tx.now) }
 
   db.questions.put(number, Question {
     ..saved,
@@ -114,9 +98,38 @@ export mutation revise(
     vote_by: proposal.vote_by,
   })
 
-  if proposal.vote_by != saved.vote_by { reminders.schedule(edit db, number, tx.now) }
+  if has_new_day { reminders.schedule(edit db, number, tx.now) }
   tx.log_after_commit("secretary {tx.user_id} edited question {number}")
   proposal
+}
+
+fn check_may_reword(db: State, number: Int, year: Int, now: Moment) {
+  if db.year_at(now) > year {
+    fail calls.invalid(
+      "This question's year has ended. To change its wording, cancel the question and post a new one."
+    )
+  }
+
+  if db.ballot_count(number) > 0 {
+    fail calls.invalid(
+      "Someone has already voted on this wording. To change it, cancel the question and post a new one."
+    )
+  }
+}
+
+fn check_new_day(saved: Question, wanted: Date?, now: Moment) {
+  if saved.is_day_binding {
+    check_not_brought_forward(saved.vote_by, wanted)
+    check_can_bind(wanted, now)
+  } else {
+    // A plan can be brought forward, cleared or set any distance ahead.
+    check_not_past(wanted, now)
+  }
+}
+
+fn check_can_bind(vote_by: Date?, now: Moment) {
+  check_not_past(vote_by, now)
+  check_not_too_far(vote_by, now)
 }
 
 fn check_not_brought_forward(promised: Date?, wanted: Date?) {

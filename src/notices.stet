@@ -10,7 +10,7 @@ import server/mail
 import ./access
 import ./mail_settings { Mailer }
 import ./state { database, Question, State }
-import ../share/deadline
+import ../share/deadline { Day }
 import ../share/quorum
 
 pub type Occasion = posted | ended
@@ -104,32 +104,34 @@ fn subject(heading: Str, question: Question) -> Text {
 }
 
 fn news_of(question: Question, ballot_count: Int) -> Text {
+  day = question.day()
   turnout = quorum.turnout(ballot_count, question.ballots_needed)
   match question.status {
-    :open if question.ballots_needed > 0 => "{call_to_vote(question)}\nSo far it has {turnout}."
-    :open => call_to_vote(question)
+    :open if question.ballots_needed > 0 => "{call_to_vote(day)}\nSo far it has {turnout}."
+    :open => call_to_vote(day)
     :closed(_, tally) => """
-      {dateline(question)}With bonus votes: {tally.yes.weight()} for, {tally.no.weight()} against.
+      {dateline(day)}With bonus votes: {tally.yes.weight()} for, {tally.no.weight()} against.
       Without bonus votes: {tally.yes.ballots} for, {tally.no.ballots} against.
       Abstentions: {tally.abstentions}.
       It had {turnout}.
       """
     :canceled(_) => refund
     :lapsed(_, had) => """
-      {dateline(question)}It had {quorum.turnout(had, question.ballots_needed)}, so it has neither passed nor failed.
+      {dateline(day)}It had {quorum.turnout(had, question.ballots_needed)}, so it has neither passed nor failed.
       {refund}
       """
   }
 }
 
-fn call_to_vote(question: Question) -> Text {
-  day = question.vote_by else return "Voting is open."
-  if not question.is_day_binding { return "Please vote by {day}." }
-  "Please vote by {day}. Voting closes at {deadline.in_utc(day)}."
+fn call_to_vote(day: Day) -> Text {
+  match day {
+    :no_day => "Voting is open."
+    :plan(date) => "Please vote by {date}."
+    :binding(date) => "Please vote by {date}. Voting closes at {deadline.in_utc(date)}."
+  }
 }
 
 // Says when it closed, if that was at a deadline.
-fn dateline(question: Question) -> Text {
-  day = question.vote_by else return ""
-  if question.is_day_binding { "Voting closed at {deadline.in_utc(day)}.\n" } else { "" }
+fn dateline(day: Day) -> Text {
+  if day is :binding(date) { "Voting closed at {deadline.in_utc(date)}.\n" } else { "" }
 }

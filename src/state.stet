@@ -14,7 +14,7 @@ import server/saved_state
 import server/store
 import ./club_year { Month }
 import ./roles { Role }
-import ../share/deadline
+import ../share/deadline { Day }
 import ../share/quorum { Percent }
 import ../share/votes { Tally, Vote }
 
@@ -61,7 +61,7 @@ pub data Question {
   status: Status = :open,
   ballots_needed: Size = 0,
 
-  // On a question from before there were deadlines, `vote_by` is only the secretary's plan.
+  // This is false on a question from before there were deadlines, whatever day it's given.
   is_day_binding: Bool = false,
 
   // How many entries the history had then. Times could tie, or be set back. A question that ended
@@ -70,9 +70,9 @@ pub data Question {
   history_when_ended: Int? = none,
 }
 
-pub fn Question.deadline(self) -> Moment? {
-  if @is_day_binding { deadline.after(try @vote_by) } else { none }
-}
+pub fn Question.day(self) -> Day { Day.of(@vote_by, @is_day_binding) }
+
+pub fn Question.deadline(self) -> Moment? { @day().deadline() }
 
 pub fn Question.is_due(self, now: Moment) -> Bool { @deadline() is some(end) and end <= now }
 

@@ -2,7 +2,7 @@
 import editing { Draft }
 import router
 import time { Date }
-import ../../share/deadline
+import ../../share/deadline { Day }
 import ../../src/agenda
 import ../../src/club
 import ../../src/questions { Proposal }
@@ -129,8 +129,8 @@ view ProposalFields(
     type="date"
     value={edit @proposal.vote_by}
   />
-  if is_day_binding and Date.parse(@proposal.vote_by.text()) is some(day) {
-    <p role="status">"Voting closes {your_time(deadline.after(day))}."</p>
+  if Day.of(Date.parse(@proposal.vote_by.text()), is_day_binding).deadline() is some(end) {
+    <p role="status">"Voting closes {your_time(end)}."</p>
   }
 }
 

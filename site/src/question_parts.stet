@@ -3,7 +3,7 @@ import icons { Icon }
 import locale
 import time
 import ../../src/questions { Question }
-import ../../share/deadline
+import ../../share/deadline { Day }
 import ../../share/quorum
 import ../../share/votes { Vote }
 
@@ -12,15 +12,15 @@ pub const seal_limit = "No name is ever shown with a ballot. But the totals are 
 
 pub fn bonus_votes(count: Int) -> Text { count.with_noun("bonus vote", "bonus votes") }
 
-pub fn deadline_of(question: Question) -> Moment? {
-  if question.is_day_binding { deadline.after(try question.proposal.vote_by) } else { none }
+pub fn day_of(question: Question) -> Day {
+  Day.of(question.proposal.vote_by, question.is_day_binding)
 }
 
 pub fn your_time(moment: Moment) -> Text { "{locale.date_time(moment)}, your time" }
 
 // The time of day matters if it was a deadline.
 pub fn closing_date(question: Question, at: Moment) -> Text {
-  if deadline_of(question) is none { locale.moment_date(at) } else { your_time(at) }
+  if day_of(question) is :binding(_) { your_time(at) } else { locale.moment_date(at) }
 }
 
 pub view VoteBadge(vote: Vote) {
@@ -32,8 +32,10 @@ pub view VoteBadge(vote: Vote) {
 
 // All that anyone can know of how an open question is going.
 pub view Progress(question: Question) {
-  if question.proposal.vote_by is some(day) {
-    if question.is_day_binding { <Deadline day={day}/> } else { <PlannedDay day={day}/> }
+  match day_of(question) {
+    :no_day => {}
+    :plan(date) => <PlannedDay day={date}/>
+    :binding(date) => <Deadline day={date}/>
   }
   <span class="fact">
     <Icon name={icons.mail}/>

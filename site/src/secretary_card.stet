@@ -5,7 +5,7 @@ import widgets/dialog
 import ../../share/quorum
 import ../../src/agenda { Standing }
 import ../../src/questions { Question }
-import ./question_parts { deadline_of }
+import ./question_parts { day_of }
 
 // Each button notes how the question stood before it asks, so that the server refuses if a ballot
 // comes or goes, or another secretary edits it, while the dialog is open.
@@ -16,17 +16,19 @@ pub view SecretaryCard(question: Question) {
     ballot_count: question.ballot_count,
   }
 
+  live is_closed_by_hand = day_of(question) is not :binding(_)
+
   <section class="card stack" aria-label="For the secretary">
     <p class="eyebrow">"For the secretary"</p>
     <p class="muted">
-      if deadline_of(question) is none {
+      if @is_closed_by_hand {
         "Nobody sees the totals until you close the question, not even you."
       } else {
         "This question closes by itself at its deadline. Until then nobody sees the totals, not even you."
       }
     </p>
     <div class="row">
-      if deadline_of(question) is none {
+      if @is_closed_by_hand {
         <button
           on.click={
             // allow(unchecked-edit): ballots keep coming in as they watch
