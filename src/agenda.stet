@@ -160,16 +160,16 @@ fn check_not_too_far(vote_by: Date?, now: Moment) {
 }
 
 // What a secretary knew of a question when they chose to end it.
-pub data Standing { number: Int, proposal: Proposal, ballot_count: Int }
+pub data Snapshot { number: Int, proposal: Proposal, ballot_count: Int }
 
-export mutation close(_: Staff, edit db: State, edit tx: Tx, seen: Seen<Standing>) {
+export mutation close(_: Staff, edit db: State, edit tx: Tx, seen: Seen<Snapshot>) {
   claim succeeds
     == (is_open_as_seen(old db, seen.value) and (old db).deadline_of(seen.value.number) is none)
   claim if succeeds { db.was_decided(old db, seen.value.number) }
 
   claim db.questions.differs_only_at(old db.questions, seen.value.number)
 
-  check_standing(db, seen)
+  check_snapshot(db, seen)
   if db.open_question(seen.value.number).deadline() is not none {
     fail calls.invalid("This question closes by itself at its deadline, and not before.")
   }
@@ -179,7 +179,7 @@ export mutation close(_: Staff, edit db: State, edit tx: Tx, seen: Seen<Standing
   tx.log_after_commit("secretary {tx.user_id} closed question {seen.value.number}")
 }
 
-export mutation cancel(_: Staff, edit db: State, edit tx: Tx, seen: Seen<Standing>) {
+export mutation cancel(_: Staff, edit db: State, edit tx: Tx, seen: Seen<Snapshot>) {
   claim succeeds
     == (is_open_as_seen(old db, seen.value) and (old db).is_open_at(seen.value.number, tx.now))
   claim if succeeds {
@@ -188,17 +188,17 @@ export mutation cancel(_: Staff, edit db: State, edit tx: Tx, seen: Seen<Standin
 
   claim db.questions.differs_only_at(old db.questions, seen.value.number)
 
-  check_standing(db, seen)
+  check_snapshot(db, seen)
   db.cancel(seen.value.number, tx.now)
   notices.announce(edit tx, seen.value.number, :ended)
   tx.log_after_commit("secretary {tx.user_id} canceled question {seen.value.number}")
 }
 
-fn check_standing(db: State, seen: Seen<Standing>) {
+fn check_snapshot(db: State, seen: Seen<Snapshot>) {
   number = seen.value.number
   proposal = questions.proposal_of(db.open_question(number))
   seen.check_unchanged(
-    Standing { number, proposal, ballot_count: db.ballot_count(number) },
+    Snapshot { number, proposal, ballot_count: db.ballot_count(number) },
     message: "The question or its number of ballots has just changed. Look again, and then choose.",
   )
 }
@@ -211,22 +211,22 @@ spec fn reads_as(question: Question, proposal: Proposal) -> Bool {
     and question.vote_by == proposal.vote_by
 }
 
-spec fn is_open_as_seen(db: State, standing: Standing) -> Bool {
-  db.questions.row(standing.number) is some(question)
+spec fn is_open_as_seen(db: State, snapshot: Snapshot) -> Bool {
+  db.questions.row(snapshot.number) is some(question)
     and question.status is :open
-    and reads_as(question, standing.proposal)
-    and db.turnout(standing.number) == standing.ballot_count
+    and reads_as(question, snapshot.proposal)
+    and db.turnout(snapshot.number) == snapshot.ballot_count
 }
 
 // What a secretary saw leaves nothing about the question in doubt, so no edit can come between
 // their decision and its effect. This covers a field that's added later too. Only posting sets the
 // year, the time, the ballots needed and whether its day binds, and only posting and ending set its
 // place in the history.
-pub proof fn no_edit_goes_unseen(then: State, now: State, standing: Standing) {
-  require is_open_as_seen(then, standing) and is_open_as_seen(now, standing)
-  claim then.turnout(standing.number) == now.turnout(standing.number)
-  claim then.questions.row(standing.number) is some(shown)
-    and now.questions.row(standing.number) is some(saved)
+pub proof fn no_edit_goes_unseen(then: State, now: State, snapshot: Snapshot) {
+  require is_open_as_seen(then, snapshot) and is_open_as_seen(now, snapshot)
+  claim then.turnout(snapshot.number) == now.turnout(snapshot.number)
+  claim then.questions.row(snapshot.number) is some(shown)
+    and now.questions.row(snapshot.number) is some(saved)
     and if shown.year == saved.year
         and shown.posted_at == saved.posted_at
         and shown.ballots_needed == saved.ballots_needed

@@ -91,12 +91,12 @@ pub fn State.move_bonus(
 
   year = @year_of_move(source, target, now)
   prove @questions.row(source)?.year == year and @questions.row(target)?.year == year
-  receiving = @vote_by(member_id, target, year) else fail calls.invalid(
+  receiving = @filed_vote(member_id, target, year) else fail calls.invalid(
     "You have no ballot on question {target}. Seal a Yes or No there first."
   )
   if receiving.side is :abstain { fail calls.invalid("An abstention takes no bonus votes.") }
 
-  giving = @vote_by(member_id, source, year)
+  giving = @filed_vote(member_id, source, year)
     else fail calls.invalid("You have no ballot on question {source}.")
   if giving.bonus == 0 {
     fail calls.invalid("You have no bonus votes on question {source}.")
@@ -120,7 +120,7 @@ pub fn State.move_bonus(
   @ballots.put((target, member_id), Private(member_id, Ballot { year, vote: more }))
 }
 
-fn State.vote_by(self, member_id: Str, number: Int, year: Int) -> Vote? {
+fn State.filed_vote(self, member_id: Str, number: Int, year: Int) -> Vote? {
   sealed = try @ballots.get((number, member_id))
   ballot = unsealed(sealed)
 

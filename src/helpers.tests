@@ -7,7 +7,7 @@ import server/scenarios {
   move_clock, wait,
 }
 import ./account { UserName }
-import ./agenda { Standing }
+import ./agenda { Snapshot }
 import ./ballots { Paper }
 import ./club { Settings }
 import ./history { Name }
@@ -137,17 +137,17 @@ pub fn set_day(secretary: TestClient, number: Int, to: Str) {
   revise(secretary, number, it => { it.vote_by = Date.parse(to) })
 }
 
-pub fn standing(viewer: TestClient, number: Int) -> Seen<Standing> {
+pub fn snapshot(viewer: TestClient, number: Int) -> Seen<Snapshot> {
   question = viewer.send(Server.questions.one(number))
-  Seen.of(Standing { number, proposal: question.proposal, ballot_count: question.ballot_count })
+  Seen.of(Snapshot { number, proposal: question.proposal, ballot_count: question.ballot_count })
 }
 
 pub fn close_now(secretary: TestClient, number: Int) {
-  secretary.send(Server.agenda.close(standing(secretary, number)))
+  secretary.send(Server.agenda.close(snapshot(secretary, number)))
 }
 
 pub fn cancel_now(secretary: TestClient, number: Int) {
-  secretary.send(Server.agenda.cancel(standing(secretary, number)))
+  secretary.send(Server.agenda.cancel(snapshot(secretary, number)))
 }
 
 // ## Ballots
@@ -230,7 +230,8 @@ pub fn Club.suffer(self, mishap: Mishap) {
 // Each entry in the server's reply, as in "bo removed by Secretary (now Sam)".
 pub fn history_sent_to(reader: TestClient) -> List<Text> {
   reader.send(Server.history.list()).map(entry => match entry.event {
-    :membership(move, member) => "{both_names(member)} {move.name} by {both_names(entry.secretary)}"
+    :membership(change, member) =>
+      "{both_names(member)} {change.name} by {both_names(entry.secretary)}"
     :quorum(from, to) => "{from}% to {to}% by {both_names(entry.secretary)}"
   })
 }

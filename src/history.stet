@@ -5,7 +5,7 @@ import ./access
 import ./account
 import ./state { HistoryEntry, Party, Question, State }
 
-pub type Move = state.Move
+pub type MembershipChange = state.MembershipChange
 
 // Records what the calling secretary has just done.
 pub fn add(edit db: State, tx: Tx, event: state.Event) {
@@ -20,7 +20,7 @@ pub data Name { then: Text, now: Text? }
 
 pub Name is fields.Fields
 
-pub type Event = membership(move: Move, member: Name) | quorum(from: Int, to: Int)
+pub type Event = membership(change: MembershipChange, member: Name) | quorum(from: Int, to: Int)
 
 pub data Entry { key number: Int, event: Event, secretary: Name, at: Moment }
 
@@ -34,7 +34,7 @@ export query list(user: User, db: State) -> List<Entry> {
   access.history(db, user).reversed().map(((number, entry)) => Entry {
     number,
     event: match entry.event {
-      :membership(move, member) => :membership(move, names_of(db, member))
+      :membership(change, member) => :membership(change, names_of(db, member))
       :quorum(from, to) => :quorum(from, to)
     },
     secretary: names_of(db, entry.secretary),
@@ -105,12 +105,12 @@ fn absent_from(question: Question, entries: [(Int, HistoryEntry)]) -> List<Absen
         == any i in 0..done { shows_absence(entries, i, id, question) }
     }
 
-    :membership(move, member) = entry.event else continue
-    if move is :invited | :withdrawn { continue }
+    :membership(change, member) = entry.event else continue
+    if change is :invited | :withdrawn { continue }
     if position <= question.history_when_posted or settled.has(member.id) { continue }
     settled.add(member.id)
     had_ended = question.history_when_ended is some(last) and last < position
-    if move is :let_back_in or not had_ended {
+    if change is :let_back_in or not had_ended {
       absentees.push(Absentee { id: member.id, name: member.name })
     }
   }
@@ -122,8 +122,8 @@ fn absent_from(question: Question, entries: [(Int, HistoryEntry)]) -> List<Absen
 
 spec fn Entry.reads_as(self, saved: HistoryEntry, db: State) -> Bool {
   @secretary.identifies(saved.secretary, db) and @at == saved.at and match saved.event {
-    :membership(move, member) =>
-      @event is :membership(shown, name) and shown == move and name.identifies(member, db)
+    :membership(change, member) =>
+      @event is :membership(shown, name) and shown == change and name.identifies(member, db)
     :quorum(from, to) => @event == Event.quorum(from, to)
   }
 }
@@ -150,11 +150,11 @@ spec fn shows_absence(
   question: Question,
 ) -> Bool {
   (position, entry) = entries.get(i) else return false
-  :membership(move, member) = entry.event else return false
+  :membership(change, member) = entry.event else return false
   if member.id != id or position <= question.history_when_posted { return false }
-  if move is :invited | :withdrawn { return false }
+  if change is :invited | :withdrawn { return false }
   last = question.history_when_ended else return true
-  if move is :removed { return position <= last }
+  if change is :removed { return position <= last }
   not any j in 0..i {
     entries[j].1.event is :membership(:removed, removed)
       and removed.id == id

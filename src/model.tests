@@ -74,8 +74,8 @@ data Motion {
 }
 
 type Deed =
-  | about(member: Person, name: Text, move: history.Move)
-  | about_guest(guest: Guest, move: history.Move)
+  | about(member: Person, name: Text, change: history.MembershipChange)
+  | about_guest(guest: Guest, change: history.MembershipChange)
   | quorum(from: Int, to: Int)
 
 // `by` is the secretary's name at the time.
@@ -117,15 +117,15 @@ fn Model.name(self, member: Person) -> Text { @new_names.get(member) else first_
 
 fn Model.enter(edit self, deed: Deed) { @history.push(Line { deed, by: @name(:secretary) }) }
 
-fn Model.enter_move(edit self, member: Person, move: history.Move) {
-  @enter(:about(member, @name(member), move))
+fn Model.enter_change(edit self, member: Person, change: history.MembershipChange) {
+  @enter(:about(member, @name(member), change))
 }
 
 fn Model.in_words(self, line: Line) -> Text {
   by = @both_names(:secretary, line.by)
   match line.deed {
-    :about(member, name, move) => "{@both_names(member, name)} {move.name} by {by}"
-    :about_guest(guest, move) => "{guest.name} {move.name} by {by}"
+    :about(member, name, change) => "{@both_names(member, name)} {change.name} by {by}"
+    :about_guest(guest, change) => "{guest.name} {change.name} by {by}"
     :quorum(from, to) => "{from}% to {to}% by {by}"
   }
 }
@@ -163,7 +163,7 @@ fn Model.post(edit self) {
 fn Model.remove(edit self, member: Person) {
   @present.retain(other => other != member)
   @removed.push(member)
-  @enter_move(member, :removed)
+  @enter_change(member, :removed)
   name = @name(member)
   for edit motion in @motions {
     if motion.stage is :open and not motion.named.has(member) { motion.named[member] = name }
@@ -173,7 +173,7 @@ fn Model.remove(edit self, member: Person) {
 fn Model.let_back_in(edit self, member: Person) {
   @present.push(member)
   @removed.retain(other => other != member)
-  @enter_move(member, :let_back_in)
+  @enter_change(member, :let_back_in)
   name = @name(member)
   for edit motion in @motions {
     if motion.away.has(member) and not motion.named.has(member) { motion.named[member] = name }
@@ -452,7 +452,7 @@ fn play_both(first_month: Month, allowance: Allowance, rounds: [Round], percent:
   var both = Both { model: Model { first_month, next_supply: allowance }, clients: Map() }
   both.clients[:secretary] = as_secretary()
   for member in [Person.ann, :bo] {
-    both.model.enter_move(member, :invited)
+    both.model.enter_change(member, :invited)
     both.clients[member] = joined(member.name)
   }
 
@@ -579,7 +579,7 @@ fn Both.leave_or_join(edit self, member: Person, secretary: TestClient) {
   } else {
     @model.present.push(member)
     @model.first_years[member] = @model.year()
-    @model.enter_move(member, :invited)
+    @model.enter_change(member, :invited)
     @clients[member] = joined(member.name)
   }
 }

@@ -13,7 +13,7 @@ import ./account { UserName }
 import ./account_mail
 import ./history
 import ./roles { Role }
-import ./state { database, Move, State }
+import ./state { database, MembershipChange, State }
 
 // If the role went to whoever came first, a stranger could take over a new server. If no secretary
 // can sign in, a new ADMIN_EMAIL adds another, who can then remove the old ones.
@@ -113,9 +113,10 @@ export mutation set_disabled(
   claim if succeeds and changes_nothing { identical(db, old db) }
   claim if succeeds and not changes_nothing {
     db.history.row((old db).history.size() + 1) is some(entry)
-      and entry.event is :membership(move, member)
+      and entry.event is :membership(change, member)
       and member.id == id
-      and move == (if is_disabled { Move.removed } else { Move.let_back_in })
+      and change
+        == (if is_disabled { MembershipChange.removed } else { MembershipChange.let_back_in })
       and (if db.names.row(id) is some(name) { member.name == name })
       and (if db.names.row(tx.user_id) is some(name) { entry.secretary.name == name })
   }
@@ -136,6 +137,6 @@ export mutation set_disabled(
   }
 }
 
-fn add_to_history(edit db: State, tx: Tx, member_id: Str, move: Move) {
-  history.add(edit db, tx, :membership(move, history.party(db, member_id)))
+fn add_to_history(edit db: State, tx: Tx, member_id: Str, change: MembershipChange) {
+  history.add(edit db, tx, :membership(change, history.party(db, member_id)))
 }

@@ -1,7 +1,7 @@
 import calls { Edit, Seen }
 import test_tabs { css, open_tab }
 import server/scenarios { anonymous }
-import ./agenda { Standing }
+import ./agenda { Snapshot }
 import ./ballots { Paper }
 import ./helpers { as_secretary, ask, ballots_on, joined, paper, vote }
 import ./main { play }
@@ -36,7 +36,7 @@ test "every call refuses a number that no question has, in the same words" with 
     vote(ann, boat, :yes, bonus: 2)
     (real, proposal) = (paper(ann, boat), Proposal { title: "Buy a boat?" })
     made_up = Seen.of(Paper { ..real.value, number })
-    seen = Seen.of(Standing { number, proposal, ballot_count: 1 })
+    seen = Seen.of(Snapshot { number, proposal, ballot_count: 1 })
 
     refusal = "There's no question with that number."
     expect ann.send(Server.questions.one(number)) fails e and e.message == refusal

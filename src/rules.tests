@@ -27,8 +27,8 @@ fn force_ballot(edit club: State, number: Int, member_id: Str, bonus: votes.Bonu
   club.committed.put((member_id, 1970), Private<Size>(member_id, total))
 }
 
-fn entry_about(id: Str, name: UserName, move: Move) -> HistoryEntry {
-  HistoryEntry { ..removal_by("sec"), event: :membership(move, Party { id, name }) }
+fn entry_about(id: Str, name: UserName, change: MembershipChange) -> HistoryEntry {
+  HistoryEntry { ..removal_by("sec"), event: :membership(change, Party { id, name }) }
 }
 
 fn removal_by(secretary_id: Str) -> HistoryEntry {
@@ -400,17 +400,17 @@ test "a new entry comes last, and says which secretary made it and when" {
 
 test "every invitation and every withdrawal is in the history" {
   rule = "every invitation and every withdrawal is in the history"
-  (id, move): (Str, Move) = each(("ed", :invited), ("cy", :withdrawn))
-  right = entry_about(id, "Member", move)
+  (id, change): (Str, MembershipChange) = each(("ed", :invited), ("cy", :withdrawn))
+  right = entry_about(id, "Member", change)
   entry: HistoryEntry? = each(
     none,
     some(right),
-    some(entry_about("di", "Member", move)),
-    some(entry_about(id, "Eve", move)),
+    some(entry_about("di", "Member", change)),
+    some(entry_about(id, "Eve", change)),
     some(entry_about(id, "Member", :removed)),
   )
   broken = broken_by("sec", club => {
-    if move is :invited {
+    if change is :invited {
       club.add_member(id, "Member", Moment.epoch())
     } else {
       club.names.remove(id)

@@ -4,7 +4,7 @@
 import calls { Edit, Seen }
 import server/backend { Now, Staff, Tx, User }
 import ./account
-import ./agenda { Standing }
+import ./agenda { Snapshot }
 import ./ballots { Paper }
 import ./club
 import ./deadlines
@@ -157,14 +157,14 @@ pub fn revise_keeps_secrets(
   both.agree_on((edit db, edit tx) => agenda.revise(staff, edit db, edit tx, number, change))
 }
 
-pub fn cancel_keeps_secrets(both: TwoChanges, staff: Staff, seen: Seen<Standing>) -> ProofOnly<Bool>
+pub fn cancel_keeps_secrets(both: TwoChanges, staff: Staff, seen: Seen<Snapshot>) -> ProofOnly<Bool>
     fails nothing {
   claim result
 
   both.agree_on((edit db, edit tx) => agenda.cancel(staff, edit db, edit tx, seen))
 }
 
-pub fn close_keeps_secrets(both: TwoChanges, staff: Staff, seen: Seen<Standing>) -> ProofOnly<Bool>
+pub fn close_keeps_secrets(both: TwoChanges, staff: Staff, seen: Seen<Snapshot>) -> ProofOnly<Bool>
     fails nothing {
   claim result
 

@@ -102,12 +102,14 @@ pub ReminderIndexes is store.Indexes<Int, Moment> {
   fn add_keys(edit self, _number: Int, due: Moment) { @goes.add(due) }
 }
 
-pub type Move = removed | let_back_in | invited | withdrawn
+pub type MembershipChange = removed | let_back_in | invited | withdrawn
 
 // Someone in an entry, under the name that they had at the time.
 pub data Party { id: Text, name: UserName }
 
-pub type Event = membership(move: Move, member: Party) | quorum(from: Percent, to: Percent)
+pub type Event =
+  | membership(change: MembershipChange, member: Party)
+  | quorum(from: Percent, to: Percent)
 
 pub data HistoryEntry { event: Event, secretary: Party, at: Moment }
 
@@ -123,9 +125,10 @@ pub HistoryEntry is store.Row {
   }
 }
 
-// As it was saved while every entry was about a member.
+// As it was saved while every entry was about a member. Its fields keep the names that they were
+// saved under, so this `move` has nothing to do with bonus votes.
 data HistoryEntryV1 {
-  move: Move,
+  move: MembershipChange,
   member_id: Text,
   member_name: UserName,
   secretary_id: Text,

@@ -2,7 +2,7 @@
 import fields
 import locale
 import extra/data_table { FilterOption, Query, column }
-import ../../src/history { Entry, Move, Name }
+import ../../src/history { Entry, MembershipChange, Name }
 
 pub table Topic | label: Str {
   removals      | "Removals and returns"
@@ -17,9 +17,9 @@ Row is fields.Fields
 fn row_for(entry: Entry) -> Row {
   Entry { number, event, secretary, at } = entry
   match event {
-    :membership(move, member) => {
-      topic: Topic = if move is :removed | :let_back_in { :removals } else { :invitations }
-      Row { number, member, topic, deed: in_words(move), secretary, at }
+    :membership(change, member) => {
+      topic: Topic = if change is :removed | :let_back_in { :removals } else { :invitations }
+      Row { number, member, topic, deed: in_words(change), secretary, at }
     }
     :quorum(from, to) => {
       deed: Text = "The quorum was changed from {from}% to {to}%"
@@ -28,7 +28,7 @@ fn row_for(entry: Entry) -> Row {
   }
 }
 
-table in_words(move: Move) -> Str {
+table in_words(change: MembershipChange) -> Str {
   :removed     => "Was removed"
   :let_back_in => "Was let back in"
   :invited     => "Was invited"

@@ -3,14 +3,14 @@ import calls { Seen }
 import icons { Icon }
 import widgets/dialog
 import ../../share/quorum
-import ../../src/agenda { Standing }
+import ../../src/agenda { Snapshot }
 import ../../src/questions { Question }
 import ./question_parts { day_of }
 
 // Each button notes how the question stood before it asks, so that the server refuses if a ballot
 // comes or goes, or another secretary edits it, while the dialog is open.
 pub view SecretaryCard(question: Question) {
-  live standing = Standing {
+  live snapshot = Snapshot {
     number: question.number,
     proposal: question.proposal,
     ballot_count: question.ballot_count,
@@ -32,7 +32,7 @@ pub view SecretaryCard(question: Question) {
         <button
           on.click={
             // allow(unchecked-edit): ballots keep coming in as they watch
-            seen = Seen.of(@standing)
+            seen = Seen.of(@snapshot)
             if await confirm_closing(seen.value.ballot_count, question.ballots_needed) {
               await Server.agenda.close(seen)
             }
@@ -47,7 +47,7 @@ pub view SecretaryCard(question: Question) {
       <button
         on.click={
           // allow(unchecked-edit): ballots keep coming in as they watch
-          seen = Seen.of(@standing)
+          seen = Seen.of(@snapshot)
           if await confirm_canceling() { await Server.agenda.cancel(seen) }
         }
       >
