@@ -47,7 +47,7 @@ pub fn State.cast(edit self, number: Int, member_id: Str, vote: Vote, now: Momen
   available = (@allowances.get(year) else panic("a question fixes its year's supply")) - committed
   if vote.bonus > available {
     fail calls.invalid(
-      "You have only {available.with_noun("bonus vote", "bonus votes")} for this question. The rest are spent, or on other open questions."
+      "You have only {bonus_votes(available)} for this question. The rest are spent, or on other open questions."
     )
   }
 

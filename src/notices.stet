@@ -12,6 +12,7 @@ import ./mail_settings { Mailer }
 import ./state { database, Question, State }
 import ../share/deadline { Day }
 import ../share/quorum
+import ../share/words { Outcome }
 
 pub type Occasion = posted | ended
 
@@ -83,12 +84,12 @@ pub fn compose(
 const closing = "You can turn these emails off under Your account.\n"
 const refund = "Any bonus votes that you put on it have been returned."
 
-fn heading_for(question: Question) -> Literal {
+fn heading_for(question: Question) -> Str {
   match question.status {
     :open => "Please vote"
-    :closed(_, tally) => if tally.passes() { "Passed" } else { "Failed" }
-    :canceled(_) => "Canceled"
-    :lapsed(_, _) => "No quorum"
+    :closed(_, tally) => words.verdict(tally).label
+    :canceled(_) => Outcome.canceled.label
+    :lapsed(_, _) => Outcome.lapsed.label
   }
 }
 
@@ -104,22 +105,18 @@ fn subject(heading: Str, question: Question) -> Text {
 }
 
 fn news_of(question: Question, ballot_count: Int) -> Text {
-  day = question.day()
-  turnout = quorum.turnout(ballot_count, question.ballots_needed)
+  (day, needed) = (question.day(), question.ballots_needed)
   match question.status {
-    :open if question.ballots_needed > 0 => "{call_to_vote(day)}\nSo far it has {turnout}."
+    :open if needed > 0 =>
+      "{call_to_vote(day)}\nSo far it has {quorum.turnout(ballot_count, needed)}."
     :open => call_to_vote(day)
     :closed(_, tally) => """
-      {dateline(day)}With bonus votes: {tally.yes.weight()} for, {tally.no.weight()} against.
-      Without bonus votes: {tally.yes.ballots} for, {tally.no.ballots} against.
-      Abstentions: {tally.abstentions}.
-      It had {turnout}.
+      {dateline(day)}{words.with_bonuses(tally)}
+      {words.without_bonuses(tally)}
+      {words.abstentions_and_turnout(tally, ballot_count, needed)}
       """
     :canceled(_) => refund
-    :lapsed(_, had) => """
-      {dateline(day)}It had {quorum.turnout(had, question.ballots_needed)}, so it has neither passed nor failed.
-      {refund}
-      """
+    :lapsed(_, had) => "{dateline(day)}{words.lapse(had, needed)}\n{refund}"
   }
 }
 

@@ -17,6 +17,7 @@ import ./roles { Role }
 import ../share/deadline { Day }
 import ../share/quorum { Percent }
 import ../share/votes { Tally, Vote }
+import ../share/words { bonus_votes }
 
 // A form shows the message that follows each `where`.
 pub type UserName = Text

@@ -4,9 +4,10 @@ import icons { Icon }
 import ../../src/ballots { Paper, Supply }
 import ../../src/questions { Question }
 import ../../share/votes { Bonus, Side, Vote }
+import ../../share/words { bonus_votes }
 import ./coin_picker { CoinPicker }
 import ./move_dialog { MoveButton }
-import ./question_parts { VoteBadge, bonus_votes, seal_limit }
+import ./question_parts { VoteBadge, seal_limit }
 
 pub view BallotCard(question: Question, supply: Supply, sources: List<Paper>) {
   live shown = Paper {

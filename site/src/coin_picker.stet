@@ -1,6 +1,6 @@
 // Chooses a number of bonus votes from a row of coins.
 import ../../share/votes { Bonus }
-import ./question_parts { bonus_votes }
+import ../../share/words { bonus_votes }
 
 pub view CoinPicker(edit bonus: Bonus, least: Int, most: Int) {
   <div class="amounts">

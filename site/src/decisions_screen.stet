@@ -3,18 +3,12 @@ import fields
 import locale
 import extra/data_table { FilterOption, column }
 import ../../share/votes { Tally }
+import ../../share/words { Outcome }
 import ../../src/questions { Question }
 import ./layout { Shell }
 import ./outcome
 import ./question_parts { VoteBadge, seal_limit }
 import ./result_card { NoQuorum, TurnedAround, Verdict }
-
-table Outcome | label: Str {
-  passed      | "Passed"
-  failed      | "Failed"
-  lapsed      | "No quorum"
-  canceled    | "Canceled"
-}
 
 // What the table can search, sort and filter by.
 data Row {
@@ -36,7 +30,7 @@ fn row_for(question: Question) -> Row {
     year: question.year,
     ended_at: ended_at(question),
     outcome: match question.status {
-      :closed(decision) => if decision.tally.passes() { :passed } else { :failed }
+      :closed(decision) => words.verdict(decision.tally)
       :lapsed(_) => :lapsed
       else => :canceled
     },
@@ -103,7 +97,7 @@ view Cell(question: Question, field: Str) {
     </a>
     ("ended_at", _) => if ended_at(question) is some(at) { {locale.moment_date(at)} }
     ("outcome", none) if question.status is :lapsed(_) => <NoQuorum/>
-    ("outcome", none) => <span class="muted">"Canceled"</span>
+    ("outcome", none) => <span class="muted">{Outcome.canceled.label}</span>
     ("outcome", some(counted)) => {
       <Verdict tally={counted}/>
       if counted.is_turned_around() { " " <TurnedAround/> }

@@ -4,8 +4,9 @@ import widgets/dialog
 import widgets/toasts
 import ../../src/ballots { Paper }
 import ../../share/votes { Bonus, Vote }
+import ../../share/words { bonus_votes }
 import ./coin_picker { CoinPicker }
-import ./question_parts { VoteBadge, bonus_votes }
+import ./question_parts { VoteBadge }
 
 data Offer { target: Paper, sources: List<Paper> }
 

@@ -2,11 +2,8 @@
 import locale
 import ../../share/quorum
 import ../../share/votes { Tally }
+import ../../share/words { Outcome }
 import ../../src/questions { Decision, Question }
-
-pub fn verdict(tally: Tally) -> Literal {
-  if tally.passes() { "Passed" } else { "Failed" }
-}
 
 pub fn explanation(tally: Tally) -> Literal {
   Tally { yes, no, abstentions } = tally
@@ -42,7 +39,7 @@ pub fn turnout(question: Question) -> Text {
 }
 
 pub fn lapse(question: Question) -> Text {
-  "It had {turnout(question)}, so it has neither passed nor failed."
+  words.lapse(question.ballot_count, question.ballots_needed)
 }
 
 // These two give a paragraph to paste into the club's minutes.
@@ -50,17 +47,16 @@ pub fn minute(question: Question, decision: Decision) -> Text {
   Decision { closed_at, tally } = decision
   """
     Question {question.number}: {question.proposal.title}
-    {verdict(tally)} on {locale.moment_date(closed_at, :long)}. {explanation(tally)}
-    Without bonus votes: {tally.yes.ballots} for, {tally.no.ballots} against.
-    With bonus votes: {tally.yes.weight()} for, {tally.no.weight()} against.
-    Abstentions: {tally.abstentions}.
-    It had {turnout(question)}.
+    {words.verdict(tally).label} on {locale.moment_date(closed_at, :long)}. {explanation(tally)}
+    {words.without_bonuses(tally)}
+    {words.with_bonuses(tally)}
+    {words.abstentions_and_turnout(tally, question.ballot_count, question.ballots_needed)}
     """
 }
 
 pub fn lapse_minute(question: Question, at: Moment) -> Text {
   """
     Question {question.number}: {question.proposal.title}
-    No quorum on {locale.moment_date(at, :long)}. {lapse(question)}
+    {Outcome.lapsed.label} on {locale.moment_date(at, :long)}. {lapse(question)}
     """
 }

@@ -3,6 +3,7 @@ import editing { Draft }
 import router
 import time { Date }
 import ../../share/deadline { Day }
+import ../../share/words { bonus_votes }
 import ../../src/agenda
 import ../../src/club
 import ../../src/questions { Proposal }
@@ -18,7 +19,7 @@ view NewQuestionScreen() at "/new-question" in SecretaryOnly {
   if @overview.fixed_allowance is none {
     <p class="alert">
       <span>
-        "This is the first question of {@overview.year}. Posting it fixes the year's dates, and its supply at {@overview.settings.allowance.with_noun("bonus vote", "bonus votes")} each. "
+        "This is the first question of {@overview.year}. Posting it fixes the year's dates, and its supply at {bonus_votes(@overview.settings.allowance)} each. "
         <a href="/settings">"Change the settings first"</a>
       </span>
     </p>

@@ -6,11 +6,10 @@ import ../../src/questions { Question }
 import ../../share/deadline { Day }
 import ../../share/quorum
 import ../../share/votes { Vote }
+import ../../share/words { bonus_votes }
 
 // Goes wherever a ballot is cast, or is said to be secret.
 pub const seal_limit = "No name is ever shown with a ballot. But the totals are published, and can give a vote away when few people vote or all agree."
-
-pub fn bonus_votes(count: Int) -> Text { count.with_noun("bonus vote", "bonus votes") }
 
 pub fn day_of(question: Question) -> Day {
   Day.of(question.proposal.vote_by, question.is_day_binding)

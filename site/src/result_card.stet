@@ -2,6 +2,7 @@
 import icons { Icon }
 import widgets/toasts
 import ../../share/votes { Side, Support, Tally }
+import ../../share/words { Outcome }
 import ../../src/questions { Decision, Question }
 import ./outcome
 
@@ -45,12 +46,12 @@ fn copy_text(text: Str) {
 pub view Verdict(tally: Tally) {
   <span class="verdict" class.yes={tally.passes()} class.no={not tally.passes()}>
     <Icon name={if tally.passes() { icons.circle_check } else { icons.circle_x }}/>
-    {outcome.verdict(tally)}
+    {words.verdict(tally).label}
   </span>
 }
 
 pub view NoQuorum() {
-  <span class="verdict lapsed"><Icon name={icons.circle_minus}/>"No quorum"</span>
+  <span class="verdict lapsed"><Icon name={icons.circle_minus}/>{Outcome.lapsed.label}</span>
 }
 
 pub view TurnedAround() {
