@@ -1,6 +1,5 @@
 // Who may see what. Queries and mutations get their rows from these functions, and don't test the
 // user themselves.
-import calls
 import server/backend { User }
 import server/members { Member }
 import server/private_rows { Private }
@@ -24,9 +23,7 @@ pub fn questions(db: State, _member: User) -> List<(Int, Question)> {
   db.questions.all().to_list()
 }
 
-pub fn question(db: State, _member: User, number: Int) -> Question {
-  db.questions.get(number) else fail calls.not_found("There's no question with that number.")
-}
+pub fn question(db: State, _member: User, number: Int) -> Question { db.question(number) }
 
 // Every member may read all of the history. Its entries come with their numbers, oldest first.
 pub fn history(db: State, _member: User) -> List<(Int, HistoryEntry)> { db.history.all().to_list() }

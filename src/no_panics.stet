@@ -6,6 +6,9 @@ pub fn casting_never_panics(edit db: State, number: Int, member_id: Str, vote: V
   proved require db.is_in_order()
   claim never panics
 
+  // So taking out their earlier ballot can't leave a total below zero.
+  prove db.bonus_of(number, member_id)
+    <= db.on_ballots((member_id, db.questions.row(number)?.year else 0))
   db.cast(number, member_id, vote, now)
 }
 
@@ -13,6 +16,9 @@ pub fn withdrawing_never_panics(edit db: State, number: Int, member_id: Str, now
   proved require db.is_in_order()
   claim never panics
 
+  // So taking out their earlier ballot can't leave a total below zero.
+  prove db.bonus_of(number, member_id)
+    <= db.on_ballots((member_id, db.questions.row(number)?.year else 0))
   db.withdraw(number, member_id, now)
 }
 

@@ -47,10 +47,9 @@ fn send(mailer: Mailer, site_url: Href, notice: Notice) {
   db = database.state()
   email = recipient(db, notice.member_id) else return
   question = db.questions.get(notice.number) else panic("no question is ever deleted")
-  is_too_late = question.status is not :open or question.is_due(Clock.now())
-  if notice.occasion is :posted and is_too_late { return }
+  if notice.occasion is :posted and not question.takes_ballots(Clock.now()) { return }
 
-  message = compose(db, mailer, site_url, email, notice.number, heading_for(question))
+  message = compose(db, mailer, site_url, email, notice.number, question, heading_for(question))
     else fail jobs.give_up(error.other("bad address"))
   with mail.Transport = mailer.relay { jobs.require_sent(mail.try_send("", message)) }
 }
@@ -68,9 +67,9 @@ pub fn compose(
   site_url: Href,
   email: Str,
   number: Int,
+  question: Question,
   heading: Str,
 ) -> smtp.Mail? {
-  question = db.questions.get(number) else panic("no question is ever deleted")
   news = news_of(question, db.ballot_count(number))
   link: Href = "{site_url}/questions/{number}"
   smtp.Mail {

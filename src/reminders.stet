@@ -57,11 +57,12 @@ fn send(mailer: Mailer, site_url: Href, job: jobs.Job<Reminder>) {
   Reminder { member_id, number, day } = job.value
   db = database.state()
   question = db.questions.get(number) else panic("no question is ever deleted")
-  if question.status is not :open or question.is_due(Clock.now()) { return }
+  if not question.takes_ballots(Clock.now()) { return }
   if question.vote_by != day or db.has_voted(member_id, number) { return }
 
   email = notices.recipient(db, member_id) else return
-  message = notices.compose(db, mailer, site_url, email, number, "Reminder to vote") else return
+  message =
+    notices.compose(db, mailer, site_url, email, number, question, "Reminder to vote") else return
 
   // A job that failed or was given up would be logged, which would show that it had mail to send.
   // One that the relay may have taken isn't sent again. If a crash repeats one, the key lets a

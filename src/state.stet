@@ -199,10 +199,14 @@ pub fn State.was_invited_after(self, member_id: Str, year: Int) -> Bool {
 
 pub fn State.year_label(self, year: Int) -> Text { club_year.label(year, @settings.first_month) }
 
+// For a number that a caller has sent.
+pub fn State.question(self, number: Int) -> Question {
+  @questions.get(number) else fail calls.not_found("There's no question with that number.")
+}
+
 // Returns the question if it's open, and otherwise tells the person what became of it.
 pub fn State.open_question(self, number: Int) -> Question {
-  question =
-    @questions.get(number) else fail calls.not_found("There's no question with that number.")
+  question = @question(number)
   match question.status {
     :open => question
     :closed(_, _) =>
@@ -239,8 +243,7 @@ pub fn State.year_of_move(self, source: Int, target: Int, now: Moment) -> Int {
 
 // A move has two questions, so its refusal says which of them is over.
 fn State.question_in_move(self, number: Int, now: Moment) -> Question {
-  question =
-    @questions.get(number) else fail calls.not_found("There's no question with that number.")
+  question = @question(number)
   if not question.takes_ballots(now) {
     fail calls.invalid("It's too late for that. Voting on question {number} is over.")
   }
