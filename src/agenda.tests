@@ -4,7 +4,8 @@ import server/scenarios { day, move_clock, wait }
 import ./ballots
 import ./club
 import ./helpers {
-  as_secretary, ask, cancel_now, casting, close_now, joined, left, paper, signed_in, snapshot, vote,
+  as_secretary, ask, cancel_now, casting, close_now, joined, left, paper, signed_in, snapshot_of,
+  vote,
 }
 import ./main { play }
 import ../share/votes { Support, Tally }
@@ -83,7 +84,7 @@ test "a ballot that races with the close is counted, or else costs nothing" with
     boat = ask(secretary, "Buy a boat?")
     racing = [
       ann.new_call(casting(ann, boat, :yes, 2)),
-      secretary.new_call(Server.agenda.close(snapshot(ann, boat))),
+      secretary.new_call(Server.agenda.close(snapshot_of(ann, boat))),
     ]
     simulate(only: [], () => {
       worked = tasks.map_index(2, i => racing[i].send().status() == 200)

@@ -137,17 +137,17 @@ pub fn set_day(secretary: TestClient, number: Int, to: Str) {
   revise(secretary, number, it => { it.vote_by = Date.parse(to) })
 }
 
-pub fn snapshot(viewer: TestClient, number: Int) -> Seen<Snapshot> {
+pub fn snapshot_of(viewer: TestClient, number: Int) -> Seen<Snapshot> {
   question = viewer.send(Server.questions.one(number))
   Seen.of(Snapshot { number, proposal: question.proposal, ballot_count: question.ballot_count })
 }
 
 pub fn close_now(secretary: TestClient, number: Int) {
-  secretary.send(Server.agenda.close(snapshot(secretary, number)))
+  secretary.send(Server.agenda.close(snapshot_of(secretary, number)))
 }
 
 pub fn cancel_now(secretary: TestClient, number: Int) {
-  secretary.send(Server.agenda.cancel(snapshot(secretary, number)))
+  secretary.send(Server.agenda.cancel(snapshot_of(secretary, number)))
 }
 
 // ## Ballots

@@ -5,7 +5,7 @@ import ./agenda
 import ./ballots
 import ./helpers {
   Club, Mishap, about_to_move, as_secretary, ask, ballots_on, cancel_now, casting, close_now,
-  club_of_five, ides, left, move, moving, set_clock, set_day, signed_in, snapshot, vote,
+  club_of_five, ides, left, move, moving, set_clock, set_day, signed_in, snapshot_of, vote,
 }
 import ./main { play }
 import ./questions
@@ -193,7 +193,7 @@ test "a move that races with a closing is either counted or refused" with scenar
     Club { secretary, ann, .. } = about_to_move()
     racing = [
       ann.new_call(moving(ann, 3, from: 1, to: 2)),
-      secretary.new_call(Server.agenda.close(snapshot(secretary, 1))),
+      secretary.new_call(Server.agenda.close(snapshot_of(secretary, 1))),
     ]
     simulate(only: [], () => {
       worked = tasks.map_index(2, i => racing[i].send().status() == 200)
