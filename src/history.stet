@@ -20,7 +20,9 @@ pub data Name { then: Text, now: Text? }
 
 pub Name is fields.Fields
 
-pub type Event = membership(change: MembershipChange, member: Name) | quorum(from: Int, to: Int)
+// The label `move` has nothing to do with bonus votes. It's part of the call's signature, so
+// renaming it would have the server refuse any page that's still on an earlier release.
+pub type Event = membership(move: MembershipChange, member: Name) | quorum(from: Int, to: Int)
 
 pub data Entry { key number: Int, event: Event, secretary: Name, at: Moment }
 
